@@ -1,0 +1,21 @@
+# Notes
+
+## Open questions
+- **Is the grid's rim a bank?** SPEC.md doesn't say. Here water may enter and leave anywhere on the rim, and every flow across the rim is kept exactly. So a rim that was a wall stays one, and two reaches that were compressed apart still join without a leak.
+- **Are there banks with no width,** such as a sheet pile between two wet cells? Here a bank is an edge of a land cell, so such a wall has to be marked as land to stay tight.
+- **Are there springs, rain or pumps?** Here a cell that gains or loses water is refused, since it has no stream function.
+
+## Rules that must always hold
+1. In every decoded cell, exactly as much water flows out as flows in.
+2. No water crosses a bank.
+3. The discharge between any two pieces of land is unchanged, so each side of an island carries what it did.
+4. A model that doesn't balance is refused, and the cell that's named really is at fault. A sound model is accepted.
+5. No flow or discharge is off by as much as one step. In habitat, that's the finer step.
+6. Asking for one cell or one cross-section gives the same answer as decoding everything.
+7. Damaged bytes are refused, and no bytes can crash the program that reads them.
+
+## Other rules
+- A flow across any edge of a land cell is refused, even if it balances, and that land cell is named.
+- Where several cells are at fault, the one that's named is the westernmost in the southernmost row.
+- A value halfway between two steps is rounded up.
+- A flow of less than one step may become zero or change direction, and still water beside a bank may gain a current of up to half a step along it. A step of 1 changes nothing.

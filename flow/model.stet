@@ -1,0 +1,134 @@
+// A flow model as its users see it, and the reasons for refusing one.
+
+must only panic explicitly
+
+// The most water that may pass between two corners. It leaves room in 64 bits for the sums that
+// round and predict the stream function.
+pub const max_flow = 100_000_000_000_000_000
+
+// Habitat is water whose flows are kept more closely.
+pub type Terrain = land | water | habitat
+
+// x counts eastward and y northward, from 0.
+pub data Cell { x: Int, y: Int }
+
+// A corner has the same x and y as the cell to its northeast.
+pub data Corner { x: Int, y: Int }
+
+// The flows across the four edges of a cell. Eastward and northward flows are positive.
+pub data Current { west: Int, east: Int, south: Int, north: Int }
+
+// Each grid is a list of rows, from south to north, so it's indexed as [y][x].
+pub data Model {
+  terrain: List<List<Terrain>>,
+  // The flow across each cell's west edge. A row has one more for the east rim.
+  eastward: List<List<Int>>,
+  // The flow across each cell's south edge. There's one more row for the north rim.
+  northward: List<List<Int>>,
+}
+
+// `unbalanced` has the cell's inflow minus its outflow.
+pub type Refusal = wrong_shape | unbalanced(Cell, Int) | crosses_bank(Cell) | too_large(Cell)
+
+pub Cell is Shown {
+  fn text(self) -> Text { "cell ({@x}, {@y})" }
+}
+
+pub Refusal is Shown {
+  fn text(self) -> Text {
+    match self {
+      :wrong_shape => "a model needs a rectangle of at least one cell, and one flow for each edge"
+      :unbalanced(cell, surplus) => "{cell} doesn't balance: inflow minus outflow is {surplus}"
+      :crosses_bank(cell) => "{cell} is land, but water crosses one of its edges"
+      :too_large(cell) => "a flow or a discharge at {cell} is over {max_flow}"
+    }
+  }
+}
+
+pub spec fn Current.balances(self) -> Bool { @west + @south == @east + @north }
+
+pub fn Current.is_still(self) -> Bool { @west == 0 and @east == 0 and @south == 0 and @north == 0 }
+
+pub fn is_in_range(flow: Int) -> Bool { -max_flow <= flow <= max_flow }
+
+pub fn Model.width(self) -> Size {
+  if @terrain.is_empty() { 0 } else { @terrain[0].size }
+}
+
+pub fn Model.height(self) -> Size { @terrain.size }
+
+// Whether there's at least one cell, and the three grids have the sizes that go together.
+pub fn Model.has_right_shape(self) -> Bool {
+  width = @width()
+  width > 0
+    and @eastward.size == @height()
+    and @northward.size == @height() + 1
+    and @terrain.all(row => row.size == width)
+    and @eastward.all(row => row.size == width + 1)
+    and @northward.all(row => row.size == width)
+}
+
+pub spec fn Model.has(self, x: Int, y: Int) -> Bool { 0 <= x < @width() and 0 <= y < @height() }
+
+pub spec fn Model.current_at(self, x: Int, y: Int) -> Current {
+  require @has_right_shape() and @has(x, y)
+
+  Current {
+    west: @eastward[y][x],
+    east: @eastward[y][x + 1],
+    south: @northward[y][x],
+    north: @northward[y + 1][x],
+  }
+}
+
+// Whether nothing is wrong with a cell.
+pub spec fn is_sound(terrain: Terrain, current: Current) -> Bool {
+  current.balances()
+    and (terrain is not :land or current.is_still())
+    and is_in_range(current.west)
+    and is_in_range(current.east)
+    and is_in_range(current.south)
+    and is_in_range(current.north)
+}
+
+// Refuses the model at the first cell that's at fault.
+pub fn Model.validate(self) fails Refusal {
+  claim succeeds
+    == (@has_right_shape() and every y in 0..@height() {
+      every x in 0..@width() { is_sound(@terrain[y][x], @current_at(x, y)) }
+    })
+
+  // Nobody is sent to mend a cell that has nothing wrong with it.
+  claim if fails :unbalanced(cell, _) {
+    @has_right_shape() and @has(cell.x, cell.y) and not @current_at(cell.x, cell.y).balances()
+  }
+
+  claim if fails :crosses_bank(cell) {
+    @has_right_shape()
+      and @has(cell.x, cell.y)
+      and @terrain[cell.y][cell.x] is :land
+      and not @current_at(cell.x, cell.y).is_still()
+  }
+
+  if not @has_right_shape() { fail :wrong_shape }
+  for y, row in @terrain {
+    across = @eastward[y]
+    below = @northward[y]
+    above = @northward[y + 1]
+    for x, terrain in row {
+      current = Current { west: across[x], east: across[x + 1], south: below[x], north: above[x] }
+      validate_cell(Cell { x, y }, terrain, current)
+    }
+  }
+}
+
+inline fn validate_cell(cell: Cell, terrain: Terrain, current: Current) fails Refusal {
+  Current { west, east, south, north } = current
+  if not (is_in_range(west) and is_in_range(east) and is_in_range(south) and is_in_range(north)) {
+    fail :too_large(cell)
+  }
+
+  if terrain is :land and not current.is_still() { fail :crosses_bank(cell) }
+  surplus = west + south - east - north
+  if surplus != 0 { fail :unbalanced(cell, surplus) }
+}

@@ -1,0 +1,42 @@
+// Divides a grid's corners into square tiles. Each corner belongs to just one tile, so the cells on
+// either side of a seam can never disagree about it.
+
+import ./model { Corner }
+
+// Larger tiles would pack a little better, but a query has to decode a tile.
+pub const tile_side = 16
+
+// A number of cells, which the format stores in 32 bits.
+pub type Extent = Int where 1 <= it < 1 << 32
+pub type Position = Int where 0 <= it < 1 << 32
+pub type Span = Int where 1 <= it <= tile_side
+
+pub data Grid { width: Extent, height: Extent }
+
+// x and y are those of its southwest corner.
+pub data Tile { grid: Grid, x: Position, y: Position } where x <= grid.width and y <= grid.height
+
+pub fn Grid.has(self, corner: Corner) -> Bool {
+  0 <= corner.x <= @width and 0 <= corner.y <= @height
+}
+
+pub fn Grid.tile_of(self, corner: Corner) -> Tile {
+  require @has(corner)
+
+  Tile { grid: self, x: corner.x / tile_side * tile_side, y: corner.y / tile_side * tile_side }
+}
+
+fn Grid.tiles_across(self) -> Extent { @width / tile_side + 1 }
+
+pub fn Grid.tile_count(self) -> Int { @tiles_across() * (@height / tile_side + 1) }
+
+// Tiles are numbered from west to east, and then from south to north.
+pub fn Tile.number(self) -> Int { @y / tile_side * @grid.tiles_across() + @x / tile_side }
+
+pub fn Tile.columns(self) -> Span { min(@grid.width + 1 - @x, tile_side) }
+
+pub fn Tile.rows(self) -> Span { min(@grid.height + 1 - @y, tile_side) }
+
+expect Grid { width: 15, height: 16 }.tile_count() == 2
+expect Grid { width: 40, height: 16 }.tile_of(Corner { x: 33, y: 16 }).number() == 5
+expect Grid { width: 40, height: 16 }.tile_of(Corner { x: 33, y: 16 }).columns() == 9

@@ -1,0 +1,72 @@
+// The stream function, which has one value for each corner, called its level. The flow across an
+// edge is the level at its left end minus the level at its right end, looking downstream. Corner
+// (0, 0) has the level 0.
+
+import ./grid { Tile, tile_side }
+import ./model { Cell, Current, Model, Refusal, max_flow }
+
+// Rounding can take a level past max_flow.
+pub type Level = Int where -2 * max_flow <= it <= 2 * max_flow
+pub type Step = Int where 1 <= it <= max_flow
+
+// The levels of one tile, as [y][x].
+pub type Levels = [[Level; tile_side]; tile_side]
+
+// How coarsely to round, in the model's own units. A step of 1 loses nothing.
+pub data Steps { water: Step, habitat: Step } where habitat <= water
+
+// Each level is added once and subtracted once on the way around, so any four of them balance.
+pub fn current_between(
+  southwest: Level,
+  southeast: Level,
+  northwest: Level,
+  northeast: Level,
+) -> Current {
+  claim result.balances()
+
+  Current {
+    west: northwest - southwest,
+    east: northeast - southeast,
+    south: southwest - southeast,
+    north: northwest - northeast,
+  }
+}
+
+// Returns the whole number of steps that's nearest to a level, or to a prediction of one.
+pub inline fn in_steps(value: Int, step: Step) -> Int {
+  require -16 * max_flow <= value <= 16 * max_flow
+  claim -step < 2 * (result * step - value) <= step
+
+  (value + step / 2).floor_div(step)
+}
+
+// Returns the level one row to the north of `level`, which is that of corner (x, y).
+pub inline fn north_of(model: Model, x: Size, y: Size, level: Level) -> Level fails Refusal {
+  checked_level(level + model.eastward[y][x], Cell { x: max(x - 1, 0), y })
+}
+
+// Returns the levels of the corners in row y, given the westernmost.
+pub fn row_levels(model: Model, y: Size, first: Level) -> List<Level> fails Refusal {
+  var levels: List<Level> = [first]
+  for x, flow in model.northward[y] {
+    levels.push(checked_level(levels[x] - flow, Cell { x, y: max(y - 1, 0) }))
+  }
+
+  levels
+}
+
+// Works out a tile's exact levels, given those of the whole row of corners that it starts in.
+pub fn fill_tile(model: Model, tile: Tile, row: [Level], edit levels: Levels) fails Refusal {
+  columns = tile.columns()
+  levels[0][..columns].copy_from(row[tile.x..tile.x + columns])
+  for y in 1..tile.rows() {
+    for x in 0..columns {
+      levels[y][x] = north_of(model, tile.x + x, tile.y + y - 1, levels[y - 1][x])
+    }
+  }
+}
+
+inline fn checked_level(level: Int, beside: Cell) -> Level fails Refusal {
+  if not (-max_flow <= level <= max_flow) { fail :too_large(beside) }
+  level
+}

@@ -1,0 +1,78 @@
+// Writes numbers in as few bits as their size calls for, using Exp-Golomb codes.
+//
+// To write a number with order k, add 2^k to it, and say that the sum's highest bit is bit w. The
+// code is w - k zeros, a one, and then the sum's w lower bits. So a number under 2^k takes k + 1
+// bits, and a rare large one takes only two more for each doubling. Bits fill a byte from its
+// lowest.
+
+import cursor/low_bits { Reader, Writer }
+
+pub const max_order = 62
+
+pub type Order = Int where 0 <= it <= max_order
+pub type Unsigned = Int where 0 <= it < 1 << max_order
+pub type Signed = Int where -(1 << 61) <= it < 1 << 61
+
+// Why bytes can't be read. They're `malformed` if their checksum is right, but `compress` can't
+// have written them.
+pub type Damaged = wrong_format | unknown_version(u8) | bad_checksum | malformed
+
+pub Damaged is Shown {
+  fn text(self) -> Text {
+    match self {
+      :wrong_format => "these bytes aren't a packed river flow"
+      :unknown_version(version) => "this packed river flow has the unknown version {version}"
+      :bad_checksum => "this packed river flow was damaged or cut short"
+      :malformed => "this packed river flow doesn't follow the format"
+    }
+  }
+}
+
+// Turns 0, -1, 1, -2, 2… into 0, 1, 2, 3, 4…
+pub inline fn zigzag(number: Signed) -> Unsigned { (2 * number) ^ (number >> 63) }
+
+pub inline fn unzigzag(number: Unsigned) -> Signed { (number >> 1) ^ -(number & 1) }
+
+pub inline fn write(edit writer: Writer, number: Unsigned, order: Order) {
+  sum = number + (1 << order)
+  width = u64(sum).bit_width() - 1
+  zeros = width - order
+  if zeros + 1 + width <= 32 {
+    writer.put((2 * sum + 1) << zeros, zeros + 1 + width)
+  } else {
+    writer.unary(u32(zeros))
+    writer.put(sum, width / 2)
+    writer.put(sum >> (width / 2), width - width / 2)
+  }
+}
+
+pub inline fn read(edit reader: Reader, order: Order) -> Unsigned fails Damaged {
+  word = reader.peek()
+  zeros = word.trailing_zeros()
+  width = zeros + order
+  if zeros + 1 + width > 57 { return read_long(edit reader, order) }
+
+  reader.skip(zeros + 1 + width) catch _ { fail :malformed }
+  low = (word >> (zeros + 1)) & ((u64(1) << width) - 1)
+  Int(low) + (1 << width) - (1 << order)
+}
+
+// Reads a code that's too long for one peek.
+fn read_long(edit reader: Reader, order: Order) -> Unsigned fails Damaged {
+  zeros = reader.unary() catch _ { fail :malformed }
+  if zeros > max_order - order { fail :malformed }
+  width = zeros + order
+  low = read_bits(edit reader, width / 2)
+  high = read_bits(edit reader, width - width / 2)
+  Unsigned.of((1 << width) - (1 << order) + (Int(high) << (width / 2)) + low) else fail :malformed
+}
+
+pub inline fn read_bits(edit reader: Reader, count: Size) -> u32 fails Damaged {
+  require count <= 32
+
+  u32(reader.unsigned(count) catch _ { fail :malformed })
+}
+
+pub inline fn read_flag(edit reader: Reader) -> Bool fails Damaged {
+  read_bits(edit reader, 1) == 1
+}

@@ -1,0 +1,53 @@
+import ../flow/grid { Grid }
+import ../flow/model { Model, Terrain, max_flow }
+
+const inner = Tile { grid: Grid { width: 40, height: 40 }, x: 16, y: 16 }
+const zeros: Levels = [[0; tile_side]; tile_side]
+
+// `terrain_at` is given a cell's place in the tile.
+fn ground_of(terrain_at: fn(Int, Int) -> Terrain) -> Ground {
+  terrain = List.filled_by(40, y => List.filled_by(40, x => terrain_at(x - 16, y - 16)))
+  Ground.of(Model { terrain, eastward: [], northward: [] }, inner)
+}
+
+fn written(around: Ground, steps: Steps, level_at: fn(Int, Int) -> Int) -> List<u8> {
+  var writer = Writer.new(), exact = zeros
+  for y in 0..tile_side {
+    for x in 0..tile_side { exact[y][x] = level_at(x, y) }
+  }
+
+  write(edit writer, inner, around, steps, exact)
+  writer.finish()
+}
+
+fn read_back(bytes: [u8], steps: Steps) -> Levels {
+  var levels = zeros
+  _ = read(bytes, inner, steps, tile_side, edit levels)
+  levels
+}
+
+test "land is exact, habitat is rounded finely and water coarsely" {
+  steps = Steps { water: 100, habitat: 10 }
+  around = ground_of((_, y) => if y < 2 { :land } else if y < 4 { :habitat } else { :water })
+  levels = read_back(written(around, steps, (_, y) => 1003 + 111 * max(y - 2, 0)), steps)
+  x = each(0, 1, 15)
+  expect levels[..7].map(row => row[x]) == [1003, 1003, 1003, 1110, 1230, 1300, 1400]
+}
+
+test "an even current takes little more than a bit for each corner" {
+  steps = Steps { water: 100, habitat: 10 }
+  bytes = written(ground_of((_, _) => :water), steps, (x, y) => 700 * y - 300 * x)
+  expect bytes.size <= 35
+}
+
+test "the roughest levels that are allowed read back" {
+  steps = Steps { water: each(1, max_flow), habitat: 1 }
+  around = ground_of((x, y) => if x == 7 and y == 7 { :habitat } else { :water })
+  bytes = written(around, steps, (x, y) => if (x + y) % 2 == 0 { max_flow } else { -max_flow })
+  expect read_back(bytes, steps)[15][14..] == [-max_flow, max_flow]
+}
+
+test "a level that's out of range is refused" {
+  bytes = written(ground_of((_, _) => :water), Steps { water: 1, habitat: 1 }, (_, _) => max_flow)
+  expect read_back(bytes, Steps { water: each(3, max_flow), habitat: 1 }) fails :malformed
+}

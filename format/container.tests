@@ -1,0 +1,54 @@
+const three_tiles = Grid { width: 40, height: 3 }
+
+fn sample() -> List<u8> {
+  var builder = Builder.new(three_tiles, Steps { water: 300, habitat: 2 })
+  for tile in ["ab", "ab", "c"] { builder.add(tile) }
+  builder.finish()
+}
+
+// Changes one byte, and then makes the checksum right.
+fn forged(at: Size, byte: u8) -> List<u8> {
+  var bytes = sample()
+  bytes.truncate(bytes.size - checksum_size)
+  bytes[at] = byte
+  bytes.put_le32(crc.crc32c(0, bytes))
+  bytes
+}
+
+test "a tile that repeats is stored once, and each can be found" {
+  opened = Container.open(sample())
+  expect opened.grid == three_tiles and opened.steps == Steps { water: 300, habitat: 2 }
+  for (x, rest) in [(0, "abc"), (16, "abc"), (32, "c")] {
+    expect opened.bytes_from(Tile { grid: three_tiles, x, y: 0 }) == rest.bytes
+  }
+}
+
+test "any flipped bit is noticed" {
+  for bit in 0..8 * sample().size {
+    var bytes = sample()
+    bytes[bit / 8] ^= u8(1) << (bit % 8)
+    match bit / 8 {
+      0..=3 => expect Container.open(bytes) fails :wrong_format
+      4 => expect Container.open(bytes) fails :unknown_version(_)
+      else => expect Container.open(bytes) fails :bad_checksum
+    }
+  }
+}
+
+test "a file that's cut short or added to is refused" {
+  bytes = sample()
+  for size in 0..5 { expect Container.open(bytes[..size]) fails :wrong_format }
+  for size in 5..bytes.size { expect Container.open(bytes[..size]) fails :bad_checksum }
+  expect Container.open(bytes + [0]) fails :bad_checksum
+}
+
+test "a right checksum doesn't excuse an impossible header" {
+  expect Container.open(forged(5, 0)) fails :malformed  // The width is 0.
+
+  // It has far more tiles than the directory.
+  expect Container.open(forged(8, 255)) fails :malformed
+  expect Container.open(forged(5, 20)) fails :malformed    // A tile is left over.
+  expect Container.open(forged(20, 255)) fails :malformed  // The water's step is huge.
+  expect Container.open(forged(21, 0)) fails :malformed    // The habitat's step is 0.
+  expect Container.open(forged(22, 2)) fails :malformed    // It's coarser than the water's.
+}

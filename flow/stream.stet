@@ -41,8 +41,15 @@ pub inline fn in_steps(value: Int, step: Step) -> Int {
 }
 
 // Returns the level one row to the north of `level`, which is that of corner (x, y).
-pub inline fn north_of(model: Model, x: Size, y: Size, level: Level) -> Level fails Refusal {
+inline fn north_of(model: Model, x: Size, y: Size, level: Level) -> Level fails Refusal {
   checked_level(level + model.eastward[y][x], Cell { x: max(x - 1, 0), y })
+}
+
+// Returns the level of the westernmost corner in each row.
+pub fn west_rim_levels(model: Model) -> List<Level> fails Refusal {
+  var levels: List<Level> = [0]
+  for y in 0..model.height() { levels.push(north_of(model, 0, y, levels[y])) }
+  levels
 }
 
 // Returns the levels of the corners in row y, given the westernmost.

@@ -80,10 +80,10 @@ inline fn Ground.filled(terrain: Terrain) -> Ground {
   }
 }
 
-// Returns the terrain of the cell to the northeast of one of the tile's corners.
+// Returns the terrain of the cell to the southeast of one of the tile's corners.
 pub inline fn Ground.terrain(self, x: Offset, y: Offset) -> Terrain {
-  if has_bit(@land[y + 1] >> 1, x) { return :land }
-  if has_bit(@habitat[y + 1] >> 1, x) { :habitat } else { :water }
+  if has_bit(@land[y] >> 1, x) { return :land }
+  if has_bit(@habitat[y] >> 1, x) { :habitat } else { :water }
 }
 
 // Returns the terrain of all the cells, if it's the same.

@@ -19,7 +19,7 @@ test "any terrain reads back" (first: Terrain, rest: List<Terrain>) {
   expect Ground.read(edit reader) == ground
   for y in 0..tile_side {
     for x in 0..tile_side {
-      expect ground.terrain(x, y) == pattern[((y + 16) * 40 + x + 16) % pattern.size]
+      expect ground.terrain(x, y) == pattern[((y + 15) * 40 + x + 16) % pattern.size]
     }
   }
 }

@@ -1,0 +1,96 @@
+// A plain version of what compressing and decoding should do, and random rivers to try it on. It
+// calls nothing in the package.
+
+import random
+import riverflow { Model, Steps, Terrain }
+
+type Rows = List<List<Int>>
+
+pub fn model_of(terrain: List<List<Terrain>>, levels: Rows) -> Model {
+  width = terrain[0].size
+  Model {
+    terrain,
+    eastward: List.filled_by(
+      terrain.size,
+      y => List.filled_by(width + 1, x => levels[y + 1][x] - levels[y][x]),
+    ),
+    northward: levels.map(row => List.filled_by(width, x => row[x] - row[x + 1])),
+  }
+}
+
+// The package goes up the west rim first, so this goes along the south rim first.
+pub fn levels_of(model: Model) -> Rows {
+  var levels: Rows = [List.filled_by(model.eastward[0].size, x => -model.northward[0][..x].sum())]
+  for y, flows in model.eastward {
+    levels.push(List.filled_by(flows.size, x => levels[y][x] + flows[x]))
+  }
+
+  levels
+}
+
+pub fn touches(model: Model, x: Int, y: Int, terrain: Terrain) -> Bool {
+  [(x - 1, y - 1), (x, y - 1), (x - 1, y), (x, y)].any(((column, row)) => {
+    model.terrain.get(row) is some(cells) and cells.get(column) == terrain
+  })
+}
+
+pub fn rounded(model: Model, steps: Steps) -> Model {
+  var levels = levels_of(model)
+  for y, edit row in levels {
+    for x, edit level in row {
+      is_rim = x == 0 or y == 0 or x == model.terrain[0].size or y == model.terrain.size
+      if is_rim or touches(model, x, y, :land) { continue }
+      step = if touches(model, x, y, :habitat) { steps.habitat } else { steps.water }
+      excess = level.floor_mod(step)
+      level += if 2 * excess >= step { step - excess } else { -excess }
+    }
+  }
+
+  model_of(model.terrain, levels)
+}
+
+// Returns a sound model with rocks, islands and habitat. Its sides often end near a tile's edge.
+pub fn random_river(seed: u64) -> (Model, Steps) {
+  var rng = random.new(seed)
+  sides = [1, 2, 7, 15, 16, 17, 31, 32, 33, 40, 50]
+  (width, height) = (sides[rng.below(sides.size)], sides[rng.below(sides.size)])
+  kinds = [Terrain.water, :land, :habitat]
+  var terrain = List.filled(height, List.filled(width, kinds[rng.below(4) % 3]))
+  for _ in 0..rng.below(12) {
+    (middle_x, middle_y, kind) = (rng.below(width), rng.below(height), kinds[rng.below(3)])
+    (radius, is_speckled) = (rng.below(1 + rng.below(24)), rng.below(4) == 0)
+    for y, edit row in terrain {
+      for x, edit cell in row {
+        is_inside = (x - middle_x).pow(2) + (y - middle_y).pow(2) <= radius * radius
+        if is_inside and not (is_speckled and rng.below(4) > 0) { cell = kind }
+      }
+    }
+  }
+
+  roughness = [1, 30, 5000, riverflow.max_flow / 2][rng.below(4)]
+  (slope, twist) = (rng.below(2001) - 1000, rng.below(201) - 100)
+  var levels = List.filled_by(height + 1, y => {
+    List.filled_by(width + 1, x => slope * y + twist * x * y + rng.below(roughness))
+  })
+
+  flatten_land(terrain, edit levels)
+  water = [1, 2, 7, 100, 4096, 1_000_003][rng.below(6)]
+  (model_of(terrain, levels), Steps { water, habitat: 1 + rng.below(1 + water / 4) })
+}
+
+// Gives all the corners of each piece of land one level.
+fn flatten_land(terrain: List<List<Terrain>>, edit levels: Rows) {
+  var unvisited = terrain.map(row => row.map(cell => cell == :land))
+  for first_y in 0..terrain.size {
+    for first_x in 0..terrain[0].size {
+      level = levels[first_y][first_x]
+      var waiting: List<(Int, Int)> = [(first_x, first_y)]
+      while waiting.pop() is some((x, y)) {
+        if not (unvisited.get(y) is some(row) and row.get(x) == true) { continue }
+        unvisited[y][x] = false
+        for corner in 0..4 { levels[y + corner / 2][x + corner % 2] = level }
+        for neighbor in 0..9 { waiting.push((x + neighbor % 3 - 1, y + neighbor / 3 - 1)) }
+      }
+    }
+  }
+}

@@ -10,7 +10,7 @@ must only panic explicitly
 
 import system
 import cursor/low_bits { Writer }
-import ./flow/grid { Grid, Tile, tile_side }
+import ./flow/grid { Grid, Span, Tile, tile_side }
 import ./flow/model
 import ./flow/rebuild { Rebuilder }
 import ./flow/stream { Level, Levels }
@@ -69,6 +69,59 @@ pub fn Packed.height(self) -> Int { @container.grid.height }
 
 pub fn Packed.steps(self) -> Steps { @container.steps }
 
+// A cell or a corner that the grid doesn't have.
+pub data OutsideGrid { x: Int, y: Int }
+
+pub OutsideGrid is Shown {
+  fn text(self) -> Text { "({@x}, {@y}) is outside the grid" }
+}
+
+// Returns the flows across a cell's four edges. It decodes only the tiles that hold its corners.
+pub fn Packed.current(self, cell: Cell) -> Current fails OutsideGrid | Damaged {
+  claim if succeeds { result.balances() }
+
+  size = @container.grid
+  Cell { x, y } = cell
+  if not (0 <= x < size.width and 0 <= y < size.height) { fail OutsideGrid { x, y } }
+
+  var levels: Levels = [[0; tile_side]; tile_side], corners: [[Level; 2]; 2] = [[0; 2]; 2]
+  first = size.tile_of(Corner { x, y })
+  for tile_y in first.y..=y + 1 by tile_side {
+    for tile_x in first.x..=x + 1 by tile_side {
+      (end_x, end_y) = (min(x + 2, tile_x + tile_side), min(y + 2, tile_y + tile_side))
+      _ = @read_tile(Tile { grid: size, x: tile_x, y: tile_y }, end_y - tile_y, edit levels)
+      for row in max(y, tile_y)..end_y {
+        for column in max(x, tile_x)..end_x {
+          corners[row - y][column - x] = levels[row - tile_y][column - tile_x]
+        }
+      }
+    }
+  }
+
+  stream.current_between(corners[0][0], corners[0][1], corners[1][0], corners[1][1])
+}
+
+// Returns how much water passes between two corners, by any path that joins them. It's positive if,
+// as you look downstream, `left` is on your left. Its cost doesn't depend on how far apart they
+// are.
+pub fn Packed.discharge(self, left: Corner, right: Corner) -> Int fails OutsideGrid | Damaged {
+  @level(left) - @level(right)
+}
+
+fn Packed.level(self, corner: Corner) -> Level fails OutsideGrid | Damaged {
+  Corner { x, y } = corner
+  if not @container.grid.has(corner) { fail OutsideGrid { x, y } }
+
+  var levels: Levels = [[0; tile_side]; tile_side]
+  tile = @container.grid.tile_of(corner)
+  _ = @read_tile(tile, y - tile.y + 1, edit levels)
+  levels[y - tile.y][x - tile.x]
+}
+
+fn Packed.read_tile(self, tile: Tile, rows: Span, edit levels: Levels) -> Ground fails Damaged {
+  tiles.read(@container.bytes_from(tile), tile, @container.steps, rows, edit levels)
+}
+
 // The model would take `needed` bytes.
 pub data OverLimit { needed: i128, limit: Size }
 
@@ -91,11 +144,11 @@ pub fn Packed.decompress(self, limit: Size = system.default_decode_limit) -> Mod
   if needed > limit { fail OverLimit { needed, limit } }
 
   var band = Band.new(size)
-  band.read(@container, 0)
+  band.read(self, 0)
   var rebuilder = Rebuilder.new(band.levels[0])
   for y in 1..size.height + 1 {
     row = y % tile_side
-    if row == 0 { band.read(@container, y) }
+    if row == 0 { band.read(self, y) }
     rebuilder.add_row(band.terrain[row][..size.width], band.levels[row]) catch _ {
       fail Damaged.malformed
     }
@@ -115,11 +168,11 @@ fn Band.new(size: Grid) -> Band {
   }
 }
 
-fn Band.read(edit self, source: Container, first_y: Int) fails Damaged {
+fn Band.read(edit self, source: Packed, first_y: Int) fails Damaged {
   var levels: Levels = [[0; tile_side]; tile_side]
-  for first_x in 0..=source.grid.width by tile_side {
-    tile = Tile { grid: source.grid, x: first_x, y: first_y }
-    around = tiles.read(source.bytes_from(tile), tile, source.steps, tile.rows(), edit levels)
+  for first_x in 0..=source.container.grid.width by tile_side {
+    tile = Tile { grid: source.container.grid, x: first_x, y: first_y }
+    around = source.read_tile(tile, tile.rows(), edit levels)
     end = first_x + tile.columns()
     for y in 0..tile.rows() {
       @levels[y][first_x..end].copy_from(levels[y][..tile.columns()])

@@ -2,6 +2,7 @@
 // without any other. It holds:
 //
 //   its ground
+//   a bit for its Predictor
 //   the order for each Context's codes, as a code of order 0
 //   a code for each corner that isn't tied to an earlier one, from west to east and south to north
 //
@@ -13,34 +14,58 @@ import ../flow/stream { Level, Levels, Step, Steps, in_steps }
 import ./codes { Damaged, Order, Unsigned }
 import ./ground { CornerRow, Ground, Offset, has_bit }
 
-// Corners whose codes tend to be of one size. The seeds are a tile's first corner and its two
-// neighbors, which come before there's a slope to predict from.
-type Context = seed | held | habitat | water
+// Both predict the flow across the edge that ends at a corner, coming from the south. `straight`
+// says that it's the same as its western neighbor's. `curved` says that it has changed since the
+// last row as that neighbor's did, which follows a bend better but magnifies the noise of rounding.
+type Predictor = straight | curved
 
-type Orders = [Order; 4]
+// Corners whose codes tend to be of one size. The seeds are a tile's first corner and its two
+// neighbors, which come before there's a slope to predict from. The border is the rest of its first
+// row and column.
+type Context = seed | border | held | habitat | water
+
+const context_count = 5
+
+type Orders = [Order; context_count]
 
 pub fn write(edit writer: Writer, tile: Tile, ground: Ground, steps: Steps, exact: Levels) {
-  var rounded: Levels = [[0; tile_side]; tile_side], misses = Misses {}
-  walk(tile, ground, steps, tile.rows(), edit rounded, guess => {
-    count = in_steps(exact[guess.y][guess.x], guess.step)
-    misses.push(guess.context, count - guess.count)
-    count * guess.step
+  rounded = round(tile, ground, steps, exact)
+  predictor = choose_predictor(tile, ground, steps, rounded)
+  var known: Levels = [[0; tile_side]; tile_side], misses = Misses {}
+  walk(tile, ground, steps, predictor, tile.rows(), edit known, guess => {
+    level = rounded[guess.y][guess.x]
+    misses.push(guess.context, level / guess.step - guess.count)
+    level
   })
 
   ground.write(edit writer)
+  writer.put(Int(predictor), 1)
   misses.write(edit writer)
+}
+
+fn round(tile: Tile, ground: Ground, steps: Steps, take levels: Levels) -> Levels {
+  for y in 0..tile.rows() {
+    row = ground.corner_row(tile, y)
+    for x in 0..tile.columns() {
+      (_, step) = rounding(row, x, y, steps)
+      levels[y][x] = in_steps(levels[y][x], step) * step
+    }
+  }
+
+  levels
 }
 
 // Reads a tile's first `rows` rows, and returns its ground.
 pub fn read(bytes: [u8], tile: Tile, steps: Steps, rows: Span, edit levels: Levels) -> Ground
     fails Damaged {
-  var reader = low_bits.reader(bytes), orders: Orders = [0; 4]
+  var reader = low_bits.reader(bytes), orders: Orders = [0; context_count]
   ground = Ground.read(edit reader)
+  predictor = Predictor.all[codes.read_bits(edit reader, 1)]
   for edit order in orders {
     order = Order.of(codes.read(edit reader, 0)) else fail :malformed
   }
 
-  walk(tile, ground, steps, rows, edit levels, guess => {
+  walk(tile, ground, steps, predictor, rows, edit levels, guess => {
     miss = codes.unzigzag(codes.read(edit reader, orders[Int(guess.context)]))
     level_of(guess.count + miss, guess.step)
   })
@@ -62,6 +87,7 @@ inline fn walk<E>(
   tile: Tile,
   ground: Ground,
   steps: Steps,
+  predictor: Predictor,
   rows: Span,
   edit levels: Levels,
   settle: fn(Guess) -> Level fails E,
@@ -76,32 +102,68 @@ inline fn walk<E>(
       } else if has_bit(row.tied_south, x) {
         levels[y][x] = levels[y - 1][x]
       } else {
-        (context, step) = rounding(row, x, steps)
+        (context, step) = rounding(row, x, y, steps)
         is_bank = has_bit(row.on_land, x)
-        predicted = if is_bank and last_bank is some(bank) { bank } else { predict(levels, x, y) }
+        predicted = if is_bank and last_bank is some(bank) {
+          bank
+        } else {
+          predict(predictor, levels, x, y)
+        }
+
         count = in_steps(predicted, step)
-        levels[y][x] =
-          settle(Guess { x, y, context: if x + y < 2 { :seed } else { context }, step, count })
+        levels[y][x] = settle(Guess { x, y, context, step, count })
         if is_bank { last_bank = levels[y][x] }
       }
     }
   }
 }
 
-inline fn rounding(row: CornerRow, x: Offset, steps: Steps) -> (Context, Step) {
-  if has_bit(row.held, x) { return (:held, 1) }
-  if has_bit(row.on_habitat, x) { (:habitat, steps.habitat) } else { (:water, steps.water) }
+inline fn rounding(row: CornerRow, x: Offset, y: Offset, steps: Steps) -> (Context, Step) {
+  if has_bit(row.held, x) { return (context_of(x, y, :held), 1) }
+  if has_bit(row.on_habitat, x) { return (context_of(x, y, :habitat), steps.habitat) }
+  (context_of(x, y, :water), steps.water)
 }
 
-// Predicts that an edge has the same flow as the parallel edge before it.
-inline fn predict(levels: Levels, x: Offset, y: Offset) -> Int {
+inline fn context_of(x: Offset, y: Offset, inside: Context) -> Context {
+  if x + y < 2 { :seed } else if x == 0 or y == 0 { :border } else { inside }
+}
+
+// Estimates each predictor's cost in bits from a sample of the corners. A poor choice only costs
+// space.
+fn choose_predictor(tile: Tile, ground: Ground, steps: Steps, levels: Levels) -> Predictor {
+  var saving = 0
+  for y in 3..tile.rows() by 4 {
+    row = ground.corner_row(tile, y)
+    for x in 1..tile.columns() by 2 {
+      if has_bit(row.on_land, x) { continue }
+      (_, step) = rounding(row, x, y, steps)
+      straight = (levels[y][x] - predict(:straight, levels, x, y)).abs() + step
+      curved = (levels[y][x] - predict(:curved, levels, x, y)).abs() + step
+      saving += u64(straight).bit_width() - u64(curved).bit_width()
+    }
+  }
+
+  if saving > 0 { :curved } else { :straight }
+}
+
+// Along the tile's first row and column, each flow is predicted to be the same as the one before.
+inline fn predict(predictor: Predictor, levels: Levels, x: Offset, y: Offset) -> Int {
   if x > 0 and y > 0 {
-    return levels[y][x - 1] + levels[y - 1][x] - levels[y - 1][x - 1]
+    straight = levels[y - 1][x] + rise(levels, x - 1, y)
+    if predictor is :straight or y == 1 { return straight }
+    return straight + rise(levels, x, y - 1) - rise(levels, x - 1, y - 1)
   }
 
   if x > 1 { return 2 * levels[0][x - 1] - levels[0][x - 2] }
   if y > 1 { return 2 * levels[y - 1][0] - levels[y - 2][0] }
   if x + y == 1 { levels[0][0] } else { 0 }
+}
+
+// The eastward flow across the edge that's south of a corner.
+inline fn rise(levels: Levels, x: Offset, y: Offset) -> Int {
+  require y > 0
+
+  levels[y][x] - levels[y - 1][x]
 }
 
 // How far off each prediction was. They wait here until the best orders are known.
@@ -119,7 +181,7 @@ inline fn Misses.push(edit self, context: Context, miss: Int) {
 
 // The best order for some numbers is close to their mean width in bits.
 fn Misses.orders(self) -> Orders {
-  var widths = [0; 4], counts = [0; 4], orders: Orders = [0; 4]
+  var widths = [0; context_count], counts = [0; context_count], orders: Orders = [0; context_count]
   for at in 0..@count {
     context = Int(@contexts[at])
     widths[context] += u64(@numbers[at]).bit_width()

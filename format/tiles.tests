@@ -51,3 +51,10 @@ test "a level that's out of range is refused" {
   bytes = written(ground_of((_, _) => :water), Steps { water: 1, habitat: 1 }, (_, _) => max_flow)
   expect read_back(bytes, Steps { water: each(3, max_flow), habitat: 1 }) fails :malformed
 }
+
+test "a current that bends steadily takes under three bits for each corner" {
+  steps = Steps { water: 1, habitat: 1 }
+  bytes = written(ground_of((_, _) => :water), steps, (x, y) => 900 * x * y)
+  expect bytes.size <= 80
+  expect read_back(bytes, steps)[15][14] == 900 * 14 * 15
+}

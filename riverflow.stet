@@ -45,9 +45,15 @@ pub fn compress(river: Model, steps: Steps) -> List<u8> fails Refusal {
     row = stream.row_levels(river, y, west_rim[y])
     for x in 0..=width by tile_side {
       tile = Tile { grid: size, x, y }
-      stream.fill_tile(river, tile, row, edit levels)
+      around = Ground.of(river, tile)
       var writer = Writer.new()
-      tiles.write(edit writer, tile, Ground.of(river, tile), steps, levels)
+      if around.uniform == :land {
+        tiles.write_dry(edit writer, row[x])
+      } else {
+        stream.fill_tile(river, tile, row, edit levels)
+        tiles.write(edit writer, tile, around, steps, levels)
+      }
+
       builder.add(writer.finish())
     }
   }
@@ -176,7 +182,7 @@ fn Band.read(edit self, source: Packed, first_y: Int) fails Damaged {
     end = first_x + tile.columns()
     for y in 0..tile.rows() {
       @levels[y][first_x..end].copy_from(levels[y][..tile.columns()])
-      for x, edit terrain in @terrain[y][first_x..end] { terrain = around.terrain(x, y) }
+      around.copy_row(y, edit @terrain[y][first_x..end])
     }
   }
 }

@@ -22,7 +22,8 @@ type Plane = [u32; ground_side]
 // A row or a column of a tile.
 pub type Offset = Int where 0 <= it < tile_side
 
-pub type Ground { land: Plane, habitat: Plane }
+// `uniform` is the terrain of all the cells, if it's the same.
+pub type Ground { land: Plane, habitat: Plane, pub readonly uniform: Terrain? }
 
 // What the terrain means for one row of a tile's corners, with a bit for each.
 pub data CornerRow {
@@ -51,7 +52,9 @@ pub simd fn Ground.of(model: Model, tile: Tile) -> Ground {
     }
   }
 
-  ground
+  filled = Ground.filled(ground.terrain(0, 0))
+  is_uniform = ground.land == filled.land and ground.habitat == filled.habitat
+  if is_uniform { filled } else { Ground { ..ground, uniform: none } }
 }
 
 inline fn Ground.set_row(edit self, y: Size, cells: [Terrain]) {
@@ -73,23 +76,29 @@ inline fn bits_where(cells: [Terrain], terrain: Terrain) -> u32 {
   bits | (u32(cells[tile_side] == terrain) << tile_side)
 }
 
-inline fn Ground.filled(terrain: Terrain) -> Ground {
+pub inline fn Ground.filled(terrain: Terrain) -> Ground {
   Ground {
     land: [if terrain is :land { whole_row } else { 0 }; ground_side],
     habitat: [if terrain is :habitat { whole_row } else { 0 }; ground_side],
+    uniform: terrain,
   }
 }
 
 // Returns the terrain of the cell to the southeast of one of the tile's corners.
-pub inline fn Ground.terrain(self, x: Offset, y: Offset) -> Terrain {
+inline fn Ground.terrain(self, x: Offset, y: Offset) -> Terrain {
   if has_bit(@land[y] >> 1, x) { return :land }
   if has_bit(@habitat[y] >> 1, x) { :habitat } else { :water }
 }
 
-// Returns the terrain of all the cells, if it's the same.
-pub fn Ground.uniform(self) -> Terrain? {
-  terrain = @terrain(0, 0)
-  if self == Ground.filled(terrain) { terrain } else { none }
+// Does the same for a row of corners.
+pub inline fn Ground.copy_row(self, y: Offset, edit cells: [Terrain]) {
+  require cells.size <= tile_side
+
+  if @uniform is some(terrain) {
+    cells.fill(terrain)
+  } else {
+    for x in 0..cells.size { cells[x] = @terrain(x, y) }
+  }
 }
 
 pub inline fn Ground.corner_row(self, tile: Tile, y: Offset) -> CornerRow {
@@ -114,7 +123,7 @@ inline fn rim_corners(tile: Tile, y: Offset) -> u32 {
 pub inline fn has_bit(bits: u32, x: Offset) -> Bool { (bits >> x) & 1 == 1 }
 
 pub fn Ground.write(self, edit writer: Writer) {
-  if @uniform() is some(terrain) {
+  if @uniform is some(terrain) {
     writer.put(Int(terrain), 2)
   } else {
     writer.put(mixed, 2)
@@ -127,7 +136,7 @@ pub fn Ground.read(edit reader: Reader) -> Ground fails Damaged {
   kind = codes.read_bits(edit reader, 2)
   if kind < mixed { return Ground.filled(Terrain.all[kind]) }
   land = read_plane(edit reader)
-  Ground { land, habitat: read_plane(edit reader) }
+  Ground { land, habitat: read_plane(edit reader), uniform: none }
 }
 
 fn write_plane(edit writer: Writer, plane: Plane) {

@@ -34,7 +34,7 @@ test "a rock holds its four corners, and ties them together" {
 
 test "a cell in the next tile counts for the corner that it touches" {
   ground = ground_of(inner, (x, y) => if x == 15 and y == 15 { :habitat } else { :water })
-  expect ground.uniform() is none
+  expect ground.uniform is none
   expect ground.corner_row(inner, 0).on_habitat == 1
 }
 

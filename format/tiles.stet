@@ -7,6 +7,7 @@
 //   a code for each corner that isn't tied to an earlier one, from west to east and south to north
 //
 // A corner's code is the zigzag of its level minus the prediction, both in that corner's own steps.
+// A tile that's all land has just its ground, and a code of order 16 for the zigzag of its level.
 
 import cursor/low_bits { Reader, Writer }
 import ../flow/grid { Span, Tile, tile_side }
@@ -25,10 +26,20 @@ type Predictor = straight | curved
 type Context = seed | border | held | habitat | water
 
 const context_count = 5
+const dry_order = 16
 
 type Orders = [Order; context_count]
 
+// Writes a tile that's all land.
+pub fn write_dry(edit writer: Writer, level: Level) {
+  Ground.filled(:land).write(edit writer)
+  codes.write(edit writer, codes.zigzag(level), dry_order)
+}
+
+// Writes any other tile.
 pub fn write(edit writer: Writer, tile: Tile, ground: Ground, steps: Steps, exact: Levels) {
+  require ground.uniform != :land
+
   rounded = round(tile, ground, steps, exact)
   predictor = choose_predictor(tile, ground, steps, rounded)
   var known: Levels = [[0; tile_side]; tile_side], misses = Misses {}
@@ -60,6 +71,12 @@ pub fn read(bytes: [u8], tile: Tile, steps: Steps, rows: Span, edit levels: Leve
     fails Damaged {
   var reader = low_bits.reader(bytes), orders: Orders = [0; context_count]
   ground = Ground.read(edit reader)
+  if ground.uniform == :land {
+    level = level_of(codes.unzigzag(codes.read(edit reader, dry_order)), 1)
+    for y in 0..rows { levels[y] = [level; tile_side] }
+    return ground
+  }
+
   predictor = Predictor.all[codes.read_bits(edit reader, 1)]
   for edit order in orders {
     order = Order.of(codes.read(edit reader, 0)) else fail :malformed

@@ -58,3 +58,11 @@ test "a current that bends steadily takes under three bits for each corner" {
   expect bytes.size <= 80
   expect read_back(bytes, steps)[15][14] == 900 * 14 * 15
 }
+
+test "a dry tile is just its exact level" {
+  var writer = Writer.new()
+  write_dry(edit writer, -1003)
+  bytes = writer.finish()
+  expect bytes.size == 3
+  expect read_back(bytes, Steps { water: 100, habitat: 10 }) == [[-1003; tile_side]; tile_side]
+}

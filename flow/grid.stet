@@ -37,6 +37,11 @@ pub fn Tile.columns(self) -> Span { min(@grid.width + 1 - @x, tile_side) }
 
 pub fn Tile.rows(self) -> Span { min(@grid.height + 1 - @y, tile_side) }
 
+// Whether any of its corners is on the grid's rim. If not, it has its full size.
+pub fn Tile.touches_rim(self) -> Bool {
+  @x == 0 or @y == 0 or @x + tile_side > @grid.width or @y + tile_side > @grid.height
+}
+
 expect Grid { width: 15, height: 16 }.tile_count() == 2
 expect Grid { width: 40, height: 16 }.tile_of(Corner { x: 33, y: 16 }).number() == 5
 expect Grid { width: 40, height: 16 }.tile_of(Corner { x: 33, y: 16 }).columns() == 9

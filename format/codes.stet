@@ -9,6 +9,9 @@ import cursor/low_bits { Reader, Writer }
 
 pub const max_order = 62
 
+// A Reader's peek returns at least this many bits.
+const peek_size = 57
+
 pub type Order = Int where 0 <= it <= max_order
 pub type Unsigned = Int where 0 <= it < 1 << max_order
 pub type Signed = Int where -(1 << 61) <= it < 1 << 61
@@ -31,7 +34,7 @@ pub Damaged is Shown {
 // Turns 0, -1, 1, -2, 2… into 0, 1, 2, 3, 4…
 pub inline fn zigzag(number: Signed) -> Unsigned { (2 * number) ^ (number >> 63) }
 
-pub inline fn unzigzag(number: Unsigned) -> Signed { (number >> 1) ^ -(number & 1) }
+pub inline fn unzigzag(number: Unsigned) -> Int { (number >> 1) ^ -(number & 1) }
 
 pub inline fn write(edit writer: Writer, number: Unsigned, order: Order) {
   sum = number + (1 << order)
@@ -48,13 +51,50 @@ pub inline fn write(edit writer: Writer, number: Unsigned, order: Order) {
 
 pub inline fn read(edit reader: Reader, order: Order) -> Unsigned fails Damaged {
   word = reader.peek()
-  zeros = word.trailing_zeros()
-  width = zeros + order
-  if zeros + 1 + width > 57 { return read_long(edit reader, order) }
+  size = code_size(word, order)
+  if size > peek_size { return read_long(edit reader, order) }
+  skip(edit reader, size)
+  code_number(word, order)
+}
 
-  reader.skip(zeros + 1 + width) catch _ { fail :malformed }
-  low = (word >> (zeros + 1)) & ((u64(1) << width) - 1)
-  Int(low) + (1 << width) - (1 << order)
+// Reads `count` codes, and calls `visit` with each one's position and number. It's faster than
+// `read`, since it takes all the codes that it can from one peek.
+pub inline fn read_many(
+  edit reader: Reader,
+  count: Size,
+  order: Order,
+  visit: fn(Int, Unsigned) fails Damaged,
+) fails Damaged {
+  var word = reader.peek(), used = 0
+  for at in 0..count {
+    size = code_size(word, order)
+    if used + size <= peek_size {
+      visit(at, code_number(word, order))
+      word >>= size
+      used += size
+    } else {
+      skip(edit reader, used)
+      visit(at, read(edit reader, order))
+      (word, used) = (reader.peek(), 0)
+    }
+  }
+
+  skip(edit reader, used)
+}
+
+// The number of bits in the code that `word` starts with.
+inline fn code_size(word: u64, order: Order) -> Int { 2 * word.trailing_zeros() + order + 1 }
+
+inline fn code_number(word: u64, order: Order) -> Unsigned {
+  require code_size(word, order) <= peek_size
+
+  zeros = word.trailing_zeros()
+  top = 1 << (zeros + order)
+  top + (Int(word >> (zeros + 1)) & (top - 1)) - (1 << order)
+}
+
+inline fn skip(edit reader: Reader, count: Int) fails Damaged {
+  reader.skip(count) catch _ { fail :malformed }
 }
 
 // Reads a code that's too long for one peek.

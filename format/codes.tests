@@ -43,3 +43,15 @@ test "a code for too large a number is refused" {
 }
 
 expect [0, -1, 1, -2, 2].map(number => zigzag(number)) == [0, 1, 2, 3, 4]
+
+test "read_many reads what was written, and stops at its end" (
+  numbers: List<Unsigned>,
+  order: Order,
+) {
+  var writer = Writer.new(), found = List<Unsigned>()
+  for number in numbers + [7] { write(edit writer, number, order) }
+  bytes = writer.finish()
+  var reader = low_bits.reader(bytes)
+  read_many(edit reader, numbers.size, order, (_, number) => found.push(number))
+  expect found == numbers and read(edit reader, order) == 7
+}

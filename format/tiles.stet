@@ -37,21 +37,38 @@ pub fn write_dry(edit writer: Writer, level: Level) {
 }
 
 // Writes any other tile.
-pub fn write(edit writer: Writer, tile: Tile, ground: Ground, steps: Steps, exact: Levels) {
+pub simd fn write(edit writer: Writer, tile: Tile, ground: Ground, steps: Steps, exact: Levels) {
   require ground.uniform != :land
 
+  var misses = Misses {}
+  predictor = if open_water(tile, ground, steps) is some(open) {
+    find_open_misses(tile, ground, open, exact, edit misses)
+  } else {
+    find_misses(tile, ground, steps, exact, edit misses)
+  }
+
+  ground.write(edit writer)
+  writer.put(Int(predictor), 1)
+  misses.write(edit writer)
+}
+
+fn find_misses(
+  tile: Tile,
+  ground: Ground,
+  steps: Steps,
+  exact: Levels,
+  edit misses: Misses,
+) -> Predictor {
   rounded = round(tile, ground, steps, exact)
   predictor = choose_predictor(tile, ground, steps, rounded)
-  var known: Levels = [[0; tile_side]; tile_side], misses = Misses {}
+  var known: Levels = [[0; tile_side]; tile_side]
   walk(tile, ground, steps, predictor, tile.rows(), edit known, guess => {
     level = rounded[guess.y][guess.x]
     misses.push(guess.context, level / guess.step - guess.count)
     level
   })
 
-  ground.write(edit writer)
-  writer.put(Int(predictor), 1)
-  misses.write(edit writer)
+  predictor
 }
 
 fn round(tile: Tile, ground: Ground, steps: Steps, take levels: Levels) -> Levels {
@@ -67,12 +84,12 @@ fn round(tile: Tile, ground: Ground, steps: Steps, take levels: Levels) -> Level
 }
 
 // Reads a tile's first `rows` rows, and returns its ground.
-pub fn read(bytes: [u8], tile: Tile, steps: Steps, rows: Span, edit levels: Levels) -> Ground
+pub simd fn read(bytes: [u8], tile: Tile, steps: Steps, rows: Span, edit levels: Levels) -> Ground
     fails Damaged {
   var reader = low_bits.reader(bytes), orders: Orders = [0; context_count]
   ground = Ground.read(edit reader)
   if ground.uniform == :land {
-    level = level_of(codes.unzigzag(codes.read(edit reader, dry_order)), 1)
+    level = corrected(0, codes.read(edit reader, dry_order), 1)
     for y in 0..rows { levels[y] = [level; tile_side] }
     return ground
   }
@@ -82,16 +99,22 @@ pub fn read(bytes: [u8], tile: Tile, steps: Steps, rows: Span, edit levels: Leve
     order = Order.of(codes.read(edit reader, 0)) else fail :malformed
   }
 
+  if open_water(tile, ground, steps) is some(open) {
+    read_open(edit reader, open, predictor, orders, rows, edit levels)
+    return ground
+  }
+
   walk(tile, ground, steps, predictor, rows, edit levels, guess => {
-    miss = codes.unzigzag(codes.read(edit reader, orders[Int(guess.context)]))
-    level_of(guess.count + miss, guess.step)
+    code = codes.read(edit reader, orders[Int(guess.context)])
+    corrected(guess.count * guess.step, code, guess.step)
   })
 
   ground
 }
 
-inline fn level_of(count: Int, step: Step) -> Level fails Damaged {
-  level = count.checked_mul(step) else fail :malformed
+inline fn corrected(predicted: Int, code: Unsigned, step: Step) -> Level fails Damaged {
+  miss = codes.unzigzag(code).checked_mul(step) else fail :malformed
+  level = miss.checked_add(predicted) else fail :malformed
   Level.of(level) else fail :malformed
 }
 
@@ -181,6 +204,63 @@ inline fn rise(levels: Levels, x: Offset, y: Offset) -> Int {
   require y > 0
 
   levels[y][x] - levels[y - 1][x]
+}
+
+// A tile whose corners are all rounded alike, as most wet ones are. Each prediction there is
+// already a whole number of steps, so the next two functions get the same codes as `walk` without
+// dividing.
+data OpenWater { context: Context, step: Step }
+
+fn open_water(tile: Tile, ground: Ground, steps: Steps) -> OpenWater? {
+  if tile.touches_rim() { return none }
+  match try ground.uniform {
+    :land => none
+    :water => OpenWater { context: :water, step: steps.water }
+    :habitat => OpenWater { context: :habitat, step: steps.habitat }
+  }
+}
+
+fn find_open_misses(
+  tile: Tile,
+  ground: Ground,
+  open: OpenWater,
+  exact: Levels,
+  edit misses: Misses,
+) -> Predictor {
+  var counts = exact
+  for edit row in counts {
+    for edit count in row { count = in_steps(count, open.step) }
+  }
+
+  predictor = choose_predictor(tile, ground, Steps { water: 1, habitat: 1 }, counts)
+  for y in 0..tile_side {
+    for x in 0..tile_side {
+      misses.push(context_of(x, y, open.context), counts[y][x] - predict(predictor, counts, x, y))
+    }
+  }
+
+  predictor
+}
+
+inline fn read_open(
+  edit reader: Reader,
+  open: OpenWater,
+  predictor: Predictor,
+  orders: Orders,
+  rows: Span,
+  edit levels: Levels,
+) fails Damaged {
+  for y in 0..rows {
+    for x in 0..(if y == 0 { tile_side } else { 1 }) {
+      code = codes.read(edit reader, orders[Int(context_of(x, y, open.context))])
+      levels[y][x] = corrected(predict(predictor, levels, x, y), code, open.step)
+    }
+
+    if y == 0 { continue }
+    codes.read_many(edit reader, tile_side - 1, orders[Int(open.context)], (at, code) => {
+      levels[y][at + 1] = corrected(predict(predictor, levels, at + 1, y), code, open.step)
+    })
+  }
 }
 
 // How far off each prediction was. They wait here until the best orders are known.

@@ -66,3 +66,23 @@ test "a dry tile is just its exact level" {
   expect bytes.size == 3
   expect read_back(bytes, Steps { water: 100, habitat: 10 }) == [[-1003; tile_side]; tile_side]
 }
+
+// With equal steps, a little habitat changes no level, but it sends the tile through `walk`.
+test "open water's shortcut gives the same levels as the general path" (
+  step: Step,
+  first: i32,
+  rest: List<i32>,
+) {
+  steps = Steps { water: step, habitat: step }
+  pattern = rest + [first]
+  grounds = [
+    ground_of((_, _) => :water),
+    ground_of((x, _) => if x == 3 { :habitat } else { :water }),
+  ]
+  expect grounds.map(around => open_water(inner, around, steps) is none) == [false, true]
+  found = grounds.map(around => {
+    read_back(written(around, steps, (x, y) => pattern[(y * tile_side + x) % pattern.size]), steps)
+  })
+
+  expect found[0] == found[1]
+}

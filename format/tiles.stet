@@ -14,21 +14,10 @@ import ../flow/grid { Span, Tile, tile_side }
 import ../flow/stream { Level, Levels, Step, Steps, in_steps }
 import ./codes { Damaged, Order, Unsigned }
 import ./ground { CornerRow, Ground, Offset, has_bit }
+import ./contexts { Context, Misses, Orders, context_count, context_of }
+import ./prediction { Predictor, predict }
 
-// Both predict the flow across the edge that ends at a corner, coming from the south. `straight`
-// says that it's the same as its western neighbor's. `curved` says that it has changed since the
-// last row as that neighbor's did, which follows a bend better but magnifies the noise of rounding.
-type Predictor = straight | curved
-
-// Corners whose codes tend to be of one size. The seeds are a tile's first corner and its two
-// neighbors, which come before there's a slope to predict from. The border is the rest of its first
-// row and column.
-type Context = seed | border | held | habitat | water
-
-const context_count = 5
 const dry_order = 16
-
-type Orders = [Order; context_count]
 
 // Writes a tile that's all land.
 pub fn write_dry(edit writer: Writer, level: Level) {
@@ -40,7 +29,7 @@ pub fn write_dry(edit writer: Writer, level: Level) {
 pub simd fn write(edit writer: Writer, tile: Tile, ground: Ground, steps: Steps, exact: Levels) {
   require ground.uniform != :land
 
-  var misses = Misses {}
+  var misses = Misses.new()
   predictor = if open_water(tile, ground, steps) is some(open) {
     find_open_misses(tile, ground, open, exact, edit misses)
   } else {
@@ -164,10 +153,6 @@ inline fn rounding(row: CornerRow, x: Offset, y: Offset, steps: Steps) -> (Conte
   (context_of(x, y, :water), steps.water)
 }
 
-inline fn context_of(x: Offset, y: Offset, inside: Context) -> Context {
-  if x + y < 2 { :seed } else if x == 0 or y == 0 { :border } else { inside }
-}
-
 // Estimates each predictor's cost in bits from a sample of the corners. A poor choice only costs
 // space.
 fn choose_predictor(tile: Tile, ground: Ground, steps: Steps, levels: Levels) -> Predictor {
@@ -184,26 +169,6 @@ fn choose_predictor(tile: Tile, ground: Ground, steps: Steps, levels: Levels) ->
   }
 
   if saving > 0 { :curved } else { :straight }
-}
-
-// Along the tile's first row and column, each flow is predicted to be the same as the one before.
-inline fn predict(predictor: Predictor, levels: Levels, x: Offset, y: Offset) -> Int {
-  if x > 0 and y > 0 {
-    straight = levels[y - 1][x] + rise(levels, x - 1, y)
-    if predictor is :straight or y == 1 { return straight }
-    return straight + rise(levels, x, y - 1) - rise(levels, x - 1, y - 1)
-  }
-
-  if x > 1 { return 2 * levels[0][x - 1] - levels[0][x - 2] }
-  if y > 1 { return 2 * levels[y - 1][0] - levels[y - 2][0] }
-  if x + y == 1 { levels[0][0] } else { 0 }
-}
-
-// The eastward flow across the edge that's south of a corner.
-inline fn rise(levels: Levels, x: Offset, y: Offset) -> Int {
-  require y > 0
-
-  levels[y][x] - levels[y - 1][x]
 }
 
 // A tile whose corners are all rounded alike, as most wet ones are. Each prediction there is
@@ -260,42 +225,5 @@ inline fn read_open(
     codes.read_many(edit reader, tile_side - 1, orders[Int(open.context)], (at, code) => {
       levels[y][at + 1] = corrected(predict(predictor, levels, at + 1, y), code, open.step)
     })
-  }
-}
-
-// How far off each prediction was. They wait here until the best orders are known.
-type Misses {
-  numbers: [Unsigned; tile_side * tile_side] = [0; tile_side * tile_side],
-  contexts: [Context; tile_side * tile_side] = [:seed; tile_side * tile_side],
-  count: Size = 0,
-}
-
-inline fn Misses.push(edit self, context: Context, miss: Int) {
-  @numbers[@count] = codes.zigzag(miss)
-  @contexts[@count] = context
-  @count += 1
-}
-
-// The best order for some numbers is close to their mean width in bits.
-fn Misses.orders(self) -> Orders {
-  var widths = [0; context_count], counts = [0; context_count], orders: Orders = [0; context_count]
-  for at in 0..@count {
-    context = Int(@contexts[at])
-    widths[context] += u64(@numbers[at]).bit_width()
-    counts[context] += 1
-  }
-
-  for context, count in counts {
-    if count > 0 { orders[context] = widths[context] / count }
-  }
-
-  orders
-}
-
-fn Misses.write(self, edit writer: Writer) {
-  orders = @orders()
-  for order in orders { codes.write(edit writer, order, 0) }
-  for at in 0..@count {
-    codes.write(edit writer, @numbers[at], orders[Int(@contexts[at])])
   }
 }

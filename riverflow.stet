@@ -19,8 +19,6 @@ import ./format/container { Builder, Container }
 import ./format/ground { Ground }
 import ./format/tiles
 
-pub type Step = stream.Step
-
 pub const max_flow = model.max_flow
 
 pub type Model = model.Model
@@ -28,6 +26,7 @@ pub type Terrain = model.Terrain
 pub type Cell = model.Cell
 pub type Corner = model.Corner
 pub type Current = model.Current
+pub type Step = stream.Step
 pub type Steps = stream.Steps
 pub type Refusal = model.Refusal
 pub type Damaged = codes.Damaged
@@ -66,6 +65,8 @@ pub type Packed { container: Container }
 
 // Tests the checksum and reads the directory, but decodes no flows.
 pub fn Packed.open(bytes: [u8]) -> Packed fails Damaged {
+  claim never panics
+
   Packed { container: Container.open(bytes) }
 }
 
@@ -85,6 +86,7 @@ pub OutsideGrid is Shown {
 // Returns the flows across a cell's four edges. It decodes only the tiles that hold its corners.
 pub fn Packed.current(self, cell: Cell) -> Current fails OutsideGrid | Damaged {
   claim if succeeds { result.balances() }
+  claim never panics
 
   size = @container.grid
   Cell { x, y } = cell
@@ -111,6 +113,8 @@ pub fn Packed.current(self, cell: Cell) -> Current fails OutsideGrid | Damaged {
 // as you look downstream, `left` is on your left. Its cost doesn't depend on how far apart they
 // are.
 pub fn Packed.discharge(self, left: Corner, right: Corner) -> Int fails OutsideGrid | Damaged {
+  claim never panics
+
   @level(left) - @level(right)
 }
 
@@ -125,6 +129,8 @@ fn Packed.level(self, corner: Corner) -> Level fails OutsideGrid | Damaged {
 }
 
 fn Packed.read_tile(self, tile: Tile, rows: Span, edit levels: Levels) -> Ground fails Damaged {
+  proved require tile.grid == @container.grid
+
   tiles.read(@container.bytes_from(tile), tile, @container.steps, rows, edit levels)
 }
 
@@ -145,6 +151,8 @@ const bytes_per_row = 80
 // a `limit` on the model's size in bytes.
 pub fn Packed.decompress(self, limit: Size = system.default_decode_limit) -> Model
     fails Damaged | OverLimit {
+  claim never panics
+
   size = @container.grid
   needed = i128(size.width * bytes_per_cell + bytes_per_row) * size.height
   if needed > limit { fail OverLimit { needed, limit } }
@@ -164,17 +172,26 @@ pub fn Packed.decompress(self, limit: Size = system.default_decode_limit) -> Mod
 }
 
 // One row of tiles, with each corner's level and the terrain to its southeast.
-type Band { levels: List<List<Level>>, terrain: List<List<Terrain>> }
+type Band { width: Size, levels: List<List<Level>>, terrain: List<List<Terrain>> }
+  claim @levels.size == @terrain.size
+  claim every row in @levels { row.size == @width + 1 }
+  claim every row in @terrain { row.size == @width + 1 }
 
 fn Band.new(size: Grid) -> Band {
   rows = min(size.height + 1, tile_side)
   Band {
+    width: size.width,
     levels: List.filled(rows, List.filled(size.width + 1, Level(0))),
     terrain: List.filled(rows, List.filled(size.width + 1, Terrain.land)),
   }
 }
 
-fn Band.read(edit self, source: Packed, first_y: Int) fails Damaged {
+fn Band.read(edit self, source: Packed, first_y: Size) fails Damaged {
+  proved require @width == source.width() and first_y <= source.height()
+  proved require @levels.size == min(source.height() + 1, tile_side)
+  claim @width == old @width and @levels.size == old @levels.size
+  claim never panics
+
   var levels: Levels = [[0; tile_side]; tile_side]
   for first_x in 0..=source.container.grid.width by tile_side {
     tile = Tile { grid: source.container.grid, x: first_x, y: first_y }

@@ -1,7 +1,7 @@
 // Divides a grid's corners into square tiles. Each corner belongs to just one tile, so the cells on
 // either side of a seam can never disagree about it.
 
-import ./model { Corner }
+import ./model { Corner, Model }
 
 // Larger tiles would pack a little better, but a query has to decode a tile.
 pub const tile_side = 16
@@ -15,6 +15,10 @@ pub data Grid { width: Extent, height: Extent }
 
 // x and y are those of its southwest corner.
 pub data Tile { grid: Grid, x: Position, y: Position } where x <= grid.width and y <= grid.height
+
+pub spec fn Grid.fits(self, model: Model) -> Bool {
+  model.has_right_shape() and model.width() == @width and model.height() == @height
+}
 
 pub fn Grid.has(self, corner: Corner) -> Bool {
   0 <= corner.x <= @width and 0 <= corner.y <= @height
@@ -31,7 +35,11 @@ fn Grid.tiles_across(self) -> Extent { @width / tile_side + 1 }
 pub fn Grid.tile_count(self) -> Int { @tiles_across() * (@height / tile_side + 1) }
 
 // Tiles are numbered from west to east, and then from south to north.
-pub fn Tile.number(self) -> Int { @y / tile_side * @grid.tiles_across() + @x / tile_side }
+pub fn Tile.number(self) -> Int {
+  claim 0 <= result < @grid.tile_count()
+
+  @y / tile_side * @grid.tiles_across() + @x / tile_side
+}
 
 pub fn Tile.columns(self) -> Span { min(@grid.width + 1 - @x, tile_side) }
 

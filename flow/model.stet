@@ -1,7 +1,5 @@
 // A flow model as its users see it, and the reasons for refusing one.
 
-must only panic explicitly
-
 // The most water that may pass between two corners. It leaves room in 64 bits for the sums that
 // round and predict the stream function.
 pub const max_flow = 100_000_000_000_000_000

@@ -42,11 +42,14 @@ pub inline fn in_steps(value: Int, step: Step) -> Int {
 
 // Returns the level one row to the north of `level`, which is that of corner (x, y).
 inline fn north_of(model: Model, x: Size, y: Size, level: Level) -> Level fails Refusal {
-  checked_level(level + model.eastward[y][x], Cell { x: max(x - 1, 0), y })
+  checked_level(level.checked_add(model.eastward[y][x]), Cell { x: max(x - 1, 0), y })
 }
 
 // Returns the level of the westernmost corner in each row.
 pub fn west_rim_levels(model: Model) -> List<Level> fails Refusal {
+  proved require model.has_right_shape()
+  claim if succeeds { result.size == model.height() + 1 }
+
   var levels: List<Level> = [0]
   for y in 0..model.height() { levels.push(north_of(model, 0, y, levels[y])) }
   levels
@@ -54,9 +57,12 @@ pub fn west_rim_levels(model: Model) -> List<Level> fails Refusal {
 
 // Returns the levels of the corners in row y, given the westernmost.
 pub fn row_levels(model: Model, y: Size, first: Level) -> List<Level> fails Refusal {
+  proved require model.has_right_shape() and y <= model.height()
+  claim if succeeds { result.size == model.width() + 1 }
+
   var levels: List<Level> = [first]
   for x, flow in model.northward[y] {
-    levels.push(checked_level(levels[x] - flow, Cell { x, y: max(y - 1, 0) }))
+    levels.push(checked_level(levels[x].checked_sub(flow), Cell { x, y: max(y - 1, 0) }))
   }
 
   levels
@@ -64,6 +70,8 @@ pub fn row_levels(model: Model, y: Size, first: Level) -> List<Level> fails Refu
 
 // Works out a tile's exact levels, given those of the whole row of corners that it starts in.
 pub fn fill_tile(model: Model, tile: Tile, row: [Level], edit levels: Levels) fails Refusal {
+  proved require tile.grid.fits(model) and row.size == model.width() + 1
+
   columns = tile.columns()
   levels[0][..columns].copy_from(row[tile.x..tile.x + columns])
   for y in 1..tile.rows() {
@@ -73,7 +81,8 @@ pub fn fill_tile(model: Model, tile: Tile, row: [Level], edit levels: Levels) fa
   }
 }
 
-inline fn checked_level(level: Int, beside: Cell) -> Level fails Refusal {
+inline fn checked_level(sum: Int?, beside: Cell) -> Level fails Refusal {
+  level = sum else fail :too_large(beside)
   if not (-max_flow <= level <= max_flow) { fail :too_large(beside) }
   level
 }

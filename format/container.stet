@@ -24,6 +24,7 @@ const checksum_size = 4
 const size_order = 5
 
 pub type Builder { directory: Writer, tiles: List<u8> = [], last_start: Size = 0 }
+  claim @last_start <= @tiles.size
 
 pub fn Builder.new(grid: Grid, steps: Steps) -> Builder {
   var header = copy magic.bytes
@@ -60,6 +61,8 @@ pub type Container {
   tiles: List<u8>,
   starts: List<Size>,
 }
+  claim @starts.size == @grid.tile_count()
+  claim every start in @starts { start <= @tiles.size }
 
 pub fn Container.open(bytes: [u8]) -> Container fails Damaged {
   body = checked_body(bytes)
@@ -75,7 +78,11 @@ pub fn Container.open(bytes: [u8]) -> Container fails Damaged {
 }
 
 // Returns the bytes from a tile's start to the end of the last tile.
-pub fn Container.bytes_from(self, tile: Tile) -> [u8] { @tiles[@starts[tile.number()]..] }
+pub fn Container.bytes_from(self, tile: Tile) -> [u8] {
+  proved require tile.grid == @grid
+
+  @tiles[@starts[tile.number()]..]
+}
 
 // Returns all but the checksum.
 fn checked_body(bytes: [u8]) -> [u8] fails Damaged {
@@ -88,10 +95,16 @@ fn checked_body(bytes: [u8]) -> [u8] fails Damaged {
 
 // Returns each tile's start, and the bytes that follow the directory. The list grows as entries are
 // read, so a header can't claim more memory than its file backs.
-fn read_directory(bytes: [u8], tile_count: Int) -> (List<Size>, [u8]) fails Damaged {
+fn read_directory(bytes: [u8], tile_count: Size) -> (List<Size>, [u8]) fails Damaged {
+  claim if succeeds {
+    result.0.size == tile_count and result.0.all(start => start <= result.1.size)
+  }
+
   var reader = low_bits.reader(bytes), starts = List<Size>()
   var start: Size = 0, end: Size = 0
   for _ in 0..tile_count {
+    invariant start <= end and starts.all(earlier => earlier <= end)
+
     if codes.read_flag(edit reader) {
       size = codes.read(edit reader, size_order)
       if size > bytes.size - end { fail :malformed }

@@ -2,7 +2,7 @@
 
 import cursor/low_bits { Writer }
 import ../flow/grid { tile_side }
-import ./codes { Order, Unsigned }
+import ./codes { Order, Signed, Unsigned }
 import ./ground { Offset }
 
 // Corners whose codes tend to be of one size. The seeds are a tile's first corner and its two
@@ -24,11 +24,12 @@ pub type Misses {
   numbers: [Unsigned; tile_corners] = [0; tile_corners],
   contexts: [Context; tile_corners] = [:seed; tile_corners],
   count: Size = 0,
-}
+} where count <= tile_corners
 
 pub inline fn Misses.new() -> Misses { Misses {} }
 
-pub inline fn Misses.push(edit self, context: Context, miss: Int) {
+pub inline fn Misses.push(edit self, context: Context, miss: Signed) {
+  if @count == tile_corners { panic("a corner has at most one code") }
   @numbers[@count] = codes.zigzag(miss)
   @contexts[@count] = context
   @count += 1
@@ -44,7 +45,10 @@ fn Misses.orders(self) -> Orders {
   }
 
   for context, count in counts {
-    if count > 0 { orders[context] = widths[context] / count }
+    if count > 0 {
+      orders[context] =
+        Order.of(widths[context] / count) else panic("no number is wider than max_order")
+    }
   }
 
   orders

@@ -37,6 +37,8 @@ pub data CornerRow {
 }
 
 pub simd fn Ground.of(model: Model, tile: Tile) -> Ground {
+  proved require tile.grid.fits(model)
+
   var ground = Ground.filled(:water)
   for y in 0..ground_side {
     row = model.terrain[(tile.y + y - 1).clamp(0, tile.grid.height - 1)]
@@ -153,7 +155,9 @@ fn write_plane(edit writer: Writer, plane: Plane) {
       writer.put(1, 1)
       writer.put(start, 5)
       codes.write(edit writer, length - 1, 0)
-      changed ^= run_of(start, length)
+
+      // Adding the run's lowest bit carries through the run, and so clears it.
+      changed &= changed +% (u32(1) << start)
     }
 
     writer.put(0, 1)

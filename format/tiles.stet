@@ -65,7 +65,8 @@ fn round(tile: Tile, ground: Ground, steps: Steps, take levels: Levels) -> Level
     row = ground.corner_row(tile, y)
     for x in 0..tile.columns() {
       (_, step) = rounding(row, x, y, steps)
-      levels[y][x] = in_steps(levels[y][x], step) * step
+      rounded = in_steps(levels[y][x], step) * step
+      levels[y][x] = Level.of(rounded) else panic("an exact level is at most max_flow")
     }
   }
 

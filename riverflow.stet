@@ -33,6 +33,12 @@ pub type Damaged = codes.Damaged
 
 // Packs a model into bytes for `Packed.open`, or refuses it and names a cell that's at fault.
 pub fn compress(river: Model, steps: Steps) -> List<u8> fails Refusal {
+  claim if succeeds { river.is_watertight() }
+
+  // Nobody is sent to mend a cell that has nothing wrong with it.
+  claim if fails :unbalanced(cell, _) { river.is_unbalanced_at(cell) }
+  claim if fails :crosses_bank(cell) { river.floods(cell) }
+
   river.validate()
   width = grid.Extent.of(river.width()) else fail :wrong_shape
   height = grid.Extent.of(river.height()) else fail :wrong_shape
@@ -151,6 +157,7 @@ const bytes_per_row = 80
 // a `limit` on the model's size in bytes.
 pub fn Packed.decompress(self, limit: Size = system.default_decode_limit) -> Model
     fails Damaged | OverLimit {
+  claim if succeeds { result.is_watertight() }
   claim never panics
 
   size = @container.grid

@@ -35,7 +35,7 @@ pub Cell is Shown {
 pub Refusal is Shown {
   fn text(self) -> Text {
     match self {
-      :wrong_shape => "a model needs a rectangle of at least one cell, and one flow for each edge"
+      :wrong_shape => "a model needs 1 to 2^32 - 1 cells each way, and one flow for each edge"
       :unbalanced(cell, surplus) => "{cell} doesn't balance: inflow minus outflow is {surplus}"
       :crosses_bank(cell) => "{cell} is land, but water crosses one of its edges"
       :too_large(cell) => "a flow or a discharge at {cell} is over {max_flow}"
@@ -79,6 +79,26 @@ pub spec fn Model.current_at(self, x: Int, y: Int) -> Current {
   }
 }
 
+// Whether every cell balances, and no water crosses an edge of any land cell.
+pub spec fn Model.is_watertight(self) -> Bool {
+  @has_right_shape() and every y in 0..@height() {
+    every x in 0..@width() {
+      @current_at(x, y).balances() and (@terrain[y][x] is not :land or @current_at(x, y).is_still())
+    }
+  }
+}
+
+pub spec fn Model.is_unbalanced_at(self, cell: Cell) -> Bool {
+  @has_right_shape() and @has(cell.x, cell.y) and not @current_at(cell.x, cell.y).balances()
+}
+
+pub spec fn Model.floods(self, cell: Cell) -> Bool {
+  @has_right_shape()
+    and @has(cell.x, cell.y)
+    and @terrain[cell.y][cell.x] is :land
+    and not @current_at(cell.x, cell.y).is_still()
+}
+
 // Whether nothing is wrong with a cell.
 pub spec fn is_sound(terrain: Terrain, current: Current) -> Bool {
   current.balances()
@@ -96,17 +116,8 @@ pub fn Model.validate(self) fails Refusal {
       every x in 0..@width() { is_sound(@terrain[y][x], @current_at(x, y)) }
     })
 
-  // Nobody is sent to mend a cell that has nothing wrong with it.
-  claim if fails :unbalanced(cell, _) {
-    @has_right_shape() and @has(cell.x, cell.y) and not @current_at(cell.x, cell.y).balances()
-  }
-
-  claim if fails :crosses_bank(cell) {
-    @has_right_shape()
-      and @has(cell.x, cell.y)
-      and @terrain[cell.y][cell.x] is :land
-      and not @current_at(cell.x, cell.y).is_still()
-  }
+  claim if fails :unbalanced(cell, _) { @is_unbalanced_at(cell) }
+  claim if fails :crosses_bank(cell) { @floods(cell) }
 
   if not @has_right_shape() { fail :wrong_shape }
   for y, row in @terrain {

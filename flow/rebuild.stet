@@ -5,6 +5,19 @@ import ./stream { Level }
 
 // `levels` are those of the corners along the north side of the last row.
 pub type Rebuilder { model: Model, levels: List<Level> }
+  claim @levels.size > 1
+  claim @model.eastward.size == @model.height() and @model.northward.size == @model.height() + 1
+  claim every row in @model.terrain { row.size == @width() }
+  claim every row in @model.eastward { row.size == @width() + 1 }
+  claim every row in @model.northward { row.size == @width() }
+  claim every x in 0..@width() {
+    @model.northward[@model.height()][x] == @levels[x] - @levels[x + 1]
+  }
+  claim @model.height() == 0 or @model.is_watertight()
+
+pub spec fn Rebuilder.width(self) -> Int { @levels.size - 1 }
+
+pub spec fn Rebuilder.height(self) -> Int { @model.height() }
 
 // Levels that would send water over land.
 pub data Leak {}
@@ -12,6 +25,7 @@ pub data Leak {}
 // Starts from the levels along the south rim.
 pub fn Rebuilder.new(levels: [Level]) -> Rebuilder {
   require levels.size > 1
+  claim result.width() == levels.size - 1 and result.height() == 0
 
   Rebuilder { model: Model { terrain: [], eastward: [], northward: [northward(levels)] }, levels }
 }
@@ -19,6 +33,8 @@ pub fn Rebuilder.new(levels: [Level]) -> Rebuilder {
 // Adds a row of cells, given the levels along its north side.
 pub fn Rebuilder.add_row(edit self, terrain: [Terrain], levels: [Level]) fails Leak {
   require levels.size == @levels.size, terrain.size == levels.size - 1
+  claim @width() == old @width()
+  claim if succeeds { @height() == old @height() + 1 }
 
   if not keeps_land_dry(terrain, @levels, levels) { fail Leak {} }
   @model.terrain.push(terrain)
@@ -27,7 +43,11 @@ pub fn Rebuilder.add_row(edit self, terrain: [Terrain], levels: [Level]) fails L
   @levels.copy_from(levels)
 }
 
-pub fn Rebuilder.finish(take self) -> Model { @model }
+pub fn Rebuilder.finish(take self) -> Model {
+  claim if @height() > 0 { result.is_watertight() }
+
+  @model
+}
 
 fn northward(levels: [Level]) -> List<Int> {
   require levels.size > 0
@@ -37,6 +57,7 @@ fn northward(levels: [Level]) -> List<Int> {
 
 simd fn differences(left: [Level], right: [Level]) -> List<Int> {
   require left.size == right.size
+  claim result.size == left.size and every x, flow in result { flow == left[x] - right[x] }
 
   List.filled_by(left.size, x => left[x] - right[x])
 }
@@ -44,12 +65,25 @@ simd fn differences(left: [Level], right: [Level]) -> List<Int> {
 // Whether the four corners of each land cell have one level.
 simd fn keeps_land_dry(terrain: [Terrain], south: [Level], north: [Level]) -> Bool {
   require south.size == terrain.size + 1, north.size == south.size
+  claim if result {
+    every x, cell in terrain { cell is not :land or is_flat(south, north, x) }
+  }
 
   var leaks = 0
   for x in 0..terrain.size {
+    invariant if leaks == 0 {
+      every done in 0..x { terrain[done] is not :land or is_flat(south, north, done) }
+    }
+
     is_uneven = (south[x] != south[x + 1]) | (south[x] != north[x]) | (south[x] != north[x + 1])
     leaks += Int((terrain[x] == :land) & is_uneven)
   }
 
   leaks == 0
+}
+
+spec fn is_flat(south: [Level], north: [Level], x: Int) -> Bool {
+  require 0 <= x < south.size - 1, north.size == south.size
+
+  south[x] == south[x + 1] and south[x] == north[x] and south[x] == north[x + 1]
 }

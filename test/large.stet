@@ -1,0 +1,51 @@
+// Checks every cell of a large river, and of a very long one and a very wide one.
+
+import riverflow { Cell, Corner, Model, Packed, Steps }
+import ../examples/meander { Meander }
+
+const steps = Steps { water: 100, habitat: 10 }
+
+fn main() {
+  check(Meander { width: 4000, height: 1000, breadth: 400, discharge: 4_000_037 })
+  check(Meander { width: 200_000, height: 12, breadth: 8, discharge: 80_021 })
+  check(Meander { width: 3, height: 200_000, breadth: 150_000, discharge: 900_000_000_007 })
+}
+
+fn check(river: Meander) {
+  model = river.model()
+  packed = Packed.open(riverflow.compress(model, steps))
+  decoded = packed.decompress()
+  if decoded.terrain != model.terrain { panic("the terrain changed") }
+  for y in 0..river.height {
+    for x in 0..river.width { check_cell(model, decoded, x, y) }
+  }
+
+  for x in 0..river.width by 97 {
+    if packed.discharge(Corner { x, y: river.height }, Corner { x, y: 0 }) != river.discharge {
+      panic("the discharge changed at {x}")
+    }
+
+    y = river.height / 2
+    if packed.current(Cell { x, y }).west != decoded.eastward[y][x] {
+      panic("a query is wrong at {x}")
+    }
+  }
+}
+
+fn check_cell(model: Model, decoded: Model, x: Int, y: Int) {
+  (before, after) = (edges(model, x, y), edges(decoded, x, y))
+  if after[0] + after[2] != after[1] + after[3] { panic("({x}, {y}) doesn't balance") }
+  step = match model.terrain[y][x] {
+    :land => 1
+    :habitat => steps.habitat
+    :water => steps.water
+  }
+
+  for edge in 0..4 {
+    if (after[edge] - before[edge]).abs() >= step { panic("({x}, {y}) is off by a step") }
+  }
+}
+
+fn edges(model: Model, x: Int, y: Int) -> [Int; 4] {
+  [model.eastward[y][x], model.eastward[y][x + 1], model.northward[y][x], model.northward[y + 1][x]]
+}

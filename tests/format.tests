@@ -1,0 +1,26 @@
+import riverflow { Model, Packed, Steps, Terrain }
+import ./plain
+
+// This was written by version 1 from `sample()`. The writer and the reader share their predictions,
+// so a change to those would pass every round trip, and still spoil the files that people have
+// kept.
+const version_1: [u8] = embed "version_1.rflo"
+
+// It has dry, mixed and open tiles, a rock, and flows that suit each predictor.
+fn sample() -> Model {
+  terrain = List.filled_by(66, y => List.filled_by(50, x => {
+    if y < 18 or (x == 5 and y == 25) { Terrain.land } else if y < 31 { :habitat } else { :water }
+  }))
+
+  var levels = List.filled_by(
+    67,
+    y => List.filled_by(51, x => max(y - 18, 0) * 1013 + max(y - 48, 0) * x * 977),
+  )
+  for corner in 0..4 { levels[25 + corner / 2][5 + corner % 2] = 7501 }
+  plain.model_of(terrain, levels)
+}
+
+test "a file from version 1 still reads the same" {
+  expect Packed.open(version_1).decompress()
+    == plain.rounded(sample(), Steps { water: 100, habitat: 7 })
+}

@@ -50,7 +50,7 @@ pub fn compress(river: Model, steps: Steps) -> List<u8> fails Refusal {
     row = stream.row_levels(river, y, west_rim[y])
     for x in 0..=width by tile_side {
       tile = Tile { grid: size, x, y }
-      around = Ground.of(river, tile)
+      around = Ground.of(river.terrain, tile)
       var writer = Writer.new()
       if around.uniform == :land {
         tiles.write_dry(edit writer, row[x])

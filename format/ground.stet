@@ -9,7 +9,7 @@
 
 import cursor/low_bits { Reader, Writer }
 import ../flow/grid { Tile, tile_side }
-import ../flow/model { Model, Terrain }
+import ../flow/model { Terrain }
 import ./codes { Damaged }
 
 const ground_side = tile_side + 1
@@ -36,12 +36,13 @@ pub data CornerRow {
   on_habitat: u32,
 }
 
-pub simd fn Ground.of(model: Model, tile: Tile) -> Ground {
-  proved require tile.grid.fits(model)
+pub simd fn Ground.of(terrain: [List<Terrain>], tile: Tile) -> Ground {
+  proved require terrain.size == tile.grid.height
+  proved require every row in terrain { row.size == tile.grid.width }
 
   var ground = Ground.filled(:water)
   for y in 0..ground_side {
-    row = model.terrain[(tile.y + y - 1).clamp(0, tile.grid.height - 1)]
+    row = terrain[(tile.y + y - 1).clamp(0, tile.grid.height - 1)]
     if row.slice(tile.x - 1, tile.x + tile_side) is some(cells) {
       ground.set_row(y, cells)
     } else {

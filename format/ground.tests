@@ -1,10 +1,9 @@
 import ../flow/grid { Grid }
 
-// Only the terrain matters here, so the model has no flows.
 fn ground_of(tile: Tile, terrain_at: fn(Int, Int) -> Terrain) -> Ground {
   terrain =
     List.filled_by(tile.grid.height, y => List.filled_by(tile.grid.width, x => terrain_at(x, y)))
-  Ground.of(Model { terrain, eastward: [], northward: [] }, tile)
+  Ground.of(terrain, tile)
 }
 
 const inner = Tile { grid: Grid { width: 40, height: 40 }, x: 16, y: 16 }

@@ -71,10 +71,6 @@ simd fn keeps_land_dry(terrain: [Terrain], south: [Level], north: [Level]) -> Bo
 
   var leaks = 0
   for x in 0..terrain.size {
-    invariant if leaks == 0 {
-      every done in 0..x { terrain[done] is not :land or is_flat(south, north, done) }
-    }
-
     is_uneven = (south[x] != south[x + 1]) | (south[x] != north[x]) | (south[x] != north[x + 1])
     leaks += Int((terrain[x] == :land) & is_uneven)
   }

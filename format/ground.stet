@@ -151,6 +151,8 @@ fn write_plane(edit writer: Writer, plane: Plane) {
   for row in plane {
     var changed = row ^ previous
     while changed != 0 {
+      decreases changed
+
       start = changed.trailing_zeros()
       length = (~(changed >> start)).trailing_zeros()
       writer.put(1, 1)

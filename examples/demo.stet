@@ -25,7 +25,7 @@ fn main() {
     Console.print("  decoded: {packed.discharge(Corner { x, y: left }, Corner { x, y: right })}")
   }
 
-  for y in [11, 22] {
+  for y in [11, 23] {
     Console.print("\nFlow into cell ({x}, {y}) from the west, in {model.terrain[y][x].name}")
     Console.print("  modeled: {model.eastward[y][x]}")
     Console.print("  decoded: {packed.current(Cell { x, y }).west}")

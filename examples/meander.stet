@@ -1,46 +1,72 @@
 // Makes up a winding river with a chain of islands, in place of a solver's output. It flows east,
-// and has a strip of habitat along its north bank.
+// and has a strip of habitat along each bank.
 
 import math { tau }
+import parallel
+import random
 import riverflow { Model, Terrain }
 
 // A place across the river is an offset, from -1 at the south bank to 1 at the north bank.
 const island_offset = 0.2
-const habitat_offset = 0.7
+const habitat_offset = 0.85
+const cells_per_boulder = 500
 
-// `breadth` is the number of cells from bank to bank.
-pub data Meander { width: Size, height: Size, breadth: Size, discharge: Int }
+// `breadth` is the number of cells from bank to bank. A bed with a `roughness` has boulders, and
+// moves each corner's level by up to that much.
+pub data Meander { width: Size, height: Size, breadth: Size, discharge: Int, roughness: Size = 0 }
+
+type Rows<T> = List<List<T>>
 
 pub fn Meander.model(self) -> Model {
-  var levels =
-    List.filled_by(@height + 1, y => List.filled_by(@width + 1, x => @level(F64(x), F64(y))))
-  var terrain = List.filled(@height, List.filled(@width, Terrain.water))
-  for y, edit row in terrain {
-    for x, edit cell in row {
-      (middle_x, middle_y) = (F64(x) + 0.5, F64(y) + 0.5)
-      cell = @terrain(middle_x, middle_y)
-      if cell is :land {
-        level = @level(middle_x, middle_y)
-        levels[y][x..x + 2].fill(level)
-        levels[y + 1][x..x + 2].fill(level)
-      }
+  var terrain = parallel.filled_by(@height, y => {
+    List.filled_by(@width, x => @terrain(F64(x) + 0.5, F64(y) + 0.5))
+  })
+
+  var levels = parallel.filled_by(@height + 1, y => {
+    var rng = random.new(u64(y))
+    List.filled_by(@width + 1, x => @bank_level(terrain, x, y) else {
+      @level(F64(x), F64(y)) + rng.below(2 * @roughness + 1) - @roughness
+    })
+  })
+
+  if @roughness > 0 { drop_boulders(edit terrain, edit levels) }
+  eastward = parallel.filled_by(@height, y => {
+    List.filled_by(@width + 1, x => levels[y + 1][x] - levels[y][x])
+  })
+
+  northward = parallel.map(levels, row => List.filled_by(@width, x => row[x] - row[x + 1]))
+  Model { terrain, eastward, northward }
+}
+
+// Returns the level of any land that touches a corner.
+fn Meander.bank_level(self, terrain: Rows<Terrain>, x: Int, y: Int) -> Int? {
+  for row in max(y - 1, 0)..min(y + 1, @height) {
+    for column in max(x - 1, 0)..min(x + 1, @width) {
+      if terrain[row][column] is :land { return @level(F64(column) + 0.5, F64(row) + 0.5) }
     }
   }
 
-  Model {
-    terrain,
-    eastward: List.filled_by(
-      @height,
-      y => List.filled_by(@width + 1, x => levels[y + 1][x] - levels[y][x]),
-    ),
-    northward: levels.map(row => List.filled_by(@width, x => row[x] - row[x + 1])),
+  none
+}
+
+// A boulder is one cell of land, with water all around it.
+fn drop_boulders(edit terrain: Rows<Terrain>, edit levels: Rows<Int>) {
+  var rng = random.new(1)
+  (width, height) = (terrain[0].size, terrain.size)
+  for _ in 0..width * height / cells_per_boulder {
+    (x, y) = (1 + rng.below(width - 2), 1 + rng.below(height - 2))
+    if terrain[y - 1..y + 2].any(row => row[x - 1..x + 2].has(:land)) { continue }
+    terrain[y][x] = :land
+    level = (levels[y][x] + levels[y + 1][x + 1]) / 2
+    levels[y][x..x + 2].fill(level)
+    levels[y + 1][x..x + 2].fill(level)
   }
 }
 
 fn Meander.terrain(self, x: F64, y: F64) -> Terrain {
   offset = @offset(x, y)
   if offset.abs() >= 1.0 or (offset - island_offset).abs() < @island_radius(x) { return :land }
-  if offset > habitat_offset { :habitat } else { :water }
+  if offset.abs() > habitat_offset { :habitat } else { :water }
 }
 
 // Returns how much water passes south of a point.

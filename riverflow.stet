@@ -12,12 +12,12 @@ import system
 import cursor/low_bits { Writer }
 import ./flow/grid { Grid, Span, Tile, tile_side }
 import ./flow/model
-import ./flow/rebuild { Rebuilder }
 import ./flow/stream { Level, Levels }
 import ./format/codes
 import ./format/container { Builder, Container }
-import ./format/ground { Ground }
-import ./format/tiles
+import ./format/version_1/ground { Ground }
+import ./format/version_1/tiles
+import ./format/version_1/reading as version_1
 
 pub const max_flow = model.max_flow
 
@@ -98,21 +98,7 @@ pub fn Packed.current(self, cell: Cell) -> Current fails OutsideGrid | Damaged {
   Cell { x, y } = cell
   if not (0 <= x < size.width and 0 <= y < size.height) { fail OutsideGrid { x, y } }
 
-  var levels: Levels = [[0; tile_side]; tile_side], corners: [[Level; 2]; 2] = [[0; 2]; 2]
-  first = size.tile_of(Corner { x, y })
-  for tile_y in first.y..=y + 1 by tile_side {
-    for tile_x in first.x..=x + 1 by tile_side {
-      (end_x, end_y) = (min(x + 2, tile_x + tile_side), min(y + 2, tile_y + tile_side))
-      _ = @read_tile(Tile { grid: size, x: tile_x, y: tile_y }, end_y - tile_y, edit levels)
-      for row in max(y, tile_y)..end_y {
-        for column in max(x, tile_x)..end_x {
-          corners[row - y][column - x] = levels[row - tile_y][column - tile_x]
-        }
-      }
-    }
-  }
-
-  stream.current_between(corners[0][0], corners[0][1], corners[1][0], corners[1][1])
+  version_1.current(@container, Corner { x, y })
 }
 
 // Returns how much water passes between two corners, by any path that joins them. It's positive if,
@@ -128,16 +114,7 @@ fn Packed.level(self, corner: Corner) -> Level fails OutsideGrid | Damaged {
   Corner { x, y } = corner
   if not @container.grid.has(corner) { fail OutsideGrid { x, y } }
 
-  var levels: Levels = [[0; tile_side]; tile_side]
-  tile = @container.grid.tile_of(corner)
-  _ = @read_tile(tile, y - tile.y + 1, edit levels)
-  levels[y - tile.y][x - tile.x]
-}
-
-fn Packed.read_tile(self, tile: Tile, rows: Span, edit levels: Levels) -> Ground fails Damaged {
-  proved require tile.grid == @container.grid
-
-  tiles.read(@container.bytes_from(tile), tile, @container.steps, rows, edit levels)
+  version_1.level(@container, corner)
 }
 
 // The model would take `needed` bytes.
@@ -164,49 +141,5 @@ pub fn Packed.decompress(self, limit: Size = system.default_decode_limit) -> Mod
   needed = i128(size.width * bytes_per_cell + bytes_per_row) * size.height
   if needed > limit { fail OverLimit { needed, limit } }
 
-  var band = Band.new(size)
-  band.read(self, 0)
-  var rebuilder = Rebuilder.new(band.levels[0])
-  for y in 1..size.height + 1 {
-    row = y % tile_side
-    if row == 0 { band.read(self, y) }
-    rebuilder.add_row(band.terrain[row][..size.width], band.levels[row]) catch _ {
-      fail Damaged.malformed
-    }
-  }
-
-  rebuilder.finish()
-}
-
-// One row of tiles, with each corner's level and the terrain to its southeast.
-type Band { width: Size, levels: List<List<Level>>, terrain: List<List<Terrain>> }
-  claim @levels.size == @terrain.size
-  claim every row in @levels { row.size == @width + 1 }
-  claim every row in @terrain { row.size == @width + 1 }
-
-fn Band.new(size: Grid) -> Band {
-  rows = min(size.height + 1, tile_side)
-  Band {
-    width: size.width,
-    levels: List.filled(rows, List.filled(size.width + 1, Level(0))),
-    terrain: List.filled(rows, List.filled(size.width + 1, Terrain.land)),
-  }
-}
-
-fn Band.read(edit self, source: Packed, first_y: Size) fails Damaged {
-  proved require @width == source.width() and first_y <= source.height()
-  proved require @levels.size == min(source.height() + 1, tile_side)
-  claim @width == old @width and @levels.size == old @levels.size
-  claim never panics
-
-  var levels: Levels = [[0; tile_side]; tile_side]
-  for first_x in 0..=source.container.grid.width by tile_side {
-    tile = Tile { grid: source.container.grid, x: first_x, y: first_y }
-    around = source.read_tile(tile, tile.rows(), edit levels)
-    end = first_x + tile.columns()
-    for y in 0..tile.rows() {
-      @levels[y][first_x..end].copy_from(levels[y][..tile.columns()])
-      around.copy_row(y, edit @terrain[y][first_x..end])
-    }
-  }
+  version_1.decompress(@container)
 }

@@ -1,4 +1,4 @@
-import ../flow/grid { Grid }
+import ../../flow/grid { Grid }
 
 fn ground_of(tile: Tile, terrain_at: fn(Int, Int) -> Terrain) -> Ground {
   terrain =

@@ -8,9 +8,9 @@
 // ends the row.
 
 import cursor/low_bits { Reader, Writer }
-import ../flow/grid { Tile, tile_side }
-import ../flow/model { Terrain }
-import ./codes { Damaged }
+import ../../flow/grid { Tile, tile_side }
+import ../../flow/model { Terrain }
+import ../codes { Damaged }
 
 const ground_side = tile_side + 1
 const whole_row: u32 = (1 << ground_side) - 1

@@ -1,6 +1,6 @@
 // Predicts a corner's level from those to its west and south in the same tile.
 
-import ../flow/stream { Levels }
+import ../../flow/stream { Levels }
 import ./ground { Offset }
 
 // Both predict the flow across the edge that ends at a corner, coming from the south. `straight`

@@ -10,9 +10,9 @@
 // A tile that's all land has just its ground, and a code of order 16 for the zigzag of its level.
 
 import cursor/low_bits { Reader, Writer }
-import ../flow/grid { Span, Tile, tile_side }
-import ../flow/stream { Level, Levels, Step, Steps, in_steps }
-import ./codes { Damaged, Order, Unsigned }
+import ../../flow/grid { Span, Tile, tile_side }
+import ../../flow/stream { Level, Levels, Step, Steps, in_steps }
+import ../codes { Damaged, Order, Unsigned }
 import ./ground { CornerRow, Ground, Offset, has_bit }
 import ./contexts { Context, Misses, Orders, context_count, context_of }
 import ./prediction { Predictor, predict }

@@ -1,7 +1,7 @@
 // Turns a stream function back into a model, one row of cells at a time.
 
-import ./model { Model, Terrain }
-import ./stream { Level }
+import ../../flow/model { Model, Terrain }
+import ../../flow/stream { Level }
 
 // `levels` are those of the corners along the north side of the last row.
 pub type Rebuilder { model: Model, levels: List<Level> }

@@ -1,5 +1,5 @@
-import ../flow/grid { Grid }
-import ../flow/model { Terrain, max_flow }
+import ../../flow/grid { Grid }
+import ../../flow/model { Terrain, max_flow }
 
 const inner = Tile { grid: Grid { width: 40, height: 40 }, x: 16, y: 16 }
 const zeros: Levels = [[0; tile_side]; tile_side]

@@ -11,6 +11,14 @@ pub type Extent = Int where 1 <= it < 1 << 32
 pub type Position = Int where 0 <= it < 1 << 32
 pub type Span = Int where 1 <= it <= tile_side
 
+// A row or a column of a tile.
+pub type Offset = Int where 0 <= it < tile_side
+
+// Some of a tile's corners or cells, as a row of bits for each y.
+pub type Marks = [u16; tile_side]
+
+pub inline fn has_bit(bits: u32, x: Offset) -> Bool { (bits >> x) & 1 == 1 }
+
 pub data Grid { width: Extent, height: Extent }
 
 // x and y are those of its southwest corner.

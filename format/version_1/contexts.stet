@@ -1,9 +1,8 @@
 // Sorts a tile's corners into groups, so that each group's codes can have the order that suits it.
 
 import cursor/low_bits { Writer }
-import ../../flow/grid { tile_side }
+import ../../flow/grid { Offset, tile_side }
 import ../codes { Order, Signed, Unsigned }
-import ./ground { Offset }
 
 // Corners whose codes tend to be of one size. The seeds are a tile's first corner and its two
 // neighbors, which come before there's a slope to predict from. The border is the rest of its first

@@ -8,7 +8,7 @@
 // ends the row.
 
 import cursor/low_bits { Reader, Writer }
-import ../../flow/grid { Tile, tile_side }
+import ../../flow/grid { Offset, Tile, has_bit, tile_side }
 import ../../flow/model { Terrain }
 import ../codes { Damaged }
 
@@ -18,9 +18,6 @@ const mixed = 3
 
 // Bit 0 of row 0 is the cell to the southwest of the tile's first corner.
 type Plane = [u32; ground_side]
-
-// A row or a column of a tile.
-pub type Offset = Int where 0 <= it < tile_side
 
 // `uniform` is the terrain of all the cells, if it's the same.
 pub type Ground { land: Plane, habitat: Plane, pub readonly uniform: Terrain? }
@@ -122,8 +119,6 @@ inline fn rim_corners(tile: Tile, y: Offset) -> u32 {
   east = tile.grid.width - tile.x
   u32(tile.x == 0) | (if east < tile_side { u32(1) << east } else { 0 })
 }
-
-pub inline fn has_bit(bits: u32, x: Offset) -> Bool { (bits >> x) & 1 == 1 }
 
 pub fn Ground.write(self, edit writer: Writer) {
   if @uniform is some(terrain) {

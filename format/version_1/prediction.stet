@@ -1,7 +1,7 @@
 // Predicts a corner's level from those to its west and south in the same tile.
 
 import ../../flow/stream { Levels }
-import ./ground { Offset }
+import ../../flow/grid { Offset }
 
 // Both predict the flow across the edge that ends at a corner, coming from the south. `straight`
 // says that it's the same as its western neighbor's. `curved` says that it has changed since the

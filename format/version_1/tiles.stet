@@ -10,10 +10,10 @@
 // A tile that's all land has just its ground, and a code of order 16 for the zigzag of its level.
 
 import cursor/low_bits { Reader, Writer }
-import ../../flow/grid { Span, Tile, tile_side }
+import ../../flow/grid { Offset, Span, Tile, has_bit, tile_side }
 import ../../flow/stream { Level, Levels, Step, Steps, in_steps }
 import ../codes { Damaged, Order, Unsigned }
-import ./ground { CornerRow, Ground, Offset, has_bit }
+import ./ground { CornerRow, Ground }
 import ./contexts { Context, Misses, Orders, context_count, context_of }
 import ./prediction { Predictor, predict }
 

@@ -1,0 +1,84 @@
+// The terrain of a tile's own cells, each of which is northeast of one of its corners.
+//
+// A byte has the Layout of the land in its low half, and that of the habitat in its high half. A
+// listed one goes on with 16 bits that mark the rows which differ from the row before, and then 16
+// bits for each of those rows. Where a cell is marked as both, it's land.
+
+import ../flow/grid { Marks, Offset, has_bit, tile_side }
+import ../flow/model { Terrain }
+import ./codes { Damaged }
+
+pub const whole_row: u16 = 0xffff
+
+pub data Cover { land: Marks, habitat: Marks }
+
+pub const all_land = Cover { land: [whole_row; tile_side], habitat: [0; tile_side] }
+
+type Layout = nowhere | everywhere | listed
+
+pub inline fn Cover.write(self, edit out: List<u8>) {
+  var any_land = u16(0), any_wet = u16(0), any_habitat = u16(0), any_water = u16(0)
+  for y in 0..tile_side {
+    any_land |= @land[y]
+    any_wet |= ~@land[y]
+    any_habitat |= @habitat[y]
+    any_water |= ~(@land[y] | @habitat[y])
+  }
+
+  (land, habitat) = (layout_of(any_land, any_wet), layout_of(any_habitat, any_water))
+  out.push(u8(Int(land) + 16 * Int(habitat)))
+  if land is :listed { write_list(edit out, @land) }
+  if habitat is :listed { write_list(edit out, @habitat) }
+}
+
+inline fn layout_of(marked: u16, unmarked: u16) -> Layout {
+  if marked == 0 { :nowhere } else if unmarked == 0 { :everywhere } else { :listed }
+}
+
+inline fn write_list(edit out: List<u8>, marks: Marks) {
+  var list = [u8(0); 2 + 2 * tile_side], size = 2, changed = u16(0), previous = u16(0)
+  for y in 0..tile_side {
+    invariant 2 <= size <= 2 + 2 * y
+
+    list.store_le16(size, marks[y])
+    size += 2 * Int(marks[y] != previous)
+    changed |= u16(marks[y] != previous) << y
+    previous = marks[y]
+  }
+
+  list.store_le16(0, changed)
+  out.extend(list[..size])
+}
+
+pub inline fn Cover.read(bytes: [u8], start: Size) -> Cover fails Damaged {
+  layouts = bytes.get(start) else fail :malformed
+  var at = start + 1
+  land = read_marks(bytes, edit at, layouts % 16)
+  Cover { land, habitat: read_marks(bytes, edit at, layouts / 16) }
+}
+
+inline fn read_marks(bytes: [u8], edit at: Int, layout: u8) -> Marks fails Damaged {
+  match Layout.all.get(layout) else fail :malformed {
+    :nowhere => [0; tile_side]
+    :everywhere => [whole_row; tile_side]
+    :listed => read_list(bytes, edit at)
+  }
+}
+
+inline fn read_list(bytes: [u8], edit at: Int) -> Marks fails Damaged {
+  changed = bytes.le16(at) else fail :malformed
+  var marks = [u16(0); tile_side], has_begun = false
+  for y in 0..tile_side {
+    at += 2 * Int(has_bit(changed, y))
+    has_begun |= has_bit(changed, y)
+    row = bytes.le16(at) else fail :malformed
+    marks[y] = if has_begun { row } else { 0 }
+  }
+
+  at += 2
+  marks
+}
+
+pub inline fn Cover.terrain(self, x: Offset, y: Offset) -> Terrain {
+  if has_bit(@land[y], x) { :land } else if has_bit(@habitat[y], x) { :habitat } else { :water }
+}

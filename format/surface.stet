@@ -6,9 +6,9 @@ import ../flow/stream { Level, Levels }
 
 // A term counts in 256ths.
 pub const fraction_bits = 8
-pub const max_term = (1 << 47) - 1
+const term_limit = 1 << 47
 
-pub type Term = Int where -max_term <= it <= max_term
+pub type Term = Int where -term_limit <= it < term_limit
 
 // Each term is named for what it's multiplied by.
 pub data Surface { one: Term, x: Term, y: Term, xx: Term, xy: Term, yy: Term }
@@ -75,7 +75,7 @@ pub inline fn fit(values: Levels, marked: Marks, origin: Level) -> Surface {
   }
 }
 
-inline fn term_of(whole: F64) -> Term { whole.to_int_clamped(-max_term, max_term) }
+inline fn term_of(whole: F64) -> Term { whole.to_int_clamped(-term_limit, term_limit - 1) }
 
 type Columns = [F64; tile_side]
 

@@ -14,7 +14,8 @@ import ./flow/grid { Grid, Span, Tile, tile_side }
 import ./flow/model
 import ./flow/stream { Level, Levels }
 import ./format/codes
-import ./format/container { Builder, Container }
+import ./format/container { Batch, Container }
+import ./format/queries
 import ./format/version_1/ground { Ground }
 import ./format/version_1/tiles
 import ./format/version_1/reading as version_1
@@ -44,7 +45,7 @@ pub fn compress(river: Model, steps: Steps) -> List<u8> fails Refusal {
   height = grid.Extent.of(river.height()) else fail :wrong_shape
   size = Grid { width, height }
 
-  var builder = Builder.new(size, steps), levels: Levels = [[0; tile_side]; tile_side]
+  var batch = Batch.new(), levels: Levels = [[0; tile_side]; tile_side]
   west_rim = stream.west_rim_levels(river)
   for y in 0..=height by tile_side {
     row = stream.row_levels(river, y, west_rim[y])
@@ -59,11 +60,12 @@ pub fn compress(river: Model, steps: Steps) -> List<u8> fails Refusal {
         tiles.write(edit writer, tile, around, steps, levels)
       }
 
-      builder.add(writer.finish())
+      bytes = writer.finish()
+      batch.add(1, (edit out) => out.extend(bytes))
     }
   }
 
-  builder.finish()
+  container.join(:first, size, steps, [batch])
 }
 
 // A compressed model, which answers questions without being decompressed.
@@ -98,7 +100,10 @@ pub fn Packed.current(self, cell: Cell) -> Current fails OutsideGrid | Damaged {
   Cell { x, y } = cell
   if not (0 <= x < size.width and 0 <= y < size.height) { fail OutsideGrid { x, y } }
 
-  version_1.current(@container, Corner { x, y })
+  match @container.version {
+    :first => version_1.current(@container, Corner { x, y })
+    :second => queries.current(@container, x, y)
+  }
 }
 
 // Returns how much water passes between two corners, by any path that joins them. It's positive if,
@@ -114,7 +119,10 @@ fn Packed.level(self, corner: Corner) -> Level fails OutsideGrid | Damaged {
   Corner { x, y } = corner
   if not @container.grid.has(corner) { fail OutsideGrid { x, y } }
 
-  version_1.level(@container, corner)
+  match @container.version {
+    :first => version_1.level(@container, corner)
+    :second => queries.level(@container, x, y)
+  }
 }
 
 // The model would take `needed` bytes.

@@ -1,6 +1,7 @@
 // Divides a grid's corners into square tiles. Each corner belongs to just one tile, so the cells on
 // either side of a seam can never disagree about it.
 
+import parallel
 import ./model { Corner, Model }
 
 // Larger tiles would pack a little better, but a query has to decode a tile.
@@ -38,15 +39,37 @@ pub fn Grid.tile_of(self, corner: Corner) -> Tile {
   Tile { grid: self, x: corner.x / tile_side * tile_side, y: corner.y / tile_side * tile_side }
 }
 
-fn Grid.tiles_across(self) -> Extent { @width / tile_side + 1 }
+pub fn Grid.tiles_across(self) -> Extent { @width / tile_side + 1 }
 
 pub fn Grid.tile_count(self) -> Int { @tiles_across() * (@height / tile_side + 1) }
 
+// A band is a row of tiles. These are the ones from `start` up to `end`.
+pub data Bands { start: Size, end: Size }
+
+// Fewer tiles than this aren't worth handing to another core.
+const tiles_per_job = 256
+
+// Divides the bands into jobs, runs those on all the cores, and returns their results in order.
+pub inline fn Grid.map_jobs<T, E>(self, job: pure fn(Bands) -> T fails E) -> List<T> fails E {
+  band_count = @height / tile_side + 1
+  size = tiles_per_job.ceil_div(@tiles_across())
+  parallel.filled_by(band_count.ceil_div(size), number => {
+    job(Bands { start: number * size, end: min((number + 1) * size, band_count) })
+  })
+}
+
 // Tiles are numbered from west to east, and then from south to north.
+pub inline fn Grid.tile_number(self, x: Position, y: Position) -> Size {
+  require x <= @width and y <= @height
+  claim result < @tile_count()
+
+  y / tile_side * @tiles_across() + x / tile_side
+}
+
 pub fn Tile.number(self) -> Int {
   claim 0 <= result < @grid.tile_count()
 
-  @y / tile_side * @grid.tiles_across() + @x / tile_side
+  @grid.tile_number(@x, @y)
 }
 
 pub fn Tile.columns(self) -> Span { min(@grid.width + 1 - @x, tile_side) }

@@ -1,7 +1,7 @@
 // The packed file. Its numbers are little-endian.
 //
 //   4 bytes    "RFLO"
-//   1 byte     the version
+//   1 byte     the version, 1 or 2, which only changes what's in a tile
 //   4 + 4      the width and height in cells
 //   8 + 8      the steps for water and for habitat
 //   directory  for each tile, a zero bit if its bytes are the same as the last tile's, as they are
@@ -16,55 +16,81 @@ import cursor/low_bits { Writer }
 import ../flow/grid { Extent, Grid, Tile }
 import ../flow/stream { Step, Steps }
 import ./codes { Damaged }
+import ./tiles { window_size }
 
 const magic = "RFLO"
-const version = 1
 const header_size = 29
 const checksum_size = 4
 const size_order = 5
 
-pub type Builder { directory: Writer, tiles: List<u8> = [], last_start: Size = 0 }
-  claim @last_start <= @tiles.size
+pub table Version | number: u8 {
+  first           | 1
+  second          | 2
+}
 
-pub fn Builder.new(grid: Grid, steps: Steps) -> Builder {
+// Some tiles in a row that have the same bytes.
+data Run { size: Size, count: Int }
+
+// Some of a file's tiles, in order. Each core fills batches of its own.
+pub type Batch { bytes: List<u8> = [], runs: List<Run> = [] }
+
+pub fn Batch.new() -> Batch { Batch {} }
+
+// Adds `count` tiles, each with the bytes that `write` appends.
+pub inline fn Batch.add(edit self, count: Int, write: fn(edit List<u8>)) {
+  start = @bytes.size
+  write(edit @bytes)
+  size = @bytes.size - start
+  if edit @runs.last() is some(run)
+      and run.size == size
+      and @bytes[start - size..start] == @bytes[start..] {
+    run.count += count
+    @bytes.truncate(start)
+  } else {
+    @runs.push(Run { size, count })
+  }
+}
+
+pub fn join(version: Version, grid: Grid, steps: Steps, batches: [Batch]) -> List<u8> {
   var header = copy magic.bytes
-  header.push(version)
+  header.push(version.number)
   header.put_le32(u32(grid.width))
   header.put_le32(u32(grid.height))
   header.put_le64(u64(steps.water))
   header.put_le64(u64(steps.habitat))
-  Builder { directory: Writer.append_to(header) }
-}
 
-// Adds the next tile.
-pub fn Builder.add(edit self, tile: [u8]) {
-  is_new = @tiles[@last_start..] != tile
-  @directory.put(Int(is_new), 1)
-  if is_new {
-    codes.write(edit @directory, tile.size, size_order)
-    @last_start = @tiles.size
-    @tiles.extend(tile)
+  var directory = Writer.append_to(header)
+  for batch in batches {
+    for run in batch.runs {
+      directory.put(1, 1)
+      codes.write(edit directory, run.size, size_order)
+      for done in 1..run.count by 32 { directory.put(0, min(run.count - done, 32)) }
+    }
   }
-}
 
-pub fn Builder.finish(take self) -> List<u8> {
-  var bytes = @directory.finish()
-  bytes.extend(@tiles)
+  var bytes = directory.finish()
+  bytes.reserve_exact(batches.sum(batch => batch.bytes.size) + checksum_size)
+  for batch in batches { bytes.extend(batch.bytes) }
   bytes.put_le32(crc.crc32c(0, bytes))
   bytes
 }
 
-// `starts` has the offset in `tiles` of each tile, by its number.
+// `starts` has the offset in `tiles` of each tile, by its number. A window's worth of zeros follows
+// the last tile.
 pub type Container {
+  pub readonly version: Version,
   pub readonly grid: Grid,
   pub readonly steps: Steps,
   tiles: List<u8>,
   starts: List<Size>,
 }
   claim @starts.size == @grid.tile_count()
-  claim every start in @starts { start <= @tiles.size }
+  claim every start in @starts { start + window_size <= @tiles.size }
 
 pub fn Container.open(bytes: [u8]) -> Container fails Damaged {
+  [number, ..] = bytes.strip_prefix(magic) else fail :wrong_format
+  version =
+    Version.all.first_where(known => known.number == number) else fail :unknown_version(number)
   body = checked_body(bytes)
   width = Extent.of(body.load_le32(5)) else fail :malformed
   height = Extent.of(body.load_le32(9)) else fail :malformed
@@ -74,20 +100,28 @@ pub fn Container.open(bytes: [u8]) -> Container fails Damaged {
 
   grid = Grid { width, height }
   (starts, tiles) = read_directory(body[header_size..], grid.tile_count())
-  Container { grid, steps: Steps { water, habitat }, tiles, starts }
+  var padded = List<u8>()
+  padded.reserve_exact(tiles.size + window_size)
+  padded.extend(tiles)
+  padded.grow_by(window_size, 0)
+  Container { version, grid, steps: Steps { water, habitat }, tiles: padded, starts }
 }
 
 // Returns the bytes from a tile's start to the end of the last tile.
 pub fn Container.bytes_from(self, tile: Tile) -> [u8] {
   proved require tile.grid == @grid
 
-  @tiles[@starts[tile.number()]..]
+  @tiles[@starts[tile.number()]..@tiles.size - window_size]
+}
+
+// Returns the window on a tile of the second format.
+pub inline fn Container.window(self, tile_number: Size) -> [u8] {
+  start = @starts[tile_number]
+  @tiles[start..start + window_size]
 }
 
 // Returns all but the checksum.
 fn checked_body(bytes: [u8]) -> [u8] fails Damaged {
-  [found, ..] = bytes.strip_prefix(magic) else fail :wrong_format
-  if found != version { fail :unknown_version(found) }
   end = bytes.size - checksum_size
   if end < header_size or bytes.load_le32(end) != crc.crc32c(0, bytes[..end]) { fail :bad_checksum }
   bytes[..end]

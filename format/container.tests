@@ -1,9 +1,9 @@
 const three_tiles = Grid { width: 40, height: 3 }
 
 fn sample() -> List<u8> {
-  var builder = Builder.new(three_tiles, Steps { water: 300, habitat: 2 })
-  for tile in ["ab", "ab", "c"] { builder.add(tile) }
-  builder.finish()
+  var batch = Batch.new()
+  for tile in ["ab", "ab", "c"] { batch.add(1, (edit out) => out.extend(tile)) }
+  join(:second, three_tiles, Steps { water: 300, habitat: 2 }, [batch])
 }
 
 // Changes one byte, and then makes the checksum right.
@@ -21,6 +21,18 @@ test "a tile that repeats is stored once, and each can be found" {
   for (x, rest) in [(0, "abc"), (16, "abc"), (32, "c")] {
     expect opened.bytes_from(Tile { grid: three_tiles, x, y: 0 }) == rest.bytes
   }
+}
+
+test "runs of any length, in several batches, each have their place" {
+  count = each(1, 2, 32, 33, 34, 100)
+  var first = Batch.new(), second = Batch.new()
+  first.add(count, (edit out) => out.push(7))
+  second.add(1, (edit out) => out.push(8))
+  second.add(2, (edit out) => out.push(9))
+  grid = Grid { width: 16 * (count + 2), height: 1 }
+  opened = Container.open(join(:second, grid, Steps { water: 1, habitat: 1 }, [first, second]))
+  expect List.filled_by(count + 3, number => opened.window(number)[0])
+    == List.filled(count, u8(7)) + [8, 9, 9]
 }
 
 test "any flipped bit is noticed" {

@@ -9,16 +9,15 @@ pub module
 must only panic explicitly
 
 import system
-import cursor/low_bits { Writer }
-import ./flow/grid { Grid, Span, Tile, tile_side }
+import ./flow/grid { Grid }
 import ./flow/model
-import ./flow/stream { Level, Levels }
+import ./flow/stream { Level }
 import ./format/codes
-import ./format/container { Batch, Container }
+import ./format/container { Container }
 import ./format/queries
-import ./format/version_1/ground { Ground }
-import ./format/version_1/tiles
+import ./format/unpacking
 import ./format/version_1/reading as version_1
+import ./format/writing
 
 pub const max_flow = model.max_flow
 
@@ -34,38 +33,20 @@ pub type Damaged = codes.Damaged
 
 // Packs a model into bytes for `Packed.open`, or refuses it and names a cell that's at fault.
 pub fn compress(river: Model, steps: Steps) -> List<u8> fails Refusal {
-  claim if succeeds { river.is_watertight() }
+  tested claim if succeeds { river.is_watertight() }
 
   // Nobody is sent to mend a cell that has nothing wrong with it.
   claim if fails :unbalanced(cell, _) { river.is_unbalanced_at(cell) }
   claim if fails :crosses_bank(cell) { river.floods(cell) }
 
-  river.validate()
+  if not river.has_right_shape() { fail :wrong_shape }
   width = grid.Extent.of(river.width()) else fail :wrong_shape
   height = grid.Extent.of(river.height()) else fail :wrong_shape
-  size = Grid { width, height }
-
-  var batch = Batch.new(), levels: Levels = [[0; tile_side]; tile_side]
-  west_rim = stream.west_rim_levels(river)
-  for y in 0..=height by tile_side {
-    row = stream.row_levels(river, y, west_rim[y])
-    for x in 0..=width by tile_side {
-      tile = Tile { grid: size, x, y }
-      around = Ground.of(river.terrain, tile)
-      var writer = Writer.new()
-      if around.uniform == :land {
-        tiles.write_dry(edit writer, row[x])
-      } else {
-        stream.fill_tile(river, tile, row, edit levels)
-        tiles.write(edit writer, tile, around, steps, levels)
-      }
-
-      bytes = writer.finish()
-      batch.add(1, (edit out) => out.extend(bytes))
-    }
+  writing.write(river, Grid { width, height }, steps) catch _ {
+    river.validate()
+    stream.validate_levels(river)
+    panic("a model that's unsound has a fault")
   }
-
-  container.join(:first, size, steps, [batch])
 }
 
 // A compressed model, which answers questions without being decompressed.
@@ -142,12 +123,15 @@ const bytes_per_row = 80
 // a `limit` on the model's size in bytes.
 pub fn Packed.decompress(self, limit: Size = system.default_decode_limit) -> Model
     fails Damaged | OverLimit {
-  claim if succeeds { result.is_watertight() }
+  tested claim if succeeds { result.is_watertight() }
   claim never panics
 
   size = @container.grid
   needed = i128(size.width * bytes_per_cell + bytes_per_row) * size.height
   if needed > limit { fail OverLimit { needed, limit } }
 
-  version_1.decompress(@container)
+  match @container.version {
+    :first => version_1.decompress(@container)
+    :second => unpacking.decompress(@container)
+  }
 }

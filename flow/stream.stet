@@ -40,6 +40,23 @@ pub inline fn in_steps(value: Int, step: Step) -> Int {
   (value + step / 2).floor_div(step)
 }
 
+// Refuses a model that has a level over max_flow. It goes up the west rim, and then tile by tile.
+pub fn validate_levels(model: Model) fails Refusal {
+  proved require model.has_right_shape()
+
+  west_rim = west_rim_levels(model)
+  for first_y in 0..=model.height() by tile_side {
+    var levels = row_levels(model, first_y, west_rim[first_y])
+    for first_x in 0..levels.size by tile_side {
+      for y in first_y..min(first_y + tile_side - 1, model.height()) {
+        for x in first_x..min(first_x + tile_side, levels.size) {
+          levels[x] = north_of(model, x, y, levels[x])
+        }
+      }
+    }
+  }
+}
+
 // Returns the level one row to the north of `level`, which is that of corner (x, y).
 inline fn north_of(model: Model, x: Size, y: Size, level: Level) -> Level fails Refusal {
   checked_level(level.checked_add(model.eastward[y][x]), Cell { x: max(x - 1, 0), y })

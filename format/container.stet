@@ -114,6 +114,10 @@ pub fn Container.bytes_from(self, tile: Tile) -> [u8] {
   @tiles[@starts[tile.number()]..@tiles.size - window_size]
 }
 
+pub inline fn Container.repeats_last(self, tile_number: Size) -> Bool {
+  @starts[tile_number] == @starts[tile_number - 1]
+}
+
 // Returns the window on a tile of the second format.
 pub inline fn Container.window(self, tile_number: Size) -> [u8] {
   start = @starts[tile_number]

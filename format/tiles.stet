@@ -17,7 +17,7 @@
 import ../flow/grid { Offset, Span, tile_side }
 import ../flow/stream { Level, Step }
 import ./codes { Damaged }
-import ./cover { Cover }
+import ./cover { Cover, all_land }
 import ./surface { Surface, Term }
 
 pub const wide_flag = 128
@@ -33,6 +33,25 @@ pub inline fn level(window: [u8], x: Offset, y: Offset) -> Level fails Damaged {
   require window.size == window_size
 
   if is_narrow(window) { Narrow.of(window).level(x, y) } else { Wide.of(window).level(x, y) }
+}
+
+// Reads the levels of a whole row of corners.
+pub inline fn read_row(window: [u8], y: Offset, edit levels: [Level]) fails Damaged {
+  require window.size == window_size and levels.size == tile_side
+
+  if is_narrow(window) {
+    Narrow.of(window).read_row(y, edit levels)
+  } else {
+    Wide.of(window).read_row(y, edit levels)
+  }
+}
+
+// Returns a tile's level if it's written as dry land is, with one level and no water.
+pub fn dry_level(window: [u8], rows: Span) -> Level? fails Damaged {
+  require window.size == window_size
+
+  if window[0] % wide_flag != 0 or window[1] == 0 { return none }
+  if cover_of(window, rows).land == all_land.land { level(window, 0, 0) } else { none }
 }
 
 pub inline fn cover_of(window: [u8], rows: Span) -> Cover fails Damaged {
@@ -52,6 +71,8 @@ pub inline fn is_narrow(window: [u8]) -> Bool {
 
   window[0] <= max_narrow_width
 }
+
+type NarrowCode = Int where 0 <= it < 1 << max_narrow_width
 
 // A tile whose numbers are too small for any level to be out of range.
 pub data Narrow { window: [u8], width: Size, exact_count: u8, unit: u16, surface: Surface }
@@ -93,6 +114,33 @@ pub inline fn Narrow.level(self, x: Offset, y: Offset) -> Level {
   rounded = (@surface.at(x, y) + code) * @unit
   exact = @exact(min(code, @exact_count))
   if code < @exact_count { exact } else { rounded }
+}
+
+inline fn Narrow.read_row(self, y: Offset, edit levels: [Level]) {
+  require levels.size == tile_side
+
+  var codes: [NarrowCode; tile_side] = [0; tile_side]
+  if @width <= 8 {
+    // Eight codes make a whole number of bytes.
+    mask = u64((1 << @width) - 1)
+    for half in 0..2 {
+      word = @window.load_le64(@row_start(y) + half * @width)
+      for k in 0..8 { codes[8 * half + k] = Int((word >> (@width * k)) & mask) }
+    }
+  } else {
+    for x in 0..tile_side { codes[x] = @code(x, y) }
+  }
+
+  var row: [Level; tile_side] = [0; tile_side]
+  for x in 0..tile_side { row[x] = (@surface.at(x, y) + codes[x]) * @unit }
+  for code in 0..Int(@exact_count) {
+    exact = Int(@exact(code))
+    for x in 0..tile_side {
+      row[x] = if codes[x] == code { exact } else { row[x] }
+    }
+  }
+
+  for x in 0..tile_side { levels[x] = row[x] }
 }
 
 // Any other tile.
@@ -147,4 +195,10 @@ fn Wide.level(self, x: Offset, y: Offset) -> Level fails Damaged {
 
   count = Level.of(i128(@base) + @surface.at(x, y) + code) else fail :malformed
   Level.of(i128(count) * @unit) else fail :malformed
+}
+
+fn Wide.read_row(self, y: Offset, edit levels: [Level]) fails Damaged {
+  require levels.size == tile_side
+
+  for x in 0..tile_side { levels[x] = @level(x, y) }
 }

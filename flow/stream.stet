@@ -2,7 +2,7 @@
 // edge is the level at its left end minus the level at its right end, looking downstream. Corner
 // (0, 0) has the level 0.
 
-import ./grid { Tile, tile_side }
+import ./grid { tile_side }
 import ./model { Cell, Current, Model, Refusal, max_flow }
 
 // Rounding can take a level past max_flow.
@@ -63,7 +63,7 @@ inline fn north_of(model: Model, x: Size, y: Size, level: Level) -> Level fails 
 }
 
 // Returns the level of the westernmost corner in each row.
-pub fn west_rim_levels(model: Model) -> List<Level> fails Refusal {
+fn west_rim_levels(model: Model) -> List<Level> fails Refusal {
   proved require model.has_right_shape()
   claim if succeeds { result.size == model.height() + 1 }
 
@@ -73,7 +73,7 @@ pub fn west_rim_levels(model: Model) -> List<Level> fails Refusal {
 }
 
 // Returns the levels of the corners in row y, given the westernmost.
-pub fn row_levels(model: Model, y: Size, first: Level) -> List<Level> fails Refusal {
+fn row_levels(model: Model, y: Size, first: Level) -> List<Level> fails Refusal {
   proved require model.has_right_shape() and y <= model.height()
   claim if succeeds { result.size == model.width() + 1 }
 
@@ -83,19 +83,6 @@ pub fn row_levels(model: Model, y: Size, first: Level) -> List<Level> fails Refu
   }
 
   levels
-}
-
-// Works out a tile's exact levels, given those of the whole row of corners that it starts in.
-pub fn fill_tile(model: Model, tile: Tile, row: [Level], edit levels: Levels) fails Refusal {
-  proved require tile.grid.fits(model) and row.size == model.width() + 1
-
-  columns = tile.columns()
-  levels[0][..columns].copy_from(row[tile.x..tile.x + columns])
-  for y in 1..tile.rows() {
-    for x in 0..columns {
-      levels[y][x] = north_of(model, tile.x + x, tile.y + y - 1, levels[y - 1][x])
-    }
-  }
 }
 
 inline fn checked_level(sum: Int?, beside: Cell) -> Level fails Refusal {

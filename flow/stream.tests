@@ -1,5 +1,3 @@
-import ./grid { Grid }
-
 test in_steps {
   14, 10  => 1
   15, 10  => 2
@@ -17,12 +15,10 @@ test "the differences of the levels are the model's flows" {
     northward: [[2, 1], [0, 10], [0, 10]],
   }
 
-  var levels: Levels = [[0; tile_side]; tile_side]
-  tile = Tile { grid: Grid { width: 2, height: 2 }, x: 0, y: 0 }
-  fill_tile(model, tile, row_levels(model, 0, 0), edit levels)
-  expect levels[0][..3] == [0, -2, -3]
-  expect levels[1][..3] == [7, 7, -3]
-  expect levels[2][..3] == [7, 7, -3]
+  expect west_rim_levels(model) == [0, 7, 7]
+  expect row_levels(model, 0, 0) == [0, -2, -3]
+  expect row_levels(model, 1, 7) == [7, 7, -3]
+  expect row_levels(model, 2, 7) == [7, 7, -3]
   expect current_between(0, -2, 7, 7) == Current { west: 7, east: 9, south: 2, north: 0 }
 }
 

@@ -1,4 +1,5 @@
 import riverflow { Model, Packed, Steps, Terrain }
+import ../format/version_1/writer
 import ./plain
 
 // This was written by version 1 from `sample()`. The writer and the reader share their predictions,
@@ -23,4 +24,13 @@ fn sample() -> Model {
 test "a file from version 1 still reads the same" {
   expect Packed.open(version_1).decompress()
     == plain.rounded(sample(), Steps { water: 100, habitat: 7 })
+}
+
+test "the tests' writer of version 1 writes what compress did" {
+  expect writer.compress(sample(), Steps { water: 100, habitat: 7 }) == version_1
+}
+
+test "any river in version 1 still reads the same" (seed: u64) {
+  (model, steps) = plain.random_river(seed)
+  expect Packed.open(writer.compress(model, steps)).decompress() == plain.rounded(model, steps)
 }

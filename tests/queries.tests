@@ -1,7 +1,12 @@
 import crc
 import random
 import riverflow { Cell, Corner, Current, Damaged, Model, OutsideGrid, Packed, Steps, compress }
+import ../format/version_1/writer
 import ./plain
+
+fn in_either_format(model: Model, steps: Steps) -> List<u8> {
+  if each(false, true) { writer.compress(model, steps) } else { compress(model, steps) }
+}
 
 // Of 1000 units, 333 pass south of an island and 667 north of it.
 fn island() -> Packed {
@@ -33,7 +38,7 @@ test "a place outside the grid is refused" {
 
 test "each cell's current is the plain version's" (seed: u64) {
   (model, steps) = plain.random_river(seed)
-  packed = Packed.open(compress(model, steps))
+  packed = Packed.open(in_either_format(model, steps))
   Model { eastward, northward, .. } = plain.rounded(model, steps)
   for y in 0..model.height() {
     for x in 0..model.width() {
@@ -49,7 +54,7 @@ test "each cell's current is the plain version's" (seed: u64) {
 
 test "a discharge is off by less than a step, and is exact from land to land" (seed: u64) {
   (model, steps) = plain.random_river(seed)
-  packed = Packed.open(compress(model, steps))
+  packed = Packed.open(in_either_format(model, steps))
   (exact, rounded) = (plain.levels_of(model), plain.levels_of(plain.rounded(model, steps)))
   var rng = random.new(seed)
   for _ in 0..50 {
@@ -66,7 +71,7 @@ test "a discharge is off by less than a step, and is exact from land to land" (s
 // The checksum stops ordinary damage before it reaches the decoder, so this mends the checksum.
 test "forged tiles are refused, or else still balance" (seed: u64) {
   (model, steps) = plain.random_river(seed)
-  honest = compress(model, steps)
+  honest = in_either_format(model, steps)
   var rng = random.new(seed)
   for _ in 0..20 {
     var bytes = copy honest[..honest.size - 4]

@@ -7,20 +7,20 @@
 // before: a one, the run's start in 5 bits and a code of order 0 for its length minus 1. A zero
 // ends the row.
 
-import cursor/low_bits { Reader, Writer }
+import cursor/low_bits { Reader }
 import ../../flow/grid { Offset, Tile, has_bit, tile_side }
 import ../../flow/model { Terrain }
 import ../codes { Damaged }
 
-const ground_side = tile_side + 1
+pub const ground_side = tile_side + 1
 const whole_row: u32 = (1 << ground_side) - 1
-const mixed = 3
+pub const mixed = 3
 
 // Bit 0 of row 0 is the cell to the southwest of the tile's first corner.
-type Plane = [u32; ground_side]
+pub type Plane = [u32; ground_side]
 
 // `uniform` is the terrain of all the cells, if it's the same.
-pub type Ground { land: Plane, habitat: Plane, pub readonly uniform: Terrain? }
+pub data Ground { land: Plane, habitat: Plane, uniform: Terrain? }
 
 // What the terrain means for one row of a tile's corners, with a bit for each.
 pub data CornerRow {
@@ -33,49 +33,6 @@ pub data CornerRow {
   on_habitat: u32,
 }
 
-pub simd fn Ground.of(terrain: [List<Terrain>], tile: Tile) -> Ground {
-  proved require terrain.size == tile.grid.height
-  proved require every row in terrain { row.size == tile.grid.width }
-
-  var ground = Ground.filled(:water)
-  for y in 0..ground_side {
-    row = terrain[(tile.y + y - 1).clamp(0, tile.grid.height - 1)]
-    if row.slice(tile.x - 1, tile.x + tile_side) is some(cells) {
-      ground.set_row(y, cells)
-    } else {
-      var cells = [Terrain.land; ground_side]
-      for x in 0..ground_side {
-        cells[x] = row[(tile.x + x - 1).clamp(0, tile.grid.width - 1)]
-      }
-
-      ground.set_row(y, cells)
-    }
-  }
-
-  filled = Ground.filled(ground.terrain(0, 0))
-  is_uniform = ground.land == filled.land and ground.habitat == filled.habitat
-  if is_uniform { filled } else { Ground { ..ground, uniform: none } }
-}
-
-inline fn Ground.set_row(edit self, y: Size, cells: [Terrain]) {
-  require y < ground_side, cells.size == ground_side
-
-  @land[y] = bits_where(cells, :land)
-  @habitat[y] = bits_where(cells, :habitat)
-}
-
-inline fn bits_where(cells: [Terrain], terrain: Terrain) -> u32 {
-  require cells.size == ground_side
-
-  // The last cell is left out of the loop, so that the loop is a single vector comparison.
-  var bits = u32(0)
-  for x in 0..tile_side {
-    bits |= if cells[x] == terrain { u32(1) << x } else { 0 }
-  }
-
-  bits | (u32(cells[tile_side] == terrain) << tile_side)
-}
-
 pub inline fn Ground.filled(terrain: Terrain) -> Ground {
   Ground {
     land: [if terrain is :land { whole_row } else { 0 }; ground_side],
@@ -85,7 +42,7 @@ pub inline fn Ground.filled(terrain: Terrain) -> Ground {
 }
 
 // Returns the terrain of the cell to the southeast of one of the tile's corners.
-inline fn Ground.terrain(self, x: Offset, y: Offset) -> Terrain {
+pub inline fn Ground.terrain(self, x: Offset, y: Offset) -> Terrain {
   if has_bit(@land[y] >> 1, x) { return :land }
   if has_bit(@habitat[y] >> 1, x) { :habitat } else { :water }
 }
@@ -120,47 +77,11 @@ inline fn rim_corners(tile: Tile, y: Offset) -> u32 {
   u32(tile.x == 0) | (if east < tile_side { u32(1) << east } else { 0 })
 }
 
-pub fn Ground.write(self, edit writer: Writer) {
-  if @uniform is some(terrain) {
-    writer.put(Int(terrain), 2)
-  } else {
-    writer.put(mixed, 2)
-    write_plane(edit writer, @land)
-    write_plane(edit writer, @habitat)
-  }
-}
-
 pub fn Ground.read(edit reader: Reader) -> Ground fails Damaged {
   kind = codes.read_bits(edit reader, 2)
   if kind < mixed { return Ground.filled(Terrain.all[kind]) }
   land = read_plane(edit reader)
   Ground { land, habitat: read_plane(edit reader), uniform: none }
-}
-
-fn write_plane(edit writer: Writer, plane: Plane) {
-  has_any = plane.any(row => row != 0)
-  writer.put(Int(has_any), 1)
-  if not has_any { return }
-
-  var previous = u32(0)
-  for row in plane {
-    var changed = row ^ previous
-    while changed != 0 {
-      decreases changed
-
-      start = changed.trailing_zeros()
-      length = (~(changed >> start)).trailing_zeros()
-      writer.put(1, 1)
-      writer.put(start, 5)
-      codes.write(edit writer, length - 1, 0)
-
-      // Adding the run's lowest bit carries through the run, and so clears it.
-      changed &= changed +% (u32(1) << start)
-    }
-
-    writer.put(0, 1)
-    previous = row
-  }
 }
 
 fn read_plane(edit reader: Reader) -> Plane fails Damaged {

@@ -1,9 +1,11 @@
+import cursor/low_bits { Writer }
 import ../../flow/grid { Grid }
+import ./writer { ground_around, write_ground }
 
 fn ground_of(tile: Tile, terrain_at: fn(Int, Int) -> Terrain) -> Ground {
   terrain =
     List.filled_by(tile.grid.height, y => List.filled_by(tile.grid.width, x => terrain_at(x, y)))
-  Ground.of(terrain, tile)
+  ground_around(terrain, tile)
 }
 
 const inner = Tile { grid: Grid { width: 40, height: 40 }, x: 16, y: 16 }
@@ -12,7 +14,7 @@ test "any terrain reads back" (first: Terrain, rest: List<Terrain>) {
   pattern = rest + [first]
   ground = ground_of(inner, (x, y) => pattern[(y * 40 + x) % pattern.size])
   var writer = Writer.new()
-  ground.write(edit writer)
+  write_ground(ground, edit writer)
   bytes = writer.finish()
   var reader = low_bits.reader(bytes)
   expect Ground.read(edit reader) == ground

@@ -1,5 +1,4 @@
-// Rounds, predicts and writes the levels of one tile, and reads them back. A tile can be read
-// without any other. It holds:
+// Reads the levels of one tile in the first format. A tile can be read without any other. It holds:
 //
 //   its ground
 //   a bit for its Predictor
@@ -9,69 +8,15 @@
 // A corner's code is the zigzag of its level minus the prediction, both in that corner's own steps.
 // A tile that's all land has just its ground, and a code of order 16 for the zigzag of its level.
 
-import cursor/low_bits { Reader, Writer }
+import cursor/low_bits { Reader }
 import ../../flow/grid { Offset, Span, Tile, has_bit, tile_side }
 import ../../flow/stream { Level, Levels, Step, Steps, in_steps }
 import ../codes { Damaged, Order, Unsigned }
 import ./ground { CornerRow, Ground }
-import ./contexts { Context, Misses, Orders, context_count, context_of }
+import ./contexts { Context, Orders, context_count, context_of }
 import ./prediction { Predictor, predict }
 
-const dry_order = 16
-
-// Writes a tile that's all land.
-pub fn write_dry(edit writer: Writer, level: Level) {
-  Ground.filled(:land).write(edit writer)
-  codes.write(edit writer, codes.zigzag(level), dry_order)
-}
-
-// Writes any other tile.
-pub simd fn write(edit writer: Writer, tile: Tile, ground: Ground, steps: Steps, exact: Levels) {
-  require ground.uniform != :land
-
-  var misses = Misses.new()
-  predictor = if open_water(tile, ground, steps) is some(open) {
-    find_open_misses(tile, ground, open, exact, edit misses)
-  } else {
-    find_misses(tile, ground, steps, exact, edit misses)
-  }
-
-  ground.write(edit writer)
-  writer.put(Int(predictor), 1)
-  misses.write(edit writer)
-}
-
-fn find_misses(
-  tile: Tile,
-  ground: Ground,
-  steps: Steps,
-  exact: Levels,
-  edit misses: Misses,
-) -> Predictor {
-  rounded = round(tile, ground, steps, exact)
-  predictor = choose_predictor(tile, ground, steps, rounded)
-  var known: Levels = [[0; tile_side]; tile_side]
-  walk(tile, ground, steps, predictor, tile.rows(), edit known, guess => {
-    level = rounded[guess.y][guess.x]
-    misses.push(guess.context, level / guess.step - guess.count)
-    level
-  })
-
-  predictor
-}
-
-fn round(tile: Tile, ground: Ground, steps: Steps, take levels: Levels) -> Levels {
-  for y in 0..tile.rows() {
-    row = ground.corner_row(tile, y)
-    for x in 0..tile.columns() {
-      (_, step) = rounding(row, x, y, steps)
-      rounded = in_steps(levels[y][x], step) * step
-      levels[y][x] = Level.of(rounded) else panic("an exact level is at most max_flow")
-    }
-  }
-
-  levels
-}
+pub const dry_order = 16
 
 // Reads a tile's first `rows` rows, and returns its ground.
 pub simd fn read(bytes: [u8], tile: Tile, steps: Steps, rows: Span, edit levels: Levels) -> Ground
@@ -109,11 +54,11 @@ inline fn corrected(predicted: Int, code: Unsigned, step: Step) -> Level fails D
 }
 
 // The prediction that a corner's level is `count` steps.
-data Guess { x: Offset, y: Offset, context: Context, step: Step, count: Int }
+pub data Guess { x: Offset, y: Offset, context: Context, step: Step, count: Int }
 
 // Fills in the levels in the format's order, and calls `settle` for each one that has a code. The
 // writer and the reader both go through here, so they make the same predictions.
-inline fn walk<E>(
+pub inline fn walk<E>(
   tile: Tile,
   ground: Ground,
   steps: Steps,
@@ -148,64 +93,23 @@ inline fn walk<E>(
   }
 }
 
-inline fn rounding(row: CornerRow, x: Offset, y: Offset, steps: Steps) -> (Context, Step) {
+pub inline fn rounding(row: CornerRow, x: Offset, y: Offset, steps: Steps) -> (Context, Step) {
   if has_bit(row.held, x) { return (context_of(x, y, :held), 1) }
   if has_bit(row.on_habitat, x) { return (context_of(x, y, :habitat), steps.habitat) }
   (context_of(x, y, :water), steps.water)
 }
 
-// Estimates each predictor's cost in bits from a sample of the corners. A poor choice only costs
-// space.
-fn choose_predictor(tile: Tile, ground: Ground, steps: Steps, levels: Levels) -> Predictor {
-  var saving = 0
-  for y in 3..tile.rows() by 4 {
-    row = ground.corner_row(tile, y)
-    for x in 1..tile.columns() by 2 {
-      if has_bit(row.on_land, x) { continue }
-      (_, step) = rounding(row, x, y, steps)
-      straight = (levels[y][x] - predict(:straight, levels, x, y)).abs() + step
-      curved = (levels[y][x] - predict(:curved, levels, x, y)).abs() + step
-      saving += u64(straight).bit_width() - u64(curved).bit_width()
-    }
-  }
-
-  if saving > 0 { :curved } else { :straight }
-}
-
 // A tile whose corners are all rounded alike, as most wet ones are. Each prediction there is
-// already a whole number of steps, so the next two functions get the same codes as `walk` without
-// dividing.
-data OpenWater { context: Context, step: Step }
+// already a whole number of steps, so `read_open` gets the same levels as `walk` without dividing.
+pub data OpenWater { context: Context, step: Step }
 
-fn open_water(tile: Tile, ground: Ground, steps: Steps) -> OpenWater? {
+pub fn open_water(tile: Tile, ground: Ground, steps: Steps) -> OpenWater? {
   if tile.touches_rim() { return none }
   match try ground.uniform {
     :land => none
     :water => OpenWater { context: :water, step: steps.water }
     :habitat => OpenWater { context: :habitat, step: steps.habitat }
   }
-}
-
-fn find_open_misses(
-  tile: Tile,
-  ground: Ground,
-  open: OpenWater,
-  exact: Levels,
-  edit misses: Misses,
-) -> Predictor {
-  var counts = exact
-  for edit row in counts {
-    for edit count in row { count = in_steps(count, open.step) }
-  }
-
-  predictor = choose_predictor(tile, ground, Steps { water: 1, habitat: 1 }, counts)
-  for y in 0..tile_side {
-    for x in 0..tile_side {
-      misses.push(context_of(x, y, open.context), counts[y][x] - predict(predictor, counts, x, y))
-    }
-  }
-
-  predictor
 }
 
 inline fn read_open(

@@ -1,5 +1,7 @@
+import cursor/low_bits { Writer }
 import ../../flow/grid { Grid }
 import ../../flow/model { Terrain, max_flow }
+import ./writer { ground_around, write, write_dry }
 
 const inner = Tile { grid: Grid { width: 40, height: 40 }, x: 16, y: 16 }
 const zeros: Levels = [[0; tile_side]; tile_side]
@@ -7,7 +9,7 @@ const zeros: Levels = [[0; tile_side]; tile_side]
 // `terrain_at` is given a cell's place in the tile.
 fn ground_of(terrain_at: fn(Int, Int) -> Terrain) -> Ground {
   terrain = List.filled_by(40, y => List.filled_by(40, x => terrain_at(x - 16, y - 16)))
-  Ground.of(terrain, inner)
+  ground_around(terrain, inner)
 }
 
 fn written(around: Ground, steps: Steps, level_at: fn(Int, Int) -> Int) -> List<u8> {

@@ -14,7 +14,7 @@ import ./flow/model
 import ./flow/stream { Level }
 import ./format/codes
 import ./format/container { Container }
-import ./format/queries
+import ./format/index { Index }
 import ./format/unpacking
 import ./format/version_1/reading as version_1
 import ./format/writing
@@ -50,20 +50,32 @@ pub fn compress(river: Model, steps: Steps) -> List<u8> fails Refusal {
 }
 
 // A compressed model, which answers questions without being decompressed.
-pub type Packed { container: Container }
+pub type Packed { grid: Grid, rounded_by: Steps, contents: Contents }
+  claim @grid == match @contents {
+    :first(tiles) => tiles.grid
+    :second(tiles) => tiles.grid
+  }
+
+type Contents = first(version_1.Index) | second(Index)
 
 // Tests the checksum and reads the directory, but decodes no flows.
 pub fn Packed.open(bytes: [u8]) -> Packed fails Damaged {
   claim never panics
 
-  Packed { container: Container.open(bytes) }
+  file = Container.open(bytes)
+  contents: Contents = match file.version {
+    :first => :first(version_1.Index.of(file))
+    :second => :second(Index.of(file))
+  }
+
+  Packed { grid: file.grid, rounded_by: file.steps, contents }
 }
 
-pub fn Packed.width(self) -> Int { @container.grid.width }
+pub fn Packed.width(self) -> Int { @grid.width }
 
-pub fn Packed.height(self) -> Int { @container.grid.height }
+pub fn Packed.height(self) -> Int { @grid.height }
 
-pub fn Packed.steps(self) -> Steps { @container.steps }
+pub fn Packed.steps(self) -> Steps { @rounded_by }
 
 // A cell or a corner that the grid doesn't have.
 pub data OutsideGrid { x: Int, y: Int }
@@ -72,37 +84,38 @@ pub OutsideGrid is Shown {
   fn text(self) -> Text { "({@x}, {@y}) is outside the grid" }
 }
 
-// Returns the flows across a cell's four edges. It decodes only the tiles that hold its corners.
-pub fn Packed.current(self, cell: Cell) -> Current fails OutsideGrid | Damaged {
+// Returns the flows across a cell's four edges.
+pub inline fn Packed.current(self, cell: Cell) -> Current fails OutsideGrid | Damaged {
   claim if succeeds { result.balances() }
   claim never panics
 
-  size = @container.grid
+  size = @grid
   Cell { x, y } = cell
   if not (0 <= x < size.width and 0 <= y < size.height) { fail OutsideGrid { x, y } }
 
-  match @container.version {
-    :first => version_1.current(@container, Corner { x, y })
-    :second => queries.current(@container, x, y)
+  match @contents {
+    :first(tiles) => version_1.current(tiles, Corner { x, y })
+    :second(tiles) => tiles.current(x, y)
   }
 }
 
 // Returns how much water passes between two corners, by any path that joins them. It's positive if,
 // as you look downstream, `left` is on your left. Its cost doesn't depend on how far apart they
 // are.
-pub fn Packed.discharge(self, left: Corner, right: Corner) -> Int fails OutsideGrid | Damaged {
+pub inline fn Packed.discharge(self, left: Corner, right: Corner) -> Int
+    fails OutsideGrid | Damaged {
   claim never panics
 
   @level(left) - @level(right)
 }
 
-fn Packed.level(self, corner: Corner) -> Level fails OutsideGrid | Damaged {
+inline fn Packed.level(self, corner: Corner) -> Level fails OutsideGrid | Damaged {
   Corner { x, y } = corner
-  if not @container.grid.has(corner) { fail OutsideGrid { x, y } }
+  if not @grid.has(corner) { fail OutsideGrid { x, y } }
 
-  match @container.version {
-    :first => version_1.level(@container, corner)
-    :second => queries.level(@container, x, y)
+  match @contents {
+    :first(tiles) => version_1.level(tiles, corner)
+    :second(tiles) => tiles.level(x, y)
   }
 }
 
@@ -126,12 +139,12 @@ pub fn Packed.decompress(self, limit: Size = system.default_decode_limit) -> Mod
   tested claim if succeeds { result.is_watertight() }
   claim never panics
 
-  size = @container.grid
+  size = @grid
   needed = i128(size.width * bytes_per_cell + bytes_per_row) * size.height
   if needed > limit { fail OverLimit { needed, limit } }
 
-  match @container.version {
-    :first => version_1.decompress(@container)
-    :second => unpacking.decompress(@container)
+  match @contents {
+    :first(tiles) => version_1.decompress(tiles)
+    :second(tiles) => unpacking.decompress(tiles)
   }
 }

@@ -116,3 +116,16 @@ pub inline fn read_bits(edit reader: Reader, count: Size) -> u32 fails Damaged {
 pub inline fn read_flag(edit reader: Reader) -> Bool fails Damaged {
   read_bits(edit reader, 1) == 1
 }
+
+// Passes over zeros until the next one, or until there have been `limit` of them, and counts them.
+pub inline fn read_zeros(edit reader: Reader, limit: Size) -> Size fails Damaged {
+  var count: Size = 0
+  loop {
+    decreases limit - count
+
+    zeros = min(min(reader.peek().trailing_zeros(), peek_size), limit - count)
+    skip(edit reader, zeros)
+    count += zeros
+    if zeros < peek_size { return count }
+  }
+}

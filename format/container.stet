@@ -13,10 +13,9 @@
 
 import crc
 import cursor/low_bits { Writer }
-import ../flow/grid { Extent, Grid, Tile }
+import ../flow/grid { Extent, Grid }
 import ../flow/stream { Step, Steps }
 import ./codes { Damaged }
-import ./tiles { window_size }
 
 const magic = "RFLO"
 const header_size = 29
@@ -29,7 +28,7 @@ pub table Version | number: u8 {
 }
 
 // Some tiles in a row that have the same bytes.
-data Run { size: Size, count: Int }
+pub data Run { size: Size, count: Size }
 
 // Some of a file's tiles, in order. Each core fills batches of its own.
 pub type Batch { bytes: List<u8> = [], runs: List<Run> = [] }
@@ -75,17 +74,16 @@ pub fn join(version: Version, grid: Grid, steps: Steps, batches: [Batch]) -> Lis
   bytes
 }
 
-// `starts` has the offset in `tiles` of each tile, by its number. A window's worth of zeros follows
-// the last tile.
+// The parts of a file whose checksum and directory are right.
 pub type Container {
   pub readonly version: Version,
   pub readonly grid: Grid,
   pub readonly steps: Steps,
-  tiles: List<u8>,
-  starts: List<Size>,
+  pub readonly tiles: [u8],
+  runs: List<Run>,
 }
-  claim @starts.size == @grid.tile_count()
-  claim every start in @starts { start + window_size <= @tiles.size }
+  claim @runs.sum(run => run.count) == @grid.tile_count()
+  claim @runs.sum(run => run.size) == @tiles.size
 
 pub fn Container.open(bytes: [u8]) -> Container fails Damaged {
   [number, ..] = bytes.strip_prefix(magic) else fail :wrong_format
@@ -99,29 +97,21 @@ pub fn Container.open(bytes: [u8]) -> Container fails Damaged {
   if habitat > water { fail :malformed }
 
   grid = Grid { width, height }
-  (starts, tiles) = read_directory(body[header_size..], grid.tile_count())
-  var padded = List<u8>()
-  padded.reserve_exact(tiles.size + window_size)
-  padded.extend(tiles)
-  padded.grow_by(window_size, 0)
-  Container { version, grid, steps: Steps { water, habitat }, tiles: padded, starts }
+  (runs, tiles) = read_directory(body[header_size..], grid.tile_count())
+  Container { version, grid, steps: Steps { water, habitat }, tiles, runs }
 }
 
-// Returns the bytes from a tile's start to the end of the last tile.
-pub fn Container.bytes_from(self, tile: Tile) -> [u8] {
-  proved require tile.grid == @grid
+// Returns an entry for each tile, by its number. `entry_at` is given the tile's offset in `tiles`.
+pub inline fn Container.entries<T: Plain>(self, entry_at: fn(Size) -> T) -> List<T> {
+  var entries = List<T>(), start: Size = 0
+  entries.reserve_exact(@grid.tile_count())
+  for run in @runs {
+    entry = entry_at(start)
+    if run.count == 1 { entries.push(entry) } else { entries.grow_by(run.count, entry) }
+    start += run.size
+  }
 
-  @tiles[@starts[tile.number()]..@tiles.size - window_size]
-}
-
-pub inline fn Container.repeats_last(self, tile_number: Size) -> Bool {
-  @starts[tile_number] == @starts[tile_number - 1]
-}
-
-// Returns the window on a tile of the second format.
-pub inline fn Container.window(self, tile_number: Size) -> [u8] {
-  start = @starts[tile_number]
-  @tiles[start..start + window_size]
+  entries
 }
 
 // Returns all but the checksum.
@@ -131,29 +121,21 @@ fn checked_body(bytes: [u8]) -> [u8] fails Damaged {
   bytes[..end]
 }
 
-// Returns each tile's start, and the bytes that follow the directory. The list grows as entries are
-// read, so a header can't claim more memory than its file backs.
-fn read_directory(bytes: [u8], tile_count: Size) -> (List<Size>, [u8]) fails Damaged {
-  claim if succeeds {
-    result.0.size == tile_count and result.0.all(start => start <= result.1.size)
-  }
-
-  var reader = low_bits.reader(bytes), starts = List<Size>()
-  var start: Size = 0, end: Size = 0
-  for _ in 0..tile_count {
-    invariant start <= end and starts.all(earlier => earlier <= end)
-
-    if codes.read_flag(edit reader) {
-      size = codes.read(edit reader, size_order)
-      if size > bytes.size - end { fail :malformed }
-      (start, end) = (end, end + size)
-    }
-
-    if start == end { fail :malformed }
-    starts.push(start)
+// Returns the runs, and the bytes that follow the directory. Each tile takes a bit of the
+// directory, so a header can't claim more memory than its file backs.
+fn read_directory(bytes: [u8], tile_count: Size) -> (List<Run>, [u8]) fails Damaged {
+  var reader = low_bits.reader(bytes), runs = List<Run>()
+  var left = tile_count, end: Size = 0
+  while left > 0 {
+    if not codes.read_flag(edit reader) { fail :malformed }
+    size = codes.read(edit reader, size_order)
+    if size == 0 or size > bytes.size - end { fail :malformed }
+    count = 1 + codes.read_zeros(edit reader, left - 1)
+    runs.push(Run { size, count })
+    (left, end) = (left - count, end + size)
   }
 
   tiles = bytes[reader.bytes_read().size..]
   if tiles.size != end { fail :malformed }
-  (starts, tiles)
+  (runs, tiles)
 }

@@ -16,23 +16,22 @@ fn forged(at: Size, byte: u8) -> List<u8> {
 }
 
 test "a tile that repeats is stored once, and each can be found" {
-  opened = Container.open(sample())
+  bytes = sample()
+  opened = Container.open(bytes)
   expect opened.grid == three_tiles and opened.steps == Steps { water: 300, habitat: 2 }
-  for (x, rest) in [(0, "abc"), (16, "abc"), (32, "c")] {
-    expect opened.bytes_from(Tile { grid: three_tiles, x, y: 0 }) == rest.bytes
-  }
+  expect opened.tiles == "abc".bytes and opened.entries(start => start) == [0, 0, 2]
 }
 
 test "runs of any length, in several batches, each have their place" {
-  count = each(1, 2, 32, 33, 34, 100)
+  count = each(1, 2, 32, 33, 34, 57, 58, 59, 200)
   var first = Batch.new(), second = Batch.new()
   first.add(count, (edit out) => out.push(7))
   second.add(1, (edit out) => out.push(8))
   second.add(2, (edit out) => out.push(9))
   grid = Grid { width: 16 * (count + 2), height: 1 }
-  opened = Container.open(join(:second, grid, Steps { water: 1, habitat: 1 }, [first, second]))
-  expect List.filled_by(count + 3, number => opened.window(number)[0])
-    == List.filled(count, u8(7)) + [8, 9, 9]
+  bytes = join(:second, grid, Steps { water: 1, habitat: 1 }, [first, second])
+  opened = Container.open(bytes)
+  expect opened.entries(start => opened.tiles[start]) == List.filled(count, u8(7)) + [8, 9, 9]
 }
 
 test "any flipped bit is noticed" {

@@ -2,6 +2,7 @@ import arrays
 import random
 import ../flow/model { max_flow }
 import ../flow/stream { in_steps }
+import ./tiles { Head, window_size }
 
 const usual = Steps { water: 100, habitat: 10 }
 const no_marks: Marks = [0; tile_side]
@@ -22,18 +23,21 @@ fn written(sketch: Sketch, steps: Steps) -> List<u8> {
   bytes
 }
 
-fn window_on(bytes: [u8]) -> List<u8> {
-  bytes + List.filled(tiles.window_size - bytes.size, u8(0xff))
+// Whatever follows a tile mustn't matter.
+fn head_and_window(bytes: [u8]) -> (Head, List<u8>) {
+  padded = bytes + List.filled(window_size, u8(0xff))
+  head = Head.read(padded, 0)
+  (head, copy padded[head.start..head.start + window_size])
 }
 
 fn expect_reads_back(sketch: Sketch, steps: Steps) {
-  window = window_on(written(sketch, steps))
-  expect tiles.cover_of(window, sketch.rows) == sketch.cover
+  (head, window) = head_and_window(written(sketch, steps))
+  expect head.cover(window, sketch.rows) == sketch.cover
   for y in 0..sketch.rows {
     for x in 0..tile_side {
       water_step = if has_bit(sketch.on_habitat[y], x) { steps.habitat } else { steps.water }
       step = if has_bit(sketch.held[y], x) { 1 } else { water_step }
-      expect tiles.level(window, x, y) == in_steps(sketch.levels[y][x], step) * step
+      expect head.level(window, x, y) == in_steps(sketch.levels[y][x], step) * step
     }
   }
 }
@@ -42,9 +46,9 @@ test "land is exact, habitat is rounded finely and water coarsely" {
   var sketch = open_water((_, y) => 1003 + 111 * max(y - 2, 0))
   sketch.held[..3].fill(whole_row)
   sketch.on_habitat[2..5].fill(whole_row)
-  window = window_on(written(sketch, usual))
+  (head, window) = head_and_window(written(sketch, usual))
   x = each(0, 1, 15)
-  expect List.filled_by(7, y => tiles.level(window, x, y))
+  expect List.filled_by(7, y => head.level(window, x, y))
     == [1003, 1003, 1003, 1110, 1230, 1300, 1400]
 }
 
@@ -58,8 +62,9 @@ test "a dry tile is just its exact level" {
   var bytes = List<u8>()
   write_dry(edit bytes, level)
   expect bytes.size == if level == max_flow { 63 } else { 26 }
-  expect tiles.level(window_on(bytes), each(0, 15), each(0, 15)) == level
-  expect tiles.cover_of(window_on(bytes), each(1, 16)) == all_land
+  (head, window) = head_and_window(bytes)
+  expect head.level(window, each(0, 15), each(0, 15)) == level
+  expect head.cover(window, each(1, 16)) == all_land
 }
 
 test "codes of every width read back" {
@@ -92,8 +97,9 @@ test "tiles of every scale read back" (seed: u64) {
 }
 
 test "a wide tile with an impossible width, unit or level is refused" {
-  var window = window_on(written(open_water((_, _) => max_flow), Steps { water: 1, habitat: 1 }))
+  var bytes = written(open_water((_, _) => max_flow), Steps { water: 1, habitat: 1 })
   (at, byte) = each((0, u8(17)), (0, u8(wide_flag + 65)), (2, u8(0)), (2, u8(3)), (17, u8(0x7f)))
-  window[at] = byte
-  expect tiles.level(window, 0, 0) fails :malformed
+  bytes[at] = byte
+  (head, window) = head_and_window(bytes)
+  expect head.level(window, 0, 0) fails :malformed
 }

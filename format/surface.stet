@@ -16,7 +16,22 @@ pub data Surface { one: Term, x: Term, y: Term, xx: Term, xy: Term, yy: Term }
 pub const flat = Surface { one: 0, x: 0, y: 0, xx: 0, xy: 0, yy: 0 }
 
 pub inline fn Surface.at(self, x: Offset, y: Offset) -> Int {
-  (@one + (@y + @yy * y) * y + (@x + @xy * y) * x + @xx * (x * x)) >> fraction_bits
+  (@one + (@y + @yy * y) * y + (@x + @xy * y + @xx * x) * x) >> fraction_bits
+}
+
+// Does the same for the four corners of a cell, from southwest to northeast, with far less work.
+pub inline fn Surface.around(self, x: Offset, y: Offset) -> [Int; 4] {
+  (bend_x, bend_y) = (@xx * x, @yy * y)
+  (slope_x, slope_y) = (@x + @xy * y + bend_x, @y + bend_y)
+  southwest = @one + slope_y * y + slope_x * x
+  eastward = slope_x + bend_x + @xx
+  northwest = southwest + slope_y + bend_y + @yy + @xy * x
+  [
+    southwest >> fraction_bits,
+    (southwest + eastward) >> fraction_bits,
+    northwest >> fraction_bits,
+    (northwest + eastward + @xy) >> fraction_bits,
+  ]
 }
 
 // The powers of x and y that go with each of a Surface's terms.

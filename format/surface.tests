@@ -41,3 +41,9 @@ test "an even current is followed through any scattering of corners" (some_marks
   levels = levels_of((x, y) => 123_456_789 + 700 * y - 300 * x)
   expect worst_miss(levels, marked, levels[3][5]) <= 1
 }
+
+test "a cell's four predictions are those of its corners" (terms: Surface, x: Offset, y: Offset) {
+  if x == 15 or y == 15 { return }
+  expect terms.around(x, y)
+    == [terms.at(x, y), terms.at(x + 1, y), terms.at(x, y + 1), terms.at(x + 1, y + 1)]
+}

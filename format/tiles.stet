@@ -14,127 +14,120 @@
 // Then come 16 codes for each of its rows of corners, lowest bit first, and then its Cover. The
 // first codes stand for the exact levels. Any other means (base + surface + code) units.
 
+import hint
 import ../flow/grid { Offset, Span, tile_side }
-import ../flow/stream { Level, Step }
+import ../flow/model { Current }
+import ../flow/stream { Level, Step, current_between }
 import ./codes { Damaged }
 import ./cover { Cover, all_land }
-import ./surface { Surface, Term }
+import ./surface { Surface, Term, fraction_bits }
 
 pub const wide_flag = 128
 pub const max_narrow_width = 16
-const narrow_header_size = 21
+pub const narrow_header_size = 21
 const wide_header_size = 54
 
-// A tile is read through a window of this many bytes from its start. That has room for any header,
-// exact levels and codes, so nothing in a tile can send a reader outside it.
+// A tile is read through a window of this many bytes. That has room for any header, exact levels
+// and codes, so nothing in a tile can send a reader outside it.
 pub const window_size = wide_header_size + 8 * 255 + 8 * tile_side * tile_side + 8
 
-pub inline fn level(window: [u8], x: Offset, y: Offset) -> Level fails Damaged {
-  require window.size == window_size
-
-  if is_narrow(window) { Narrow.of(window).level(x, y) } else { Wide.of(window).level(x, y) }
+// A tile's header, in 32 bytes that are quick to use. A narrow tile's window starts after its
+// header, and its numbers are too small for any level to be out of range. A wide tile's window
+// includes its header, and only `start` and `width` mean anything.
+pub type Head {
+  pub readonly start: Size,
+  whole: i32,
+  x: i32,
+  y: i32,
+  xx: i16,
+  xy: i16,
+  yy: i16,
+  unit: u16,
+  fraction: u8,
+  width: u8,
+  exact_count: u8,
 }
 
-// Reads the levels of a whole row of corners.
-pub inline fn read_row(window: [u8], y: Offset, edit levels: [Level]) fails Damaged {
-  require window.size == window_size and levels.size == tile_side
+pub inline fn Head.read(tiles: [u8], start: Size) -> Head {
+  require start + narrow_header_size <= tiles.size
 
-  if is_narrow(window) {
-    Narrow.of(window).read_row(y, edit levels)
-  } else {
-    Wide.of(window).read_row(y, edit levels)
+  header = tiles[start..start + narrow_header_size]
+  Head {
+    start: if header[0] <= max_narrow_width { start + narrow_header_size } else { start },
+    width: header[0],
+    exact_count: header[1],
+    unit: header.load_le16(2),
+    xx: i16.wrap(header.load_le16(4)),
+    xy: i16.wrap(header.load_le16(6)),
+    yy: i16.wrap(header.load_le16(8)),
+    x: i32.wrap(header.load_le32(9)) >> 8,
+    y: i32.wrap(header.load_le32(12)) >> 8,
+    fraction: header[16],
+    whole: i32.wrap(header.load_le32(17)),
   }
 }
 
-// Returns a tile's level if it's written as dry land is, with one level and no water.
-pub fn dry_level(window: [u8], rows: Span) -> Level? fails Damaged {
+pub inline fn Head.level(self, window: [u8], x: Offset, y: Offset) -> Level fails Damaged {
   require window.size == window_size
 
-  if window[0] % wide_flag != 0 or window[1] == 0 { return none }
-  if cover_of(window, rows).land == all_land.land { level(window, 0, 0) } else { none }
+  if not @is_narrow() { return wide_level(window, x, y) }
+  window.prefetch(0)  // Otherwise the exact level would only start to load once the code had.
+  code = @code(window, x, y)
+  rounded = (@surface().at(x, y) + code) * @unit
+  exact = narrow_exact(window, min(code, @exact_count))
+  if code < @exact_count { exact } else { rounded }
 }
 
-pub inline fn cover_of(window: [u8], rows: Span) -> Cover fails Damaged {
+// Returns the flows around a cell in the usual case, which is that the tile is narrow, and has all
+// four corners, and none of them is exact.
+pub inline fn Head.usual_current(self, window: [u8], x: Offset, y: Offset) -> Current? {
   require window.size == window_size
 
-  start = if is_narrow(window) {
-    Narrow.of(window).row_start(rows)
-  } else {
-    Wide.of(window).row_start(rows)
-  }
+  if x == tile_side - 1 or y == tile_side - 1 or not @is_narrow() { return none }
+  width = Int(@width)
+  bit = width * (tile_side * y + x)
+  at = @row_start(0) + (bit >> 3)
+  south = window.load_le64(at) >> (bit & 7)
+  north = window.load_le64(at + 2 * width) >> (bit & 7)
+  mask = (u64(1) << width) - 1
+  (southwest, southeast) = (Int(south & mask), Int((south >> width) & mask))
+  (northwest, northeast) = (Int(north & mask), Int((north >> width) & mask))
+  if min(min(southwest, southeast), min(northwest, northeast)) < @exact_count { return none }
 
-  Cover.read(window, start)
-}
-
-pub inline fn is_narrow(window: [u8]) -> Bool {
-  require window.size == window_size
-
-  window[0] <= max_narrow_width
+  guesses = @surface().around(x, y)
+  current_between(
+    (guesses[0] + southwest) * @unit,
+    (guesses[1] + southeast) * @unit,
+    (guesses[2] + northwest) * @unit,
+    (guesses[3] + northeast) * @unit,
+  )
 }
 
 type NarrowCode = Int where 0 <= it < 1 << max_narrow_width
 
-// A tile whose numbers are too small for any level to be out of range.
-pub data Narrow { window: [u8], width: Size, exact_count: u8, unit: u16, surface: Surface }
+// Reads the levels of a whole row of corners.
+pub inline fn Head.read_row(self, window: [u8], y: Offset, edit levels: [Level]) fails Damaged {
+  require window.size == window_size and levels.size == tile_side
 
-pub inline fn Narrow.of(window: [u8]) -> Narrow {
-  require window.size == window_size and is_narrow(window)
-
-  Narrow {
-    window,
-    width: window[0],
-    exact_count: window[1],
-    unit: window.load_le16(2),
-    surface: Surface {
-      xx: i16.wrap(window.load_le16(4)),
-      xy: i16.wrap(window.load_le16(6)),
-      yy: i16.wrap(window.load_le16(8)),
-      x: i32.wrap(window.load_le32(9)) >> 8,
-      y: i32.wrap(window.load_le32(12)) >> 8,
-      one: Int.wrap(window.load_le64(13)) >> 24,
-    },
-  }
-}
-
-inline fn Narrow.row_start(self, y: Size) -> Size {
-  narrow_header_size + 4 * Int(@exact_count) + 2 * @width * y
-}
-
-inline fn Narrow.exact(self, code: Size) -> i32 {
-  i32.wrap(@window.load_le32(narrow_header_size + 4 * code))
-}
-
-inline fn Narrow.code(self, x: Offset, y: Offset) -> Size {
-  bit = @width * (tile_side * y + x)
-  Int(@window.load_le32(@row_start(0) + (bit >> 3)) >> (bit & 7)) & ((1 << @width) - 1)
-}
-
-pub inline fn Narrow.level(self, x: Offset, y: Offset) -> Level {
-  code = @code(x, y)
-  rounded = (@surface.at(x, y) + code) * @unit
-  exact = @exact(min(code, @exact_count))
-  if code < @exact_count { exact } else { rounded }
-}
-
-inline fn Narrow.read_row(self, y: Offset, edit levels: [Level]) {
-  require levels.size == tile_side
-
+  if not @is_narrow() { return Wide.of(window).read_row(y, edit levels) }
   var codes: [NarrowCode; tile_side] = [0; tile_side]
-  if @width <= 8 {
+  width = Int(@width)
+  if width <= 8 {
     // Eight codes make a whole number of bytes.
-    mask = u64((1 << @width) - 1)
+    mask = u64((1 << width) - 1)
     for half in 0..2 {
-      word = @window.load_le64(@row_start(y) + half * @width)
-      for k in 0..8 { codes[8 * half + k] = Int((word >> (@width * k)) & mask) }
+      word = window.load_le64(@row_start(y) + half * width)
+      for k in 0..8 { codes[8 * half + k] = Int((word >> (width * k)) & mask) }
     }
   } else {
-    for x in 0..tile_side { codes[x] = @code(x, y) }
+    for x in 0..tile_side { codes[x] = @code(window, x, y) }
   }
 
   var row: [Level; tile_side] = [0; tile_side]
-  for x in 0..tile_side { row[x] = (@surface.at(x, y) + codes[x]) * @unit }
+  terms = @surface()
+  for x in 0..tile_side { row[x] = (terms.at(x, y) + codes[x]) * @unit }
   for code in 0..Int(@exact_count) {
-    exact = Int(@exact(code))
+    exact = Int(narrow_exact(window, code))
     for x in 0..tile_side {
       row[x] = if codes[x] == code { exact } else { row[x] }
     }
@@ -143,7 +136,44 @@ inline fn Narrow.read_row(self, y: Offset, edit levels: [Level]) {
   for x in 0..tile_side { levels[x] = row[x] }
 }
 
-// Any other tile.
+// Returns a tile's level if it's written as dry land is, with one level and no water.
+pub inline fn Head.dry_level(self, window: [u8], rows: Span) -> Level? fails Damaged {
+  require window.size == window_size
+
+  if @width % wide_flag != 0 or @exact_count == 0 { return none }
+  if @cover(window, rows).land == all_land.land { @level(window, 0, 0) } else { none }
+}
+
+pub inline fn Head.cover(self, window: [u8], rows: Span) -> Cover fails Damaged {
+  require window.size == window_size
+
+  Cover.read(window, if @is_narrow() { @row_start(rows) } else { Wide.of(window).row_start(rows) })
+}
+
+inline fn Head.is_narrow(self) -> Bool { @width <= max_narrow_width }
+
+inline fn Head.surface(self) -> Surface {
+  one = Int(@whole) * (1 << fraction_bits) + @fraction
+  Surface { one, x: @x, y: @y, xx: @xx, xy: @xy, yy: @yy }
+}
+
+inline fn Head.row_start(self, y: Size) -> Size { 4 * Int(@exact_count) + 2 * Int(@width) * y }
+
+inline fn Head.code(self, window: [u8], x: Offset, y: Offset) -> NarrowCode {
+  bit = Int(@width) * (tile_side * y + x)
+  Int(window.load_le32(@row_start(0) + (bit >> 3)) >> (bit & 7)) & ((1 << @width) - 1)
+}
+
+inline fn narrow_exact(window: [u8], code: Size) -> i32 { i32.wrap(window.load_le32(4 * code)) }
+
+fn wide_level(window: [u8], x: Offset, y: Offset) -> Level fails Damaged {
+  require window.size == window_size
+
+  hint.no_inline()
+  Wide.of(window).level(x, y)
+}
+
+// A tile with room for any numbers, whose levels are checked as they're read.
 data Wide {
   window: [u8],
   width: Int where 0 <= it <= 64,

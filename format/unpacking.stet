@@ -5,11 +5,10 @@ import ../flow/grid { Offset, Position, Tile, has_bit, tile_side }
 import ../flow/model { Model, Terrain }
 import ../flow/stream { Level }
 import ./codes { Damaged }
-import ./container { Container }
 import ./cover { Cover }
-import ./tiles
+import ./index { Index }
 
-pub fn decompress(source: Container) -> Model fails Damaged {
+pub fn decompress(source: Index) -> Model fails Damaged {
   parts = source.grid.map_jobs(bands => {
     var part = Model { terrain: [], eastward: [], northward: [] }
     for band in bands.start..bands.end { add_band(source, band * tile_side, edit part) }
@@ -36,7 +35,7 @@ pub fn decompress(source: Container) -> Model fails Damaged {
 type Stretch { x: Position, covers: List<Cover>, south: List<Level>, north: List<Level> }
 
 // Adds the cells that are northeast of a band's corners, with their west and south edges.
-fn add_band(source: Container, first_y: Position, edit part: Model) fails Damaged {
+fn add_band(source: Index, first_y: Position, edit part: Model) fails Damaged {
   (width, height) = (source.grid.width, source.grid.height)
   var stretches = find_stretches(source, first_y)
   for edit stretch in stretches { stretch.go_north(source, first_y) }
@@ -60,7 +59,7 @@ fn add_band(source: Container, first_y: Position, edit part: Model) fails Damage
 
 // A tile is left out if it's dry, and so are the three that share its cells' corners, all at one
 // level. Then all its flows are zero.
-fn find_stretches(source: Container, y: Position) -> List<Stretch> fails Damaged {
+fn find_stretches(source: Index, y: Position) -> List<Stretch> fails Damaged {
   grid = source.grid
   own = dry_levels(source, y)
   next = dry_levels(source, if y + tile_side <= grid.height { y + tile_side } else { y })
@@ -74,7 +73,7 @@ fn find_stretches(source: Container, y: Position) -> List<Stretch> fails Damaged
         and level == next[column]
         and level == next[east])
     if not is_left_out {
-      covers.push(tiles.cover_of(source.window(grid.tile_number(column * tile_side, y)), rows))
+      covers.push(source.cover(grid.tile_number(column * tile_side, y), rows))
     } else if not covers.is_empty() {
       levels = List.filled(covers.size * tile_side + 1, Level(0))
       x = (column - covers.size) * tile_side
@@ -86,13 +85,13 @@ fn find_stretches(source: Container, y: Position) -> List<Stretch> fails Damaged
 }
 
 // Returns the level of each tile in a band, for those that are dry.
-fn dry_levels(source: Container, y: Position) -> List<Level?> fails Damaged {
+fn dry_levels(source: Index, y: Position) -> List<Level?> fails Damaged {
   first = Tile { grid: source.grid, x: 0, y }
   var level: Level? = none
   List.filled_by(source.grid.tiles_across(), column => {
     number = first.number() + column
     if column == 0 or not source.repeats_last(number) {
-      level = tiles.dry_level(source.window(number), first.rows())
+      level = source.dry_level(number, first.rows())
     }
 
     level
@@ -100,17 +99,15 @@ fn dry_levels(source: Container, y: Position) -> List<Level?> fails Damaged {
 }
 
 // Moves on to the cells that have row y of corners on their north side.
-simd fn Stretch.go_north(edit self, source: Container, y: Position) fails Damaged {
+simd fn Stretch.go_north(edit self, source: Index, y: Position) fails Damaged {
   swap(edit @south, edit @north)
   (first, row) = (source.grid.tile_number(@x, y), y % tile_side)
   for column in 0..@covers.size {
-    tiles.read_row(source.window(first + column), row, edit @north.chunk(column, tile_side))
+    source.read_row(first + column, row, edit @north.chunk(column, tile_side))
   }
 
   last = @covers.size * tile_side
-  if @x + last <= source.grid.width {
-    @north[last] = tiles.level(source.window(first + @covers.size), 0, row)
-  }
+  if @x + last <= source.grid.width { @north[last] = source.level(@x + last, y) }
 }
 
 simd fn Stretch.fill_northward(self, edit flows: [Int]) {

@@ -1,12 +1,12 @@
 import ../tests/plain
 import ./container { Container }
-import ./queries
+import ./index { Index }
 
 test "every corner of a written river has the plain version's level" (seed: u64) {
   (model, steps) = plain.random_river(seed)
-  source =
-    Container.open(write(model, Grid { width: model.width(), height: model.height() }, steps))
+  bytes = write(model, Grid { width: model.width(), height: model.height() }, steps)
+  source = Index.of(Container.open(bytes))
   for y, row in plain.levels_of(plain.rounded(model, steps)) {
-    for x, level in row { expect queries.level(source, x, y) == level }
+    for x, level in row { expect source.level(x, y) == level }
   }
 }

@@ -1,20 +1,38 @@
 // Answers queries from a file in the first format, and decompresses one.
 
+import hint
 import ../../flow/grid { Grid, Span, Tile, tile_side }
 import ../../flow/model { Corner, Current, Model, Terrain }
-import ../../flow/stream { Level, Levels }
+import ../../flow/stream { Level, Levels, Steps }
 import ../codes { Damaged }
 import ../container { Container }
 import ./ground { Ground }
 import ./rebuild { Rebuilder }
 import ./tiles
 
+// `starts` has the offset in `tiles` of each tile, by its number.
+pub type Index { pub readonly grid: Grid, steps: Steps, tiles: List<u8>, starts: List<Size> }
+  claim @starts.size == @grid.tile_count()
+  claim every start in @starts { start <= @tiles.size }
+
+pub fn Index.of(file: Container) -> Index {
+  claim result.grid == file.grid
+
+  Index {
+    grid: file.grid,
+    steps: file.steps,
+    tiles: file.tiles,
+    starts: file.entries(start => start),
+  }
+}
+
 // Decodes only the tiles that hold the cell's corners.
-pub fn current(source: Container, southwest: Corner) -> Current fails Damaged {
+pub fn current(source: Index, southwest: Corner) -> Current fails Damaged {
   proved require 0 <= southwest.x < source.grid.width and 0 <= southwest.y < source.grid.height
   claim if succeeds { result.balances() }
   claim never panics
 
+  hint.no_inline()
   size = source.grid
   Corner { x, y } = southwest
   var levels: Levels = [[0; tile_side]; tile_side], corners: [[Level; 2]; 2] = [[0; 2]; 2]
@@ -34,24 +52,24 @@ pub fn current(source: Container, southwest: Corner) -> Current fails Damaged {
   stream.current_between(corners[0][0], corners[0][1], corners[1][0], corners[1][1])
 }
 
-pub fn level(source: Container, corner: Corner) -> Level fails Damaged {
+pub fn level(source: Index, corner: Corner) -> Level fails Damaged {
   proved require source.grid.has(corner)
   claim never panics
 
+  hint.no_inline()
   var levels: Levels = [[0; tile_side]; tile_side]
   tile = source.grid.tile_of(corner)
   _ = read_tile(source, tile, corner.y - tile.y + 1, edit levels)
   levels[corner.y - tile.y][corner.x - tile.x]
 }
 
-fn read_tile(source: Container, tile: Tile, rows: Span, edit levels: Levels) -> Ground
-    fails Damaged {
+fn read_tile(source: Index, tile: Tile, rows: Span, edit levels: Levels) -> Ground fails Damaged {
   proved require tile.grid == source.grid
 
-  tiles.read(source.bytes_from(tile), tile, source.steps, rows, edit levels)
+  tiles.read(source.tiles[source.starts[tile.number()]..], tile, source.steps, rows, edit levels)
 }
 
-pub fn decompress(source: Container) -> Model fails Damaged {
+pub fn decompress(source: Index) -> Model fails Damaged {
   claim if succeeds { result.is_watertight() }
   claim never panics
 
@@ -85,7 +103,7 @@ fn Band.new(size: Grid) -> Band {
   }
 }
 
-fn Band.read(edit self, source: Container, first_y: Size) fails Damaged {
+fn Band.read(edit self, source: Index, first_y: Size) fails Damaged {
   proved require @width == source.grid.width and first_y <= source.grid.height
   proved require @levels.size == min(source.grid.height + 1, tile_side)
   claim @width == old @width and @levels.size == old @levels.size

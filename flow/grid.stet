@@ -1,6 +1,7 @@
 // Divides a grid's corners into square tiles. Each corner belongs to just one tile, so the cells on
 // either side of a seam can never disagree about it.
 
+import arrays
 import parallel
 import ./model { Corner, Model }
 
@@ -18,7 +19,10 @@ pub type Offset = Int where 0 <= it < tile_side
 // Some of a tile's corners or cells, as a row of bits for each y.
 pub type Marks = [u16; tile_side]
 
-pub inline fn has_bit(bits: u32, x: Offset) -> Bool { (bits >> x) & 1 == 1 }
+// With a table, a loop over x tests a whole vector in one instruction.
+const bit_at: [Int; tile_side] = arrays.filled_by(x => 1 << x)
+
+pub inline fn has_bit(bits: Int, x: Offset) -> Bool { bits & bit_at[x] != 0 }
 
 pub data Grid { width: Extent, height: Extent }
 

@@ -1,13 +1,33 @@
 // Rounds the levels of a tile's corners, and counts them in one unit.
 
-import ./grid { Marks, has_bit, tile_side }
+import hint
+import ./model { max_flow }
+import ./grid { Marks, Offset, Span, has_bit, tile_side }
 import ./stream { Level, Levels, Step, Steps, in_steps }
 
-// Floats round exactly while levels and steps are under this.
-const float_limit = 1 << 49
+// A step that's `units` of a tile's unit. For any n under 2^31, n / step is n * inverse >> shift
+// (Granlund and Montgomery, "Division by invariant integers using multiplication").
+data Scale { step: Step, units: Step, inverse: u32, shift: Int where 0 <= it <= 62 }
 
-// How to round a tile. `unit` divides each of the steps that it uses.
-pub data Rounding { steps: Steps, unit: Step }
+const quick_limit = 1 << 31
+
+// A larger step would leave less room under quick_limit for the levels.
+const quick_step_limit = 1 << 24
+
+fn Scale.of(step: Step, unit: Step) -> Scale {
+  units = step / unit
+  if step >= quick_limit { return Scale { step, units, inverse: 0, shift: 0 } }
+  shift = 31 + u64(step - 1).bit_width()
+  Scale { step, units, inverse: u32((1 << shift).ceil_div(step)), shift }
+}
+
+// How to round a tile. `unit` divides both steps, which are the same if the tile needs only one.
+pub type Rounding { pub readonly unit: Step, water: Scale, habitat: Scale }
+
+fn Rounding.of(water: Step, habitat: Step) -> Rounding {
+  unit = water.gcd(habitat)
+  Rounding { unit, water: Scale.of(water, unit), habitat: Scale.of(habitat, unit) }
+}
 
 // The Rounding for a tile that has only water, only habitat, or both.
 pub type Roundings { water: Rounding, habitat: Rounding, mixed: Rounding }
@@ -15,51 +35,76 @@ pub type Roundings { water: Rounding, habitat: Rounding, mixed: Rounding }
 pub fn Roundings.of(steps: Steps) -> Roundings {
   Steps { water, habitat } = steps
   Roundings {
-    water: Rounding { steps: Steps { water, habitat: water }, unit: water },
-    habitat: Rounding { steps: Steps { water: habitat, habitat }, unit: habitat },
-    mixed: Rounding { steps, unit: water.gcd(habitat) },
+    water: Rounding.of(water, water),
+    habitat: Rounding.of(habitat, habitat),
+    mixed: Rounding.of(water, habitat),
   }
 }
 
-pub inline fn Roundings.choose(self, has_water: Bool, has_habitat: Bool) -> Rounding {
+pub inline fn Roundings.choose(self, has_water: Bool, has_habitat: Bool) -> read Rounding {
   if not has_habitat { @water } else if not has_water { @habitat } else { @mixed }
 }
 
 // Rounds the marked corners to the habitat's step, and the others to the water's.
-pub inline fn Rounding.count_units(self, exact: Levels, on_habitat: Marks, edit counts: Levels) {
-  var largest: Int = @steps.water
-  for y in 0..tile_side {
-    for x in 0..tile_side { largest = max(largest, exact[y][x].abs()) }
+pub inline fn Rounding.count_units(
+  self,
+  exact: Levels,
+  rows: Span,
+  on_habitat: Marks,
+  edit counts: Levels,
+) {
+  is_done = @water.count_quickly(exact, rows, _ => 0xffff, edit counts)
+    and (@habitat.step == @water.step
+      or @habitat.count_quickly(exact, rows, y => on_habitat[y], edit counts))
+  if not is_done { @count_by_dividing(exact, rows, on_habitat, edit counts) }
+}
+
+// Counts the marked corners from a whole step that's well under the first. Returns false, and
+// leaves wrong counts, if the levels are too far apart for that, as they are if anything wraps.
+inline fn Scale.count_quickly(
+  self,
+  exact: Levels,
+  rows: Span,
+  marked: fn(Offset) -> u16,
+  edit counts: Levels,
+) -> Bool {
+  Scale { step, units, inverse, shift } = self
+  if step >= quick_step_limit or units >= quick_step_limit or exact[0][0].abs() > max_flow {
+    return false
   }
 
-  if largest >= float_limit { return @count_by_dividing(exact, on_habitat, edit counts) }
-  (water, habitat) = (Scale.of(@steps.water, @unit), Scale.of(@steps.habitat, @unit))
-  for y in 0..tile_side {
-    bits = on_habitat[y]
+  first_steps = (exact[0][0] - quick_limit / 2) / step
+  (origin, first_count) = (first_steps * step - step / 2, first_steps * units)
+  if first_count.abs() > max_flow { return false }
+  var spread = [0; tile_side]
+  for y in 0..rows {
+    bits = marked(y)
     for x in 0..tile_side {
-      is_fine = has_bit(bits, x)
-      bias = if is_fine { habitat.bias } else { water.bias }
-      inverse = if is_fine { habitat.inverse } else { water.inverse }
-      units = if is_fine { habitat.units } else { water.units }
-      count = ((F64(exact[y][x]) + bias) * inverse).floor() * units
-      counts[y][x] = count.to_int_clamped(-2 * float_limit, 2 * float_limit)
+      above = exact[y][x] - origin
+      spread[x] |= above
+      steps = u32.wrap((u64(u32.wrap(above)) * u64(inverse)) >> shift)
+      count = first_count + Int(u64(steps) * u64(u32(units)))
+      counts[y][x] = if has_bit(bits, x) { count } else { counts[y][x] }
     }
   }
+
+  var all_bits = 0
+  for x in 0..tile_side { all_bits |= spread[x] }
+  0 <= all_bits < quick_limit
 }
 
-// Divides by a step by multiplying. The bias has an extra half, which keeps each quotient at least
-// 0.5 / step from a whole number. Two roundings move it by less than 0.25 / step.
-data Scale { bias: F64, inverse: F64, units: F64 }
-
-inline fn Scale.of(step: Step, unit: Step) -> Scale {
-  Scale { bias: F64(step / 2) + 0.5, inverse: 1.0 / F64(step), units: F64(step) / F64(unit) }
-}
-
-fn Rounding.count_by_dividing(self, exact: Levels, on_habitat: Marks, edit counts: Levels) {
-  for y in 0..tile_side {
-    for x in 0..tile_side {
-      step = if has_bit(on_habitat[y], x) { @steps.habitat } else { @steps.water }
-      count = in_steps(exact[y][x], step) * step / @unit
+fn Rounding.count_by_dividing(
+  self,
+  exact: Levels,
+  rows: Span,
+  on_habitat: Marks,
+  edit counts: Levels,
+) {
+  hint.no_inline()
+  for y, row in exact[..rows] {
+    for x, level in row {
+      scale = if has_bit(on_habitat[y], x) { @habitat } else { @water }
+      count = i128(in_steps(level, scale.step)) * scale.units
       counts[y][x] = Level.of(count) else panic("an exact level is at most max_flow")
     }
   }

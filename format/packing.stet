@@ -51,10 +51,10 @@ pub simd fn Packer.write(edit self, edit out: List<u8>, sketch: Sketch) {
   var unit: Step = 1, origin: Level = 0, fitted = surface.flat, least: Miss = 0, most: Miss = -1
   if free.find_where(row => row != 0) is some(first_y) {
     rounding = @roundings.choose(any_water != 0, any_habitat != 0)
-    rounding.count_units(sketch.levels, sketch.on_habitat, edit @counts)
+    rounding.count_units(sketch.levels, sketch.rows, sketch.on_habitat, edit @counts)
     (unit, origin) = (rounding.unit, @counts[first_y][free[first_y].trailing_zeros()])
-    fitted = fit(@counts, free, origin)
-    (least, most) = find_misses(@counts, free, fitted, edit @misses)
+    fitted = fit(@counts, sketch.rows, free, origin)
+    (least, most) = find_misses(@counts, sketch.rows, free, fitted, edit @misses)
   }
 
   list_exact_levels(sketch, least, edit @exact, edit @misses)
@@ -68,13 +68,14 @@ pub simd fn Packer.write(edit self, edit out: List<u8>, sketch: Sketch) {
 // Returns the least and the greatest miss among the free corners.
 inline fn find_misses(
   counts: Levels,
+  rows: Span,
   free: Marks,
   fitted: Surface,
   edit misses: Misses,
 ) -> (Miss, Miss) {
   var lows: [Miss; tile_side] = [1 << 58; tile_side]
   var highs: [Miss; tile_side] = [-(1 << 58); tile_side]
-  for y in 0..tile_side {
+  for y in 0..rows {
     bits = free[y]
     for x in 0..tile_side {
       miss = counts[y][x] - fitted.at(x, y)

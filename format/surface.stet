@@ -1,7 +1,7 @@
 // Predicts a tile's levels by a quadratic surface. A corner's prediction doesn't depend on any
 // other corner, so a query can go straight to it.
 
-import ../flow/grid { Marks, Offset, has_bit, tile_side }
+import ../flow/grid { Marks, Offset, Span, has_bit, tile_side }
 import ../flow/stream { Level, Levels }
 
 // A term counts in 256ths.
@@ -44,28 +44,53 @@ const damping = [0.0, 0.0001, 0.0001, 0.1, 0.1, 0.1]
 
 // Returns the surface that's closest to the marked values minus `origin`, by least squares. A poor
 // fit only costs space, so nothing depends on these floats being accurate.
-pub inline fn fit(values: Levels, marked: Marks, origin: Level) -> Surface {
-  var sums = weighted_sums(values, marked, origin)
+pub inline fn fit(values: Levels, rows: Span, marked: Marks, origin: Level) -> Surface {
+  sums = weighted_sums(values, rows, marked, origin)
+  if marked == [0xffff; tile_side] {
+    whole_tile.solve(sums)
+  } else {
+    Equations.of(marked).solve(sums)
+  }
+}
+
+type Terms = [F64; term_count]
+
+// The left side of the normal equations after Gaussian elimination. `upper` has what's above the
+// diagonal, and `inverses` has 1 over what's on it.
+data Equations { upper: [Terms; term_count], inverses: Terms }
+
+const whole_tile = Equations.of([0xffff; tile_side])
+
+inline fn Equations.of(marked: Marks) -> Equations {
   moments = moments_of(marked)
-  var matrix = [[0.0; term_count]; term_count], inverses = [0.0; term_count]
+  var upper = [[0.0; term_count]; term_count], inverses = [0.0; term_count]
   for i in 0..term_count {
     for j in 0..term_count {
-      matrix[i][j] = moments[y_powers[i] + y_powers[j]][x_powers[i] + x_powers[j]]
+      upper[i][j] = moments[y_powers[i] + y_powers[j]][x_powers[i] + x_powers[j]]
     }
 
-    matrix[i][i] += damping[i]
+    upper[i][i] += damping[i]
   }
 
-  // This is Gaussian elimination, on the upper half of a symmetric matrix.
   for pivot in 0..term_count {
-    inverses[pivot] = 1.0 / matrix[pivot][pivot]
+    inverses[pivot] = 1.0 / upper[pivot][pivot]
     for i in 0..term_count {
       if i <= pivot { continue }
-      factor = matrix[pivot][i] * inverses[pivot]
-      sums[i] -= factor * sums[pivot]
       for j in 0..term_count {
-        if j >= i { matrix[i][j] -= factor * matrix[pivot][j] }
+        if j >= i {
+          upper[i][j] -= upper[pivot][i] * upper[pivot][j] * inverses[pivot]
+        }
       }
+    }
+  }
+
+  Equations { upper, inverses }
+}
+
+inline fn Equations.solve(self, take sums: Terms) -> Surface {
+  for pivot in 0..term_count {
+    for i in 0..term_count {
+      if i > pivot { sums[i] -= @upper[pivot][i] * @inverses[pivot] * sums[pivot] }
     }
   }
 
@@ -74,10 +99,10 @@ pub inline fn fit(values: Levels, marked: Marks, origin: Level) -> Surface {
   for i in reverse 0..term_count {
     var rest = sums[i] * F64(1 << fraction_bits)
     for j in reverse 0..term_count {
-      if j > i { rest -= matrix[i][j] * terms[j] }
+      if j > i { rest -= @upper[i][j] * terms[j] }
     }
 
-    terms[i] = (rest * inverses[i] + 0.5).floor()
+    terms[i] = (rest * @inverses[i] + 0.5).floor()
   }
 
   Surface {
@@ -107,15 +132,20 @@ fn powers_table() -> [Columns; 5] {
 }
 
 // For each term, adds up the marked values times that term's powers of x and y.
-inline fn weighted_sums(values: Levels, marked: Marks, origin: Level) -> [F64; term_count] {
+inline fn weighted_sums(
+  values: Levels,
+  rows: Span,
+  marked: Marks,
+  origin: Level,
+) -> [F64; term_count] {
   var by_column = [[0.0; tile_side]; 3]
-  for y in 0..tile_side {
-    (bits, first, second) = (marked[y], powers[1][y], powers[2][y])
+  for y in 0..rows {
+    (bits, first, second) = (Int(marked[y]), powers[1][y], powers[2][y])
     for x in 0..tile_side {
-      value = F64(if has_bit(bits, x) { values[y][x] - origin } else { 0 })
+      value = if has_bit(bits, x) { F64(values[y][x] - origin) } else { 0.0 }
       by_column[0][x] += value
-      by_column[1][x] += value * first
-      by_column[2][x] += value * second
+      by_column[1][x] = value.mul_add(first, by_column[1][x])
+      by_column[2][x] = value.mul_add(second, by_column[2][x])
     }
   }
 
@@ -161,7 +191,7 @@ inline fn moments_of(marked: Marks) -> [Moments; 5] {
     }
 
     for m in 0..5 {
-      for n in 0..8 { moments[m][n] += row[n] * powers[m][y] }
+      for n in 0..8 { moments[m][n] = row[n].mul_add(powers[m][y], moments[m][n]) }
     }
   }
 

@@ -9,7 +9,7 @@ fn levels_of(level_at: fn(Int, Int) -> Int) -> Levels {
 
 // Returns how far the fitted surface is from the marked level that it misses most.
 fn worst_miss(levels: Levels, marked: Marks, origin: Level) -> Int {
-  surface = fit(levels, marked, origin)
+  surface = fit(levels, tile_side, marked, origin)
   var worst = 0
   for y in 0..tile_side {
     for x in 0..tile_side {
@@ -24,7 +24,7 @@ fn worst_miss(levels: Levels, marked: Marks, origin: Level) -> Int {
 
 test "a quadratic is found exactly" {
   levels = levels_of((x, y) => 1_000_007 + 30 * x - 900 * y + x * x - 2 * x * y + 3 * y * y)
-  expect fit(levels, [0xffff; tile_side], 1_000_000)
+  expect fit(levels, tile_side, [0xffff; tile_side], 1_000_000)
     == Surface { one: 7 * 256, x: 30 * 256, y: -900 * 256, xx: 256, xy: -2 * 256, yy: 3 * 256 }
 }
 

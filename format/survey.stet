@@ -1,7 +1,7 @@
 // Checks a model and works out its levels in the same pass, since reading it takes most of the
 // time. This only says whether something is wrong. `Model.validate` says what and where.
 
-import ../flow/grid { Marks, Tile, has_bit, tile_side }
+import ../flow/grid { Marks, Offset, Tile, has_bit, tile_side }
 import ../flow/model { Model, Terrain, max_flow }
 import ../flow/stream { Level }
 import ./cover { all_land }
@@ -13,8 +13,8 @@ pub data Unsound {}
 // A flow or a level in a sound model.
 pub type Amount = Int where -max_flow <= it <= max_flow
 
-// How many cells ahead of a tile to start loading.
-const lookahead = 2 * tile_side
+// The bytes in a line of the cache.
+const line_size = 64
 
 pub fn blank_sketch() -> Sketch {
   no_marks: Marks = [0; tile_side]
@@ -26,54 +26,78 @@ pub fn blank_sketch() -> Sketch {
 pub simd fn find_dry_tiles(terrain: [List<Terrain>], width: Size) -> List<Bool> {
   require every row in terrain { row.size == width }
 
-  var is_wet = List.filled(width, terrain.is_empty())
-  for row in terrain {
-    for x in 0..width { is_wet[x] |= row[x] != :land }
+  var wet = List.filled(width, u8(terrain.is_empty()))
+  for y, row in terrain {
+    next = terrain[min(y + 1, terrain.size - 1)]
+    for line in 0..width / line_size {
+      at = line * line_size
+      next.prefetch(at)
+      for x in 0..line_size { wet[at + x] |= u8(row[at + x] != :land) }
+    }
+
+    for x in width / line_size * line_size..width { wet[x] |= u8(row[x] != :land) }
   }
 
   List.filled_by(width / tile_side, column => {
-    cells = is_wet.chunk(column, tile_side)
-    var bits = u16(0)
-    for x in 0..tile_side {
-      bits |= if cells[x] { u16(1) << x } else { 0 }
-    }
-
-    bits == 0
+    wet.load_le64(column * tile_side) | wet.load_le64(column * tile_side + 8) == 0
   })
 }
 
-// Checks that no water crosses any edge of a block of cells.
-pub simd fn check_still(model: Model, west: Size, east: Size, south: Size, north: Size)
-    fails Unsound {
-  var moving = 0
-  for y in south..north {
+// Checks that no water crosses any edge of the cells of `count` tiles side by side.
+pub simd fn check_still(model: Model, first: Tile, count: Size) fails Unsound {
+  (west, east) = (first.x, first.x + count * tile_side)
+  north = min(first.y + tile_side, first.grid.height)
+  var lanes = [0; tile_side], moving = 0
+  for y in first.y..north {
     (across, below) = (model.eastward[y][west..east], model.northward[y][west..east])
-    for x in 0..across.size { moving |= across[x] | below[x] }
+    (next_across, next_below) =
+      (model.eastward[min(y + 1, north - 1)][west..], model.northward[y + 1][west..])
+    for column in 0..count {
+      at = column * tile_side
+      prefetch_tile(next_across, at)
+      prefetch_tile(next_below, at)
+      for x in 0..tile_side { lanes[x] |= across[at + x] | below[at + x] }
+    }
+
     moving |= model.eastward[y][east]
   }
 
   for flow in model.northward[north][west..east] { moving |= flow }
+  for x in 0..tile_side { moving |= lanes[x] }
   if moving != 0 { fail Unsound {} }
 }
 
-// Checks a tile's cells and sketches it, given the level of its first corner. Returns that of the
-// next tile's.
-pub simd fn survey(model: Model, tile: Tile, first: Amount, edit sketch: Sketch) -> Amount
-    fails Unsound {
-  sketch.rows = tile.rows()
-  mark(model.terrain, tile, edit sketch)
+// The processor follows a row by itself, but it can't guess where the next one is.
+inline fn prefetch_tile(flows: [Int], at: Size) {
+  flows.prefetch(at)
+  flows.prefetch(at + tile_side / 2)
+}
 
-  var level = first
-  flows = model.northward[tile.y][tile.x..]
-  for x in 0..tile_side {
-    sketch.levels[0][x] = level
-    if x < flows.size { level = amount(level - amount(flows[x])) }
+// Checks and sketches some tiles side by side, given the first of them and its first corner's
+// level. Returns the level of the corner after the last.
+pub simd fn survey(
+  model: Model,
+  first: Tile,
+  first_level: Amount,
+  edit sketches: [Sketch],
+) -> Amount fails Unsound {
+  var level = first_level
+  for number, edit sketch in sketches {
+    tile = Tile { ..first, x: first.x + number * tile_side }
+    sketch.rows = tile.rows()
+    mark(model.terrain, tile, edit sketch)
+    flows = model.northward[tile.y][tile.x..]
+    for x in 0..tile_side {
+      sketch.levels[0][x] = level
+      if x < flows.size { level = amount(level - amount(flows[x])) }
+    }
+
+    if flows.size < tile_side { climb_east_rim(model, tile, edit sketch) }
   }
 
-  if flows.size >= tile_side {
-    climb(model, tile, edit sketch)
-  } else {
-    climb_east_rim(model, tile, edit sketch)
+  full_count = min(sketches.size, (first.grid.width - first.x) / tile_side)
+  for y in 0..min(first.grid.height - first.y, tile_side) {
+    climb(model, first, y, edit sketches[..full_count])
   }
 
   level
@@ -121,38 +145,34 @@ inline fn bits_where(cells: [Terrain], terrain: Terrain) -> u32 {
   bits | (u32(cells[tile_side] == terrain) << tile_side)
 }
 
-// Goes north from a tile's first row of levels, with a whole row of cells side by side. A number
-// that clamping changes is out of range, and each fault leaves some bits in `faults`.
-inline fn climb(model: Model, tile: Tile, edit sketch: Sketch) fails Unsound {
-  var levels: [Amount; tile_side] = [0; tile_side], souths = copy levels, faults = [0; tile_side]
-  first_flows = model.northward[tile.y][tile.x..tile.x + tile_side]
-  for x in 0..tile_side {
-    (levels[x], souths[x]) = (clamped(sketch.levels[0][x]), clamped(first_flows[x]))
-  }
-
-  cell_rows = min(tile.grid.height - tile.y, tile_side)
-  for y in 0..cell_rows {
-    (eastward, northward) = (model.eastward[tile.y + y], model.northward[tile.y + y + 1])
-    eastward.prefetch(tile.x + lookahead)
-    eastward.prefetch(tile.x + lookahead + 8)
-    northward.prefetch(tile.x + lookahead)
-    northward.prefetch(tile.x + lookahead + 8)
-    across = eastward[tile.x..tile.x + tile_side + 1]
-    above = northward[tile.x..tile.x + tile_side]
+// Checks a row of cells, and goes north across it. Memory is much quicker to read along a row than
+// tile by tile. A number that clamping changes is out of range, and so leaves bits in `faults`.
+inline fn climb(model: Model, first: Tile, y: Offset, edit sketches: [Sketch]) fails Unsound {
+  row = first.y + y
+  end = first.x + sketches.size * tile_side
+  eastward = model.eastward[row][first.x..end + 1]
+  (below, above) = (model.northward[row][first.x..end], model.northward[row + 1][first.x..end])
+  next = min(row + 1, first.grid.height - 1)
+  (next_eastward, next_above) =
+    (model.eastward[next][first.x..], model.northward[next + 1][first.x..])
+  var faults = [0; tile_side]
+  for number, edit sketch in sketches {
+    at = number * tile_side
+    prefetch_tile(next_eastward, at)
+    prefetch_tile(next_above, at)
     land = sketch.cover.land[y]
-    for x in 0..tile_side { sketch.levels[y][x] = levels[x] }
+    var levels: [Level; tile_side] = [0; tile_side]
     for x in 0..tile_side {
-      (west, south, north) = (clamped(across[x]), souths[x], clamped(above[x]))
-      sum = levels[x] + west
-      faults[x] |= (west ^ across[x]) | (north ^ above[x]) | (clamped(sum) ^ sum)
-      faults[x] |= (west + south - north) ^ across[x + 1]
+      (west, south, north) =
+        (clamped(eastward[at + x]), clamped(below[at + x]), clamped(above[at + x]))
+      sum = sketch.levels[y][x] + west
+      levels[x] = clamped(sum)
+      faults[x] |= (west ^ eastward[at + x]) | (north ^ above[at + x]) | (levels[x] ^ sum)
+      faults[x] |= (west + south - north) ^ eastward[at + x + 1]
       faults[x] |= if has_bit(land, x) { west | south | north } else { 0 }
-      (levels[x], souths[x]) = (clamped(sum), north)
     }
-  }
 
-  if cell_rows < tile_side {
-    for x in 0..tile_side { sketch.levels[cell_rows][x] = levels[x] }
+    if y + 1 < tile_side { sketch.levels[y + 1] = levels }
   }
 
   var any_fault = 0
@@ -162,7 +182,7 @@ inline fn climb(model: Model, tile: Tile, edit sketch: Sketch) fails Unsound {
 
 inline fn clamped(number: Int) -> Amount { max(min(number, max_flow), -max_flow) }
 
-// Does the same for a tile that the east rim cuts short.
+// Checks and climbs all the rows of a tile that the east rim cuts short.
 fn climb_east_rim(model: Model, tile: Tile, edit sketch: Sketch) fails Unsound {
   last = tile.grid.width - tile.x
   for y in 0..min(tile.grid.height - tile.y, tile_side) {

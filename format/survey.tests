@@ -14,9 +14,9 @@ fn channel() -> Model {
 }
 
 fn sketched(model: Model, x: Size, y: Size) -> Sketch {
-  var sketch = blank_sketch()
-  _ = survey(model, Tile { grid: size, x, y }, 10 * y, edit sketch)
-  sketch
+  var sketches = [blank_sketch(); 2]
+  _ = survey(model, Tile { grid: size, x: 0, y }, 10 * y, edit sketches)
+  sketches[x / tile_side]
 }
 
 test "a sketch has the levels, and holds the rim and a rock's corners" {
@@ -51,22 +51,22 @@ test "a cell that doesn't balance, or is flooded, is noticed" {
 }
 
 test "only a full tile of land is dry" {
-  var terrain = List.filled(3, List.filled(55, Terrain.land))
-  terrain[2][each(16, 31)] = :habitat
-  expect find_dry_tiles(terrain, 55) == [true, false, true]
+  var terrain = List.filled(3, List.filled(103, Terrain.land))
+  x = each(16, 31, 63, 64, 95, 96)
+  terrain[2][x] = :habitat
+  expect find_dry_tiles(terrain, 103) == List.filled_by(6, column => column != x / 16)
 }
 
-test "water across any edge of a dry block is noticed" {
-  still =
-    plain.model_of(List.filled(2, List.filled(3, Terrain.land)), List.filled(3, List.filled(4, 0)))
-  expect check_still(still, 0, 3, 0, 2) succeeds
-  var model = still
-  edge = each(0..17)
-  if edge < 8 {
-    model.eastward[edge / 4][edge % 4] = 1
+test "water across any edge of a dry tile is noticed" {
+  tile = Tile { grid: Grid { width: 16, height: 2 }, x: 0, y: 0 }
+  terrain = List.filled(2, List.filled(16, Terrain.land))
+  var model = plain.model_of(terrain, List.filled(3, List.filled(17, 0)))
+  expect check_still(model, tile, 1) succeeds
+  if each(false, true) {
+    model.eastward[each(0..2)][each(0..17)] = 1
   } else {
-    model.northward[(edge - 8) / 3][(edge - 8) % 3] = 1
+    model.northward[each(0..3)][each(0..16)] = 1
   }
 
-  expect check_still(model, 0, 3, 0, 2) fails Unsound {}
+  expect check_still(model, tile, 1) fails Unsound {}
 }

@@ -8,12 +8,17 @@ import ./container { Batch }
 import ./packing { Packer, Sketch, write_dry }
 import ./survey { Amount, Unsound, amount, blank_sketch, check_still, find_dry_tiles }
 
+// How many wet tiles are surveyed together. Their sketches have to fit in the cache.
+const sketch_count = 64
+
 pub fn write(model: Model, grid: Grid, steps: Steps) -> List<u8> fails Unsound {
   proved require grid.fits(model)
 
   first_levels = first_levels_of(model)
   batches = grid.map_jobs(bands => {
-    var batch = Batch.new(), packer = Packer.new(steps), sketch = blank_sketch()
+    var batch = Batch.new()
+    var packer = Packer.new(steps)
+    var sketches = List.filled(min(grid.tiles_across(), sketch_count), blank_sketch())
     for band in bands.start..bands.end {
       write_band(
         model,
@@ -21,7 +26,7 @@ pub fn write(model: Model, grid: Grid, steps: Steps) -> List<u8> fails Unsound {
         band * tile_side,
         first_levels[band],
         edit packer,
-        edit sketch,
+        edit sketches,
         edit batch,
       )
     }
@@ -49,7 +54,7 @@ fn write_band(
   y: Position,
   first_level: Amount,
   edit packer: Packer,
-  edit sketch: Sketch,
+  edit sketches: [Sketch],
   edit batch: Batch,
 ) fails Unsound {
   north = min(y + tile_side, grid.height)
@@ -59,13 +64,14 @@ fn write_band(
     x = column * tile_side
     dry_count = is_dry[column..].find(false) else (is_dry.size - column)
     if dry_count > 0 {
-      check_still(model, x, x + dry_count * tile_side, y, north)
+      check_still(model, Tile { grid, x, y }, dry_count)
       batch.add(dry_count, (edit out) => write_dry(edit out, level))
       column += dry_count
     } else {
-      level = survey.survey(model, Tile { grid, x, y }, level, edit sketch)
-      batch.add(1, (edit out) => packer.write(edit out, sketch))
-      column += 1
+      count = min(is_dry[column..].find(true) else (grid.tiles_across() - column), sketches.size)
+      level = survey.survey(model, Tile { grid, x, y }, level, edit sketches[..count])
+      for sketch in sketches[..count] { batch.add(1, (edit out) => packer.write(edit out, sketch)) }
+      column += count
     }
   }
 }

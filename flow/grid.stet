@@ -24,6 +24,12 @@ const bit_at: [Int; tile_side] = arrays.filled_by(x => 1 << x)
 
 pub inline fn has_bit(bits: Int, x: Offset) -> Bool { bits & bit_at[x] != 0 }
 
+// Starts to load a tile's width of flows into the cache.
+pub inline fn prefetch_tile(flows: [Int], at: Int) {
+  flows.prefetch(at)
+  flows.prefetch(at + tile_side / 2)
+}
+
 pub data Grid { width: Extent, height: Extent }
 
 // x and y are those of its southwest corner.

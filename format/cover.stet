@@ -4,6 +4,7 @@
 // listed one goes on with 16 bits that mark the rows which differ from the row before, and then 16
 // bits for each of those rows. Where a cell is marked as both, it's land.
 
+import arrays
 import ../flow/grid { Marks, Offset, has_bit, tile_side }
 import ../flow/model { Terrain }
 import ./codes { Damaged }
@@ -80,5 +81,22 @@ inline fn read_list(bytes: [u8], edit at: Int) -> Marks fails Damaged {
 }
 
 pub inline fn Cover.terrain(self, x: Offset, y: Offset) -> Terrain {
-  if has_bit(@land[y], x) { :land } else if has_bit(@habitat[y], x) { :habitat } else { :water }
+  terrain_at(@land[y], @habitat[y], x)
+}
+
+inline fn terrain_at(land: Int, habitat: Int, x: Offset) -> Terrain {
+  if has_bit(land, x) { :land } else if has_bit(habitat, x) { :habitat } else { :water }
+}
+
+// Four cells' terrain, by their bits of land plus 16 times their bits of habitat.
+const quarters: [[Terrain; 4]; 256] =
+  arrays.filled_by(bits => arrays.filled_by(x => terrain_at(bits % 16, bits / 16, x)))
+
+pub inline fn Cover.copy_row(self, y: Offset, edit cells: [Terrain]) {
+  require cells.size == tile_side
+
+  for quarter in 0..4 {
+    (land, habitat) = (Int(@land[y]) >> (4 * quarter), Int(@habitat[y]) >> (4 * quarter))
+    cells.chunk(quarter, 4).copy_from(quarters[(land & 15) + 16 * (habitat & 15)])
+  }
 }

@@ -69,5 +69,14 @@ pub inline fn Index.dry_level(self, number: Size, rows: Span) -> Level? fails Da
 }
 
 pub inline fn Index.repeats_last(self, number: Size) -> Bool {
-  @heads[number] == @heads[number - 1]
+  @heads[number].is_same_tile(@heads[number - 1])
+}
+
+// Starts to load the tiles that hold row y of corners, unless they're too many to stay in the
+// cache.
+pub fn Index.prefetch_band(self, y: Position) {
+  proved require y <= @grid.height
+
+  (first, last) = (@heads[@grid.tile_number(0, y)], @heads[@grid.tile_number(@grid.width, y)])
+  for at in first.start..min(last.start, first.start + (1 << 18)) by 64 { @tiles.prefetch(at) }
 }

@@ -1,7 +1,8 @@
 // Checks a model and works out its levels in the same pass, since reading it takes most of the
-// time. This only says whether something is wrong. `Model.validate` says what and where.
+// time. The processor follows a row by itself but can't guess where the next one is, so each loop
+// prefetches that. This only says whether something is wrong. `Model.validate` says what and where.
 
-import ../flow/grid { Marks, Offset, Tile, has_bit, tile_side }
+import ../flow/grid { Marks, Offset, Tile, has_bit, prefetch_tile, tile_side }
 import ../flow/model { Model, Terrain, max_flow }
 import ../flow/stream { Level }
 import ./cover { all_land }
@@ -65,12 +66,6 @@ pub simd fn check_still(model: Model, first: Tile, count: Size) fails Unsound {
   for flow in model.northward[north][west..east] { moving |= flow }
   for x in 0..tile_side { moving |= lanes[x] }
   if moving != 0 { fail Unsound {} }
-}
-
-// The processor follows a row by itself, but it can't guess where the next one is.
-inline fn prefetch_tile(flows: [Int], at: Size) {
-  flows.prefetch(at)
-  flows.prefetch(at + tile_side / 2)
 }
 
 // Checks and sketches some tiles side by side, given the first of them and its first corner's

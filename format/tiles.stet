@@ -150,6 +150,11 @@ pub inline fn Head.cover(self, window: [u8], rows: Span) -> Cover fails Damaged 
   Cover.read(window, if @is_narrow() { @row_start(rows) } else { Wide.of(window).row_start(rows) })
 }
 
+// A narrow tile's window can start where the next tile's does, but only if that one is wide.
+pub inline fn Head.is_same_tile(self, other: Head) -> Bool {
+  @start == other.start and @width == other.width
+}
+
 inline fn Head.is_narrow(self) -> Bool { @width <= max_narrow_width }
 
 inline fn Head.surface(self) -> Surface {

@@ -1,7 +1,7 @@
 // Decompresses a file in the second format. The bands are shared among the cores, and in each one,
 // only the stretches that have water are decoded.
 
-import ../flow/grid { Offset, Position, Tile, has_bit, tile_side }
+import ../flow/grid { Grid, Offset, Position, Tile, has_bit, prefetch_tile, tile_side }
 import ../flow/model { Model, Terrain }
 import ../flow/stream { Level }
 import ./codes { Damaged }
@@ -34,26 +34,50 @@ pub fn decompress(source: Index) -> Model fails Damaged {
 // side of the row of cells that's being decoded, and go on to the next tile's first corner.
 type Stretch { x: Position, covers: List<Cover>, south: List<Level>, north: List<Level> }
 
+// A row of cells, with their west and south edges. Writing its flows takes most of the time, so
+// each is written just once, in order. They're added a tile at a time, and cut to size at the end.
+type Row { terrain: List<Terrain>, eastward: List<Int>, northward: List<Int> }
+
+// How many flows ahead to load the memory that they'll be written to.
+const lookahead = 256
+
+fn Row.new(grid: Grid) -> Row {
+  var row = Row { terrain: [], eastward: [], northward: [] }
+  row.eastward.reserve_exact(grid.tiles_across() * tile_side)
+  row.northward.reserve_exact(grid.tiles_across() * tile_side)
+  row.terrain.reserve_exact(grid.width)
+  row
+}
+
+fn resize(edit flows: List<Int>, size: Size) {
+  flows.grow_to(size, 0)
+  flows.truncate(size)
+}
+
 // Adds the cells that are northeast of a band's corners, with their west and south edges.
 fn add_band(source: Index, first_y: Position, edit part: Model) fails Damaged {
-  (width, height) = (source.grid.width, source.grid.height)
+  Grid { width, height } = source.grid
+  source.prefetch_band(first_y)
   var stretches = find_stretches(source, first_y)
-  for edit stretch in stretches { stretch.go_north(source, first_y) }
-  for y in first_y..min(first_y + tile_side, height + 1) {
-    var northward = List.filled(width, 0)
-    for stretch in stretches { stretch.fill_northward(edit northward) }
-    part.northward.push(northward)
-    if y == height { break }
+  for edit stretch in stretches { stretch.start(source, first_y) }
 
-    var eastward = List.filled(width + 1, 0), terrain = List.filled(width, Terrain.land)
+  // Cores wait for each other less if each one allocates many rows at once.
+  rows = List.filled_by(min(tile_side, height + 1 - first_y), _ => Row.new(source.grid))
+  for offset, blank in take rows {
+    y = first_y + offset
+    var row = blank
+    row.terrain.grow_to(width, :land)
     for edit stretch in stretches {
-      stretch.go_north(source, y + 1)
-      stretch.fill_eastward(edit eastward)
-      stretch.fill_terrain(y % tile_side, edit terrain)
+      stretch.add_flows(source, min(y + 1, height), edit row)
+      if y < height { stretch.fill_terrain(y % tile_side, edit row.terrain) }
     }
 
-    part.eastward.push(eastward)
-    part.terrain.push(terrain)
+    resize(edit row.northward, width)
+    part.northward.push(take row.northward)
+    if y == height { break }  // The north rim has edges, but no cells.
+    resize(edit row.eastward, width + 1)
+    part.eastward.push(take row.eastward)
+    part.terrain.push(take row.terrain)
   }
 }
 
@@ -98,46 +122,57 @@ fn dry_levels(source: Index, y: Position) -> List<Level?> fails Damaged {
   })
 }
 
-// Moves on to the cells that have row y of corners on their north side.
-simd fn Stretch.go_north(edit self, source: Index, y: Position) fails Damaged {
-  swap(edit @south, edit @north)
-  (first, row) = (source.grid.tile_number(@x, y), y % tile_side)
+// Reads the band's first row of corners, which is row y.
+simd fn Stretch.start(edit self, source: Index, y: Position) fails Damaged {
+  first = source.grid.tile_number(@x, y)
   for column in 0..@covers.size {
-    source.read_row(first + column, row, edit @north.chunk(column, tile_side))
+    source.read_row(first + column, 0, edit @north.chunk(column, tile_side))
   }
 
+  @read_last_level(source, y)
+}
+
+// Moves on to the cells that have row y of corners on their north side. Decoding and writing take
+// turns, so that the decoding is done while the writes wait for memory.
+simd fn Stretch.add_flows(edit self, source: Index, y: Position, edit row: Row) fails Damaged {
+  swap(edit @south, edit @north)
+  resize(edit row.eastward, @x)
+  resize(edit row.northward, @x)
+  first = source.grid.tile_number(@x, y)
+  for column in 0..@covers.size {
+    at = column * tile_side
+    prefetch_tile(row.eastward, @x + at + lookahead)
+    prefetch_tile(row.northward, @x + at + lookahead)
+    south = @south[at..at + tile_side + 1]
+    edit north = @north[at..at + tile_side]
+    source.read_row(first + column, y % tile_side, edit north)
+    var across = [0; tile_side], below = [0; tile_side]
+    for x in 0..tile_side {
+      (across[x], below[x]) = (north[x] - south[x], south[x] - south[x + 1])
+    }
+
+    row.eastward.extend(across)
+    row.northward.extend(below)
+  }
+
+  @read_last_level(source, y)
+}
+
+inline fn Stretch.read_last_level(edit self, source: Index, y: Position) fails Damaged {
   last = @covers.size * tile_side
   if @x + last <= source.grid.width { @north[last] = source.level(@x + last, y) }
-}
-
-simd fn Stretch.fill_northward(self, edit flows: [Int]) {
-  count = min(@north.size - 1, flows.size - @x)
-  subtract(@north[..count], @north[1..count + 1], edit flows[@x..@x + count])
-}
-
-simd fn Stretch.fill_eastward(self, edit flows: [Int]) {
-  count = min(@north.size - 1, flows.size - @x)
-  subtract(@north[..count], @south[..count], edit flows[@x..@x + count])
-}
-
-inline fn subtract(left: [Level], right: [Level], edit flows: [Int]) {
-  require left.size == flows.size and right.size == flows.size
-
-  for x in 0..flows.size { flows[x] = left[x] - right[x] }
 }
 
 // Refuses levels that would send water over land.
 simd fn Stretch.fill_terrain(self, y: Offset, edit terrain: [Terrain]) fails Damaged {
   for column, cover in @covers {
     start = column * tile_side
-    var cells = [Terrain.land; tile_side]
-    for x in 0..tile_side { cells[x] = cover.terrain(x, y) }
     var land = cover.land[y]
     edit rest = terrain[@x + start..]
     if rest.size >= tile_side {
-      rest[..tile_side].copy_from(cells)
+      cover.copy_row(y, edit rest[..tile_side])
     } else {
-      rest.copy_from(cells[..rest.size])
+      for x in 0..rest.size { rest[x] = cover.terrain(x, y) }
       land &= (u16(1) << rest.size) - 1
     }
 

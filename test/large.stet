@@ -1,12 +1,14 @@
-// Checks every cell of a large river, and of a very long one and a very wide one.
+// Checks every cell of two large rivers, one with a rough bed, and of a very long one and a very
+// wide one. Unlike the other tests, this runs the vector code, on several cores.
 
-import riverflow { Cell, Corner, Model, Packed, Steps }
+import riverflow { Cell, Corner, Current, Model, Packed, Steps }
 import ../examples/meander { Meander }
 
 const steps = Steps { water: 100, habitat: 10 }
 
 fn main() {
   check(Meander { width: 4000, height: 1000, breadth: 400, discharge: 4_000_037 })
+  check(Meander { width: 8000, height: 2000, breadth: 550, discharge: 5_500_003, roughness: 300 })
   check(Meander { width: 200_000, height: 12, breadth: 8, discharge: 80_021 })
   check(Meander { width: 3, height: 200_000, breadth: 150_000, discharge: 900_000_000_007 })
 }
@@ -17,17 +19,18 @@ fn check(river: Meander) {
   decoded = packed.decompress()
   if decoded.terrain != model.terrain { panic("the terrain changed") }
   for y in 0..river.height {
-    for x in 0..river.width { check_cell(model, decoded, x, y) }
+    for x in 0..river.width {
+      check_cell(model, decoded, x, y)
+      Current { west, east, south, north } = packed.current(Cell { x, y })
+      if [west, east, south, north] != edges(decoded, x, y) {
+        panic("a query is wrong at ({x}, {y})")
+      }
+    }
   }
 
   for x in 0..river.width by 97 {
     if packed.discharge(Corner { x, y: river.height }, Corner { x, y: 0 }) != river.discharge {
       panic("the discharge changed at {x}")
-    }
-
-    y = river.height / 2
-    if packed.current(Cell { x, y }).west != decoded.eastward[y][x] {
-      panic("a query is wrong at {x}")
     }
   }
 }

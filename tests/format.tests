@@ -34,3 +34,18 @@ test "any river in version 1 still reads the same" (seed: u64) {
   (model, steps) = plain.random_river(seed)
   expect Packed.open(writer.compress(model, steps)).decompress() == plain.rounded(model, steps)
 }
+
+// This was written by version 2 from `wide_sample()`.
+const version_2: [u8] = embed "version_2.rflo"
+
+// Its northern tiles are wide.
+fn wide_sample() -> Model {
+  var model = sample()
+  model.eastward[60] = model.eastward[60].map(flow => flow + 5_000_000_000_003)
+  model
+}
+
+test "a file from version 2 still reads the same" {
+  expect Packed.open(version_2).decompress()
+    == plain.rounded(wide_sample(), Steps { water: 100, habitat: 7 })
+}

@@ -78,6 +78,25 @@ pub fn random_river(seed: u64) -> (Model, Steps) {
   (model_of(terrain, levels), Steps { water, habitat: 1 + rng.below(1 + water / 4) })
 }
 
+// Returns a river that winds through dry land, with rocks, and habitat along its banks. `flow` is
+// about what crosses each edge.
+pub fn winding_river(width: Size, height: Size, flow: Int) -> Model {
+  var rng = random.new(1)
+  south_bank = List.filled_by(width + 1, x => 18 + (x / 5 % 40 - 20).abs())
+  terrain = List.filled_by(height, y => List.filled_by(width, x => match y - south_bank[x] {
+    0..=2 | 22..=24 => Terrain.habitat
+    3..=21 => if rng.below(100) == 0 { :land } else { :water }
+    else => :land
+  }))
+
+  var levels = List.filled_by(height + 1, y => List.filled_by(width + 1, x => {
+    flow * (y - south_bank[x]).clamp(0, 25) + rng.below(1 + flow / 20)
+  }))
+
+  flatten_land(terrain, edit levels)
+  model_of(terrain, levels)
+}
+
 // Gives all the corners of each piece of land one level.
 fn flatten_land(terrain: List<List<Terrain>>, edit levels: Rows) {
   var unvisited = terrain.map(row => row.map(cell => cell == :land))

@@ -88,3 +88,32 @@ test "forged tiles are refused, or else still balance" (seed: u64) {
     }
   }
 }
+
+// Decompressing passes over dry tiles, and decodes each band by itself, so forge those seams.
+test "a forged river is refused, or else is watertight and agrees with its queries" {
+  set_time_limit(120s)
+  honest = compress(plain.winding_river(36, 66, 10_000), Steps { water: 100, habitat: 10 })
+  var accepted = 0
+  for at in 29..honest.size - 4 {
+    if at % 16 != 0 and 130 < at < honest.size - 130 { continue }
+    var bytes = copy honest[..honest.size - 4]
+    bytes[at] ^= 1
+    bytes.put_le32(crc.crc32c(0, bytes))
+    {
+      packed = Packed.open(bytes)
+      decoded = packed.decompress()
+      expect decoded.validate() succeeds
+      for y in 0..66 by 5 {
+        for x in 0..36 by 5 {
+          expect packed.current(Cell { x, y }).west == decoded.eastward[y][x]
+        }
+      }
+
+      accepted += 1
+    } catch Damaged(reason) {
+      expect reason == :malformed
+    }
+  }
+
+  expect accepted > 0
+}

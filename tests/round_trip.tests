@@ -1,4 +1,5 @@
-import riverflow { Cell, Model, OverLimit, Packed, Steps, Terrain, compress, max_flow }
+import random
+import riverflow { Cell, Model, OverLimit, Packed, Refusal, Steps, Terrain, compress, max_flow }
 import ./plain
 
 fn round_trip(model: Model, steps: Steps) -> Model {
@@ -16,6 +17,19 @@ fn edges(model: Model, x: Int, y: Int) -> [Int; 4] {
 
 test "the decoded model is the plain version's" (seed: u64) {
   (model, steps) = plain.random_river(seed)
+  expect round_trip(model, steps) == plain.rounded(model, steps)
+}
+
+test "a river that takes several jobs and surveys is the plain version's" {
+  set_time_limit(120s)
+  model = plain.winding_river(1100, 80, 10_000)
+  steps = Steps { water: 100, habitat: 10 }
+  expect round_trip(model, steps) == plain.rounded(model, steps)
+}
+
+test "a river through dry land is the plain version's, whatever its flows and its last tile" {
+  model = plain.winding_river(each(47, 48, 49), each(64, 81), each(10_000, max_flow / 30))
+  steps = Steps { water: 100, habitat: 7 }
   expect round_trip(model, steps) == plain.rounded(model, steps)
 }
 
@@ -66,6 +80,54 @@ test "one wrong flow is refused at a cell beside it" (seed: u64, column: u8, row
   } else {
     expect compress(model, steps) fails :unbalanced(Cell { x, y }, -1)
   }
+}
+
+test "any wrong flows are refused at the cell that a plain check names" (seed: u64) {
+  (sound, steps) = plain.random_river(seed)
+  var rng = random.new(seed)
+  for _ in 0..8 {
+    var model = copy sound
+    for _ in 0..1 + rng.below(2) {
+      edit rows = if rng.below(2) == 0 { model.eastward } else { model.northward }
+      flow = [0, 1, -1, max_flow + 1, Int.min_value(), Int.max_value()][rng.below(6)]
+      (x, y) = (rng.below(rows[0].size), rng.below(rows.size))
+      rows[y][x] = flow
+    }
+
+    expect refusal_of(() => { _ = compress(model, steps) }) == refusal_of(() => model.validate())
+  }
+}
+
+fn refusal_of(attempt: fn() fails Refusal) -> Refusal? {
+  attempt() catch reason { return reason }
+  none
+}
+
+test "a flow that's too large is refused, even if every cell balances and no level is too large" {
+  (x, y) = (each(0, 5, 16, 31, 32), each(1, 15, 16, 18))
+  (east, north) = if x == 32 { (0, 1) } else { each((0, 1), (1, 0)) }
+  model = open_water(32, 19, (column, row) => {
+    if (column, row) == (x, y) {
+      max_flow
+    } else if (column, row) == (x + east, y + north) {
+      -1
+    } else {
+      0
+    }
+  })
+
+  expect model.validate() fails :too_large(_)
+  expect compress(model, Steps { water: 1, habitat: 1 }) fails :too_large(_)
+}
+
+test "a level that's too large is refused wherever it is" {
+  (x, y) = (each(0, 5, 16, 33), each(2, 15, 16, 19))
+  model = open_water(33, 19, (column, row) => {
+    if (column, row) == (x, y) { max_flow + 1 } else if (column, row) == (0, 0) { 0 } else { 5 }
+  })
+
+  expect model.validate() succeeds
+  expect compress(model, Steps { water: 1, habitat: 1 }) fails :too_large(_)
 }
 
 test "the largest flows and steps work" {

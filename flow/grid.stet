@@ -24,6 +24,9 @@ const bit_at: [Int; tile_side] = arrays.filled_by(x => 1 << x)
 
 pub inline fn has_bit(bits: Int, x: Offset) -> Bool { bits & bit_at[x] != 0 }
 
+// The bytes in a line of the processor's cache.
+pub const line_size = 64
+
 // Starts to load a tile's width of flows into the cache.
 pub inline fn prefetch_tile(flows: [Int], at: Int) {
   flows.prefetch(at)
@@ -53,18 +56,16 @@ pub fn Grid.tiles_across(self) -> Extent { @width / tile_side + 1 }
 
 pub fn Grid.tile_count(self) -> Int { @tiles_across() * (@height / tile_side + 1) }
 
-// A band is a row of tiles. These are the ones from `start` up to `end`.
-pub data Bands { start: Size, end: Size }
-
 // Fewer tiles than this aren't worth handing to another core.
 const tiles_per_job = 256
 
-// Divides the bands into jobs, runs those on all the cores, and returns their results in order.
-pub inline fn Grid.map_jobs<T, E>(self, job: pure fn(Bands) -> T fails E) -> List<T> fails E {
+// Divides the bands, or rows of tiles, into jobs. It runs those on all the cores, and returns their
+// results in order. A job is given the number of its first band, and of the one after its last.
+pub inline fn Grid.map_jobs<T, E>(self, job: pure fn(Size, Size) -> T fails E) -> List<T> fails E {
   band_count = @height / tile_side + 1
   size = tiles_per_job.ceil_div(@tiles_across())
   parallel.filled_by(band_count.ceil_div(size), number => {
-    job(Bands { start: number * size, end: min((number + 1) * size, band_count) })
+    job(number * size, min((number + 1) * size, band_count))
   })
 }
 

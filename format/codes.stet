@@ -119,6 +119,8 @@ pub inline fn read_flag(edit reader: Reader) -> Bool fails Damaged {
 
 // Passes over zeros until the next one, or until there have been `limit` of them, and counts them.
 pub inline fn read_zeros(edit reader: Reader, limit: Size) -> Size fails Damaged {
+  claim if succeeds { result <= limit }
+
   var count: Size = 0
   loop {
     decreases limit - count

@@ -105,7 +105,10 @@ pub fn Container.open(bytes: [u8]) -> Container fails Damaged {
 pub inline fn Container.entries<T: Plain>(self, entry_at: fn(Size) -> T) -> List<T> {
   var entries = List<T>(), start: Size = 0
   entries.reserve_exact(@grid.tile_count())
-  for run in @runs {
+  for at, run in @runs {
+    invariant entries.size == @runs[..at].sum(done => done.count)
+    invariant start == @runs[..at].sum(done => done.size)
+
     entry = entry_at(start)
     if run.count == 1 { entries.push(entry) } else { entries.grow_by(run.count, entry) }
     start += run.size
@@ -124,9 +127,15 @@ fn checked_body(bytes: [u8]) -> [u8] fails Damaged {
 // Returns the runs, and the bytes that follow the directory. Each tile takes a bit of the
 // directory, so a header can't claim more memory than its file backs.
 fn read_directory(bytes: [u8], tile_count: Size) -> (List<Run>, [u8]) fails Damaged {
+  claim if succeeds {
+    result.0.sum(run => run.count) == tile_count and result.0.sum(run => run.size) == result.1.size
+  }
+
   var reader = low_bits.reader(bytes), runs = List<Run>()
   var left = tile_count, end: Size = 0
   while left > 0 {
+    invariant runs.sum(run => run.count) == tile_count - left and runs.sum(run => run.size) == end
+
     if not codes.read_flag(edit reader) { fail :malformed }
     size = codes.read(edit reader, size_order)
     if size == 0 or size > bytes.size - end { fail :malformed }

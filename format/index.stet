@@ -1,7 +1,7 @@
 // An open file in the second format, which answers queries.
 
 import hint
-import ../flow/grid { Grid, Offset, Position, Span, tile_side }
+import ../flow/grid { Grid, Position, Tile, line_size, tile_side }
 import ../flow/model { Current }
 import ../flow/stream { Level, current_between }
 import ./codes { Damaged }
@@ -53,30 +53,52 @@ fn Index.any_current(self, x: Position, y: Position) -> Current fails Damaged {
   current_between(@level(x, y), @level(x + 1, y), @level(x, y + 1), @level(x + 1, y + 1))
 }
 
-pub inline fn Index.read_row(self, number: Size, y: Offset, edit levels: [Level]) fails Damaged {
-  head = @heads[number]
-  head.read_row(@window(head), y, edit levels)
+// Reads row y of the tile that holds corner (x, y).
+pub inline fn Index.read_row(self, x: Position, y: Position, edit levels: [Level]) fails Damaged {
+  proved require x <= @grid.width and y <= @grid.height
+  require levels.size == tile_side
+
+  head = @heads[@grid.tile_number(x, y)]
+  head.read_row(@window(head), y % tile_side, edit levels)
 }
 
-pub inline fn Index.cover(self, number: Size, rows: Span) -> Cover fails Damaged {
-  head = @heads[number]
-  head.cover(@window(head), rows)
+pub inline fn Index.cover(self, tile: Tile) -> Cover fails Damaged {
+  proved require tile.grid == @grid
+
+  head = @heads[tile.number()]
+  head.cover(@window(head), tile.rows())
 }
 
-pub inline fn Index.dry_level(self, number: Size, rows: Span) -> Level? fails Damaged {
-  head = @heads[number]
-  head.dry_level(@window(head), rows)
+// Returns the level of each tile in the band that starts at y, for those that are dry.
+pub fn Index.dry_levels(self, y: Position) -> List<Level?> fails Damaged {
+  proved require y <= @grid.height
+  claim if succeeds { result.size == @grid.tiles_across() }
+
+  heads = @band(y)
+  rows = Tile { grid: @grid, x: 0, y }.rows()
+  var level: Level? = none
+  List.filled_by(heads.size, column => {
+    head = heads[column]
+    if column == 0 or not head.is_same_tile(heads[column - 1]) {
+      level = head.dry_level(@window(head), rows)
+    }
+
+    level
+  })
 }
 
-pub inline fn Index.repeats_last(self, number: Size) -> Bool {
-  @heads[number].is_same_tile(@heads[number - 1])
-}
-
-// Starts to load the tiles that hold row y of corners, unless they're too many to stay in the
-// cache.
+// Starts to load the tiles of the band that starts at y.
 pub fn Index.prefetch_band(self, y: Position) {
   proved require y <= @grid.height
 
-  (first, last) = (@heads[@grid.tile_number(0, y)], @heads[@grid.tile_number(@grid.width, y)])
-  for at in first.start..min(last.start, first.start + (1 << 18)) by 64 { @tiles.prefetch(at) }
+  heads = @band(y)
+  (start, end) = (heads[0].start, heads[heads.size - 1].start)
+  for at in start..min(end, start + most_prefetched) by line_size { @tiles.prefetch(at) }
+}
+
+// More bytes than this might leave the cache before they're used.
+const most_prefetched = 1 << 18
+
+inline fn Index.band(self, y: Position) -> [Head] {
+  @heads[@grid.tile_number(0, y)..@grid.tile_number(@grid.width, y) + 1]
 }

@@ -2,7 +2,7 @@
 // time. The processor follows a row by itself but can't guess where the next one is, so each loop
 // prefetches that. This only says whether something is wrong. `Model.validate` says what and where.
 
-import ../flow/grid { Marks, Offset, Tile, has_bit, prefetch_tile, tile_side }
+import ../flow/grid { Marks, Offset, Tile, has_bit, line_size, prefetch_tile, tile_side }
 import ../flow/model { Model, Terrain, max_flow }
 import ../flow/stream { Level }
 import ./cover { all_land }
@@ -14,9 +14,6 @@ pub data Unsound {}
 // A flow or a level in a sound model.
 pub type Amount = Int where -max_flow <= it <= max_flow
 
-// The bytes in a line of the cache.
-const line_size = 64
-
 pub fn blank_sketch() -> Sketch {
   no_marks: Marks = [0; tile_side]
   levels = [[Level(0); tile_side]; tile_side]
@@ -25,7 +22,8 @@ pub fn blank_sketch() -> Sketch {
 
 // For each full tile in some rows of cells, says whether they're all land.
 pub simd fn find_dry_tiles(terrain: [List<Terrain>], width: Size) -> List<Bool> {
-  require every row in terrain { row.size == width }
+  proved require every row in terrain { row.size == width }
+  claim result.size == width / tile_side
 
   var wet = List.filled(width, u8(terrain.is_empty()))
   for y, row in terrain {
@@ -46,6 +44,8 @@ pub simd fn find_dry_tiles(terrain: [List<Terrain>], width: Size) -> List<Bool> 
 
 // Checks that no water crosses any edge of the cells of `count` tiles side by side.
 pub simd fn check_still(model: Model, first: Tile, count: Size) fails Unsound {
+  proved require first.grid.fits(model) and first.x + count * tile_side <= first.grid.width
+
   (west, east) = (first.x, first.x + count * tile_side)
   north = min(first.y + tile_side, first.grid.height)
   var lanes = [0; tile_side], moving = 0
@@ -76,6 +76,9 @@ pub simd fn survey(
   first_level: Amount,
   edit sketches: [Sketch],
 ) -> Amount fails Unsound {
+  proved require first.grid.fits(model)
+  proved require first.x + (sketches.size - 1) * tile_side <= first.grid.width
+
   var level = first_level
   for number, edit sketch in sketches {
     tile = Tile { ..first, x: first.x + number * tile_side }
@@ -179,6 +182,8 @@ inline fn clamped(number: Int) -> Amount { max(min(number, max_flow), -max_flow)
 
 // Checks and climbs all the rows of a tile that the east rim cuts short.
 fn climb_east_rim(model: Model, tile: Tile, edit sketch: Sketch) fails Unsound {
+  proved require tile.grid.fits(model) and tile.grid.width - tile.x < tile_side
+
   last = tile.grid.width - tile.x
   for y in 0..min(tile.grid.height - tile.y, tile_side) {
     row = tile.y + y

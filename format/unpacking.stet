@@ -9,9 +9,9 @@ import ./cover { Cover }
 import ./index { Index }
 
 pub fn decompress(source: Index) -> Model fails Damaged {
-  parts = source.grid.map_jobs(bands => {
+  parts = source.grid.map_jobs((first_band, end_band) => {
     var part = Model { terrain: [], eastward: [], northward: [] }
-    for band in bands.start..bands.end { add_band(source, band * tile_side, edit part) }
+    for band in first_band..end_band { add_band(source, band * tile_side, edit part) }
     part
   })
 
@@ -33,6 +33,9 @@ pub fn decompress(source: Index) -> Model fails Damaged {
 // Some tiles side by side, whose first corner is at x. `south` and `north` are the levels on each
 // side of the row of cells that's being decoded, and go on to the next tile's first corner.
 type Stretch { x: Position, covers: List<Cover>, south: List<Level>, north: List<Level> }
+  claim @south.size == @covers.size * tile_side + 1 and @north.size == @south.size
+
+spec fn Stretch.last_x(self) -> Int { @x + (@covers.size - 1) * tile_side }
 
 // A row of cells, with their west and south edges. Writing its flows takes most of the time, so
 // each is written just once, in order. They're added a tile at a time, and cut to size at the end.
@@ -56,6 +59,8 @@ fn resize(edit flows: List<Int>, size: Size) {
 
 // Adds the cells that are northeast of a band's corners, with their west and south edges.
 fn add_band(source: Index, first_y: Position, edit part: Model) fails Damaged {
+  proved require first_y <= source.grid.height
+
   Grid { width, height } = source.grid
   source.prefetch_band(first_y)
   var stretches = find_stretches(source, first_y)
@@ -84,10 +89,12 @@ fn add_band(source: Index, first_y: Position, edit part: Model) fails Damaged {
 // A tile is left out if it's dry, and so are the three that share its cells' corners, all at one
 // level. Then all its flows are zero.
 fn find_stretches(source: Index, y: Position) -> List<Stretch> fails Damaged {
+  proved require y <= source.grid.height
+  claim if succeeds { result.all(stretch => stretch.last_x() <= source.grid.width) }
+
   grid = source.grid
-  own = dry_levels(source, y)
-  next = dry_levels(source, if y + tile_side <= grid.height { y + tile_side } else { y })
-  rows = Tile { grid, x: 0, y }.rows()
+  own = source.dry_levels(y)
+  next = source.dry_levels(if y + tile_side <= grid.height { y + tile_side } else { y })
   var stretches = List<Stretch>(), covers = List<Cover>()
   for column in 0..own.size + 1 {
     east = min(column + 1, own.size - 1)
@@ -97,7 +104,7 @@ fn find_stretches(source: Index, y: Position) -> List<Stretch> fails Damaged {
         and level == next[column]
         and level == next[east])
     if not is_left_out {
-      covers.push(source.cover(grid.tile_number(column * tile_side, y), rows))
+      covers.push(source.cover(Tile { grid, x: column * tile_side, y }))
     } else if not covers.is_empty() {
       levels = List.filled(covers.size * tile_side + 1, Level(0))
       x = (column - covers.size) * tile_side
@@ -108,25 +115,13 @@ fn find_stretches(source: Index, y: Position) -> List<Stretch> fails Damaged {
   stretches
 }
 
-// Returns the level of each tile in a band, for those that are dry.
-fn dry_levels(source: Index, y: Position) -> List<Level?> fails Damaged {
-  first = Tile { grid: source.grid, x: 0, y }
-  var level: Level? = none
-  List.filled_by(source.grid.tiles_across(), column => {
-    number = first.number() + column
-    if column == 0 or not source.repeats_last(number) {
-      level = source.dry_level(number, first.rows())
-    }
-
-    level
-  })
-}
-
 // Reads the band's first row of corners, which is row y.
 simd fn Stretch.start(edit self, source: Index, y: Position) fails Damaged {
-  first = source.grid.tile_number(@x, y)
+  proved require @last_x() <= source.grid.width and y <= source.grid.height
+  claim @last_x() == (old self).last_x()
+
   for column in 0..@covers.size {
-    source.read_row(first + column, 0, edit @north.chunk(column, tile_side))
+    source.read_row(@x + column * tile_side, y, edit @north.chunk(column, tile_side))
   }
 
   @read_last_level(source, y)
@@ -135,17 +130,19 @@ simd fn Stretch.start(edit self, source: Index, y: Position) fails Damaged {
 // Moves on to the cells that have row y of corners on their north side. Decoding and writing take
 // turns, so that the decoding is done while the writes wait for memory.
 simd fn Stretch.add_flows(edit self, source: Index, y: Position, edit row: Row) fails Damaged {
+  proved require @last_x() <= source.grid.width and y <= source.grid.height
+  claim @last_x() == (old self).last_x() and row.terrain.size == old row.terrain.size
+
   swap(edit @south, edit @north)
   resize(edit row.eastward, @x)
   resize(edit row.northward, @x)
-  first = source.grid.tile_number(@x, y)
   for column in 0..@covers.size {
     at = column * tile_side
     prefetch_tile(row.eastward, @x + at + lookahead)
     prefetch_tile(row.northward, @x + at + lookahead)
     south = @south[at..at + tile_side + 1]
     edit north = @north[at..at + tile_side]
-    source.read_row(first + column, y % tile_side, edit north)
+    source.read_row(@x + at, y, edit north)
     var across = [0; tile_side], below = [0; tile_side]
     for x in 0..tile_side {
       (across[x], below[x]) = (north[x] - south[x], south[x] - south[x + 1])
@@ -159,12 +156,16 @@ simd fn Stretch.add_flows(edit self, source: Index, y: Position, edit row: Row) 
 }
 
 inline fn Stretch.read_last_level(edit self, source: Index, y: Position) fails Damaged {
+  proved require y <= source.grid.height
+
   last = @covers.size * tile_side
   if @x + last <= source.grid.width { @north[last] = source.level(@x + last, y) }
 }
 
 // Refuses levels that would send water over land.
 simd fn Stretch.fill_terrain(self, y: Offset, edit terrain: [Terrain]) fails Damaged {
+  proved require @last_x() <= terrain.size
+
   for column, cover in @covers {
     start = column * tile_side
     var land = cover.land[y]

@@ -15,11 +15,11 @@ pub fn write(model: Model, grid: Grid, steps: Steps) -> List<u8> fails Unsound {
   proved require grid.fits(model)
 
   first_levels = first_levels_of(model)
-  batches = grid.map_jobs(bands => {
+  batches = grid.map_jobs((first_band, end_band) => {
     var batch = Batch.new()
     var packer = Packer.new(steps)
     var sketches = List.filled(min(grid.tiles_across(), sketch_count), blank_sketch())
-    for band in bands.start..bands.end {
+    for band in first_band..end_band {
       write_band(
         model,
         grid,
@@ -39,8 +39,13 @@ pub fn write(model: Model, grid: Grid, steps: Steps) -> List<u8> fails Unsound {
 
 // Returns the level of each band's first corner, on the west rim.
 fn first_levels_of(model: Model) -> List<Amount> fails Unsound {
+  proved require model.has_right_shape()
+  claim if succeeds { result.size == model.height() / tile_side + 1 }
+
   var levels: List<Amount> = [0], level: Amount = 0
   for y, flows in model.eastward {
+    invariant levels.size == y / tile_side + 1
+
     level = amount(level + amount(flows[0]))
     if y % tile_side == tile_side - 1 { levels.push(level) }
   }
@@ -57,6 +62,8 @@ fn write_band(
   edit sketches: [Sketch],
   edit batch: Batch,
 ) fails Unsound {
+  proved require grid.fits(model) and y <= grid.height and sketches.size > 0
+
   north = min(y + tile_side, grid.height)
   is_dry = find_dry_tiles(model.terrain[y..north], grid.width)
   var column = 0, level = first_level

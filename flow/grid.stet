@@ -28,7 +28,7 @@ pub inline fn has_bit(bits: Int, x: Offset) -> Bool { bits & bit_at[x] != 0 }
 pub const line_size = 64
 
 // Starts to load a tile's width of flows into the cache.
-pub inline fn prefetch_tile(flows: [Int], at: Int) {
+pub inline fn prefetch_tile(flows: [Int], at: Size) {
   flows.prefetch(at)
   flows.prefetch(at + tile_side / 2)
 }

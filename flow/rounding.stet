@@ -1,7 +1,7 @@
 // Rounds the levels of a tile's corners, and counts them in one unit.
 
 import hint
-import ./model { max_flow }
+import ./model { is_in_range }
 import ./grid { Marks, Offset, Span, has_bit, tile_side }
 import ./stream { Level, Levels, Step, Steps, in_steps }
 
@@ -15,7 +15,7 @@ const quick_limit = 1 << 31
 const quick_step_limit = 1 << 24
 
 fn Scale.of(step: Step, unit: Step) -> Scale {
-  units = step / unit
+  units = Step.of(step / unit) else panic("a unit divides its steps")
   if step >= quick_limit { return Scale { step, units, inverse: 0, shift: 0 } }
   shift = 31 + u64(step - 1).bit_width()
   Scale { step, units, inverse: u32((1 << shift).ceil_div(step)), shift }
@@ -69,13 +69,14 @@ inline fn Scale.count_quickly(
   edit counts: Levels,
 ) -> Bool {
   Scale { step, units, inverse, shift } = self
-  if step >= quick_step_limit or units >= quick_step_limit or exact[0][0].abs() > max_flow {
+  if step >= quick_step_limit or units >= quick_step_limit or not is_in_range(exact[0][0]) {
     return false
   }
 
   first_steps = (exact[0][0] - quick_limit / 2) / step
-  (origin, first_count) = (first_steps * step - step / 2, first_steps * units)
-  if first_count.abs() > max_flow { return false }
+  origin = first_steps * step - step / 2
+  first_count = first_steps.checked_mul(units) else return false
+  if not is_in_range(first_count) { return false }
   var spread = [0; tile_side]
   for y in 0..rows {
     bits = marked(y)

@@ -32,18 +32,19 @@ pub data Run { size: Size, count: Size }
 
 // Some of a file's tiles, in order. Each core fills batches of its own.
 pub type Batch { bytes: List<u8> = [], runs: List<Run> = [] }
+  claim @runs.last() is not some(run) or run.size <= @bytes.size
 
 pub fn Batch.new() -> Batch { Batch {} }
 
 // Adds `count` tiles, each with the bytes that `write` appends.
-pub inline fn Batch.add(edit self, count: Int, write: fn(edit List<u8>)) {
+pub inline fn Batch.add(edit self, count: Size, write: fn(edit List<u8>)) {
   start = @bytes.size
   write(edit @bytes)
-  size = @bytes.size - start
+  size = Size.of(@bytes.size - start) else panic("a tile is only appended")
   if edit @runs.last() is some(run)
       and run.size == size
       and @bytes[start - size..start] == @bytes[start..] {
-    run.count += count
+    run.count = Size.of(run.count + count) else panic("a grid has at most 2^56 tiles")
     @bytes.truncate(start)
   } else {
     @runs.push(Run { size, count })
@@ -68,7 +69,9 @@ pub fn join(version: Version, grid: Grid, steps: Steps, batches: [Batch]) -> Lis
   }
 
   var bytes = directory.finish()
-  bytes.reserve_exact(batches.sum(batch => batch.bytes.size) + checksum_size)
+  room =
+    Size.of(batches.sum(batch => i128(batch.bytes.size))) else panic("the batches fit in memory")
+  bytes.reserve_exact(room + checksum_size)
   for batch in batches { bytes.extend(batch.bytes) }
   bytes.put_le32(crc.crc32c(0, bytes))
   bytes

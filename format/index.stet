@@ -24,7 +24,12 @@ pub fn Index.of(file: Container) -> Index {
   padded.reserve_exact(file.tiles.size + padding)
   padded.extend(file.tiles)
   padded.grow_by(padding, 0)
-  heads = file.entries(start => Head.read(padded, start))
+  heads = file.entries(start => {
+    header =
+      padded.slice(start, start + narrow_header_size) else panic("each tile starts in the file")
+    Head.read(header, start)
+  })
+
   Index { grid: file.grid, tiles: padded, heads }
 }
 

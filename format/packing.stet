@@ -126,7 +126,7 @@ inline fn list_exact_levels(
 }
 
 inline fn width_for(last_code: Int) -> Width {
-  width = u64(last_code).bit_width()
+  width = (u64.of(last_code) else panic("a tile has at least one corner")).bit_width()
   if width > 56 { 64 } else { width }
 }
 
@@ -174,8 +174,9 @@ inline fn fits(number: Int, size: Size) -> Bool {
 }
 
 inline fn write_codes(edit out: List<u8>, misses: Misses, rows: Span, base: Int, width: Width) {
-  var at = out.size
-  end = at + 2 * width * rows
+  start = out.size
+  var at = start
+  end = start + 2 * width * rows
   out.grow_to(end + 8, 0)
   if width <= 8 {
     // Eight codes make a whole number of bytes.
@@ -193,7 +194,11 @@ inline fn write_codes(edit out: List<u8>, misses: Misses, rows: Span, base: Int,
   } else if width <= 56 {
     var word = u64(0), count = 0
     for y in 0..rows {
-      for miss in misses[y] {
+      invariant count == 0 and at == start + 2 * width * y
+
+      for x, miss in misses[y] {
+        invariant 0 <= count < 8 and 8 * at + count == 8 * (start + 2 * width * y) + width * x
+
         low_bits.add_bits(edit word, edit count, u64.wrap(miss - base), width)
         low_bits.flush_bytes(edit out, edit at, edit word, edit count)
       }

@@ -48,10 +48,10 @@ pub type Head {
   exact_count: u8,
 }
 
-pub inline fn Head.read(tiles: [u8], start: Size) -> Head {
-  require start + narrow_header_size <= tiles.size
+// `header` is the first bytes of the tile at `start`.
+pub inline fn Head.read(header: [u8], start: Size) -> Head {
+  require header.size >= narrow_header_size and start <= 1 << 48
 
-  header = tiles[start..start + narrow_header_size]
   Head {
     start: if header[0] <= max_narrow_width { start + narrow_header_size } else { start },
     width: header[0],

@@ -24,7 +24,7 @@ pub fn write(model: Model, grid: Grid, steps: Steps) -> List<u8> fails Unsound {
         model,
         grid,
         band * tile_side,
-        first_levels[band],
+        first_levels.get(band) else panic("each band has a first level"),
         edit packer,
         edit sketches,
         edit batch,

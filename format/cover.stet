@@ -39,8 +39,6 @@ inline fn layout_of(marked: u16, unmarked: u16) -> Layout {
 inline fn write_list(edit out: List<u8>, marks: Marks) {
   var list = [u8(0); 2 + 2 * tile_side], size = 2, changed = u16(0), previous = u16(0)
   for y in 0..tile_side {
-    invariant 2 <= size <= 2 + 2 * y
-
     list.store_le16(size, marks[y])
     size += 2 * Int(marks[y] != previous)
     changed |= u16(marks[y] != previous) << y

@@ -1,7 +1,6 @@
 // Divides a grid's corners into square tiles. Each corner belongs to just one tile, so the cells on
 // either side of a seam can never disagree about it.
 
-import arrays
 import parallel
 import ./model { Corner, Model }
 
@@ -20,7 +19,7 @@ pub type Offset = Int where 0 <= it < tile_side
 pub type Marks = [u16; tile_side]
 
 // With a table, a loop over x tests a whole vector in one instruction.
-const bit_at: [Int; tile_side] = arrays.filled_by(x => 1 << x)
+const bit_at = [1, 2, 4, 8, 16, 32, 64, 128, 256, 512, 1024, 2048, 4096, 8192, 16_384, 32_768]
 
 pub inline fn has_bit(bits: Int, x: Offset) -> Bool { bits & bit_at[x] != 0 }
 

@@ -1,6 +1,5 @@
 // Rounds the levels of a tile's corners, and counts them in one unit.
 
-import hint
 import ./model { is_in_range }
 import ./grid { Marks, Offset, Span, has_bit, tile_side }
 import ./stream { Level, Levels, Step, Steps, in_steps }
@@ -101,7 +100,6 @@ fn Rounding.count_by_dividing(
   on_habitat: Marks,
   edit counts: Levels,
 ) {
-  hint.no_inline()
   for y, row in exact[..rows] {
     for x, level in row {
       scale = if has_bit(on_habitat[y], x) { @habitat } else { @water }

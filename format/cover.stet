@@ -4,7 +4,6 @@
 // listed one goes on with 16 bits that mark the rows which differ from the row before, and then 16
 // bits for each of those rows. Where a cell is marked as both, it's land.
 
-import arrays
 import ../flow/grid { Marks, Offset, has_bit, tile_side }
 import ../flow/model { Terrain }
 import ./codes { Damaged }
@@ -87,8 +86,16 @@ inline fn terrain_at(land: Int, habitat: Int, x: Offset) -> Terrain {
 }
 
 // Four cells' terrain, by their bits of land plus 16 times their bits of habitat.
-const quarters: [[Terrain; 4]; 256] =
-  arrays.filled_by(bits => arrays.filled_by(x => terrain_at(bits % 16, bits / 16, x)))
+const quarters = quarters_table()
+
+fn quarters_table() -> [[Terrain; 4]; 256] {
+  var found = [[Terrain.land; 4]; 256]
+  for bits in 0..256 {
+    for x in 0..4 { found[bits][x] = terrain_at(bits % 16, bits / 16, x) }
+  }
+
+  found
+}
 
 pub inline fn Cover.copy_row(self, y: Offset, edit cells: [Terrain]) {
   require cells.size == tile_side

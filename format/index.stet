@@ -1,6 +1,5 @@
 // An open file in the second format, which answers queries.
 
-import hint
 import ../flow/grid { Grid, Position, Tile, line_size, tile_side }
 import ../flow/model { Current }
 import ../flow/stream { Level, current_between }
@@ -54,7 +53,6 @@ fn Index.any_current(self, x: Position, y: Position) -> Current fails Damaged {
   proved require x < @grid.width and y < @grid.height
   claim if succeeds { result.balances() }
 
-  hint.no_inline()
   current_between(@level(x, y), @level(x + 1, y), @level(x, y + 1), @level(x + 1, y + 1))
 }
 

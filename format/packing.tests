@@ -1,4 +1,3 @@
-import arrays
 import random
 import ../flow/model { max_flow }
 import ../flow/stream { in_steps }
@@ -85,8 +84,8 @@ test "the roughest levels that are allowed read back" {
 test "tiles of every scale read back" (seed: u64) {
   var rng = random.new(seed)
   for _ in 0..20 {
-    [start, slope, bend, noise] =
-      arrays.map([56, 48, 44, 50], bits => 1 << rng.below(1 + rng.below(bits)))
+    sizes = [56, 48, 44, 50].map(bits => 1 << rng.below(1 + rng.below(bits)))
+    (start, slope, bend, noise) = (sizes[0], sizes[1], sizes[2], sizes[3])
     var sketch = open_water((x, y) => rng.below(noise) - start + slope * (y - x) + bend * x * y)
     sketch.rows = 1 + rng.below(tile_side)
     for _ in 0..rng.below(8) { sketch.held[rng.below(tile_side)] = u16(rng.below(1 << 16)) }

@@ -14,7 +14,6 @@
 // Then come 16 codes for each of its rows of corners, lowest bit first, and then its Cover. The
 // first codes stand for the exact levels. Any other means (base + surface + code) units.
 
-import hint
 import ../flow/grid { Offset, Span, tile_side }
 import ../flow/model { Current }
 import ../flow/stream { Level, Step, current_between }
@@ -174,7 +173,6 @@ inline fn narrow_exact(window: [u8], code: Size) -> i32 { i32.wrap(window.load_l
 fn wide_level(window: [u8], x: Offset, y: Offset) -> Level fails Damaged {
   require window.size == window_size
 
-  hint.no_inline()
   Wide.of(window).level(x, y)
 }
 

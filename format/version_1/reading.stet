@@ -1,6 +1,5 @@
 // Answers queries from a file in the first format, and decompresses one.
 
-import hint
 import ../../flow/grid { Grid, Span, Tile, tile_side }
 import ../../flow/model { Corner, Current, Model, Terrain }
 import ../../flow/stream { Level, Levels, Steps }
@@ -32,7 +31,6 @@ pub fn current(source: Index, southwest: Corner) -> Current fails Damaged {
   claim if succeeds { result.balances() }
   claim never panics
 
-  hint.no_inline()
   size = source.grid
   Corner { x, y } = southwest
   var levels: Levels = [[0; tile_side]; tile_side], corners: [[Level; 2]; 2] = [[0; 2]; 2]
@@ -56,7 +54,6 @@ pub fn level(source: Index, corner: Corner) -> Level fails Damaged {
   proved require source.grid.has(corner)
   claim never panics
 
-  hint.no_inline()
   var levels: Levels = [[0; tile_side]; tile_side]
   tile = source.grid.tile_of(corner)
   _ = read_tile(source, tile, corner.y - tile.y + 1, edit levels)

@@ -61,6 +61,6 @@ fn time<E>(name: Str, calls: Int, work: fn() -> Int fails E) fails E {
     best = min(best, Clock.monotonic() - start)
   }
 
-  micros = (F64(best.micros()) / F64(calls)).to_fixed(2)
+  micros = (F64(best.micros()) / F64(calls)).to_fixed(3)
   Console.print("    {name.pad_end(10)} {micros.pad_start(10)} us  ({answer})")
 }

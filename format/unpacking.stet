@@ -38,7 +38,7 @@ type Stretch { x: Position, covers: List<Cover>, south: List<Level>, north: List
 spec fn Stretch.last_x(self) -> Int { @x + (@covers.size - 1) * tile_side }
 
 // A row of cells, with their west and south edges. Writing its flows takes most of the time, so
-// each is written just once, in order. They're added a tile at a time, and cut to size at the end.
+// each is written just once, in order.
 type Row { terrain: List<Terrain>, eastward: List<Int>, northward: List<Int> }
 
 // How many flows ahead to load the memory that they'll be written to.
@@ -46,15 +46,10 @@ const lookahead = 256
 
 fn Row.new(grid: Grid) -> Row {
   var row = Row { terrain: [], eastward: [], northward: [] }
-  row.eastward.reserve_exact(grid.tiles_across() * tile_side)
-  row.northward.reserve_exact(grid.tiles_across() * tile_side)
+  row.eastward.reserve_exact(grid.width + 1)
+  row.northward.reserve_exact(grid.width)
   row.terrain.reserve_exact(grid.width)
   row
-}
-
-fn resize(edit flows: List<Int>, size: Size) {
-  flows.grow_to(size, 0)
-  flows.truncate(size)
 }
 
 // Adds the cells that are northeast of a band's corners, with their west and south edges.
@@ -77,10 +72,10 @@ fn add_band(source: Index, first_y: Position, edit part: Model) fails Damaged {
       if y < height { stretch.fill_terrain(y % tile_side, edit row.terrain) }
     }
 
-    resize(edit row.northward, width)
+    row.northward.grow_to(width, 0)
     part.northward.push(take row.northward)
     if y == height { break }  // The north rim has edges, but no cells.
-    resize(edit row.eastward, width + 1)
+    row.eastward.grow_to(width + 1, 0)
     part.eastward.push(take row.eastward)
     part.terrain.push(take row.terrain)
   }
@@ -134,8 +129,8 @@ simd fn Stretch.add_flows(edit self, source: Index, y: Position, edit row: Row) 
   claim @last_x() == (old self).last_x() and row.terrain.size == old row.terrain.size
 
   swap(edit @south, edit @north)
-  resize(edit row.eastward, @x)
-  resize(edit row.northward, @x)
+  row.eastward.grow_to(@x, 0)
+  row.northward.grow_to(@x, 0)
   for column in 0..@covers.size {
     at = column * tile_side
     prefetch_tile(row.eastward, @x + at + lookahead)
@@ -148,8 +143,14 @@ simd fn Stretch.add_flows(edit self, source: Index, y: Position, edit row: Row) 
       (across[x], below[x]) = (north[x] - south[x], south[x] - south[x + 1])
     }
 
-    row.eastward.extend(across)
-    row.northward.extend(below)
+    cells_left = source.grid.width - (@x + at)
+    if cells_left >= tile_side {
+      row.eastward.extend(across)
+      row.northward.extend(below)
+    } else {
+      row.eastward.extend(across[..cells_left + 1])
+      row.northward.extend(below[..cells_left])
+    }
   }
 
   @read_last_level(source, y)

@@ -1,6 +1,7 @@
 # Notes
 
 ## Open questions
+- **How compact is "compact"?** SPEC.md gives no size, and speed has been put first. The current format is about 24 times as fast as version 1 on a broad, rough river, and 7% larger. But it's 2 to 3 times as large for a narrow, smooth river, and over 4 times for a grid that's only a few cells wide. If archives of those matter, version 1's writer is still in the tests, and could come back as an option.
 - **Is the grid's rim a bank?** SPEC.md doesn't say. Here water may enter and leave anywhere on the rim, and every flow across the rim is kept exactly. So a rim that was a wall stays one, and two reaches that were compressed apart still join without a leak.
 - **Are there banks with no width,** such as a sheet pile between two wet cells? Here a bank is an edge of a land cell, so such a wall has to be marked as land to stay tight.
 - **Are there springs, rain or pumps?** Here a cell that gains or loses water is refused, since it has no stream function.
@@ -13,9 +14,11 @@
 5. No flow or discharge is off by as much as one step. In habitat, that's the finer step.
 6. Asking for one cell or one cross-section gives the same answer as decoding everything.
 7. Damaged bytes are refused, and no bytes can crash the program that reads them.
+8. A file that any earlier version wrote still opens, and gives the same answers.
 
 ## Other rules
 - A flow across any edge of a land cell is refused, even if it balances, and that land cell is named.
 - Where several cells are at fault, the one that's named is the westernmost in the southernmost row.
 - A value halfway between two steps is rounded up.
 - A flow of less than one step may become zero or change direction, and still water beside a bank may gain a current of up to half a step along it. A step of 1 changes nothing.
+- The same model and steps give the same bytes, on any number of cores.

@@ -12,6 +12,7 @@ import system
 import ./flow/grid { Grid }
 import ./flow/model
 import ./flow/stream { Level }
+import ./format/banks
 import ./format/codes
 import ./format/container { Container }
 import ./format/index { Index }
@@ -58,7 +59,7 @@ pub type Packed { grid: Grid, rounded_by: Steps, contents: Contents }
 
 type Contents = first(version_1.Index) | second(Index)
 
-// Tests the checksum and reads the directory, but decodes no flows.
+// Tests the checksum, reads the directory, and checks that no water crosses a bank.
 pub fn Packed.open(bytes: [u8]) -> Packed fails Damaged {
   claim never panics
 
@@ -66,6 +67,11 @@ pub fn Packed.open(bytes: [u8]) -> Packed fails Damaged {
   contents: Contents = match file.version {
     :first => :first(version_1.Index.of(file))
     :second => :second(Index.of(file))
+  }
+
+  match contents {
+    :first(_) => {}
+    :second(tiles) => banks.check(tiles)
   }
 
   Packed { grid: file.grid, rounded_by: file.steps, contents }

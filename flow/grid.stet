@@ -91,6 +91,28 @@ pub fn Tile.touches_rim(self) -> Bool {
   @x == 0 or @y == 0 or @x + tile_side > @grid.width or @y + tile_side > @grid.height
 }
 
+// Whether a tile, and the three that share its cells' corners, are the same as the four that are
+// one tile to the west, or one to the south. `is_same` is given two tiles' numbers. Bytes can mean
+// something else on the rim, so a tile there is only compared with one that's along the same rim.
+pub inline fn Tile.is_repeat(self, is_same: fn(Int, Int) -> Bool) -> Bool {
+  (is_clear_of_rim(@x, @grid.width) and @matches_earlier(1, is_same))
+    or (is_clear_of_rim(@y, @grid.height) and @matches_earlier(@grid.tiles_across(), is_same))
+}
+
+inline fn is_clear_of_rim(at: Position, extent: Extent) -> Bool {
+  2 * tile_side <= at <= extent - 2 * tile_side
+}
+
+inline fn Tile.matches_earlier(self, distance: Size, is_same: fn(Int, Int) -> Bool) -> Bool {
+  own = @grid.tile_number(@x, @y)
+  north = if @y + tile_side <= @grid.height { own + @grid.tiles_across() } else { own }
+  east = Int(@x + tile_side <= @grid.width)
+  is_same(own, own - distance)
+    and is_same(own + east, own + east - distance)
+    and is_same(north, north - distance)
+    and is_same(north + east, north + east - distance)
+}
+
 expect Grid { width: 15, height: 16 }.tile_count() == 2
 expect Grid { width: 40, height: 16 }.tile_of(Corner { x: 33, y: 16 }).number() == 5
 expect Grid { width: 40, height: 16 }.tile_of(Corner { x: 33, y: 16 }).columns() == 9

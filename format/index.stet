@@ -56,13 +56,13 @@ fn Index.any_current(self, x: Position, y: Position) -> Current fails Damaged {
   current_between(@level(x, y), @level(x + 1, y), @level(x, y + 1), @level(x + 1, y + 1))
 }
 
-// Reads row y of the tile that holds corner (x, y).
+// Reads the row of a tile that starts at corner (x, y).
 pub inline fn Index.read_row(self, x: Position, y: Position, edit levels: [Level]) fails Damaged {
   proved require x <= @grid.width and y <= @grid.height
   require levels.size == tile_side
 
   head = @heads[@grid.tile_number(x, y)]
-  head.read_row(@window(head), y % tile_side, edit levels)
+  head.read_row(@window(head), y % tile_side, min(@grid.width + 1 - x, tile_side), edit levels)
 }
 
 pub inline fn Index.cover(self, tile: Tile) -> Cover fails Damaged {
@@ -70,6 +70,13 @@ pub inline fn Index.cover(self, tile: Tile) -> Cover fails Damaged {
 
   head = @heads[tile.number()]
   head.cover(@window(head), tile.rows())
+}
+
+// A repeat needn't be checked again, so a short file is quick to check however large its grid is.
+pub inline fn Index.is_repeat(self, tile: Tile) -> Bool {
+  proved require tile.grid == @grid
+
+  tile.is_repeat((first, second) => @heads[first].is_same_tile(@heads[second]))
 }
 
 // Returns the level of each tile in the band that starts at y, for those that are dry.

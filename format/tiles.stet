@@ -104,11 +104,13 @@ pub inline fn Head.usual_current(self, window: [u8], x: Offset, y: Offset) -> Cu
 
 type NarrowCode = Int where 0 <= it < 1 << max_narrow_width
 
-// Reads the levels of a whole row of corners.
-pub inline fn Head.read_row(self, window: [u8], y: Offset, edit levels: [Level]) fails Damaged {
+// Reads the levels of a row of corners. Any after the first `columns` are outside the grid, so
+// they're left with any value, and can't make it fail.
+pub inline fn Head.read_row(self, window: [u8], y: Offset, columns: Span, edit levels: [Level])
+    fails Damaged {
   require window.size == window_size and levels.size == tile_side
 
-  if not @is_narrow() { return Wide.of(window).read_row(y, edit levels) }
+  if not @is_narrow() { return Wide.of(window).read_row(y, edit levels[..columns]) }
   var codes: [NarrowCode; tile_side] = [0; tile_side]
   width = Int(@width)
   if width <= 8 {
@@ -231,7 +233,7 @@ fn Wide.level(self, x: Offset, y: Offset) -> Level fails Damaged {
 }
 
 fn Wide.read_row(self, y: Offset, edit levels: [Level]) fails Damaged {
-  require levels.size == tile_side
+  require levels.size <= tile_side
 
-  for x in 0..tile_side { levels[x] = @level(x, y) }
+  for x in 0..levels.size { levels[x] = @level(x, y) }
 }

@@ -1,7 +1,7 @@
 // Decompresses a file in the second format. The bands are shared among the cores, and in each one,
 // only the stretches that have water are decoded.
 
-import ../flow/grid { Grid, Offset, Position, Tile, has_bit, prefetch_tile, tile_side }
+import ../flow/grid { Grid, Offset, Position, Tile, prefetch_tile, tile_side }
 import ../flow/model { Model, Terrain }
 import ../flow/stream { Level }
 import ./codes { Damaged }
@@ -163,29 +163,15 @@ inline fn Stretch.read_last_level(edit self, source: Index, y: Position) fails D
   if @x + last <= source.grid.width { @north[last] = source.level(@x + last, y) }
 }
 
-// Refuses levels that would send water over land.
-simd fn Stretch.fill_terrain(self, y: Offset, edit terrain: [Terrain]) fails Damaged {
+simd fn Stretch.fill_terrain(self, y: Offset, edit terrain: [Terrain]) {
   proved require @last_x() <= terrain.size
 
   for column, cover in @covers {
-    start = column * tile_side
-    var land = cover.land[y]
-    edit rest = terrain[@x + start..]
+    edit rest = terrain[@x + column * tile_side..]
     if rest.size >= tile_side {
       cover.copy_row(y, edit rest[..tile_side])
     } else {
       for x in 0..rest.size { rest[x] = cover.terrain(x, y) }
-      land &= (u16(1) << rest.size) - 1
     }
-
-    if land == 0 { continue }
-    (south, north) = (@south[start..start + tile_side + 1], @north[start..start + tile_side + 1])
-    var leaks = 0
-    for x in 0..tile_side {
-      uneven = (south[x] ^ south[x + 1]) | (south[x] ^ north[x]) | (south[x] ^ north[x + 1])
-      leaks |= if has_bit(land, x) { uneven } else { 0 }
-    }
-
-    if leaks != 0 { fail :malformed }
   }
 }

@@ -17,6 +17,7 @@ import ./format/codes
 import ./format/container { Container }
 import ./format/index { Index }
 import ./format/unpacking
+import ./format/version_1/banks as version_1_banks
 import ./format/version_1/reading as version_1
 import ./format/writing
 
@@ -70,7 +71,7 @@ pub fn Packed.open(bytes: [u8]) -> Packed fails Damaged {
   }
 
   match contents {
-    :first(_) => {}
+    :first(tiles) => version_1_banks.check(tiles)
     :second(tiles) => banks.check(tiles)
   }
 

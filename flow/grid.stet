@@ -91,26 +91,42 @@ pub fn Tile.touches_rim(self) -> Bool {
   @x == 0 or @y == 0 or @x + tile_side > @grid.width or @y + tile_side > @grid.height
 }
 
-// Whether a tile, and the three that share its cells' corners, are the same as the four that are
-// one tile to the west, or one to the south. `is_same` is given two tiles' numbers. Bytes can mean
-// something else on the rim, so a tile there is only compared with one that's along the same rim.
-pub inline fn Tile.is_repeat(self, is_same: fn(Int, Int) -> Bool) -> Bool {
-  (is_clear_of_rim(@x, @grid.width) and @matches_earlier(1, is_same))
-    or (is_clear_of_rim(@y, @grid.height) and @matches_earlier(@grid.tiles_across(), is_same))
+// Whether a tile, and the three that share its cells' corners, have the same entries as the four
+// that are one tile to the west, or one to the south. Bytes can mean something else on the rim, so
+// a tile there is only compared with one that's along the same rim.
+pub inline fn Tile.is_repeat<T: Equal>(self, entries: [T]) -> Bool {
+  proved require entries.size == @grid.tile_count()
+
+  (is_clear_of_rim(@x, @grid.width) and @matches(entries, tile_side, 0))
+    or (is_clear_of_rim(@y, @grid.height) and @matches(entries, 0, tile_side))
 }
 
 inline fn is_clear_of_rim(at: Position, extent: Extent) -> Bool {
   2 * tile_side <= at <= extent - 2 * tile_side
 }
 
-inline fn Tile.matches_earlier(self, distance: Size, is_same: fn(Int, Int) -> Bool) -> Bool {
-  own = @grid.tile_number(@x, @y)
-  north = if @y + tile_side <= @grid.height { own + @grid.tiles_across() } else { own }
-  east = Int(@x + tile_side <= @grid.width)
-  is_same(own, own - distance)
-    and is_same(own + east, own + east - distance)
-    and is_same(north, north - distance)
-    and is_same(north + east, north + east - distance)
+inline fn Tile.matches<T: Equal>(self, entries: [T], west: Size, south: Size) -> Bool {
+  proved require entries.size == @grid.tile_count() and west <= @x and south <= @y
+
+  (far_x, far_y) = (min(@x + tile_side, @grid.width), min(@y + tile_side, @grid.height))
+  @grid.matches(entries, @x, @y, west, south)
+    and @grid.matches(entries, far_x, @y, west, south)
+    and @grid.matches(entries, @x, far_y, west, south)
+    and @grid.matches(entries, far_x, far_y, west, south)
+}
+
+// Whether a corner's tile has the same entry as that of the corner which is so far west and south.
+inline fn Grid.matches<T: Equal>(
+  self,
+  entries: [T],
+  x: Position,
+  y: Position,
+  west: Size,
+  south: Size,
+) -> Bool {
+  proved require entries.size == @tile_count() and west <= x <= @width and south <= y <= @height
+
+  entries[@tile_number(x, y)] == entries[@tile_number(x - west, y - south)]
 }
 
 expect Grid { width: 15, height: 16 }.tile_count() == 2

@@ -1,10 +1,11 @@
 // Lists the tiles that aren't repeats, in a grid whose tiles are all the same but for `odd`.
 fn checked_tiles(size: Grid, odd: Int) -> List<(Int, Int)> {
+  entries = List.filled_by(size.tile_count(), number => number == odd)
   var found = List<(Int, Int)>()
   for number in 0..size.tile_count() {
     (x, y) = (number % size.tiles_across(), number / size.tiles_across())
     tile = Tile { grid: size, x: x * tile_side, y: y * tile_side }
-    if not tile.is_repeat((first, second) => first != odd and second != odd) { found.push((x, y)) }
+    if not tile.is_repeat(entries) { found.push((x, y)) }
   }
 
   found

@@ -76,7 +76,7 @@ pub inline fn Index.cover(self, tile: Tile) -> Cover fails Damaged {
 pub inline fn Index.is_repeat(self, tile: Tile) -> Bool {
   proved require tile.grid == @grid
 
-  tile.is_repeat((first, second) => @heads[first].is_same_tile(@heads[second]))
+  tile.is_repeat(@heads)
 }
 
 // Returns the level of each tile in the band that starts at y, for those that are dry.

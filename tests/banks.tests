@@ -1,28 +1,40 @@
 import riverflow { Packed, Steps }
+import cursor/low_bits { Writer }
 import ../flow/grid { Grid }
-import ../format/container { Batch }
+import ../format/container { Batch, Version }
 import ../format/packing
+import ../format/version_1/writer
+
+fn write_dry(version: Version, edit out: List<u8>, level: Int) {
+  if version is :second { return packing.write_dry(edit out, level) }
+  var bits = Writer.new()
+  writer.write_dry(edit bits, level)
+  out.append(bits.finish())
+}
 
 // Forges a file that's all land, from the level of each tile.
-fn dry_land(size: Grid, level_at: fn(Int, Int) -> Int) -> List<u8> {
+fn dry_land(version: Version, size: Grid, level_at: fn(Int, Int) -> Int) -> List<u8> {
   var batch = Batch.new()
   for number in 0..size.tile_count() {
     level = level_at(number % size.tiles_across(), number / size.tiles_across())
-    batch.add(1, (edit out) => packing.write_dry(edit out, level))
+    batch.add(1, (edit out) => write_dry(version, edit out, level))
   }
 
-  container.join(:second, size, Steps { water: 1, habitat: 1 }, [batch])
+  container.join(version, size, Steps { water: 1, habitat: 1 }, [batch])
 }
 
 // Nearly all of these tiles repeat another, and so aren't checked themselves.
 test "land that has two levels is refused, wherever they meet" {
+  version = each(Version.all)
   size = each(Grid { width: 96, height: 100 }, Grid { width: 111, height: 96 })
-  expect Packed.open(dry_land(size, (_, _) => 7)) succeeds
+  expect Packed.open(dry_land(version, size, (_, _) => 7)) succeeds
   for at in 0..7 {
-    expect Packed.open(dry_land(size, (x, _) => Int(x == at))) fails :malformed
-    expect Packed.open(dry_land(size, (_, y) => Int(y == at))) fails :malformed
+    expect Packed.open(dry_land(version, size, (x, _) => Int(x == at))) fails :malformed
+    expect Packed.open(dry_land(version, size, (_, y) => Int(y == at))) fails :malformed
     for band in 0..7 {
-      expect Packed.open(dry_land(size, (x, y) => Int(x == at and y == band))) fails :malformed
+      expect Packed.open(
+        dry_land(version, size, (x, y) => Int(x == at and y == band))
+      ) fails :malformed
     }
   }
 }

@@ -1,5 +1,6 @@
 // Answers queries from a file in the first format, and decompresses one.
 
+import cursor/low_bits
 import ../../flow/grid { Grid, Span, Tile, tile_side }
 import ../../flow/model { Corner, Current, Model, Terrain }
 import ../../flow/stream { Level, Levels, Steps }
@@ -60,7 +61,21 @@ pub fn level(source: Index, corner: Corner) -> Level fails Damaged {
   levels[corner.y - tile.y][corner.x - tile.x]
 }
 
-fn read_tile(source: Index, tile: Tile, rows: Span, edit levels: Levels) -> Ground fails Damaged {
+pub fn Index.is_repeat(self, tile: Tile) -> Bool {
+  proved require tile.grid == @grid
+
+  tile.is_repeat(@starts)
+}
+
+pub fn Index.ground(self, tile: Tile) -> Ground fails Damaged {
+  proved require tile.grid == @grid
+
+  var reader = low_bits.reader(@tiles[@starts[tile.number()]..])
+  Ground.read(edit reader)
+}
+
+pub fn read_tile(source: Index, tile: Tile, rows: Span, edit levels: Levels) -> Ground
+    fails Damaged {
   proved require tile.grid == source.grid
 
   tiles.read(source.tiles[source.starts[tile.number()]..], tile, source.steps, rows, edit levels)

@@ -57,6 +57,7 @@ pub type Packed { grid: Grid, rounded_by: Steps, contents: Contents }
     :first(tiles) => tiles.grid
     :second(tiles) => tiles.grid
   }
+  claim @contents is not :second(tiles) or tiles.holds_banks()
 
 type Contents = first(version_1.Index) | second(Index)
 

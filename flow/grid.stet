@@ -58,13 +58,54 @@ pub fn Grid.tile_count(self) -> Int { @tiles_across() * (@height / tile_side + 1
 // Fewer tiles than this aren't worth handing to another core.
 const tiles_per_job = 256
 
-// Divides the bands, or rows of tiles, into jobs. It runs those on all the cores, and returns their
-// results in order. A job is given the number of its first band, and of the one after its last.
+// A band is a row of tiles.
+pub fn Grid.band_count(self) -> Extent { @height / tile_side + 1 }
+
+fn Grid.bands_per_job(self) -> Int {
+  claim 1 <= result <= tiles_per_job
+
+  tiles_per_job.ceil_div(@tiles_across())
+}
+
+pub fn Grid.job_count(self) -> Extent { @band_count().ceil_div(@bands_per_job()) }
+
+// A job ends where the next one starts.
+pub spec fn Grid.first_band(self, job: Int) -> Int {
+  opaque
+
+  claim result <= @band_count()
+  claim if job >= 0 { result >= 0 }
+  claim if job == 0 { result == 0 }
+  claim (result == @band_count()) == (job >= @job_count())
+
+  min(job * @bands_per_job(), @band_count())
+}
+
+// The job that has row y of the corners.
+pub spec fn Grid.job_of(self, y: Int) -> Int {
+  opaque
+
+  require 0 <= y <= @height
+  claim 0 <= result < @job_count()
+  claim @first_band(result) * tile_side <= y < @first_band(result + 1) * tile_side
+
+  y / tile_side / @bands_per_job()
+}
+
+fn Grid.bands_of(self, job: Position) -> (Size, Size) {
+  claim result.0 == @first_band(job) and result.1 == @first_band(job + 1)
+  claim if job < @job_count() { result.0 < result.1 }
+
+  size = @bands_per_job()
+  (min(job * size, @band_count()), min((job + 1) * size, @band_count()))
+}
+
+// Divides the bands into jobs. It runs those on all the cores, and returns their results in order.
+// A job is given the number of its first band, and of the one after its last.
 pub inline fn Grid.map_jobs<T, E>(self, job: pure fn(Size, Size) -> T fails E) -> List<T> fails E {
-  band_count = @height / tile_side + 1
-  size = tiles_per_job.ceil_div(@tiles_across())
-  parallel.filled_by(band_count.ceil_div(size), number => {
-    job(number * size, min((number + 1) * size, band_count))
+  parallel.filled_by(@job_count(), number => {
+    (first, end) = @bands_of(number)
+    job(first, end)
   })
 }
 
@@ -75,6 +116,8 @@ pub inline fn Grid.tile_number(self, x: Position, y: Position) -> Size {
 
   y / tile_side * @tiles_across() + x / tile_side
 }
+
+pub spec fn Tile.is_aligned(self) -> Bool { @x % tile_side == 0 and @y % tile_side == 0 }
 
 pub fn Tile.number(self) -> Int {
   claim 0 <= result < @grid.tile_count()
@@ -105,7 +148,7 @@ inline fn is_clear_of_rim(at: Position, extent: Extent) -> Bool {
   2 * tile_side <= at <= extent - 2 * tile_side
 }
 
-inline fn Tile.matches<T: Equal>(self, entries: [T], west: Size, south: Size) -> Bool {
+pub inline fn Tile.matches<T: Equal>(self, entries: [T], west: Size, south: Size) -> Bool {
   proved require entries.size == @grid.tile_count() and west <= @x and south <= @y
 
   (far_x, far_y) = (min(@x + tile_side, @grid.width), min(@y + tile_side, @grid.height))

@@ -15,6 +15,21 @@ pub type Levels = [[Level; tile_side]; tile_side]
 // How coarsely to round, in the model's own units. A step of 1 loses nothing.
 pub data Steps { water: Step, habitat: Step } where habitat <= water
 
+// Whether all four of a cell's corners have levels, and its flows are their differences.
+pub spec fn is_between(
+  current: Current,
+  southwest: Int?,
+  southeast: Int?,
+  northwest: Int?,
+  northeast: Int?,
+) -> Bool {
+  (southwest, southeast, northwest, northeast) is (some(sw), some(se), some(nw), some(ne))
+    and current.west == nw - sw
+    and current.east == ne - se
+    and current.south == sw - se
+    and current.north == nw - ne
+}
+
 // Each level is added once and subtracted once on the way around, so any four of them balance.
 pub fn current_between(
   southwest: Level,

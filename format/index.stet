@@ -1,8 +1,10 @@
 // An open file in the second format, which answers queries.
 
+part proofs/index
+
 import ../flow/grid { Grid, Position, Tile, line_size, tile_side }
-import ../flow/model { Current }
-import ../flow/stream { Level, current_between }
+import ../flow/model { Current, Terrain }
+import ../flow/stream { Level, current_between, is_between }
 import ./codes { Damaged }
 import ./container { Container }
 import ./cover { Cover }
@@ -13,6 +15,7 @@ import ./tiles { Head, narrow_header_size, window_size }
 pub type Index { pub readonly grid: Grid, tiles: List<u8>, heads: List<Head> }
   claim @heads.size == @grid.tile_count()
   claim every head in @heads { head.start + window_size <= @tiles.size }
+  claim every head in @heads { head.is_from(@tiles) }
 
 const padding = narrow_header_size + window_size
 
@@ -32,10 +35,81 @@ pub fn Index.of(file: Container) -> Index {
   Index { grid: file.grid, tiles: padded, heads }
 }
 
-inline fn Index.window(self, head: Head) -> [u8] { @tiles[head.start..head.start + window_size] }
+inline fn Index.window(self, head: Head) -> [u8] {
+  require head.start + window_size <= @tiles.size
+
+  @tiles[head.start..head.start + window_size]
+}
+
+// The level that the file gives a corner, or none if that can't be read.
+pub spec fn Index.level_at(self, x: Int, y: Int) -> Int? {
+  opaque
+
+  if not (0 <= x <= @grid.width and 0 <= y <= @grid.height) { return none }
+  head = @heads[@grid.tile_number(x, y)]
+  head.level_at(@window(head), x % tile_side, y % tile_side)
+}
+
+// The cover of the tile that has a corner, or none if that can't be read.
+pub spec fn Index.cover_at(self, x: Int, y: Int) -> Cover? {
+  opaque
+
+  if not (0 <= x <= @grid.width and 0 <= y <= @grid.height) { return none }
+  head = @heads[@grid.tile_number(x, y)]
+  head.cover_in(@window(head), min(@grid.height + 1 - y / tile_side * tile_side, tile_side))
+}
+
+pub spec fn Index.terrain_at(self, x: Int, y: Int) -> Terrain? {
+  opaque
+
+  if x >= 0 and y >= 0 and @cover_at(x, y) is some(cover) {
+    cover.terrain(x % tile_side, y % tile_side)
+  } else {
+    none
+  }
+}
+
+pub spec fn Index.is_readable(self) -> Bool {
+  every y in 0..@grid.height + 1 {
+    every x in 0..@grid.width + 1 { @level_at(x, y) is not none and @cover_at(x, y) is not none }
+  }
+}
+
+pub spec fn Index.has_current(self, x: Int, y: Int, current: Current) -> Bool {
+  is_between(
+    current,
+    @level_at(x, y),
+    @level_at(x + 1, y),
+    @level_at(x, y + 1),
+    @level_at(x + 1, y + 1),
+  )
+}
+
+// Whether a cell is land whose corners don't all have one level.
+pub spec fn Index.leaks_at(self, x: Int, y: Int) -> Bool {
+  0 <= x < @grid.width
+    and 0 <= y < @grid.height
+    and @terrain_at(x, y) == :land
+    and not (@level_at(x, y) == @level_at(x + 1, y)
+      and @level_at(x, y) == @level_at(x, y + 1)
+      and @level_at(x, y) == @level_at(x + 1, y + 1))
+}
+
+pub spec fn Index.holds_banks(self) -> Bool {
+  every y in 0..@grid.height {
+    every x in 0..@grid.width { not @leaks_at(x, y) }
+  }
+}
+
+// Whether a cell leaks, though the same cell of the tile to the west doesn't, nor that to the
+// south.
+pub spec fn Index.first_leaks_at(self, x: Int, y: Int) -> Bool {
+  @leaks_at(x, y) and not @leaks_at(x - tile_side, y) and not @leaks_at(x, y - tile_side)
+}
 
 pub inline fn Index.level(self, x: Position, y: Position) -> Level fails Damaged {
   proved require x <= @grid.width and y <= @grid.height
+  claim if succeeds { @level_at(x, y) == result } else { @level_at(x, y) is none }
 
   head = @heads[@grid.tile_number(x, y)]
   head.level(@window(head), x % tile_side, y % tile_side)
@@ -43,7 +117,8 @@ pub inline fn Index.level(self, x: Position, y: Position) -> Level fails Damaged
 
 pub inline fn Index.current(self, x: Position, y: Position) -> Current fails Damaged {
   proved require x < @grid.width and y < @grid.height
-  claim if succeeds { result.balances() }
+  claim if succeeds { result.balances() and @has_current(x, y, result) }
+  claim if @is_readable() { succeeds }
 
   head = @heads[@grid.tile_number(x, y)]
   head.usual_current(@window(head), x % tile_side, y % tile_side) else @any_current(x, y)
@@ -51,50 +126,125 @@ pub inline fn Index.current(self, x: Position, y: Position) -> Current fails Dam
 
 fn Index.any_current(self, x: Position, y: Position) -> Current fails Damaged {
   proved require x < @grid.width and y < @grid.height
-  claim if succeeds { result.balances() }
+  claim if succeeds { result.balances() and @has_current(x, y, result) }
+  claim if @is_readable() { succeeds }
 
   current_between(@level(x, y), @level(x + 1, y), @level(x, y + 1), @level(x + 1, y + 1))
 }
 
 // Reads the row of a tile that starts at corner (x, y).
 pub inline fn Index.read_row(self, x: Position, y: Position, edit levels: [Level]) fails Damaged {
-  proved require x <= @grid.width and y <= @grid.height
+  proved require x <= @grid.width and y <= @grid.height and x % tile_side == 0
   require levels.size == tile_side
+  claim if succeeds {
+    every at in x..min(x + tile_side, @grid.width + 1) { @level_at(at, y) == levels[at - x] }
+  }
+
+  claim if @is_readable() { succeeds }
 
   head = @heads[@grid.tile_number(x, y)]
+  prove every at in 0..min(@grid.width + 1 - x, tile_side) {
+    head.level_at(@window(head), at, y % tile_side) == @level_at(x + at, y)
+  } by {
+    unfold @level_at(x + at, y)
+  }
+
   head.read_row(@window(head), y % tile_side, min(@grid.width + 1 - x, tile_side), edit levels)
 }
 
 pub inline fn Index.cover(self, tile: Tile) -> Cover fails Damaged {
-  proved require tile.grid == @grid
+  proved require tile.grid == @grid and tile.is_aligned()
+  claim if succeeds {
+    every y in tile.y..tile.y + tile.rows() {
+      every x in tile.x..tile.x + tile.columns() {
+        @terrain_at(x, y) == result.terrain(x - tile.x, y - tile.y)
+      }
+    }
+  }
+
+  claim if @is_readable() { succeeds }
 
   head = @heads[tile.number()]
+  prove every y in tile.y..tile.y + tile.rows() {
+    every x in tile.x..tile.x + tile.columns() {
+      @cover_at(x, y) == head.cover_in(@window(head), tile.rows())
+    }
+  } by {
+    unfold @cover_at(x, y)
+  }
+
+  prove @cover_at(tile.x, tile.y) == head.cover_in(@window(head), tile.rows())
   head.cover(@window(head), tile.rows())
 }
 
 // A repeat needn't be checked again, so a short file is quick to check however large its grid is.
 pub inline fn Index.is_repeat(self, tile: Tile) -> Bool {
-  proved require tile.grid == @grid
+  proved require tile.grid == @grid and tile.is_aligned()
+  claim if result { @has_no_first_leak(tile) }
 
-  tile.is_repeat(@heads)
+  is_repeat = tile.is_repeat(@heads)
+  prove every y in tile.y..tile.y + tile_side {
+    every x in tile.x..tile.x + tile_side { not (is_repeat and @first_leaks_at(x, y)) }
+  } by {
+    leaks_alike(self, tile, x, y, tile_side, 0)
+    leaks_alike(self, tile, x, y, 0, tile_side)
+  }
+
+  is_repeat
+}
+
+pub spec fn Index.has_no_first_leak(self, tile: Tile) -> Bool {
+  every y in tile.y..tile.y + tile_side {
+    every x in tile.x..tile.x + tile_side { not @first_leaks_at(x, y) }
+  }
+}
+
+// Whether all of a tile's cells are land, and all of its corners have that level.
+pub spec fn Index.is_dry(self, column: Int, first_y: Int, level: Int) -> Bool {
+  opaque
+
+  every y in first_y..min(first_y + tile_side, @grid.height + 1) {
+    every x in column * tile_side..min((column + 1) * tile_side, @grid.width + 1) {
+      @level_at(x, y) == level and @terrain_at(x, y) == :land
+    }
+  }
 }
 
 // Returns the level of each tile in the band that starts at y, for those that are dry.
 pub fn Index.dry_levels(self, y: Position) -> List<Level?> fails Damaged {
-  proved require y <= @grid.height
+  proved require y <= @grid.height and y % tile_side == 0
   claim if succeeds { result.size == @grid.tiles_across() }
+  claim if succeeds {
+    every column, found in result { found is not some(level) or @is_dry(column, y, level) }
+  }
+
+  claim if @is_readable() { succeeds }
 
   heads = @band(y)
   rows = Tile { grid: @grid, x: 0, y }.rows()
-  var level: Level? = none
-  List.filled_by(heads.size, column => {
-    head = heads[column]
-    if column == 0 or not head.is_same_tile(heads[column - 1]) {
-      level = head.dry_level(@window(head), rows)
+  var levels = List<Level?>.filled(heads.size, none), last: Level? = none
+  for column, head in heads {
+    invariant every done in 0..column { levels[done] is not some(level) or @is_dry(done, y, level) }
+    invariant if column > 0 and last is some(level) {
+      heads[column - 1].is_dry(@window(heads[column - 1]), rows, level)
     }
 
-    level
-  })
+    prove head == @heads[@grid.tile_number(column * tile_side, y)]
+    prove head.is_from(@tiles) and head.is_of(@window(head))
+    if column == 0 or not head.is_same_tile(heads[column - 1]) {
+      prove @level_at(column * tile_side, y) == head.level_at(@window(head), 0, 0)
+      prove @cover_at(column * tile_side, y) == head.cover_in(@window(head), rows)
+      last = head.dry_level(@window(head), rows)
+    } else {
+      prove heads[column - 1].is_from(@tiles)
+      prove head == heads[column - 1]
+    }
+
+    proof if last is some(level) { dry_in_the_grid(self, column, y, level) }
+    levels[column] = last
+  }
+
+  levels
 }
 
 // Starts to load the tiles of the band that starts at y.

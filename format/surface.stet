@@ -21,6 +21,13 @@ pub inline fn Surface.at(self, x: Offset, y: Offset) -> Int {
 
 // Does the same for the four corners of a cell, from southwest to northeast, with far less work.
 pub inline fn Surface.around(self, x: Offset, y: Offset) -> [Int; 4] {
+  claim if x < tile_side - 1 and y < tile_side - 1 {
+    result[0] == @at(x, y)
+      and result[1] == @at(x + 1, y)
+      and result[2] == @at(x, y + 1)
+      and result[3] == @at(x + 1, y + 1)
+  }
+
   (bend_x, bend_y) = (@xx * x, @yy * y)
   (slope_x, slope_y) = (@x + @xy * y + bend_x, @y + bend_y)
   southwest = @one + slope_y * y + slope_x * x

@@ -33,6 +33,7 @@ pub fn decompress(source: Index) -> Model fails Damaged {
 // Some tiles side by side, whose first corner is at x. `south` and `north` are the levels on each
 // side of the row of cells that's being decoded, and go on to the next tile's first corner.
 type Stretch { x: Position, covers: List<Cover>, south: List<Level>, north: List<Level> }
+  claim @x % tile_side == 0
   claim @south.size == @covers.size * tile_side + 1 and @north.size == @south.size
 
 spec fn Stretch.last_x(self) -> Int { @x + (@covers.size - 1) * tile_side }
@@ -54,7 +55,7 @@ fn Row.new(grid: Grid) -> Row {
 
 // Adds the cells that are northeast of a band's corners, with their west and south edges.
 fn add_band(source: Index, first_y: Position, edit part: Model) fails Damaged {
-  proved require first_y <= source.grid.height
+  proved require first_y <= source.grid.height and first_y % tile_side == 0
 
   Grid { width, height } = source.grid
   source.prefetch_band(first_y)
@@ -84,7 +85,7 @@ fn add_band(source: Index, first_y: Position, edit part: Model) fails Damaged {
 // A tile is left out if it's dry, and so are the three that share its cells' corners, all at one
 // level. Then all its flows are zero.
 fn find_stretches(source: Index, y: Position) -> List<Stretch> fails Damaged {
-  proved require y <= source.grid.height
+  proved require y <= source.grid.height and y % tile_side == 0
   claim if succeeds { result.all(stretch => stretch.last_x() <= source.grid.width) }
 
   grid = source.grid

@@ -15,6 +15,7 @@ import ./flow/stream { Level }
 import ./format/banks
 import ./format/codes
 import ./format/container { Container }
+import ./format/decoding
 import ./format/index { Index }
 import ./format/unpacking
 import ./format/version_1/banks as version_1_banks
@@ -144,7 +145,7 @@ const bytes_per_row = 80
 // a `limit` on the model's size in bytes.
 pub fn Packed.decompress(self, limit: Size = system.default_decode_limit) -> Model
     fails Damaged | OverLimit {
-  tested claim if succeeds { result.is_watertight() }
+  claim if succeeds { result.is_watertight() }
   claim never panics
 
   size = @grid
@@ -153,6 +154,10 @@ pub fn Packed.decompress(self, limit: Size = system.default_decode_limit) -> Mod
 
   match @contents {
     :first(tiles) => version_1.decompress(tiles)
-    :second(tiles) => unpacking.decompress(tiles)
+    :second(tiles) => {
+      decoded = unpacking.decompress(tiles)
+      proof decoding.decoding_is_watertight(tiles, decoded)
+      decoded
+    }
   }
 }

@@ -21,7 +21,11 @@ pub type Marks = [u16; tile_side]
 // With a table, a loop over x tests a whole vector in one instruction.
 const bit_at = [1, 2, 4, 8, 16, 32, 64, 128, 256, 512, 1024, 2048, 4096, 8192, 16_384, 32_768]
 
-pub inline fn has_bit(bits: Int, x: Offset) -> Bool { bits & bit_at[x] != 0 }
+pub inline fn has_bit(bits: Int, x: Offset) -> Bool {
+  claim result == ((bits >> x) & 1 == 1)
+
+  bits & bit_at[x] != 0
+}
 
 // The bytes in a line of the processor's cache.
 pub const line_size = 64

@@ -66,6 +66,7 @@ inline fn check_tile(source: Index, tile: Tile) fails Damaged {
   claim if source.is_readable() and source.holds_banks() { succeeds }
 
   cover = source.cover(tile)
+  proof unfold source.has_cover(tile.x, tile.y, cover)
   for y in 0..min(source.grid.height - tile.y, tile_side) {
     invariant every row in tile.y..tile.y + y {
       every x in tile.x..tile.x + tile_side { not source.leaks_at(x, row) }

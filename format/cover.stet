@@ -4,6 +4,8 @@
 // listed one goes on with 16 bits that mark the rows which differ from the row before, and then 16
 // bits for each of those rows. Where a cell is marked as both, it's land.
 
+part proofs/cover
+
 import ../flow/grid { Marks, Offset, has_bit, tile_side }
 import ../flow/model { Terrain }
 import ./codes { Damaged }
@@ -97,11 +99,39 @@ fn quarters_table() -> [[Terrain; 4]; 256] {
   found
 }
 
+// Fills in row y's terrain at the start of `cells`, or as much of it as fits.
 pub inline fn Cover.copy_row(self, y: Offset, edit cells: [Terrain]) {
-  require cells.size == tile_side
+  claim every x, cell in cells {
+    cell == if x < tile_side { @terrain(x, y) } else { (old cells)[x] }
+  }
+
+  if cells.size < tile_side {
+    for x in 0..cells.size { cells[x] = @terrain(x, y) }
+    return
+  }
 
   for quarter in 0..4 {
-    (land, habitat) = (Int(@land[y]) >> (4 * quarter), Int(@habitat[y]) >> (4 * quarter))
-    cells.chunk(quarter, 4).copy_from(quarters[(land & 15) + 16 * (habitat & 15)])
+    invariant every x, cell in cells {
+      cell == if x < 4 * quarter { @terrain(x, y) } else { (old cells)[x] }
+    }
+
+    cells.chunk(quarter, 4).copy_from(quarter_of(@land[y], @habitat[y], quarter))
   }
+}
+
+inline fn quarter_of(land: u16, habitat: u16, quarter: Size) -> [Terrain; 4] {
+  require quarter < 4
+  claim every x in 0..4 { result[x] == terrain_at(land, habitat, 4 * quarter + x) }
+
+  (land_bits, habitat_bits) =
+    ((Int(land) >> (4 * quarter)) & 15, (Int(habitat) >> (4 * quarter)) & 15)
+  prove every x in 0..4 {
+    terrain_at(land_bits, habitat_bits, x) == terrain_at(land, habitat, 4 * quarter + x)
+  } by {
+    quarter_has_bit(land, quarter, x)
+    quarter_has_bit(habitat, quarter, x)
+  }
+
+  proof quarters_are_right(land_bits, habitat_bits)
+  quarters[land_bits + 16 * habitat_bits]
 }

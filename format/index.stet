@@ -152,16 +152,20 @@ pub inline fn Index.read_row(self, x: Position, y: Position, edit levels: [Level
   head.read_row(@window(head), y % tile_side, min(@grid.width + 1 - x, tile_side), edit levels)
 }
 
-pub inline fn Index.cover(self, tile: Tile) -> Cover fails Damaged {
-  proved require tile.grid == @grid and tile.is_aligned()
-  claim if succeeds {
-    every y in tile.y..tile.y + tile.rows() {
-      every x in tile.x..tile.x + tile.columns() {
-        @terrain_at(x, y) == result.terrain(x - tile.x, y - tile.y)
-      }
+// Whether that's the terrain of the tile whose first corner is (first_x, first_y).
+pub spec fn Index.has_cover(self, first_x: Int, first_y: Int, cover: Cover) -> Bool {
+  opaque
+
+  every y in first_y..min(first_y + tile_side, @grid.height + 1) {
+    every x in first_x..min(first_x + tile_side, @grid.width + 1) {
+      @terrain_at(x, y) == cover.terrain(x - first_x, y - first_y)
     }
   }
+}
 
+pub inline fn Index.cover(self, tile: Tile) -> Cover fails Damaged {
+  proved require tile.grid == @grid and tile.is_aligned()
+  claim if succeeds { @has_cover(tile.x, tile.y, result) }
   claim if @is_readable() { succeeds }
 
   head = @heads[tile.number()]

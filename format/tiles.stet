@@ -166,7 +166,7 @@ pub inline fn Head.read_row(self, window: [u8], y: Offset, columns: Span, edit l
 
   claim if every x in 0..columns { @level_at(window, x, y) is not none } { succeeds }
 
-  if not @is_narrow() { return @read_wide_row(window, y, edit levels[..columns]) }
+  if not @is_narrow() { return @read_wide_row(window, y, columns, edit levels) }
   codes = @row_codes(window, y)
   var row: [Level; tile_side] = [0; tile_side]
   terms = @surface()
@@ -221,17 +221,18 @@ inline fn Head.row_codes(self, window: [u8], y: Offset) -> [NarrowCode; tile_sid
   codes
 }
 
-fn Head.read_wide_row(self, window: [u8], y: Offset, edit levels: [Level]) fails Damaged {
-  require window.size == window_size and 1 <= levels.size <= tile_side and not @is_narrow()
+fn Head.read_wide_row(self, window: [u8], y: Offset, columns: Span, edit levels: [Level])
+    fails Damaged {
+  require window.size == window_size and levels.size == tile_side and not @is_narrow()
   claim if succeeds {
-    every x in 0..levels.size { @level_at(window, x, y) == levels[x] }
+    every x in 0..columns { @level_at(window, x, y) == levels[x] }
   }
 
-  claim if every x in 0..levels.size { @level_at(window, x, y) is not none } { succeeds }
+  claim if every x in 0..columns { @level_at(window, x, y) is not none } { succeeds }
 
   prove if @level_at(window, 0, y) is not none { Wide.of(window) succeeds }
   wide = Wide.of(window)
-  for x in 0..levels.size {
+  for x in 0..columns {
     invariant every done in 0..x { @level_at(window, done, y) == levels[done] }
 
     proof unfold @level_at(window, x, y)

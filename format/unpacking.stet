@@ -1,26 +1,63 @@
 // Decompresses a file in the second format. The bands are shared among the cores, and in each one,
 // only the stretches that have water are decoded.
 
+part proofs/unpacking
+
 import ../flow/grid { Grid, Offset, Position, Tile, prefetch_tile, tile_side }
 import ../flow/model { Model, Terrain }
 import ../flow/stream { Level }
 import ./codes { Damaged }
 import ./cover { Cover }
+import ./decoding {
+  eastward_at, has_bands, has_rows, is_decoding, is_eastward, is_northward, is_terrain,
+  northward_at, starts_eastward, starts_northward,
+}
 import ./index { Index }
 
 pub fn decompress(source: Index) -> Model fails Damaged {
-  parts = source.grid.map_jobs((first_band, end_band) => {
-    var part = Model { terrain: [], eastward: [], northward: [] }
-    for band in first_band..end_band { add_band(source, band * tile_side, edit part) }
-    part
-  })
+  claim if succeeds { is_decoding(source, result) }
+  claim if source.is_readable() { succeeds }
+
+  joined(
+    source,
+    source.grid.map_jobs((first_band, end_band) => decode_bands(source, first_band, end_band)),
+  )
+}
+
+fn decode_bands(source: Index, first: Size, end: Size) -> Model fails Damaged {
+  require first < end <= source.grid.band_count()
+  claim if succeeds { has_bands(source, result, first, end) }
+  claim if source.is_readable() { succeeds }
+
+  var part = Model { terrain: [], eastward: [], northward: [] }
+  for band in first..end {
+    invariant has_rows(source, part, first * tile_side, band * tile_side)
+
+    add_band(source, proof_only(first * tile_side), band * tile_side, edit part)
+  }
+
+  part
+}
+
+fn joined(source: Index, take parts: List<Model>) -> Model {
+  spec grid = source.grid
+  proved require parts.size == grid.job_count()
+  proved require every job in 0..parts.size {
+    has_bands(source, parts[job], grid.first_band(job), grid.first_band(job + 1))
+  }
+
+  claim is_decoding(source, result)
 
   height = source.grid.height
   var whole = Model { terrain: [], eastward: [], northward: [] }
   whole.terrain.reserve_exact(height)
   whole.eastward.reserve_exact(height)
   whole.northward.reserve_exact(height + 1)
-  for part in take parts {
+  for job, part in take parts {
+    invariant has_rows(source, whole, 0, grid.first_band(job) * tile_side)
+
+    prove has_bands(source, part, grid.first_band(job), grid.first_band(job + 1))
+    proof unfold has_bands(source, part, grid.first_band(job), grid.first_band(job + 1))
     Model { terrain, eastward, northward } = take part
     whole.terrain.append(terrain)
     whole.eastward.append(eastward)
@@ -30,22 +67,72 @@ pub fn decompress(source: Index) -> Model fails Damaged {
   whole
 }
 
-// Some tiles side by side, whose first corner is at x. `south` and `north` are the levels on each
-// side of the row of cells that's being decoded, and go on to the next tile's first corner.
-type Stretch { x: Position, covers: List<Cover>, south: List<Level>, north: List<Level> }
-  claim @x % tile_side == 0
-  claim @south.size == @covers.size * tile_side + 1 and @north.size == @south.size
+// Some tiles side by side, whose first corner is at x.
+type Stretch { x: Position, covers: List<Cover> }
+  claim @x % tile_side == 0 and @covers.size > 0
 
-spec fn Stretch.last_x(self) -> Int { @x + (@covers.size - 1) * tile_side }
+spec fn Stretch.end(self) -> Int { @x + @covers.size * tile_side }
+
+// Where the dry land before a stretch starts.
+spec fn end_before(stretches: [Stretch], number: Int) -> Int {
+  if 0 < number <= stretches.size { stretches[number - 1].end() } else { 0 }
+}
+
+spec fn Stretch.is_in_band(self, source: Index, first_y: Int) -> Bool {
+  @end() - tile_side <= source.grid.width
+    and every column, cover in @covers { source.has_cover(@x + column * tile_side, first_y, cover) }
+}
+
+// Whether the stretches are in order, and there's only still land around them, as far as `end`.
+spec fn has_all_water(stretches: [Stretch], source: Index, first_y: Int, end: Int) -> Bool {
+  is_still(source, first_y, end_before(stretches, stretches.size), end)
+    and every number, stretch in stretches {
+      stretch.is_in_band(source, first_y)
+        and is_still(source, first_y, end_before(stretches, number), stretch.x)
+    }
+}
+
+// The levels on each side of the row of a stretch's cells that's being decoded. They go on to the
+// next tile's first corner.
+data Sides { south: List<Level>, north: List<Level> }
+
+spec fn Sides.have_reached(self, source: Index, stretch: Stretch, y: Int) -> Bool {
+  opaque
+
+  @north.size == stretch.covers.size * tile_side + 1
+    and @south.size == @north.size
+    and has_levels(source, @north, @north.size, stretch.x, y)
+}
+
+// Whether the first `count` levels are those from corner (x, y) eastward, as far as the grid goes.
+spec fn has_levels(source: Index, levels: [Level], count: Int, x: Int, y: Int) -> Bool {
+  count <= levels.size and every at in 0..min(count, source.grid.width + 1 - x) {
+    source.level_at(x + at, y) == levels[at]
+  }
+}
 
 // A row of cells, with their west and south edges. Writing its flows takes most of the time, so
 // each is written just once, in order.
 type Row { terrain: List<Terrain>, eastward: List<Int>, northward: List<Int> }
 
+// Whether it has row y's flows, as far east as `end`.
+spec fn Row.has_flows(self, source: Index, y: Int, end: Int) -> Bool {
+  @eastward.size == min(end, source.grid.width + 1)
+    and @northward.size == min(end, source.grid.width)
+    and starts_eastward(source, @eastward, y)
+    and starts_northward(source, @northward, y)
+}
+
+spec fn Row.is_blank(self) -> Bool {
+  @terrain.size == 0 and @eastward.size == 0 and @northward.size == 0
+}
+
 // How many flows ahead to load the memory that they'll be written to.
 const lookahead = 256
 
 fn Row.new(grid: Grid) -> Row {
+  claim result.is_blank()
+
   var row = Row { terrain: [], eastward: [], northward: [] }
   row.eastward.reserve_exact(grid.width + 1)
   row.northward.reserve_exact(grid.width)
@@ -54,125 +141,375 @@ fn Row.new(grid: Grid) -> Row {
 }
 
 // Adds the cells that are northeast of a band's corners, with their west and south edges.
-fn add_band(source: Index, first_y: Position, edit part: Model) fails Damaged {
+fn add_band(source: Index, part_y: ProofOnly<Int>, first_y: Position, edit part: Model)
+    fails Damaged {
   proved require first_y <= source.grid.height and first_y % tile_side == 0
+  proved require has_rows(source, part, part_y, first_y)
+  claim if succeeds { has_rows(source, part, part_y, first_y + tile_side) }
+  claim if source.is_readable() { succeeds }
 
-  Grid { width, height } = source.grid
+  height = source.grid.height
   source.prefetch_band(first_y)
-  var stretches = find_stretches(source, first_y)
-  for edit stretch in stretches { stretch.start(source, first_y) }
+  stretches = find_stretches(source, first_y)
+  var sides = List<Sides>()
+  for number, stretch in stretches {
+    invariant sides.size == number
+    invariant every done in 0..number { sides[done].have_reached(source, stretches[done], first_y) }
+
+    sides.push(Sides.start(source, stretch, first_y))
+  }
 
   // Cores wait for each other less if each one allocates many rows at once.
   rows = List.filled_by(min(tile_side, height + 1 - first_y), _ => Row.new(source.grid))
   for offset, blank in take rows {
-    y = first_y + offset
-    var row = blank
-    row.terrain.grow_to(width, :land)
-    for edit stretch in stretches {
-      stretch.add_flows(source, min(y + 1, height), edit row)
-      if y < height { stretch.fill_terrain(y % tile_side, edit row.terrain) }
-    }
+    invariant has_rows(source, part, part_y, first_y + offset)
+    invariant have_all_reached(sides, source, stretches, min(first_y + offset, height))
 
-    row.northward.grow_to(width, 0)
+    y = first_y + offset
+    prove band_start(y) == first_y
+    var row = blank
+    row.fill(source, stretches, edit sides, y)
     part.northward.push(take row.northward)
     if y == height { break }  // The north rim has edges, but no cells.
-    row.eastward.grow_to(width + 1, 0)
     part.eastward.push(take row.eastward)
     part.terrain.push(take row.terrain)
   }
 }
 
-// A tile is left out if it's dry, and so are the three that share its cells' corners, all at one
-// level. Then all its flows are zero.
+spec fn band_start(y: Int) -> Int { y - y % tile_side }
+
+spec fn have_all_reached(sides: [Sides], source: Index, stretches: [Stretch], y: Int) -> Bool {
+  sides.size == stretches.size
+    and every number, stretch in stretches { sides[number].have_reached(source, stretch, y) }
+}
+
+inline fn Row.fill(edit self, source: Index, stretches: [Stretch], edit sides: [Sides], y: Position)
+    fails Damaged {
+  proved require y <= source.grid.height and @is_blank()
+  proved require has_all_water(
+    stretches,
+    source,
+    band_start(y),
+    source.grid.tiles_across() * tile_side,
+  )
+  proved require have_all_reached(sides, source, stretches, y)
+  claim if succeeds {
+    have_all_reached(sides, source, stretches, min(y + 1, source.grid.height))
+  }
+
+  claim if succeeds {
+    is_eastward(source, @eastward, y)
+      and is_northward(source, @northward, y)
+      and is_terrain(source, @terrain, y)
+  }
+
+  claim if source.is_readable() { succeeds }
+
+  fill_terrain(source, stretches, y, edit @terrain)
+  for number, stretch in stretches {
+    invariant @has_flows(source, y, end_before(stretches, number))
+      and is_terrain(source, @terrain, y)
+    invariant every done in 0..number {
+      sides[done].have_reached(source, stretches[done], min(y + 1, source.grid.height))
+    }
+
+    invariant every left in number..stretches.size {
+      sides[left].have_reached(source, stretches[left], y)
+    }
+
+    @add_still(source, y, proof_only(end_before(stretches, number)), stretch.x)
+    @add_flows(source, stretch, edit sides[number], y)
+  }
+
+  @add_still(
+    source,
+    y,
+    proof_only(end_before(stretches, stretches.size)),
+    source.grid.tiles_across() * tile_side,
+  )
+}
+
+// Returns the tiles of the band that starts at y, but for those that are still.
 fn find_stretches(source: Index, y: Position) -> List<Stretch> fails Damaged {
   proved require y <= source.grid.height and y % tile_side == 0
-  claim if succeeds { result.all(stretch => stretch.last_x() <= source.grid.width) }
+  claim if succeeds {
+    has_all_water(result, source, y, source.grid.tiles_across() * tile_side)
+  }
+
+  claim if source.is_readable() { succeeds }
 
   grid = source.grid
-  own = source.dry_levels(y)
-  next = source.dry_levels(if y + tile_side <= grid.height { y + tile_side } else { y })
-  var stretches = List<Stretch>(), covers = List<Cover>()
-  for column in 0..own.size + 1 {
-    east = min(column + 1, own.size - 1)
-    is_left_out = own.get(column) is not some(level)
-      or (level is not none
-        and level == own[east]
-        and level == next[column]
-        and level == next[east])
-    if not is_left_out {
-      covers.push(source.cover(Tile { grid, x: column * tile_side, y }))
-    } else if not covers.is_empty() {
-      levels = List.filled(covers.size * tile_side + 1, Level(0))
-      x = (column - covers.size) * tile_side
-      stretches.push(Stretch { x, covers: covers.take(), south: levels, north: levels })
+  is_left_out = find_still_tiles(source, y)
+  var stretches = List<Stretch>(), column = 0
+  while column < is_left_out.size {
+    invariant 0 <= column <= is_left_out.size
+      and has_all_water(stretches, source, y, column * tile_side)
+
+    if is_left_out[column] {
+      proof still_land_joins(
+        source,
+        y,
+        end_before(stretches, stretches.size),
+        column * tile_side,
+        (column + 1) * tile_side,
+      )
+      column += 1
+    } else {
+      count = is_left_out[column..].find(true) else (is_left_out.size - column)
+      stretches.push(Stretch.read(source, Tile { grid, x: column * tile_side, y }, count))
+      column += count
+      prove is_still(source, y, column * tile_side, column * tile_side)
     }
   }
 
   stretches
 }
 
+// A tile is still if it's dry, and so are the three that share its cells' corners, all at one
+// level. Then all its flows are zero.
+fn find_still_tiles(source: Index, y: Position) -> List<Bool> fails Damaged {
+  proved require y <= source.grid.height and y % tile_side == 0
+  claim if succeeds { result.size == source.grid.tiles_across() }
+  claim if succeeds {
+    every column in 0..result.size {
+      not result[column] or is_still(source, y, column * tile_side, (column + 1) * tile_side)
+    }
+  }
+
+  claim if source.is_readable() { succeeds }
+
+  next_y = if y + tile_side <= source.grid.height { y + tile_side } else { y }
+  (own, next) = (source.dry_levels(y), source.dry_levels(next_y))
+  var found = List.filled(own.size, false)
+  for column in 0..own.size {
+    invariant every at in 0..found.size {
+      not found[at] or is_still(source, y, at * tile_side, (at + 1) * tile_side)
+    }
+
+    east = min(column + 1, own.size - 1)
+    if own[column] is some(level)
+        and own[east] == level
+        and next[column] == level
+        and next[east] == level {
+      proof dry_block_is_still(source, column, east, y, next_y, level)
+      found[column] = true
+    }
+  }
+
+  found
+}
+
+fn Stretch.read(source: Index, first: Tile, count: Size) -> Stretch fails Damaged {
+  proved require first.grid == source.grid and first.is_aligned()
+  proved require count > 0 and first.x + (count - 1) * tile_side <= source.grid.width
+  claim if succeeds {
+    result.x == first.x and result.covers.size == count and result.is_in_band(source, first.y)
+  }
+
+  claim if source.is_readable() { succeeds }
+
+  var covers = List<Cover>()
+  covers.reserve_exact(count)
+  for column in 0..count {
+    invariant covers.size == column
+    invariant every done, cover in covers {
+      source.has_cover(first.x + done * tile_side, first.y, cover)
+    }
+
+    covers.push(source.cover(Tile { ..first, x: first.x + column * tile_side }))
+  }
+
+  Stretch { x: first.x, covers }
+}
+
 // Reads the band's first row of corners, which is row y.
-simd fn Stretch.start(edit self, source: Index, y: Position) fails Damaged {
-  proved require @last_x() <= source.grid.width and y <= source.grid.height
-  claim @last_x() == (old self).last_x()
+simd fn Sides.start(source: Index, stretch: Stretch, y: Position) -> Sides fails Damaged {
+  proved require stretch.end() - tile_side <= source.grid.width and y <= source.grid.height
+  claim if succeeds { result.have_reached(source, stretch, y) }
+  claim if source.is_readable() { succeeds }
 
-  for column in 0..@covers.size {
-    source.read_row(@x + column * tile_side, y, edit @north.chunk(column, tile_side))
+  size = stretch.covers.size * tile_side + 1
+  var north = List.filled(size, Level(0))
+  for column in 0..stretch.covers.size {
+    invariant north.size == size and has_levels(source, north, column * tile_side, stretch.x, y)
+
+    read_tile_levels(source, stretch.x, y, column * tile_side, edit north)
   }
 
-  @read_last_level(source, y)
+  read_last_level(source, stretch.x, y, edit north)
+  Sides { south: List.filled(size, Level(0)), north }
 }
 
-// Moves on to the cells that have row y of corners on their north side. Decoding and writing take
-// turns, so that the decoding is done while the writes wait for memory.
-simd fn Stretch.add_flows(edit self, source: Index, y: Position, edit row: Row) fails Damaged {
-  proved require @last_x() <= source.grid.width and y <= source.grid.height
-  claim @last_x() == (old self).last_x() and row.terrain.size == old row.terrain.size
+inline fn read_tile_levels(source: Index, x: Position, y: Position, at: Size, edit levels: [Level])
+    fails Damaged {
+  proved require x + at <= source.grid.width
+    and y <= source.grid.height
+    and (x + at) % tile_side == 0
+  proved require at + tile_side <= levels.size and has_levels(source, levels, at, x, y)
+  claim if succeeds { has_levels(source, levels, at + tile_side, x, y) }
+  claim if source.is_readable() { succeeds }
 
-  swap(edit @south, edit @north)
-  row.eastward.grow_to(@x, 0)
-  row.northward.grow_to(@x, 0)
-  for column in 0..@covers.size {
-    at = column * tile_side
-    prefetch_tile(row.eastward, @x + at + lookahead)
-    prefetch_tile(row.northward, @x + at + lookahead)
-    south = @south[at..at + tile_side + 1]
-    edit north = @north[at..at + tile_side]
-    source.read_row(@x + at, y, edit north)
-    var across = [0; tile_side], below = [0; tile_side]
-    for x in 0..tile_side {
-      (across[x], below[x]) = (north[x] - south[x], south[x] - south[x + 1])
-    }
-
-    cells_left = source.grid.width - (@x + at)
-    if cells_left >= tile_side {
-      row.eastward.extend(across)
-      row.northward.extend(below)
-    } else {
-      row.eastward.extend(across[..cells_left + 1])
-      row.northward.extend(below[..cells_left])
-    }
-  }
-
-  @read_last_level(source, y)
+  source.read_row(x + at, y, edit levels[at..at + tile_side])
 }
 
-inline fn Stretch.read_last_level(edit self, source: Index, y: Position) fails Damaged {
+inline fn read_last_level(source: Index, x: Position, y: Position, edit levels: [Level])
+    fails Damaged {
   proved require y <= source.grid.height
+    and levels.size > 0
+    and has_levels(source, levels, levels.size - 1, x, y)
+  claim if succeeds { has_levels(source, levels, levels.size, x, y) }
+  claim if source.is_readable() { succeeds }
 
-  last = @covers.size * tile_side
-  if @x + last <= source.grid.width { @north[last] = source.level(@x + last, y) }
+  last = levels.size - 1
+  if x + last <= source.grid.width { levels[last] = source.level(x + last, y) }
 }
 
-simd fn Stretch.fill_terrain(self, y: Offset, edit terrain: [Terrain]) {
-  proved require @last_x() <= terrain.size
+// Passes over still land, as far as `end`.
+inline fn Row.add_still(edit self, source: Index, y: Position, start: ProofOnly<Int>, end: Size) {
+  proved require @has_flows(source, y, start) and is_still(source, band_start(y), start, end)
+  proved require y <= source.grid.height
+  claim @has_flows(source, y, end) and @terrain == old @terrain
 
-  for column, cover in @covers {
-    edit rest = terrain[@x + column * tile_side..]
-    if rest.size >= tile_side {
-      cover.copy_row(y, edit rest[..tile_side])
-    } else {
-      for x in 0..rest.size { rest[x] = cover.terrain(x, y) }
+  proof unfold is_still(source, band_start(y), start, end)
+  @eastward.grow_to(min(end, source.grid.width + 1), 0)
+  @northward.grow_to(min(end, source.grid.width), 0)
+}
+
+// Adds a stretch's flows, and moves its sides on by a row. Decoding and writing take turns, so that
+// the decoding is done while the writes wait for memory.
+simd fn Row.add_flows(edit self, source: Index, stretch: Stretch, edit sides: Sides, y: Position)
+    fails Damaged {
+  proved require stretch.end() - tile_side <= source.grid.width and y <= source.grid.height
+  proved require @has_flows(source, y, stretch.x) and sides.have_reached(source, stretch, y)
+  claim if succeeds {
+    @has_flows(source, y, stretch.end()) and @terrain == old @terrain
+  }
+
+  claim if succeeds {
+    sides.have_reached(source, stretch, min(y + 1, source.grid.height))
+  }
+
+  claim if source.is_readable() { succeeds }
+
+  proof unfold sides.have_reached(source, stretch, y)
+  swap(edit sides.south, edit sides.north)
+  (x, north_y) = (stretch.x, min(y + 1, source.grid.height))
+  for column in 0..stretch.covers.size {
+    invariant @has_flows(source, y, x + column * tile_side) and @terrain == old @terrain
+    invariant sides.north.size == sides.south.size
+      and has_levels(source, sides.north, column * tile_side, x, north_y)
+
+    at = column * tile_side
+    prefetch_tile(@eastward, x + at + lookahead)
+    prefetch_tile(@northward, x + at + lookahead)
+    read_tile_levels(source, x, north_y, at, edit sides.north)
+    @add_tile(
+      source,
+      x + at,
+      y,
+      sides.south[at..at + tile_side + 1],
+      sides.north[at..at + tile_side],
+    )
+  }
+
+  read_last_level(source, x, north_y, edit sides.north)
+}
+
+inline fn Row.add_tile(
+  edit self,
+  source: Index,
+  first_x: Size,
+  y: Position,
+  south: [Level],
+  north: [Level],
+) {
+  require south.size == tile_side + 1 and north.size == tile_side
+  proved require first_x <= source.grid.width and @has_flows(source, y, first_x)
+  proved require has_levels(source, south, south.size, first_x, y)
+  proved require has_levels(source, north, north.size, first_x, min(y + 1, source.grid.height))
+  claim @has_flows(source, y, first_x + tile_side) and @terrain == old @terrain
+
+  var across = [0; tile_side], below = [0; tile_side]
+  for x in 0..tile_side {
+    (across[x], below[x]) = (north[x] - south[x], south[x] - south[x + 1])
+  }
+
+  cells_left = source.grid.width - first_x
+  prove every x in 0..min(cells_left + 1, tile_side) {
+    eastward_at(source, first_x + x, y) == across[x]
+  }
+
+  prove every x in 0..min(cells_left, tile_side) {
+    northward_at(source, first_x + x, y) == below[x]
+  }
+
+  if cells_left >= tile_side {
+    @eastward.extend(across)
+    @northward.extend(below)
+  } else {
+    @eastward.extend(across[..cells_left + 1])
+    @northward.extend(below[..cells_left])
+  }
+}
+
+simd fn fill_terrain(
+  source: Index,
+  stretches: [Stretch],
+  y: Position,
+  edit terrain: List<Terrain>,
+) {
+  proved require y <= source.grid.height and terrain.size == 0
+  proved require has_all_water(
+    stretches,
+    source,
+    band_start(y),
+    source.grid.tiles_across() * tile_side,
+  )
+  claim is_terrain(source, terrain, y)
+
+  terrain.grow_to(source.grid.width, :land)
+  for number, stretch in stretches {
+    invariant is_filled(source, terrain, y, end_before(stretches, number))
+
+    proof still_land_is_filled(source, terrain, y, end_before(stretches, number), stretch.x)
+    for column, cover in stretch.covers {
+      invariant is_filled(source, terrain, y, stretch.x + column * tile_side)
+
+      spec before = terrain
+      cover.copy_row(y % tile_side, edit terrain[stretch.x + column * tile_side..])
+      proof cover_is_filled(source, cover, before, terrain, stretch.x + column * tile_side, y)
     }
   }
+
+  proof still_land_is_filled(
+    source,
+    terrain,
+    y,
+    end_before(stretches, stretches.size),
+    source.grid.tiles_across() * tile_side,
+  )
+}
+
+// Whether a row has its terrain as far east as `end`, and is land from there on.
+spec fn is_filled(source: Index, terrain: [Terrain], y: Int, end: Int) -> Bool {
+  terrain.size == source.grid.width and every x, cell in terrain {
+    if x < end { source.terrain_at(x, y) == cell } else { cell is :land }
+  }
+}
+
+// Whether a band is all land from `start` to `end`, with no flows.
+spec fn is_still(source: Index, first_y: Int, start: Int, end: Int) -> Bool {
+  opaque
+
+  claim if result { start <= end }
+
+  start <= end and every y in first_y..min(first_y + tile_side, source.grid.height + 1) {
+    every x in start..min(end, source.grid.width + 1) { is_still_at(source, x, y) }
+  }
+}
+
+spec fn is_still_at(source: Index, x: Int, y: Int) -> Bool {
+  source.terrain_at(x, y) == :land
+    and eastward_at(source, x, y) == 0
+    and (x == source.grid.width or northward_at(source, x, y) == 0)
 }

@@ -79,12 +79,16 @@ pub spec fn Model.current_at(self, x: Int, y: Int) -> Current {
   }
 }
 
+pub spec fn Model.is_tight_at(self, x: Int, y: Int) -> Bool {
+  require @has_right_shape() and @has(x, y)
+
+  @current_at(x, y).balances() and (@terrain[y][x] is not :land or @current_at(x, y).is_still())
+}
+
 // Whether every cell balances, and no water crosses an edge of any land cell.
 pub spec fn Model.is_watertight(self) -> Bool {
   @has_right_shape() and every y in 0..@height() {
-    every x in 0..@width() {
-      @current_at(x, y).balances() and (@terrain[y][x] is not :land or @current_at(x, y).is_still())
-    }
+    every x in 0..@width() { @is_tight_at(x, y) }
   }
 }
 
@@ -99,23 +103,27 @@ pub spec fn Model.floods(self, cell: Cell) -> Bool {
     and not @current_at(cell.x, cell.y).is_still()
 }
 
+pub spec fn is_small(number: Int) -> Bool { -max_flow <= number <= max_flow }
+
 // Whether nothing is wrong with a cell.
 pub spec fn is_sound(terrain: Terrain, current: Current) -> Bool {
   current.balances()
     and (terrain is not :land or current.is_still())
-    and is_in_range(current.west)
-    and is_in_range(current.east)
-    and is_in_range(current.south)
-    and is_in_range(current.north)
+    and is_small(current.west)
+    and is_small(current.east)
+    and is_small(current.south)
+    and is_small(current.north)
+}
+
+pub spec fn Model.has_sound_cells(self) -> Bool {
+  @has_right_shape() and every y in 0..@height() {
+    every x in 0..@width() { is_sound(@terrain[y][x], @current_at(x, y)) }
+  }
 }
 
 // Refuses the model at the first cell that's at fault.
 pub fn Model.validate(self) fails Refusal {
-  claim succeeds
-    == (@has_right_shape() and every y in 0..@height() {
-      every x in 0..@width() { is_sound(@terrain[y][x], @current_at(x, y)) }
-    })
-
+  claim succeeds == @has_sound_cells()
   claim if fails :unbalanced(cell, _) { @is_unbalanced_at(cell) }
   claim if fails :crosses_bank(cell) { @floods(cell) }
 

@@ -2,8 +2,10 @@
 // edge is the level at its left end minus the level at its right end, looking downstream. Corner
 // (0, 0) has the level 0.
 
+part proofs/stream
+
 import ./grid { tile_side }
-import ./model { Cell, Current, Model, Refusal, max_flow }
+import ./model { Cell, Current, Model, Refusal, is_small, is_sound, max_flow }
 
 // Rounding can take a level past max_flow.
 pub type Level = Int where -2 * max_flow <= it <= 2 * max_flow
@@ -55,18 +57,103 @@ pub inline fn in_steps(value: Int, step: Step) -> Int {
   (value + step / 2).floor_div(step)
 }
 
+// A corner's level, found by going up the west rim and then east.
+pub spec fn level_of(model: Model, x: Int, y: Int) -> Int {
+  opaque
+
+  decreases max(x, 0) + max(y, 0)
+
+  if not model.has_right_shape() or not (0 <= x <= model.width() and 0 <= y <= model.height()) {
+    return 0
+  }
+
+  if x > 0 { return level_of(model, x - 1, y) - model.northward[y][x - 1] }
+  if y > 0 { level_of(model, 0, y - 1) + model.eastward[y - 1][0] } else { 0 }
+}
+
+// In a watertight model, every path to a corner gives the same level.
+pub spec fn has_levels(model: Model) -> Bool {
+  opaque
+
+  claim if result { model.has_right_shape() }
+
+  model.is_watertight()
+}
+
+// Whether a model is watertight, and no flow or level is over max_flow.
+pub spec fn is_acceptable(model: Model) -> Bool {
+  opaque
+
+  claim if result { has_levels(model) }
+
+  model.has_sound_cells() and has_small_levels(model)
+}
+
+pub spec fn has_small_levels(model: Model) -> Bool {
+  every y in 0..model.height() + 1 {
+    every x in 0..model.width() + 1 { is_small(level_of(model, x, y)) }
+  }
+}
+
 // Refuses a model that has a level over max_flow. It goes up the west rim, and then tile by tile.
 pub fn validate_levels(model: Model) fails Refusal {
-  proved require model.has_right_shape()
+  proved require has_levels(model)
+  claim if succeeds { has_small_levels(model) } else { fails :too_large(_) }
 
   west_rim = west_rim_levels(model)
-  for first_y in 0..=model.height() by tile_side {
-    var levels = row_levels(model, first_y, west_rim[first_y])
-    for first_x in 0..levels.size by tile_side {
-      for y in first_y..min(first_y + tile_side - 1, model.height()) {
-        for x in first_x..min(first_x + tile_side, levels.size) {
-          levels[x] = north_of(model, x, y, levels[x])
+  for band in 0..model.height() / tile_side + 1 {
+    invariant are_small(model, model.width() + 1, 0, band * tile_side)
+
+    validate_band(model, band * tile_side, west_rim[band * tile_side])
+  }
+}
+
+// Whether the levels are in range in those rows, as far east as `end_x`.
+spec fn are_small(model: Model, end_x: Int, first_y: Int, end_y: Int) -> Bool {
+  every y in first_y..min(end_y, model.height() + 1) {
+    every x in 0..min(end_x, model.width() + 1) { is_small(level_of(model, x, y)) }
+  }
+}
+
+fn validate_band(model: Model, first_y: Size, first_level: Level) fails Refusal {
+  proved require has_levels(model) and first_y <= model.height()
+  proved require first_level == level_of(model, 0, first_y) and is_small(first_level)
+  claim if succeeds {
+    are_small(model, model.width() + 1, first_y, first_y + tile_side)
+  } else {
+    fails :too_large(_)
+  }
+
+  var levels = row_levels(model, first_y, first_level)
+  for column in 0..model.width() / tile_side + 1 {
+    invariant levels.size == model.width() + 1
+    invariant are_small(model, column * tile_side, first_y, first_y + tile_side)
+    invariant every x in column * tile_side..levels.size {
+      levels[x] == level_of(model, x, first_y)
+    }
+
+    (first_x, end_x) = (column * tile_side, min((column + 1) * tile_side, levels.size))
+    for y in first_y..min(first_y + tile_side - 1, model.height()) {
+      invariant levels.size == model.width() + 1
+      invariant every row in first_y..y + 1 {
+        every x in first_x..end_x { is_small(level_of(model, x, row)) }
+      }
+
+      invariant every x in first_x..levels.size {
+        levels[x] == level_of(model, x, if x < end_x { y } else { first_y })
+      }
+
+      for x in first_x..end_x {
+        invariant levels.size == model.width() + 1
+        invariant every at in first_x..x {
+          levels[at] == level_of(model, at, y + 1) and is_small(levels[at])
         }
+
+        invariant every at in x..levels.size {
+          levels[at] == level_of(model, at, if at < end_x { y } else { first_y })
+        }
+
+        levels[x] = north_of(model, x, y, levels[x])
       }
     }
   }
@@ -74,26 +161,52 @@ pub fn validate_levels(model: Model) fails Refusal {
 
 // Returns the level one row to the north of `level`, which is that of corner (x, y).
 inline fn north_of(model: Model, x: Size, y: Size, level: Level) -> Level fails Refusal {
+  proved require has_levels(model) and x <= model.width() and y < model.height()
+  proved require level == level_of(model, x, y)
+  claim if succeeds {
+    result == level_of(model, x, y + 1) and is_small(result)
+  } else {
+    fails :too_large(_)
+  }
+
+  proof level_to_the_north(model, x, y)
   checked_level(level.checked_add(model.eastward[y][x]), Cell { x: max(x - 1, 0), y })
 }
 
 // Returns the level of the westernmost corner in each row.
 fn west_rim_levels(model: Model) -> List<Level> fails Refusal {
-  proved require model.has_right_shape()
-  claim if succeeds { result.size == model.height() + 1 }
+  proved require has_levels(model)
+  claim if succeeds { result.size == model.height() + 1 } else { fails :too_large(_) }
+  claim if succeeds {
+    every y, level in result { level == level_of(model, 0, y) and is_small(level) }
+  }
 
   var levels: List<Level> = [0]
-  for y in 0..model.height() { levels.push(north_of(model, 0, y, levels[y])) }
+  for y in 0..model.height() {
+    invariant levels.size == y + 1
+    invariant every row, level in levels { level == level_of(model, 0, row) and is_small(level) }
+
+    levels.push(north_of(model, 0, y, levels[y]))
+  }
+
   levels
 }
 
 // Returns the levels of the corners in row y, given the westernmost.
 fn row_levels(model: Model, y: Size, first: Level) -> List<Level> fails Refusal {
   proved require model.has_right_shape() and y <= model.height()
-  claim if succeeds { result.size == model.width() + 1 }
+  proved require first == level_of(model, 0, y) and is_small(first)
+  claim if succeeds { result.size == model.width() + 1 } else { fails :too_large(_) }
+  claim if succeeds {
+    every x, level in result { level == level_of(model, x, y) and is_small(level) }
+  }
 
   var levels: List<Level> = [first]
   for x, flow in model.northward[y] {
+    invariant levels.size == x + 1
+    invariant every at, level in levels { level == level_of(model, at, y) and is_small(level) }
+
+    proof level_to_the_east(model, x, y)
     levels.push(checked_level(levels[x].checked_sub(flow), Cell { x, y: max(y - 1, 0) }))
   }
 

@@ -93,10 +93,7 @@ pub proof fn decoding_is_watertight(source: Index, model: Model) {
 
   cell_is_decoded(source, model, 0, 0)
   prove every y in 0..model.height() {
-    every x in 0..model.width() {
-      model.current_at(x, y).balances()
-        and (model.terrain[y][x] is not :land or model.current_at(x, y).is_still())
-    }
+    every x in 0..model.width() { model.is_tight_at(x, y) }
   } by {
     cell_is_decoded(source, model, x, y)
     prove not source.leaks_at(x, y)

@@ -36,7 +36,11 @@ pub type Damaged = codes.Damaged
 
 // Packs a model into bytes for `Packed.open`, or refuses it and names a cell that's at fault.
 pub fn compress(river: Model, steps: Steps) -> List<u8> fails Refusal {
-  tested claim if succeeds { river.is_watertight() }
+  claim if succeeds { river.is_watertight() }
+
+  // A watertight model is only refused if it's too large.
+  claim succeeds
+    == (stream.is_acceptable(river) and river.width() < 1 << 32 and river.height() < 1 << 32)
 
   // Nobody is sent to mend a cell that has nothing wrong with it.
   claim if fails :unbalanced(cell, _) { river.is_unbalanced_at(cell) }
@@ -48,8 +52,16 @@ pub fn compress(river: Model, steps: Steps) -> List<u8> fails Refusal {
   writing.write(river, Grid { width, height }, steps) catch _ {
     river.validate()
     stream.validate_levels(river)
-    panic("a model that's unsound has a fault")
+    checks_disagree()
   }
+}
+
+// No caller can meet this condition, so it's proved that the plain checks find a fault whenever the
+// quick ones do.
+fn checks_disagree() -> never {
+  proved require false
+
+  panic("a model that's unsound has a fault")
 }
 
 // A compressed model, which answers questions without being decompressed.

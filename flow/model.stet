@@ -68,6 +68,21 @@ pub fn Model.has_right_shape(self) -> Bool {
 
 pub spec fn Model.has(self, x: Int, y: Int) -> Bool { 0 <= x < @width() and 0 <= y < @height() }
 
+// Cells outside the grid count as land, so the rim is held as a bank is.
+pub spec fn Model.ground_at(self, x: Int, y: Int) -> Terrain {
+  opaque
+
+  if 0 <= y < @terrain.size and 0 <= x < @terrain[y].size { @terrain[y][x] } else { :land }
+}
+
+// Whether any of the four cells around a corner has that terrain.
+pub spec fn Model.touches(self, x: Int, y: Int, terrain: Terrain) -> Bool {
+  @ground_at(x - 1, y - 1) == terrain
+    or @ground_at(x, y - 1) == terrain
+    or @ground_at(x - 1, y) == terrain
+    or @ground_at(x, y) == terrain
+}
+
 pub spec fn Model.current_at(self, x: Int, y: Int) -> Current {
   require @has_right_shape() and @has(x, y)
 

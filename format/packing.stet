@@ -5,12 +5,9 @@ import ../flow/grid { Marks, Offset, Span, has_bit, tile_side }
 import ../flow/rounding { Roundings }
 import ../flow/stream { Level, Levels, Step, Steps }
 import ./cover { Cover, all_land, whole_row }
+import ./sketch { Sketch }
 import ./surface { Surface, fit, fraction_bits }
 import ./tiles { max_narrow_width, wide_flag }
-
-// What's known about a tile before it's packed. A corner is `held` if it touches land or the rim.
-// A corner past the east rim counts as held too, and repeats the level to its west.
-pub data Sketch { rows: Span, levels: Levels, held: Marks, on_habitat: Marks, cover: Cover }
 
 // How far a corner is from its prediction, in units.
 type Miss = Int where -(1 << 59) <= it <= 1 << 59

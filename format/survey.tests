@@ -14,7 +14,7 @@ fn channel() -> Model {
 }
 
 fn sketched(model: Model, x: Size, y: Size) -> Sketch {
-  var sketches = [blank_sketch(); 2]
+  var sketches = [Sketch.blank(); 2]
   _ = survey(model, Tile { grid: size, x: 0, y }, 10 * y, edit sketches)
   sketches[x / tile_side]
 }

@@ -1,56 +1,113 @@
 // Writes a file in the second format. Each band, or row of tiles, is checked and packed by itself,
 // so the bands are shared among the cores.
 
+part proofs/writing
+
 import ../flow/grid { Grid, Position, Tile, tile_side }
-import ../flow/model { Model }
-import ../flow/stream { Steps }
+import ../flow/model { Model, is_small, is_sound }
+import ../flow/stream { Steps, has_levels, is_acceptable, level_of }
 import ./container { Batch }
-import ./packing { Packer, Sketch, write_dry }
-import ./survey { Amount, Unsound, amount, blank_sketch, check_still, find_dry_tiles }
+import ./packing { Packer, write_dry }
+import ./sketch { Sketch, cell_rows, is_level, is_sound_at, is_sound_row }
+import ./survey { Amount, Unsound, amount, check_still, find_dry_tiles, have_climbed, is_still }
 
 // How many wet tiles are surveyed together. Their sketches have to fit in the cache.
 const sketch_count = 64
 
 pub fn write(model: Model, grid: Grid, steps: Steps) -> List<u8> fails Unsound {
   proved require grid.fits(model)
+  claim succeeds == is_acceptable(model)
 
   first_levels = first_levels_of(model)
-  batches = grid.map_jobs((first_band, end_band) => {
-    var batch = Batch.new()
-    var packer = Packer.new(steps)
-    var sketches = List.filled(min(grid.tiles_across(), sketch_count), blank_sketch())
-    for band in first_band..end_band {
-      write_band(
-        model,
-        grid,
-        band * tile_side,
-        first_levels.get(band) else panic("each band has a first level"),
-        edit packer,
-        edit sketches,
-        edit batch,
-      )
-    }
-
-    batch
-  })
-
+  batches = grid.map_jobs(
+    (first_band, end_band) => write_bands(model, grid, steps, first_levels, first_band, end_band)
+  )
+  proof checks_cover_the_grid(model, grid)
   container.join(:second, grid, steps, batches)
+}
+
+spec fn are_first_levels(model: Model, levels: [Amount]) -> Bool {
+  every band, level in levels { level == level_of(model, 0, band * tile_side) }
 }
 
 // Returns the level of each band's first corner, on the west rim.
 fn first_levels_of(model: Model) -> List<Amount> fails Unsound {
   proved require model.has_right_shape()
-  claim if succeeds { result.size == model.height() / tile_side + 1 }
+  claim if succeeds {
+    result.size == model.height() / tile_side + 1 and are_first_levels(model, result)
+  }
+
+  claim if is_acceptable(model) { succeeds }
 
   var levels: List<Amount> = [0], level: Amount = 0
   for y, flows in model.eastward {
-    invariant levels.size == y / tile_side + 1
+    invariant levels.size == y / tile_side + 1 and are_first_levels(model, levels)
+    invariant level == level_of(model, 0, y)
 
+    proof stream.level_to_the_north(model, 0, y)
     level = amount(level + amount(flows[0]))
     if y % tile_side == tile_side - 1 { levels.push(level) }
   }
 
   levels
+}
+
+// Whether nothing is wrong with a corner's level, or with the cell to its northeast.
+spec fn is_checked(model: Model, x: Int, y: Int) -> Bool {
+  (y == model.height() or is_sound_at(model, x, y))
+    and (not has_levels(model) or is_small(level_of(model, x, y)))
+}
+
+// Whether a band is checked from `west` to `east`.
+spec fn is_checked_between(model: Model, first_y: Int, west: Int, east: Int) -> Bool {
+  opaque
+
+  every y in first_y..min(first_y + tile_side, model.height() + 1) {
+    every x in west..min(east, model.width() + 1) { is_checked(model, x, y) }
+  }
+}
+
+spec fn are_checked(model: Model, first_band: Int, end_band: Int) -> Bool {
+  opaque
+
+  every band in first_band..end_band {
+    is_checked_between(model, band * tile_side, 0, (model.width() / tile_side + 1) * tile_side)
+  }
+}
+
+fn write_bands(
+  model: Model,
+  grid: Grid,
+  steps: Steps,
+  first_levels: [Amount],
+  first: Size,
+  end: Size,
+) -> Batch fails Unsound {
+  proved require end <= grid.band_count() and first_levels.size == grid.band_count()
+  proved require grid.fits(model) and are_first_levels(model, first_levels)
+  claim if succeeds { are_checked(model, first, end) }
+  claim if is_acceptable(model) { succeeds }
+
+  var batch = Batch.new()
+  var packer = Packer.new(steps)
+  var sketches = List.filled(min(grid.tiles_across(), sketch_count), Sketch.blank())
+  for band in first..end {
+    invariant every done in first..band {
+      is_checked_between(model, done * tile_side, 0, grid.tiles_across() * tile_side)
+    }
+
+    write_band(
+      model,
+      grid,
+      band * tile_side,
+      first_levels[band],
+      edit packer,
+      edit sketches,
+      edit batch,
+    )
+  }
+
+  batch
 }
 
 fn write_band(
@@ -63,22 +120,88 @@ fn write_band(
   edit batch: Batch,
 ) fails Unsound {
   proved require grid.fits(model) and y <= grid.height and sketches.size > 0
+  proved require is_level(model, 0, y, first_level)
+  claim if succeeds {
+    is_checked_between(model, y, 0, grid.tiles_across() * tile_side)
+  }
+
+  claim if is_acceptable(model) { succeeds }
 
   north = min(y + tile_side, grid.height)
   is_dry = find_dry_tiles(model.terrain[y..north], grid.width)
   var column = 0, level = first_level
   while column < grid.tiles_across() {
-    x = column * tile_side
+    invariant 0 <= column <= grid.tiles_across() and is_level(model, column * tile_side, y, level)
+    invariant is_checked_between(model, y, 0, column * tile_side)
+
+    first = Tile { grid, x: column * tile_side, y }
     dry_count = is_dry[column..].find(false) else (is_dry.size - column)
     if dry_count > 0 {
-      check_still(model, Tile { grid, x, y }, dry_count)
-      batch.add(dry_count, (edit out) => write_dry(edit out, level))
+      prove every x in first.x..first.x + dry_count * tile_side {
+        survey.is_land_at(model.terrain[y..north], north - y, x)
+      } by {
+        prove is_dry[column..][x / tile_side - column]
+      }
+
+      prove is_all_land(model, first, dry_count)
+      write_dry_tiles(model, first, dry_count, level, edit batch)
       column += dry_count
     } else {
       count = min(is_dry[column..].find(true) else (grid.tiles_across() - column), sketches.size)
-      level = survey.survey(model, Tile { grid, x, y }, level, edit sketches[..count])
-      for sketch in sketches[..count] { batch.add(1, (edit out) => packer.write(edit out, sketch)) }
+      level = write_wet_tiles(model, first, level, edit packer, edit sketches[..count], edit batch)
       column += count
     }
+
+    proof checks_join(model, y, 0, first.x, column * tile_side)
   }
+}
+
+spec fn is_all_land(model: Model, first: Tile, count: Int) -> Bool {
+  first.grid.fits(model)
+    and count > 0
+    and first.x + count * tile_side <= model.width()
+    and first.y < model.height()
+    and every y in first.y..first.y + cell_rows(model, first.y) {
+      every x in first.x..first.x + count * tile_side { model.terrain[y][x] is :land }
+    }
+}
+
+inline fn write_dry_tiles(model: Model, first: Tile, count: Size, level: Amount, edit batch: Batch)
+    fails Unsound {
+  spec east = first.x + count * tile_side
+  proved require is_all_land(model, first, count) and is_level(model, first.x, first.y, level)
+  claim if succeeds {
+    is_checked_between(model, first.y, first.x, east) and is_level(model, east, first.y, level)
+  }
+
+  claim if is_acceptable(model) { succeeds }
+
+  proof land_is_still(model, first, count)
+  check_still(model, first, count)
+  proof still_land_is_checked(model, first, count, level)
+  batch.add(count, (edit out) => write_dry(edit out, level))
+}
+
+// Writes a tile for each of the sketches, and returns the level of the corner after the last.
+inline fn write_wet_tiles(
+  model: Model,
+  first: Tile,
+  first_level: Amount,
+  edit packer: Packer,
+  edit sketches: [Sketch],
+  edit batch: Batch,
+) -> Amount fails Unsound {
+  spec east = first.x + (old sketches).size * tile_side
+  proved require first.grid.fits(model) and east - tile_side <= model.width()
+  proved require is_level(model, first.x, first.y, first_level)
+  claim if succeeds {
+    is_checked_between(model, first.y, first.x, east) and is_level(model, east, first.y, result)
+  }
+
+  claim if is_acceptable(model) { succeeds }
+
+  level = survey.survey(model, first, first_level, edit sketches)
+  proof sketches_are_checked(model, first, sketches)
+  for sketch in sketches { batch.add(1, (edit out) => packer.write(edit out, sketch)) }
+  level
 }

@@ -1,0 +1,123 @@
+// Why the checks of the tiles add up to a check of the whole model.
+
+part of writing
+
+proof fn checks_join(model: Model, y: Int, west: Int, middle: Int, east: Int) {
+  require is_checked_between(model, y, west, middle), is_checked_between(model, y, middle, east)
+  claim is_checked_between(model, y, west, east)
+}
+
+proof fn sketches_are_checked(model: Model, first: Tile, sketches: [Sketch]) {
+  spec east = first.x + sketches.size * tile_side
+
+  require first.grid.fits(model),
+    have_climbed(sketches, model, first, 0, sketches.size, cell_rows(model, first.y))
+
+  claim is_checked_between(model, first.y, first.x, east)
+
+  prove every y in first.y..min(first.y + tile_side, model.height() + 1) {
+    every x in first.x..min(east, model.width() + 1) { is_checked(model, x, y) }
+  } by {
+    number = (x - first.x) / tile_side
+    tile_x = first.x + number * tile_side
+    prove sketches[number].is_of(model, tile_x, first.y, cell_rows(model, first.y))
+    unfold sketches[number].is_of(model, tile_x, first.y, cell_rows(model, first.y))
+    unfold is_sound_row(model, tile_x, y)
+    prove is_level(model, x, y, sketches[number].levels[y - first.y][x - tile_x])
+  }
+}
+
+proof fn land_is_still(model: Model, first: Tile, count: Int) {
+  spec east = first.x + count * tile_side
+  spec north = first.y + cell_rows(model, first.y)
+
+  require is_all_land(model, first, count)
+
+  claim if is_acceptable(model) { is_still(model, first.x, east, first.y, north) }
+
+  if is_acceptable(model) {
+    prove every y in first.y..north {
+      every x in first.x..east + 1 { model.eastward[y][x] == 0 }
+    } by {
+      stream.cell_is_sound(model, min(x, east - 1), y)
+    }
+
+    prove every y in first.y..north + 1 {
+      every x in first.x..east { model.northward[y][x] == 0 }
+    } by {
+      stream.cell_is_sound(model, x, min(y, north - 1))
+    }
+  }
+}
+
+proof fn still_land_is_level(
+  model: Model,
+  west: Int,
+  east: Int,
+  south: Int,
+  north: Int,
+  x: Int,
+  y: Int,
+) {
+  require is_still(model, west, east, south, north), west <= x <= east, south <= y <= north
+  decreases x + y
+  claim if has_levels(model) { level_of(model, x, y) == level_of(model, west, south) }
+
+  if x > west {
+    still_land_is_level(model, west, east, south, north, x - 1, y)
+    stream.level_to_the_east(model, x - 1, y)
+  } else {
+    if y > south {
+      still_land_is_level(model, west, east, south, north, x, y - 1)
+      stream.level_to_the_north(model, x, y - 1)
+    }
+  }
+}
+
+proof fn still_land_is_checked(model: Model, first: Tile, count: Int, level: Int) {
+  spec east = first.x + count * tile_side
+  spec north = first.y + cell_rows(model, first.y)
+
+  require is_still(model, first.x, east, first.y, north), is_level(model, first.x, first.y, level)
+
+  claim is_checked_between(model, first.y, first.x, east) and is_level(model, east, first.y, level)
+
+  still_land_is_level(model, first.x, east, first.y, north, east, first.y)
+  prove every y in first.y..min(first.y + tile_side, model.height() + 1) {
+    every x in first.x..east { is_checked(model, x, y) }
+  } by {
+    still_land_is_level(model, first.x, east, first.y, north, x, y)
+    unfold is_sound_at(model, x, y)
+  }
+}
+
+proof fn checks_cover_the_grid(model: Model, grid: Grid) {
+  require grid.fits(model)
+  require every job in 0..grid.job_count() {
+    are_checked(model, grid.first_band(job), grid.first_band(job + 1))
+  }
+
+  claim is_acceptable(model)
+
+  prove every y in 0..model.height() + 1 {
+    every x in 0..model.width() + 1 { is_checked(model, x, y) }
+  } by {
+    job = grid.job_of(y)
+    prove are_checked(model, grid.first_band(job), grid.first_band(job + 1))
+    unfold are_checked(model, grid.first_band(job), grid.first_band(job + 1))
+    prove is_checked_between(model, y / tile_side * tile_side, 0, grid.tiles_across() * tile_side)
+    unfold is_checked_between(model, y / tile_side * tile_side, 0, grid.tiles_across() * tile_side)
+  }
+
+  prove every y in 0..model.height() {
+    every x in 0..model.width() { is_sound(model.terrain[y][x], model.current_at(x, y)) }
+  } by {
+    prove is_checked(model, x, y) and is_checked(model, x + 1, y)
+    unfold is_sound_at(model, x, y)
+    unfold is_sound_at(model, x + 1, y)
+  }
+
+  prove has_levels(model)
+
+  unfold is_acceptable(model)
+}

@@ -14,6 +14,10 @@ pub type Step = Int where 1 <= it <= max_flow
 // The levels of one tile, as [y][x].
 pub type Levels = [[Level; tile_side]; tile_side]
 
+// A flow or a level in a sound model, and a tile of such levels.
+pub type Amount = Int where -max_flow <= it <= max_flow
+pub type Amounts = [[Amount; tile_side]; tile_side]
+
 // How coarsely to round, in the model's own units. A step of 1 loses nothing.
 pub data Steps { water: Step, habitat: Step } where habitat <= water
 
@@ -49,10 +53,21 @@ pub fn current_between(
   }
 }
 
+// The whole number of steps that's nearest to a level. A tie goes up.
+pub spec fn nearest_steps(level: Int, step: Int) -> Int {
+  opaque
+
+  require step >= 1
+  claim -step < 2 * (result * step - level) <= step
+
+  (2 * level + step).floor_div(2 * step)
+}
+
 // Returns the whole number of steps that's nearest to a level, or to a prediction of one.
 pub inline fn in_steps(value: Int, step: Step) -> Int {
   require -16 * max_flow <= value <= 16 * max_flow
   claim -step < 2 * (result * step - value) <= step
+  claim result == nearest_steps(value, step) by { only_one_is_nearest(value, step, result) }
 
   (value + step / 2).floor_div(step)
 }

@@ -1,13 +1,13 @@
 import random
 import ../flow/model { max_flow }
-import ../flow/stream { in_steps }
+import ../flow/stream { Amounts, in_steps }
 import ./tiles { Head, window_size }
 
 const usual = Steps { water: 100, habitat: 10 }
 const no_marks: Marks = [0; tile_side]
 
 fn open_water(level_at: fn(Int, Int) -> Int) -> Sketch {
-  var levels: Levels = [[0; tile_side]; tile_side]
+  var levels: Amounts = [[0; tile_side]; tile_side]
   for y in 0..tile_side {
     for x in 0..tile_side { levels[y][x] = level_at(x, y) }
   }

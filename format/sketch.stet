@@ -2,16 +2,16 @@
 
 import ../flow/grid { Marks, Span, has_bit, tile_side }
 import ../flow/model { Current, Model, Terrain, is_small }
-import ../flow/stream { Level, Levels, has_levels, level_of }
+import ../flow/stream { Amount, Amounts, has_levels, level_of }
 import ./cover { Cover, all_land }
 
 // A corner is `held` if it touches land or the rim. A corner past the east rim counts as held too,
 // and repeats the level to its west.
-pub data Sketch { rows: Span, levels: Levels, held: Marks, on_habitat: Marks, cover: Cover }
+pub data Sketch { rows: Span, levels: Amounts, held: Marks, on_habitat: Marks, cover: Cover }
 
 pub fn Sketch.blank() -> Sketch {
   no_marks: Marks = [0; tile_side]
-  levels = [[Level(0); tile_side]; tile_side]
+  levels = [[Amount(0); tile_side]; tile_side]
   Sketch { rows: 1, levels, held: no_marks, on_habitat: no_marks, cover: all_land }
 }
 
@@ -66,7 +66,7 @@ pub spec fn marks_row(
 }
 
 // A level is only known to be right once every band has been found watertight.
-pub spec fn are_levels(model: Model, x: Int, y: Int, levels: [Level; tile_side]) -> Bool {
+pub spec fn are_levels(model: Model, x: Int, y: Int, levels: [Amount; tile_side]) -> Bool {
   every at in 0..tile_side { is_level(model, x + at, y, levels[at]) }
 }
 

@@ -6,7 +6,7 @@ part proofs/survey
 
 import ../flow/grid { Marks, Offset, Position, Tile, has_bit, line_size, prefetch_tile, tile_side }
 import ../flow/model { Current, Model, Terrain, is_small, max_flow }
-import ../flow/stream { Level, is_acceptable }
+import ../flow/stream { Amount, is_acceptable }
 import ./cover { Cover }
 import ./sketch {
   Sketch, are_levels, are_marks, cell_rows, is_level, is_sound_at, is_sound_row, marks_row, passes,
@@ -14,9 +14,6 @@ import ./sketch {
 
 // A cell doesn't balance, water crosses a bank, or a flow or a level is over max_flow.
 pub data Unsound {}
-
-// A flow or a level in a sound model.
-pub type Amount = Int where -max_flow <= it <= max_flow
 
 // For each full tile in some rows of cells, says whether they're all land.
 pub simd fn find_dry_tiles(terrain: [List<Terrain>], width: Size) -> List<Bool> {
@@ -402,7 +399,7 @@ inline fn climb(model: Model, first: Tile, y: Offset, count: Size, edit sketches
 data Edges { across: [Int], below: [Int], above: [Int] }
   where across.size == tile_side + 1 and below.size == tile_side and above.size == tile_side
 
-type LevelRow = [Level; tile_side]
+type LevelRow = [Amount; tile_side]
 
 spec fn Edges.pass(self, land: u16, levels: LevelRow, x: Offset) -> Bool {
   opaque

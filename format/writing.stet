@@ -5,11 +5,11 @@ part proofs/writing
 
 import ../flow/grid { Grid, Position, Tile, tile_side }
 import ../flow/model { Model, is_small, is_sound }
-import ../flow/stream { Steps, has_levels, is_acceptable, level_of }
+import ../flow/stream { Amount, Steps, has_levels, is_acceptable, level_of }
 import ./container { Batch }
 import ./packing { Packer, write_dry }
 import ./sketch { Sketch, cell_rows, is_level, is_sound_at, is_sound_row }
-import ./survey { Amount, Unsound, amount, check_still, find_dry_tiles, have_climbed, is_still }
+import ./survey { Unsound, amount, check_still, find_dry_tiles, have_climbed, is_still }
 
 // How many wet tiles are surveyed together. Their sketches have to fit in the cache.
 const sketch_count = 64

@@ -1,4 +1,4 @@
-// Lemmas that relate a corner's level to its neighbors'.
+// Lemmas that relate a corner's level to its neighbors', and to its rounding.
 
 part of stream
 
@@ -43,4 +43,9 @@ pub proof fn cell_is_sound(model: Model, x: Int, y: Int) {
 
   unfold has_levels(model)
   unfold is_acceptable(model)
+}
+
+pub proof fn only_one_is_nearest(level: Int, step: Int, count: Int) {
+  require step >= 1, -step < 2 * (count * step - level) <= step
+  claim count == nearest_steps(level, step)
 }

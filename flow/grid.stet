@@ -27,6 +27,14 @@ pub inline fn has_bit(bits: Int, x: Offset) -> Bool {
   bits & bit_at[x] != 0
 }
 
+pub inline fn with_bit(bits: u16, x: Offset, is_set: Bool) -> u16 {
+  claim every at in 0..tile_side {
+    has_bit(result, at) == (has_bit(bits, at) or (is_set and at == x))
+  }
+
+  bits | if is_set { u16(1) << x } else { 0 }
+}
+
 // The bytes in a line of the processor's cache.
 pub const line_size = 64
 

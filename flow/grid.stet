@@ -35,6 +35,13 @@ pub inline fn with_bit(bits: u16, x: Offset, is_set: Bool) -> u16 {
   bits | if is_set { u16(1) << x } else { 0 }
 }
 
+pub inline fn first_bit(bits: u16) -> Offset {
+  require bits != 0
+  claim has_bit(bits, result)
+
+  bits.trailing_zeros()
+}
+
 // The bytes in a line of the processor's cache.
 pub const line_size = 64
 

@@ -99,6 +99,13 @@ pub fn Roundings.of(steps: Steps) -> Roundings {
 }
 
 pub inline fn Roundings.choose(self, has_water: Bool, has_habitat: Bool) -> read Rounding {
+  claim every steps: Steps {
+    if @are_for(steps) {
+      (not has_water or result.step(false) == steps.water)
+        and (not has_habitat or result.step(true) == steps.habitat)
+    }
+  }
+
   if not has_habitat { @water } else if not has_water { @habitat } else { @mixed }
 }
 

@@ -1,35 +1,27 @@
 // Writes a tile of the second format, which tiles.stet describes.
 
-import cursor/low_bits
-import ../flow/grid { Marks, Offset, Span, has_bit, tile_side }
+part proofs/packing
+
+import ../flow/grid { Marks, Offset, Span, first_bit, has_bit, tile_side, with_bit }
 import ../flow/rounding { Roundings }
-import ../flow/stream { Level, Levels, Step, Steps }
-import ./cover { Cover, all_land, whole_row }
+import ../flow/stream { Amount, Level, Levels, Step, Steps }
+import ./cover { all_land }
+import ./header { Header, write_header }
+import ./misses { Miss, Misses, Width, code_of, codes_fit, write_codes }
 import ./sketch { Sketch }
-import ./surface { Surface, fit, fraction_bits }
-import ./tiles { max_narrow_width, wide_flag }
-
-// How far a corner is from its prediction, in units.
-type Miss = Int where -(1 << 59) <= it <= 1 << 59
-type Misses = [[Miss; tile_side]; tile_side]
-type Width = Int where 0 <= it <= 64
-
-data Header {
-  width: Width,
-  unit: Step,
-  base: Int where -(1 << 60) <= it <= 1 << 60,
-  surface: Surface,
-}
+import ./surface { Surface, fit }
 
 // Holds the working space that one tile after another is packed in.
 pub type Packer {
+  pub readonly steps: Steps,
   roundings: Roundings,
   counts: Levels = [[0; tile_side]; tile_side],
   misses: Misses = [[0; tile_side]; tile_side],
   exact: List<Level> = [],
 }
+  claim @roundings.are_for(@steps)
 
-pub fn Packer.new(steps: Steps) -> Packer { Packer { roundings: Roundings.of(steps) } }
+pub fn Packer.new(steps: Steps) -> Packer { Packer { steps, roundings: Roundings.of(steps) } }
 
 // Writes a tile that's all land.
 pub fn write_dry(edit out: List<u8>, level: Level) {
@@ -38,28 +30,138 @@ pub fn write_dry(edit out: List<u8>, level: Level) {
 }
 
 pub simd fn Packer.write(edit self, edit out: List<u8>, sketch: Sketch) {
-  var free: Marks = [0; tile_side], any_water = u16(0), any_habitat = u16(0)
-  for y in 0..tile_side {
-    free[y] = if y < sketch.rows { ~sketch.held[y] } else { 0 }
-    any_water |= free[y] & ~sketch.on_habitat[y]
-    any_habitat |= free[y] & sketch.on_habitat[y]
+  water = round_water(@roundings, proof_only(@steps), sketch, edit @counts, edit @misses)
+  spec of_water = @misses
+  list_exact_levels(sketch, water.least, edit @exact, edit @misses)
+  base = water.least - @exact.size
+  header = Header {
+    width: width_for(water.most - base),
+    unit: water.unit,
+    base,
+    surface: water.fitted,
   }
 
-  var unit: Step = 1, origin: Level = 0, fitted = surface.flat, least: Miss = 0, most: Miss = -1
-  if free.find_where(row => row != 0) is some(first_y) {
-    rounding = @roundings.choose(any_water != 0, any_habitat != 0)
-    rounding.count_units(sketch.levels, sketch.rows, sketch.on_habitat, edit @counts)
-    (unit, origin) = (rounding.unit, @counts[first_y][free[first_y].trailing_zeros()])
-    fitted = fit(@counts, sketch.rows, free, origin)
-    (least, most) = find_misses(@counts, sketch.rows, free, fitted, edit @misses)
-  }
+  proof every_corner_is_encoded(sketch, @steps, water, of_water, header, @exact, @misses)
 
-  list_exact_levels(sketch, least, edit @exact, edit @misses)
-  base = least - @exact.size
-  width = width_for(most - base)
-  write_header(edit out, Header { width, unit, base, surface: fitted }, @exact)
-  write_codes(edit out, @misses, sketch.rows, base, width)
+  write_header(edit out, header, @exact)
+  write_codes(edit out, @misses, sketch.rows, base, header.width)
   sketch.cover.write(edit out)
+}
+
+// Whether each corner's code fits, and stands for its rounded level.
+spec fn encodes(
+  header: Header,
+  exact: [Level],
+  misses: Misses,
+  sketch: Sketch,
+  steps: Steps,
+) -> Bool {
+  codes_fit(misses, sketch.rows, header.base, header.width) and every y in 0..sketch.rows {
+    every x in 0..tile_side {
+      header.level(exact, code_of(misses, header.base, tile_side * y + x), x, y)
+        == sketch.rounded(steps, x, y)
+    }
+  }
+}
+
+// How the free corners, which aren't held, are predicted, with their least and greatest miss.
+data Water { unit: Step, fitted: Surface, least: Bound, most: Bound }
+
+type Bound = Int where -(1 << 58) <= it <= 1 << 58
+
+spec fn Water.gives(self, misses: Misses, sketch: Sketch, steps: Steps) -> Bool {
+  opaque
+
+  every y in 0..sketch.rows {
+    every x in 0..tile_side {
+      has_bit(sketch.held[y], x) or @gives_corner(misses[y][x], sketch, steps, x, y)
+    }
+  }
+}
+
+spec fn Water.gives_corner(
+  self,
+  miss: Int,
+  sketch: Sketch,
+  steps: Steps,
+  x: Offset,
+  y: Offset,
+) -> Bool {
+  @least <= miss <= @most and (@fitted.at(x, y) + miss) * @unit == sketch.rounded(steps, x, y)
+}
+
+inline fn round_water(
+  roundings: Roundings,
+  steps: ProofOnly<Steps>,
+  sketch: Sketch,
+  edit counts: Levels,
+  edit misses: Misses,
+) -> Water {
+  proved require roundings.are_for(steps)
+  claim result.gives(misses, sketch, steps) and result.least <= result.most + 1
+
+  free = Free.of(sketch)
+  first_y = free.corners.find_where(row => row != 0) else {
+    prove every y in 0..sketch.rows {
+      every x in 0..tile_side { has_bit(sketch.held[y], x) }
+    } by {
+      prove not has_bit(free.corners[y], x)
+    }
+
+    return Water { unit: 1, fitted: surface.flat, least: 0, most: -1 }
+  }
+
+  rounding = roundings.choose(free.has_water, free.has_habitat)
+  rounding.count_units(sketch.levels, sketch.rows, sketch.on_habitat, edit counts)
+  first_x = first_bit(free.corners[first_y])
+  fitted = fit(counts, sketch.rows, free.corners, counts[first_y][first_x])
+  (least, most) = find_misses(counts, sketch.rows, free.corners, fitted, edit misses)
+  prove least <= misses[first_y][first_x] <= most
+  water = Water { unit: rounding.unit, fitted, least, most }
+  prove every y in 0..sketch.rows {
+    every x in 0..tile_side {
+      has_bit(sketch.held[y], x) or water.gives_corner(misses[y][x], sketch, steps, x, y)
+    }
+  } by {
+    prove has_bit(free.corners[y], x)
+    prove fitted.at(x, y) + misses[y][x]
+      == rounding.count_of(sketch.levels[y][x], has_bit(sketch.on_habitat[y], x))
+    unfold sketch.rounded(steps, x, y)
+  }
+
+  water
+}
+
+// The corners that aren't held, and which steps they need.
+data Free { corners: Marks, has_water: Bool, has_habitat: Bool }
+
+inline fn Free.of(sketch: Sketch) -> Free {
+  claim every y in sketch.rows..tile_side { result.corners[y] == 0 }
+  claim every y in 0..sketch.rows {
+    every x in 0..tile_side {
+      has_bit(result.corners[y], x) != has_bit(sketch.held[y], x)
+        and (has_bit(sketch.held[y], x)
+          or if has_bit(sketch.on_habitat[y], x) { result.has_habitat } else { result.has_water })
+    }
+  } by {
+    bits_of_the_free(sketch.held[y], sketch.on_habitat[y], x)
+  }
+
+  var corners: Marks = [0; tile_side], any_water = u16(0), any_habitat = u16(0)
+  for y in 0..tile_side {
+    invariant every row in 0..y {
+      corners[row] == if row < sketch.rows { ~sketch.held[row] } else { 0 }
+    }
+
+    invariant any_water != 0 or every row in 0..y { corners[row] & ~sketch.on_habitat[row] == 0 }
+    invariant any_habitat != 0 or every row in 0..y { corners[row] & sketch.on_habitat[row] == 0 }
+
+    corners[y] = if y < sketch.rows { ~sketch.held[y] } else { 0 }
+    any_water |= corners[y] & ~sketch.on_habitat[y]
+    any_habitat |= corners[y] & sketch.on_habitat[y]
+  }
+
+  Free { corners, has_water: any_water != 0, has_habitat: any_habitat != 0 }
 }
 
 // Returns the least and the greatest miss among the free corners.
@@ -69,12 +171,33 @@ inline fn find_misses(
   free: Marks,
   fitted: Surface,
   edit misses: Misses,
-) -> (Miss, Miss) {
-  var lows: [Miss; tile_side] = [1 << 58; tile_side]
-  var highs: [Miss; tile_side] = [-(1 << 58); tile_side]
+) -> (Bound, Bound) {
+  claim every y in 0..rows {
+    every x in 0..tile_side {
+      misses[y][x] == counts[y][x] - fitted.at(x, y)
+        and (not has_bit(free[y], x) or result.0 <= misses[y][x] <= result.1)
+    }
+  }
+
+  var lows: [Bound; tile_side] = [1 << 58; tile_side]
+  var highs: [Bound; tile_side] = [-(1 << 58); tile_side]
   for y in 0..rows {
+    invariant every row in 0..y {
+      every at in 0..tile_side {
+        misses[row][at] == counts[row][at] - fitted.at(at, row)
+          and (not has_bit(free[row], at) or lows[at] <= misses[row][at] <= highs[at])
+      }
+    }
+
     bits = free[y]
     for x in 0..tile_side {
+      invariant every row in 0..y + 1 {
+        every at in 0..(if row < y { tile_side } else { x }) {
+          misses[row][at] == counts[row][at] - fitted.at(at, row)
+            and (not has_bit(free[row], at) or lows[at] <= misses[row][at] <= highs[at])
+        }
+      }
+
       miss = counts[y][x] - fitted.at(x, y)
       misses[y][x] = miss
       lows[x] = if has_bit(bits, x) { min(lows[x], miss) } else { lows[x] }
@@ -82,131 +205,127 @@ inline fn find_misses(
     }
   }
 
-  var least: Miss = 1 << 58, most: Miss = -(1 << 58)
+  var least: Bound = 1 << 58, most: Bound = -(1 << 58)
   for x in 0..tile_side { (least, most) = (min(least, lows[x]), max(most, highs[x])) }
   (least, most)
+}
+
+// Whether the held corners of a row have misses that count down from `least` through `exact`, and
+// its other corners' misses are what they were.
+spec fn lists_row(
+  exact: [Level],
+  least: Int,
+  levels: [Amount; tile_side],
+  held: u16,
+  before: [Miss; tile_side],
+  after: [Miss; tile_side],
+) -> Bool {
+  every x in 0..tile_side {
+    if has_bit(held, x) {
+      0 <= least - 1 - after[x] < exact.size and exact[least - 1 - after[x]] == levels[x]
+    } else {
+      after[x] == before[x]
+    }
+  }
+}
+
+spec fn lists_rows(
+  exact: [Level],
+  least: Int,
+  sketch: Sketch,
+  rows: Int,
+  before: Misses,
+  after: Misses,
+) -> Bool {
+  every y in 0..min(rows, tile_side) {
+    lists_row(exact, least, sketch.levels[y], sketch.held[y], before[y], after[y])
+  }
 }
 
 // Lists each level that a held corner has, and gives those corners the misses just under `least`.
 inline fn list_exact_levels(
   sketch: Sketch,
-  least: Miss,
+  least: Bound,
   edit exact: List<Level>,
   edit misses: Misses,
 ) {
+  claim lists_rows(exact.reversed(), least, sketch, sketch.rows, old misses, misses)
+
   exact.clear()
   for y in 0..sketch.rows {
-    var waiting = sketch.held[y]
-    while waiting != 0 {
-      level = sketch.levels[y][waiting.trailing_zeros()]
-      number = exact.find_last(level) else {
-        exact.push(level)
-        exact.size - 1
-      }
+    invariant lists_rows(exact, least, sketch, y, old misses, misses)
+    invariant every row in y..tile_side { misses[row] == (old misses)[row] }
 
-      miss = Miss(least - 1 - number)
-      var alike = u16(0)
-      for x in 0..tile_side {
-        alike |= if sketch.levels[y][x] == level { u16(1) << x } else { 0 }
-      }
-
-      alike &= waiting
-      for x in 0..tile_side {
-        misses[y][x] = if has_bit(alike, x) { miss } else { misses[y][x] }
-      }
-
-      waiting &= ~alike
-    }
+    list_row(sketch.levels[y], sketch.held[y], least, edit exact, edit misses[y])
   }
 
   exact.reverse()
 }
 
+inline fn list_row(
+  levels: [Amount; tile_side],
+  held: u16,
+  least: Bound,
+  edit exact: List<Level>,
+  edit misses: [Miss; tile_side],
+) {
+  claim (old exact).is_prefix_of(exact)
+    and lists_row(exact, least, levels, held, old misses, misses)
+
+  var waiting = held
+  while waiting != 0 {
+    invariant (old exact).is_prefix_of(exact)
+    invariant every x in 0..tile_side { has_bit(held, x) or not has_bit(waiting, x) }
+    invariant every x in 0..tile_side {
+      if has_bit(held, x) and not has_bit(waiting, x) {
+        0 <= least - 1 - misses[x] < exact.size and exact[least - 1 - misses[x]] == levels[x]
+      } else {
+        misses[x] == (old misses)[x]
+      }
+    }
+
+    level = levels[first_bit(waiting)]
+    number = exact.find_last(level) else {
+      exact.push(level)
+      exact.size - 1
+    }
+
+    waiting = settle(levels, waiting, level, least - 1 - number, edit misses)
+  }
+}
+
+// Gives a miss to the waiting corners that have a level, and returns those that are left.
+inline fn settle(
+  levels: [Amount; tile_side],
+  waiting: u16,
+  level: Amount,
+  miss: Miss,
+  edit misses: [Miss; tile_side],
+) -> u16 {
+  claim every x in 0..tile_side {
+    has_bit(result, x) == (has_bit(waiting, x) and levels[x] != level)
+      and misses[x]
+        == if has_bit(waiting, x) and levels[x] == level { miss } else { (old misses)[x] }
+  }
+
+  var alike = u16(0)
+  for x in 0..tile_side {
+    invariant every at in 0..tile_side { has_bit(alike, at) == (at < x and levels[at] == level) }
+
+    alike = with_bit(alike, x, levels[x] == level)
+  }
+
+  proof bits_of_both(waiting, alike)
+  for x in 0..tile_side {
+    misses[x] = if has_bit(waiting & alike, x) { miss } else { misses[x] }
+  }
+
+  waiting & ~alike
+}
+
 inline fn width_for(last_code: Int) -> Width {
+  claim last_code < 1 << result
+
   width = (u64.of(last_code) else panic("a tile has at least one corner")).bit_width()
   if width > 56 { 64 } else { width }
-}
-
-inline fn write_header(edit out: List<u8>, header: Header, exact: [Level]) {
-  Header { width, unit, base, surface: terms } = header
-  exact_count = u8.of(exact.size) else panic("a tile has room for fewer than 256 pieces of land")
-  is_narrow = width <= max_narrow_width
-    and unit < 1 << 16
-    and fits(terms.xx, 2)
-    and fits(terms.xy, 2)
-    and fits(terms.yy, 2)
-    and fits(terms.x, 3)
-    and fits(terms.y, 3)
-    and fits(base, 5)
-    and fits(terms.one + base * (1 << fraction_bits), 5)
-    and exact.all(level => fits(level, 4))
-
-  if is_narrow {
-    var bytes = [u8(width); 24]
-    bytes[1] = exact_count
-    bytes.store_le16(2, u16(unit))
-    bytes.store_le16(4, u16.wrap(terms.xx))
-    bytes.store_le16(6, u16.wrap(terms.xy))
-    bytes.store_le16(8, u16.wrap(terms.yy))
-    bytes.store_le32(10, u32.wrap(terms.x))
-    bytes.store_le32(13, u32.wrap(terms.y))
-    bytes.store_le64(16, u64.wrap(terms.one + base * (1 << fraction_bits)))
-    out.extend(bytes[..21])
-    for level in exact { out.put_le32(u32.wrap(level)) }
-  } else {
-    out.extend([u8(wide_flag + width), exact_count])
-    out.put_le_i64(unit)
-    out.put_le_i64(base)
-    for term in [terms.xx, terms.xy, terms.yy, terms.x, terms.y, terms.one] {
-      out.extend(u64.wrap(term).le_bytes()[..6])
-    }
-
-    for level in exact { out.put_le_i64(level) }
-  }
-}
-
-// Whether a signed number fits in that many bytes.
-inline fn fits(number: Int, size: Size) -> Bool {
-  -(1 << (8 * size - 1)) <= number < 1 << (8 * size - 1)
-}
-
-inline fn write_codes(edit out: List<u8>, misses: Misses, rows: Span, base: Int, width: Width) {
-  start = out.size
-  var at = start
-  end = start + 2 * width * rows
-  out.grow_to(end + 8, 0)
-  if width <= 8 {
-    // Eight codes make a whole number of bytes.
-    for y in 0..rows {
-      for half in 0..2 {
-        var word = u64(0)
-        for k in 0..8 {
-          word |= u64.wrap(misses[y][8 * half + k] - base) <<% (width * k)
-        }
-
-        out.store_le64(at, word)
-        at += width
-      }
-    }
-  } else if width <= 56 {
-    var word = u64(0), count = 0
-    for y in 0..rows {
-      invariant count == 0 and at == start + 2 * width * y
-
-      for x, miss in misses[y] {
-        invariant 0 <= count < 8 and 8 * at + count == 8 * (start + 2 * width * y) + width * x
-
-        low_bits.add_bits(edit word, edit count, u64.wrap(miss - base), width)
-        low_bits.flush_bytes(edit out, edit at, edit word, edit count)
-      }
-    }
-  } else {
-    for y in 0..rows {
-      for x, miss in misses[y] {
-        out.store_le64(at + 8 * (tile_side * y + x), u64.wrap(miss - base))
-      }
-    }
-  }
-
-  out.truncate(end)
 }

@@ -1,7 +1,8 @@
 import random
 import ../flow/model { max_flow }
 import ../flow/stream { Amounts, in_steps }
-import ./tiles { Head, window_size }
+import ./cover { Cover, whole_row }
+import ./tiles { Head, wide_flag, window_size }
 
 const usual = Steps { water: 100, habitat: 10 }
 const no_marks: Marks = [0; tile_side]

@@ -1,8 +1,8 @@
 // What's known about a tile before it's packed, and what that has to do with the model.
 
-import ../flow/grid { Marks, Span, has_bit, tile_side }
+import ../flow/grid { Marks, Offset, Span, has_bit, tile_side }
 import ../flow/model { Current, Model, Terrain, is_small }
-import ../flow/stream { Amount, Amounts, has_levels, level_of }
+import ../flow/stream { Amount, Amounts, Steps, has_levels, level_of, nearest_steps }
 import ./cover { Cover, all_land }
 
 // A corner is `held` if it touches land or the rim. A corner past the east rim counts as held too,
@@ -26,6 +26,14 @@ pub spec fn Sketch.is_of(self, model: Model, x: Int, y: Int, climbed: Int) -> Bo
       are_levels(model, x, y + row, @levels[row])
     })
     and (every row in y..y + climbed { is_sound_row(model, x, row) })
+}
+
+// What the file should give for one of the tile's corners.
+pub spec fn Sketch.rounded(self, steps: Steps, x: Offset, y: Offset) -> Int {
+  opaque
+
+  step = if has_bit(@on_habitat[y], x) { steps.habitat } else { steps.water }
+  if has_bit(@held[y], x) { @levels[y][x] } else { nearest_steps(@levels[y][x], step) * step }
 }
 
 pub spec fn cell_rows(model: Model, first_y: Int) -> Int {

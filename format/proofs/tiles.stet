@@ -12,7 +12,7 @@ proof fn code_in_word(bytes: [u8], at: Int, skipped: Int, width: Int) {
   low_bits.field_is_number(bytes.load_le64(at), bytes, 8 * at, skipped, width)
 }
 
-proof fn code_is_word(bytes: [u8], at: Int) {
+pub proof fn code_is_word(bytes: [u8], at: Int) {
   require 0 <= at <= bytes.size - 8
   claim bytes.load_le64(at) == number_at(bytes, 8 * at, 64)
 

@@ -36,18 +36,13 @@ pub type Batch { bytes: List<u8> = [], runs: List<Run> = [] }
 
 pub fn Batch.new() -> Batch { Batch {} }
 
-// Adds `count` tiles, each with the bytes that `write` appends.
-pub inline fn Batch.add(edit self, count: Size, write: fn(edit List<u8>)) {
-  start = @bytes.size
-  write(edit @bytes)
-  size = Size.of(@bytes.size - start) else panic("a tile is only appended")
-  if edit @runs.last() is some(run)
-      and run.size == size
-      and @bytes[start - size..start] == @bytes[start..] {
+// Adds `count` tiles that have the same bytes.
+pub inline fn Batch.add(edit self, count: Size, tile: [u8]) {
+  if edit @runs.last() is some(run) and @bytes[@bytes.size - run.size..] == tile {
     run.count = Size.of(run.count + count) else panic("a grid has at most 2^56 tiles")
-    @bytes.truncate(start)
   } else {
-    @runs.push(Run { size, count })
+    @bytes.extend(tile)
+    @runs.push(Run { size: tile.size, count })
   }
 }
 

@@ -2,7 +2,7 @@ const three_tiles = Grid { width: 40, height: 3 }
 
 fn sample() -> List<u8> {
   var batch = Batch.new()
-  for tile in ["ab", "ab", "c"] { batch.add(1, (edit out) => out.extend(tile)) }
+  for tile in ["ab", "ab", "c"] { batch.add(1, tile) }
   join(:second, three_tiles, Steps { water: 300, habitat: 2 }, [batch])
 }
 
@@ -25,9 +25,9 @@ test "a tile that repeats is stored once, and each can be found" {
 test "runs of any length, in several batches, each have their place" {
   count = each(1, 2, 32, 33, 34, 57, 58, 59, 200)
   var first = Batch.new(), second = Batch.new()
-  first.add(count, (edit out) => out.push(7))
-  second.add(1, (edit out) => out.push(8))
-  second.add(2, (edit out) => out.push(9))
+  first.add(count, [7])
+  second.add(1, [8])
+  second.add(2, [9])
   grid = Grid { width: 16 * (count + 2), height: 1 }
   bytes = join(:second, grid, Steps { water: 1, habitat: 1 }, [first, second])
   opened = Container.open(bytes)

@@ -3,33 +3,87 @@
 part proofs/packing
 
 import ../flow/grid { Marks, Offset, Span, first_bit, has_bit, tile_side, with_bit }
+import ../flow/model { max_flow }
 import ../flow/rounding { Roundings }
 import ../flow/stream { Amount, Level, Levels, Step, Steps }
-import ./cover { all_land }
-import ./header { Header, write_header }
-import ./misses { Miss, Misses, Width, code_of, codes_fit, write_codes }
+import ./cover { all_land, max_cover_size }
+import ./header { Header }
+import ./misses {
+  Miss, Misses, Width, code_of, codes_fit, codes_move, has_codes, one_code, write_codes,
+}
 import ./sketch { Sketch }
 import ./surface { Surface, fit }
+import ./tiles { Head, window_size }
+
+const no_misses: Misses = [[0; tile_side]; tile_side]
 
 // Holds the working space that one tile after another is packed in.
 pub type Packer {
   pub readonly steps: Steps,
   roundings: Roundings,
   counts: Levels = [[0; tile_side]; tile_side],
-  misses: Misses = [[0; tile_side]; tile_side],
+  misses: Misses = no_misses,
   exact: List<Level> = [],
 }
   claim @roundings.are_for(@steps)
 
-pub fn Packer.new(steps: Steps) -> Packer { Packer { steps, roundings: Roundings.of(steps) } }
+pub fn Packer.new(steps: Steps) -> Packer {
+  claim result.steps == steps
 
-// Writes a tile that's all land.
-pub fn write_dry(edit out: List<u8>, level: Level) {
-  write_header(edit out, Header { width: 0, unit: 1, base: 0, surface: surface.flat }, [level])
-  all_land.write(edit out)
+  Packer { steps, roundings: Roundings.of(steps) }
 }
 
+// Whether a reader finds a sketch's terrain and its rounded levels in a tile, whatever file it's
+// in.
+pub spec fn stores(tile: [u8], sketch: Sketch, steps: Steps) -> Bool {
+  opaque
+
+  every file: List<u8> {
+    every head: Head {
+      not (head.is_in(file) and appears_at(file, tile, head.origin()))
+        or reads_as(head, head.window_in(file), sketch, steps)
+    }
+  }
+}
+
+pub spec fn reads_as(head: Head, window: [u8], sketch: Sketch, steps: Steps) -> Bool {
+  opaque
+
+  window.size == window_size
+    and head.cover_in(window, sketch.rows) is some(cover)
+    and cover.is_like(sketch.cover)
+    and every y in 0..sketch.rows {
+      every x in 0..tile_side { head.level_at(window, x, y) == sketch.rounded(steps, x, y) }
+    }
+}
+
+// Replaces `out` with a tile that's all land.
+pub fn write_dry(edit out: List<u8>, level: Amount) {
+  claim 0 < out.size <= window_size
+  claim every sketch: Sketch {
+    every steps: Steps {
+      if sketch.is_dry(level) { stores(out, sketch, steps) }
+    }
+  }
+
+  dry_header.write([level], edit out)
+  spec header_bytes = out
+  all_land.write(edit out)
+  prove every sketch: Sketch {
+    every steps: Steps {
+      if sketch.is_dry(level) { stores(out, sketch, steps) }
+    }
+  } by {
+    dry_tile_is_stored(sketch, steps, level, header_bytes, out)
+  }
+}
+
+const dry_header = Header { width: 0, unit: 1, base: 0, surface: surface.flat }
+
+// Replaces `out` with any other tile.
 pub simd fn Packer.write(edit self, edit out: List<u8>, sketch: Sketch) {
+  claim 0 < out.size <= window_size and stores(out, sketch, @steps) and @steps == old @steps
+
   water = round_water(@roundings, proof_only(@steps), sketch, edit @counts, edit @misses)
   spec of_water = @misses
   list_exact_levels(sketch, water.least, edit @exact, edit @misses)
@@ -43,9 +97,12 @@ pub simd fn Packer.write(edit self, edit out: List<u8>, sketch: Sketch) {
 
   proof every_corner_is_encoded(sketch, @steps, water, of_water, header, @exact, @misses)
 
-  write_header(edit out, header, @exact)
+  header.write(@exact, edit out)
+  spec header_bytes = out
   write_codes(edit out, @misses, sketch.rows, base, header.width)
+  spec with_codes = out
   sketch.cover.write(edit out)
+  proof tile_is_stored(sketch, @steps, header, @exact, @misses, header_bytes, with_codes, out)
 }
 
 // Whether each corner's code fits, and stands for its rounded level.

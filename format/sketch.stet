@@ -1,7 +1,7 @@
 // What's known about a tile before it's packed, and what that has to do with the model.
 
 import ../flow/grid { Marks, Offset, Span, has_bit, tile_side }
-import ../flow/model { Current, Model, Terrain, is_small }
+import ../flow/model { Current, Model, Terrain, is_small, max_flow }
 import ../flow/stream { Amount, Amounts, Steps, has_levels, level_of, nearest_steps }
 import ./cover { Cover, all_land }
 
@@ -32,8 +32,16 @@ pub spec fn Sketch.is_of(self, model: Model, x: Int, y: Int, climbed: Int) -> Bo
 pub spec fn Sketch.rounded(self, steps: Steps, x: Offset, y: Offset) -> Int {
   opaque
 
+  claim -2 * max_flow <= result <= 2 * max_flow
+
   step = if has_bit(@on_habitat[y], x) { steps.habitat } else { steps.water }
   if has_bit(@held[y], x) { @levels[y][x] } else { nearest_steps(@levels[y][x], step) * step }
+}
+
+pub spec fn Sketch.is_dry(self, level: Int) -> Bool {
+  @cover == all_land and every y in 0..tile_side {
+    every x in 0..tile_side { has_bit(@held[y], x) and @levels[y][x] == level }
+  }
 }
 
 pub spec fn cell_rows(model: Model, first_y: Int) -> Int {

@@ -21,17 +21,18 @@ import ../flow/grid { Offset, Span, tile_side }
 import ../flow/model { Current, max_flow }
 import ../flow/stream { Level, Step, current_between, is_between }
 import ./codes { Damaged }
-import ./cover { Cover, all_land }
+import ./cover { Cover, all_land, max_cover_size }
+import ./header { Header }
 import ./surface { Surface, Term, fraction_bits }
 
 pub const wide_flag = 128
 pub const max_narrow_width = 16
 pub const narrow_header_size = 21
-const wide_header_size = 54
+pub const wide_header_size = 54
 
-// A tile is read through a window of this many bytes. That has room for any header, exact levels
-// and codes, so nothing in a tile can send a reader outside it.
-pub const window_size = wide_header_size + 8 * 255 + 8 * tile_side * tile_side + 8
+// A tile is read through a window of this many bytes. That has room for any header, exact levels,
+// codes and cover, so nothing in a tile can send a reader outside it.
+pub const window_size = wide_header_size + 8 * 255 + 8 * tile_side * tile_side + max_cover_size
 
 // A tile's header, in 32 bytes that are quick to use. A narrow tile's window starts after its
 // header, and its numbers are too small for any level to be out of range. A wide tile's window
@@ -272,15 +273,15 @@ pub spec fn Head.cover_in(self, window: [u8], rows: Int) -> Cover? {
 
   require window.size == window_size, 1 <= rows <= tile_side
 
-  start = if @is_narrow() {
-    @row_start(rows)
-  } else if Wide.of(window) returns wide {
-    wide.row_start(rows)
-  } else {
-    return none
-  }
-
+  start = try @cover_start(window, rows)
   if Cover.read(window, start) returns cover { cover } else { none }
+}
+
+pub spec fn Head.cover_start(self, window: [u8], rows: Span) -> Size? {
+  require window.size == window_size
+
+  if @is_narrow() { return @row_start(rows) }
+  if Wide.of(window) returns wide { wide.row_start(rows) } else { none }
 }
 
 pub inline fn Head.cover(self, window: [u8], rows: Span) -> Cover fails Damaged {
@@ -310,6 +311,16 @@ pub spec fn Head.is_from(self, bytes: [u8]) -> Bool {
 
   0 <= @origin() <= min(bytes.size - narrow_header_size, 1 << 48)
     and self == Head.read(bytes[@origin()..@origin() + narrow_header_size], @origin())
+}
+
+pub spec fn Head.is_in(self, file: [u8]) -> Bool {
+  @is_from(file) and @start + window_size <= file.size
+}
+
+pub spec fn Head.window_in(self, file: [u8]) -> [u8] {
+  require @start + window_size <= file.size
+
+  file[@start..@start + window_size]
 }
 
 inline fn Head.is_narrow(self) -> Bool { @width <= max_narrow_width }
@@ -377,7 +388,9 @@ fn Wide.of(window: [u8]) -> Wide fails Damaged {
   }
 }
 
-inline fn wide_term(window: [u8], number: Size) -> Term {
+pub inline fn wide_term(window: [u8], number: Size) -> Term {
+  require 24 + 6 * number <= window.size
+
   Int.wrap(window.load_le64(16 + 6 * number)) >> 16
 }
 

@@ -10,6 +10,7 @@ import ./container { Batch }
 import ./packing { Packer, write_dry }
 import ./sketch { Sketch, cell_rows, is_level, is_sound_at, is_sound_row }
 import ./survey { Unsound, amount, check_still, find_dry_tiles, have_climbed, is_still }
+import ./tiles { window_size }
 
 // How many wet tiles are surveyed together. Their sketches have to fit in the cache.
 const sketch_count = 64
@@ -179,7 +180,9 @@ inline fn write_dry_tiles(model: Model, first: Tile, count: Size, level: Amount,
   proof land_is_still(model, first, count)
   check_still(model, first, count)
   proof still_land_is_checked(model, first, count, level)
-  batch.add(count, (edit out) => write_dry(edit out, level))
+  var tile = List<u8>()
+  write_dry(edit tile, level)
+  batch.add(count, tile)
 }
 
 // Writes a tile for each of the sketches, and returns the level of the corner after the last.
@@ -202,6 +205,12 @@ inline fn write_wet_tiles(
 
   level = survey.survey(model, first, first_level, edit sketches)
   proof sketches_are_checked(model, first, sketches)
-  for sketch in sketches { batch.add(1, (edit out) => packer.write(edit out, sketch)) }
+  var tile = List<u8>()
+  tile.reserve(window_size)
+  for sketch in sketches {
+    packer.write(edit tile, sketch)
+    batch.add(1, tile)
+  }
+
   level
 }

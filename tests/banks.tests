@@ -5,11 +5,14 @@ import ../format/container { Batch, Version }
 import ../format/packing
 import ../format/version_1/writer
 
-fn write_dry(version: Version, edit out: List<u8>, level: Int) {
-  if version is :second { return packing.write_dry(edit out, level) }
-  var bits = Writer.new()
-  writer.write_dry(edit bits, level)
-  out.append(bits.finish())
+fn dry_tile(version: Version, level: Int) -> List<u8> {
+  var bits = Writer.new(), bytes = List<u8>()
+  match version {
+    :first => writer.write_dry(edit bits, level)
+    :second => packing.write_dry(edit bytes, level)
+  }
+
+  bytes + bits.finish()
 }
 
 // Forges a file that's all land, from the level of each tile.
@@ -17,7 +20,7 @@ fn dry_land(version: Version, size: Grid, level_at: fn(Int, Int) -> Int) -> List
   var batch = Batch.new()
   for number in 0..size.tile_count() {
     level = level_at(number % size.tiles_across(), number / size.tiles_across())
-    batch.add(1, (edit out) => write_dry(version, edit out, level))
+    batch.add(1, dry_tile(version, level))
   }
 
   container.join(version, size, Steps { water: 1, habitat: 1 }, [batch])

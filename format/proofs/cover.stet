@@ -83,3 +83,10 @@ proof fn cover_is_stored(
     cover_reads_back(written, file, at, land, habitat)
   }
 }
+
+pub proof fn stored_cover_is_found(cover: Cover, bytes: [u8], file: List<u8>, start: Size) {
+  require cover.is_stored_in(bytes), appears_at(file, bytes, start)
+  claim Cover.read(file, start) returns found and found.is_like(cover)
+
+  unfold cover.is_stored_in(bytes)
+}

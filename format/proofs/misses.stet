@@ -174,3 +174,16 @@ proof fn stored_word_has_code(
   prove code % pow2(width) == code by { cases width }
   low_bits.written_number_reads_back(after, before, at, word, 8 * at + count, width)
 }
+
+pub proof fn one_code(
+  bytes: [u8],
+  start: Int,
+  misses: Misses,
+  base: Int,
+  width: Int,
+  count: Int,
+  corner: Int,
+) {
+  require has_codes(bytes, start, misses, base, width, count), 0 <= corner < count
+  claim number_at(bytes, 8 * start + width * corner, width) == code_of(misses, base, corner)
+}

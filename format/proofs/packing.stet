@@ -61,3 +61,136 @@ proof fn every_corner_is_encoded(
     unfold code_of(misses, header.base, corner)
   }
 }
+
+// `header_bytes` and `with_codes` are what the tile was after its first two parts were written.
+spec fn has_parts(
+  sketch: Sketch,
+  header: Header,
+  exact: [Level],
+  misses: Misses,
+  header_bytes: [u8],
+  with_codes: [u8],
+  tile: [u8],
+) -> Bool {
+  header.is_stored_in(exact, header_bytes)
+    and header_bytes.is_prefix_of(with_codes)
+    and with_codes.size == header_bytes.size + 2 * header.width * sketch.rows
+    and has_codes(
+      with_codes,
+      header_bytes.size,
+      misses,
+      header.base,
+      header.width,
+      tile_side * sketch.rows,
+    )
+    and with_codes.is_prefix_of(tile)
+    and tile.size <= with_codes.size + max_cover_size
+    and sketch.cover.is_stored_in(tile[with_codes.size..])
+}
+
+proof fn tile_is_stored(
+  sketch: Sketch,
+  steps: Steps,
+  header: Header,
+  exact: [Level],
+  misses: Misses,
+  header_bytes: [u8],
+  with_codes: [u8],
+  tile: [u8],
+) {
+  require encodes(header, exact, misses, sketch, steps)
+  require has_parts(sketch, header, exact, misses, header_bytes, with_codes, tile)
+  claim 0 < tile.size <= window_size and stores(tile, sketch, steps)
+
+  prove 0 < tile.size <= window_size
+  prove every file: List<u8> {
+    every head: Head {
+      if head.is_in(file) and appears_at(file, tile, head.origin()) {
+        reads_as(head, head.window_in(file), sketch, steps)
+      }
+    }
+  } by {
+    tile_reads_back(
+      file, head, sketch, steps, header, exact, misses, header_bytes, with_codes, tile,
+    )
+  }
+}
+
+proof fn tile_reads_back(
+  file: [u8],
+  head: Head,
+  sketch: Sketch,
+  steps: Steps,
+  header: Header,
+  exact: [Level],
+  misses: Misses,
+  header_bytes: [u8],
+  with_codes: [u8],
+  tile: [u8],
+) {
+  require encodes(header, exact, misses, sketch, steps), tile.size <= window_size
+  require has_parts(sketch, header, exact, misses, header_bytes, with_codes, tile)
+  require head.is_in(file), appears_at(file, tile, head.origin())
+  claim reads_as(head, head.window_in(file), sketch, steps)
+
+  window = head.window_in(file)
+  codes_start = head.origin() + header_bytes.size
+  prove appears_at(file, header_bytes, head.origin())
+  codes_move(
+    with_codes,
+    header_bytes.size,
+    file,
+    codes_start,
+    misses,
+    header.base,
+    header.width,
+    tile_side * sketch.rows,
+    with_codes.size - header_bytes.size,
+  )
+  prove every y in 0..sketch.rows {
+    every x in 0..tile_side { head.level_at(window, x, y) == sketch.rounded(steps, x, y) }
+  } by {
+    one_code(
+      file,
+      codes_start,
+      misses,
+      header.base,
+      header.width,
+      tile_side * sketch.rows,
+      tile_side * y + x,
+    )
+    tiles.header_reads_back(file, head, header, exact, header_bytes, sketch.rows, x, y)
+  }
+
+  prove head.cover_in(window, sketch.rows) is some(found) and found.is_like(sketch.cover) by {
+    cover_start = head.origin() + with_codes.size - head.start
+    prove head.cover_start(window, sketch.rows) is some(start) and start == cover_start by {
+      tiles.header_reads_back(file, head, header, exact, header_bytes, sketch.rows, 0, 0)
+    }
+
+    cover.stored_cover_is_found(sketch.cover, tile[with_codes.size..], window, cover_start)
+    unfold head.cover_in(window, sketch.rows)
+  }
+}
+
+proof fn dry_tile_is_stored(
+  sketch: Sketch,
+  steps: Steps,
+  level: Amount,
+  header_bytes: [u8],
+  tile: [u8],
+) {
+  require sketch.is_dry(level), dry_header.is_stored_in([level], header_bytes)
+  require header_bytes.is_prefix_of(tile), tile.size <= header_bytes.size + max_cover_size
+  require all_land.is_stored_in(tile[header_bytes.size..])
+  claim stores(tile, sketch, steps)
+
+  prove every corner in 0..tile_side * tile_side { code_of(no_misses, 0, corner) == 0 }
+  prove every y in 0..tile_side {
+    every x in 0..tile_side { sketch.rounded(steps, x, y) == level }
+  }
+
+  prove has_codes(header_bytes, header_bytes.size, no_misses, 0, 0, tile_side * sketch.rows)
+
+  tile_is_stored(sketch, steps, dry_header, [level], no_misses, header_bytes, header_bytes, tile)
+}

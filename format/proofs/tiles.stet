@@ -51,3 +51,152 @@ proof fn one_level(head: Head, window: [u8], x: Offset, y: Offset) {
     if Wide.of(window) returns wide { prove wide.width == 0 }
   }
 }
+
+// A reader finds the header that was written, so it gives each code the same meaning.
+pub proof fn header_reads_back(
+  file: [u8],
+  head: Head,
+  written: Header,
+  exact: [Level],
+  bytes: [u8],
+  rows: Span,
+  x: Offset,
+  y: Offset,
+) {
+  require head.is_in(file),
+    written.is_stored_in(exact, bytes),
+    appears_at(file, bytes, head.origin())
+
+  spec codes_start = head.origin() + bytes.size
+  spec code = number_at(file, 8 * codes_start + written.width * (tile_side * y + x), written.width)
+  spec level = written.level(exact, code, x, y)
+  claim if -2 * max_flow <= level <= 2 * max_flow {
+    head.level_at(head.window_in(file), x, y) == level
+  }
+
+  claim head.cover_start(head.window_in(file), rows) is some(start)
+    and head.start + start == codes_start + 2 * written.width * rows
+
+  window = head.window_in(file)
+  unfold written.is_stored_in(exact, bytes)
+  prove 0 <= written.width * (tile_side * y + x) <= 64 * 255
+  low_bits.slice_has_same_number(
+    file,
+    head.start,
+    head.start + window_size,
+    8 * (codes_start - head.start) + written.width * (tile_side * y + x),
+    written.width,
+  )
+  if written.is_narrow_in(exact, bytes) {
+    narrow_reads_back(file, head, written, exact, bytes)
+    narrow_level_is_right(head, window, written, exact, x, y)
+  } else {
+    wide_reads_back(file, head, written, exact, bytes)
+    wide_level_is_right(head, window, written, exact, x, y)
+  }
+}
+
+spec fn is_narrow_form(head: Head, window: [u8], written: Header, exact: [Level]) -> Bool {
+  terms = written.surface
+  window.size == window_size
+    and head.is_narrow()
+    and head.width == written.width
+    and head.exact_count == exact.size
+    and head.unit == written.unit
+    and head.xx == terms.xx
+    and head.xy == terms.xy
+    and head.yy == terms.yy
+    and head.x == terms.x
+    and head.y == terms.y
+    and head.surface().one == terms.one + written.base * 256
+    and every code, level in exact { narrow_exact(window, code) == level }
+}
+
+proof fn narrow_reads_back(file: [u8], head: Head, written: Header, exact: [Level], bytes: [u8]) {
+  require head.is_in(file),
+    written.is_narrow_in(exact, bytes),
+    appears_at(file, bytes, head.origin())
+  claim is_narrow_form(head, head.window_in(file), written, exact)
+
+  unfold head.is_from(file)
+  prove file[head.origin()..head.origin() + narrow_header_size] == bytes[..narrow_header_size]
+  prove head == Head.read(bytes[..narrow_header_size], head.origin())
+  unfold written.starts_narrow(exact.size, bytes[..narrow_header_size])
+  prove head.is_narrow()
+  prove every code in 0..exact.size {
+    head.window_in(file).load_le32(4 * code) == bytes.load_le32(narrow_header_size + 4 * code)
+  }
+}
+
+proof fn narrow_level_is_right(
+  head: Head,
+  window: [u8],
+  written: Header,
+  exact: [Level],
+  x: Offset,
+  y: Offset,
+) {
+  require is_narrow_form(head, window, written, exact)
+
+  spec code =
+    number_at(window, 32 * exact.size + written.width * (tile_side * y + x), written.width)
+  claim head.level_at(window, x, y) == written.level(exact, code, x, y)
+
+  prove head.code_at(window, x, y) == code by { unfold head.code_at(window, x, y) }
+  prove head.surface().at(x, y) == written.base + written.surface.at(x, y)
+  unfold head.level_at(window, x, y)
+}
+
+spec fn is_wide_form(head: Head, window: [u8], written: Header, exact: [Level]) -> Bool {
+  window.size == window_size
+    and not head.is_narrow()
+    and Wide.of(window) returns wide
+    and wide.width == written.width
+    and wide.exact_count == exact.size
+    and wide.unit == written.unit
+    and wide.base == written.base
+    and wide.surface == written.surface
+    and every code, level in exact {
+      Int.wrap(window.load_le64(wide_header_size + 8 * code)) == level
+    }
+}
+
+proof fn wide_reads_back(file: [u8], head: Head, written: Header, exact: [Level], bytes: [u8]) {
+  require head.is_in(file), written.is_wide_in(exact, bytes), appears_at(file, bytes, head.origin())
+  claim is_wide_form(head, head.window_in(file), written, exact)
+
+  window = head.window_in(file)
+  start = bytes[..wide_header_size]
+  unfold head.is_from(file)
+  unfold written.starts_wide(exact.size, start)
+  prove not head.is_narrow()
+  prove window[..bytes.size] == bytes
+  prove every at in 0..bytes.size - 7 { window.load_le64(at) == bytes.load_le64(at) } by {
+    loads_same(window, at, bytes, at)
+  }
+
+  prove every at in 0..wide_header_size - 7 { window.load_le64(at) == start.load_le64(at) } by {
+    loads_same(window, at, start, at)
+  }
+}
+
+proof fn wide_level_is_right(
+  head: Head,
+  window: [u8],
+  written: Header,
+  exact: [Level],
+  x: Offset,
+  y: Offset,
+) {
+  require is_wide_form(head, window, written, exact)
+
+  spec code = number_at(
+    window,
+    8 * (wide_header_size + 8 * exact.size) + written.width * (tile_side * y + x),
+    written.width,
+  )
+  spec level = written.level(exact, code, x, y)
+  claim if -2 * max_flow <= level <= 2 * max_flow { head.level_at(window, x, y) == level }
+
+  unfold head.level_at(window, x, y)
+}

@@ -32,7 +32,7 @@ pub fn compress(model: Model, steps: Steps) -> List<u8> {
       }
 
       bytes = writer.finish()
-      batch.add(1, (edit out) => out.extend(bytes))
+      batch.add(1, bytes)
     }
   }
 

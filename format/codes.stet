@@ -5,12 +5,14 @@
 // bits, and a rare large one takes only two more for each doubling. Bits fill a byte from its
 // lowest.
 
+part proofs/codes
+
 import cursor/low_bits { Reader, Writer }
 
 pub const max_order = 62
 
 // A Reader's peek returns at least this many bits.
-const peek_size = 57
+pub const peek_size = 57
 
 pub type Order = Int where 0 <= it <= max_order
 pub type Unsigned = Int where 0 <= it < 1 << max_order
@@ -36,11 +38,43 @@ pub inline fn zigzag(number: Signed) -> Unsigned { (2 * number) ^ (number >> 63)
 
 pub inline fn unzigzag(number: Unsigned) -> Int { (number >> 1) ^ -(number & 1) }
 
+// How many bits a number's code has.
+pub spec fn code_length(number: Unsigned, order: Order) -> Int {
+  opaque
+
+  claim result > 0
+
+  2 * u64(number + (1 << order)).bit_width() - 1 - order
+}
+
+// A number's code, with its first bit lowest.
+pub spec fn code_word(number: Unsigned, order: Order) -> Int {
+  opaque
+
+  sum = number + (1 << order)
+  width = u64(sum).bit_width() - 1
+  (2 * (sum - (1 << width)) + 1) << (width - order)
+}
+
 pub inline fn write(edit writer: Writer, number: Unsigned, order: Order) {
+  spec start = (old writer).position()
+  spec length = code_length(number, order)
+  claim if length <= 32 {
+    writer.extends(old writer)
+      and writer.position() == start + length
+      and writer.number_at(start, length) == code_word(number, order)
+  }
+
+  proof unfold code_length(number, order)
   sum = number + (1 << order)
   width = u64(sum).bit_width() - 1
   zeros = width - order
   if zeros + 1 + width <= 32 {
+    prove u64.wrap((2 * sum + 1) << zeros) % pow2(length) == code_word(number, order) by {
+      unfold code_word(number, order)
+      top_bit_is_dropped(sum, width, zeros)
+    }
+
     writer.put((2 * sum + 1) << zeros, zeros + 1 + width)
   } else {
     writer.unary(u32(zeros))
@@ -83,9 +117,9 @@ pub inline fn read_many(
 }
 
 // The number of bits in the code that `word` starts with.
-inline fn code_size(word: u64, order: Order) -> Int { 2 * word.trailing_zeros() + order + 1 }
+pub inline fn code_size(word: u64, order: Order) -> Int { 2 * word.trailing_zeros() + order + 1 }
 
-inline fn code_number(word: u64, order: Order) -> Unsigned {
+pub inline fn code_number(word: u64, order: Order) -> Unsigned {
   require code_size(word, order) <= peek_size
 
   zeros = word.trailing_zeros()
@@ -115,19 +149,4 @@ pub inline fn read_bits(edit reader: Reader, count: Size) -> u32 fails Damaged {
 
 pub inline fn read_flag(edit reader: Reader) -> Bool fails Damaged {
   read_bits(edit reader, 1) == 1
-}
-
-// Passes over zeros until the next one, or until there have been `limit` of them, and counts them.
-pub inline fn read_zeros(edit reader: Reader, limit: Size) -> Size fails Damaged {
-  claim if succeeds { result <= limit }
-
-  var count: Size = 0
-  loop {
-    decreases limit - count
-
-    zeros = min(min(reader.peek().trailing_zeros(), peek_size), limit - count)
-    skip(edit reader, zeros)
-    count += zeros
-    if zeros < peek_size { return count }
-  }
 }

@@ -4,31 +4,26 @@
 //   1 byte     the version, 1 or 2, which only changes what's in a tile
 //   4 + 4      the width and height in cells
 //   8 + 8      the steps for water and for habitat
-//   directory  for each tile, a zero bit if its bytes are the same as the last tile's, as they are
-//              across dry land. Otherwise a one, and a code of order 5 for their number
+//   directory  the sizes of the tiles, and which of them repeat the one before
 //   tiles      the bytes of each tile that has its own
 //   4 bytes    the CRC-32C of all that comes before
 //
-// The directory and each tile are padded with zeros to a whole byte.
+// Each tile is padded with zeros to a whole byte.
 
 import crc
-import cursor/low_bits { Writer }
 import ../flow/grid { Extent, Grid }
 import ../flow/stream { Step, Steps }
 import ./codes { Damaged }
+import ./directory { Run, TileSize, count_of, size_of }
 
 const magic = "RFLO"
 const header_size = 29
 const checksum_size = 4
-const size_order = 5
 
 pub table Version | number: u8 {
   first           | 1
   second          | 2
 }
-
-// Some tiles in a row that have the same bytes.
-pub data Run { size: Size, count: Size }
 
 // Some of a file's tiles, in order. Each core fills batches of its own.
 pub type Batch { bytes: List<u8> = [], runs: List<Run> = [] }
@@ -38,6 +33,8 @@ pub fn Batch.new() -> Batch { Batch {} }
 
 // Adds `count` tiles that have the same bytes.
 pub inline fn Batch.add(edit self, count: Size, tile: [u8]) {
+  proved require count > 0 and 0 < tile.size < 1 << 16
+
   if edit @runs.last() is some(run) and @bytes[@bytes.size - run.size..] == tile {
     run.count = Size.of(run.count + count) else panic("a grid has at most 2^56 tiles")
   } else {
@@ -54,16 +51,9 @@ pub fn join(version: Version, grid: Grid, steps: Steps, batches: [Batch]) -> Lis
   header.put_le64(u64(steps.water))
   header.put_le64(u64(steps.habitat))
 
-  var directory = Writer.append_to(header)
-  for batch in batches {
-    for run in batch.runs {
-      directory.put(1, 1)
-      codes.write(edit directory, run.size, size_order)
-      for done in 1..run.count by 32 { directory.put(0, min(run.count - done, 32)) }
-    }
-  }
-
-  var bytes = directory.finish()
+  var runs = List<Run>()
+  for batch in batches { runs.extend(batch.runs) }
+  var bytes = header + directory.write(runs)
   room =
     Size.of(batches.sum(batch => i128(batch.bytes.size))) else panic("the batches fit in memory")
   bytes.reserve_exact(room + checksum_size)
@@ -95,7 +85,7 @@ pub fn Container.open(bytes: [u8]) -> Container fails Damaged {
   if habitat > water { fail :malformed }
 
   grid = Grid { width, height }
-  (runs, tiles) = read_directory(body[header_size..], grid.tile_count())
+  (runs, tiles) = directory.read(body[header_size..], grid.tile_count())
   Container { version, grid, steps: Steps { water, habitat }, tiles, runs }
 }
 
@@ -120,29 +110,4 @@ fn checked_body(bytes: [u8]) -> [u8] fails Damaged {
   end = bytes.size - checksum_size
   if end < header_size or bytes.load_le32(end) != crc.crc32c(0, bytes[..end]) { fail :bad_checksum }
   bytes[..end]
-}
-
-// Returns the runs, and the bytes that follow the directory. Each tile takes a bit of the
-// directory, so a header can't claim more memory than its file backs.
-fn read_directory(bytes: [u8], tile_count: Size) -> (List<Run>, [u8]) fails Damaged {
-  claim if succeeds {
-    result.0.sum(run => run.count) == tile_count and result.0.sum(run => run.size) == result.1.size
-  }
-
-  var reader = low_bits.reader(bytes), runs = List<Run>()
-  var left = tile_count, end: Size = 0
-  while left > 0 {
-    invariant runs.sum(run => run.count) == tile_count - left and runs.sum(run => run.size) == end
-
-    if not codes.read_flag(edit reader) { fail :malformed }
-    size = codes.read(edit reader, size_order)
-    if size == 0 or size > bytes.size - end { fail :malformed }
-    count = 1 + codes.read_zeros(edit reader, left - 1)
-    runs.push(Run { size, count })
-    (left, end) = (left - count, end + size)
-  }
-
-  tiles = bytes[reader.bytes_read().size..]
-  if tiles.size != end { fail :malformed }
-  (runs, tiles)
 }

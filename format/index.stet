@@ -19,20 +19,36 @@ pub type Index { pub readonly grid: Grid, tiles: List<u8>, heads: List<Head> }
 
 const padding = narrow_header_size + window_size
 
+pub spec fn Index.bytes(self) -> [u8] { @tiles }
+
+pub spec fn Index.head(self, number: Int) -> Head {
+  require 0 <= number < @grid.tile_count()
+  claim result.is_in(@bytes())
+
+  @heads[number]
+}
+
+pub spec fn Index.has_tiles(self, list: [[u8]]) -> Bool {
+  list.size == @grid.tile_count()
+    and every number, tile in list { appears_at(@bytes(), tile, @head(number).origin()) }
+}
+
 pub fn Index.of(file: Container) -> Index {
-  claim result.grid == file.grid
+  claim result.grid == file.grid and result.has_tiles(file.tile_list())
 
   var padded = List<u8>()
   padded.reserve_exact(file.tiles.size + padding)
   padded.extend(file.tiles)
   padded.grow_by(padding, 0)
-  heads = file.entries(start => {
-    header =
-      padded.slice(start, start + narrow_header_size) else panic("each tile starts in the file")
-    Head.read(header, start)
-  })
-
+  heads = file.entries(start => head_at(padded, start))
   Index { grid: file.grid, tiles: padded, heads }
+}
+
+inline fn head_at(padded: [u8], start: Size) -> Head {
+  claim result.is_in(padded) and result.origin() == start
+
+  tile = padded.slice(start, start + padding) else panic("each tile starts in the file")
+  Head.read(tile[..narrow_header_size], start)
 }
 
 inline fn Index.window(self, head: Head) -> [u8] {

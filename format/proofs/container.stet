@@ -1,0 +1,96 @@
+// Why a file opens to the tiles that were put in its batches.
+
+part of container
+
+proof fn one_more_run(runs: [Run], bytes: [u8], run: Run, tile: [u8]) {
+  require tile.size == run.size
+  claim tiles_of(runs + [run], bytes + tile) == tiles_of(runs, bytes) + copies(tile, run.count)
+}
+
+proof fn run_grows(runs: [Run], bytes: [u8], tile: [u8], count: Size, longer: Run) {
+  require runs.size > 0,
+    longer.size == runs[runs.size - 1].size,
+    longer.count == runs[runs.size - 1].count + count
+  require longer.size <= bytes.size, bytes[bytes.size - longer.size..] == tile
+  claim tiles_of(runs.with_item_at(runs.size - 1, longer), bytes)
+    == tiles_of(runs, bytes) + copies(tile, count)
+
+  prove copies(tile, longer.count) == copies(tile, runs[runs.size - 1].count) + copies(tile, count)
+  prove runs.with_item_at(runs.size - 1, longer)[..runs.size - 1] == runs[..runs.size - 1]
+}
+
+proof fn runs_join(first: [Run], first_bytes: [u8], second: [Run], second_bytes: [u8]) {
+  require size_of(second) == second_bytes.size
+  decreases second.size
+  claim tiles_of(first + second, first_bytes + second_bytes)
+    == tiles_of(first, first_bytes) + tiles_of(second, second_bytes)
+
+  if second.last() is some(last) {
+    start = second_bytes.size - last.size
+    earlier = second[..second.size - 1]
+    runs_join(first, first_bytes, earlier, second_bytes[..start])
+    one_more_run(first + earlier, first_bytes + second_bytes[..start], last, second_bytes[start..])
+    prove first + earlier + [last] == first + second
+    prove first_bytes + second_bytes[..start] + second_bytes[start..] == first_bytes + second_bytes
+  }
+}
+
+proof fn batches_join(batches: [Batch]) {
+  decreases batches.size
+  claim size_of(runs_of(batches)) == bytes_of(batches).size
+  claim tiles_of(runs_of(batches), bytes_of(batches)) == all_tiles(batches)
+
+  if batches.last() is some(last) {
+    earlier = batches[..batches.size - 1]
+    batches_join(earlier)
+    prove runs_of(batches) == runs_of(earlier) + last.runs
+      and bytes_of(batches) == bytes_of(earlier) + last.bytes
+    runs_join(runs_of(earlier), bytes_of(earlier), last.runs, last.bytes)
+    unfold last.tile_list()
+  }
+}
+
+proof fn tiles_are_at_their_starts(runs: [Run], bytes: [u8]) {
+  require size_of(runs) == bytes.size
+  decreases runs.size
+  claim every number, start in starts_of(runs) {
+    appears_at(bytes, tiles_of(runs, bytes)[number], start)
+  } by {
+    cases number < count_of(runs[..runs.size - 1])
+  }
+
+  if runs.last() is some(last) {
+    tiles_are_at_their_starts(runs[..runs.size - 1], bytes[..bytes.size - last.size])
+  }
+}
+
+proof fn file_reads_back(
+  bytes: List<u8>,
+  header: [u8],
+  listing: [u8],
+  runs: List<Run>,
+  tiles: [u8],
+  version: Version,
+  grid: Grid,
+  steps: Steps,
+) {
+  spec end = bytes.size - checksum_size
+
+  require end >= 0,
+    bytes[..end] == header + listing + tiles,
+    has_checksum(bytes),
+    bytes.size <= 1 << 48,
+    runs.size <= 1 << 48
+  require is_header(header, version, grid, steps), directory.is_directory(listing, runs)
+  require count_of(runs) == grid.tile_count(), size_of(runs) == tiles.size
+
+  claim Container.open(bytes) returns file
+    and file.has_header(version, grid, steps)
+    and file.tile_list() == tiles_of(runs, tiles)
+
+  prove bytes[..header_size] == header
+    and bytes[header_size..end] == listing + tiles
+    and bytes[end - tiles.size..end] == tiles
+  directory.directory_starts_a_body(listing, runs, bytes[header_size..end])
+  prove Container { version, grid, steps, tiles, runs }.is_stored_in(bytes)
+}

@@ -86,6 +86,20 @@ pub spec fn level_of(model: Model, x: Int, y: Int) -> Int {
   if y > 0 { level_of(model, 0, y - 1) + model.eastward[y - 1][0] } else { 0 }
 }
 
+// A corner that touches land or the rim has a step of 1, and so is kept exactly.
+pub spec fn step_at(model: Model, steps: Steps, x: Int, y: Int) -> Step {
+  if model.touches(x, y, :land) { return 1 }
+  if model.touches(x, y, :habitat) { steps.habitat } else { steps.water }
+}
+
+pub spec fn rounded_level(model: Model, steps: Steps, x: Int, y: Int) -> Int {
+  opaque
+  spec step = step_at(model, steps, x, y)
+  claim -step < 2 * (result - level_of(model, x, y)) <= step
+
+  nearest_steps(level_of(model, x, y), step_at(model, steps, x, y)) * step_at(model, steps, x, y)
+}
+
 // In a watertight model, every path to a corner gives the same level.
 pub spec fn has_levels(model: Model) -> Bool {
   opaque

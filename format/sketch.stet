@@ -1,8 +1,10 @@
 // What's known about a tile before it's packed, and what that has to do with the model.
 
+part proofs/sketch
+
 import ../flow/grid { Marks, Offset, Span, has_bit, tile_side }
 import ../flow/model { Current, Model, Terrain, is_small, max_flow }
-import ../flow/stream { Amount, Amounts, Steps, has_levels, level_of, nearest_steps }
+import ../flow/stream { Amount, Amounts, Steps, has_levels, level_of, nearest_steps, rounded_level }
 import ./cover { Cover, all_land }
 
 // A corner is `held` if it touches land or the rim. A corner past the east rim counts as held too,
@@ -36,6 +38,31 @@ pub spec fn Sketch.rounded(self, steps: Steps, x: Offset, y: Offset) -> Int {
 
   step = if has_bit(@on_habitat[y], x) { steps.habitat } else { steps.water }
   if has_bit(@held[y], x) { @levels[y][x] } else { nearest_steps(@levels[y][x], step) * step }
+}
+
+// Whether it has the terrain and the rounded levels of the tile that starts at a corner.
+pub spec fn Sketch.shows(self, model: Model, steps: Steps, first_x: Int, first_y: Int) -> Bool {
+  opaque
+
+  @rows == min(model.height() + 1 - first_y, tile_side) and every y in 0..@rows {
+    every x in 0..min(model.width() + 1 - first_x, tile_side) {
+      @shows_corner(model, steps, first_x, first_y, x, y)
+    }
+  }
+}
+
+pub spec fn Sketch.shows_corner(
+  self,
+  model: Model,
+  steps: Steps,
+  first_x: Int,
+  first_y: Int,
+  x: Offset,
+  y: Offset,
+) -> Bool {
+  @cover.terrain(x, y) == model.ground_at(first_x + x, first_y + y)
+    and (not has_levels(model)
+      or @rounded(steps, x, y) == rounded_level(model, steps, first_x + x, first_y + y))
 }
 
 pub spec fn Sketch.is_dry(self, level: Int) -> Bool {

@@ -6,9 +6,11 @@ part proofs/writing
 import ../flow/grid { Grid, Position, Tile, tile_side }
 import ../flow/model { Model, is_small, is_sound }
 import ../flow/stream { Amount, Steps, has_levels, is_acceptable, level_of }
-import ./container { Batch }
-import ./packing { Packer, write_dry }
-import ./sketch { Sketch, cell_rows, is_level, is_sound_at, is_sound_row }
+import ./container { Batch, all_tiles }
+import ./cover { all_land }
+import ./packing { Packer, stores, write_dry }
+import ./round_trip { are_tiles, band_start, is_packing, is_tile }
+import ./sketch { Sketch, cell_rows, is_level, is_sound_at, is_sound_row, survey_shows_the_tile }
 import ./survey { Unsound, amount, check_still, find_dry_tiles, have_climbed, is_still }
 import ./tiles { window_size }
 
@@ -18,12 +20,15 @@ const sketch_count = 64
 pub fn write(model: Model, grid: Grid, steps: Steps) -> List<u8> fails Unsound {
   proved require grid.fits(model)
   claim succeeds == is_acceptable(model)
+  claim if succeeds { is_packing(result, model, steps) }
 
   first_levels = first_levels_of(model)
   batches = grid.map_jobs(
     (first_band, end_band) => write_bands(model, grid, steps, first_levels, first_band, end_band)
   )
   proof checks_cover_the_grid(model, grid)
+  proof batches_have_the_tiles(model, grid, steps, batches, batches.size)
+  prove batches[..batches.size] == batches
   container.join(:second, grid, steps, batches)
 }
 
@@ -76,6 +81,36 @@ spec fn are_checked(model: Model, first_band: Int, end_band: Int) -> Bool {
   }
 }
 
+spec fn has_bands(batch: Batch, model: Model, steps: Steps, first: Int, end: Int) -> Bool {
+  opaque
+
+  batch.tile_list().size == band_start(model, end) - band_start(model, first)
+    and ends_at(batch, model, steps, band_start(model, end))
+}
+
+spec fn ends_at(batch: Batch, model: Model, steps: Steps, end: Int) -> Bool {
+  opaque
+
+  are_tiles(batch.tile_list(), model, steps, end)
+}
+
+// Whether a batch has gained `count` tiles, from the one whose number is `start`.
+spec fn has_gained(
+  before: Batch,
+  after: Batch,
+  model: Model,
+  steps: Steps,
+  start: Int,
+  count: Int,
+) -> Bool {
+  after.tile_list().size == before.tile_list().size + count
+    and ends_at(after, model, steps, start + count)
+}
+
+spec fn number_of(model: Model, tile: Tile) -> Int {
+  band_start(model, tile.y / tile_side) + tile.x / tile_side
+}
+
 fn write_bands(
   model: Model,
   grid: Grid,
@@ -84,15 +119,20 @@ fn write_bands(
   first: Size,
   end: Size,
 ) -> Batch fails Unsound {
-  proved require end <= grid.band_count() and first_levels.size == grid.band_count()
+  proved require first <= end <= grid.band_count() and first_levels.size == grid.band_count()
   proved require grid.fits(model) and are_first_levels(model, first_levels)
-  claim if succeeds { are_checked(model, first, end) }
+  claim if succeeds {
+    are_checked(model, first, end) and has_bands(result, model, steps, first, end)
+  }
+
   claim if is_acceptable(model) { succeeds }
 
   var batch = Batch.new()
   var packer = Packer.new(steps)
   var sketches = List.filled(min(grid.tiles_across(), sketch_count), Sketch.blank())
   for band in first..end {
+    invariant packer.steps == steps and ends_at(batch, model, steps, band_start(model, band))
+    invariant batch.tile_list().size == band_start(model, band) - band_start(model, first)
     invariant every done in first..band {
       is_checked_between(model, done * tile_side, 0, grid.tiles_across() * tile_side)
     }
@@ -121,7 +161,15 @@ fn write_band(
   edit batch: Batch,
 ) fails Unsound {
   proved require grid.fits(model) and y <= grid.height and sketches.size > 0
-  proved require is_level(model, 0, y, first_level)
+  spec steps = old packer.steps
+  spec start = band_start(model, y / tile_side)
+  proved require y % tile_side == 0 and is_level(model, 0, y, first_level)
+  proved require ends_at(batch, model, steps, start)
+  claim packer.steps == steps
+  claim if succeeds {
+    has_gained(old batch, batch, model, steps, start, grid.tiles_across())
+  }
+
   claim if succeeds {
     is_checked_between(model, y, 0, grid.tiles_across() * tile_side)
   }
@@ -134,6 +182,7 @@ fn write_band(
   while column < grid.tiles_across() {
     invariant 0 <= column <= grid.tiles_across() and is_level(model, column * tile_side, y, level)
     invariant is_checked_between(model, y, 0, column * tile_side)
+    invariant packer.steps == steps and has_gained(old batch, batch, model, steps, start, column)
 
     first = Tile { grid, x: column * tile_side, y }
     dry_count = is_dry[column..].find(false) else (is_dry.size - column)
@@ -145,7 +194,7 @@ fn write_band(
       }
 
       prove is_all_land(model, first, dry_count)
-      write_dry_tiles(model, first, dry_count, level, edit batch)
+      write_dry_tiles(model, packer.steps, first, dry_count, level, edit batch)
       column += dry_count
     } else {
       count = min(is_dry[column..].find(true) else (grid.tiles_across() - column), sketches.size)
@@ -167,12 +216,23 @@ spec fn is_all_land(model: Model, first: Tile, count: Int) -> Bool {
     }
 }
 
-inline fn write_dry_tiles(model: Model, first: Tile, count: Size, level: Amount, edit batch: Batch)
-    fails Unsound {
+inline fn write_dry_tiles(
+  model: Model,
+  steps: Steps,
+  first: Tile,
+  count: Size,
+  level: Amount,
+  edit batch: Batch,
+) fails Unsound {
   spec east = first.x + count * tile_side
   proved require is_all_land(model, first, count) and is_level(model, first.x, first.y, level)
+  proved require first.is_aligned() and ends_at(batch, model, steps, number_of(model, first))
   claim if succeeds {
     is_checked_between(model, first.y, first.x, east) and is_level(model, east, first.y, level)
+  }
+
+  claim if succeeds {
+    has_gained(old batch, batch, model, steps, number_of(model, first), count)
   }
 
   claim if is_acceptable(model) { succeeds }
@@ -182,6 +242,11 @@ inline fn write_dry_tiles(model: Model, first: Tile, count: Size, level: Amount,
   proof still_land_is_checked(model, first, count, level)
   var tile = List<u8>()
   write_dry(edit tile, level)
+  spec start = number_of(model, first)
+  prove every number in start..start + count { is_tile(tile, model, steps, number) } by {
+    dry_tile_is_right(model, steps, first, count, number - start, level, tile)
+  }
+
   batch.add(count, tile)
 }
 
@@ -195,20 +260,42 @@ inline fn write_wet_tiles(
   edit batch: Batch,
 ) -> Amount fails Unsound {
   spec east = first.x + (old sketches).size * tile_side
-  proved require first.grid.fits(model) and east - tile_side <= model.width()
+  spec steps = old packer.steps
+  spec start = number_of(model, first)
+  proved require first.grid.fits(model) and first.is_aligned() and east - tile_side <= model.width()
   proved require is_level(model, first.x, first.y, first_level)
+    and ends_at(batch, model, steps, start)
   claim if succeeds {
     is_checked_between(model, first.y, first.x, east) and is_level(model, east, first.y, result)
   }
 
+  claim if succeeds {
+    has_gained(old batch, batch, model, steps, start, sketches.size)
+  }
+
+  claim packer.steps == steps
   claim if is_acceptable(model) { succeeds }
 
   level = survey.survey(model, first, first_level, edit sketches)
   proof sketches_are_checked(model, first, sketches)
   var tile = List<u8>()
   tile.reserve(window_size)
-  for sketch in sketches {
+  for at, sketch in sketches {
+    invariant packer.steps == steps and has_gained(old batch, batch, model, steps, start, at)
+
     packer.write(edit tile, sketch)
+    prove is_tile(tile, model, steps, start + at) by {
+      survey_shows_the_tile(sketch, model, steps, first.x + at * tile_side, first.y)
+      round_trip.stored_sketch_is_tile(
+        tile,
+        sketch,
+        model,
+        steps,
+        first.x / tile_side + at,
+        first.y / tile_side,
+      )
+    }
+
     batch.add(1, tile)
   }
 

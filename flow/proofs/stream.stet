@@ -49,3 +49,19 @@ pub proof fn only_one_is_nearest(level: Int, step: Int, count: Int) {
   require step >= 1, -step < 2 * (count * step - level) <= step
   claim count == nearest_steps(level, step)
 }
+
+pub proof fn flows_are_differences(model: Model, x: Int, y: Int) {
+  require has_levels(model), model.has(x, y)
+  claim is_between(
+    model.current_at(x, y),
+    level_of(model, x, y),
+    level_of(model, x + 1, y),
+    level_of(model, x, y + 1),
+    level_of(model, x + 1, y + 1),
+  )
+
+  level_to_the_east(model, x, y)
+  level_to_the_east(model, x, y + 1)
+  level_to_the_north(model, x, y)
+  level_to_the_north(model, x + 1, y)
+}

@@ -90,3 +90,15 @@ pub proof fn stored_cover_is_found(cover: Cover, bytes: [u8], file: List<u8>, st
 
   unfold cover.is_stored_in(bytes)
 }
+
+pub proof fn like_covers_agree(first: Cover, second: Cover, x: Offset, y: Offset) {
+  require first.is_like(second)
+  claim first.terrain(x, y) == second.terrain(x, y)
+
+  habitat_under_land_is_ignored(first.land[y], first.habitat[y], second.habitat[y], x)
+}
+
+proof fn habitat_under_land_is_ignored(land: u16, first: u16, second: u16, x: Offset) {
+  require land | first == land | second
+  claim terrain_at(land, first, x) == terrain_at(land, second, x)
+}

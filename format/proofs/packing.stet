@@ -194,3 +194,19 @@ proof fn dry_tile_is_stored(
 
   tile_is_stored(sketch, steps, dry_header, [level], no_misses, header_bytes, header_bytes, tile)
 }
+
+pub proof fn stored_tile_is_found(
+  tile: [u8],
+  sketch: Sketch,
+  steps: Steps,
+  file: List<u8>,
+  head: Head,
+) {
+  require stores(tile, sketch, steps),
+    file.size <= 1 << 48,
+    head.is_in(file),
+    appears_at(file, tile, head.origin())
+  claim reads_as(head, head.window_in(file), sketch, steps)
+
+  unfold stores(tile, sketch, steps)
+}

@@ -1,4 +1,4 @@
-// Why the checks of the tiles add up to a check of the whole model.
+// Why the tiles, and the checks of them, add up to the whole model.
 
 part of writing
 
@@ -120,4 +120,81 @@ proof fn checks_cover_the_grid(model: Model, grid: Grid) {
   prove has_levels(model)
 
   unfold is_acceptable(model)
+}
+
+proof fn dry_tile_is_right(
+  model: Model,
+  steps: Steps,
+  first: Tile,
+  count: Int,
+  at: Int,
+  level: Amount,
+  tile: [u8],
+) {
+  spec east = first.x + count * tile_side
+  spec north = first.y + cell_rows(model, first.y)
+
+  require first.is_aligned(), 0 <= at < count, is_all_land(model, first, count)
+  require is_still(model, first.x, east, first.y, north), is_level(model, first.x, first.y, level)
+  require every sketch: Sketch { not sketch.is_dry(level) or stores(tile, sketch, steps) }
+
+  claim is_tile(tile, model, steps, number_of(model, first) + at)
+
+  dry = Sketch {
+    rows: first.rows(),
+    levels: [[level; tile_side]; tile_side],
+    held: all_land.land,
+    on_habitat: all_land.habitat,
+    cover: all_land,
+  }
+
+  west = first.x + at * tile_side
+  prove dry.is_dry(level)
+  prove every y in 0..dry.rows {
+    every x in 0..tile_side { dry.shows_corner(model, steps, west, first.y, x, y) }
+  } by {
+    prove model.ground_at(west + x, first.y + y) == :land by {
+      unfold model.ground_at(west + x, first.y + y)
+    }
+
+    still_land_is_level(model, first.x, east, first.y, north, west + x, first.y + y)
+    unfold dry.rounded(steps, x, y)
+  }
+
+  round_trip.stored_sketch_is_tile(
+    tile,
+    dry,
+    model,
+    steps,
+    first.x / tile_side + at,
+    first.y / tile_side,
+  )
+}
+
+proof fn batches_have_the_tiles(
+  model: Model,
+  grid: Grid,
+  steps: Steps,
+  batches: [Batch],
+  count: Int,
+) {
+  spec end = band_start(model, grid.first_band(count))
+
+  require 0 <= count <= batches.size
+  require every job in 0..batches.size {
+    has_bands(batches[job], model, steps, grid.first_band(job), grid.first_band(job + 1))
+  }
+
+  decreases count
+
+  claim all_tiles(batches[..count]).size == end
+    and are_tiles(all_tiles(batches[..count]), model, steps, end)
+
+  if count > 0 {
+    last = batches[count - 1]
+    batches_have_the_tiles(model, grid, steps, batches, count - 1)
+    prove all_tiles(batches[..count]) == all_tiles(batches[..count - 1]) + last.tile_list()
+    unfold has_bands(last, model, steps, grid.first_band(count - 1), grid.first_band(count))
+    unfold ends_at(last, model, steps, end)
+  }
 }

@@ -1,0 +1,136 @@
+// Why a file that has a model's tiles gives each corner its rounded level.
+
+part of round_trip
+
+pub proof fn stored_sketch_is_tile(
+  tile: [u8],
+  sketch: Sketch,
+  model: Model,
+  steps: Steps,
+  column: Int,
+  band: Int,
+) {
+  require 0 <= column <= model.width() / tile_side, band >= 0
+  require sketch.shows(model, steps, column * tile_side, band * tile_side),
+    stores(tile, sketch, steps)
+  claim is_tile(tile, model, steps, band_start(model, band) + column)
+
+  number_gives_place(model.width() / tile_side + 1, column, band)
+  unfold is_tile(tile, model, steps, band_start(model, band) + column)
+}
+
+proof fn number_gives_place(across: Int, column: Int, band: Int) {
+  require 0 <= column < across, band >= 0
+  claim (band * across + column) / across == band and (band * across + column) % across == column
+}
+
+pub proof fn tiles_give_the_rounding(source: Index, tiles: [[u8]], model: Model, steps: Steps) {
+  require has_levels(model), source.grid.fits(model), source.has_tiles(tiles)
+  require are_tiles(tiles, model, steps, source.grid.tile_count())
+  claim is_rounding(source, model, steps)
+
+  prove every y in 0..model.height() + 1 {
+    every x in 0..model.width() + 1 { has_corner(source, model, steps, x, y) }
+  } by {
+    tile_gives_corner(source, tiles[source.grid.tile_number(x, y)], model, steps, x, y)
+  }
+}
+
+proof fn tile_gives_corner(
+  source: Index,
+  tile: [u8],
+  model: Model,
+  steps: Steps,
+  x: Position,
+  y: Position,
+) {
+  require has_levels(model), source.grid.fits(model), x <= model.width(), y <= model.height()
+
+  spec number = source.grid.tile_number(x, y)
+
+  require appears_at(source.bytes(), tile, source.head(number).origin()),
+    is_tile(tile, model, steps, number)
+
+  claim has_corner(source, model, steps, x, y)
+
+  number_gives_place(source.grid.tiles_across(), x / tile_side, y / tile_side)
+  unfold is_tile(tile, model, steps, number)
+  prove every sketch: Sketch {
+    if sketch.shows(model, steps, x / tile_side * tile_side, y / tile_side * tile_side)
+        and stores(tile, sketch, steps) {
+      has_corner(source, model, steps, x, y)
+    }
+  } by {
+    packing.stored_tile_is_found(tile, sketch, steps, source.bytes(), source.head(number))
+    sketch_gives_corner(source, sketch, model, steps, x, y)
+  }
+}
+
+proof fn sketch_gives_corner(
+  source: Index,
+  sketch: Sketch,
+  model: Model,
+  steps: Steps,
+  x: Position,
+  y: Position,
+) {
+  require has_levels(model), source.grid.fits(model), x <= model.width(), y <= model.height()
+
+  spec head = source.head(source.grid.tile_number(x, y))
+  spec window = head.window_in(source.bytes())
+  spec first_x = x / tile_side * tile_side
+  spec first_y = y / tile_side * tile_side
+
+  require sketch.shows(model, steps, first_x, first_y), reads_as(head, window, sketch, steps)
+
+  claim has_corner(source, model, steps, x, y)
+
+  unfold sketch.shows(model, steps, first_x, first_y)
+  unfold reads_as(head, window, sketch, steps)
+  prove sketch.shows_corner(model, steps, first_x, first_y, x % tile_side, y % tile_side)
+  prove source.level_at(x, y) == sketch.rounded(steps, x % tile_side, y % tile_side) by {
+    unfold source.level_at(x, y)
+  }
+
+  prove source.cover_at(x, y) == head.cover_in(window, sketch.rows) by {
+    unfold source.cover_at(x, y)
+  }
+
+  if source.cover_at(x, y) is some(found) {
+    cover.like_covers_agree(found, sketch.cover, x % tile_side, y % tile_side)
+  }
+
+  unfold source.terrain_at(x, y)
+}
+
+pub proof fn corner_is_rounded(source: Index, model: Model, steps: Steps, x: Int, y: Int) {
+  require is_rounding(source, model, steps), 0 <= x <= model.width(), 0 <= y <= model.height()
+  claim has_corner(source, model, steps, x, y)
+
+  unfold is_rounding(source, model, steps)
+}
+
+// The corners of a land cell aren't rounded, so they still have one level.
+pub proof fn rounding_holds_banks(source: Index, model: Model, steps: Steps) {
+  require is_rounding(source, model, steps)
+  claim source.is_readable() and source.holds_banks()
+
+  prove source.is_readable() by { unfold is_rounding(source, model, steps) }
+  prove every y in 0..model.height() {
+    every x in 0..model.width() { not source.leaks_at(x, y) }
+  } by {
+    cell_is_rounded(source, model, steps, x, y)
+    stream.flows_are_differences(model, x, y)
+    stream.cell_is_sound(model, x, y)
+    unfold model.ground_at(x, y)
+  }
+}
+
+pub proof fn cell_is_rounded(source: Index, model: Model, steps: Steps, x: Int, y: Int) {
+  require is_rounding(source, model, steps), model.has(x, y)
+  claim has_corner(source, model, steps, x, y) and has_corner(source, model, steps, x + 1, y)
+  claim has_corner(source, model, steps, x, y + 1)
+    and has_corner(source, model, steps, x + 1, y + 1)
+
+  unfold is_rounding(source, model, steps)
+}

@@ -8,6 +8,8 @@ pub module
 
 must only panic explicitly
 
+part laws
+
 import system
 import ./flow/grid { Grid }
 import ./flow/model
@@ -17,6 +19,7 @@ import ./format/codes
 import ./format/container { Container }
 import ./format/decoding
 import ./format/index { Index }
+import ./format/round_trip { is_packing }
 import ./format/unpacking
 import ./format/version_1/banks as version_1_banks
 import ./format/version_1/reading as version_1
@@ -36,7 +39,7 @@ pub type Damaged = codes.Damaged
 
 // Packs a model into bytes for `Packed.open`, or refuses it and names a cell that's at fault.
 pub fn compress(river: Model, steps: Steps) -> List<u8> fails Refusal {
-  claim if succeeds { river.is_watertight() }
+  claim if succeeds { river.is_watertight() and is_packing(result, river, steps) }
 
   // A watertight model is only refused if it's too large.
   claim succeeds
@@ -74,19 +77,37 @@ pub type Packed { grid: Grid, rounded_by: Steps, contents: Contents }
 
 type Contents = first(version_1.Index) | second(Index)
 
+spec fn Packed.is_rounding_of(self, river: Model, steps: Steps) -> Bool {
+  @contents is :second(tiles)
+    and round_trip.is_rounding(tiles, river, steps)
+    and @rounded_by == steps
+}
+
 // Tests the checksum, reads the directory, and checks that no water crosses a bank.
 pub fn Packed.open(bytes: [u8]) -> Packed fails Damaged {
+  claim if succeeds { container.has_checksum(bytes) }
+  claim every river: Model {
+    every steps: Steps {
+      if is_packing(bytes, river, steps) { succeeds and result.is_rounding_of(river, steps) }
+    }
+  }
+
   claim never panics
+  claim terminates
 
   file = Container.open(bytes)
   contents: Contents = match file.version {
-    :first => :first(version_1.Index.of(file))
-    :second => :second(Index.of(file))
-  }
-
-  match contents {
-    :first(tiles) => version_1_banks.check(tiles)
-    :second(tiles) => banks.check(tiles)
+    :first => {
+      tiles = version_1.Index.of(file)
+      version_1_banks.check(tiles)
+      :first(tiles)
+    }
+    :second => {
+      tiles = Index.of(file)
+      proof round_trip.any_model_is_found(file, tiles)
+      banks.check(tiles)
+      :second(tiles)
+    }
   }
 
   Packed { grid: file.grid, rounded_by: file.steps, contents }
@@ -108,6 +129,12 @@ pub OutsideGrid is Shown {
 // Returns the flows across a cell's four edges.
 pub inline fn Packed.current(self, cell: Cell) -> Current fails OutsideGrid | Damaged {
   claim if succeeds { result.balances() }
+
+  // No water crosses a bank, even in a forged file that `decompress` would refuse.
+  claim if succeeds and @contents is :second(tiles) and tiles.terrain_at(cell.x, cell.y) == :land {
+    result.is_still()
+  }
+
   claim never panics
 
   size = @grid
@@ -158,6 +185,9 @@ const bytes_per_row = 80
 pub fn Packed.decompress(self, limit: Size = system.default_decode_limit) -> Model
     fails Damaged | OverLimit {
   claim if succeeds { result.is_watertight() }
+  claim if succeeds and @contents is :second(tiles) { decoding.is_decoding(tiles, result) }
+  claim if @contents is :second(tiles) and tiles.is_readable() { succeeds or fails OverLimit }
+  claim (fails OverLimit) == ((@width() * bytes_per_cell + bytes_per_row) * @height() > limit)
   claim never panics
 
   size = @grid

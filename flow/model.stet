@@ -68,6 +68,10 @@ pub fn Model.has_right_shape(self) -> Bool {
 
 pub spec fn Model.has(self, x: Int, y: Int) -> Bool { 0 <= x < @width() and 0 <= y < @height() }
 
+pub spec fn Model.has_corner(self, corner: Corner) -> Bool {
+  0 <= corner.x <= @width() and 0 <= corner.y <= @height()
+}
+
 // Cells outside the grid count as land, so the rim is held as a bank is.
 pub spec fn Model.ground_at(self, x: Int, y: Int) -> Terrain {
   opaque

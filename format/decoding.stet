@@ -1,7 +1,10 @@
-// Says which model a file in the second format stands for, and proves that it's watertight.
+// Says which model a file in the second format stands for.
+
+part proofs/decoding
 
 import ../flow/grid { tile_side }
 import ../flow/model { Model, Terrain }
+import ../flow/stream { level_of }
 import ./index { Index }
 
 // Whether a model has the file's terrain, and its flows are the differences of the file's levels.
@@ -67,35 +70,4 @@ pub spec fn northward_at(source: Index, x: Int, y: Int) -> Int? {
   opaque
 
   (try source.level_at(x, y)) - (try source.level_at(x + 1, y))
-}
-
-pub proof fn cell_is_decoded(source: Index, model: Model, x: Int, y: Int) {
-  require is_decoding(source, model), 0 <= x < source.grid.width, 0 <= y < source.grid.height
-  claim source.grid.fits(model)
-  claim source.terrain_at(x, y) == model.terrain[y][x]
-  claim source.has_current(x, y, model.current_at(x, y))
-
-  prove source.grid.fits(model)
-
-  unfold is_terrain(source, model.terrain[y], y)
-  unfold is_eastward(source, model.eastward[y], y)
-  unfold is_northward(source, model.northward[y], y)
-  unfold is_northward(source, model.northward[y + 1], y + 1)
-  prove eastward_at(source, x, y) == model.eastward[y][x]
-  prove eastward_at(source, x + 1, y) == model.eastward[y][x + 1]
-  prove northward_at(source, x, y) == model.northward[y][x]
-  prove northward_at(source, x, y + 1) == model.northward[y + 1][x]
-}
-
-pub proof fn decoding_is_watertight(source: Index, model: Model) {
-  require is_decoding(source, model), source.holds_banks()
-  claim model.is_watertight()
-
-  cell_is_decoded(source, model, 0, 0)
-  prove every y in 0..model.height() {
-    every x in 0..model.width() { model.is_tight_at(x, y) }
-  } by {
-    cell_is_decoded(source, model, x, y)
-    prove not source.leaks_at(x, y)
-  }
 }

@@ -91,6 +91,13 @@ pub spec fn Index.is_readable(self) -> Bool {
   }
 }
 
+pub spec fn Index.has_corners_of(self, x: Int, y: Int) -> Bool {
+  @level_at(x, y) is not none
+    and @level_at(x + 1, y) is not none
+    and @level_at(x, y + 1) is not none
+    and @level_at(x + 1, y + 1) is not none
+}
+
 pub spec fn Index.has_current(self, x: Int, y: Int, current: Current) -> Bool {
   is_between(
     current,
@@ -134,7 +141,7 @@ pub inline fn Index.level(self, x: Position, y: Position) -> Level fails Damaged
 pub inline fn Index.current(self, x: Position, y: Position) -> Current fails Damaged {
   proved require x < @grid.width and y < @grid.height
   claim if succeeds { result.balances() and @has_current(x, y, result) }
-  claim if @is_readable() { succeeds }
+  claim if @has_corners_of(x, y) { succeeds }
 
   head = @heads[@grid.tile_number(x, y)]
   head.usual_current(@window(head), x % tile_side, y % tile_side) else @any_current(x, y)
@@ -143,7 +150,7 @@ pub inline fn Index.current(self, x: Position, y: Position) -> Current fails Dam
 fn Index.any_current(self, x: Position, y: Position) -> Current fails Damaged {
   proved require x < @grid.width and y < @grid.height
   claim if succeeds { result.balances() and @has_current(x, y, result) }
-  claim if @is_readable() { succeeds }
+  claim if @has_corners_of(x, y) { succeeds }
 
   current_between(@level(x, y), @level(x + 1, y), @level(x, y + 1), @level(x + 1, y + 1))
 }

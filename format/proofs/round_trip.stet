@@ -134,3 +134,17 @@ pub proof fn cell_is_rounded(source: Index, model: Model, steps: Steps, x: Int, 
 
   unfold is_rounding(source, model, steps)
 }
+
+pub proof fn any_model_is_found(file: Container, source: Index) {
+  require source.grid == file.grid, source.has_tiles(file.tile_list())
+  claim every model: Model {
+    every steps: Steps {
+      if is_container_of(file, model, steps) {
+        is_rounding(source, model, steps) and source.is_readable() and source.holds_banks()
+      }
+    }
+  } by {
+    tiles_give_the_rounding(source, file.tile_list(), model, steps)
+    rounding_holds_banks(source, model, steps)
+  }
+}

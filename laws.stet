@@ -1,0 +1,177 @@
+// What's proved about several calls together. Each law makes the calls that a user would.
+
+part of riverflow
+
+// Whatever `compress` writes can be opened, and decompressed if there's room. The result has the
+// same terrain and is watertight, and no flow is off by as much as its step.
+pub proof fn a_model_reads_back(river: Model, steps: Steps, limit: Size) {
+  claim if compress(river, steps) returns bytes {
+    Packed.open(bytes) returns packed
+      and (packed.width(), packed.height(), packed.steps())
+        == (river.width(), river.height(), steps)
+      and not (packed.decompress(limit) fails Damaged)
+      and if packed.decompress(limit) returns decoded {
+        decoded.is_watertight() and is_close(decoded, river, steps)
+      }
+  }
+
+  if compress(river, steps) returns bytes {
+    if Packed.open(bytes) returns packed {
+      prove packed.is_rounding_of(river, steps)
+      if packed.contents is :second(tiles) {
+        round_trip.rounding_holds_banks(tiles, river, steps)
+        if packed.decompress(limit) returns decoded {
+          decoding_is_close(tiles, decoded, river, steps)
+        }
+      }
+    }
+  }
+}
+
+spec fn is_close(decoded: Model, river: Model, steps: Steps) -> Bool {
+  river.has_right_shape()
+    and decoded.has_right_shape()
+    and (decoded.width(), decoded.height()) == (river.width(), river.height())
+    and every y in 0..river.height() {
+      every x in 0..river.width() {
+        decoded.terrain[y][x] == river.terrain[y][x]
+          and is_within(
+            decoded.current_at(x, y),
+            river.current_at(x, y),
+            step_for(river.terrain[y][x], steps),
+          )
+      }
+    }
+}
+
+spec fn step_for(terrain: Terrain, steps: Steps) -> Int {
+  match terrain {
+    :land => 1
+    :habitat => steps.habitat
+    :water => steps.water
+  }
+}
+
+spec fn is_within(found: Current, exact: Current, step: Int) -> Bool {
+  -step < found.west - exact.west < step
+    and -step < found.east - exact.east < step
+    and -step < found.south - exact.south < step
+    and -step < found.north - exact.north < step
+}
+
+// No discharge is off by a step, however long the cross-section is. From one piece of land or the
+// rim to another it's exact, so each side of an island carries what it did.
+pub proof fn a_discharge_is_kept(river: Model, steps: Steps, left: Corner, right: Corner) {
+  require river.has_corner(left), river.has_corner(right)
+
+  spec exact = discharge_in(river, left, right)
+  claim if compress(river, steps) returns bytes {
+    Packed.open(bytes) returns packed
+      and packed.discharge(left, right) returns found
+      and -steps.water < found - exact < steps.water
+      and (not both_touch(river, left, right, :habitat)
+        or -steps.habitat < found - exact < steps.habitat)
+      and (not both_touch(river, left, right, :land) or found == exact)
+  }
+
+  if compress(river, steps) returns bytes {
+    if Packed.open(bytes) returns packed {
+      prove packed.is_rounding_of(river, steps)
+      if packed.contents is :second(tiles) {
+        round_trip.corner_is_rounded(tiles, river, steps, left.x, left.y)
+        round_trip.corner_is_rounded(tiles, river, steps, right.x, right.y)
+      }
+    }
+  }
+}
+
+spec fn discharge_in(river: Model, left: Corner, right: Corner) -> Int {
+  stream.level_of(river, left.x, left.y) - stream.level_of(river, right.x, right.y)
+}
+
+spec fn both_touch(river: Model, left: Corner, right: Corner, terrain: Terrain) -> Bool {
+  river.touches(left.x, left.y, terrain) and river.touches(right.x, right.y, terrain)
+}
+
+// Across one edge, `discharge_in` is that edge's flow. So along any path it's the sum of the flows.
+pub proof fn a_discharge_is_the_flow_across(river: Model, x: Size, y: Size) {
+  require river.is_watertight(), river.has(x, y)
+
+  spec current = river.current_at(x, y)
+  claim discharge_in(river, Corner { x, y: y + 1 }, Corner { x, y }) == current.west
+  claim discharge_in(river, Corner { x: x + 1, y: y + 1 }, Corner { x: x + 1, y }) == current.east
+  claim discharge_in(river, Corner { x, y }, Corner { x: x + 1, y }) == current.south
+  claim discharge_in(river, Corner { x, y: y + 1 }, Corner { x: x + 1, y: y + 1 }) == current.north
+
+  stream.flows_are_differences(river, x, y)
+}
+
+// The rest are about any file in version 2, even a forged one.
+
+pub proof fn a_current_is_the_decoded_one(packed: Packed, limit: Size, cell: Cell) {
+  require packed.contents is :second(_)
+  claim if packed.decompress(limit) returns decoded and decoded.has(cell.x, cell.y) {
+    packed.current(cell) == decoded.current_at(cell.x, cell.y)
+  }
+
+  if packed.contents is :second(tiles) and packed.decompress(limit) returns decoded {
+    decoding.cell_is_decoded(tiles, decoded, 0, 0)
+    if decoded.has(cell.x, cell.y) { decoding.cell_is_decoded(tiles, decoded, cell.x, cell.y) }
+  }
+}
+
+pub proof fn a_discharge_is_the_decoded_one(
+  packed: Packed,
+  limit: Size,
+  left: Corner,
+  right: Corner,
+) {
+  require packed.contents is :second(_)
+  claim if packed.decompress(limit) returns decoded
+      and decoded.has_corner(left)
+      and decoded.has_corner(right) {
+    packed.discharge(left, right) == discharge_in(decoded, left, right)
+  }
+
+  if packed.contents is :second(tiles) and packed.decompress(limit) returns decoded {
+    decoding.level_is_decoded(tiles, decoded, left.x, left.y)
+    decoding.level_is_decoded(tiles, decoded, right.x, right.y)
+  }
+}
+
+proof fn decoding_is_close(tiles: Index, decoded: Model, river: Model, steps: Steps) {
+  require round_trip.is_rounding(tiles, river, steps), decoding.is_decoding(tiles, decoded)
+  claim is_close(decoded, river, steps)
+
+  decoding.cell_is_decoded(tiles, decoded, 0, 0)
+  prove every y in 0..river.height() {
+    every x in 0..river.width() {
+      decoded.terrain[y][x] == river.terrain[y][x]
+        and is_within(
+          decoded.current_at(x, y),
+          river.current_at(x, y),
+          step_for(river.terrain[y][x], steps),
+        )
+    }
+  } by {
+    cell_is_close(tiles, decoded, river, steps, x, y)
+  }
+}
+
+proof fn cell_is_close(tiles: Index, decoded: Model, river: Model, steps: Steps, x: Int, y: Int) {
+  require round_trip.is_rounding(tiles, river, steps), decoding.is_decoding(tiles, decoded)
+  require tiles.grid.fits(decoded), river.has(x, y)
+
+  spec step = step_for(river.terrain[y][x], steps)
+  claim decoded.terrain[y][x] == river.terrain[y][x]
+  claim is_within(decoded.current_at(x, y), river.current_at(x, y), step)
+
+  decoding.cell_is_decoded(tiles, decoded, x, y)
+  round_trip.cell_is_rounded(tiles, river, steps, x, y)
+  stream.flows_are_differences(river, x, y)
+  prove river.ground_at(x, y) == river.terrain[y][x]
+  prove stream.step_at(river, steps, x, y) <= step
+  prove stream.step_at(river, steps, x + 1, y) <= step
+  prove stream.step_at(river, steps, x, y + 1) <= step
+  prove stream.step_at(river, steps, x + 1, y + 1) <= step
+}

@@ -37,7 +37,7 @@ pub inline fn with_bit(bits: u16, x: Offset, is_set: Bool) -> u16 {
 
 pub inline fn first_bit(bits: u16) -> Offset {
   require bits != 0
-  claim has_bit(bits, result)
+  claim has_bit(bits, result) and every at in 0..result { not has_bit(bits, at) }
 
   bits.trailing_zeros()
 }

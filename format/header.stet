@@ -80,9 +80,10 @@ pub spec fn Header.starts_wide(self, exact_count: Int, bytes: [u8]) -> Bool {
 
 // Starts a tile, in place of whatever `out` held.
 pub inline fn Header.write(self, exact: [Level], edit out: List<u8>) {
+  proved require exact.size <= 255
   claim @is_stored_in(exact, out)
 
-  exact_count = u8.of(exact.size) else panic("a tile has room for fewer than 256 pieces of land")
+  exact_count = u8(exact.size)
   out.clear()
   if @is_small() and exact.all(level => fits(level, 4)) {
     out.extend(@narrow_bytes(exact_count))

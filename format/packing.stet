@@ -11,7 +11,7 @@ import ./header { Header }
 import ./misses {
   Miss, Misses, Width, code_of, codes_fit, codes_move, has_codes, one_code, write_codes,
 }
-import ./sketch { Sketch }
+import ./sketch { Sketch, is_spare }
 import ./surface { Surface, fit }
 import ./tiles { Head, window_size }
 
@@ -82,12 +82,25 @@ const dry_header = Header { width: 0, unit: 1, base: 0, surface: surface.flat }
 
 // Replaces `out` with any other tile.
 pub simd fn Packer.write(edit self, edit out: List<u8>, sketch: Sketch) {
+  proved require sketch.has_spare_corner()
   claim 0 < out.size <= window_size and stores(out, sketch, @steps) and @steps == old @steps
 
   water = round_water(@roundings, proof_only(@steps), sketch, edit @counts, edit @misses)
   spec of_water = @misses
   list_exact_levels(sketch, water.least, edit @exact, edit @misses)
   base = water.least - @exact.size
+  prove base <= @misses[0][0] <= water.most by {
+    unfold water.gives(of_water, sketch, @steps)
+    prove lists_row(
+      @exact.reversed(),
+      water.least,
+      sketch.levels[0],
+      sketch.held[0],
+      of_water[0],
+      @misses[0],
+    )
+  }
+
   header = Header {
     width: width_for(water.most - base),
     unit: water.unit,
@@ -306,10 +319,13 @@ inline fn list_exact_levels(
   edit exact: List<Level>,
   edit misses: Misses,
 ) {
+  proved require sketch.has_spare_corner()
+  claim exact.size <= 255
   claim lists_rows(exact.reversed(), least, sketch, sketch.rows, old misses, misses)
 
   exact.clear()
   for y in 0..sketch.rows {
+    invariant exact.size <= tile_side * y - Int(y > 1 and sketch.rows == tile_side)
     invariant lists_rows(exact, least, sketch, y, old misses, misses)
     invariant every row in y..tile_side { misses[row] == (old misses)[row] }
 
@@ -317,6 +333,16 @@ inline fn list_exact_levels(
   }
 
   exact.reverse()
+}
+
+// How many of the waiting corners before `end` may each need another exact level.
+spec fn needy_count(levels: [Amount; tile_side], held: u16, waiting: u16, end: Int) -> Int {
+  decreases end
+  claim result >= 0
+
+  if not (0 < end <= tile_side) { return 0 }
+  needy_count(levels, held, waiting, end - 1)
+    + Int(has_bit(waiting, end - 1) and not is_spare(levels, held, end - 1))
 }
 
 inline fn list_row(
@@ -328,9 +354,18 @@ inline fn list_row(
 ) {
   claim (old exact).is_prefix_of(exact)
     and lists_row(exact, least, levels, held, old misses, misses)
+  claim exact.size
+    <= old exact.size + tile_side - Int(is_spare(levels, held, 1) or is_spare(levels, held, 2))
 
+  proof spare_corners_are_not_counted(levels, held, tile_side)
   var waiting = held
   while waiting != 0 {
+    invariant exact.size + needy_count(levels, held, waiting, tile_side)
+      <= old exact.size + needy_count(levels, held, held, tile_side)
+    invariant every x in 1..tile_side {
+      not (has_bit(waiting, x) and is_spare(levels, held, x)) or has_bit(waiting, x - 1)
+    }
+
     invariant (old exact).is_prefix_of(exact)
     invariant every x in 0..tile_side { has_bit(held, x) or not has_bit(waiting, x) }
     invariant every x in 0..tile_side {
@@ -347,7 +382,9 @@ inline fn list_row(
       exact.size - 1
     }
 
+    spec before = waiting
     waiting = settle(levels, waiting, level, least - 1 - number, edit misses)
+    proof fewer_are_waiting(levels, held, before, waiting, first_bit(before), tile_side)
   }
 }
 
@@ -381,8 +418,9 @@ inline fn settle(
 }
 
 inline fn width_for(last_code: Int) -> Width {
+  proved require last_code >= 0
   claim last_code < 1 << result
 
-  width = (u64.of(last_code) else panic("a tile has at least one corner")).bit_width()
+  width = u64(last_code).bit_width()
   if width > 56 { 64 } else { width }
 }

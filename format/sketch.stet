@@ -65,6 +65,17 @@ pub spec fn Sketch.shows_corner(
       or @rounded(steps, x, y) == rounded_level(model, steps, first_x + x, first_y + y))
 }
 
+// A tile has 256 corners but room for 255 exact levels, so one corner has to need none. A land cell
+// has one level, so in a watertight model the second or third corner of row 1 will do.
+pub inline fn Sketch.has_spare_corner(self) -> Bool {
+  @rows < tile_side or is_spare(@levels[1], @held[1], 1) or is_spare(@levels[1], @held[1], 2)
+}
+
+// Whether a corner needs no exact level, or shares that of the corner to its west.
+pub inline fn is_spare(levels: [Amount; tile_side], held: u16, x: Offset) -> Bool {
+  not has_bit(held, x) or (x > 0 and has_bit(held, x - 1) and levels[x - 1] == levels[x])
+}
+
 pub spec fn Sketch.is_dry(self, level: Int) -> Bool {
   @cover == all_land and every y in 0..tile_side {
     every x in 0..tile_side { has_bit(@held[y], x) and @levels[y][x] == level }

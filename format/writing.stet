@@ -10,7 +10,10 @@ import ./container { Batch, all_tiles }
 import ./cover { all_land }
 import ./packing { Packer, stores, write_dry }
 import ./round_trip { are_tiles, band_start, is_packing, is_tile }
-import ./sketch { Sketch, cell_rows, is_level, is_sound_at, is_sound_row, survey_shows_the_tile }
+import ./sketch {
+  Sketch, cell_rows, is_level, is_sound_at, is_sound_row, land_leaves_a_spare_corner,
+  survey_shows_the_tile,
+}
 import ./survey { Unsound, amount, check_still, find_dry_tiles, have_climbed, is_still }
 import ./tiles { window_size }
 
@@ -283,6 +286,8 @@ inline fn write_wet_tiles(
   for at, sketch in sketches {
     invariant packer.steps == steps and has_gained(old batch, batch, model, steps, start, at)
 
+    proof land_leaves_a_spare_corner(sketch, model, first.x + at * tile_side, first.y)
+    if not sketch.has_spare_corner() { fail Unsound {} }
     packer.write(edit tile, sketch)
     prove is_tile(tile, model, steps, start + at) by {
       survey_shows_the_tile(sketch, model, steps, first.x + at * tile_side, first.y)

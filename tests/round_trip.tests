@@ -146,3 +146,19 @@ test "a caller can limit the memory that a model takes" {
   expect packed.decompress(limit: 4200) succeeds
   expect packed.decompress(limit: 4199) fails OverLimit { needed: 4200, limit: 4199 }
 }
+
+test "a tile that's crowded with rocks, each at its own level, reads back" {
+  (spacing, scale) = (each(2, 3), each(1001, max_flow / 2))
+  var rng = random.new(5)
+  var levels = List.filled_by(34, _ => List.filled_by(34, _ => rng.below(scale)))
+  var terrain = List.filled(33, List.filled(33, Terrain.water))
+  for y in 1..33 by spacing {
+    for x in 1..33 by spacing {
+      (terrain[y][x], terrain[y - 1][x]) = (:land, :habitat)
+      for corner in 1..4 { levels[y + corner / 2][x + corner % 2] = levels[y][x] }
+    }
+  }
+
+  (model, steps) = (plain.model_of(terrain, levels), Steps { water: 3, habitat: 1 })
+  expect round_trip(model, steps) == plain.rounded(model, steps)
+}

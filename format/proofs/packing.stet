@@ -210,3 +210,32 @@ pub proof fn stored_tile_is_found(
 
   unfold stores(tile, sketch, steps)
 }
+
+proof fn spare_corners_are_not_counted(levels: [Amount; tile_side], held: u16, end: Int) {
+  require 0 <= end <= tile_side
+  decreases end
+  claim needy_count(levels, held, held, end)
+    <= end - Int((end > 1 and is_spare(levels, held, 1)) or (end > 2 and is_spare(levels, held, 2)))
+
+  if end > 0 { spare_corners_are_not_counted(levels, held, end - 1) }
+}
+
+proof fn fewer_are_waiting(
+  levels: [Amount; tile_side],
+  held: u16,
+  before: u16,
+  after: u16,
+  settled: Offset,
+  end: Int,
+) {
+  require every x in 0..tile_side { has_bit(before, x) or not has_bit(after, x) }
+  require has_bit(before, settled), not has_bit(after, settled), not is_spare(levels, held, settled)
+  require 0 <= end <= tile_side
+  decreases end
+  claim needy_count(levels, held, after, end) + Int(settled < end)
+    <= needy_count(levels, held, before, end)
+
+  if end > 0 {
+    fewer_are_waiting(levels, held, before, after, settled, end - 1)
+  }
+}

@@ -42,12 +42,20 @@ pub fn compress(river: Model, steps: Steps) -> List<u8> fails Refusal {
   claim if succeeds { river.is_watertight() and is_packing(result, river, steps) }
 
   // A watertight model is only refused if it's too large.
-  claim succeeds
-    == (stream.is_acceptable(river) and river.width() < 1 << 32 and river.height() < 1 << 32)
+  claim succeeds == (has_usable_shape(river) and stream.is_acceptable(river))
 
   // Nobody is sent to mend a cell that has nothing wrong with it.
-  claim if fails :unbalanced(cell, _) { river.is_unbalanced_at(cell) }
-  claim if fails :crosses_bank(cell) { river.floods(cell) }
+  claim if fails :unbalanced(cell, surplus) {
+    river.is_unbalanced_at(cell)
+      and river.has_surplus(cell, surplus)
+      and river.is_sound_before(cell)
+  }
+
+  claim if fails :crosses_bank(cell) { river.floods(cell) and river.is_sound_before(cell) }
+
+  // Neither of the other refusals stands in for those.
+  claim (fails :wrong_shape) == not has_usable_shape(river)
+  claim if fails :too_large(cell) { river.has_large_flow(cell) or river.has_sound_cells() }
 
   if not river.has_right_shape() { fail :wrong_shape }
   width = grid.Extent.of(river.width()) else fail :wrong_shape
@@ -57,6 +65,10 @@ pub fn compress(river: Model, steps: Steps) -> List<u8> fails Refusal {
     stream.validate_levels(river)
     checks_disagree()
   }
+}
+
+spec fn has_usable_shape(river: Model) -> Bool {
+  river.has_right_shape() and river.width() < 1 << 32 and river.height() < 1 << 32
 }
 
 // No caller can meet this condition, so it's proved that the plain checks find a fault whenever the

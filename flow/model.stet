@@ -140,11 +140,43 @@ pub spec fn Model.has_sound_cells(self) -> Bool {
   }
 }
 
+// Whether a cell's inflow is that much more than its outflow.
+pub spec fn Model.has_surplus(self, cell: Cell, surplus: Int) -> Bool {
+  if not (@has_right_shape() and @has(cell.x, cell.y)) { return false }
+  current = @current_at(cell.x, cell.y)
+  current.west + current.south == current.east + current.north + surplus
+}
+
+pub spec fn Model.has_large_flow(self, cell: Cell) -> Bool {
+  if not (@has_right_shape() and @has(cell.x, cell.y)) { return false }
+  current = @current_at(cell.x, cell.y)
+  not (is_small(current.west)
+    and is_small(current.east)
+    and is_small(current.south)
+    and is_small(current.north))
+}
+
+// Whether nothing is wrong in the rows to a cell's south, or to its west in its own row.
+pub spec fn Model.is_sound_before(self, cell: Cell) -> Bool {
+  opaque
+
+  @has_right_shape() and @has(cell.x, cell.y) and every y in 0..cell.y + 1 {
+    every x in 0..(if y < cell.y { @width() } else { cell.x }) {
+      is_sound(@terrain[y][x], @current_at(x, y))
+    }
+  }
+}
+
 // Refuses the model at the first cell that's at fault.
 pub fn Model.validate(self) fails Refusal {
   claim succeeds == @has_sound_cells()
-  claim if fails :unbalanced(cell, _) { @is_unbalanced_at(cell) }
-  claim if fails :crosses_bank(cell) { @floods(cell) }
+  claim if fails :unbalanced(cell, surplus) {
+    @is_unbalanced_at(cell) and @has_surplus(cell, surplus) and @is_sound_before(cell)
+  }
+
+  claim if fails :crosses_bank(cell) { @floods(cell) and @is_sound_before(cell) }
+  claim if fails :too_large(cell) { @has_large_flow(cell) }
+  claim if fails :wrong_shape { not @has_right_shape() }
 
   if not @has_right_shape() { fail :wrong_shape }
   for y, row in @terrain {

@@ -60,6 +60,19 @@ simd fn check_band(source: Index, y: Position) fails Damaged {
 // The levels along one side of a tile's row of cells. The last is from the next tile.
 type Side = [Level; tile_side + 1]
 
+spec fn is_side(source: Index, x: Int, y: Int, side: Side) -> Bool {
+  every at in x..min(x + tile_side, source.grid.width) + 1 {
+    source.level_at(at, y) == side[at - x]
+  }
+}
+
+// One row's north side is the next one's south side, so it's kept. At first, y is -1.
+data LastRead { y: Int, side: Side }
+
+spec fn LastRead.is_right(self, source: Index, x: Int) -> Bool {
+  @y < 0 or is_side(source, x, @y, @side)
+}
+
 inline fn check_tile(source: Index, tile: Tile) fails Damaged {
   proved require tile.grid == source.grid and tile.is_aligned()
   claim if succeeds { source.has_no_first_leak(tile) }
@@ -67,18 +80,22 @@ inline fn check_tile(source: Index, tile: Tile) fails Damaged {
 
   cover = source.cover(tile)
   proof unfold source.has_cover(tile.x, tile.y, cover)
+  var last = LastRead { y: -1, side: [0; tile_side + 1] }
   for y in 0..min(source.grid.height - tile.y, tile_side) {
+    invariant last.is_right(source, tile.x)
     invariant every row in tile.y..tile.y + y {
       every x in tile.x..tile.x + tile_side { not source.leaks_at(x, row) }
     }
 
-    check_row(source, tile.x, tile.y + y, cover.land[y])
+    check_row(source, tile.x, tile.y + y, cover.land[y], edit last)
   }
 }
 
-inline fn check_row(source: Index, x: Position, y: Position, land: u16) fails Damaged {
+inline fn check_row(source: Index, x: Position, y: Position, land: u16, edit last: LastRead)
+    fails Damaged {
   spec count = min(source.grid.width - x, tile_side)
   proved require x <= source.grid.width and y < source.grid.height and x % tile_side == 0
+  proved require last.is_right(source, x)
   proved require every at in 0..count {
     has_bit(land, at) == (source.terrain_at(x + at, y) == :land)
   }
@@ -88,6 +105,7 @@ inline fn check_row(source: Index, x: Position, y: Position, land: u16) fails Da
   }
 
   claim if source.is_readable() and source.holds_banks() { succeeds }
+  claim if succeeds { last.is_right(source, x) }
 
   in_grid = land & u16((1 << min(source.grid.width - x, tile_side)) - 1)
   prove every at in 0..tile_side { has_bit(in_grid, at) == (at < count and has_bit(land, at)) }
@@ -99,7 +117,9 @@ inline fn check_row(source: Index, x: Position, y: Position, land: u16) fails Da
     return
   }
 
-  (south, north) = (read_side(source, x, y), read_side(source, x, y + 1))
+  south = if last.y == y { last.side } else { read_side(source, x, y) }
+  north = read_side(source, x, y + 1)
+  last = LastRead { y: y + 1, side: north }
   prove every at in 0..tile_side {
     source.leaks_at(x + at, y) == leaks_at(in_grid, south, north, at)
   }
@@ -109,12 +129,7 @@ inline fn check_row(source: Index, x: Position, y: Position, land: u16) fails Da
 
 inline fn read_side(source: Index, x: Position, y: Position) -> Side fails Damaged {
   proved require x <= source.grid.width and y <= source.grid.height and x % tile_side == 0
-  claim if succeeds {
-    every at in x..min(x + tile_side, source.grid.width) + 1 {
-      source.level_at(at, y) == result[at - x]
-    }
-  }
-
+  claim if succeeds { is_side(source, x, y, result) }
   claim if source.is_readable() { succeeds }
 
   var side: Side = [0; tile_side + 1]

@@ -7,15 +7,25 @@ import ../examples/meander { Meander }
 const steps = Steps { water: 100, habitat: 10 }
 
 fn main() {
-  check(Meander { width: 4000, height: 1000, breadth: 400, discharge: 4_000_037 })
-  check(Meander { width: 8000, height: 2000, breadth: 550, discharge: 5_500_003, roughness: 300 })
-  check(Meander { width: 200_000, height: 12, breadth: 8, discharge: 80_021 })
-  check(Meander { width: 3, height: 200_000, breadth: 150_000, discharge: 900_000_000_007 })
+  check(Meander { width: 4000, height: 1000, breadth: 400, discharge: 4_000_037 }, 950_000)
+  check(
+    Meander { width: 8000, height: 2000, breadth: 550, discharge: 5_500_003, roughness: 300 },
+    3_200_000,
+  )
+  check(Meander { width: 200_000, height: 12, breadth: 8, discharge: 80_021 }, 4_400_000)
+  check(
+    Meander { width: 3, height: 200_000, breadth: 150_000, discharge: 900_000_000_007 },
+    5_000_000,
+  )
 }
 
-fn check(river: Meander) {
+// A poor prediction would pass every proof, so each size has a limit, about 5% over what it is.
+fn check(river: Meander, most_bytes: Size) {
   model = river.model()
-  packed = Packed.open(riverflow.compress(model, steps))
+  bytes = riverflow.compress(model, steps)
+  if bytes.size > most_bytes { panic("it takes {bytes.size} bytes") }
+  if bytes != riverflow.compress(model, steps) { panic("a second run gave other bytes") }
+  packed = Packed.open(bytes)
   decoded = packed.decompress()
   if decoded.terrain != model.terrain { panic("the terrain changed") }
   for y in 0..river.height {

@@ -1,9 +1,10 @@
-import riverflow { Packed, Steps }
+import riverflow { Packed, Steps, Terrain }
 import cursor/low_bits { Writer }
 import ../flow/grid { Grid }
 import ../format/container { Batch, Version }
 import ../format/packing
 import ../format/version_1/writer
+import ./plain
 
 fn dry_tile(version: Version, level: Int) -> List<u8> {
   var bits = Writer.new(), bytes = List<u8>()
@@ -40,4 +41,16 @@ test "land that has two levels is refused, wherever they meet" {
       ) fails :malformed
     }
   }
+}
+
+// The tests' writer doesn't check a model, so it can forge a leak where four tiles meet.
+test "a rock in version 1 is refused if any one of its corners is higher" {
+  (x, y) = (each(15, 31), each(15, 31))
+  steps = Steps { water: 10, habitat: 10 }
+  var terrain = List.filled(32, List.filled(32, Terrain.water))
+  var levels = List.filled(33, List.filled(33, 0))
+  terrain[y][x] = :land
+  expect Packed.open(writer.compress(plain.model_of(terrain, levels), steps)) succeeds
+  levels[y + each(0, 1)][x + each(0, 1)] = 1
+  expect Packed.open(writer.compress(plain.model_of(terrain, levels), steps)) fails :malformed
 }

@@ -1,7 +1,6 @@
-// Checks that no water crosses a bank in a file in the first format, as it's opened. A tile gives a
-// land cell's corners one level, but only those of them that it holds.
+// Checks that no water crosses a bank in a file in the first format, as it's opened.
 
-import ../../flow/grid { Tile, tile_side }
+import ../../flow/grid { Marks, Tile, has_bit, tile_side }
 import ../../flow/model { Corner }
 import ../../flow/stream { Level, Levels }
 import ../codes { Damaged }
@@ -23,17 +22,13 @@ pub fn check(source: Index) fails Damaged {
 fn check_tile(source: Index, tile: Tile) fails Damaged {
   proved require tile.grid == source.grid
 
-  columns = min(tile.grid.width - tile.x, tile_side)
-  rows = min(tile.grid.height - tile.y, tile_side)
+  land = land_of(source, tile)
+  if land.all(row => row == 0) { return }
 
-  // A cell's terrain comes from the tile that has its northwest corner, as it does in `decompress`.
-  grounds = [source.ground(tile), source.ground(Tile { ..tile, y: tile.y + rows })]
-  if grounds.all(around => around.land.all(row => row == 0)) { return }
-
-  block = read_block(source, tile)
-  for y in 0..rows {
-    for x in 0..columns {
-      if grounds[(y + 1) / tile_side].terrain(x, (y + 1) % tile_side) is not :land { continue }
+  block = read_block(source, tile, with_east: land.any(row => has_bit(row, tile_side - 1)))
+  for y, row in land {
+    for x in 0..tile_side {
+      if not has_bit(row, x) { continue }
       level = level_in(block, x, y)
       is_flat = level_in(block, x + 1, y) == level
         and level_in(block, x, y + 1) == level
@@ -43,17 +38,32 @@ fn check_tile(source: Index, tile: Tile) fails Damaged {
   }
 }
 
-// The levels of a tile, and of those to its east, north and northeast.
+// A cell's terrain comes from the tile that has its northwest corner, as it does in `decompress`.
+fn land_of(source: Index, tile: Tile) -> Marks fails Damaged {
+  proved require tile.grid == source.grid
+
+  in_grid = u16((1 << min(tile.grid.width - tile.x, tile_side)) - 1)
+  rows = min(tile.grid.height - tile.y, tile_side)
+  grounds = [source.ground(tile), source.ground(Tile { ..tile, y: tile.y + rows })]
+  var land: Marks = [0; tile_side]
+  for y in 0..rows {
+    land[y] = u16.wrap(grounds[(y + 1) / tile_side].land[(y + 1) % tile_side] >> 1) & in_grid
+  }
+
+  land
+}
+
+// The levels of a tile, of the one to its east, and of the first row of those to their north.
 type Block = [[Levels; 2]; 2]
 
-fn read_block(source: Index, first: Tile) -> Block fails Damaged {
+fn read_block(source: Index, first: Tile, with_east: Bool) -> Block fails Damaged {
   var block: Block = [[[[0; tile_side]; tile_side]; 2]; 2]
   for north in 0..2 {
-    for east in 0..2 {
+    for east in 0..1 + Int(with_east) {
       corner = Corner { x: first.x + east * tile_side, y: first.y + north * tile_side }
       if not source.grid.has(corner) { continue }
       tile = source.grid.tile_of(corner)
-      _ = read_tile(source, tile, tile.rows(), edit block[north][east])
+      _ = read_tile(source, tile, if north == 0 { tile.rows() } else { 1 }, edit block[north][east])
     }
   }
 

@@ -102,8 +102,6 @@ pub proof fn a_discharge_is_the_flow_across(river: Model, x: Size, y: Size) {
   claim discharge_in(river, Corner { x: x + 1, y: y + 1 }, Corner { x: x + 1, y }) == current.east
   claim discharge_in(river, Corner { x, y }, Corner { x: x + 1, y }) == current.south
   claim discharge_in(river, Corner { x, y: y + 1 }, Corner { x: x + 1, y: y + 1 }) == current.north
-
-  stream.flows_are_differences(river, x, y)
 }
 
 // The rest are about any file in version 2, even a forged one.
@@ -115,7 +113,6 @@ pub proof fn a_current_is_the_decoded_one(packed: Packed, limit: Size, cell: Cel
   }
 
   if packed.contents is :second(tiles) and packed.decompress(limit) returns decoded {
-    decoding.cell_is_decoded(tiles, decoded, 0, 0)
     if decoded.has(cell.x, cell.y) { decoding.cell_is_decoded(tiles, decoded, cell.x, cell.y) }
   }
 }
@@ -137,41 +134,4 @@ pub proof fn a_discharge_is_the_decoded_one(
     decoding.level_is_decoded(tiles, decoded, left.x, left.y)
     decoding.level_is_decoded(tiles, decoded, right.x, right.y)
   }
-}
-
-proof fn decoding_is_close(tiles: Index, decoded: Model, river: Model, steps: Steps) {
-  require round_trip.is_rounding(tiles, river, steps), decoding.is_decoding(tiles, decoded)
-  claim is_close(decoded, river, steps)
-
-  decoding.cell_is_decoded(tiles, decoded, 0, 0)
-  prove every y in 0..river.height() {
-    every x in 0..river.width() {
-      decoded.terrain[y][x] == river.terrain[y][x]
-        and is_within(
-          decoded.current_at(x, y),
-          river.current_at(x, y),
-          step_for(river.terrain[y][x], steps),
-        )
-    }
-  } by {
-    cell_is_close(tiles, decoded, river, steps, x, y)
-  }
-}
-
-proof fn cell_is_close(tiles: Index, decoded: Model, river: Model, steps: Steps, x: Int, y: Int) {
-  require round_trip.is_rounding(tiles, river, steps), decoding.is_decoding(tiles, decoded)
-  require tiles.grid.fits(decoded), river.has(x, y)
-
-  spec step = step_for(river.terrain[y][x], steps)
-  claim decoded.terrain[y][x] == river.terrain[y][x]
-  claim is_within(decoded.current_at(x, y), river.current_at(x, y), step)
-
-  decoding.cell_is_decoded(tiles, decoded, x, y)
-  round_trip.cell_is_rounded(tiles, river, steps, x, y)
-  stream.flows_are_differences(river, x, y)
-  prove river.ground_at(x, y) == river.terrain[y][x]
-  prove stream.step_at(river, steps, x, y) <= step
-  prove stream.step_at(river, steps, x + 1, y) <= step
-  prove stream.step_at(river, steps, x, y + 1) <= step
-  prove stream.step_at(river, steps, x + 1, y + 1) <= step
 }

@@ -8,7 +8,7 @@ pub module
 
 must only panic explicitly
 
-part laws
+part laws, proofs/closeness
 
 import system
 import ./flow/grid { Grid }
@@ -85,6 +85,7 @@ pub type Packed { grid: Grid, rounded_by: Steps, contents: Contents }
     :first(tiles) => tiles.grid
     :second(tiles) => tiles.grid
   }
+  // No water crosses a bank, so neither a query nor `decompress` has to check that.
   claim @contents is not :second(tiles) or tiles.holds_banks()
 
 type Contents = first(version_1.Index) | second(Index)

@@ -2,7 +2,7 @@
 
 part proofs/rounding
 
-import ./model { is_in_range, max_flow }
+import ./model { is_in_range }
 import ./grid { Marks, Offset, Span, has_bit, tile_side }
 import ./stream { Amount, Amounts, Level, Levels, Step, Steps, in_steps, nearest_steps }
 
@@ -169,7 +169,6 @@ inline fn Scale.count_quickly(
     spec spread_before = spread
     spec before = counts
     for x in 0..tile_side {
-      invariant every row in 0..tile_side { row == y or counts[row] == before[row] }
       invariant every at in x..tile_side { counts[y][at] == before[y][at] }
       invariant every at in 0..tile_side { not is_near(spread[at]) or is_near(spread_before[at]) }
       invariant every at in 0..x {
@@ -197,11 +196,9 @@ inline fn Scale.count_quickly(
       every at in 0..x { is_near(spread[at]) }
     }
 
-    proof both_are_near(all_bits, spread[x])
     all_bits |= spread[x]
   }
 
-  proof unfold is_near(all_bits)
   0 <= all_bits < quick_limit
 }
 
@@ -232,6 +229,5 @@ inline fn Rounding.divide(self, level: Amount, is_habitat: Bool) -> Level {
 
   scale = if is_habitat { @habitat } else { @water }
   steps = in_steps(level, scale.step)
-  proof fewer_units_fit(steps, scale.units, scale.step)
   steps * scale.units
 }

@@ -67,7 +67,7 @@ pub spec fn nearest_steps(level: Int, step: Int) -> Int {
 pub inline fn in_steps(value: Int, step: Step) -> Int {
   require -16 * max_flow <= value <= 16 * max_flow
   claim -step < 2 * (result * step - value) <= step
-  claim result == nearest_steps(value, step) by { only_one_is_nearest(value, step, result) }
+  claim result == nearest_steps(value, step)
 
   (value + step / 2).floor_div(step)
 }
@@ -131,8 +131,6 @@ pub fn validate_levels(model: Model) fails Refusal {
 
   west_rim = west_rim_levels(model)
   for band in 0..model.height() / tile_side + 1 {
-    invariant are_small(model, model.width() + 1, 0, band * tile_side)
-
     validate_band(model, band * tile_side, west_rim[band * tile_side])
   }
 }
@@ -155,15 +153,10 @@ fn validate_band(model: Model, first_y: Size, first_level: Level) fails Refusal 
 
   var levels = row_levels(model, first_y, first_level)
   for column in 0..model.width() / tile_side + 1 {
-    invariant levels.size == model.width() + 1
     invariant are_small(model, column * tile_side, first_y, first_y + tile_side)
-    invariant every x in column * tile_side..levels.size {
-      levels[x] == level_of(model, x, first_y)
-    }
 
     (first_x, end_x) = (column * tile_side, min((column + 1) * tile_side, levels.size))
     for y in first_y..min(first_y + tile_side - 1, model.height()) {
-      invariant levels.size == model.width() + 1
       invariant every row in first_y..y + 1 {
         every x in first_x..end_x { is_small(level_of(model, x, row)) }
       }
@@ -173,13 +166,8 @@ fn validate_band(model: Model, first_y: Size, first_level: Level) fails Refusal 
       }
 
       for x in first_x..end_x {
-        invariant levels.size == model.width() + 1
         invariant every at in first_x..x {
           levels[at] == level_of(model, at, y + 1) and is_small(levels[at])
-        }
-
-        invariant every at in x..levels.size {
-          levels[at] == level_of(model, at, if at < end_x { y } else { first_y })
         }
 
         levels[x] = north_of(model, x, y, levels[x])
@@ -211,12 +199,7 @@ fn west_rim_levels(model: Model) -> List<Level> fails Refusal {
   }
 
   var levels: List<Level> = [0]
-  for y in 0..model.height() {
-    invariant levels.size == y + 1
-    invariant every row, level in levels { level == level_of(model, 0, row) and is_small(level) }
-
-    levels.push(north_of(model, 0, y, levels[y]))
-  }
+  for y in 0..model.height() { levels.push(north_of(model, 0, y, levels[y])) }
 
   levels
 }
@@ -232,10 +215,6 @@ fn row_levels(model: Model, y: Size, first: Level) -> List<Level> fails Refusal 
 
   var levels: List<Level> = [first]
   for x, flow in model.northward[y] {
-    invariant levels.size == x + 1
-    invariant every at, level in levels { level == level_of(model, at, y) and is_small(level) }
-
-    proof level_to_the_east(model, x, y)
     levels.push(checked_level(levels[x].checked_sub(flow), Cell { x, y: max(y - 1, 0) }))
   }
 

@@ -32,11 +32,7 @@ fn check_bands(source: Index, first: Size, end: Size) fails Damaged {
   claim if succeeds { are_checked(source, first, end) }
   claim if source.is_readable() and source.holds_banks() { succeeds }
 
-  for band in first..end {
-    invariant every y in first * tile_side..band * tile_side { has_no_first_leak(source, y) }
-
-    check_band(source, band * tile_side)
-  }
+  for band in first..end { check_band(source, band * tile_side) }
 }
 
 simd fn check_band(source: Index, y: Position) fails Damaged {
@@ -79,10 +75,8 @@ inline fn check_tile(source: Index, tile: Tile) fails Damaged {
   claim if source.is_readable() and source.holds_banks() { succeeds }
 
   cover = source.cover(tile)
-  proof unfold source.has_cover(tile.x, tile.y, cover)
   var last = LastRead { y: -1, side: [0; tile_side + 1] }
   for y in 0..min(source.grid.height - tile.y, tile_side) {
-    invariant last.is_right(source, tile.x)
     invariant every row in tile.y..tile.y + y {
       every x in tile.x..tile.x + tile_side { not source.leaks_at(x, row) }
     }
@@ -109,13 +103,7 @@ inline fn check_row(source: Index, x: Position, y: Position, land: u16, edit las
 
   in_grid = land & u16((1 << min(source.grid.width - x, tile_side)) - 1)
   prove every at in 0..tile_side { has_bit(in_grid, at) == (at < count and has_bit(land, at)) }
-  if in_grid == 0 {
-    prove every at in 0..tile_side { not source.leaks_at(x + at, y) } by {
-      prove not has_bit(in_grid, at)
-    }
-
-    return
-  }
+  if in_grid == 0 { return }
 
   south = if last.y == y { last.side } else { read_side(source, x, y) }
   north = read_side(source, x, y + 1)

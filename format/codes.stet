@@ -65,13 +65,11 @@ pub inline fn write(edit writer: Writer, number: Unsigned, order: Order) {
       and writer.number_at(start, length) == code_word(number, order)
   }
 
-  proof unfold code_length(number, order)
   sum = number + (1 << order)
   width = u64(sum).bit_width() - 1
   zeros = width - order
   if zeros + 1 + width <= 32 {
     prove u64.wrap((2 * sum + 1) << zeros) % pow2(length) == code_word(number, order) by {
-      unfold code_word(number, order)
       top_bit_is_dropped(sum, width, zeros)
     }
 

@@ -16,7 +16,7 @@ import crc
 import ../flow/grid { Extent, Grid }
 import ../flow/stream { Step, Steps }
 import ./codes { Damaged }
-import ./directory { Run, TileSize, count_of, size_of }
+import ./directory { Run, count_of, size_of }
 
 const magic = "RFLO"
 const header_size = 29
@@ -80,10 +80,8 @@ pub inline fn Batch.add(edit self, count: Size, tile: [u8]) {
 
   if @runs.last() is some(last) and @bytes[@bytes.size - last.size..] == tile {
     total = Size.of(last.count + count) else panic("a grid has at most 2^56 tiles")
-    proof run_grows(@runs, @bytes, tile, count, Run { ..last, count: total })
     @runs[@runs.size - 1] = Run { ..last, count: total }
   } else {
-    proof one_more_run(@runs, @bytes, Run { size: tile.size, count }, tile)
     @bytes.extend(tile)
     @runs.push(Run { size: tile.size, count })
   }
@@ -259,12 +257,7 @@ pub inline fn Container.entries<T: Plain>(self, entry_at: pure fn(Size) -> T) ->
   entries.reserve_exact(@grid.tile_count())
   for at, run in @runs {
     invariant entries.size == count_of(@runs[..at]) and start == size_of(@runs[..at])
-    invariant every number, found in starts_of(@runs[..at]) {
-      0 <= found <= @tiles.size and identical(entries[number], entry_at(found))
-    }
 
-    prove starts_of(@runs[..at + 1])
-      == starts_of(@runs[..at]) + copies(size_of(@runs[..at]), run.count)
     entry = entry_at(start)
     if run.count == 1 { entries.push(entry) } else { entries.grow_by(run.count, entry) }
     start += run.size

@@ -39,21 +39,6 @@ pub spec fn Cover.is_like(self, other: Cover) -> Bool {
   }
 }
 
-spec fn Cover.is_at(self, bytes: [u8], start: Int, land: Layout, habitat: Layout) -> Bool {
-  0 <= start < bytes.size
-    and bytes[start] == Int(land) + 16 * Int(habitat)
-    and are_at(@land, bytes, start + 1, land)
-    and are_at(@habitat, bytes, start + 1 + size_of(@land, land), habitat)
-}
-
-spec fn are_at(marks: Marks, bytes: [u8], at: Int, layout: Layout) -> Bool {
-  match layout {
-    :nowhere => every y in 0..tile_side { marks[y] == 0 }
-    :everywhere => every y in 0..tile_side { marks[y] == whole_row }
-    :listed => is_list(marks, bytes, at)
-  }
-}
-
 spec fn size_of(marks: Marks, layout: Layout) -> Int {
   if layout is :listed { 2 + 2 * changes_before(marks, tile_side) } else { 0 }
 }
@@ -105,9 +90,7 @@ inline fn Cover.layouts(self) -> (Layout, Layout) {
 
   var any_land = u16(0), any_wet = u16(0), any_habitat = u16(0), any_water = u16(0)
   for y in 0..tile_side {
-    invariant any_land != 0 or every row in 0..y { @land[row] == 0 }
     invariant any_wet != 0 or every row in 0..y { @land[row] == whole_row }
-    invariant any_habitat != 0 or every row in 0..y { @habitat[row] == 0 }
     invariant any_water != 0 or every row in 0..y { @land[row] | @habitat[row] == whole_row }
 
     any_land |= @land[y]
@@ -148,9 +131,7 @@ inline fn write_list(edit out: List<u8>, marks: Marks) {
   }
 
   list.store_le16(0, changed)
-  prove is_list(marks, list, 0) by { unfold is_list(marks, list, 0) }
   out.extend(list[..size])
-  proof list_moves(marks, list, 0, out, old out.size)
 }
 
 pub inline fn Cover.read(bytes: [u8], start: Size) -> Cover fails Damaged {
@@ -178,27 +159,11 @@ inline fn read_list(bytes: [u8], edit at: Int) -> Marks fails Damaged {
   changed = bytes.le16(at) else fail :malformed
   var marks = [u16(0); tile_side], has_begun = false
   for y in 0..tile_side {
-    invariant old at <= at <= bytes.size - 2
     invariant every listed: Marks {
       if is_list(listed, bytes, old at) {
         has_read(listed, bytes, old at, y, at, has_begun)
           and every row in 0..y { marks[row] == listed[row] }
       }
-    }
-
-    prove every listed: Marks {
-      if is_list(listed, bytes, old at) {
-        has_read(
-          listed,
-          bytes,
-          old at,
-          y + 1,
-          at + 2 * Int(has_bit(changed, y)),
-          has_begun or has_bit(changed, y),
-        )
-      }
-    } by {
-      unfold is_list(listed, bytes, old at)
     }
 
     at += 2 * Int(has_bit(changed, y))
@@ -250,10 +215,6 @@ pub inline fn Cover.copy_row(self, y: Offset, edit cells: [Terrain]) {
   }
 
   for quarter in 0..4 {
-    invariant every x, cell in cells {
-      cell == if x < 4 * quarter { @terrain(x, y) } else { (old cells)[x] }
-    }
-
     cells.chunk(quarter, 4).copy_from(quarter_of(@land[y], @habitat[y], quarter))
   }
 }
@@ -264,12 +225,6 @@ inline fn quarter_of(land: u16, habitat: u16, quarter: Size) -> [Terrain; 4] {
 
   (land_bits, habitat_bits) =
     ((Int(land) >> (4 * quarter)) & 15, (Int(habitat) >> (4 * quarter)) & 15)
-  prove every x in 0..4 {
-    terrain_at(land_bits, habitat_bits, x) == terrain_at(land, habitat, 4 * quarter + x)
-  } by {
-    quarter_has_bit(land, quarter, x)
-    quarter_has_bit(habitat, quarter, x)
-  }
 
   proof quarters_are_right(land_bits, habitat_bits)
   quarters[land_bits + 16 * habitat_bits]

@@ -60,6 +60,7 @@ pub spec fn starts_northward(source: Index, flows: [Int], y: Int) -> Bool {
   every x, flow in flows { northward_at(source, x, y) == flow }
 }
 
+// The north rim has no eastward flows, so there it's 0.
 pub spec fn eastward_at(source: Index, x: Int, y: Int) -> Int? {
   opaque
 

@@ -83,12 +83,9 @@ pub fn write(runs: [Run]) -> List<u8> {
     run.write(edit writer)
   }
 
-  spec unpadded = writer
   writer.align()
   prove every bytes: List<u8> {
     if writer.out.is_prefix_of(bytes) { lists(bytes, runs) }
-  } by {
-    padding_keeps_bits(bytes, unpadded, writer)
   }
 
   writer.finish()
@@ -103,7 +100,6 @@ inline fn Run.write(self, edit writer: Writer) {
 
   writer.put(1, 1)
   spec with_flag = writer
-  proof sizes_have_short_codes(@size)
   codes.write(edit writer, @size, size_order)
   spec with_code = writer
   write_zeros(edit writer, @count - 1)
@@ -111,8 +107,6 @@ inline fn Run.write(self, edit writer: Writer) {
     if has_bits_of(bytes, writer) { has_bits_of(bytes, old writer) and @is_at(bytes, start) }
   } by {
     number_reads_back(bytes, with_flag, with_code)
-    number_reads_back(bytes, old writer, with_flag)
-    unfold @is_at(bytes, start)
   }
 }
 
@@ -128,11 +122,6 @@ inline fn write_zeros(edit writer: Writer, count: Size) {
   var left = count
   while left > 0 {
     invariant writer.position() == start + count - left
-    invariant every bytes: List<u8> {
-      if has_bits_of(bytes, writer) {
-        has_bits_of(bytes, old writer) and are_zeros(bytes, start, writer.position())
-      }
-    }
 
     size = min(left, 32)
     spec before = writer
@@ -179,7 +168,6 @@ pub fn read(bytes: [u8], tile_count: Size) -> (List<Run>, [u8]) fails Damaged {
   var runs = List<Run>(), position: Size = 0, left = tile_count, end: Size = 0
   while left > 0 {
     invariant count_of(runs) == tile_count - left and size_of(runs) == end
-    invariant runs.size <= end <= bytes.size and position <= 8 * bytes.size
     invariant every listed: List<Run> {
       if is_body(bytes, listed, tile_count) {
         runs.is_prefix_of(listed) and position == bits_of(runs)
@@ -274,7 +262,6 @@ inline fn count_zeros(bytes: [u8], start: Size, limit: Size) -> Size {
 
   var found: Size = 0
   loop {
-    invariant found <= limit and are_zeros(bytes, start, start + found)
     decreases limit - found
 
     word = peek_at(bytes, start + found)

@@ -90,14 +90,9 @@ pub inline fn Header.write(self, exact: [Level], edit out: List<u8>) {
     for at, level in exact {
       invariant out.size == narrow_header_size + 4 * at
         and @starts_narrow(exact.size, out[..narrow_header_size])
-      invariant every code in 0..at {
-        i32.wrap(out.load_le32(narrow_header_size + 4 * code)) == exact[code]
-      }
 
       out.put_le32(u32.wrap(level))
     }
-
-    prove @is_narrow_in(exact, out)
   } else {
     out.extend(@wide_bytes(exact_count))
     for at, level in exact {
@@ -109,8 +104,6 @@ pub inline fn Header.write(self, exact: [Level], edit out: List<u8>) {
 
       out.put_le64(u64.wrap(level))
     }
-
-    prove @is_wide_in(exact, out)
   }
 }
 
@@ -140,14 +133,6 @@ inline fn Header.narrow_bytes(self, exact_count: u8) -> [u8; narrow_header_size]
   store(edit bytes, 10, 3, @surface.x)
   store(edit bytes, 13, 3, @surface.y)
   store(edit bytes, 16, 5, one)
-  proof {
-    two_bytes_read_back(bytes, 4, @surface.xx)
-    two_bytes_read_back(bytes, 6, @surface.xy)
-    two_bytes_read_back(bytes, 8, @surface.yy)
-    three_bytes_read_back(bytes, 10, @surface.x)
-    three_bytes_read_back(bytes, 13, @surface.y)
-    five_bytes_read_back(bytes, 16, one)
-  }
 
   bytes
 }

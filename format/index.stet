@@ -168,8 +168,6 @@ pub inline fn Index.read_row(self, x: Position, y: Position, edit levels: [Level
   head = @heads[@grid.tile_number(x, y)]
   prove every at in 0..min(@grid.width + 1 - x, tile_side) {
     head.level_at(@window(head), at, y % tile_side) == @level_at(x + at, y)
-  } by {
-    unfold @level_at(x + at, y)
   }
 
   head.read_row(@window(head), y % tile_side, min(@grid.width + 1 - x, tile_side), edit levels)
@@ -192,15 +190,7 @@ pub inline fn Index.cover(self, tile: Tile) -> Cover fails Damaged {
   claim if @is_readable() { succeeds }
 
   head = @heads[tile.number()]
-  prove every y in tile.y..tile.y + tile.rows() {
-    every x in tile.x..tile.x + tile.columns() {
-      @cover_at(x, y) == head.cover_in(@window(head), tile.rows())
-    }
-  } by {
-    unfold @cover_at(x, y)
-  }
 
-  prove @cover_at(tile.x, tile.y) == head.cover_in(@window(head), tile.rows())
   head.cover(@window(head), tile.rows())
 }
 
@@ -251,7 +241,6 @@ pub fn Index.dry_levels(self, y: Position) -> List<Level?> fails Damaged {
   rows = Tile { grid: @grid, x: 0, y }.rows()
   var levels = List<Level?>.filled(heads.size, none), last: Level? = none
   for column, head in heads {
-    invariant every done in 0..column { levels[done] is not some(level) or @is_dry(done, y, level) }
     invariant if column > 0 and last is some(level) {
       heads[column - 1].is_dry(@window(heads[column - 1]), rows, level)
     }
@@ -260,11 +249,9 @@ pub fn Index.dry_levels(self, y: Position) -> List<Level?> fails Damaged {
     prove head.is_from(@tiles) and head.is_of(@window(head))
     if column == 0 or not head.is_same_tile(heads[column - 1]) {
       prove @level_at(column * tile_side, y) == head.level_at(@window(head), 0, 0)
-      prove @cover_at(column * tile_side, y) == head.cover_in(@window(head), rows)
       last = head.dry_level(@window(head), rows)
     } else {
       prove heads[column - 1].is_from(@tiles)
-      prove head == heads[column - 1]
     }
 
     proof if last is some(level) { dry_in_the_grid(self, column, y, level) }

@@ -118,14 +118,8 @@ inline fn eight_codes(misses: Misses, base: Base, width: Width, y: Offset, half:
 
   var word = u64(0)
   for k in 0..8 {
-    invariant is_under(word, width * k)
-    invariant every done in 0..k {
-      field(word, width * done, width) == code_of(misses, base, first + done)
-    }
-
     prove misses[y][8 * half + k] - base == code_of(misses, base, first + k)
     code = u64.wrap(misses[y][8 * half + k] - base)
-    prove code == code_of(misses, base, first + k) and code < 1 << width
     proof adds_field(word, code, width * k, width)
     prove every done in 0..k {
       field(word | (code <<% (width * k)), width * done, width) == field(word, width * done, width)
@@ -147,11 +141,8 @@ inline fn write_long_codes(edit out: [u8], misses: Misses, rows: Span, base: Bas
   var at = 0, word = u64(0), count = 0
   for corner in 0..tile_side * rows {
     invariant 0 <= count < 8 and 8 * at + count == width * corner
-    invariant has_codes(out, 0, misses, base, width, corner) and is_waiting(out, at, word, count)
 
-    prove misses[corner / tile_side][corner % tile_side] - base == code_of(misses, base, corner)
     code = u64.wrap(misses[corner / tile_side][corner % tile_side] - base)
-    prove code == code_of(misses, base, corner) and code < 1 << width
     spec before = out
     put_code(edit out, edit at, edit word, edit count, code, width)
     proof one_more_code(before, out, misses, base, width, corner)
@@ -199,14 +190,7 @@ inline fn write_whole_words(edit out: [u8], misses: Misses, rows: Span, base: Ba
   for corner in 0..tile_side * rows {
     invariant has_codes(out, 0, misses, base, 64, corner)
 
-    prove misses[corner / tile_side][corner % tile_side] - base == code_of(misses, base, corner)
-    spec before = out
     out.store_le64(8 * corner, u64.wrap(misses[corner / tile_side][corner % tile_side] - base))
-    proof {
-      prove out.load_le64(8 * corner) == code_of(misses, base, corner)
-      tiles.code_is_word(out, 8 * corner)
-      same_bytes_start_alike(before, out, 8 * corner)
-      one_more_code(before, out, misses, base, 64, corner)
-    }
+    proof { tiles.code_is_word(out, 8 * corner) }
   }
 }

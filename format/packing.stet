@@ -8,9 +8,7 @@ import ../flow/rounding { Roundings }
 import ../flow/stream { Amount, Level, Levels, Step, Steps }
 import ./cover { all_land, max_cover_size }
 import ./header { Header }
-import ./misses {
-  Miss, Misses, Width, code_of, codes_fit, codes_move, has_codes, one_code, write_codes,
-}
+import ./misses { Miss, Misses, Width, code_of, codes_fit, codes_move, has_codes, write_codes }
 import ./sketch { Sketch, is_spare }
 import ./surface { Surface, fit }
 import ./tiles { Head, window_size }
@@ -89,17 +87,6 @@ pub simd fn Packer.write(edit self, edit out: List<u8>, sketch: Sketch) {
   spec of_water = @misses
   list_exact_levels(sketch, water.least, edit @exact, edit @misses)
   base = water.least - @exact.size
-  prove base <= @misses[0][0] <= water.most by {
-    unfold water.gives(of_water, sketch, @steps)
-    prove lists_row(
-      @exact.reversed(),
-      water.least,
-      sketch.levels[0],
-      sketch.held[0],
-      of_water[0],
-      @misses[0],
-    )
-  }
 
   header = Header {
     width: width_for(water.most - base),
@@ -174,8 +161,6 @@ inline fn round_water(
   first_y = free.corners.find_where(row => row != 0) else {
     prove every y in 0..sketch.rows {
       every x in 0..tile_side { has_bit(sketch.held[y], x) }
-    } by {
-      prove not has_bit(free.corners[y], x)
     }
 
     return Water { unit: 1, fitted: surface.flat, least: 0, most: -1 }
@@ -196,7 +181,6 @@ inline fn round_water(
     prove has_bit(free.corners[y], x)
     prove fitted.at(x, y) + misses[y][x]
       == rounding.count_of(sketch.levels[y][x], has_bit(sketch.on_habitat[y], x))
-    unfold sketch.rounded(steps, x, y)
   }
 
   water
@@ -213,16 +197,10 @@ inline fn Free.of(sketch: Sketch) -> Free {
         and (has_bit(sketch.held[y], x)
           or if has_bit(sketch.on_habitat[y], x) { result.has_habitat } else { result.has_water })
     }
-  } by {
-    bits_of_the_free(sketch.held[y], sketch.on_habitat[y], x)
   }
 
   var corners: Marks = [0; tile_side], any_water = u16(0), any_habitat = u16(0)
   for y in 0..tile_side {
-    invariant every row in 0..y {
-      corners[row] == if row < sketch.rows { ~sketch.held[row] } else { 0 }
-    }
-
     invariant any_water != 0 or every row in 0..y { corners[row] & ~sketch.on_habitat[row] == 0 }
     invariant any_habitat != 0 or every row in 0..y { corners[row] & sketch.on_habitat[row] == 0 }
 
@@ -252,13 +230,6 @@ inline fn find_misses(
   var lows: [Bound; tile_side] = [1 << 58; tile_side]
   var highs: [Bound; tile_side] = [-(1 << 58); tile_side]
   for y in 0..rows {
-    invariant every row in 0..y {
-      every at in 0..tile_side {
-        misses[row][at] == counts[row][at] - fitted.at(at, row)
-          and (not has_bit(free[row], at) or lows[at] <= misses[row][at] <= highs[at])
-      }
-    }
-
     bits = free[y]
     for x in 0..tile_side {
       invariant every row in 0..y + 1 {
@@ -326,8 +297,6 @@ inline fn list_exact_levels(
   exact.clear()
   for y in 0..sketch.rows {
     invariant exact.size <= tile_side * y - Int(y > 1 and sketch.rows == tile_side)
-    invariant lists_rows(exact, least, sketch, y, old misses, misses)
-    invariant every row in y..tile_side { misses[row] == (old misses)[row] }
 
     list_row(sketch.levels[y], sketch.held[y], least, edit exact, edit misses[y])
   }
@@ -357,7 +326,6 @@ inline fn list_row(
   claim exact.size
     <= old exact.size + tile_side - Int(is_spare(levels, held, 1) or is_spare(levels, held, 2))
 
-  proof spare_corners_are_not_counted(levels, held, tile_side)
   var waiting = held
   while waiting != 0 {
     invariant exact.size + needy_count(levels, held, waiting, tile_side)
@@ -366,7 +334,6 @@ inline fn list_row(
       not (has_bit(waiting, x) and is_spare(levels, held, x)) or has_bit(waiting, x - 1)
     }
 
-    invariant (old exact).is_prefix_of(exact)
     invariant every x in 0..tile_side { has_bit(held, x) or not has_bit(waiting, x) }
     invariant every x in 0..tile_side {
       if has_bit(held, x) and not has_bit(waiting, x) {

@@ -2,9 +2,9 @@
 
 part proofs/round_trip
 
-import ../flow/grid { Grid, Position, tile_side }
+import ../flow/grid { Position, tile_side }
 import ../flow/model { Model }
-import ../flow/stream { Steps, has_levels, level_of, rounded_level }
+import ../flow/stream { Steps, has_levels, rounded_level }
 import ./container { Container }
 import ./cover
 import ./index { Index }

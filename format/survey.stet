@@ -50,22 +50,10 @@ inline fn mark_wet(row: [Terrain], next: [Terrain], edit wet: [u8]) {
 
     at = line * line_size
     next.prefetch(at)
-    for offset in 0..line_size {
-      invariant every x in 0..wet.size {
-        wet[x] != 0 or ((old wet)[x] == 0 and (x >= at + offset or row[x] is :land))
-      }
-
-      wet[at + offset] |= u8(row[at + offset] != :land)
-    }
+    for offset in 0..line_size { wet[at + offset] |= u8(row[at + offset] != :land) }
   }
 
-  for at in row.size / line_size * line_size..row.size {
-    invariant every x in 0..wet.size {
-      wet[x] != 0 or ((old wet)[x] == 0 and (x >= at or row[x] is :land))
-    }
-
-    wet[at] |= u8(row[at] != :land)
-  }
+  for at in row.size / line_size * line_size..row.size { wet[at] |= u8(row[at] != :land) }
 }
 
 inline fn is_clear(wet: [u8], at: Size) -> Bool {
@@ -123,8 +111,6 @@ pub simd fn check_still(model: Model, first: Tile, count: Size) fails Unsound {
         are_zero(before) and every x in 0..column * tile_side { across[x] == 0 and below[x] == 0 }
       }
 
-      invariant if is_still(model, west, east, first.y, north) { are_zero(lanes) }
-
       at = column * tile_side
       prefetch_tile(next_across, at)
       prefetch_tile(next_below, at)
@@ -152,20 +138,13 @@ inline fn add_to_lanes(across: [Int], below: [Int], at: Size, edit lanes: Lanes)
     == (are_zero(old lanes) and every x in at..at + tile_side { across[x] == 0 and below[x] == 0 })
 
   for x in 0..tile_side { lanes[x] |= across[at + x] | below[at + x] }
-  prove every x in at..at + tile_side {
-    (lanes[x - at] == 0) == ((old lanes)[x - at] == 0 and across[x] == 0 and below[x] == 0)
-  }
 }
 
 inline fn is_all_zero(numbers: [Int]) -> Bool {
   claim result == are_zero(numbers)
 
   var bits = 0
-  for at, number in numbers {
-    invariant (bits == 0) == every done in 0..at { numbers[done] == 0 }
-
-    bits |= number
-  }
+  for number in numbers { bits |= number }
 
   bits == 0
 }
@@ -193,9 +172,7 @@ pub simd fn survey(
   full_count = min(sketches.size, (first.grid.width - first.x) / tile_side)
   var level = first_level
   for number, edit sketch in sketches {
-    invariant is_level(model, first.x + number * tile_side, first.y, level)
     invariant have_climbed(sketches, model, first, 0, min(number, full_count), 0)
-    invariant have_climbed(sketches, model, first, full_count, number, cell_rows(model, first.y))
 
     tile = Tile { ..first, x: first.x + number * tile_side }
     level = begin_sketch(model, tile, level, edit sketch)
@@ -203,7 +180,6 @@ pub simd fn survey(
   }
 
   for y in 0..min(first.grid.height - first.y, tile_side) {
-    invariant have_climbed(sketches, model, first, 0, full_count, y)
     invariant have_climbed(
       sketches,
       model,
@@ -284,11 +260,6 @@ inline fn mark(
   }
 
   for y in 0..tile_side {
-    invariant every row in 0..y {
-      marks_row(model, tile.x, tile.y + row, :land, cover.land[row], held[row])
-        and marks_row(model, tile.x, tile.y + row, :habitat, cover.habitat[row], on_habitat[row])
-    }
-
     proof cells_give_marks(model, tile.x, tile.y + y, :land, land[y], land[y + 1])
     proof cells_give_marks(model, tile.x, tile.y + y, :habitat, habitat[y], habitat[y + 1])
     cover.land[y] = u16.wrap(land[y + 1] >> 1)
@@ -314,19 +285,13 @@ inline fn cells_around(model: Model, first_x: Position, y: Int) -> (u32, u32) {
   claim are_cells(model, first_x, y, :land, result.0)
     and are_cells(model, first_x, y, :habitat, result.1)
 
-  prove every at in 0..tile_side + 1 { has_bit32(0x1_ffff, at) and not has_bit32(0, at) }
   row = model.terrain.get(y) else return (0x1_ffff, 0)
   if row.slice(first_x - 1, first_x + tile_side) is some(cells) {
-    prove every at in 0..tile_side + 1 { cells[at] == model.ground_at(first_x + at - 1, y) }
     return (bits_where(cells, :land), bits_where(cells, :habitat))
   }
 
   var cells = [Terrain.land; tile_side + 1]
-  for at in 0..tile_side + 1 {
-    invariant every done in 0..at { cells[done] == model.ground_at(first_x + done - 1, y) }
-
-    cells[at] = row.get(first_x + at - 1) else Terrain.land
-  }
+  for at in 0..tile_side + 1 { cells[at] = row.get(first_x + at - 1) else Terrain.land }
 
   (bits_where(cells, :land), bits_where(cells, :habitat))
 }
@@ -342,11 +307,9 @@ inline fn bits_where(cells: [Terrain], terrain: Terrain) -> u32 {
       has_bit32(bits, at) == (at < x and cells[at] == terrain)
     }
 
-    proof set_bit_if32(bits, x, cells[x] == terrain)
     bits |= if cells[x] == terrain { u32(1) << x } else { 0 }
   }
 
-  proof set_bit_if32(bits, tile_side, cells[tile_side] == terrain)
   bits | (u32(cells[tile_side] == terrain) << tile_side)
 }
 
@@ -369,9 +332,6 @@ inline fn climb(model: Model, first: Tile, y: Offset, count: Size, edit sketches
   var faults: Lanes = [0; tile_side]
   for number in 0..count {
     invariant if are_zero(faults) { have_climbed(sketches, model, first, 0, number, y + 1) }
-    invariant every rest in number..sketches.size {
-      identical(sketches[rest], (old sketches)[rest])
-    }
 
     invariant if is_acceptable(model) { are_zero(faults) }
 
@@ -385,7 +345,6 @@ inline fn climb(model: Model, first: Tile, y: Offset, count: Size, edit sketches
     }
 
     spec before = sketches[number]
-    prove before.is_of(model, x, first.y, y)
     edit sketch = sketches[number]
     levels = edges.cross(sketch.cover.land[y], sketch.levels[y], edit faults)
     if y + 1 < tile_side { sketch.levels[y + 1] = levels }
@@ -425,13 +384,8 @@ inline fn Edges.cross(self, land: u16, levels: LevelRow, edit faults: Lanes) -> 
 
   var next: LevelRow = [0; tile_side]
   for x in 0..tile_side {
-    invariant every at in x..tile_side { faults[at] == (old faults)[at] }
     invariant every at in 0..x {
       (faults[at] == 0) == ((old faults)[at] == 0 and @pass(land, levels, at))
-    }
-
-    invariant every at in 0..x {
-      not @pass(land, levels, at) or next[at] == levels[at] + @across[at]
     }
 
     (level, fault) = @cross_cell(land, levels, x)
@@ -491,9 +445,7 @@ fn climb_east_rim(model: Model, tile: Tile, edit sketch: Sketch) fails Unsound {
 
     check_rim_cells(model, tile.x, tile.y + y)
     next = cross_rim_cells(model, tile.x, tile.y + y, sketch.levels[y])
-    spec before = sketch
     if y + 1 < tile_side { sketch.levels[y + 1] = next }
-    proof one_more_row(model, tile.x, tile.y, y, before, next, sketch)
   }
 }
 
@@ -505,18 +457,12 @@ inline fn check_rim_cells(model: Model, first_x: Size, y: Size) fails Unsound {
   (terrain, across) = (model.terrain[y][..], model.eastward[y][..])
   (below, above) = (model.northward[y][..], model.northward[y + 1][..])
   for x in first_x..terrain.size {
-    invariant every done in first_x..x { is_sound_at(model, done, y) }
-
-    proof stream.cell_is_sound(model, x, y)
     (west, south, north) = (amount(across[x]), amount(below[x]), amount(above[x]))
     if west + south - north != across[x + 1] { fail Unsound {} }
     if terrain[x] is :land and (west | south | north) != 0 { fail Unsound {} }
-    prove is_sound_at(model, x, y)
   }
 
-  proof stream.level_to_the_north(model, terrain.size, y)
   _ = amount(across[terrain.size])
-  prove is_sound_at(model, terrain.size, y)
 }
 
 inline fn cross_rim_cells(model: Model, first_x: Size, y: Size, levels: LevelRow) -> LevelRow
@@ -530,18 +476,10 @@ inline fn cross_rim_cells(model: Model, first_x: Size, y: Size, levels: LevelRow
   across = model.eastward[y]
   var next: LevelRow = [0; tile_side]
   for at in 0..tile_side {
-    invariant every done in 0..at { is_level(model, first_x + done, y + 1, next[done]) }
-
     x = min(first_x + at, across.size - 1)
     proof stream.level_to_the_north(model, x, y)
     next[at] = amount(levels[at] + amount(across[x]))
   }
 
   next
-}
-
-spec fn with_row(sketch: Sketch, y: Int, row: LevelRow) -> Sketch {
-  var changed = sketch
-  if 0 <= y < tile_side { changed.levels[y] = row }
-  changed
 }

@@ -139,10 +139,10 @@ pub inline fn Head.usual_current(self, window: [u8], x: Offset, y: Offset) -> Cu
     codes_in_word(window, at + 2 * width, bit & 7, width)
   }
 
-  prove southwest == @code_at(window, x, y) by { unfold @code_at(window, x, y) }
-  prove southeast == @code_at(window, x + 1, y) by { unfold @code_at(window, x + 1, y) }
-  prove northwest == @code_at(window, x, y + 1) by { unfold @code_at(window, x, y + 1) }
-  prove northeast == @code_at(window, x + 1, y + 1) by { unfold @code_at(window, x + 1, y + 1) }
+  prove southwest == @code_at(window, x, y)
+  prove southeast == @code_at(window, x + 1, y)
+  prove northwest == @code_at(window, x, y + 1)
+  prove northeast == @code_at(window, x + 1, y + 1)
   if min(min(southwest, southeast), min(northwest, northeast)) < @exact_count { return none }
 
   guesses = @surface().around(x, y)
@@ -173,7 +173,6 @@ pub inline fn Head.read_row(self, window: [u8], y: Offset, columns: Span, edit l
   terms = @surface()
   for x in 0..tile_side { row[x] = (terms.at(x, y) + codes[x]) * @unit }
   spec rounded = row
-  prove every x in 0..tile_side { rounded[x] == (@surface().at(x, y) + codes[x]) * @unit }
   for code in 0..Int(@exact_count) {
     invariant every x in 0..tile_side {
       row[x] == if codes[x] < code { Int(narrow_exact(window, codes[x])) } else { rounded[x] }
@@ -183,10 +182,6 @@ pub inline fn Head.read_row(self, window: [u8], y: Offset, columns: Span, edit l
     for x in 0..tile_side {
       row[x] = if codes[x] == code { exact } else { row[x] }
     }
-  }
-
-  prove every x in 0..tile_side { @level_at(window, x, y) == row[x] } by {
-    unfold @level_at(window, x, y)
   }
 
   for x in 0..tile_side { levels[x] = row[x] }
@@ -202,16 +197,11 @@ inline fn Head.row_codes(self, window: [u8], y: Offset) -> [NarrowCode; tile_sid
     // Eight codes make a whole number of bytes.
     mask = u64((1 << width) - 1)
     for half in 0..2 {
-      invariant every x in 0..8 * half { codes[x] == @code_at(window, x, y) }
-
       word = window.load_le64(@row_start(y) + half * width)
       for k in 0..8 {
-        invariant every x in 0..8 * half + k { codes[x] == @code_at(window, x, y) }
-
         codes[8 * half + k] = Int((word >> (width * k)) & mask)
         prove codes[8 * half + k] == @code_at(window, 8 * half + k, y) by {
           code_in_word(window, @row_start(y) + half * width, width * k, width)
-          unfold @code_at(window, 8 * half + k, y)
         }
       }
     }
@@ -231,11 +221,8 @@ fn Head.read_wide_row(self, window: [u8], y: Offset, columns: Span, edit levels:
 
   claim if every x in 0..columns { @level_at(window, x, y) is not none } { succeeds }
 
-  prove if @level_at(window, 0, y) is not none { Wide.of(window) succeeds }
   wide = Wide.of(window)
   for x in 0..columns {
-    invariant every done in 0..x { @level_at(window, done, y) == levels[done] }
-
     proof unfold @level_at(window, x, y)
     levels[x] = wide.level(x, y)
   }
@@ -259,11 +246,6 @@ pub inline fn Head.dry_level(self, window: [u8], rows: Span) -> Level? fails Dam
   claim if @cover_in(window, rows) is not none and @level_at(window, 0, 0) is not none { succeeds }
 
   if @width % wide_flag != 0 or @exact_count == 0 { return none }
-  prove every y in 0..tile_side {
-    every x in 0..tile_side { @level_at(window, x, y) == @level_at(window, 0, 0) }
-  } by {
-    one_level(self, window, x, y)
-  }
 
   if @cover(window, rows).land == all_land.land { @level(window, 0, 0) } else { none }
 }
@@ -296,6 +278,7 @@ pub inline fn Head.is_same_tile(self, other: Head) -> Bool {
   @start == other.start and @width == other.width
 }
 
+// Whether a wide tile's window starts with the same header.
 pub spec fn Head.is_of(self, window: [u8]) -> Bool {
   @is_narrow() or (window.get(0) == @width and window.get(1) == @exact_count)
 }
@@ -340,7 +323,6 @@ inline fn Head.code(self, window: [u8], x: Offset, y: Offset) -> NarrowCode {
 
   bit = Int(@width) * (tile_side * y + x)
   proof codes_in_word(window, @row_start(0) + (bit >> 3), bit & 7, @width)
-  proof unfold @code_at(window, x, y)
   Int(window.load_le32(@row_start(0) + (bit >> 3)) >> (bit & 7)) & ((1 << @width) - 1)
 }
 

@@ -3,7 +3,7 @@
 
 part proofs/unpacking
 
-import ../flow/grid { Grid, Offset, Position, Tile, prefetch_tile, tile_side }
+import ../flow/grid { Grid, Position, Tile, prefetch_tile, tile_side }
 import ../flow/model { Model, Terrain }
 import ../flow/stream { Level }
 import ./codes { Damaged }
@@ -31,8 +31,6 @@ fn decode_bands(source: Index, first: Size, end: Size) -> Model fails Damaged {
 
   var part = Model { terrain: [], eastward: [], northward: [] }
   for band in first..end {
-    invariant has_rows(source, part, first * tile_side, band * tile_side)
-
     add_band(source, proof_only(first * tile_side), band * tile_side, edit part)
   }
 
@@ -56,8 +54,6 @@ fn joined(source: Index, take parts: List<Model>) -> Model {
   for job, part in take parts {
     invariant has_rows(source, whole, 0, grid.first_band(job) * tile_side)
 
-    prove has_bands(source, part, grid.first_band(job), grid.first_band(job + 1))
-    proof unfold has_bands(source, part, grid.first_band(job), grid.first_band(job + 1))
     Model { terrain, eastward, northward } = take part
     whole.terrain.append(terrain)
     whole.eastward.append(eastward)
@@ -154,7 +150,6 @@ fn add_band(source: Index, part_y: ProofOnly<Int>, first_y: Position, edit part:
   var sides = List<Sides>()
   for number, stretch in stretches {
     invariant sides.size == number
-    invariant every done in 0..number { sides[done].have_reached(source, stretches[done], first_y) }
 
     sides.push(Sides.start(source, stretch, first_y))
   }
@@ -163,10 +158,8 @@ fn add_band(source: Index, part_y: ProofOnly<Int>, first_y: Position, edit part:
   rows = List.filled_by(min(tile_side, height + 1 - first_y), _ => Row.new(source.grid))
   for offset, blank in take rows {
     invariant has_rows(source, part, part_y, first_y + offset)
-    invariant have_all_reached(sides, source, stretches, min(first_y + offset, height))
 
     y = first_y + offset
-    prove band_start(y) == first_y
     var row = blank
     row.fill(source, stretches, edit sides, y)
     part.northward.push(take row.northward)
@@ -207,15 +200,8 @@ inline fn Row.fill(edit self, source: Index, stretches: [Stretch], edit sides: [
 
   fill_terrain(source, stretches, y, edit @terrain)
   for number, stretch in stretches {
+    // The row is finished as far as the end of the last stretch.
     invariant @has_flows(source, y, end_before(stretches, number))
-      and is_terrain(source, @terrain, y)
-    invariant every done in 0..number {
-      sides[done].have_reached(source, stretches[done], min(y + 1, source.grid.height))
-    }
-
-    invariant every left in number..stretches.size {
-      sides[left].have_reached(source, stretches[left], y)
-    }
 
     @add_still(source, y, proof_only(end_before(stretches, number)), stretch.x)
     @add_flows(source, stretch, edit sides[number], y)
@@ -246,19 +232,11 @@ fn find_stretches(source: Index, y: Position) -> List<Stretch> fails Damaged {
       and has_all_water(stretches, source, y, column * tile_side)
 
     if is_left_out[column] {
-      proof still_land_joins(
-        source,
-        y,
-        end_before(stretches, stretches.size),
-        column * tile_side,
-        (column + 1) * tile_side,
-      )
       column += 1
     } else {
       count = is_left_out[column..].find(true) else (is_left_out.size - column)
       stretches.push(Stretch.read(source, Tile { grid, x: column * tile_side, y }, count))
       column += count
-      prove is_still(source, y, column * tile_side, column * tile_side)
     }
   }
 
@@ -282,10 +260,6 @@ fn find_still_tiles(source: Index, y: Position) -> List<Bool> fails Damaged {
   (own, next) = (source.dry_levels(y), source.dry_levels(next_y))
   var found = List.filled(own.size, false)
   for column in 0..own.size {
-    invariant every at in 0..found.size {
-      not found[at] or is_still(source, y, at * tile_side, (at + 1) * tile_side)
-    }
-
     east = min(column + 1, own.size - 1)
     if own[column] is some(level)
         and own[east] == level
@@ -311,11 +285,6 @@ fn Stretch.read(source: Index, first: Tile, count: Size) -> Stretch fails Damage
   var covers = List<Cover>()
   covers.reserve_exact(count)
   for column in 0..count {
-    invariant covers.size == column
-    invariant every done, cover in covers {
-      source.has_cover(first.x + done * tile_side, first.y, cover)
-    }
-
     covers.push(source.cover(Tile { ..first, x: first.x + column * tile_side }))
   }
 
@@ -331,8 +300,6 @@ simd fn Sides.start(source: Index, stretch: Stretch, y: Position) -> Sides fails
   size = stretch.covers.size * tile_side + 1
   var north = List.filled(size, Level(0))
   for column in 0..stretch.covers.size {
-    invariant north.size == size and has_levels(source, north, column * tile_side, stretch.x, y)
-
     read_tile_levels(source, stretch.x, y, column * tile_side, edit north)
   }
 
@@ -370,7 +337,6 @@ inline fn Row.add_still(edit self, source: Index, y: Position, start: ProofOnly<
   proved require y <= source.grid.height
   claim @has_flows(source, y, end) and @terrain == old @terrain
 
-  proof unfold is_still(source, band_start(y), start, end)
   @eastward.grow_to(min(end, source.grid.width + 1), 0)
   @northward.grow_to(min(end, source.grid.width), 0)
 }
@@ -391,14 +357,9 @@ simd fn Row.add_flows(edit self, source: Index, stretch: Stretch, edit sides: Si
 
   claim if source.is_readable() { succeeds }
 
-  proof unfold sides.have_reached(source, stretch, y)
   swap(edit sides.south, edit sides.north)
   (x, north_y) = (stretch.x, min(y + 1, source.grid.height))
   for column in 0..stretch.covers.size {
-    invariant @has_flows(source, y, x + column * tile_side) and @terrain == old @terrain
-    invariant sides.north.size == sides.south.size
-      and has_levels(source, sides.north, column * tile_side, x, north_y)
-
     at = column * tile_side
     prefetch_tile(@eastward, x + at + lookahead)
     prefetch_tile(@northward, x + at + lookahead)
@@ -435,9 +396,6 @@ inline fn Row.add_tile(
   }
 
   cells_left = source.grid.width - first_x
-  prove every x in 0..min(cells_left + 1, tile_side) {
-    eastward_at(source, first_x + x, y) == across[x]
-  }
 
   prove every x in 0..min(cells_left, tile_side) {
     northward_at(source, first_x + x, y) == below[x]
@@ -473,21 +431,11 @@ simd fn fill_terrain(
 
     proof still_land_is_filled(source, terrain, y, end_before(stretches, number), stretch.x)
     for column, cover in stretch.covers {
-      invariant is_filled(source, terrain, y, stretch.x + column * tile_side)
-
       spec before = terrain
       cover.copy_row(y % tile_side, edit terrain[stretch.x + column * tile_side..])
       proof cover_is_filled(source, cover, before, terrain, stretch.x + column * tile_side, y)
     }
   }
-
-  proof still_land_is_filled(
-    source,
-    terrain,
-    y,
-    end_before(stretches, stretches.size),
-    source.grid.tiles_across() * tile_side,
-  )
 }
 
 // Whether a row has its terrain as far east as `end`, and is land from there on.

@@ -11,8 +11,7 @@ import ./cover { all_land }
 import ./packing { Packer, stores, write_dry }
 import ./round_trip { are_tiles, band_start, is_packing, is_tile }
 import ./sketch {
-  Sketch, cell_rows, is_level, is_sound_at, is_sound_row, land_leaves_a_spare_corner,
-  survey_shows_the_tile,
+  Sketch, cell_rows, is_level, is_sound_at, land_leaves_a_spare_corner, survey_shows_the_tile,
 }
 import ./survey { Unsound, amount, check_still, find_dry_tiles, have_climbed, is_still }
 import ./tiles { window_size }
@@ -31,7 +30,6 @@ pub fn write(model: Model, grid: Grid, steps: Steps) -> List<u8> fails Unsound {
   )
   proof checks_cover_the_grid(model, grid)
   proof batches_have_the_tiles(model, grid, steps, batches, batches.size)
-  prove batches[..batches.size] == batches
   container.join(:second, grid, steps, batches)
 }
 
@@ -135,7 +133,6 @@ fn write_bands(
   var sketches = List.filled(min(grid.tiles_across(), sketch_count), Sketch.blank())
   for band in first..end {
     invariant packer.steps == steps and ends_at(batch, model, steps, band_start(model, band))
-    invariant batch.tile_list().size == band_start(model, band) - band_start(model, first)
     invariant every done in first..band {
       is_checked_between(model, done * tile_side, 0, grid.tiles_across() * tile_side)
     }
@@ -183,20 +180,13 @@ fn write_band(
   is_dry = find_dry_tiles(model.terrain[y..north], grid.width)
   var column = 0, level = first_level
   while column < grid.tiles_across() {
-    invariant 0 <= column <= grid.tiles_across() and is_level(model, column * tile_side, y, level)
-    invariant is_checked_between(model, y, 0, column * tile_side)
-    invariant packer.steps == steps and has_gained(old batch, batch, model, steps, start, column)
-
     first = Tile { grid, x: column * tile_side, y }
     dry_count = is_dry[column..].find(false) else (is_dry.size - column)
     if dry_count > 0 {
       prove every x in first.x..first.x + dry_count * tile_side {
         survey.is_land_at(model.terrain[y..north], north - y, x)
-      } by {
-        prove is_dry[column..][x / tile_side - column]
       }
 
-      prove is_all_land(model, first, dry_count)
       write_dry_tiles(model, packer.steps, first, dry_count, level, edit batch)
       column += dry_count
     } else {
@@ -204,8 +194,6 @@ fn write_band(
       level = write_wet_tiles(model, first, level, edit packer, edit sketches[..count], edit batch)
       column += count
     }
-
-    proof checks_join(model, y, 0, first.x, column * tile_side)
   }
 }
 
@@ -240,7 +228,6 @@ inline fn write_dry_tiles(
 
   claim if is_acceptable(model) { succeeds }
 
-  proof land_is_still(model, first, count)
   check_still(model, first, count)
   proof still_land_is_checked(model, first, count, level)
   var tile = List<u8>()
@@ -287,7 +274,7 @@ inline fn write_wet_tiles(
     invariant packer.steps == steps and has_gained(old batch, batch, model, steps, start, at)
 
     proof land_leaves_a_spare_corner(sketch, model, first.x + at * tile_side, first.y)
-    if not sketch.has_spare_corner() { fail Unsound {} }
+    if not sketch.has_spare_corner() { fail Unsound {} }  // A watertight model always leaves one.
     packer.write(edit tile, sketch)
     prove is_tile(tile, model, steps, start + at) by {
       survey_shows_the_tile(sketch, model, steps, first.x + at * tile_side, first.y)

@@ -30,8 +30,6 @@ proof fn no_leak_without_a_first(source: Index, x: Int, y: Int) {
   claim not source.leaks_at(x, y)
 
   if source.leaks_at(x, y) {
-    prove has_no_first_leak(source, y)
-    prove not source.first_leaks_at(x, y)
     no_leak_without_a_first(source, x - tile_side, y)
     no_leak_without_a_first(source, x, y - tile_side)
   }

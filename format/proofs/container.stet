@@ -2,23 +2,6 @@
 
 part of container
 
-proof fn one_more_run(runs: [Run], bytes: [u8], run: Run, tile: [u8]) {
-  require tile.size == run.size
-  claim tiles_of(runs + [run], bytes + tile) == tiles_of(runs, bytes) + copies(tile, run.count)
-}
-
-proof fn run_grows(runs: [Run], bytes: [u8], tile: [u8], count: Size, longer: Run) {
-  require runs.size > 0,
-    longer.size == runs[runs.size - 1].size,
-    longer.count == runs[runs.size - 1].count + count
-  require longer.size <= bytes.size, bytes[bytes.size - longer.size..] == tile
-  claim tiles_of(runs.with_item_at(runs.size - 1, longer), bytes)
-    == tiles_of(runs, bytes) + copies(tile, count)
-
-  prove copies(tile, longer.count) == copies(tile, runs[runs.size - 1].count) + copies(tile, count)
-  prove runs.with_item_at(runs.size - 1, longer)[..runs.size - 1] == runs[..runs.size - 1]
-}
-
 proof fn runs_join(first: [Run], first_bytes: [u8], second: [Run], second_bytes: [u8]) {
   require size_of(second) == second_bytes.size
   decreases second.size
@@ -29,9 +12,6 @@ proof fn runs_join(first: [Run], first_bytes: [u8], second: [Run], second_bytes:
     start = second_bytes.size - last.size
     earlier = second[..second.size - 1]
     runs_join(first, first_bytes, earlier, second_bytes[..start])
-    one_more_run(first + earlier, first_bytes + second_bytes[..start], last, second_bytes[start..])
-    prove first + earlier + [last] == first + second
-    prove first_bytes + second_bytes[..start] + second_bytes[start..] == first_bytes + second_bytes
   }
 }
 
@@ -43,10 +23,7 @@ proof fn batches_join(batches: [Batch]) {
   if batches.last() is some(last) {
     earlier = batches[..batches.size - 1]
     batches_join(earlier)
-    prove runs_of(batches) == runs_of(earlier) + last.runs
-      and bytes_of(batches) == bytes_of(earlier) + last.bytes
     runs_join(runs_of(earlier), bytes_of(earlier), last.runs, last.bytes)
-    unfold last.tile_list()
   }
 }
 
@@ -55,8 +32,6 @@ proof fn tiles_are_at_their_starts(runs: [Run], bytes: [u8]) {
   decreases runs.size
   claim every number, start in starts_of(runs) {
     appears_at(bytes, tiles_of(runs, bytes)[number], start)
-  } by {
-    cases number < count_of(runs[..runs.size - 1])
   }
 
   if runs.last() is some(last) {
@@ -88,9 +63,5 @@ proof fn file_reads_back(
     and file.has_header(version, grid, steps)
     and file.tile_list() == tiles_of(runs, tiles)
 
-  prove bytes[..header_size] == header
-    and bytes[header_size..end] == listing + tiles
-    and bytes[end - tiles.size..end] == tiles
-  directory.directory_starts_a_body(listing, runs, bytes[header_size..end])
   prove Container { version, grid, steps, tiles, runs }.is_stored_in(bytes)
 }

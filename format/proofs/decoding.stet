@@ -8,28 +8,19 @@ pub proof fn cell_is_decoded(source: Index, model: Model, x: Int, y: Int) {
   claim source.terrain_at(x, y) == model.terrain[y][x]
   claim source.has_current(x, y, model.current_at(x, y))
 
-  prove source.grid.fits(model)
-
-  unfold is_terrain(source, model.terrain[y], y)
   unfold is_eastward(source, model.eastward[y], y)
   unfold is_northward(source, model.northward[y], y)
   unfold is_northward(source, model.northward[y + 1], y + 1)
-  prove eastward_at(source, x, y) == model.eastward[y][x]
-  prove eastward_at(source, x + 1, y) == model.eastward[y][x + 1]
-  prove northward_at(source, x, y) == model.northward[y][x]
-  prove northward_at(source, x, y + 1) == model.northward[y + 1][x]
 }
 
 pub proof fn decoding_is_watertight(source: Index, model: Model) {
   require is_decoding(source, model), source.holds_banks()
   claim model.is_watertight()
 
-  cell_is_decoded(source, model, 0, 0)
   prove every y in 0..model.height() {
     every x in 0..model.width() { model.is_tight_at(x, y) }
   } by {
     cell_is_decoded(source, model, x, y)
-    prove not source.leaks_at(x, y)
   }
 }
 
@@ -46,7 +37,6 @@ pub proof fn level_is_decoded(source: Index, model: Model, x: Int, y: Int) {
 
   cell_is_decoded(source, model, 0, 0)
   if is_inside {
-    unfold level_of(model, x, y)
     if x > 0 {
       level_is_decoded(source, model, x - 1, y)
       cell_is_decoded(source, model, x - 1, min(y, source.grid.height - 1))

@@ -32,15 +32,10 @@ proof fn reads_alike(source: Index, tile: Tile, x: Position, y: Position, west: 
   }
 
   prove source.heads[tile.grid.tile_number(x, y)]
-      == source.heads[tile.grid.tile_number(x - west, y - south)] by {
-    cases x == tile.x + tile_side, y == tile.y + tile_side
-  }
+    == source.heads[tile.grid.tile_number(x - west, y - south)]
 
   prove if y < tile.y + tile_side {
     source.cover_at(x, y) == source.cover_at(x - west, y - south)
-  } by {
-    unfold source.cover_at(x, y)
-    unfold source.cover_at(x - west, y - south)
   }
 }
 
@@ -55,14 +50,4 @@ proof fn dry_in_the_grid(source: Index, column: Size, first_y: Position, level: 
   require head.is_dry(source.window(head), rows, level)
 
   claim source.is_dry(column, first_y, level)
-
-  prove every y in first_y..min(first_y + tile_side, source.grid.height + 1) {
-    every x in column * tile_side..min((column + 1) * tile_side, source.grid.width + 1) {
-      source.level_at(x, y) == level and source.terrain_at(x, y) == :land
-    }
-  } by {
-    prove source.level_at(x, y) == head.level_at(source.window(head), x % tile_side, y % tile_side)
-    prove source.cover_at(x, y) == head.cover_in(source.window(head), rows)
-    unfold source.terrain_at(x, y)
-  }
 }

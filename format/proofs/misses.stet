@@ -8,7 +8,6 @@ proof fn adds_field(word: u64, code: u64, start: Int, width: Int) {
   spec sum = word | (code <<% start)
   claim field(sum, start, width) == code and is_under(sum, start + width)
 
-  unfold is_under(word, start)
   fields_of_a_sum(word, code, start, 0, width)
 }
 
@@ -37,27 +36,6 @@ proof fn same_bytes_start_alike(before: [u8], after: [u8], size: Int) {
   claim start_alike(before, after, 8 * size)
 }
 
-proof fn codes_stay(
-  before: [u8],
-  after: [u8],
-  misses: Misses,
-  base: Int,
-  width: Width,
-  count: Int,
-) {
-  require has_codes(before, 0, misses, base, width, count),
-    start_alike(before, after, width * count)
-  claim has_codes(after, 0, misses, base, width, count)
-
-  unfold start_alike(before, after, width * count)
-  prove every corner in 0..count {
-    number_at(before, width * corner, width) == number_at(after, width * corner, width)
-  } by {
-    prove width * corner + width <= width * count
-    low_bits.same_bits_give_same_number(before, width * corner, after, width * corner, width)
-  }
-}
-
 pub proof fn codes_move(
   source: [u8],
   from: Int,
@@ -78,7 +56,6 @@ pub proof fn codes_move(
     number_at(source, 8 * from + width * corner, width)
       == number_at(target, 8 * to + width * corner, width)
   } by {
-    prove width * corner + width <= width * count
     low_bits.slice_has_same_number(source, from, from + size, width * corner, width)
     low_bits.slice_has_same_number(target, to, to + size, width * corner, width)
   }
@@ -96,8 +73,6 @@ proof fn one_more_code(
     start_alike(before, after, width * count)
   require number_at(after, width * count, width) == code_of(misses, base, count)
   claim has_codes(after, 0, misses, base, width, count + 1)
-
-  codes_stay(before, after, misses, base, width, count)
 }
 
 proof fn word_adds_codes(
@@ -122,16 +97,12 @@ proof fn word_adds_codes(
   claim has_codes(after, 0, misses, base, width, count + 8)
 
   same_bytes_start_alike(before, after, at)
-  codes_stay(before, after, misses, base, width, count)
   low_bits.load_matches(after, at)
   prove every corner in count..count + 8 {
     number_at(after, width * corner, width) == code_of(misses, base, corner)
   } by {
     start = width * (corner - count)
-    prove 0 <= start <= 56
-    prove field(word, start, width) == code_of(misses, base, corner) by { cases corner - count }
     low_bits.field_is_number(word, after, 8 * at, start, width)
-    unfold field(word, start, width)
   }
 }
 
@@ -156,34 +127,10 @@ proof fn stored_word_has_code(
   claim start_alike(before, after, 8 * at + count)
   claim number_at(after, 8 * at + count, width) == code
 
-  unfold is_waiting(before, at, waiting, count)
   low_bits.same_bytes_match(word, after, at)
   low_bits.append_keeps_bits(before, at, waiting, count, code, width)
   low_bits.flush_keeps_bits(after, before, at, word, count + width, moved)
-  low_bits.right_shift_matches(word, after, 8 * at, 64, 8 * moved)
-  prove every bit in 0..8 * at + 64 {
-    bit_at(after, bit) == low_bits.written_bit(before, at, word, bit)
-  } by {
-    cases bit < 8 * at
-  }
-
-  prove every bit in 0..8 * at + count {
-    bit_at(before, bit) == low_bits.written_bit(before, at, waiting, bit)
-  }
 
   prove code % pow2(width) == code by { cases width }
   low_bits.written_number_reads_back(after, before, at, word, 8 * at + count, width)
-}
-
-pub proof fn one_code(
-  bytes: [u8],
-  start: Int,
-  misses: Misses,
-  base: Int,
-  width: Int,
-  count: Int,
-  corner: Int,
-) {
-  require has_codes(bytes, start, misses, base, width, count), 0 <= corner < count
-  claim number_at(bytes, 8 * start + width * corner, width) == code_of(misses, base, corner)
 }

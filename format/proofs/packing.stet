@@ -9,12 +9,6 @@ proof fn bits_of_both(left: u16, right: u16) {
   }
 }
 
-proof fn bits_of_the_free(held: u16, on_habitat: u16, x: Offset) {
-  claim has_bit(~held, x) != has_bit(held, x)
-  claim has_bit(held, x)
-    or if has_bit(on_habitat, x) { ~held & on_habitat != 0 } else { ~held & ~on_habitat != 0 }
-}
-
 proof fn every_corner_is_encoded(
   sketch: Sketch,
   steps: Steps,
@@ -30,35 +24,11 @@ proof fn every_corner_is_encoded(
   require header.unit == water.unit, header.surface == water.fitted, water.least <= water.most + 1
   claim encodes(header, exact, misses, sketch, steps)
 
-  unfold water.gives(of_water, sketch, steps)
   prove every y in 0..sketch.rows {
     every x in 0..tile_side {
       header.base <= misses[y][x] <= water.most
         and header.level(exact, misses[y][x] - header.base, x, y) == sketch.rounded(steps, x, y)
     }
-  } by {
-    prove lists_row(
-      exact.reversed(),
-      water.least,
-      sketch.levels[y],
-      sketch.held[y],
-      of_water[y],
-      misses[y],
-    )
-    unfold sketch.rounded(steps, x, y)
-    cases has_bit(sketch.held[y], x)
-  }
-
-  prove every y in 0..sketch.rows {
-    every x in 0..tile_side {
-      code_of(misses, header.base, tile_side * y + x) == misses[y][x] - header.base
-    }
-  }
-
-  prove every corner in 0..tile_side * sketch.rows {
-    0 <= code_of(misses, header.base, corner) <= water.most - header.base
-  } by {
-    unfold code_of(misses, header.base, corner)
   }
 }
 
@@ -102,7 +72,6 @@ proof fn tile_is_stored(
   require has_parts(sketch, header, exact, misses, header_bytes, with_codes, tile)
   claim 0 < tile.size <= window_size and stores(tile, sketch, steps)
 
-  prove 0 < tile.size <= window_size
   prove every file: List<u8> {
     every head: Head {
       if head.is_in(file) and appears_at(file, tile, head.origin()) {
@@ -135,7 +104,6 @@ proof fn tile_reads_back(
 
   window = head.window_in(file)
   codes_start = head.origin() + header_bytes.size
-  prove appears_at(file, header_bytes, head.origin())
   codes_move(
     with_codes,
     header_bytes.size,
@@ -150,15 +118,6 @@ proof fn tile_reads_back(
   prove every y in 0..sketch.rows {
     every x in 0..tile_side { head.level_at(window, x, y) == sketch.rounded(steps, x, y) }
   } by {
-    one_code(
-      file,
-      codes_start,
-      misses,
-      header.base,
-      header.width,
-      tile_side * sketch.rows,
-      tile_side * y + x,
-    )
     tiles.header_reads_back(file, head, header, exact, header_bytes, sketch.rows, x, y)
   }
 
@@ -169,7 +128,6 @@ proof fn tile_reads_back(
     }
 
     cover.stored_cover_is_found(sketch.cover, tile[with_codes.size..], window, cover_start)
-    unfold head.cover_in(window, sketch.rows)
   }
 }
 
@@ -185,39 +143,7 @@ proof fn dry_tile_is_stored(
   require all_land.is_stored_in(tile[header_bytes.size..])
   claim stores(tile, sketch, steps)
 
-  prove every corner in 0..tile_side * tile_side { code_of(no_misses, 0, corner) == 0 }
-  prove every y in 0..tile_side {
-    every x in 0..tile_side { sketch.rounded(steps, x, y) == level }
-  }
-
-  prove has_codes(header_bytes, header_bytes.size, no_misses, 0, 0, tile_side * sketch.rows)
-
   tile_is_stored(sketch, steps, dry_header, [level], no_misses, header_bytes, header_bytes, tile)
-}
-
-pub proof fn stored_tile_is_found(
-  tile: [u8],
-  sketch: Sketch,
-  steps: Steps,
-  file: List<u8>,
-  head: Head,
-) {
-  require stores(tile, sketch, steps),
-    file.size <= 1 << 48,
-    head.is_in(file),
-    appears_at(file, tile, head.origin())
-  claim reads_as(head, head.window_in(file), sketch, steps)
-
-  unfold stores(tile, sketch, steps)
-}
-
-proof fn spare_corners_are_not_counted(levels: [Amount; tile_side], held: u16, end: Int) {
-  require 0 <= end <= tile_side
-  decreases end
-  claim needy_count(levels, held, held, end)
-    <= end - Int((end > 1 and is_spare(levels, held, 1)) or (end > 2 and is_spare(levels, held, 2)))
-
-  if end > 0 { spare_corners_are_not_counted(levels, held, end - 1) }
 }
 
 proof fn fewer_are_waiting(

@@ -14,14 +14,6 @@ pub proof fn stored_sketch_is_tile(
   require sketch.shows(model, steps, column * tile_side, band * tile_side),
     stores(tile, sketch, steps)
   claim is_tile(tile, model, steps, band_start(model, band) + column)
-
-  number_gives_place(model.width() / tile_side + 1, column, band)
-  unfold is_tile(tile, model, steps, band_start(model, band) + column)
-}
-
-proof fn number_gives_place(across: Int, column: Int, band: Int) {
-  require 0 <= column < across, band >= 0
-  claim (band * across + column) / across == band and (band * across + column) % across == column
 }
 
 pub proof fn tiles_give_the_rounding(source: Index, tiles: [[u8]], model: Model, steps: Steps) {
@@ -53,15 +45,12 @@ proof fn tile_gives_corner(
 
   claim has_corner(source, model, steps, x, y)
 
-  number_gives_place(source.grid.tiles_across(), x / tile_side, y / tile_side)
-  unfold is_tile(tile, model, steps, number)
   prove every sketch: Sketch {
     if sketch.shows(model, steps, x / tile_side * tile_side, y / tile_side * tile_side)
         and stores(tile, sketch, steps) {
       has_corner(source, model, steps, x, y)
     }
   } by {
-    packing.stored_tile_is_found(tile, sketch, steps, source.bytes(), source.head(number))
     sketch_gives_corner(source, sketch, model, steps, x, y)
   }
 }
@@ -86,28 +75,15 @@ proof fn sketch_gives_corner(
   claim has_corner(source, model, steps, x, y)
 
   unfold sketch.shows(model, steps, first_x, first_y)
-  unfold reads_as(head, window, sketch, steps)
-  prove sketch.shows_corner(model, steps, first_x, first_y, x % tile_side, y % tile_side)
-  prove source.level_at(x, y) == sketch.rounded(steps, x % tile_side, y % tile_side) by {
-    unfold source.level_at(x, y)
-  }
-
-  prove source.cover_at(x, y) == head.cover_in(window, sketch.rows) by {
-    unfold source.cover_at(x, y)
-  }
 
   if source.cover_at(x, y) is some(found) {
     cover.like_covers_agree(found, sketch.cover, x % tile_side, y % tile_side)
   }
-
-  unfold source.terrain_at(x, y)
 }
 
 pub proof fn corner_is_rounded(source: Index, model: Model, steps: Steps, x: Int, y: Int) {
   require is_rounding(source, model, steps), 0 <= x <= model.width(), 0 <= y <= model.height()
   claim has_corner(source, model, steps, x, y)
-
-  unfold is_rounding(source, model, steps)
 }
 
 // The corners of a land cell aren't rounded, so they still have one level.
@@ -115,14 +91,11 @@ pub proof fn rounding_holds_banks(source: Index, model: Model, steps: Steps) {
   require is_rounding(source, model, steps)
   claim source.is_readable() and source.holds_banks()
 
-  prove source.is_readable() by { unfold is_rounding(source, model, steps) }
   prove every y in 0..model.height() {
     every x in 0..model.width() { not source.leaks_at(x, y) }
   } by {
     cell_is_rounded(source, model, steps, x, y)
     stream.flows_are_differences(model, x, y)
-    stream.cell_is_sound(model, x, y)
-    unfold model.ground_at(x, y)
   }
 }
 
@@ -131,8 +104,6 @@ pub proof fn cell_is_rounded(source: Index, model: Model, steps: Steps, x: Int, 
   claim has_corner(source, model, steps, x, y) and has_corner(source, model, steps, x + 1, y)
   claim has_corner(source, model, steps, x, y + 1)
     and has_corner(source, model, steps, x + 1, y + 1)
-
-  unfold is_rounding(source, model, steps)
 }
 
 pub proof fn any_model_is_found(file: Container, source: Index) {

@@ -8,7 +8,6 @@ proof fn code_in_word(bytes: [u8], at: Int, skipped: Int, width: Int) {
   claim (bytes.load_le64(at) >> skipped) & u64((1 << width) - 1)
     == number_at(bytes, 8 * at + skipped, width)
 
-  low_bits.load_matches(bytes, at)
   low_bits.field_is_number(bytes.load_le64(at), bytes, 8 * at, skipped, width)
 }
 
@@ -32,24 +31,6 @@ proof fn codes_in_word(bytes: [u8], at: Int, skipped: Int, width: Int) {
   code_in_word(bytes, at, skipped, width)
   code_in_word(bytes, at, skipped + width, width)
   prove word >> width == bytes.load_le64(at) >> (skipped + width)
-  prove bytes.load_le32(at) == u32.wrap(bytes.load_le64(at))
-}
-
-// Codes of no bits are all 0, which stands for the first exact level.
-proof fn one_level(head: Head, window: [u8], x: Offset, y: Offset) {
-  require window.size == window_size,
-    head.is_of(window),
-    head.width % wide_flag == 0,
-    head.exact_count > 0
-  claim head.level_at(window, x, y) == head.level_at(window, 0, 0)
-
-  unfold head.level_at(window, x, y)
-  unfold head.level_at(window, 0, 0)
-  if head.is_narrow() {
-    prove head.code_at(window, x, y) == 0 and head.code_at(window, 0, 0) == 0
-  } else {
-    if Wide.of(window) returns wide { prove wide.width == 0 }
-  }
 }
 
 // A reader finds the header that was written, so it gives each code the same meaning.
@@ -78,8 +59,6 @@ pub proof fn header_reads_back(
     and head.start + start == codes_start + 2 * written.width * rows
 
   window = head.window_in(file)
-  unfold written.is_stored_in(exact, bytes)
-  prove 0 <= written.width * (tile_side * y + x) <= 64 * 255
   low_bits.slice_has_same_number(
     file,
     head.start,
@@ -88,7 +67,6 @@ pub proof fn header_reads_back(
     written.width,
   )
   if written.is_narrow_in(exact, bytes) {
-    narrow_reads_back(file, head, written, exact, bytes)
     narrow_level_is_right(head, window, written, exact, x, y)
   } else {
     wide_reads_back(file, head, written, exact, bytes)
@@ -112,22 +90,6 @@ spec fn is_narrow_form(head: Head, window: [u8], written: Header, exact: [Level]
     and every code, level in exact { narrow_exact(window, code) == level }
 }
 
-proof fn narrow_reads_back(file: [u8], head: Head, written: Header, exact: [Level], bytes: [u8]) {
-  require head.is_in(file),
-    written.is_narrow_in(exact, bytes),
-    appears_at(file, bytes, head.origin())
-  claim is_narrow_form(head, head.window_in(file), written, exact)
-
-  unfold head.is_from(file)
-  prove file[head.origin()..head.origin() + narrow_header_size] == bytes[..narrow_header_size]
-  prove head == Head.read(bytes[..narrow_header_size], head.origin())
-  unfold written.starts_narrow(exact.size, bytes[..narrow_header_size])
-  prove head.is_narrow()
-  prove every code in 0..exact.size {
-    head.window_in(file).load_le32(4 * code) == bytes.load_le32(narrow_header_size + 4 * code)
-  }
-}
-
 proof fn narrow_level_is_right(
   head: Head,
   window: [u8],
@@ -142,9 +104,7 @@ proof fn narrow_level_is_right(
     number_at(window, 32 * exact.size + written.width * (tile_side * y + x), written.width)
   claim head.level_at(window, x, y) == written.level(exact, code, x, y)
 
-  prove head.code_at(window, x, y) == code by { unfold head.code_at(window, x, y) }
-  prove head.surface().at(x, y) == written.base + written.surface.at(x, y)
-  unfold head.level_at(window, x, y)
+  prove head.code_at(window, x, y) == code
 }
 
 spec fn is_wide_form(head: Head, window: [u8], written: Header, exact: [Level]) -> Bool {
@@ -166,18 +126,8 @@ proof fn wide_reads_back(file: [u8], head: Head, written: Header, exact: [Level]
   claim is_wide_form(head, head.window_in(file), written, exact)
 
   window = head.window_in(file)
-  start = bytes[..wide_header_size]
-  unfold head.is_from(file)
-  unfold written.starts_wide(exact.size, start)
   prove not head.is_narrow()
   prove window[..bytes.size] == bytes
-  prove every at in 0..bytes.size - 7 { window.load_le64(at) == bytes.load_le64(at) } by {
-    loads_same(window, at, bytes, at)
-  }
-
-  prove every at in 0..wide_header_size - 7 { window.load_le64(at) == start.load_le64(at) } by {
-    loads_same(window, at, start, at)
-  }
 }
 
 proof fn wide_level_is_right(
@@ -197,6 +147,4 @@ proof fn wide_level_is_right(
   )
   spec level = written.level(exact, code, x, y)
   claim if -2 * max_flow <= level <= 2 * max_flow { head.level_at(window, x, y) == level }
-
-  unfold head.level_at(window, x, y)
 }

@@ -2,11 +2,6 @@
 
 part of writing
 
-proof fn checks_join(model: Model, y: Int, west: Int, middle: Int, east: Int) {
-  require is_checked_between(model, y, west, middle), is_checked_between(model, y, middle, east)
-  claim is_checked_between(model, y, west, east)
-}
-
 proof fn sketches_are_checked(model: Model, first: Tile, sketches: [Sketch]) {
   spec east = first.x + sketches.size * tile_side
 
@@ -20,33 +15,7 @@ proof fn sketches_are_checked(model: Model, first: Tile, sketches: [Sketch]) {
   } by {
     number = (x - first.x) / tile_side
     tile_x = first.x + number * tile_side
-    prove sketches[number].is_of(model, tile_x, first.y, cell_rows(model, first.y))
-    unfold sketches[number].is_of(model, tile_x, first.y, cell_rows(model, first.y))
-    unfold is_sound_row(model, tile_x, y)
     prove is_level(model, x, y, sketches[number].levels[y - first.y][x - tile_x])
-  }
-}
-
-proof fn land_is_still(model: Model, first: Tile, count: Int) {
-  spec east = first.x + count * tile_side
-  spec north = first.y + cell_rows(model, first.y)
-
-  require is_all_land(model, first, count)
-
-  claim if is_acceptable(model) { is_still(model, first.x, east, first.y, north) }
-
-  if is_acceptable(model) {
-    prove every y in first.y..north {
-      every x in first.x..east + 1 { model.eastward[y][x] == 0 }
-    } by {
-      stream.cell_is_sound(model, min(x, east - 1), y)
-    }
-
-    prove every y in first.y..north + 1 {
-      every x in first.x..east { model.northward[y][x] == 0 }
-    } by {
-      stream.cell_is_sound(model, x, min(y, north - 1))
-    }
   }
 }
 
@@ -65,7 +34,6 @@ proof fn still_land_is_level(
 
   if x > west {
     still_land_is_level(model, west, east, south, north, x - 1, y)
-    stream.level_to_the_east(model, x - 1, y)
   } else {
     if y > south {
       still_land_is_level(model, west, east, south, north, x, y - 1)
@@ -87,7 +55,6 @@ proof fn still_land_is_checked(model: Model, first: Tile, count: Int, level: Int
     every x in first.x..east { is_checked(model, x, y) }
   } by {
     still_land_is_level(model, first.x, east, first.y, north, x, y)
-    unfold is_sound_at(model, x, y)
   }
 }
 
@@ -149,16 +116,10 @@ proof fn dry_tile_is_right(
   }
 
   west = first.x + at * tile_side
-  prove dry.is_dry(level)
   prove every y in 0..dry.rows {
     every x in 0..tile_side { dry.shows_corner(model, steps, west, first.y, x, y) }
   } by {
-    prove model.ground_at(west + x, first.y + y) == :land by {
-      unfold model.ground_at(west + x, first.y + y)
-    }
-
     still_land_is_level(model, first.x, east, first.y, north, west + x, first.y + y)
-    unfold dry.rounded(steps, x, y)
   }
 
   round_trip.stored_sketch_is_tile(
@@ -191,10 +152,6 @@ proof fn batches_have_the_tiles(
     and are_tiles(all_tiles(batches[..count]), model, steps, end)
 
   if count > 0 {
-    last = batches[count - 1]
     batches_have_the_tiles(model, grid, steps, batches, count - 1)
-    prove all_tiles(batches[..count]) == all_tiles(batches[..count - 1]) + last.tile_list()
-    unfold has_bands(last, model, steps, grid.first_band(count - 1), grid.first_band(count))
-    unfold ends_at(last, model, steps, end)
   }
 }

@@ -43,14 +43,24 @@ test "land that has two levels is refused, wherever they meet" {
   }
 }
 
-// The tests' writer doesn't check a model, so it can forge a leak where four tiles meet.
-test "a rock in version 1 is refused if any one of its corners is higher" {
-  (x, y) = (each(15, 31), each(15, 31))
-  steps = Steps { water: 10, habitat: 10 }
+// Forges a file in version 1 with a rock in cell (x, y), and with some of its corners raised. The
+// tests' writer doesn't check a model, so it keeps a leak that's on a seam between tiles.
+fn rock_in_version_1(x: Int, y: Int, raised: [(Int, Int)]) -> List<u8> {
   var terrain = List.filled(32, List.filled(32, Terrain.water))
   var levels = List.filled(33, List.filled(33, 0))
   terrain[y][x] = :land
-  expect Packed.open(writer.compress(plain.model_of(terrain, levels), steps)) succeeds
-  levels[y + each(0, 1)][x + each(0, 1)] = 1
-  expect Packed.open(writer.compress(plain.model_of(terrain, levels), steps)) fails :malformed
+  for (east, north) in raised { levels[y + north][x + east] = 1 }
+  writer.compress(plain.model_of(terrain, levels), Steps { water: 10, habitat: 10 })
+}
+
+test "a rock where four tiles meet is refused if any one of its corners is higher" {
+  (x, y) = (each(15, 31), each(15, 31))
+  expect Packed.open(rock_in_version_1(x, y, [])) succeeds
+  expect Packed.open(rock_in_version_1(x, y, [(each(0, 1), each(0, 1))])) fails :malformed
+}
+
+test "a rock anywhere along a seam is refused if one side is higher" {
+  at = each(0..18)
+  expect Packed.open(rock_in_version_1(15, at, [(1, 0), (1, 1)])) fails :malformed
+  expect Packed.open(rock_in_version_1(at, 15, [(0, 1), (1, 1)])) fails :malformed
 }

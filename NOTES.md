@@ -2,13 +2,14 @@
 
 ## Open questions
 - **How compact is "compact"?** SPEC.md gives no size, and speed has been put first. The current format is about 24 times as fast as version 1 on a broad, rough river, and 7% larger. But it's 2 to 3 times as large for a narrow, smooth river, and over 4 times for a grid that's only a few cells wide. If archives of those matter, version 1's writer is still in the tests, and could come back as an option.
+- **May `open` take longer, so that no query can leak?** Here it checks every bank once, which leaves the queries as fast as they were. For 16 million cells that adds about 1 ms, or 12 ms in version 1, which matters to a caller who opens a file for only a few queries. A check in each query couldn't show that a whole island has one level.
 - **Is the grid's rim a bank?** SPEC.md doesn't say. Here water may enter and leave anywhere on the rim, and every flow across the rim is kept exactly. So a rim that was a wall stays one, and two reaches that were compressed apart still join without a leak.
 - **Are there banks with no width,** such as a sheet pile between two wet cells? Here a bank is an edge of a land cell, so such a wall has to be marked as land to stay tight.
 - **Are there springs, rain or pumps?** Here a cell that gains or loses water is refused, since it has no stream function.
 
 ## Rules that must always hold
 1. In every decoded cell, exactly as much water flows out as flows in.
-2. No water crosses a bank.
+2. No water crosses a bank, in a decoded model or in the answer to a query.
 3. The discharge between any two pieces of land is unchanged, so each side of an island carries what it did.
 4. A model that doesn't balance is refused, and the cell that's named really is at fault. A sound model is accepted.
 5. No flow or discharge is off by as much as one step. In habitat, that's the finer step.
@@ -19,6 +20,7 @@
 ## Other rules
 - A flow across any edge of a land cell is refused, even if it balances, and that land cell is named.
 - Where several cells are at fault, the one that's named is the westernmost in the southernmost row.
+- A file with a right checksum, in which water crosses a bank anywhere, is refused as `malformed` when it's opened. None of its other cells can then be queried.
 - A value halfway between two steps is rounded up.
 - A flow of less than one step may become zero or change direction, and still water beside a bank may gain a current of up to half a step along it. A step of 1 changes nothing.
 - The same model and steps give the same bytes, on any number of cores.

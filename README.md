@@ -38,10 +38,10 @@ fn main() {
 - Flows are whole numbers in any unit, and a discharge can be up to 10^17.
 - Any flow or discharge is off by less than the `water` step, however long the cross-section is. Around a habitat cell, it's off by less than the `habitat` step, which can't be the larger of the two. Steps of 1 lose nothing.
 - `compress` fails with a `Refusal`, such as "cell (35, 11) doesn't balance: inflow minus outflow is -5".
-- `Packed.open` tests a checksum, and fails with `Damaged`. A query fails with `OutsideGrid` for a place that the grid doesn't have.
+- `Packed.open` tests a checksum and checks that no water crosses a bank, and fails with `Damaged`. A query fails with `OutsideGrid` for a place that the grid doesn't have.
 - Dry land packs very tightly, so for bytes that you don't trust, write `decompress(limit: BYTES)`.
 
-examples/demo.stet draws a river with an island, and compares this package with rounding each flow. Build it with `stet build examples/demo.stet`, and run `tmp/demo`. The format is described at the top of container.stet, tiles.stet and cover.stet in format/. `compress` writes version 2. Files in version 1 still open, at their old speed, through format/version_1/.
+examples/demo.stet draws a river with an island, and compares this package with rounding each flow. Build it with `stet build examples/demo.stet`, and run `tmp/demo`. The format is described at the top of container.stet, directory.stet, tiles.stet and cover.stet in format/. `compress` writes version 2. Files in version 1 still open, and answer at their old speed, through format/version_1/.
 
 ## Size and speed
 `compress` and `decompress` use all the cores, and spend most of their time reading or writing the model's memory. A query reads just its own corners, each as a small correction to a surface that's fitted to a tile of 16 by 16.
@@ -55,6 +55,8 @@ examples/study.stet times a study of 12 models, each of 8000 by 2000 cells, a qu
 
 On one core it takes 470 ms. An open `Packed` holds its bytes, and 32 more for each tile, which is 2 MB on this grid.
 
+That was timed before `open` checked the banks. On a machine half as fast, the check took the study's opening from 23 ms to 37, and its total from 525 to 535. It took the opening of one such model in version 1 from 0.5 ms to 12.
+
 These are from examples/bench.stet, for smooth rivers on the same grid. Its flows would take 128 MB as 32-bit numbers, and a typical one is 10,000. All of these rivers are made up, and real ones may pack less well.
 
 | Wet cells | Steps | Packed | Bits a wet cell | Compress | Decompress | Current | Discharge |
@@ -67,20 +69,36 @@ These are from examples/bench.stet, for smooth rivers on the same grid. Its flow
 A broad river packs best, since a tile with any water stores all its corners. Version 1 packed the narrower river above into half the size, and the demo's into a third. Where habitat is scattered, choose a water step that's a multiple of the habitat step.
 
 ## What's proved
-- In every cell that `current` returns, inflow equals outflow exactly, whatever the bytes were.
-- A cell that `compress` names as unbalanced, or as having water cross its bank, really has that fault.
-- No bytes can make `open`, `current`, `discharge` or `decompress` panic, short of running out of memory.
-- From a file in version 1, every cell that `decompress` returns balances.
+The claims are in riverflow.stet and laws.stet. They're about the tuned code itself, from the model to the bytes and back. Their lemmas are in the folders called proofs/.
+
+Of any model and any steps:
+- `compress` accepts a model if, and only if, it has the right shape, every cell balances, no water crosses a bank, and no flow, nor any discharge from corner (0, 0), is over 10^17.
+- A cell that it names as unbalanced, or as having water cross its bank, really has that fault, and is the first that has any. The surplus that it gives is right. If a model has such a cell, and its shape and the sizes of its flows are right, that's the refusal that it gets.
+
+Of any bytes that `compress` returns:
+- They open, and answer every query inside the grid. They decompress too, unless that's over your limit, to a model with the same terrain.
+- The discharge between any two corners on land or on the rim is exactly what it was. So each side of an island carries what it did.
+- No flow or discharge is off by as much as the water step. Around a habitat cell, or between two corners that touch habitat, none is off by as much as the habitat step.
+
+Of any file in version 2, even a forged one:
+- `current` never gives a flow to a cell that the file says is land.
+- If it decompresses, then every current and every discharge is the decompressed model's.
+
+Of any bytes at all:
+- In every cell that `decompress` returns, inflow equals outflow exactly, and no water crosses a bank. Every cell that `current` returns balances.
+- They only open if their checksum is right.
+- They can't make `open`, `current`, `discharge` or `decompress` panic.
+
+The proofs stop at calls that don't return, as when memory runs out. Only `open` is proved to come to an end. `compress` has two panics that aren't ruled out, for over 2^56 tiles or bytes.
 
 ## What's checked on every call
-- `decompress` checks that no water crosses a bank. For version 1 it's proved that no leak gets past that check, and for version 2 that's only tested. `current` and `discharge` don't make the check, so a forged file with a right checksum could give them a leak.
+- `open` checks every bank, which is why a forged file can't leak. For version 2 it's proved that the check misses no leak, and that it passes whatever `compress` writes. For version 1, `decompress` checks them again, and that's the check that's proved.
+- A query or `decompress` checks that the levels which it reads are in range. So a forged file may open, and then fail with `Damaged` for only some of its corners.
 
 ## What's only tested
-The tests use random and forged rivers, a plain version in tests/plain.tests, and grids of up to 16 million cells.
-- From a file in version 2, every cell that `decompress` returns balances.
-- `compress` refuses every model that has an unbalanced cell, or water crossing a bank.
-- A sound model is accepted, and what `compress` writes can be read back, with no water crossing a bank.
-- The discharge on each side of an island is unchanged.
-- No flow or discharge is off by a step, and compressing a decoded model again loses nothing more.
-- A query gives the same answer as decompressing does.
+The tests use random and forged rivers, a plain version in tests/plain.tests, and grids of up to 16 million cells. test/forged.stet changes each bit of three files in turn.
+- Files that earlier versions wrote still open, and give the same answers. The proofs only tie the reader to today's writer, so three such files are kept in tests/.
+- In version 1, `open` misses no leak, and a query gives the same answer as decompressing does.
 - Bytes that were damaged or cut short are refused.
+- The packed sizes of four large rivers stay within about 5% of what they are.
+- The same model gives the same bytes, and compressing a decoded model again loses nothing more.

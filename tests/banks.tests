@@ -1,20 +1,9 @@
 import riverflow { Packed, Steps, Terrain }
-import cursor/low_bits { Writer }
 import ../flow/grid { Grid }
 import ../format/container { Batch, Version }
-import ../format/packing
 import ../format/version_1/writer
+import ./forging { dry_tile }
 import ./plain
-
-fn dry_tile(version: Version, level: Int) -> List<u8> {
-  var bits = Writer.new(), bytes = List<u8>()
-  match version {
-    :first => writer.write_dry(edit bits, level)
-    :second => packing.write_dry(edit bytes, level)
-  }
-
-  bytes + bits.finish()
-}
 
 // Forges a file that's all land, from the level of each tile.
 fn dry_land(version: Version, size: Grid, level_at: fn(Int, Int) -> Int) -> List<u8> {

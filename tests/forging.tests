@@ -19,6 +19,8 @@ pub fn dry_tile(version: Version, level: Int) -> List<u8> {
 
 // A file whose tiles are all the same, so that each takes one bit.
 pub fn repeated(version: Version, size: Grid, steps: Steps, tile: [u8]) -> List<u8> {
+  require tile.size > 0
+
   var batch = Batch.new()
   batch.add(size.tile_count(), tile)
   container.join(version, size, steps, [batch])

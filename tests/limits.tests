@@ -1,7 +1,8 @@
+import random
 import riverflow { Model, OverLimit, Packed, Steps }
 import sim
 import ../flow/grid { Grid }
-import ../format/container { Version }
+import ../format/container { Batch, Version }
 import ./forging { dry_tile, repeated }
 
 const lossless = Steps { water: 1, habitat: 1 }
@@ -15,4 +16,37 @@ test "a short file with a vast grid is refused before it takes the reader's memo
   expect bytes.size < 32_000
   used = sim.bytes_allocated(() => { expect read_within(bytes, 100_000) fails OverLimit { .. } })
   expect used <= 100_000
+}
+
+// Each power of two is as likely as any other.
+fn any_size(edit rng: random.Rng, most_bits: Size) -> Size {
+  1 + rng.below(1 << rng.below(most_bits + 1))
+}
+
+// Forges dry land of any shape, in runs of any length. Some runs are of a single byte that's no
+// tile at all, since those make the longest directory.
+fn any_land(edit rng: random.Rng) -> List<u8> {
+  version = Version.all[rng.below(2)]
+  (long, short) = (any_size(edit rng, 17), any_size(edit rng, 8))
+  size = [Grid { width: long, height: short }, Grid { width: short, height: long }][rng.below(2)]
+  tile = if rng.below(4) == 0 { [u8(255)] } else { dry_tile(version, 0) }
+  run_length = any_size(edit rng, 12)
+  batches = List.filled_by(size.tile_count().ceil_div(run_length), run => {
+    var batch = Batch.new()
+    batch.add(min(run_length, size.tile_count() - run * run_length), tile)
+    batch
+  })
+
+  container.join(version, size, lossless, batches)
+}
+
+// This counts all that's allocated, even what's soon freed.
+test "reading any file allocates no more than a few times the limit" (seed: u64) {
+  var rng = random.new(seed)
+  (bytes, limit) = (any_land(edit rng), any_size(edit rng, 20))
+  used = sim.bytes_allocated(() => {
+    _ = read_within(bytes, limit) catch _ { return }
+  })
+
+  expect used <= 4 * limit + 10_000
 }

@@ -14,7 +14,7 @@
 4. A model that doesn't balance is refused, and the cell that's named really is at fault. A sound model is accepted.
 5. No flow or discharge is off by as much as one step. In habitat, that's the finer step.
 6. Asking for one cell or one cross-section gives the same answer as decoding everything.
-7. Damaged bytes are refused, and no bytes can crash the program that reads them.
+7. Damaged bytes are refused, and no bytes can crash the program that reads them. If it gives `open` and `decompress` a limit, they can't use up its memory either.
 8. A file that any earlier version wrote still opens, and gives the same answers.
 
 ## Other rules

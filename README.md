@@ -39,7 +39,7 @@ fn main() {
 - Any flow or discharge is off by less than the `water` step, however long the cross-section is. Around a habitat cell, it's off by less than the `habitat` step, which can't be the larger of the two. Steps of 1 lose nothing.
 - `compress` fails with a `Refusal`, such as "cell (35, 11) doesn't balance: inflow minus outflow is -5".
 - `Packed.open` tests a checksum and checks that no water crosses a bank, and fails with `Damaged`. A query fails with `OutsideGrid` for a place that the grid doesn't have.
-- Dry land packs very tightly, so for bytes that you don't trust, write `decompress(limit: BYTES)`.
+- Dry land packs very tightly, so for bytes that you don't trust, write `Packed.open(bytes, limit: BYTES)` and `decompress(limit: BYTES)`. Each fails with `OverLimit` if its result would take more memory than that. While they work, they may allocate up to four times the limit, and 10 KB more.
 
 examples/demo.stet draws a river with an island, and compares this package with rounding each flow. Build it with `stet build examples/demo.stet`, and run `tmp/demo`. The format is described at the top of container.stet, directory.stet, tiles.stet and cover.stet in format/. `compress` writes version 2. Files in version 1 still open, and answer at their old speed, through format/version_1/.
 
@@ -76,7 +76,7 @@ Of any model and any steps:
 - A cell that it names as unbalanced, or as having water cross its bank, really has that fault, and is the first that has any. The surplus that it gives is right. If a model has such a cell, and its shape and the sizes of its flows are right, that's the refusal that it gets.
 
 Of any bytes that `compress` returns:
-- They open, and answer every query inside the grid. They decompress too, unless that's over your limit, to a model with the same terrain.
+- Unless it's over a limit of yours, they open, answer every query inside the grid, and decompress to a model with the same terrain.
 - The discharge between any two corners on land or on the rim is exactly what it was. So each side of an island carries what it did.
 - No flow or discharge is off by as much as the water step. Around a habitat cell, or between two corners that touch habitat, none is off by as much as the habitat step.
 
@@ -100,5 +100,6 @@ The tests use random and forged rivers, a plain version in tests/plain.tests, an
 - Files that earlier versions wrote still open, and give the same answers. The proofs only tie the reader to today's writer, so three such files are kept in tests/.
 - In version 1, `open` misses no leak, and a query gives the same answer as decompressing does.
 - Bytes that were damaged or cut short are refused.
+- The memory that `open` and `decompress` allocate stays within four times their limit.
 - The packed sizes of four large rivers stay within about 5% of what they are.
 - The same model gives the same bytes, and compressing a decoded model again loses nothing more.

@@ -2,11 +2,11 @@
 
 part of riverflow
 
-// Whatever `compress` writes can be opened, and decompressed if there's room. The result has the
+// Whatever `compress` writes can be opened and decompressed, if there's room. The result has the
 // same terrain and is watertight, and no flow is off by as much as its step.
-pub proof fn a_model_reads_back(river: Model, steps: Steps, limit: Size) {
-  claim if compress(river, steps) returns bytes {
-    Packed.open(bytes) returns packed
+pub proof fn a_model_reads_back(river: Model, steps: Steps, open_limit: Size, limit: Size) {
+  claim if compress(river, steps) returns bytes and size_when_open(bytes, river) <= open_limit {
+    Packed.open(bytes, open_limit) returns packed
       and (packed.width(), packed.height(), packed.steps())
         == (river.width(), river.height(), steps)
       and not (packed.decompress(limit) fails Damaged)
@@ -16,7 +16,7 @@ pub proof fn a_model_reads_back(river: Model, steps: Steps, limit: Size) {
   }
 
   if compress(river, steps) returns bytes {
-    if Packed.open(bytes) returns packed {
+    if Packed.open(bytes, open_limit) returns packed {
       prove packed.is_rounding_of(river, steps)
       if packed.contents is :second(tiles) {
         round_trip.rounding_holds_banks(tiles, river, steps)
@@ -61,12 +61,18 @@ spec fn is_within(found: Current, exact: Current, step: Int) -> Bool {
 
 // No discharge is off by a step, however long the cross-section is. From one piece of land or the
 // rim to another it's exact, so each side of an island carries what it did.
-pub proof fn a_discharge_is_kept(river: Model, steps: Steps, left: Corner, right: Corner) {
+pub proof fn a_discharge_is_kept(
+  river: Model,
+  steps: Steps,
+  limit: Size,
+  left: Corner,
+  right: Corner,
+) {
   require river.has_corner(left), river.has_corner(right)
 
   spec exact = discharge_in(river, left, right)
-  claim if compress(river, steps) returns bytes {
-    Packed.open(bytes) returns packed
+  claim if compress(river, steps) returns bytes and size_when_open(bytes, river) <= limit {
+    Packed.open(bytes, limit) returns packed
       and packed.discharge(left, right) returns found
       and -steps.water < found - exact < steps.water
       and (not both_touch(river, left, right, :habitat)
@@ -75,7 +81,7 @@ pub proof fn a_discharge_is_kept(river: Model, steps: Steps, left: Corner, right
   }
 
   if compress(river, steps) returns bytes {
-    if Packed.open(bytes) returns packed {
+    if Packed.open(bytes, limit) returns packed {
       prove packed.is_rounding_of(river, steps)
       if packed.contents is :second(tiles) {
         round_trip.corner_is_rounded(tiles, river, steps, left.x, left.y)

@@ -11,12 +11,12 @@ must only panic explicitly
 part laws, proofs/closeness
 
 import system
-import ./flow/grid { Grid }
+import ./flow/grid { Grid, tile_side }
 import ./flow/model
 import ./flow/stream { Level }
 import ./format/banks
 import ./format/codes
-import ./format/container { Container }
+import ./format/container { Envelope }
 import ./format/decoding
 import ./format/index { Index }
 import ./format/round_trip { is_packing }
@@ -96,19 +96,48 @@ spec fn Packed.is_rounding_of(self, river: Model, steps: Steps) -> Bool {
     and @rounded_by == steps
 }
 
-// Tests the checksum, reads the directory, and checks that no water crosses a bank.
-pub fn Packed.open(bytes: [u8]) -> Packed fails Damaged {
+// The result of `open` or `decompress` would take `needed` bytes.
+pub data OverLimit { needed: i128, limit: Size }
+
+pub OverLimit is Shown {
+  fn text(self) -> Text {
+    "this river flow would take {@needed} bytes of memory, and `limit` is {@limit}"
+  }
+}
+
+// An open file keeps this much for each tile, as well as its bytes. Version 1 keeps less.
+const bytes_per_tile = 32
+
+spec fn size_when_open(bytes: [u8], river: Model) -> Int {
+  bytes.size + bytes_per_tile * (river.width() / tile_side + 1) * (river.height() / tile_side + 1)
+}
+
+// Tests the checksum, reads the directory, and checks that no water crosses a bank. A tile can take
+// just one bit of a file, so for bytes that you don't trust, pass a `limit` on the result's size in
+// bytes.
+pub fn Packed.open(bytes: [u8], limit: Size = system.default_decode_limit) -> Packed
+    fails Damaged | OverLimit {
   claim if succeeds { container.has_checksum(bytes) }
   claim every river: Model {
     every steps: Steps {
-      if is_packing(bytes, river, steps) { succeeds and result.is_rounding_of(river, steps) }
+      if is_packing(bytes, river, steps) {
+        if size_when_open(bytes, river) > limit {
+          fails OverLimit
+        } else {
+          succeeds and result.is_rounding_of(river, steps)
+        }
+      }
     }
   }
 
   claim never panics
   claim terminates
 
-  file = Container.open(bytes)
+  envelope = Envelope.of(bytes)
+  needed = i128(bytes.size + bytes_per_tile * envelope.grid.tile_count())
+  if needed > limit { fail OverLimit { needed, limit } }
+
+  file = envelope.open()
   contents: Contents = match file.version {
     :first => {
       tiles = version_1.Index.of(file)
@@ -177,15 +206,6 @@ inline fn Packed.level(self, corner: Corner) -> Level fails OutsideGrid | Damage
   match @contents {
     :first(tiles) => version_1.level(tiles, corner)
     :second(tiles) => tiles.level(x, y)
-  }
-}
-
-// The model would take `needed` bytes.
-pub data OverLimit { needed: i128, limit: Size }
-
-pub OverLimit is Shown {
-  fn text(self) -> Text {
-    "the model would take {@needed} bytes, and decompress's limit is {@limit}"
   }
 }
 

@@ -172,6 +172,24 @@ fn add_checksum(edit bytes: List<u8>) {
   bytes.put_le32(crc.crc32c(0, bytes))
 }
 
+// A file whose checksum and header are right. It tells the grid's size before any memory is
+// allocated for the tiles. `rest` is the directory and the tiles.
+pub type Envelope { version: Version, pub readonly grid: Grid, steps: Steps, rest: [u8] }
+
+pub fn Envelope.of(bytes: [u8]) -> Envelope fails Damaged {
+  [number, ..] = bytes.strip_prefix(magic) else fail :wrong_format
+  version =
+    Version.all.first_where(known => known.number == number) else fail :unknown_version(number)
+  body = checked_body(bytes)
+  (grid, steps) = read_header(body[..header_size])
+  Envelope { version, grid, steps, rest: body[header_size..] }
+}
+
+pub fn Envelope.open(self) -> Container fails Damaged {
+  (runs, tiles) = directory.read(@rest, @grid.tile_count())
+  Container { version: @version, grid: @grid, steps: @steps, tiles, runs }
+}
+
 // The parts of a file whose checksum and directory are right.
 pub type Container {
   pub readonly version: Version,
@@ -205,6 +223,7 @@ pub spec fn Container.starts(self) -> [Int] {
   starts_of(@runs)
 }
 
+// Takes both steps with no limit, which is how the claims say what's in a file.
 pub fn Container.open(bytes: [u8]) -> Container fails Damaged {
   claim if succeeds { has_checksum(bytes) }
   claim every file: Container {
@@ -214,13 +233,7 @@ pub fn Container.open(bytes: [u8]) -> Container fails Damaged {
   claim never panics
   claim terminates
 
-  [number, ..] = bytes.strip_prefix(magic) else fail :wrong_format
-  version =
-    Version.all.first_where(known => known.number == number) else fail :unknown_version(number)
-  body = checked_body(bytes)
-  (grid, steps) = read_header(body[..header_size])
-  (runs, tiles) = directory.read(body[header_size..], grid.tile_count())
-  Container { version, grid, steps, tiles, runs }
+  Envelope.of(bytes).open()
 }
 
 spec fn Container.is_stored_in(self, bytes: [u8]) -> Bool {

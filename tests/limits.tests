@@ -8,7 +8,7 @@ import ./forging { dry_tile, repeated }
 const lossless = Steps { water: 1, habitat: 1 }
 
 // Reads bytes as README.md says to when you don't trust them.
-fn read_within(bytes: [u8], limit: Size) -> Model { Packed.open(bytes).decompress(limit) }
+fn read_within(bytes: [u8], limit: Size) -> Model { Packed.open(bytes, limit).decompress(limit) }
 
 test "a short file with a vast grid is refused before it takes the reader's memory" {
   version = each(Version.all)
@@ -49,4 +49,12 @@ test "reading any file allocates no more than a few times the limit" (seed: u64)
   })
 
   expect used <= 4 * limit + 10_000
+}
+
+test "an open file counts as its bytes, and 32 more for each tile" {
+  bytes = repeated(:second, Grid { width: 40, height: 16 }, lossless, dry_tile(:second, 0))
+  needed = bytes.size + 6 * 32
+  expect Packed.open(bytes, limit: needed) succeeds
+  expect Packed.open(bytes, limit: needed - 1) fails OverLimit { needed, limit: needed - 1 }
+  expect Packed.open(bytes[..bytes.size - 1], limit: 0) fails :bad_checksum
 }

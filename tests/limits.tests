@@ -58,3 +58,11 @@ test "an open file counts as its bytes, and 32 more for each tile" {
   expect Packed.open(bytes, limit: needed - 1) fails OverLimit { needed, limit: needed - 1 }
   expect Packed.open(bytes[..bytes.size - 1], limit: 0) fails :bad_checksum
 }
+
+test "a model that's one row high isn't returned if its flows alone are over the limit" {
+  version = each(Version.all)
+  bytes = repeated(version, Grid { width: 1000, height: 1 }, lossless, dry_tile(version, 0))
+  decoded = Packed.open(bytes).decompress()
+  expect 8 * (decoded.eastward + decoded.northward).sum(row => row.size) > 24_000
+  expect Packed.open(bytes).decompress(limit: 24_000) fails OverLimit { .. }
+}

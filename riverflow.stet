@@ -8,7 +8,7 @@ pub module
 
 must only panic explicitly
 
-part laws, proofs/closeness
+part laws, proofs/closeness, proofs/sizes
 
 import system
 import ./flow/grid { Grid, tile_side }
@@ -209,6 +209,17 @@ inline fn Packed.level(self, corner: Corner) -> Level fails OutsideGrid | Damage
   }
 }
 
+// The memory that a model's rows take. A list takes 24 bytes, a terrain 1 and a flow 8.
+spec fn size_in_bytes(river: Model) -> Int {
+  size_of_rows(river.terrain, 1)
+    + size_of_rows(river.eastward, 8)
+    + size_of_rows(river.northward, 8)
+}
+
+spec fn size_of_rows<T>(rows: [List<T>], item_size: Int) -> Int {
+  rows.sum(row => 24 + item_size * row.size)
+}
+
 // A cell has a terrain and two flows, and a row has three lists and the flow across the east rim.
 const bytes_per_cell = 17
 const bytes_per_row = 80
@@ -218,6 +229,7 @@ const bytes_per_row = 80
 pub fn Packed.decompress(self, limit: Size = system.default_decode_limit) -> Model
     fails Damaged | OverLimit {
   claim if succeeds { result.is_watertight() }
+  claim if succeeds { size_in_bytes(result) <= limit } by { size_of_a_model(result) }
   claim if succeeds and @contents is :second(tiles) { decoding.is_decoding(tiles, result) }
   claim if @contents is :second(tiles) and tiles.is_readable() { succeeds or fails OverLimit }
   claim (fails OverLimit) == ((@width() * bytes_per_cell + bytes_per_row) * @height() > limit)

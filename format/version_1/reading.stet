@@ -82,7 +82,7 @@ pub fn read_tile(source: Index, tile: Tile, rows: Span, edit levels: Levels) -> 
 }
 
 pub fn decompress(source: Index) -> Model fails Damaged {
-  claim if succeeds { result.is_watertight() }
+  claim if succeeds { result.is_watertight() and source.grid.fits(result) }
   claim never panics
 
   size = source.grid

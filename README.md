@@ -86,6 +86,7 @@ Of any file in version 2, even a forged one:
 
 Of any bytes at all:
 - In every cell that `decompress` returns, inflow equals outflow exactly, and no water crosses a bank. Every cell that `current` returns balances.
+- `decompress` never returns a model that's over your limit.
 - They only open if their checksum is right.
 - They can't make `open`, `current`, `discharge` or `decompress` panic.
 

@@ -224,19 +224,26 @@ spec fn size_of_rows<T>(rows: [List<T>], item_size: Int) -> Int {
 const bytes_per_cell = 17
 const bytes_per_row = 80
 
+// What a decoded model will take. The north rim has no cells, but has one more list of flows.
+fn decoded_size(size: Grid) -> i128 {
+  i128(size.width * bytes_per_cell + bytes_per_row) * size.height + 24 + 8 * size.width
+}
+
 // Decodes the whole model. One bit can stand for 256 cells, so for bytes that you don't trust, pass
 // a `limit` on the model's size in bytes.
 pub fn Packed.decompress(self, limit: Size = system.default_decode_limit) -> Model
     fails Damaged | OverLimit {
   claim if succeeds { result.is_watertight() }
-  claim if succeeds { size_in_bytes(result) <= limit } by { size_of_a_model(result) }
+  claim if succeeds { decoded_size(@grid) == size_in_bytes(result) <= limit } by {
+    size_of_a_model(result)
+  }
+
   claim if succeeds and @contents is :second(tiles) { decoding.is_decoding(tiles, result) }
   claim if @contents is :second(tiles) and tiles.is_readable() { succeeds or fails OverLimit }
-  claim (fails OverLimit) == ((@width() * bytes_per_cell + bytes_per_row) * @height() > limit)
+  claim (fails OverLimit) == (decoded_size(@grid) > limit)
   claim never panics
 
-  size = @grid
-  needed = i128(size.width * bytes_per_cell + bytes_per_row) * size.height
+  needed = decoded_size(@grid)
   if needed > limit { fail OverLimit { needed, limit } }
 
   match @contents {

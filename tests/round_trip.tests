@@ -143,8 +143,8 @@ test "a discharge that's too large is refused" {
 
 test "a caller can limit the memory that a model takes" {
   packed = Packed.open(compress(open_water(20, 10, (_, y) => y), Steps { water: 1, habitat: 1 }))
-  expect packed.decompress(limit: 4200) succeeds
-  expect packed.decompress(limit: 4199) fails OverLimit { needed: 4200, limit: 4199 }
+  expect packed.decompress(limit: 4384) succeeds
+  expect packed.decompress(limit: 4383) fails OverLimit { needed: 4384, limit: 4383 }
 }
 
 test "a tile that's crowded with rocks, each at its own level, reads back" {

@@ -141,6 +141,15 @@ test "a discharge that's too large is refused" {
   expect compress(model, Steps { water: 1, habitat: 1 }) fails :too_large(Cell { x: 2, y: 2 })
 }
 
+test "of two discharges that are too large, the southern one is named" {
+  northern = each((0, 19), (3, 10))
+  model = open_water(40, 20, (x, y) => {
+    if (x, y) == (30, 2) or (x, y) == northern { max_flow + 1 } else { 5 * Int(x + y > 0) }
+  })
+
+  expect compress(model, Steps { water: 1, habitat: 1 }) fails :too_large(Cell { x: 29, y: 1 })
+}
+
 test "a caller can limit the memory that a model takes" {
   packed = Packed.open(compress(open_water(20, 10, (_, y) => y), Steps { water: 1, habitat: 1 }))
   expect packed.decompress(limit: 4384) succeeds

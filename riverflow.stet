@@ -52,10 +52,12 @@ pub fn compress(river: Model, steps: Steps) -> List<u8> fails Refusal {
   }
 
   claim if fails :crosses_bank(cell) { river.floods(cell) and river.is_sound_before(cell) }
+  claim if fails :too_large(cell) {
+    (river.has_large_flow(cell) and river.is_sound_before(cell))
+      or (river.has_sound_cells() and stream.is_first_with_large_level(river, cell))
+  }
 
-  // Neither of the other refusals stands in for those.
   claim (fails :wrong_shape) == not has_usable_shape(river)
-  claim if fails :too_large(cell) { river.has_large_flow(cell) or river.has_sound_cells() }
 
   if not river.has_right_shape() { fail :wrong_shape }
   width = grid.Extent.of(river.width()) else fail :wrong_shape

@@ -175,7 +175,7 @@ pub fn Model.validate(self) fails Refusal {
   }
 
   claim if fails :crosses_bank(cell) { @floods(cell) and @is_sound_before(cell) }
-  claim if fails :too_large(cell) { @has_large_flow(cell) }
+  claim if fails :too_large(cell) { @has_large_flow(cell) and @is_sound_before(cell) }
   claim if fails :wrong_shape { not @has_right_shape() }
 
   if not @has_right_shape() { fail :wrong_shape }

@@ -124,10 +124,30 @@ pub spec fn has_small_levels(model: Model) -> Bool {
   }
 }
 
+spec fn has_small_corners(model: Model, x: Int, y: Int) -> Bool {
+  is_small(level_of(model, x, y))
+    and is_small(level_of(model, x + 1, y))
+    and is_small(level_of(model, x, y + 1))
+    and is_small(level_of(model, x + 1, y + 1))
+}
+
+// Whether a cell has a corner whose level is over max_flow, and none does in the rows to its south,
+// or to its west in its own row.
+pub spec fn is_first_with_large_level(model: Model, cell: Cell) -> Bool {
+  model.has(cell.x, cell.y)
+    and not has_small_corners(model, cell.x, cell.y)
+    and every y in 0..cell.y + 1 {
+      every x in 0..(if y < cell.y { model.width() } else { cell.x }) {
+        has_small_corners(model, x, y)
+      }
+    }
+}
+
 // Refuses a model that has a level over max_flow. It goes up the west rim, and then tile by tile.
 pub fn validate_levels(model: Model) fails Refusal {
   proved require has_levels(model)
   claim if succeeds { has_small_levels(model) } else { fails :too_large(_) }
+  claim if fails :too_large(cell) { is_first_with_large_level(model, cell) }
 
   west_rim = west_rim_levels(model)
   for band in 0..model.height() / tile_side + 1 {

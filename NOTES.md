@@ -19,7 +19,7 @@
 
 ## Other rules
 - A flow across any edge of a land cell is refused, even if it balances, and that land cell is named.
-- Where several cells are at fault, the one that's named is the westernmost in the southernmost row.
+- Where several cells are at fault, the one that's named is the westernmost in the southernmost row. Discharges are only checked once every cell is sound, and one that's too large is a fault of each cell at that corner.
 - A file with a right checksum, in which water crosses a bank anywhere, is refused as `malformed` when it's opened. None of its other cells can then be queried.
 - A value halfway between two steps is rounded up.
 - A flow of less than one step may become zero or change direction, and still water beside a bank may gain a current of up to half a step along it. A step of 1 changes nothing.

@@ -73,7 +73,7 @@ The claims are in riverflow.stet and laws.stet. They're about the tuned code its
 
 Of any model and any steps:
 - `compress` accepts a model if, and only if, it has the right shape, every cell balances, no water crosses a bank, and no flow, nor any discharge from corner (0, 0), is over 10^17.
-- A cell that it names as unbalanced, or as having water cross its bank, really has that fault, and is the first that has any. The surplus that it gives is right. If a model has such a cell, and its shape and the sizes of its flows are right, that's the refusal that it gets.
+- The cell that it names really has that fault, and is the first that has any. The surplus that it gives is right. A discharge that's too large is only reported if nothing else is wrong.
 
 Of any bytes that `compress` returns:
 - Unless it's over a limit of yours, they open, answer every query inside the grid, and decompress to a model with the same terrain.

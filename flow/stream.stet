@@ -143,106 +143,34 @@ pub spec fn is_first_with_large_level(model: Model, cell: Cell) -> Bool {
     }
 }
 
-// Refuses a model that has a level over max_flow. It goes up the west rim, and then tile by tile.
+// Refuses a model at the first cell that has a corner whose level is over max_flow.
 pub fn validate_levels(model: Model) fails Refusal {
   proved require has_levels(model)
   claim if succeeds { has_small_levels(model) } else { fails :too_large(_) }
   claim if fails :too_large(cell) { is_first_with_large_level(model, cell) }
 
-  west_rim = west_rim_levels(model)
-  for band in 0..model.height() / tile_side + 1 {
-    validate_band(model, band * tile_side, west_rim[band * tile_side])
-  }
-}
+  var west_rim: Amount = 0
+  for y in 0..model.height() {
+    invariant west_rim == level_of(model, 0, y)
+    invariant y == 0 or every row in 0..y + 1 {
+      every x in 0..model.width() + 1 { is_small(level_of(model, x, row)) }
+    }
 
-// Whether the levels are in range in those rows, as far east as `end_x`.
-spec fn are_small(model: Model, end_x: Int, first_y: Int, end_y: Int) -> Bool {
-  every y in first_y..min(end_y, model.height() + 1) {
-    every x in 0..min(end_x, model.width() + 1) { is_small(level_of(model, x, y)) }
-  }
-}
-
-fn validate_band(model: Model, first_y: Size, first_level: Level) fails Refusal {
-  proved require has_levels(model) and first_y <= model.height()
-  proved require first_level == level_of(model, 0, first_y) and is_small(first_level)
-  claim if succeeds {
-    are_small(model, model.width() + 1, first_y, first_y + tile_side)
-  } else {
-    fails :too_large(_)
-  }
-
-  var levels = row_levels(model, first_y, first_level)
-  for column in 0..model.width() / tile_side + 1 {
-    invariant are_small(model, column * tile_side, first_y, first_y + tile_side)
-
-    (first_x, end_x) = (column * tile_side, min((column + 1) * tile_side, levels.size))
-    for y in first_y..min(first_y + tile_side - 1, model.height()) {
-      invariant every row in first_y..y + 1 {
-        every x in first_x..end_x { is_small(level_of(model, x, row)) }
+    var south = west_rim
+    west_rim = checked_level(i128(south) + model.eastward[y][0], Cell { x: 0, y })
+    var north = west_rim
+    for x in 0..model.width() {
+      invariant south == level_of(model, x, y) and north == level_of(model, x, y + 1)
+      invariant every at in 0..x + 1 {
+        is_small(level_of(model, at, y)) and is_small(level_of(model, at, y + 1))
       }
 
-      invariant every x in first_x..levels.size {
-        levels[x] == level_of(model, x, if x < end_x { y } else { first_y })
-      }
-
-      for x in first_x..end_x {
-        invariant every at in first_x..x {
-          levels[at] == level_of(model, at, y + 1) and is_small(levels[at])
-        }
-
-        levels[x] = north_of(model, x, y, levels[x])
-      }
+      south = checked_level(i128(south) - model.northward[y][x], Cell { x, y })
+      north = checked_level(i128(north) - model.northward[y + 1][x], Cell { x, y })
     }
   }
 }
 
-// Returns the level one row to the north of `level`, which is that of corner (x, y).
-inline fn north_of(model: Model, x: Size, y: Size, level: Level) -> Level fails Refusal {
-  proved require has_levels(model) and x <= model.width() and y < model.height()
-  proved require level == level_of(model, x, y)
-  claim if succeeds {
-    result == level_of(model, x, y + 1) and is_small(result)
-  } else {
-    fails :too_large(_)
-  }
-
-  proof level_to_the_north(model, x, y)
-  checked_level(level.checked_add(model.eastward[y][x]), Cell { x: max(x - 1, 0), y })
-}
-
-// Returns the level of the westernmost corner in each row.
-fn west_rim_levels(model: Model) -> List<Level> fails Refusal {
-  proved require has_levels(model)
-  claim if succeeds { result.size == model.height() + 1 } else { fails :too_large(_) }
-  claim if succeeds {
-    every y, level in result { level == level_of(model, 0, y) and is_small(level) }
-  }
-
-  var levels: List<Level> = [0]
-  for y in 0..model.height() { levels.push(north_of(model, 0, y, levels[y])) }
-
-  levels
-}
-
-// Returns the levels of the corners in row y, given the westernmost.
-fn row_levels(model: Model, y: Size, first: Level) -> List<Level> fails Refusal {
-  proved require model.has_right_shape() and y <= model.height()
-  proved require first == level_of(model, 0, y) and is_small(first)
-  claim if succeeds { result.size == model.width() + 1 } else { fails :too_large(_) }
-  claim if succeeds {
-    every x, level in result { level == level_of(model, x, y) and is_small(level) }
-  }
-
-  var levels: List<Level> = [first]
-  for x, flow in model.northward[y] {
-    levels.push(checked_level(levels[x].checked_sub(flow), Cell { x, y: max(y - 1, 0) }))
-  }
-
-  levels
-}
-
-inline fn checked_level(sum: Int?, beside: Cell) -> Level fails Refusal {
-  level = sum else fail :too_large(beside)
-  if not (-max_flow <= level <= max_flow) { fail :too_large(beside) }
-  level
+inline fn checked_level(level: i128, beside: Cell) -> Amount fails Refusal {
+  Amount.of(level) else fail :too_large(beside)
 }

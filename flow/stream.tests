@@ -8,17 +8,7 @@ test in_steps {
   -7, 1   => -7
 }
 
-test "the differences of the levels are the model's flows" {
-  model = Model {
-    terrain: [[:water, :water], [:land, :habitat]],
-    eastward: [[7, 9, 0], [0, 0, 0]],
-    northward: [[2, 1], [0, 10], [0, 10]],
-  }
-
-  expect west_rim_levels(model) == [0, 7, 7]
-  expect row_levels(model, 0, 0) == [0, -2, -3]
-  expect row_levels(model, 1, 7) == [7, 7, -3]
-  expect row_levels(model, 2, 7) == [7, 7, -3]
+test "the differences of the levels are the flows" {
   expect current_between(0, -2, 7, 7) == Current { west: 7, east: 9, south: 2, north: 0 }
 }
 
@@ -30,5 +20,5 @@ test "flows that add up to too much are refused" {
     northward: [flows, flows],
   }
 
-  expect row_levels(model, 0, 0) fails :too_large(Cell { x: 2, y: 0 })
+  expect validate_levels(model) fails :too_large(Cell { x: 2, y: 0 })
 }

@@ -190,7 +190,8 @@ fn write_band(
       write_dry_tiles(model, packer.steps, first, dry_count, level, edit batch)
       column += dry_count
     } else {
-      count = min(is_dry[column..].find(true) else (grid.tiles_across() - column), sketches.size)
+      most = min(grid.tiles_across() - column, sketches.size)
+      count = is_dry[column..].first_items(most).find(true) else most
       level = write_wet_tiles(model, first, level, edit packer, edit sketches[..count], edit batch)
       column += count
     }

@@ -11,9 +11,17 @@ const island_offset = 0.2
 const habitat_offset = 0.85
 const cells_per_boulder = 500
 
-// `breadth` is the number of cells from bank to bank. A bed with a `roughness` has boulders, and
-// moves each corner's level by up to that much.
-pub data Meander { width: Size, height: Size, breadth: Size, discharge: Int, roughness: Size = 0 }
+// The number of cells from bank to bank. With fewer, an island could touch a bank.
+pub type Breadth = Size where it >= 8
+
+// A bed with a `roughness` has boulders, and moves each corner's level by up to that much.
+pub data Meander {
+  width: Size,
+  height: Size,
+  breadth: Breadth,
+  discharge: Int,
+  roughness: Size = 0,
+}
 
 type Rows<T> = List<List<T>>
 

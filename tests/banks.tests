@@ -1,8 +1,11 @@
 import riverflow { Packed, Steps, Terrain }
-import ../flow/grid { Grid }
-import ../format/container { Batch, Version }
+import cursor/low_bits { Writer }
+import ../flow/grid { Grid, Tile }
+import ../flow/stream { Levels }
+import ../format/container { Batch, Container, Version }
+import ../format/version_1/reading
 import ../format/version_1/writer
-import ./forging { dry_tile }
+import ./forging { dry_tile, repeated }
 import ./plain
 
 // Forges a file that's all land, from the level of each tile.
@@ -52,4 +55,59 @@ test "a rock anywhere along a seam is refused if one side is higher" {
   at = each(0..18)
   expect Packed.open(rock_in_version_1(15, at, [(1, 0), (1, 1)])) fails :malformed
   expect Packed.open(rock_in_version_1(at, 15, [(0, 1), (1, 1)])) fails :malformed
+}
+
+const coarse = Steps { water: 10, habitat: 10 }
+
+// Writes a tile in version 1 that's clear of the rim, with a rock in its cell (x, y).
+fn rocky_tile(x: Int, y: Int, level_at: fn(Int, Int) -> Int) -> List<u8> {
+  var terrain = List.filled(48, List.filled(48, Terrain.water))
+  terrain[16 + y][16 + x] = :land
+  var levels: Levels = [[0; 16]; 16]
+  for row in 0..16 {
+    for column in 0..16 { levels[row][column] = level_at(column, row) }
+  }
+
+  var bits = Writer.new()
+  tile = Tile { grid: Grid { width: 48, height: 48 }, x: 16, y: 16 }
+  writer.write(edit bits, tile, writer.ground_around(terrain, tile), coarse, levels)
+  bits.finish()
+}
+
+// This checks every cell, and doesn't skip the tiles that repeat, as `open` does.
+fn decodes(bytes: [u8]) -> Bool {
+  _ = reading.decompress(reading.Index.of(Container.open(bytes))) catch _ { return false }
+  true
+}
+
+// On the rim a code counts in steps of 1, so the same bytes can leak there and nowhere else, or the
+// other way around.
+test "a repeated tile in version 1 opens just when it leaks nowhere, on the rim or off it" {
+  (x, y) = each((15, 8), (8, 15), (15, 15), (15, 0), (0, 15))
+  (first, east, north, twist) = (each(0, 10), each(0, 100), each(0, 100), each(0, 90))
+  tile = rocky_tile(x, y, (column, row) => {
+    first + east * Int(column > 3) + north * Int(row > 3) + twist * Int(column > 3 and row > 3)
+  })
+
+  for (long, short) in [(64, 15), (79, 15), (80, 16), (63, 63)] {
+    for size in [Grid { width: long, height: short }, Grid { width: short, height: long }] {
+      bytes = repeated(:first, size, coarse, tile)
+      if decodes(bytes) {
+        expect Packed.open(bytes) succeeds
+      } else {
+        expect Packed.open(bytes) fails :malformed
+      }
+    }
+  }
+}
+
+// On the west rim, this tile's rise of 100 is read as 10. So there its rock is at 100, level with
+// the next tile. Elsewhere the rock is at 190, which only the last tile matches.
+test "a tile in version 1 isn't excused by one on the west rim that has the same bytes" {
+  rising = rocky_tile(15, 8, (x, y) => if y <= 3 { 0 } else if x <= 3 { 100 } else { 190 })
+  var batch = Batch.new()
+  batch.add(3, rising)
+  batch.add(1, rocky_tile(8, 8, (_, y) => if y <= 3 { 0 } else { 190 }))
+  bytes = container.join(:first, Grid { width: 63, height: 15 }, coarse, [batch])
+  expect Packed.open(bytes) fails :malformed
 }

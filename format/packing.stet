@@ -158,13 +158,8 @@ inline fn round_water(
   claim result.gives(misses, sketch, steps) and result.least <= result.most + 1
 
   free = Free.of(sketch)
-  first_y = free.corners.find_where(row => row != 0) else {
-    prove every y in 0..sketch.rows {
-      every x in 0..tile_side { has_bit(sketch.held[y], x) }
-    }
-
-    return Water { unit: 1, fitted: surface.flat, least: 0, most: -1 }
-  }
+  first_y = free.corners.find_where(row => row != 0)
+    else return Water { unit: 1, fitted: surface.flat, least: 0, most: -1 }
 
   rounding = roundings.choose(free.has_water, free.has_habitat)
   rounding.count_units(sketch.levels, sketch.rows, sketch.on_habitat, edit counts)

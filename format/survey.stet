@@ -251,11 +251,6 @@ inline fn mark(
   // Bit 0 of row 0 is the cell to the southwest of the tile's first corner.
   var land = [u32(0); tile_side + 1], habitat = [u32(0); tile_side + 1]
   for y in 0..tile_side + 1 {
-    invariant every row in 0..y {
-      are_cells(model, tile.x, tile.y + row - 1, :land, land[row])
-        and are_cells(model, tile.x, tile.y + row - 1, :habitat, habitat[row])
-    }
-
     (land[y], habitat[y]) = cells_around(model, tile.x, tile.y + y - 1)
   }
 

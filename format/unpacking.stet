@@ -148,11 +148,7 @@ fn add_band(source: Index, part_y: ProofOnly<Int>, first_y: Position, edit part:
   source.prefetch_band(first_y)
   stretches = find_stretches(source, first_y)
   var sides = List<Sides>()
-  for number, stretch in stretches {
-    invariant sides.size == number
-
-    sides.push(Sides.start(source, stretch, first_y))
-  }
+  for stretch in stretches { sides.push(Sides.start(source, stretch, first_y)) }
 
   // Cores wait for each other less if each one allocates many rows at once.
   rows = List.filled_by(min(tile_side, height + 1 - first_y), _ => Row.new(source.grid))
@@ -427,6 +423,7 @@ simd fn fill_terrain(
 
   terrain.grow_to(source.grid.width, :land)
   for number, stretch in stretches {
+    // The row is finished as far as the end of the last stretch, and is land from there on.
     invariant is_filled(source, terrain, y, end_before(stretches, number))
 
     proof still_land_is_filled(source, terrain, y, end_before(stretches, number), stretch.x)

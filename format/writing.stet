@@ -132,7 +132,6 @@ fn write_bands(
   var packer = Packer.new(steps)
   var sketches = List.filled(min(grid.tiles_across(), sketch_count), Sketch.blank())
   for band in first..end {
-    invariant packer.steps == steps and ends_at(batch, model, steps, band_start(model, band))
     invariant every done in first..band {
       is_checked_between(model, done * tile_side, 0, grid.tiles_across() * tile_side)
     }

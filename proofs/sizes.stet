@@ -10,6 +10,7 @@ proof fn size_of_a_model(river: Model) {
   claim size_in_bytes(river)
     == height * (24 + width) + height * (24 + 8 * (width + 1)) + (height + 1) * (24 + 8 * width)
 
+  // Each of the three grids gives one term.
   size_of_equal_rows(river.terrain, 1, width)
   size_of_equal_rows(river.eastward, 8, width + 1)
   size_of_equal_rows(river.northward, 8, width)

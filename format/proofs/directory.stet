@@ -2,8 +2,6 @@
 
 part of directory
 
-proof fn sizes_have_short_codes(size: TileSize) { claim code_length(size, size_order) <= 32 }
-
 proof fn number_reads_back(bytes: [u8], before: Writer, after: Writer) {
   spec size = after.position() - before.position()
 
@@ -72,7 +70,6 @@ proof fn run_starts_the_word(bytes: [u8], position: Size, left: Int, run: Run, w
   claim is_zero_count(bytes, start, min(left - 1, 8 * bytes.size - start), run.count - 1)
 
   unfold run.is_next(bytes, position, left)
-  sizes_have_short_codes(run.size)
   prove low_bits.word_matches(word, bytes, position, 0, peek_size)
 
   low_bits.field_is_number(word, bytes, position, 1, length)

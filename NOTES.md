@@ -1,8 +1,10 @@
 # Notes
 
 ## Open questions
-- **How compact is "compact"?** SPEC.md gives no size, and speed has been put first. The current format is about 24 times as fast as version 1 on a broad, rough river, and 7% larger. But it's 2 to 3 times as large for a narrow, smooth river, and over 4 times for a grid that's only a few cells wide. If archives of those matter, version 1's writer is still in the tests, and could come back as an option.
+- **How compact is "compact"?** SPEC.md gives no size, and speed has been put first. The current format is about 24 times as fast as version 1 on a broad, rough river, and 7% larger. But it's 2 to 3 times as large for a narrow, smooth river, and over 4 times for a grid that's only a few cells wide. A grid that's one cell wide can take more than its flows would as 32-bit numbers. If archives of those matter, version 1's writer is still in the tests, and could come back as an option.
 - **May `open` take longer, so that no query can leak?** Here it checks every bank once, which leaves the queries as fast as they were. For 16 million cells that adds about 1 ms, or 12 ms in version 1, which matters to a caller who opens a file for only a few queries. A check in each query couldn't show that a whole island has one level.
+- **Should `open` refuse a forged file that has a corner it can't read?** Here it reads only the rows beside land, so such a file may answer some queries and fail others as `malformed`. Reading every corner would make opening cost a good part of what decompressing does.
+- **Should a decoded model always be accepted again?** Here rounding can take a flow or a discharge that's within a step of 10^17 past it, and `compress` then refuses the decoded model as `too_large`. Rounding toward zero there would mend that, but would change the bytes that such a model packs to.
 - **Is the grid's rim a bank?** SPEC.md doesn't say. Here water may enter and leave anywhere on the rim, and every flow across the rim is kept exactly. So a rim that was a wall stays one, and two reaches that were compressed apart still join without a leak.
 - **Are there banks with no width,** such as a sheet pile between two wet cells? Here a bank is an edge of a land cell, so such a wall has to be marked as land to stay tight.
 - **Are there springs, rain or pumps?** Here a cell that gains or loses water is refused, since it has no stream function.

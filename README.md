@@ -66,7 +66,7 @@ These are from examples/bench.stet, for smooth rivers on the same grid. Its flow
 | 13.5 million | 100 and 10 | 3.3 MB | 1.9 | 7.9 ms | 6.5 ms | 20 ns | 26 ns |
 | 13.5 million | 1 and 1 | 9.8 MB | 5.8 | 8.9 ms | 7.2 ms | 22 ns | 28 ns |
 
-A broad river packs best, since a tile with any water stores all its corners. Version 1 packed the narrower river above into half the size, and the demo's into a third. Where habitat is scattered, choose a water step that's a multiple of the habitat step.
+A broad river packs best, since a tile with any water stores all its corners. Version 1 packed the narrower river above into half the size, and the demo's into a third. Where habitat is scattered, choose a water step that's a multiple of the habitat step. With steps such as 100 and 7, a tile that has both kinds of water takes about as much room as with steps of 1.
 
 ## What's proved
 The claims are in riverflow.stet and laws.stet. They're about the tuned code itself, from the model to the bytes and back. Their lemmas are in the folders called proofs/.
@@ -86,7 +86,7 @@ Of any file in version 2, even a forged one:
 
 Of any bytes at all:
 - In every cell that `decompress` returns, inflow equals outflow exactly, and no water crosses a bank. Every cell that `current` returns balances.
-- `decompress` never returns a model that's over your limit.
+- `decompress` never returns a model whose rows take more than your limit.
 - They only open if their checksum is right.
 - They can't make `open`, `current`, `discharge` or `decompress` panic.
 
@@ -97,10 +97,10 @@ The proofs stop at calls that don't return, as when memory runs out. Only `open`
 - A query or `decompress` checks that the levels which it reads are in range. So a forged file may open, and then fail with `Damaged` for only some of its corners.
 
 ## What's only tested
-The tests use random and forged rivers, a plain version in tests/plain.tests, and grids of up to 16 million cells. test/forged.stet changes each bit of three files in turn.
+The tests use random and forged rivers, a plain version in tests/plain.tests, and grids of up to 16 million cells. test/forged.stet changes each bit of three files in turn. slow/wide.stet, which is run by hand, times rows of 64 million cells.
 - Files that earlier versions wrote still open, and give the same answers. The proofs only tie the reader to today's writer, so three such files are kept in tests/.
 - In version 1, `open` misses no leak, and a query gives the same answer as decompressing does.
 - Bytes that were damaged or cut short are refused.
 - The memory that `open` and `decompress` allocate stays within four times their limit.
 - The packed sizes of four large rivers stay within about 5% of what they are.
-- The same model gives the same bytes, and compressing a decoded model again loses nothing more.
+- The same model gives the same bytes, and compressing a decoded model again loses nothing more. It's refused, though, if rounding took it past 10^17.

@@ -87,6 +87,21 @@ pub inline fn Batch.add(edit self, count: Size, tile: [u8]) {
   }
 }
 
+// Puts all the tiles in one batch, so that a run which spans two batches is only stored once.
+pub fn merged(batches: [Batch]) -> Batch {
+  var whole = Batch.new()
+  for batch in batches { whole.extend(batch) }
+  whole
+}
+
+fn Batch.extend(edit self, other: Batch) {
+  var start: Size = 0
+  for run in other.runs {
+    @add(run.count, other.bytes[start..start + run.size])
+    start += run.size
+  }
+}
+
 pub fn join(version: Version, grid: Grid, steps: Steps, batches: [Batch]) -> List<u8> {
   claim if all_tiles(batches).size == grid.tile_count() {
     Container.open(result) returns file

@@ -34,6 +34,22 @@ test "runs of any length, in several batches, each have their place" {
   expect opened.entries(start => opened.tiles[start]) == List.filled(count, u8(7)) + [8, 9, 9]
 }
 
+test "merged batches are the same, wherever the tiles were divided" (parts: List<List<Bool>>) {
+  var whole = Batch.new(), batches = List<Batch>()
+  for choices in parts {
+    var batch = Batch.new()
+    for is_long in choices {
+      tile = if is_long { "ab" } else { "b" }
+      batch.add(1, tile)
+      whole.add(1, tile)
+    }
+
+    batches.push(batch)
+  }
+
+  expect merged(batches) == whole
+}
+
 test "any flipped bit is noticed" {
   for bit in 0..8 * sample().size {
     var bytes = sample()

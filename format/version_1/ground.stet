@@ -7,9 +7,9 @@
 // before: a one, the run's start in 5 bits and a code of order 0 for its length minus 1. A zero
 // ends the row.
 
-import cursor/low_bits { Reader }
-import ../../flow/grid { Offset, Tile, has_bit, tile_side }
-import ../../flow/model { Terrain }
+import cursor/low_bits { Reader, Writer }
+import ../../flow/grid { Offset, Position, Tile, has_bit, tile_side }
+import ../../flow/model { Model, Terrain }
 import ../codes { Damaged }
 
 pub const ground_side = tile_side + 1
@@ -31,6 +31,44 @@ pub data CornerRow {
   // It's on land or on the rim, and so is never rounded.
   held: u32,
   on_habitat: u32,
+}
+
+pub simd fn Ground.of(model: Model, tile: Tile) -> Ground {
+  proved require tile.grid.fits(model)
+
+  var land: Plane = [0; ground_side], habitat: Plane = [0; ground_side]
+  for y in 0..ground_side {
+    cells = cells_around(model.terrain[(tile.y + y - 1).clamp(0, tile.grid.height - 1)], tile.x)
+    land[y] = bits_where(cells, :land)
+    habitat[y] = bits_where(cells, :habitat)
+  }
+
+  found = Ground { land, habitat, uniform: none }
+  filled = Ground.filled(found.terrain(0, 0))
+  if land == filled.land and habitat == filled.habitat { filled } else { found }
+}
+
+inline fn cells_around(row: [Terrain], first_x: Position) -> [Terrain; ground_side] {
+  proved require row.size > 0
+
+  var cells = [Terrain.land; ground_side]
+  if row.slice(first_x - 1, first_x + tile_side) is some(inside) {
+    cells.copy_from(inside)
+  } else {
+    for x in 0..ground_side { cells[x] = row[(first_x + x - 1).clamp(0, row.size - 1)] }
+  }
+
+  cells
+}
+
+inline fn bits_where(cells: [Terrain; ground_side], terrain: Terrain) -> u32 {
+  // The last cell is left out of the loop, so that the loop is a single vector comparison.
+  var bits = u32(0)
+  for x in 0..tile_side {
+    bits |= if cells[x] == terrain { u32(1) << x } else { 0 }
+  }
+
+  bits | (u32(cells[tile_side] == terrain) << tile_side)
 }
 
 pub inline fn Ground.filled(terrain: Terrain) -> Ground {
@@ -75,6 +113,51 @@ inline fn rim_corners(tile: Tile, y: Offset) -> u32 {
   if tile.y + y == 0 or tile.y + y == tile.grid.height { return whole_row }
   east = tile.grid.width - tile.x
   u32(tile.x == 0) | (if east < tile_side { u32(1) << east } else { 0 })
+}
+
+pub fn Ground.write(self, edit writer: Writer) {
+  if @uniform is some(terrain) {
+    writer.put(Int(terrain), 2)
+  } else {
+    writer.put(mixed, 2)
+    write_plane(edit writer, @land)
+    write_plane(edit writer, @habitat)
+  }
+}
+
+fn write_plane(edit writer: Writer, plane: Plane) {
+  has_any = plane.any(row => row != 0)
+  writer.put(Int(has_any), 1)
+  if not has_any { return }
+  for y in 0..ground_side { write_runs(edit writer, changes_in(plane, y)) }
+}
+
+// The cells in which a row differs from the one before.
+inline fn changes_in(plane: Plane, y: Size) -> u32 {
+  require y < ground_side
+
+  if y == 0 { plane[0] } else { plane[y] ^ plane[y - 1] }
+}
+
+fn write_runs(edit writer: Writer, cells: u32) {
+  var left = cells
+  while left != 0 {
+    decreases left
+
+    (start, length) = first_run(left)
+    writer.put(1, 1)
+    writer.put(start, 5)
+    codes.write(edit writer, length - 1, 0)
+    left ^= run_of(start, length)
+  }
+
+  writer.put(0, 1)
+}
+
+// Returns the start and the length of the westernmost run of cells.
+inline fn first_run(cells: u32) -> (Size, Size) {
+  start = cells.trailing_zeros()
+  (start, (~(cells >> start)).trailing_zeros())
 }
 
 pub fn Ground.read(edit reader: Reader) -> Ground fails Damaged {

@@ -1,5 +1,6 @@
 import cursor/low_bits { Writer }
 import ../../flow/grid { Grid }
+import ../../tests/plain
 import ./writer { ground_around, write_ground }
 
 fn ground_of(tile: Tile, terrain_at: fn(Int, Int) -> Terrain) -> Ground {
@@ -21,6 +22,22 @@ test "any terrain reads back" (first: Terrain, rest: List<Terrain>) {
   for y in 0..tile_side {
     for x in 0..tile_side {
       expect ground.terrain(x, y) == pattern[((y + 15) * 40 + x + 16) % pattern.size]
+    }
+  }
+}
+
+test "each tile's ground is found and written as it was in version 1" (seed: u64) {
+  (model, _) = plain.random_river(seed)
+  grid = Grid { width: model.width(), height: model.height() }
+  for y in 0..=grid.height by tile_side {
+    for x in 0..=grid.width by tile_side {
+      ground = Ground.of(model, Tile { grid, x, y })
+      expect ground == ground_around(model.terrain, Tile { grid, x, y })
+
+      var found = Writer.new(), expected = Writer.new()
+      ground.write(edit found)
+      write_ground(ground, edit expected)
+      expect found.finish() == expected.finish()
     }
   }
 }

@@ -36,13 +36,9 @@ pub simd fn read(bytes: [u8], tile: Tile, steps: Steps, rows: Span, edit levels:
 
   if open_water(tile, ground, steps) is some(open) {
     read_open(edit reader, open, predictor, orders, rows, edit levels)
-    return ground
+  } else {
+    read_corners(edit reader, Scheme { tile, ground, steps, predictor }, orders, rows, edit levels)
   }
-
-  walk(tile, ground, steps, predictor, rows, edit levels, guess => {
-    code = codes.read(edit reader, orders[Int(guess.context)])
-    corrected(guess.count * guess.step, code, guess.step)
-  })
 
   ground
 }
@@ -53,44 +49,55 @@ inline fn corrected(predicted: Int, code: Unsigned, step: Step) -> Level fails D
   Level.of(level) else fail :malformed
 }
 
-// The prediction that a corner's level is `count` steps.
-pub data Guess { x: Offset, y: Offset, context: Context, step: Step, count: Int }
-
-// Fills in the levels in the format's order, and calls `settle` for each one that has a code. The
-// writer and the reader both go through here, so they make the same predictions.
-pub inline fn walk<E>(
-  tile: Tile,
-  ground: Ground,
-  steps: Steps,
-  predictor: Predictor,
+inline fn read_corners(
+  edit reader: Reader,
+  scheme: Scheme,
+  orders: Orders,
   rows: Span,
   edit levels: Levels,
-  settle: fn(Guess) -> Level fails E,
-) fails E {
-  // Land that seems to be new is nearly always more of the last bank.
+) fails Damaged {
   var last_bank: Level? = none
   for y in 0..rows {
-    row = ground.corner_row(tile, y)
-    for x in 0..tile.columns() {
-      if has_bit(row.tied_west, x) {
-        levels[y][x] = levels[y][x - 1]
-      } else if has_bit(row.tied_south, x) {
-        levels[y][x] = levels[y - 1][x]
+    row = scheme.ground.corner_row(scheme.tile, y)
+    for x in 0..scheme.tile.columns() {
+      if tied_level(row, levels, x, y) is some(level) {
+        levels[y][x] = level
       } else {
-        (context, step) = rounding(row, x, y, steps)
-        is_bank = has_bit(row.on_land, x)
-        predicted = if is_bank and last_bank is some(bank) {
-          bank
-        } else {
-          predict(predictor, levels, x, y)
-        }
-
-        count = in_steps(predicted, step)
-        levels[y][x] = settle(Guess { x, y, context, step, count })
-        if is_bank { last_bank = levels[y][x] }
+        Guess { context, step, level } = scheme.guess(row, levels, last_bank, x, y)
+        code = codes.read(edit reader, orders[Int(context)])
+        levels[y][x] = corrected(in_steps(level, step) * step, code, step)
+        if has_bit(row.on_land, x) { last_bank = levels[y][x] }
       }
     }
   }
+}
+
+// What decides how a tile's levels are coded. The writer and the reader both ask it for each guess.
+pub data Scheme { tile: Tile, ground: Ground, steps: Steps, predictor: Predictor }
+
+// A corner's code says how many steps it is from `level`, once that's rounded.
+pub data Guess { context: Context, step: Step, level: Int }
+
+// Returns the level of the earlier corner that this one is tied to, if there is one.
+pub inline fn tied_level(row: CornerRow, levels: Levels, x: Offset, y: Offset) -> Level? {
+  if has_bit(row.tied_west, x) { return levels[y][x - 1] }
+  if has_bit(row.tied_south, x) { levels[y - 1][x] } else { none }
+}
+
+// `last_bank` is the level of the last corner on land that had a code.
+pub inline fn Scheme.guess(
+  self,
+  row: CornerRow,
+  levels: Levels,
+  last_bank: Level?,
+  x: Offset,
+  y: Offset,
+) -> Guess {
+  (context, step) = rounding(row, x, y, @steps)
+
+  // Land that seems to be new is nearly always more of the last bank.
+  if has_bit(row.on_land, x) and last_bank is some(level) { return Guess { context, step, level } }
+  Guess { context, step, level: predict(@predictor, levels, x, y) }
 }
 
 pub inline fn rounding(row: CornerRow, x: Offset, y: Offset, steps: Steps) -> (Context, Step) {
@@ -100,7 +107,8 @@ pub inline fn rounding(row: CornerRow, x: Offset, y: Offset, steps: Steps) -> (C
 }
 
 // A tile whose corners are all rounded alike, as most wet ones are. Each prediction there is
-// already a whole number of steps, so `read_open` gets the same levels as `walk` without dividing.
+// already a whole number of steps, so `read_open` gets the same levels as `read_corners` without
+// dividing.
 pub data OpenWater { context: Context, step: Step }
 
 pub fn open_water(tile: Tile, ground: Ground, steps: Steps) -> OpenWater? {

@@ -69,7 +69,8 @@ test "a dry tile is just its exact level" {
   expect read_back(bytes, Steps { water: 100, habitat: 10 }) == [[-1003; tile_side]; tile_side]
 }
 
-// With equal steps, a little habitat changes no level, but it sends the tile through `walk`.
+// With equal steps, a little habitat changes no level, but it sends the tile through
+// `read_corners`.
 test "open water's shortcut gives the same levels as the general path" (
   step: Step,
   first: i32,

@@ -1,16 +1,17 @@
-// Writes the first format, as `compress` used to, so that its reader can be tested on any river.
+// Writes the first format as version 1's `compress` did. Today's reader and writer of that format
+// are tested against it, so keep it apart from them.
 
 import cursor/low_bits { Writer }
-import ../../flow/grid { Grid, Tile, has_bit, tile_side }
+import ../../flow/grid { Grid, Offset, Span, Tile, has_bit, tile_side }
 import ../../flow/model { Model, Terrain }
-import ../../flow/stream { Level, Levels, Steps, in_steps }
+import ../../flow/stream { Level, Levels, Step, Steps, in_steps }
 import ../../tests/plain
 import ../codes { Order, Signed, Unsigned }
 import ../container { Batch }
 import ./contexts { Context, Orders, context_count, context_of }
 import ./ground { Ground, Plane, ground_side, mixed }
 import ./prediction { Predictor, predict }
-import ./tiles { OpenWater, dry_order, open_water, rounding, walk }
+import ./tiles { OpenWater, dry_order, open_water, rounding }
 
 pub fn compress(model: Model, steps: Steps) -> List<u8> {
   grid = Grid { width: model.width(), height: model.height() }
@@ -78,6 +79,45 @@ fn find_misses(
   })
 
   predictor
+}
+
+// The prediction that a corner's level is `count` steps.
+data Guess { x: Offset, y: Offset, context: Context, step: Step, count: Int }
+
+// Fills in the levels in the format's order, and calls `settle` for each one that has a code.
+fn walk<E>(
+  tile: Tile,
+  ground: Ground,
+  steps: Steps,
+  predictor: Predictor,
+  rows: Span,
+  edit levels: Levels,
+  settle: fn(Guess) -> Level fails E,
+) fails E {
+  // Land that seems to be new is nearly always more of the last bank.
+  var last_bank: Level? = none
+  for y in 0..rows {
+    row = ground.corner_row(tile, y)
+    for x in 0..tile.columns() {
+      if has_bit(row.tied_west, x) {
+        levels[y][x] = levels[y][x - 1]
+      } else if has_bit(row.tied_south, x) {
+        levels[y][x] = levels[y - 1][x]
+      } else {
+        (context, step) = rounding(row, x, y, steps)
+        is_bank = has_bit(row.on_land, x)
+        predicted = if is_bank and last_bank is some(bank) {
+          bank
+        } else {
+          predict(predictor, levels, x, y)
+        }
+
+        count = in_steps(predicted, step)
+        levels[y][x] = settle(Guess { x, y, context, step, count })
+        if is_bank { last_bank = levels[y][x] }
+      }
+    }
+  }
 }
 
 fn round(tile: Tile, ground: Ground, steps: Steps, take levels: Levels) -> Levels {

@@ -23,6 +23,7 @@ import ./format/round_trip { is_packing }
 import ./format/unpacking
 import ./format/version_1/banks as version_1_banks
 import ./format/version_1/reading as version_1
+import ./format/version_1/writing as version_1_writing
 import ./format/writing
 
 pub const max_flow = model.max_flow
@@ -37,8 +38,12 @@ pub type Steps = stream.Steps
 pub type Refusal = model.Refusal
 pub type Damaged = codes.Damaged
 
+// Both kinds of file give the same answers. A small one is never larger than a quick one, but is
+// slower to write, and usually to read.
+pub type Preference = quick | small
+
 // Packs a model into bytes for `Packed.open`, or refuses it and names a cell that's at fault.
-pub fn compress(river: Model, steps: Steps) -> List<u8> fails Refusal {
+pub fn compress(river: Model, steps: Steps, prefer: Preference = :quick) -> List<u8> fails Refusal {
   claim if succeeds { river.is_watertight() and is_packing(result, river, steps) }
 
   // A watertight model is only refused if it's too large.
@@ -62,11 +67,22 @@ pub fn compress(river: Model, steps: Steps) -> List<u8> fails Refusal {
   if not river.has_right_shape() { fail :wrong_shape }
   width = grid.Extent.of(river.width()) else fail :wrong_shape
   height = grid.Extent.of(river.height()) else fail :wrong_shape
-  writing.write(river, Grid { width, height }, steps) catch _ {
+  quick = writing.write(river, Grid { width, height }, steps) catch _ {
     river.validate()
     stream.validate_levels(river)
     checks_disagree()
   }
+
+  match prefer {
+    :quick => quick
+    :small => smallest(river, steps, quick)
+  }
+}
+
+// The first format is usually the smaller, but not for a broad and smooth river.
+fn smallest(river: Model, steps: Steps, take quick: List<u8>) -> List<u8> {
+  rewritten = version_1_writing.write(river, steps, quick)
+  if rewritten.size < quick.size { rewritten } else { quick }
 }
 
 spec fn has_usable_shape(river: Model) -> Bool {

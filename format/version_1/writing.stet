@@ -4,12 +4,13 @@
 import ../../flow/grid { Tile, tile_side }
 import ../../flow/model { Model }
 import ../../flow/stream { Levels, Steps }
-import ../container { Batch }
+import ../container { Batch, Container }
 import ../index { Index }
 import ./ground { Ground }
 import ./packing
 
-pub fn write(model: Model, steps: Steps, rounded: Index) -> List<u8> {
+pub fn write(model: Model, steps: Steps, quick: [u8]) -> List<u8> {
+  rounded = Index.of(Container.open(quick) catch _ { unreadable() })
   batches = rounded.grid.map_jobs(
     (first_band, end_band) => write_bands(model, steps, rounded, first_band, end_band)
   )

@@ -1,12 +1,10 @@
 import riverflow
 import ../../flow/model { Terrain, max_flow }
 import ../../tests/plain
-import ../container { Container }
 import ./writer
 
 fn rewritten(model: Model, steps: Steps) -> List<u8> {
-  quick = riverflow.compress(model, steps)
-  write(model, steps, Index.of(Container.open(quick)))
+  write(model, steps, riverflow.compress(model, steps))
 }
 
 test "any river is written as version 1 wrote it" (seed: u64) {

@@ -1,7 +1,8 @@
-// Times each call on rivers of 16 million cells, and reports how small they pack.
+// Times each call on rivers of 16 million cells, and reports how small they pack, as quick files
+// and as small ones.
 
 import random
-import riverflow { Cell, Corner, Model, Packed, Steps }
+import riverflow { Cell, Corner, Model, Packed, Preference, Steps }
 import ./meander { Meander }
 
 const query_count = 200_000
@@ -12,20 +13,21 @@ fn main() {
     model = Meander { width: 8000, height: 2000, breadth, discharge: 10_000 * breadth }.model()
     wet = model.terrain.sum(row => row.count(cell => cell is not :land))
     Console.print("A river {breadth} cells across, with {wet.with_commas()} wet cells")
-    for (water, habitat) in [(100, 10), (1, 1)] { measure(model, wet, Steps { water, habitat }) }
+    for (water, habitat) in [(100, 10), (1, 1)] {
+      for prefer in Preference.all { measure(model, wet, Steps { water, habitat }, prefer) }
+    }
   }
 }
 
-fn measure(model: Model, wet: Int, steps: Steps) {
-  bytes = riverflow.compress(model, steps)
+fn measure(model: Model, wet: Int, steps: Steps, prefer: Preference) {
+  bytes = riverflow.compress(model, steps, prefer)
   bits = (8.0 * F64(bytes.size) / F64(wet)).to_fixed(2)
-  Console.print(
-    "  steps {steps.water} and {steps.habitat}: {bytes.size} bytes, {bits} bits a wet cell"
-  )
+  size = "{bytes.size} bytes, {bits} bits a wet cell"
+  Console.print("  {prefer.name}, steps {steps.water} and {steps.habitat}: {size}")
 
   packed = Packed.open(bytes)
   cells = wet_cells(model)
-  time("compress", 1, () => riverflow.compress(model, steps).size)
+  time("compress", 1, () => riverflow.compress(model, steps, prefer).size)
   time("open", 1, () => Packed.open(bytes).width())
   time("decompress", 1, () => packed.decompress().eastward[1000].sum())
   time("current", query_count, () => cells.sum(cell => packed.current(cell).west))

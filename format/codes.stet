@@ -7,11 +7,13 @@
 
 part proofs/codes
 
-import cursor/low_bits { Reader, Writer }
+import cursor/low_bits {
+  Writer, bit_at, has_bits_at, is_buffer_at, number_at, peek_at, written_bit,
+}
 
 pub const max_order = 62
 
-// A Reader's peek returns at least this many bits.
+// A peek returns at least this many bits.
 pub const peek_size = 57
 
 pub type Order = Int where 0 <= it <= max_order
@@ -56,6 +58,78 @@ pub spec fn code_word(number: Unsigned, order: Order) -> Int {
   (2 * (sum - (1 << width)) + 1) << (width - order)
 }
 
+// Whether `bytes` start with all that has been written.
+pub spec fn has_bits_of(bytes: [u8], writer: Writer) -> Bool {
+  opaque
+
+  claim if result { writer.position() <= 8 * bytes.size }
+
+  writer.position() <= 8 * bytes.size and every position in 0..writer.position() {
+    bit_at(bytes, position) == written_bit(writer.out, writer.out.size, writer.buffer, position)
+  }
+}
+
+// Where a number of `count` bits ends, or none if it isn't at `start`. Each function whose name
+// begins with `after` works in this way, so a format is described by passing one's end to the next.
+pub spec fn after_bits(bytes: [u8], start: Int?, number: Int, count: Int) -> Int? {
+  opaque
+
+  claim result is not some(end) or (start == end - count and 0 <= count <= end <= 8 * bytes.size)
+
+  at = try start
+  if has_bits_at(bytes, at, count) and number_at(bytes, at, count) == number {
+    at + count
+  } else {
+    none
+  }
+}
+
+pub spec fn after_code(bytes: [u8], start: Int?, number: Unsigned, order: Order) -> Int? {
+  opaque
+
+  claim result is none or start is not none
+
+  after_bits(bytes, start, code_word(number, order), code_length(number, order))
+}
+
+pub inline fn write_bits(edit writer: Writer, number: Int, count: Size) {
+  require count <= 32
+  proved require 0 <= number < 1 << count
+
+  spec start = (old writer).position()
+  claim writer.position() == start + count
+  claim every bytes: List<u8> {
+    if has_bits_of(bytes, writer) {
+      has_bits_of(bytes, old writer)
+        and after_bits(bytes, start, number, count) == writer.position()
+    }
+  }
+
+  writer.put(number, count)
+  proof pow2_is_shift(count)
+  proof bits_read_back(old writer, writer, number, count)
+}
+
+fn write_wide(edit writer: Writer, number: Int, count: Size) {
+  proved require count < 64 and 0 <= number < 1 << count
+
+  spec start = (old writer).position()
+  claim writer.position() == start + count
+  claim every bytes: List<u8> {
+    if has_bits_of(bytes, writer) {
+      has_bits_of(bytes, old writer)
+        and after_bits(bytes, start, number, count) == writer.position()
+    }
+  } by {
+    halves_join(bytes, start, number, count)
+  }
+
+  write_bits(edit writer, number % (1 << 32), min(count, 32))
+  write_bits(edit writer, number / (1 << 32), max(count - 32, 0))
+}
+
+pub const max_code_length = 2 * max_order + 1
+
 pub inline fn write(edit writer: Writer, number: Unsigned, order: Order) {
   spec start = (old writer).position()
   spec length = code_length(number, order)
@@ -63,6 +137,16 @@ pub inline fn write(edit writer: Writer, number: Unsigned, order: Order) {
     writer.extends(old writer)
       and writer.position() == start + length
       and writer.number_at(start, length) == code_word(number, order)
+  }
+
+  claim start < writer.position() <= start + max_code_length
+  claim every bytes: List<u8> {
+    if has_bits_of(bytes, writer) {
+      has_bits_of(bytes, old writer)
+        and after_code(bytes, start, number, order) == writer.position()
+    }
+  } by {
+    code_has_two_parts(bytes, start, number, order)
   }
 
   sum = number + (1 << order)
@@ -74,44 +158,64 @@ pub inline fn write(edit writer: Writer, number: Unsigned, order: Order) {
     }
 
     writer.put((2 * sum + 1) << zeros, zeros + 1 + width)
+    proof bits_read_back(old writer, writer, code_word(number, order), length)
   } else {
-    writer.unary(u32(zeros))
-    writer.put(sum, width / 2)
-    writer.put(sum >> (width / 2), width - width / 2)
+    write_wide(edit writer, 1 << zeros, zeros + 1)
+    write_wide(edit writer, sum - (1 << width), width)
   }
+}
+
+// `word` starts with the next `ready` bits, so that several codes can be taken from one peek.
+pub type Reader {
+  pub readonly bytes: [u8],
+  pub readonly position: Size = 0,
+  word: u64 = 0,
+  ready: Size = 0,
+} where position <= 8 * bytes.size and ready <= peek_size
+  claim is_buffer_at(@word, @bytes, @position, @ready)
+
+pub inline fn Reader.new(bytes: [u8]) -> Reader { Reader { bytes } }
+
+inline fn Reader.refill(edit self) {
+  claim @ready == peek_size
+
+  (@word, @ready) = (peek_at(@bytes, @position), peek_size)
+}
+
+inline fn Reader.skip(edit self, count: Size) fails Damaged {
+  require count <= @ready
+  claim succeeds == has_bits_at(@bytes, old @position, count)
+  claim if succeeds { @position == old @position + count }
+
+  if count > 8 * @bytes.size - @position { fail :malformed }
+  proof low_bits.shift_keeps_buffer(@word, @bytes, @position, @ready, count)
+  (@word, @ready, @position) = (@word >> count, @ready - count, @position + count)
 }
 
 pub inline fn read(edit reader: Reader, order: Order) -> Unsigned fails Damaged {
-  word = reader.peek()
-  size = code_size(word, order)
-  if size > peek_size { return read_long(edit reader, order) }
-  skip(edit reader, size)
-  code_number(word, order)
-}
-
-// Reads `count` codes, and calls `visit` with each one's position and number. It's faster than
-// `read`, since it takes all the codes that it can from one peek.
-pub inline fn read_many(
-  edit reader: Reader,
-  count: Size,
-  order: Order,
-  visit: fn(Int, Unsigned) fails Damaged,
-) fails Damaged {
-  var word = reader.peek(), used = 0
-  for at in 0..count {
-    size = code_size(word, order)
-    if used + size <= peek_size {
-      visit(at, code_number(word, order))
-      word >>= size
-      used += size
-    } else {
-      skip(edit reader, used)
-      visit(at, read(edit reader, order))
-      (word, used) = (reader.peek(), 0)
+  claim every number: Unsigned {
+    if after_code(reader.bytes, old reader.position, number, order) is some(end) {
+      succeeds and result == number and reader.position == end
     }
   }
 
-  skip(edit reader, used)
+  if code_size(reader.word, order) > reader.ready {
+    reader.refill()
+    if code_size(reader.word, order) > reader.ready { return read_long(edit reader, order) }
+  }
+
+  word = reader.word
+  prove every number: Unsigned {
+    if after_code(reader.bytes, reader.position, number, order) is some(end) {
+      code_number(word, order) == number
+        and end == reader.position + code_size(word, order) <= 8 * reader.bytes.size
+    }
+  } by {
+    code_is_in_the_word(reader, number, order)
+  }
+
+  reader.skip(code_size(word, order))
+  code_number(word, order)
 }
 
 // The number of bits in the code that `word` starts with.
@@ -125,24 +229,66 @@ pub inline fn code_number(word: u64, order: Order) -> Unsigned {
   top + (Int(word >> (zeros + 1)) & (top - 1)) - (1 << order)
 }
 
-inline fn skip(edit reader: Reader, count: Int) fails Damaged {
-  reader.skip(count) catch _ { fail :malformed }
+// Reads a code that's too long for one peek.
+inline fn read_long(edit reader: Reader, order: Order) -> Unsigned fails Damaged {
+  claim every number: Unsigned {
+    if after_code(reader.bytes, old reader.position, number, order) is some(end) {
+      succeeds and result == number and reader.position == end
+    }
+  }
+
+  (found, position) = long_code_at(reader.bytes, reader.position, order)
+  if position > 8 * reader.bytes.size { fail :malformed }
+  (reader.position, reader.word, reader.ready) = (position, 0, 0)
+  found
 }
 
-// Reads a code that's too long for one peek.
-fn read_long(edit reader: Reader, order: Order) -> Unsigned fails Damaged {
-  zeros = reader.unary() catch _ { fail :malformed }
+// Returns a code's number, and where it ends.
+fn long_code_at(bytes: [u8], start: Size, order: Order) -> (Unsigned, Size) fails Damaged {
+  require start <= 8 * bytes.size
+  claim every number: Unsigned {
+    if after_code(bytes, start, number, order) is some(end) {
+      succeeds and result.0 == number and result.1 == end
+    }
+  } by {
+    zeros_are_in_the_word(whole_word(bytes, start), bytes, start, 64, number, order)
+    low_bits.buffer_has_number(
+      whole_word(bytes, start + width_of(number, order) - order + 1),
+      bytes,
+      start + width_of(number, order) - order + 1,
+      64,
+      width_of(number, order),
+    )
+  }
+
+  zeros = whole_word(bytes, start).trailing_zeros()
   if zeros > max_order - order { fail :malformed }
   width = zeros + order
-  low = read_bits(edit reader, width / 2)
-  high = read_bits(edit reader, width - width / 2)
-  Unsigned.of((1 << width) - (1 << order) + (Int(high) << (width / 2)) + low) else fail :malformed
+  lower = whole_word(bytes, start + zeros + 1) & ((u64(1) << width) - 1)
+  found = Unsigned.of((1 << width) - (1 << order) + Int(lower)) else fail :malformed
+  (found, start + zeros + 1 + width)
+}
+
+inline fn whole_word(bytes: [u8], start: Size) -> u64 {
+  claim is_buffer_at(result, bytes, start, 64)
+
+  peek_at(bytes, start) | (peek_at(bytes, start + 32) <<% 32)
 }
 
 pub inline fn read_bits(edit reader: Reader, count: Size) -> u32 fails Damaged {
   require count <= 32
+  claim if succeeds { result < 1 << count }
+  claim every number: Int {
+    if after_bits(reader.bytes, old reader.position, number, count) is some(end) {
+      succeeds and result == number and reader.position == end
+    }
+  }
 
-  u32(reader.unsigned(count) catch _ { fail :malformed })
+  if count > reader.ready { reader.refill() }
+  proof low_bits.buffer_has_number(reader.word, reader.bytes, reader.position, reader.ready, count)
+  found = u32(reader.word & ((u64(1) << count) - 1))
+  reader.skip(count)
+  found
 }
 
 pub inline fn read_flag(edit reader: Reader) -> Bool fails Damaged {

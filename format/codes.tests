@@ -21,7 +21,7 @@ test "codes of every length and order follow the format" {
       bytes = writer.finish()
       expect bytes == plain_code(number, order)
 
-      var whole = low_bits.reader(bytes), short = low_bits.reader(bytes[..bytes.size - 1])
+      var whole = Reader.new(bytes), short = Reader.new(bytes[..bytes.size - 1])
       expect read(edit whole, order) == number
       expect read(edit short, order) fails :malformed
     }
@@ -32,26 +32,26 @@ test "a series of signed numbers reads back" (numbers: List<(Signed, Order)>) {
   var writer = Writer.new()
   for (number, order) in numbers { write(edit writer, zigzag(number), order) }
   bytes = writer.finish()
-  var reader = low_bits.reader(bytes)
+  var reader = Reader.new(bytes)
   for (number, order) in numbers { expect unzigzag(read(edit reader, order)) == number }
 }
 
 test "a code for too large a number is refused" {
   bytes = List.filled(7, u8(0)) + [each(u8(0), 0x80, 0xc0)] + List.filled(9, u8(0xff))
-  var reader = low_bits.reader(bytes)
+  var reader = Reader.new(bytes)
   expect read(edit reader, 0) fails :malformed
 }
 
 expect [0, -1, 1, -2, 2].map(number => zigzag(number)) == [0, 1, 2, 3, 4]
 
-test "read_many reads what was written, and stops at its end" (
+test "codes of one order read back, however they share their peeks" (
   numbers: List<Unsigned>,
   order: Order,
 ) {
   var writer = Writer.new(), found = List<Unsigned>()
   for number in numbers + [7] { write(edit writer, number, order) }
   bytes = writer.finish()
-  var reader = low_bits.reader(bytes)
-  read_many(edit reader, numbers.size, order, (_, number) => found.push(number))
+  var reader = Reader.new(bytes)
+  for _ in numbers { found.push(read(edit reader, order)) }
   expect found == numbers and read(edit reader, order) == 7
 }

@@ -4,8 +4,11 @@
 
 part proofs/directory
 
-import cursor/low_bits { Writer, bit_at, number_at, peek_at, written_bit }
-import ./codes { Damaged, code_length, code_number, code_size, code_word, peek_size }
+import cursor/low_bits { Writer, bit_at, number_at, peek_at }
+import ./codes {
+  Damaged, code_length, code_number, code_size, code_word, has_bits_of, number_reads_back,
+  peek_size,
+}
 
 const size_order = 5
 
@@ -55,17 +58,6 @@ pub spec fn is_directory(directory: [u8], runs: [Run]) -> Bool {
 
   directory.size == (bits_of(runs) + 7) / 8
     and every bytes: List<u8> { not directory.is_prefix_of(bytes) or lists(bytes, runs) }
-}
-
-// Whether `bytes` start with all that has been written.
-spec fn has_bits_of(bytes: [u8], writer: Writer) -> Bool {
-  opaque
-
-  claim if result { writer.position() <= 8 * bytes.size }
-
-  writer.position() <= 8 * bytes.size and every position in 0..writer.position() {
-    bit_at(bytes, position) == written_bit(writer.out, writer.out.size, writer.buffer, position)
-  }
 }
 
 pub fn write(runs: [Run]) -> List<u8> {

@@ -2,24 +2,6 @@
 
 part of directory
 
-proof fn number_reads_back(bytes: [u8], before: Writer, after: Writer) {
-  spec size = after.position() - before.position()
-
-  require has_bits_of(bytes, after), after.extends(before)
-
-  claim has_bits_of(bytes, before)
-  claim number_at(bytes, before.position(), size) == after.number_at(before.position(), size)
-
-  low_bits.written_number_reads_back(
-    bytes,
-    after.out,
-    after.out.size,
-    after.buffer,
-    before.position(),
-    size,
-  )
-}
-
 proof fn zero_is_all_zeros(bytes: [u8], start: Int, size: Int) {
   require number_at(bytes, start, size) == 0
   decreases size

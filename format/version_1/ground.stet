@@ -7,10 +7,10 @@
 // before: a one, the run's start in 5 bits and a code of order 0 for its length minus 1. A zero
 // ends the row.
 
-import cursor/low_bits { Reader, Writer }
+import cursor/low_bits { Writer }
 import ../../flow/grid { Offset, Position, Tile, has_bit, tile_side }
 import ../../flow/model { Model, Terrain }
-import ../codes { Damaged }
+import ../codes { Damaged, Reader }
 
 pub const ground_side = tile_side + 1
 const whole_row: u32 = (1 << ground_side) - 1

@@ -17,7 +17,7 @@ test "any terrain reads back" (first: Terrain, rest: List<Terrain>) {
   var writer = Writer.new()
   write_ground(ground, edit writer)
   bytes = writer.finish()
-  var reader = low_bits.reader(bytes)
+  var reader = Reader.new(bytes)
   expect Ground.read(edit reader) == ground
   for y in 0..tile_side {
     for x in 0..tile_side {
@@ -66,6 +66,6 @@ test "the rim is held" {
 test "a run that leaves its row is refused" {
   // This is a mix that has land, in a run of 1 that starts at 17.
   bytes = [u8(0b0001_1_1_11), 0b1_1, 0, 0, 0]
-  var reader = low_bits.reader(bytes)
+  var reader = Reader.new(bytes)
   expect Ground.read(edit reader) fails :malformed
 }

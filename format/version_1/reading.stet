@@ -1,10 +1,9 @@
 // Answers queries from a file in the first format, and decompresses one.
 
-import cursor/low_bits
 import ../../flow/grid { Grid, Span, Tile, tile_side }
 import ../../flow/model { Corner, Current, Model, Terrain }
 import ../../flow/stream { Level, Levels, Steps }
-import ../codes { Damaged }
+import ../codes { Damaged, Reader }
 import ../container { Container }
 import ./ground { Ground }
 import ./rebuild { Rebuilder }
@@ -70,7 +69,7 @@ pub fn Index.is_repeat(self, tile: Tile) -> Bool {
 pub fn Index.ground(self, tile: Tile) -> Ground fails Damaged {
   proved require tile.grid == @grid
 
-  var reader = low_bits.reader(@tiles[@starts[tile.number()]..])
+  var reader = Reader.new(@tiles[@starts[tile.number()]..])
   Ground.read(edit reader)
 }
 

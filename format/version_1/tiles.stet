@@ -8,10 +8,9 @@
 // A corner's code is the zigzag of its level minus the prediction, both in that corner's own steps.
 // A tile that's all land has just its ground, and a code of order 16 for the zigzag of its level.
 
-import cursor/low_bits { Reader }
 import ../../flow/grid { Offset, Span, Tile, has_bit, tile_side }
 import ../../flow/stream { Level, Levels, Step, Steps, in_steps }
-import ../codes { Damaged, Order, Unsigned }
+import ../codes { Damaged, Order, Reader, Unsigned }
 import ./ground { CornerRow, Ground }
 import ./contexts { Context, Orders, context_count, context_of }
 import ./prediction { Predictor, predict }
@@ -21,7 +20,7 @@ pub const dry_order = 16
 // Reads a tile's first `rows` rows, and returns its ground.
 pub simd fn read(bytes: [u8], tile: Tile, steps: Steps, rows: Span, edit levels: Levels) -> Ground
     fails Damaged {
-  var reader = low_bits.reader(bytes), orders: Orders = [0; context_count]
+  var reader = Reader.new(bytes), orders: Orders = [0; context_count]
   ground = Ground.read(edit reader)
   if ground.uniform == :land {
     level = corrected(0, codes.read(edit reader, dry_order), 1)
@@ -135,8 +134,9 @@ inline fn read_open(
     }
 
     if y == 0 { continue }
-    codes.read_many(edit reader, tile_side - 1, orders[Int(open.context)], (at, code) => {
-      levels[y][at + 1] = corrected(predict(predictor, levels, at + 1, y), code, open.step)
-    })
+    for x in 1..tile_side {
+      code = codes.read(edit reader, orders[Int(open.context)])
+      levels[y][x] = corrected(predict(predictor, levels, x, y), code, open.step)
+    }
   }
 }

@@ -12,6 +12,8 @@ import ./tiles { Guess, Scheme, dry_order, open_water, rounding, tied_level }
 
 // The levels are already rounded.
 pub simd fn pack(tile: Tile, ground: Ground, steps: Steps, levels: Levels) -> List<u8> {
+  proved require ground.is_valid()
+
   var writer = Writer.new()
   ground.write(edit writer)
   if ground.uniform == :land {

@@ -2,14 +2,18 @@
 
 import ../../flow/stream { Levels }
 import ../../flow/grid { Offset }
+import ../../flow/model { max_flow }
 
 // Both predict the flow across the edge that ends at a corner, coming from the south. `straight`
 // says that it's the same as its western neighbor's. `curved` says that it has changed since the
 // last row as that neighbor's did, which follows a bend better but magnifies the noise of rounding.
 pub type Predictor = straight | curved
 
+// A prediction adds or subtracts at most seven levels.
+pub type Predicted = Int where -14 * max_flow <= it <= 14 * max_flow
+
 // Along the tile's first row and column, each flow is predicted to be the same as the one before.
-pub inline fn predict(predictor: Predictor, levels: Levels, x: Offset, y: Offset) -> Int {
+pub inline fn predict(predictor: Predictor, levels: Levels, x: Offset, y: Offset) -> Predicted {
   if x > 0 and y > 0 {
     straight = levels[y - 1][x] + rise(levels, x - 1, y)
     if predictor is :straight or y == 1 { return straight }

@@ -75,7 +75,7 @@ pub fn Index.ground(self, tile: Tile) -> Ground fails Damaged {
 
 pub fn read_tile(source: Index, tile: Tile, rows: Span, edit levels: Levels) -> Ground
     fails Damaged {
-  proved require tile.grid == source.grid
+  proved require tile.grid == source.grid and rows <= tile.rows()
 
   tiles.read(source.tiles[source.starts[tile.number()]..], tile, source.steps, rows, edit levels)
 }

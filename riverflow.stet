@@ -19,10 +19,11 @@ import ./format/codes
 import ./format/container { Envelope }
 import ./format/decoding
 import ./format/index { Index }
-import ./format/round_trip { is_packing }
+import ./format/round_trip
 import ./format/unpacking
 import ./format/version_1/banks as version_1_banks
 import ./format/version_1/reading as version_1
+import ./format/version_1/round_trip as version_1_round_trip
 import ./format/version_1/writing as version_1_writing
 import ./format/writing
 
@@ -45,6 +46,7 @@ pub type Preference = quick | small
 // Packs a model into bytes for `Packed.open`, or refuses it and names a cell that's at fault.
 pub fn compress(river: Model, steps: Steps, prefer: Preference = :quick) -> List<u8> fails Refusal {
   claim if succeeds { river.is_watertight() and is_packing(result, river, steps) }
+  claim if succeeds and prefer is :quick { round_trip.is_packing(result, river, steps) }
 
   // A watertight model is only refused if it's too large.
   claim succeeds == (has_usable_shape(river) and stream.is_acceptable(river))
@@ -81,8 +83,15 @@ pub fn compress(river: Model, steps: Steps, prefer: Preference = :quick) -> List
 
 // The first format is usually the smaller, but not for a broad and smooth river.
 fn smallest(river: Model, steps: Steps, take quick: List<u8>) -> List<u8> {
+  proved require round_trip.is_packing(quick, river, steps)
+  claim is_packing(result, river, steps) and result.size <= quick.size
+
   rewritten = version_1_writing.write(river, steps, quick)
   if rewritten.size < quick.size { rewritten } else { quick }
+}
+
+spec fn is_packing(bytes: [u8], river: Model, steps: Steps) -> Bool {
+  version_1_round_trip.is_packing(bytes, river, steps) or round_trip.is_packing(bytes, river, steps)
 }
 
 spec fn has_usable_shape(river: Model) -> Bool {

@@ -89,14 +89,27 @@ pub inline fn Batch.add(edit self, count: Size, tile: [u8]) {
 
 // Puts all the tiles in one batch, so that a run which spans two batches is only stored once.
 pub fn merged(batches: [Batch]) -> Batch {
+  claim result.tile_list() == all_tiles(batches)
+
   var whole = Batch.new()
-  for batch in batches { whole.extend(batch) }
+  for at, batch in batches {
+    invariant whole.tile_list() == all_tiles(batches[..at])
+
+    whole.extend(batch)
+  }
+
   whole
 }
 
 fn Batch.extend(edit self, other: Batch) {
+  claim @tile_list() == (old self).tile_list() + other.tile_list()
+
   var start: Size = 0
-  for run in other.runs {
+  for at, run in other.runs {
+    invariant start == size_of(other.runs[..at]) and start <= other.bytes.size
+    invariant @tile_list()
+      == (old self).tile_list() + tiles_of(other.runs[..at], other.bytes[..start])
+
     @add(run.count, other.bytes[start..start + run.size])
     start += run.size
   }

@@ -7,6 +7,8 @@
 // before: a one, the run's start in 5 bits and a code of order 0 for its length minus 1. A zero
 // ends the row.
 
+part proofs/ground
+
 import cursor/low_bits { Writer }
 import ../../flow/grid { Offset, Position, Tile, has_bit, tile_side }
 import ../../flow/model { Model, Terrain }

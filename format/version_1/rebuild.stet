@@ -1,7 +1,10 @@
 // Turns a stream function back into a model, one row of cells at a time.
 
 import ../../flow/model { Model, Terrain }
-import ../../flow/stream { Level }
+import ../../flow/stream {
+  Level, Steps, has_levels, has_rounded_rows, is_rounded_eastward, is_rounded_northward,
+  rounded_level,
+}
 
 // `levels` are those of the corners along the north side of the last row.
 pub type Rebuilder { model: Model, levels: List<Level> }
@@ -19,6 +22,35 @@ pub spec fn Rebuilder.width(self) -> Int { @levels.size - 1 }
 
 pub spec fn Rebuilder.height(self) -> Int { @model.height() }
 
+// Whether the rows so far are those of `source`, once it's rounded.
+pub spec fn Rebuilder.follows(self, source: Model, steps: Steps) -> Bool {
+  opaque
+
+  has_levels(source)
+    and source.width() == @width()
+    and has_rounded_rows(@model, source, steps)
+    and are_levels(@levels, source, steps, @height())
+}
+
+pub spec fn are_levels(levels: [Level], source: Model, steps: Steps, y: Int) -> Bool {
+  every x, level in levels { level == rounded_level(source, steps, x, y) }
+}
+
+// Whether those are row y of the cells, and the levels along its north side.
+pub spec fn is_row(
+  terrain: [Terrain],
+  levels: [Level],
+  source: Model,
+  steps: Steps,
+  y: Int,
+) -> Bool {
+  opaque
+
+  y < source.height()
+    and are_levels(levels, source, steps, y + 1)
+    and every x, cell in terrain { cell == source.ground_at(x, y) }
+}
+
 // Levels that would send water over land.
 pub data Leak {}
 
@@ -26,6 +58,15 @@ pub data Leak {}
 pub fn Rebuilder.new(levels: [Level]) -> Rebuilder {
   require levels.size > 1
   claim result.width() == levels.size - 1 and result.height() == 0
+  claim every source: Model {
+    every steps: Steps {
+      if has_levels(source)
+          and source.width() == result.width()
+          and are_levels(levels, source, steps, 0) {
+        result.follows(source, steps)
+      }
+    }
+  }
 
   Rebuilder { model: Model { terrain: [], eastward: [], northward: [northward(levels)] }, levels }
 }
@@ -35,6 +76,26 @@ pub fn Rebuilder.add_row(edit self, terrain: [Terrain], levels: [Level]) fails L
   require levels.size == @levels.size, terrain.size == levels.size - 1
   claim @width() == old @width()
   claim if succeeds { @height() == old @height() + 1 }
+  claim every source: Model {
+    every steps: Steps {
+      if (old self).follows(source, steps)
+          and is_row(terrain, levels, source, steps, old @height()) {
+        succeeds and @follows(source, steps)
+      }
+    }
+  }
+
+  prove every source: Model {
+    every steps: Steps {
+      if @follows(source, steps) and is_row(terrain, levels, source, steps, @height()) {
+        has_dry_land(terrain, @levels, levels)
+      }
+    }
+  } by {
+    prove every x, cell in terrain { cell is not :land or is_flat(@levels, levels, x) } by {
+      stream.land_stays_level(source, steps, x, @height())
+    }
+  }
 
   if not keeps_land_dry(terrain, @levels, levels) { fail Leak {} }
   @model.terrain.push(terrain)
@@ -45,6 +106,11 @@ pub fn Rebuilder.add_row(edit self, terrain: [Terrain], levels: [Level]) fails L
 
 pub fn Rebuilder.finish(take self) -> Model {
   claim if @height() > 0 { result.is_watertight() }
+  claim every source: Model {
+    every steps: Steps {
+      if @follows(source, steps) { has_rounded_rows(result, source, steps) }
+    }
+  }
 
   @model
 }
@@ -65,17 +131,26 @@ simd fn differences(left: [Level], right: [Level]) -> List<Int> {
 // Whether the four corners of each land cell have one level.
 simd fn keeps_land_dry(terrain: [Terrain], south: [Level], north: [Level]) -> Bool {
   require south.size == terrain.size + 1, north.size == south.size
-  claim if result {
-    every x, cell in terrain { cell is not :land or is_flat(south, north, x) }
-  }
+  claim result == has_dry_land(terrain, south, north)
 
   var leaks = 0
   for x in 0..terrain.size {
+    invariant (leaks == 0)
+      == every at in 0..x { terrain[at] is not :land or is_flat(south, north, at) }
+
     is_uneven = (south[x] != south[x + 1]) | (south[x] != north[x]) | (south[x] != north[x + 1])
     leaks += Int((terrain[x] == :land) & is_uneven)
   }
 
   leaks == 0
+}
+
+spec fn has_dry_land(terrain: [Terrain], south: [Level], north: [Level]) -> Bool {
+  opaque
+
+  require south.size == terrain.size + 1, north.size == south.size
+
+  every x, cell in terrain { cell is not :land or is_flat(south, north, x) }
 }
 
 spec fn is_flat(south: [Level], north: [Level], x: Int) -> Bool {

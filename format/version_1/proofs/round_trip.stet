@@ -105,3 +105,16 @@ pub proof fn stored_levels_are_the_tile(
     if packed.is_prefix_of(bytes) { starts_with_tile(bytes, model, steps, tile) }
   }
 }
+
+pub proof fn tile_is_at_its_start(file: Container, model: Model, tile: Tile) {
+  require is_container_of(file, model, file.steps)
+  claim if tile.grid == file.grid and tile.is_aligned() {
+    starts_with_tile(file.tiles[file.starts()[tile.number()]..], model, file.steps, tile)
+  }
+
+  if tile.grid == file.grid and tile.is_aligned() {
+    packed = file.tile_list()[tile.number()]
+    prove is_tile(packed, model, file.steps, file.grid, tile.number())
+    prove packed.is_prefix_of(file.tiles[file.starts()[tile.number()]..])
+  }
+}

@@ -4,8 +4,15 @@ part of riverflow
 
 // Whatever `compress` writes can be opened and decompressed, if there's room. The result has the
 // same terrain and is watertight, and no flow is off by as much as its step.
-pub proof fn a_model_reads_back(river: Model, steps: Steps, open_limit: Size, limit: Size) {
-  claim if compress(river, steps) returns bytes and size_when_open(bytes, river) <= open_limit {
+pub proof fn a_model_reads_back(
+  river: Model,
+  steps: Steps,
+  prefer: Preference,
+  open_limit: Size,
+  limit: Size,
+) {
+  claim if compress(river, steps, prefer) returns bytes
+      and size_when_open(bytes, river) <= open_limit {
     Packed.open(bytes, open_limit) returns packed
       and (packed.width(), packed.height(), packed.steps())
         == (river.width(), river.height(), steps)
@@ -15,15 +22,10 @@ pub proof fn a_model_reads_back(river: Model, steps: Steps, open_limit: Size, li
       }
   }
 
-  if compress(river, steps) returns bytes {
+  if compress(river, steps, prefer) returns bytes {
     if Packed.open(bytes, open_limit) returns packed {
       prove packed.is_rounding_of(river, steps)
-      if packed.contents is :second(tiles) {
-        round_trip.rounding_holds_banks(tiles, river, steps)
-        if packed.decompress(limit) returns decoded {
-          decoding_is_close(tiles, decoded, river, steps)
-        }
-      }
+      if packed.decompress(limit) returns decoded { decoding_is_close(decoded, river, steps) }
     }
   }
 }
@@ -64,6 +66,7 @@ spec fn is_within(found: Current, exact: Current, step: Int) -> Bool {
 pub proof fn a_discharge_is_kept(
   river: Model,
   steps: Steps,
+  prefer: Preference,
   limit: Size,
   left: Corner,
   right: Corner,
@@ -71,7 +74,7 @@ pub proof fn a_discharge_is_kept(
   require river.has_corner(left), river.has_corner(right)
 
   spec exact = discharge_in(river, left, right)
-  claim if compress(river, steps) returns bytes and size_when_open(bytes, river) <= limit {
+  claim if compress(river, steps, prefer) returns bytes and size_when_open(bytes, river) <= limit {
     Packed.open(bytes, limit) returns packed
       and packed.discharge(left, right) returns found
       and -steps.water < found - exact < steps.water
@@ -80,13 +83,10 @@ pub proof fn a_discharge_is_kept(
       and (not both_touch(river, left, right, :land) or found == exact)
   }
 
-  if compress(river, steps) returns bytes {
+  if compress(river, steps, prefer) returns bytes {
     if Packed.open(bytes, limit) returns packed {
       prove packed.is_rounding_of(river, steps)
-      if packed.contents is :second(tiles) {
-        round_trip.corner_is_rounded(tiles, river, steps, left.x, left.y)
-        round_trip.corner_is_rounded(tiles, river, steps, right.x, right.y)
-      }
+      discharge_is_rounded(packed, river, steps, left, right)
     }
   }
 }
@@ -108,6 +108,62 @@ pub proof fn a_discharge_is_the_flow_across(river: Model, x: Size, y: Size) {
   claim discharge_in(river, Corner { x: x + 1, y: y + 1 }, Corner { x: x + 1, y }) == current.east
   claim discharge_in(river, Corner { x, y }, Corner { x: x + 1, y }) == current.south
   claim discharge_in(river, Corner { x, y: y + 1 }, Corner { x: x + 1, y: y + 1 }) == current.north
+}
+
+// Asking for a small file never gives a larger one, or another reason for a refusal. By
+// `compress`'s own claim, whether it refuses depends only on the model.
+pub proof fn a_small_file_is_no_worse(river: Model, steps: Steps) {
+  claim if compress(river, steps, :quick) returns quick
+      and compress(river, steps, :small) returns small {
+    small.size <= quick.size
+  }
+
+  claim if compress(river, steps, :quick) fails reason
+      and compress(river, steps, :small) fails other {
+    other == reason
+  }
+}
+
+// Both of a model's files open if the quick one fits the limit. They have the same width, height
+// and steps, give the same answer to any query, and decompress to the same model.
+pub proof fn both_files_agree(
+  river: Model,
+  steps: Steps,
+  open_limit: Size,
+  limit: Size,
+  cell: Cell,
+  left: Corner,
+  right: Corner,
+) {
+  claim if compress(river, steps, :quick) returns quick_bytes
+      and compress(river, steps, :small) returns small_bytes
+      and size_when_open(quick_bytes, river) <= open_limit {
+    Packed.open(quick_bytes, open_limit) returns quick
+      and Packed.open(small_bytes, open_limit) returns small
+      and (small.width(), small.height(), small.steps())
+        == (quick.width(), quick.height(), quick.steps())
+      and (if river.has(cell.x, cell.y) { small.current(cell) == quick.current(cell) })
+      and (if river.has_corner(left) and river.has_corner(right) {
+        small.discharge(left, right) == quick.discharge(left, right)
+      })
+      and (small.decompress(limit) fails OverLimit) == (quick.decompress(limit) fails OverLimit)
+      and if quick.decompress(limit) returns decoded { small.decompress(limit) == decoded }
+  }
+
+  a_small_file_is_no_worse(river, steps)
+  if compress(river, steps, :quick) returns quick_bytes
+      and compress(river, steps, :small) returns small_bytes
+      and Packed.open(quick_bytes, open_limit) returns quick
+      and Packed.open(small_bytes, open_limit) returns small {
+    prove quick.is_rounding_of(river, steps) and small.is_rounding_of(river, steps)
+    current_is_rounded(quick, river, steps, cell)
+    current_is_rounded(small, river, steps, cell)
+    discharge_is_rounded(quick, river, steps, left, right)
+    discharge_is_rounded(small, river, steps, left, right)
+    if quick.decompress(limit) returns first and small.decompress(limit) returns second {
+      only_one_is_rounded(first, second, river, steps)
+    }
+  }
 }
 
 // The rest are about any file in version 2, even a forged one.

@@ -8,7 +8,7 @@ pub module
 
 must only panic explicitly
 
-part laws, proofs/closeness, proofs/sizes
+part laws, proofs/answers, proofs/closeness, proofs/sizes
 
 import system
 import ./flow/grid { Grid, tile_side }
@@ -118,9 +118,10 @@ pub type Packed { grid: Grid, rounded_by: Steps, contents: Contents }
 type Contents = first(version_1.Index) | second(Index)
 
 spec fn Packed.is_rounding_of(self, river: Model, steps: Steps) -> Bool {
-  @contents is :second(tiles)
-    and round_trip.is_rounding(tiles, river, steps)
-    and @rounded_by == steps
+  @rounded_by == steps and match @contents {
+    :first(tiles) => tiles.is_rounding(river) and tiles.steps == steps
+    :second(tiles) => round_trip.is_rounding(tiles, river, steps)
+  }
 }
 
 // The result of `open` or `decompress` would take `needed` bytes.
@@ -266,6 +267,17 @@ pub fn Packed.decompress(self, limit: Size = system.default_decode_limit) -> Mod
   }
 
   claim if succeeds and @contents is :second(tiles) { decoding.is_decoding(tiles, result) }
+  claim every river: Model {
+    if @is_rounding_of(river, @rounded_by) {
+      fails OverLimit or (succeeds and stream.is_rounded(result, river, @rounded_by))
+    }
+  } by {
+    if @contents is :second(tiles) {
+      round_trip.rounding_holds_banks(tiles, river, @rounded_by)
+      if succeeds { decoding_is_rounded(tiles, result, river, @rounded_by) }
+    }
+  }
+
   claim if @contents is :second(tiles) and tiles.is_readable() { succeeds or fails OverLimit }
   claim (fails OverLimit) == (decoded_size(@grid) > limit)
   claim never panics

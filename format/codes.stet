@@ -171,23 +171,19 @@ pub type Reader {
   pub readonly position: Size = 0,
   word: u64 = 0,
   ready: Size = 0,
-} where position <= 8 * bytes.size and ready <= peek_size
+} where ready <= peek_size and position + ready <= 8 * bytes.size
   claim is_buffer_at(@word, @bytes, @position, @ready)
 
 pub inline fn Reader.new(bytes: [u8]) -> Reader { Reader { bytes } }
 
-inline fn Reader.refill(edit self) {
-  claim @ready == peek_size
-
-  (@word, @ready) = (peek_at(@bytes, @position), peek_size)
+// A read does this when it has to. Doing it sooner saves a branch that's hard to predict.
+pub inline fn Reader.refill(edit self) {
+  (@word, @ready) = (peek_at(@bytes, @position), min(8 * @bytes.size - @position, peek_size))
 }
 
-inline fn Reader.skip(edit self, count: Size) fails Damaged {
+inline fn Reader.skip(edit self, count: Size) {
   require count <= @ready
-  claim succeeds == has_bits_at(@bytes, old @position, count)
-  claim if succeeds { @position == old @position + count }
 
-  if count > 8 * @bytes.size - @position { fail :malformed }
   proof low_bits.shift_keeps_buffer(@word, @bytes, @position, @ready, count)
   (@word, @ready, @position) = (@word >> count, @ready - count, @position + count)
 }
@@ -199,21 +195,23 @@ pub inline fn read(edit reader: Reader, order: Order) -> Unsigned fails Damaged 
     }
   }
 
-  if code_size(reader.word, order) > reader.ready {
-    reader.refill()
-    if code_size(reader.word, order) > reader.ready { return read_long(edit reader, order) }
+  if code_size(reader.word, order) <= reader.ready { return take_code(edit reader, order) }
+  reader.refill()
+  if code_size(reader.word, order) <= reader.ready { return take_code(edit reader, order) }
+  read_long(edit reader, order)
+}
+
+inline fn take_code(edit reader: Reader, order: Order) -> Unsigned {
+  require code_size(reader.word, order) <= reader.ready
+  claim every number: Unsigned {
+    if after_code(reader.bytes, old reader.position, number, order) is some(end) {
+      result == number and reader.position == end
+    }
+  } by {
+    code_is_in_the_word(old reader, number, order)
   }
 
   word = reader.word
-  prove every number: Unsigned {
-    if after_code(reader.bytes, reader.position, number, order) is some(end) {
-      code_number(word, order) == number
-        and end == reader.position + code_size(word, order) <= 8 * reader.bytes.size
-    }
-  } by {
-    code_is_in_the_word(reader, number, order)
-  }
-
   reader.skip(code_size(word, order))
   code_number(word, order)
 }
@@ -284,7 +282,11 @@ pub inline fn read_bits(edit reader: Reader, count: Size) -> u32 fails Damaged {
     }
   }
 
-  if count > reader.ready { reader.refill() }
+  if count > reader.ready {
+    reader.refill()
+    if count > reader.ready { fail :malformed }
+  }
+
   proof low_bits.buffer_has_number(reader.word, reader.bytes, reader.position, reader.ready, count)
   found = u32(reader.word & ((u64(1) << count) - 1))
   reader.skip(count)

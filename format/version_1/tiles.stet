@@ -155,7 +155,9 @@ pub simd fn read(bytes: [u8], tile: Tile, steps: Steps, rows: Span, edit levels:
     level = corrected(0, codes.read(edit reader, dry_order), 1)
     for y in 0..rows { levels[y] = [level; tile_side] }
   } else {
-    read_levels(edit reader, tile, ground, steps, rows, edit levels)
+    // Only inline functions get this copy, so it can stay in registers.
+    var rest = copy reader
+    read_levels(edit rest, tile, ground, steps, rows, edit levels)
   }
 
   ground
@@ -326,6 +328,7 @@ inline fn read_corner(
     levels[y][x] = level
   } else {
     Guess { context, step, level } = scheme.guess(row, levels, last_bank, x, y)
+    reader.refill()
     code = codes.read(edit reader, orders[Int(context)])
     levels[y][x] = corrected(in_steps(level, step) * step, code, step)
     if has_bit(row.on_land, x) { last_bank = levels[y][x] }
@@ -410,15 +413,38 @@ inline fn read_open(
       }
     }
 
-    read_open_corner(edit reader, scheme, open, orders, 0, y, edit levels)
-    for x in 1..tile_side {
+    for x in 0..(if y == 0 { tile_side } else { 1 }) {
       invariant every written: Levels {
         if scheme.is_next(old reader, orders, written) {
           scheme.has_reached(reader, orders, levels, written, x, y)
         }
       }
 
-      read_open_corner(edit reader, scheme, open, orders, x, y, edit levels)
+      order = orders[Int(context_of(x, y, open.context))]
+      read_open_corner(edit reader, scheme, open, proof_only(orders), order, x, y, edit levels)
+    }
+
+    // The other corners have a loop of their own, which needn't test for the border.
+    if y == 0 { continue }
+    reader.refill()
+    inner_order = orders[Int(open.context)]
+    for at in 0..tile_side - 1 {
+      invariant every written: Levels {
+        if scheme.is_next(old reader, orders, written) {
+          scheme.has_reached(reader, orders, levels, written, at + 1, y)
+        }
+      }
+
+      read_open_corner(
+        edit reader,
+        scheme,
+        open,
+        proof_only(orders),
+        inner_order,
+        at + 1,
+        y,
+        edit levels,
+      )
     }
   }
 }
@@ -427,11 +453,13 @@ inline fn read_open_corner(
   edit reader: Reader,
   scheme: Scheme,
   open: OpenWater,
-  orders: Orders,
+  orders: ProofOnly<Orders>,
+  order: Order,
   x: Offset,
   y: Offset,
   edit levels: Levels,
 ) fails Damaged {
+  proved require order == orders[Int(context_of(x, y, open.context))]
   proved require open_water(scheme.tile, scheme.ground, scheme.steps) == open
   claim every written: Levels {
     if scheme.has_reached(old reader, orders, old levels, written, x, y) {
@@ -441,6 +469,6 @@ inline fn read_open_corner(
     open_guess_is_whole(scheme, open, old levels, written, x, y)
   }
 
-  code = codes.read(edit reader, orders[Int(context_of(x, y, open.context))])
+  code = codes.read(edit reader, order)
   levels[y][x] = corrected(predict(scheme.predictor, levels, x, y), code, open.step)
 }

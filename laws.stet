@@ -24,7 +24,6 @@ pub proof fn a_model_reads_back(
 
   if compress(river, steps, prefer) returns bytes {
     if Packed.open(bytes, open_limit) returns packed {
-      prove packed.is_rounding_of(river, steps)
       if packed.decompress(limit) returns decoded { decoding_is_close(decoded, river, steps) }
     }
   }
@@ -85,7 +84,6 @@ pub proof fn a_discharge_is_kept(
 
   if compress(river, steps, prefer) returns bytes {
     if Packed.open(bytes, limit) returns packed {
-      prove packed.is_rounding_of(river, steps)
       discharge_is_rounded(packed, river, steps, left, right)
     }
   }

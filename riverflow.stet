@@ -272,9 +272,8 @@ pub fn Packed.decompress(self, limit: Size = system.default_decode_limit) -> Mod
       fails OverLimit or (succeeds and stream.is_rounded(result, river, @rounded_by))
     }
   } by {
-    if @contents is :second(tiles) {
-      round_trip.rounding_holds_banks(tiles, river, @rounded_by)
-      if succeeds { decoding_is_rounded(tiles, result, river, @rounded_by) }
+    if succeeds and @contents is :second(tiles) {
+      decoding_is_rounded(tiles, result, river, @rounded_by)
     }
   }
 

@@ -106,7 +106,6 @@ pub inline fn write_bits(edit writer: Writer, number: Int, count: Size) {
   }
 
   writer.put(number, count)
-  proof pow2_is_shift(count)
   proof bits_read_back(old writer, writer, number, count)
 }
 

@@ -92,12 +92,7 @@ pub fn merged(batches: [Batch]) -> Batch {
   claim result.tile_list() == all_tiles(batches)
 
   var whole = Batch.new()
-  for at, batch in batches {
-    invariant whole.tile_list() == all_tiles(batches[..at])
-
-    whole.extend(batch)
-  }
-
+  for batch in batches { whole.extend(batch) }
   whole
 }
 

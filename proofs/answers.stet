@@ -22,6 +22,7 @@ proof fn discharge_is_rounded(
         - stream.rounded_level(river, steps, right.x, right.y)
   }
 
+  // Version 1's reader claims this itself. In version 2, each end needs the lemma.
   if packed.contents is :second(tiles) {
     if river.has_corner(left) {
       round_trip.corner_is_rounded(tiles, river, steps, left.x, left.y)
@@ -64,8 +65,4 @@ proof fn decoding_is_rounded(tiles: Index, decoded: Model, river: Model, steps: 
 proof fn only_one_is_rounded(first: Model, second: Model, river: Model, steps: Steps) {
   require stream.is_rounded(first, river, steps), stream.is_rounded(second, river, steps)
   claim first == second
-
-  prove every y, row in first.terrain { row == second.terrain[y] }
-  prove every y, row in first.eastward { row == second.eastward[y] }
-  prove every y, row in first.northward { row == second.northward[y] }
 }

@@ -27,7 +27,5 @@ proof fn cell_is_close(decoded: Model, river: Model, steps: Steps, x: Int, y: In
   claim decoded.terrain[y][x] == river.terrain[y][x]
   claim is_within(decoded.current_at(x, y), river.current_at(x, y), step)
 
-  prove decoded.terrain[y][x] == river.ground_at(x, y)
-  prove stream.is_rounded_current(decoded.current_at(x, y), river, steps, x, y)
   stream.flows_are_differences(river, x, y)
 }

@@ -52,8 +52,5 @@ pub proof fn land_stays_level(model: Model, steps: Steps, x: Int, y: Int) {
       and rounded_level(model, steps, x + 1, y + 1) == level
   }
 
-  if model.has(x, y) {
-    flows_are_differences(model, x, y)
-    cell_is_sound(model, x, y)
-  }
+  if model.has(x, y) { flows_are_differences(model, x, y) }
 }

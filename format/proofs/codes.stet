@@ -68,7 +68,6 @@ proof fn halves_join(bytes: [u8], start: Int, number: Int, count: Int) {
   claim after_bits(bytes, start, number, count)
     == after_bits(bytes, middle, number / (1 << 32), max(count - 32, 0))
 
-  pow2_is_shift(min(count, 32))
   bits_join(
     bytes,
     start,
@@ -98,9 +97,6 @@ proof fn code_has_two_parts(bytes: [u8], start: Int, number: Unsigned, order: Or
     == after_bits(bytes, middle, lower_bits(number, order), width)
 
   pow2_is_shift(zeros)
-  pow2_is_shift(zeros + 1)
-  prove code_word(number, order) == (1 << zeros) + pow2(zeros + 1) * lower_bits(number, order)
-  prove code_length(number, order) == zeros + 1 + width
   bits_join(bytes, start, 1 << zeros, zeros + 1, lower_bits(number, order), width)
 }
 

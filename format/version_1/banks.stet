@@ -92,10 +92,6 @@ fn land_of(source: Index, tile: Tile) -> Marks fails Damaged {
   grounds = [source.ground(tile), source.ground(Tile { ..tile, y: tile.y + rows })]
   var land: Marks = [0; tile_side]
   for y in 0..rows {
-    invariant every model: Model {
-      if source.is_rounding(model) { are_land(land, model, tile) }
-    }
-
     land[y] = u16.wrap(grounds[(y + 1) / tile_side].land[(y + 1) % tile_side] >> 1) & in_grid
     prove every model: Model {
       if source.is_rounding(model) { is_land(land[y], model, tile.x, tile.y + y) }
@@ -153,12 +149,6 @@ fn read_block(source: Index, first: Tile, with_east: Bool) -> Block fails Damage
 
   var block: Block = [[[[0; tile_side]; tile_side]; 2]; 2]
   for north in 0..2 {
-    invariant every model: Model {
-      if source.is_rounding(model) {
-        has_tiles(block, model, source.steps, first, with_east, (north, 0))
-      }
-    }
-
     for east in 0..1 + Int(with_east) {
       invariant every model: Model {
         if source.is_rounding(model) {

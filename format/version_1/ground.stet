@@ -282,7 +282,6 @@ fn write_runs(edit writer: Writer, cells: u32) {
 
   var left = cells
   while left != 0 {
-    invariant left <= whole_row
     invariant start <= writer.position() <= start + left.trailing_zeros() * max_run_bits
     invariant every bytes: List<u8> {
       if has_bits_of(bytes, writer) {
@@ -361,7 +360,6 @@ inline fn read_runs(edit reader: Reader) -> u32 fails Damaged {
       }
     }
 
-    invariant end <= ground_side
     decreases ground_side - end
 
     if not codes.read_flag(edit reader) { return cells }

@@ -84,15 +84,6 @@ inline fn write_levels(edit writer: Writer, scheme: Scheme, levels: Levels) {
   write_orders(edit writer, orders)
   spec before = writer
   for y in 0..scheme.tile.rows() {
-    invariant before.position() <= writer.position() <= before.position() + y * max_row_bits
-    invariant every bytes: List<u8> {
-      if has_bits_of(bytes, writer) {
-        has_bits_of(bytes, before)
-          and scheme.has_rest(bytes, before.position(), orders, levels, 0, 0)
-            == scheme.has_rest(bytes, writer.position(), orders, levels, 0, y)
-      }
-    }
-
     for x in 0..scheme.tile.columns() {
       invariant before.position()
         <= writer.position()

@@ -45,9 +45,7 @@ pub fn Index.of(file: Container) -> Index {
   claim every model: Model {
     if is_container_of(file, model, file.steps) { result.is_rounding(model) }
   } by {
-    prove every tile: Tile { result.has_tile(model, tile) } by {
-      round_trip.tile_is_at_its_start(file, model, tile)
-    }
+    prove every tile: Tile { result.has_tile(model, tile) }
   }
 
   Index {
@@ -73,11 +71,7 @@ pub fn current(source: Index, southwest: Corner) -> Current fails Damaged {
   Corner { x, y } = southwest
   var corners: Corners = [[0; 2]; 2]
   for band in y / tile_side..(y + 1) / tile_side + 1 {
-    invariant has_corners(source, southwest, corners, 0, band)
-
     for column in x / tile_side..(x + 1) / tile_side + 1 {
-      invariant has_corners(source, southwest, corners, column, band)
-
       tile = Tile { grid: source.grid, x: column * tile_side, y: band * tile_side }
       read_corners(source, southwest, tile, edit corners)
     }
@@ -218,7 +212,6 @@ pub fn decompress(source: Index) -> Model fails Damaged {
         )
       }
     } by {
-      prove band.is_from(model, source.steps, y - row, size.width + 1)
       prove starts_row(band.levels[row], band.terrain[row], model, source.steps, y, size.width + 1)
     }
 
@@ -322,22 +315,6 @@ inline fn Band.add(edit self, tile: Tile, around: Ground, levels: Levels) {
   }
 
   for y in 0..tile.rows() {
-    invariant every model: Model {
-      every steps: Steps {
-        not (old self).is_before(tile, around, levels, model, steps)
-          or every row in 0..tile.rows() {
-            starts_row(
-              @levels[row],
-              @terrain[row],
-              model,
-              steps,
-              tile.y + row,
-              tile.x + if row < y { tile.columns() } else { 0 },
-            )
-          }
-      }
-    }
-
     copy_row(tile, around, levels, y, edit @levels[y], edit @terrain[y])
   }
 }

@@ -135,9 +135,6 @@ simd fn keeps_land_dry(terrain: [Terrain], south: [Level], north: [Level]) -> Bo
 
   var leaks = 0
   for x in 0..terrain.size {
-    invariant (leaks == 0)
-      == every at in 0..x { terrain[at] is not :land or is_flat(south, north, at) }
-
     is_uneven = (south[x] != south[x + 1]) | (south[x] != north[x]) | (south[x] != north[x + 1])
     leaks += Int((terrain[x] == :land) & is_uneven)
   }

@@ -280,13 +280,6 @@ inline fn read_corners(
 
   var last_bank: Level? = none
   for y in 0..rows {
-    invariant every written: Levels {
-      if scheme.is_next(old reader, orders, written) {
-        scheme.has_reached(reader, orders, levels, written, 0, y)
-          and last_bank == scheme.bank_before(written, 0, y)
-      }
-    }
-
     row = scheme.ground.corner_row(scheme.tile, y)
     for x in 0..scheme.tile.columns() {
       invariant every written: Levels {
@@ -407,12 +400,6 @@ inline fn read_open(
   }
 
   for y in 0..rows {
-    invariant every written: Levels {
-      if scheme.is_next(old reader, orders, written) {
-        scheme.has_reached(reader, orders, levels, written, 0, y)
-      }
-    }
-
     for x in 0..(if y == 0 { tile_side } else { 1 }) {
       invariant every written: Levels {
         if scheme.is_next(old reader, orders, written) {

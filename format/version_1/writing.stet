@@ -58,8 +58,6 @@ fn write_bands(model: Model, steps: Steps, rounded: Index, first: Size, end: Siz
   grid = rounded.grid
   var batch = Batch.new()
   for band in first..end {
-    invariant has_tiles(batch, model, steps, grid, first * across, band * across)
-
     for column in 0..grid.tiles_across() {
       invariant has_tiles(batch, model, steps, grid, first * across, band * across + column)
 
@@ -77,7 +75,6 @@ simd fn write_tile(model: Model, steps: Steps, rounded: Index, tile: Tile) -> Li
     and tile.is_aligned()
   claim 0 < result.size < 1 << 16 and is_tile(result, model, steps, tile.grid, tile.number())
 
-  proof second.rounding_holds_banks(rounded, model, steps)
   proof second.corner_is_rounded(rounded, model, steps, tile.x, tile.y)
   ground = Ground.of(model, tile)
   first_level = rounded.level(tile.x, tile.y) catch _ { unreadable() }
@@ -92,14 +89,7 @@ simd fn write_tile(model: Model, steps: Steps, rounded: Index, tile: Tile) -> Li
     }
   } else {
     for y in 0..tile.rows() {
-      invariant are_rounded(levels, model, steps, tile, y)
-
       rounded.read_row(tile.x, tile.y + y, edit levels[y]) catch _ { unreadable() }
-      prove every x in 0..tile.columns() {
-        levels[y][x] == rounded_level(model, steps, tile.x + x, tile.y + y)
-      } by {
-        second.corner_is_rounded(rounded, model, steps, tile.x + x, tile.y + y)
-      }
     }
   }
 

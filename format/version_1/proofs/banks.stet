@@ -29,8 +29,6 @@ proof fn rounded_block_is_tight(model: Model, steps: Steps, tile: Tile, land: Ma
       if has_bit(land[y], x) { is_flat(block, x, y) }
     }
   } by {
-    prove is_land(land[y], model, tile.x, tile.y + y)
-    prove model.has(tile.x + x, tile.y + y) and model.ground_at(tile.x + x, tile.y + y) == :land
     stream.land_stays_level(model, steps, tile.x + x, tile.y + y)
     block_has_the_corner(model, steps, tile, reaches_east(land), block, x, y)
     block_has_the_corner(model, steps, tile, reaches_east(land), block, x + 1, y)
@@ -52,7 +50,4 @@ proof fn block_has_the_corner(
   require x < tile_side + Int(with_east), y <= tile_side
   require tile.x + x <= tile.grid.width, tile.y + y <= tile.grid.height
   claim level_in(block, x, y) == rounded_level(model, steps, tile.x + x, tile.y + y)
-
-  (east, north) = (x / tile_side, y / tile_side)
-  prove has_tile(block[north][east], model, steps, tile, east, north)
 }

@@ -37,9 +37,6 @@ proof fn rounded_level_suits(
   claim suits_at(tile, around, steps, levels, x, y)
 
   corner_is_shown(around, model, tile, x, y)
-  step = stream.step_at(model, steps, tile.x + x, tile.y + y)
-  prove rounding(around.corner_row(tile, y), x, y, steps).1 == step
-  prove rounded_level(model, steps, tile.x + x, tile.y + y) % step == 0
 
   // A corner can only be tied by one of these cells.
   stream.land_stays_level(model, steps, tile.x + x - 1, tile.y + y - 1)
@@ -68,14 +65,6 @@ pub proof fn dry_tile_is_level(
   }
 }
 
-proof fn number_gives_the_tile(first: Tile, second: Tile) {
-  require first.grid == second.grid,
-    first.is_aligned(),
-    second.is_aligned(),
-    first.number() == second.number()
-  claim first == second
-}
-
 pub proof fn stored_levels_are_the_tile(
   packed: [u8],
   model: Model,
@@ -92,29 +81,4 @@ pub proof fn stored_levels_are_the_tile(
   }
 
   claim is_tile(packed, model, steps, tile.grid, tile.number())
-
-  prove every other: Tile {
-    if other.grid == tile.grid and other.is_aligned() and other.number() == tile.number() {
-      other == tile
-    }
-  } by {
-    number_gives_the_tile(other, tile)
-  }
-
-  prove every bytes: List<u8> {
-    if packed.is_prefix_of(bytes) { starts_with_tile(bytes, model, steps, tile) }
-  }
-}
-
-pub proof fn tile_is_at_its_start(file: Container, model: Model, tile: Tile) {
-  require is_container_of(file, model, file.steps)
-  claim if tile.grid == file.grid and tile.is_aligned() {
-    starts_with_tile(file.tiles[file.starts()[tile.number()]..], model, file.steps, tile)
-  }
-
-  if tile.grid == file.grid and tile.is_aligned() {
-    packed = file.tile_list()[tile.number()]
-    prove is_tile(packed, model, file.steps, file.grid, tile.number())
-    prove packed.is_prefix_of(file.tiles[file.starts()[tile.number()]..])
-  }
 }

@@ -107,7 +107,6 @@ proof fn open_guess_is_whole(
   }
 
   open_corner_is_plain(scheme, open, written, x, y)
-  predictions_agree(scheme, found, written, x, y)
   prediction_is_whole(scheme.predictor, written, open.step, x, y)
   miss_corrects_the_guess(Guess { context, step: open.step, level: predicted }, written[y][x])
 }

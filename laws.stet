@@ -123,7 +123,7 @@ pub proof fn a_small_file_is_no_worse(river: Model, steps: Steps) {
 }
 
 // Both of a model's files open if the quick one fits the limit. They have the same width, height
-// and steps, give the same answer to any query, and decompress to the same model.
+// and steps, give the same answers inside the grid, and decompress to the same model.
 pub proof fn both_files_agree(
   river: Model,
   steps: Steps,
@@ -161,6 +161,35 @@ pub proof fn both_files_agree(
     if quick.decompress(limit) returns first and small.decompress(limit) returns second {
       only_one_is_rounded(first, second, river, steps)
     }
+  }
+}
+
+// With either choice, asking for one cell or cross-section gives the decompressed model's answer.
+pub proof fn a_query_agrees_with_decompressing(
+  river: Model,
+  steps: Steps,
+  prefer: Preference,
+  open_limit: Size,
+  limit: Size,
+  cell: Cell,
+  left: Corner,
+  right: Corner,
+) {
+  require river.has(cell.x, cell.y), river.has_corner(left), river.has_corner(right)
+  claim if compress(river, steps, prefer) returns bytes
+      and Packed.open(bytes, open_limit) returns packed
+      and packed.decompress(limit) returns decoded {
+    packed.current(cell) == decoded.current_at(cell.x, cell.y)
+      and packed.discharge(left, right) == discharge_in(decoded, left, right)
+  }
+
+  if compress(river, steps, prefer) returns bytes
+      and Packed.open(bytes, open_limit) returns packed
+      and packed.decompress(limit) returns decoded {
+    current_is_rounded(packed, river, steps, cell)
+    discharge_is_rounded(packed, river, steps, left, right)
+    level_is_rounded(decoded, river, steps, left.x, left.y)
+    level_is_rounded(decoded, river, steps, right.x, right.y)
   }
 }
 

@@ -152,7 +152,9 @@ pub fn Packed.open(bytes: [u8], limit: Size = system.default_decode_limit) -> Pa
         if size_when_open(bytes, river) > limit {
           fails OverLimit
         } else {
-          succeeds and result.is_rounding_of(river, steps)
+          succeeds
+            and result.is_rounding_of(river, steps)
+            and (result.contents is :second(_)) == round_trip.is_packing(bytes, river, steps)
         }
       }
     }

@@ -66,3 +66,14 @@ proof fn only_one_is_rounded(first: Model, second: Model, river: Model, steps: S
   require stream.is_rounded(first, river, steps), stream.is_rounded(second, river, steps)
   claim first == second
 }
+
+proof fn level_is_rounded(decoded: Model, river: Model, steps: Steps, x: Int, y: Int) {
+  require stream.is_rounded(decoded, river, steps),
+    0 <= x <= river.width(),
+    0 <= y <= river.height()
+  decreases x + y
+  claim stream.level_of(decoded, x, y) == stream.rounded_level(river, steps, x, y)
+
+  if x > 0 { level_is_rounded(decoded, river, steps, x - 1, y) }
+  if x == 0 and y > 0 { level_is_rounded(decoded, river, steps, 0, y - 1) }
+}

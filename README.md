@@ -41,17 +41,26 @@ fn main() {
 - `Packed.open` tests a checksum and checks that no water crosses a bank, and fails with `Damaged`. A query fails with `OutsideGrid` for a place that the grid doesn't have.
 - Dry land packs very tightly, so for bytes that you don't trust, write `Packed.open(bytes, limit: BYTES)` and `decompress(limit: BYTES)`. Each fails with `OverLimit` if its result would take more memory than that. While they work, they may allocate up to four times the limit, and 10 KB more.
 
-examples/demo.stet draws a river with an island, and compares this package with rounding each flow. Build it with `stet build examples/demo.stet`, and run `tmp/demo`. The format is described at the top of container.stet, directory.stet, tiles.stet and cover.stet in format/. `compress` writes version 2. Files in version 1 still open, and answer at their old speed, through format/version_1/.
+examples/demo.stet draws a river with an island, and compares this package with rounding each flow. Build it with `stet build examples/demo.stet`, and run `tmp/demo`. The format is described at the top of container.stet, directory.stet, tiles.stet and cover.stet in format/. Those are for version 2, and version 1 is in format/version_1/.
+
+## Quick files and small ones
+`compress` writes a quick file unless you ask for a small one, as you might to mail it or keep it:
+
+```stet
+bytes = riverflow.compress(model, Steps { water: 100, habitat: 10 }, prefer: :small)
+```
+
+The choice changes only size and speed, and whoever opens the file needn't know it. A quick file is in version 2 of the format. For a small one, `compress` writes version 1 as well, and returns that if it's smaller. So a small file is never larger than the quick one, or than what version 1 wrote.
 
 ## Size and speed
-`compress` and `decompress` use all the cores, and spend most of their time reading or writing the model's memory. A query reads just its own corners, each as a small correction to a surface that's fitted to a tile of 16 by 16.
+For a quick file, `compress` and `decompress` use all the cores, and spend most of their time reading or writing the model's memory. A query reads just its own corners, each as a small correction to a surface that's fitted to a tile of 16 by 16. A small file is written on all the cores too. If it's in version 1, `decompress` uses one core, and a query decodes the tiles that have its corners, which are four at most.
 
 examples/study.stet times a study of 12 models, each of 8000 by 2000 cells, a quarter of them wet, with boulders and a rough bed. Each is compressed with steps of 100 and 10, asked for 200,000 currents and 100,000 discharges, and decompressed. On four cores of a shared server:
 
 | Version | Compress | Open | Currents | Discharges | Decompress | In all | A packed model |
 |-|-:|-:|-:|-:|-:|-:|-:|
-| 2 | 72 ms | 8 ms | 46 ms | 25 ms | 84 ms | 235 ms | 2.97 MB |
-| 1 | 1,063 ms | 4 ms | 2,186 ms | 1,712 ms | 593 ms | 5,560 ms | 2.78 MB |
+| 2, quick | 72 ms | 8 ms | 46 ms | 25 ms | 84 ms | 235 ms | 2.97 MB |
+| 1, as released | 1,063 ms | 4 ms | 2,186 ms | 1,712 ms | 593 ms | 5,560 ms | 2.78 MB |
 
 On one core it takes 470 ms. An open `Packed` holds its bytes, and 32 more for each tile, which is 2 MB on this grid.
 
@@ -59,26 +68,45 @@ That was timed before `open` checked the banks. On a machine half as fast, the c
 
 These are from examples/bench.stet, for smooth rivers on the same grid. Its flows would take 128 MB as 32-bit numbers, and a typical one is 10,000. All of these rivers are made up, and real ones may pack less well.
 
-| Wet cells | Steps | Packed | Bits a wet cell | Compress | Decompress | Current | Discharge |
-|-:|-|-:|-:|-:|-:|-:|-:|
-| 1.5 million | 100 and 10 | 1.5 MB | 7.8 | 4.0 ms | 4.9 ms | 15 ns | 19 ns |
-| 1.5 million | 1 and 1 | 2.7 MB | 14.6 | 4.2 ms | 5.5 ms | 32 ns | 33 ns |
-| 13.5 million | 100 and 10 | 3.3 MB | 1.9 | 7.9 ms | 6.5 ms | 20 ns | 26 ns |
-| 13.5 million | 1 and 1 | 9.8 MB | 5.8 | 8.9 ms | 7.2 ms | 22 ns | 28 ns |
+| Wet cells | Steps | Choice | Packed | Bits a wet cell | Compress | Open | Decompress | Current | Discharge |
+|-:|-|-|-:|-:|-:|-:|-:|-:|-:|
+| 1.5 million | 100 and 10 | quick | 1.5 MB | 7.8 | 4.4 ms | 0.8 ms | 5.2 ms | 16 ns | 20 ns |
+| | | small | 0.67 MB | 3.6 | 10 ms | 1.9 ms | 35 ms | 720 ns | 1,220 ns |
+| 1.5 million | 1 and 1 | quick | 2.7 MB | 14.6 | 4.9 ms | 1.3 ms | 5.2 ms | 33 ns | 33 ns |
+| | | small | 1.3 MB | 7.0 | 11 ms | 2.0 ms | 36 ms | 770 ns | 1,300 ns |
+| 13.5 million | 100 and 10 | quick | 3.3 MB | 1.9 | 7.8 ms | 1.9 ms | 7.1 ms | 22 ns | 27 ns |
+| | | small | the same file | 1.9 | 46 ms | 1.5 ms | 6.9 ms | 24 ns | 30 ns |
+| 13.5 million | 1 and 1 | quick | 9.8 MB | 5.8 | 9.2 ms | 2.5 ms | 9.1 ms | 40 ns | 45 ns |
+| | | small | 6.0 MB | 3.6 | 50 ms | 2.8 ms | 67 ms | 740 ns | 1,210 ns |
 
-A broad river packs best, since a tile with any water stores all its corners. Version 1 packed the narrower river above into half the size, and the demo's into a third. Where habitat is scattered, choose a water step that's a multiple of the habitat step. With steps such as 100 and 7, a tile that has both kinds of water takes about as much room as with steps of 1.
+On one core, those small files take 31 to 157 ms to write, where version 1 took 55 to 170. The narrower the river, the more a small file saves. These are from tests/small.tests, in bytes:
+
+| River | Steps | Quick | Small |
+|-|-|-:|-:|
+| A creek 12 cells across, on a grid of 640 by 40 | 100 and 10 | 24,373 | 6,179 |
+| | 100 and 7 | 29,907 | 6,281 |
+| | 1 and 1 | 35,535 | 10,297 |
+| Water, on a grid of 1 by 4000 | 100 and 10 | 54,904 | 3,785 |
+
+A broad river packs best, since a tile with any water stores all its corners. For a quick file in which habitat is scattered, choose a water step that's a multiple of the habitat step. With steps such as 100 and 7, a tile that has both kinds of water takes about as much room as with steps of 1.
 
 ## What's proved
 The claims are in riverflow.stet and laws.stet. They're about the tuned code itself, from the model to the bytes and back. Their lemmas are in the folders called proofs/.
 
-Of any model and any steps:
+Of any model and any steps, with either choice:
 - `compress` accepts a model if, and only if, it has the right shape, every cell balances, no water crosses a bank, and no flow, nor any discharge from corner (0, 0), is over 10^17.
 - The cell that it names really has that fault, and is the first that has any. The surplus that it gives is right. A discharge that's too large is only reported if nothing else is wrong.
 
-Of any bytes that `compress` returns:
+Of any bytes that `compress` returns, quick or small:
 - Unless it's over a limit of yours, they open, answer every query inside the grid, and decompress to a model with the same terrain.
 - The discharge between any two corners on land or on the rim is exactly what it was. So each side of an island carries what it did.
 - No flow or discharge is off by as much as the water step. Around a habitat cell, or between two corners that touch habitat, none is off by as much as the habitat step.
+- Every current and every discharge is the decompressed model's, so none crosses a bank.
+
+Of a model's small file, beside its quick one with the same steps:
+- It's no larger. If the model is refused, the refusal is the same.
+- It opens within any limit that the quick one does, and `decompress`'s limit refuses both or neither.
+- It has the same width, height and steps, gives the same current or discharge anywhere in the grid, and decompresses to the same model.
 
 Of any file in version 2, even a forged one:
 - `current` never gives a flow to a cell that the file says is land.
@@ -93,14 +121,16 @@ Of any bytes at all:
 The proofs stop at calls that don't return, as when memory runs out. Only `open` is proved to come to an end. `compress` has two panics that aren't ruled out, for over 2^56 tiles or bytes.
 
 ## What's checked on every call
-- `open` checks every bank, which is why a forged file can't leak. For version 2 it's proved that the check misses no leak, and that it passes whatever `compress` writes. For version 1, `decompress` checks them again, and that's the check that's proved.
+- `open` checks every bank, which is why a forged file can't leak. It's proved that the check passes whatever `compress` writes, and for version 2, that it misses no leak. For version 1, which most small files are in, `decompress` checks them again, and that's the check that's proved.
 - A query or `decompress` checks that the levels which it reads are in range. So a forged file may open, and then fail with `Damaged` for only some of its corners.
+- For a small file, `compress` compares the two versions' sizes. It doesn't read the small file back to check it, since that's proved to work.
 
 ## What's only tested
 The tests use random and forged rivers, a plain version in tests/plain.tests, and grids of up to 16 million cells. test/forged.stet changes each bit of three files in turn. slow/wide.stet, which is run by hand, times rows of 64 million cells.
 - Files that earlier versions wrote still open, and give the same answers. The proofs only tie the reader to today's writer, so three such files are kept in tests/.
-- In version 1, `open` misses no leak, and a query gives the same answer as decompressing does.
-- Bytes that were damaged or cut short are refused.
+- A small file is no larger than what version 1 wrote. It's compared with a copy of that writer, in format/version_1/writer.tests, and with the sizes that version 1 itself gave for five large rivers.
+- In a forged file in version 1, such as a small file that was tampered with, `open` misses no leak, and a query gives the same answer as decompressing does.
+- Bytes that were damaged or cut short are refused, whether the file is quick or small.
 - The memory that `open` and `decompress` allocate stays within four times their limit.
 - The packed sizes of four large rivers stay within about 5% of what they are.
-- The same model gives the same bytes, and compressing a decoded model again loses nothing more. It's refused, though, if rounding took it past 10^17.
+- The same model, steps and choice give the same bytes, and compressing a decoded model again loses nothing more. It's refused, though, if rounding took it past 10^17.

@@ -1,26 +1,35 @@
 # Notes
 
+## Open questions
+- A leak names the cell with "the greatest surplus of its own". Does that count flows across the cell's banks? For now it doesn't, since a patch's surplus doesn't, and balancing would make them 0.
+- Does the rim change count a flow across the rim at a land cell, which has to become 0? For now it does, as it's a change to a flow across the rim.
+
 ## Rules that must always hold
 Every rule in these notes holds for both quick files and small ones.
 
 1. In every decoded cell, exactly as much water flows out as flows in.
 2. No water crosses a bank, in a decoded model or in the answer to a query.
 3. The discharge between any two pieces of land is unchanged, so each side of an island carries what it did.
-4. A model that doesn't balance is refused, and the cell that's named really is at fault. A sound model is accepted.
+4. `compress` refuses a model that doesn't balance, and the cell that's named really is at fault. A sound model is accepted.
 5. No flow or discharge is off by as much as one step. In habitat, that's the finer step.
 6. Asking for one cell or one cross-section gives the same answer as decoding everything.
 7. Damaged bytes are refused, and no bytes can crash the program that reads them. If it gives `open` and `decompress` a limit, they can't use up its memory either.
 8. A file that any earlier version wrote still opens, and gives the same answers.
 9. A small file gives exactly the answers that the quick one does.
 10. Asking for a small file never changes whether or why a model is refused. The small file is no larger than the quick one, and no larger than what version 1 wrote.
+11. Whatever `balance` returns has every cell in balance and no water crossing a bank, and no flow in it has moved by more than the tolerance.
+12. `balance` refuses a model for a leak only if no balanced model is within the tolerance, and all that the refusal says is true.
 
 ## Other rules
-- Water may cross the grid's rim anywhere, and each flow across it is kept exactly.
+- Water may cross the grid's rim anywhere, and a file keeps each flow across it exactly.
 - A bank is an edge of a land cell, so a wall with no width has to be marked as land.
-- A cell that gains or loses water, as by a spring, rain or a pump, is refused.
-- A flow across any edge of a land cell is refused, even if it balances, and that land cell is named.
+- `compress` refuses a cell that gains or loses water, as by a spring, rain or a pump. `balance` takes one for noise if the tolerance covers it.
+- `compress` refuses a flow across any edge of a land cell, even if it balances, and names that land cell.
 - Where several cells are at fault, the one that's named is the westernmost in the southernmost row. Discharges are only checked once every cell is sound, and one that's too large is a fault of each cell at that corner.
 - A file with a right checksum, in which water crosses a bank anywhere, is refused as `malformed` when it's opened. None of its other cells can then be queried.
 - A value halfway between two steps is rounded up.
 - A flow of less than one step may become zero or change direction, and still water beside a bank may gain a current of up to half a step along it. A step of 1 changes nothing.
 - The same model, steps and choice of quick or small give the same bytes, on any number of cores.
+- `balance` treats habitat as it does other water, with the same tolerance.
+- `balance` makes only the rim change as small as it can be. Another model may change fewer flows, or have a smaller largest change.
+- Where a model has several leaks, `balance` gives one patch, which needn't be the first, the smallest or the worst.

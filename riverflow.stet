@@ -11,6 +11,10 @@ must only panic explicitly
 part laws, proofs/answers, proofs/closeness, proofs/sizes
 
 import system
+import ./balancing/leak
+import ./balancing/mending
+import ./balancing/network
+import ./balancing/report
 import ./flow/grid { Grid, tile_side }
 import ./flow/model
 import ./flow/stream { Level }
@@ -38,6 +42,22 @@ pub type Step = stream.Step
 pub type Steps = stream.Steps
 pub type Refusal = model.Refusal
 pub type Damaged = codes.Damaged
+pub type Tolerance = network.Tolerance
+pub type Balanced = mending.Balanced
+pub type Report = report.Report
+pub type Leak = leak.Leak
+
+// Returns a model that `compress` accepts, in which no flow is further than `tolerance` from the
+// given one. Flows across the rim change as little as they can. If there's no such model, it fails
+// with a `Leak` that shows why.
+pub fn balance(river: Model, tolerance: Tolerance) -> Balanced fails Refusal | Leak {
+  _ = grid_of(river)
+  mending.validate_flows(river, tolerance)
+  balanced = mending.mend(river, tolerance)
+  balanced.model.validate()
+  stream.validate_levels(balanced.model)
+  balanced
+}
 
 // Both kinds of file give the same answers. A small one is never larger than a quick one, but is
 // slower to write, and usually to read.
@@ -66,10 +86,8 @@ pub fn compress(river: Model, steps: Steps, prefer: Preference = :quick) -> List
 
   claim (fails :wrong_shape) == not has_usable_shape(river)
 
-  if not river.has_right_shape() { fail :wrong_shape }
-  width = grid.Extent.of(river.width()) else fail :wrong_shape
-  height = grid.Extent.of(river.height()) else fail :wrong_shape
-  quick = writing.write(river, Grid { width, height }, steps) catch _ {
+  size = grid_of(river)
+  quick = writing.write(river, size, steps) catch _ {
     river.validate()
     stream.validate_levels(river)
     checks_disagree()
@@ -96,6 +114,13 @@ spec fn is_packing(bytes: [u8], river: Model, steps: Steps) -> Bool {
 
 spec fn has_usable_shape(river: Model) -> Bool {
   river.has_right_shape() and river.width() < 1 << 32 and river.height() < 1 << 32
+}
+
+fn grid_of(river: Model) -> Grid fails Refusal {
+  if not river.has_right_shape() { fail :wrong_shape }
+  width = grid.Extent.of(river.width()) else fail :wrong_shape
+  height = grid.Extent.of(river.height()) else fail :wrong_shape
+  Grid { width, height }
 }
 
 // No caller can meet this condition, so it's proved that the plain checks find a fault whenever the

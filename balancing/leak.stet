@@ -24,7 +24,7 @@ pub Leak is Shown {
 
 // Describes the patch that spreads from `start`, across each side of a cell that `may_leave`
 // allows.
-pub fn Leak.around(river: Model, start: Cell, may_leave: pure fn(Cell, Side) -> Bool) -> Leak {
+pub fn around(river: Model, start: Cell, may_leave: pure fn(Cell, Side) -> Bool) -> Leak {
   proved require has_small_flows(river), is_wet(river, start.x, start.y)
 
   var cells: List<Cell> = [start], members = Set.of(cells), done = 0

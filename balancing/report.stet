@@ -10,7 +10,7 @@ pub spec fn has_same_grid(changed: Model, given: Model) -> Bool {
   given.has_right_shape() and changed.has_right_shape() and changed.terrain == given.terrain
 }
 
-pub fn Report.of(changed: Model, given: Model) -> Report {
+pub fn compare(changed: Model, given: Model) -> Report {
   proved require has_same_grid(changed, given)
 
   count = count_changes(changed.eastward, given.eastward)

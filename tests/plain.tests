@@ -97,6 +97,25 @@ pub fn winding_river(width: Size, height: Size, flow: Int) -> Model {
   model_of(terrain, levels)
 }
 
+fn creek_bank(x: Int) -> Int { 4 + (x % 160 - 80).abs() / 4 }
+
+pub fn creek() -> Model {
+  terrain = List.filled_by(40, y => List.filled_by(640, x => match y - creek_bank(x) {
+    0..=2 => Terrain.habitat
+    3..=11 => :water
+    else => :land
+  }))
+
+  model_of(terrain, List.filled_by(41, y => List.filled_by(641, x => creek_level(x, y))))
+}
+
+fn creek_level(x: Int, y: Int) -> Int {
+  (west, east) = (creek_bank(max(x - 1, 0)), creek_bank(min(x, 639)))
+  if y <= max(west, east) { return 0 }
+  if y >= min(west, east) + 12 { return 120_000 }
+  10_000 * (y - max(west, east)) + (7 * x * x + 13 * y * y + x * y) % 301
+}
+
 // Gives all the corners of each piece of land one level.
 fn flatten_land(terrain: List<List<Terrain>>, edit levels: Rows) {
   var unvisited = terrain.map(row => row.map(cell => cell == :land))

@@ -5,28 +5,9 @@ import riverflow {
 }
 import sim
 import ../format/version_1/writer
-import ./plain
+import ./plain { creek }
 
 const usual = Steps { water: 100, habitat: 10 }
-
-fn south_bank(x: Int) -> Int { 4 + (x % 160 - 80).abs() / 4 }
-
-fn creek() -> Model {
-  terrain = List.filled_by(40, y => List.filled_by(640, x => match y - south_bank(x) {
-    0..=2 => Terrain.habitat
-    3..=11 => :water
-    else => :land
-  }))
-
-  plain.model_of(terrain, List.filled_by(41, y => List.filled_by(641, x => creek_level(x, y))))
-}
-
-fn creek_level(x: Int, y: Int) -> Int {
-  (west, east) = (south_bank(max(x - 1, 0)), south_bank(min(x, 639)))
-  if y <= max(west, east) { return 0 }
-  if y >= min(west, east) + 12 { return 120_000 }
-  10_000 * (y - max(west, east)) + (7 * x * x + 13 * y * y + x * y) % 301
-}
 
 test "a file is quick unless a small one is asked for" {
   expect compress(creek(), usual) == compress(creek(), usual, prefer: :quick)

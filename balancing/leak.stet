@@ -1,7 +1,11 @@
 // A patch of water that shows why a model can't be balanced.
 
+part proofs/leak
+
 import ../flow/model { Cell, Model }
-import ./edges { Side, has_small_flows, inflow, is_land, is_wet, own_surplus }
+import ./edges {
+  Side, has_small_flows, includes, inflow, is_land, is_wet, open_inflow, open_sides, own_surplus,
+}
 
 // Wet cells that are joined by edges. Their open edges are those that lead out of the patch, to
 // another wet cell or across the rim.
@@ -22,37 +26,141 @@ pub Leak is Shown {
   }
 }
 
+// Whether a leak's cells are a patch of this model, and its other fields are right for them.
+pub spec fn describes(leak: Leak, river: Model) -> Bool {
+  are_wet(river, leak.cells)
+    and are_in_order(leak.cells)
+    and are_joined(leak.cells)
+    and leak.surplus == leak.cells.sum(cell => open_inflow(river, leak.cells, cell))
+    and leak.open_edges == leak.cells.sum(cell => open_sides(river, leak.cells, cell))
+    and is_worst(river, leak.cells, leak.surplus < 0, leak.worst_cell)
+}
+
+spec fn are_wet(river: Model, cells: [Cell]) -> Bool {
+  every cell in cells { is_wet(river, cell.x, cell.y) }
+}
+
+// This also says that no cell is listed twice.
+spec fn are_in_order(cells: [Cell]) -> Bool {
+  opaque
+
+  every at, cell in cells {
+    every before in 0..at { (cells[before].y, cells[before].x) < (cell.y, cell.x) }
+  }
+}
+
+// Whether the cells could be laid one by one, so that each shares an edge with an earlier one.
+spec fn are_joined(cells: [Cell]) -> Bool {
+  opaque
+
+  any order: List<Cell> { is_permutation(order, cells) and spreads(order) }
+}
+
+spec fn spreads(cells: [Cell]) -> Bool {
+  opaque
+
+  every at in 1..cells.size {
+    any before in 0..at { share_an_edge(cells[before], cells[at]) }
+  }
+}
+
+spec fn share_an_edge(a: Cell, b: Cell) -> Bool {
+  (a.y == b.y and (a.x == b.x + 1 or b.x == a.x + 1))
+    or (a.x == b.x and (a.y == b.y + 1 or b.y == a.y + 1))
+}
+
+spec fn is_worst(river: Model, cells: [Cell], is_short: Bool, named: Cell) -> Bool {
+  opaque
+
+  any at in 0..cells.size {
+    cells[at] == named
+      and (every cell in cells {
+        severity(river, is_short, cell) <= severity(river, is_short, named)
+      })
+      and every before in 0..at {
+        severity(river, is_short, cells[before]) < severity(river, is_short, named)
+      }
+  }
+}
+
+spec fn severity(river: Model, is_short: Bool, cell: Cell) -> Int {
+  if is_short { -open_inflow(river, [cell], cell) } else { open_inflow(river, [cell], cell) }
+}
+
 // Describes the patch that spreads from `start`, across each side of a cell that `may_leave`
 // allows.
 pub fn around(river: Model, start: Cell, may_leave: pure fn(Cell, Side) -> Bool) -> Leak {
   proved require has_small_flows(river), is_wet(river, start.x, start.y)
+  claim describes(result, river)
 
-  var cells: List<Cell> = [start], members = Set.of(cells), done = 0
-  while cells.get(done) is some(cell) {
-    done += 1
-    for side in Side.all {
-      next = Cell { x: cell.x + side.x, y: cell.y + side.y }
-      if is_wet(river, next.x, next.y) and may_leave(cell, side) and members.add(next) {
-        cells.push(next)
-      }
-    }
-  }
-
-  cells.sort_by(cell => (cell.y, cell.x))
-  (surplus, open_edges) = cross_open_edges(river, cells, members)
+  cells = in_order(spread(river, start, may_leave))
+  (surplus, open_edges) = cross_open_edges(river, cells)
   worst_cell = find_worst(river, cells, surplus < 0)
   Leak { cells, surplus, open_edges, worst_cell }
 }
 
+fn spread(river: Model, start: Cell, may_leave: pure fn(Cell, Side) -> Bool) -> List<Cell> {
+  proved require is_wet(river, start.x, start.y)
+  claim result.size > 0
+    and are_wet(river, result)
+    and spreads(result)
+    and result.all_distinct(cell => cell)
+
+  var cells: List<Cell> = [start], members = Set.of(cells), done = 0
+  while done < cells.size {
+    invariant cells.size > 0 and are_wet(river, cells) and spreads(cells)
+    invariant cells.all_distinct(each => each) and every each in cells { members.has(each) }
+
+    cell = cells[done]
+    for side in Side.all {
+      invariant done < cells.size
+        and cells[done] == cell
+        and are_wet(river, cells)
+        and spreads(cells)
+      invariant cells.all_distinct(each => each) and every each in cells { members.has(each) }
+
+      next = Cell { x: cell.x + side.x, y: cell.y + side.y }
+      if is_wet(river, next.x, next.y) and may_leave(cell, side) and members.add(next) {
+        proof spreads_further(cells, done, next)
+        cells.push(next)
+      }
+    }
+
+    done += 1
+  }
+
+  cells
+}
+
+fn in_order(cells: List<Cell>) -> List<Cell> {
+  proved require cells.all_distinct(cell => cell), spreads(cells)
+  claim is_permutation(cells, result) and are_in_order(result) and are_joined(result)
+
+  sorted = cells.sorted_by(cell => (cell.y, cell.x))
+  proof permutation_distinct(cells, sorted, cell => cell)
+  sorted
+}
+
 // Returns a patch's surplus, and its number of open edges.
-fn cross_open_edges(river: Model, cells: [Cell], members: Set<Cell>) -> (i128, Int) {
+fn cross_open_edges(river: Model, cells: [Cell]) -> (i128, Int) {
+  proved require has_small_flows(river), are_wet(river, cells)
+  claim result.0 == cells.sum(cell => open_inflow(river, cells, cell))
+  claim result.1 == cells.sum(cell => open_sides(river, cells, cell))
+
+  members = Set.of(cells)
   var surplus: i128 = 0, count = 0
-  for cell in cells {
+  for at, cell in cells {
+    invariant surplus == cells[..at].sum(each => open_inflow(river, cells, each))
+    invariant count == cells[..at].sum(each => open_sides(river, cells, each))
+    invariant 0 <= count <= 4 * at and -count * model.max_flow <= surplus <= count * model.max_flow
+
     for side in Side.all {
       next = Cell { x: cell.x + side.x, y: cell.y + side.y }
-      if is_land(river, next.x, next.y) or members.has(next) { continue }
-      surplus += inflow(river, cell.x, cell.y, side)
-      count += 1
+      prove members.has(next) == includes(cells, next.x, next.y)
+      if not (is_land(river, next.x, next.y) or members.has(next)) {
+        surplus += inflow(river, cell.x, cell.y, side)
+        count += 1
+      }
     }
   }
 
@@ -60,6 +168,22 @@ fn cross_open_edges(river: Model, cells: [Cell], members: Set<Cell>) -> (i128, I
 }
 
 fn find_worst(river: Model, cells: [Cell], is_short: Bool) -> Cell {
-  sign = if is_short { -1 } else { 1 }
-  cells.max_by(cell => sign * own_surplus(river, cell.x, cell.y)) else panic("a patch has a cell")
+  proved require has_small_flows(river), are_wet(river, cells), cells.size > 0
+  claim is_worst(river, cells, is_short, result)
+
+  var worst = 0, surplus = own_surplus(river, cells[0].x, cells[0].y)
+  for at, cell in cells {
+    invariant 0 <= worst < cells.size
+      and worst <= at
+      and surplus == open_inflow(river, [cells[worst]], cells[worst])
+    invariant every before in 0..at {
+      severity(river, is_short, cells[before]) + Int(before < worst)
+        <= severity(river, is_short, cells[worst])
+    }
+
+    own = own_surplus(river, cell.x, cell.y)
+    if (if is_short { own < surplus } else { own > surplus }) { (worst, surplus) = (at, own) }
+  }
+
+  cells[worst]
 }

@@ -36,7 +36,8 @@ pub fn mend(river: Model, tolerance: Tolerance) -> Balanced fails Leak {
 
     // Every edge out of this patch is used to the full, and still some of the load is left in it.
     found = leak.around(river, stuck, (cell, side) => search.has_room(cell, side, load))
-    if found.surplus.abs() <= i128(tolerance) * found.open_edges { search_is_wrong() }
+    covered = i128(tolerance) * found.open_edges
+    if -covered <= found.surplus <= covered { search_is_wrong() }
     fail found
   }
 

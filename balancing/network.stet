@@ -47,7 +47,7 @@ const unreached = 1 << 56
 // The grid's cells in rows of `stride`, with a border of places that are outside it.
 pub type Network {
   tolerance: Tolerance,
-  stride: Size,
+  stride: Size where it > 0,
   places: List<Place>,
   nodes: List<Node>,
   wet: List<Size>,
@@ -123,23 +123,22 @@ pub fn Network.has_room(self, cell: Cell, side: Side, load: Load) -> Bool {
 // Returns the model with the changes so far, and with no flow across a bank.
 pub fn Network.apply_to(self, river: Model) -> Model {
   proved require has_small_flows(river)
+  claim result.has_right_shape() and result.terrain == river.terrain
 
-  var changed = copy river
-  for y, edit row in changed.eastward {
-    for x, edit flow in row {
-      is_bank = is_land(river, x - 1, y) or is_land(river, x, y)
-      flow = if is_bank { 0 } else { flow + @node(@position(x, y)).west }
-    }
-  }
+  (width, height) = (river.width(), river.height())
+  eastward = List.filled_by(height, y => List.filled_by(width + 1, x => {
+    if is_land(river, x - 1, y) or is_land(river, x, y) { return 0 }
+    prove not river.has_large_flow(Cell { x: min(x, width - 1), y })
+    river.eastward[y][x] + @node(@position(x, y)).west
+  }))
 
-  for y, edit row in changed.northward {
-    for x, edit flow in row {
-      is_bank = is_land(river, x, y - 1) or is_land(river, x, y)
-      flow = if is_bank { 0 } else { flow + @node(@position(x, y)).south }
-    }
-  }
+  northward = List.filled_by(height + 1, y => List.filled_by(width, x => {
+    if is_land(river, x, y - 1) or is_land(river, x, y) { return 0 }
+    prove not river.has_large_flow(Cell { x, y: min(y, height - 1) })
+    river.northward[y][x] + @node(@position(x, y)).south
+  }))
 
-  changed
+  Model { terrain: river.terrain, eastward, northward }
 }
 
 // Brings some of the load to its goal, or returns false if none can get there.

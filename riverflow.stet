@@ -12,7 +12,7 @@ part laws, proofs/answers, proofs/closeness, proofs/sizes
 
 import system
 import ./balancing/leak
-import ./balancing/mending
+import ./balancing/mending { is_balancing }
 import ./balancing/network
 import ./balancing/report
 import ./flow/grid { Grid, tile_side }
@@ -51,6 +51,38 @@ pub type Leak = leak.Leak
 // given one. Flows across the rim change as little as they can. If there's no such model, it fails
 // with a `Leak` that shows why.
 pub fn balance(river: Model, tolerance: Tolerance) -> Balanced fails Refusal | Leak {
+  claim if succeeds { is_balancing(result.model, river, tolerance) }
+  claim if succeeds { report.describes(result.report, result.model, river) }
+
+  // This is just when `compress` succeeds.
+  claim if succeeds {
+    has_usable_shape(result.model) and stream.is_acceptable(result.model)
+  }
+
+  // Each refusal is true, and is only given if there's no earlier one to give.
+  claim (fails :wrong_shape) == not has_usable_shape(river)
+  claim if fails :crosses_bank(cell) {
+    mending.floods_beyond(river, cell, tolerance)
+      and mending.has_no_bad_flow_before(river, cell, tolerance)
+  }
+
+  claim if succeeds or fails Leak(_) { mending.has_no_bad_flow(river, tolerance) }
+  claim if fails Leak(found) {
+    leak.describes(found, river) and leak.exceeds(found, tolerance)
+  }
+
+  claim if fails :too_large(cell) {
+    if mending.has_no_bad_flow(river, tolerance) {
+      any found: Model {
+        is_balancing(found, river, tolerance) and is_too_large_at(found, cell)
+      }
+    } else {
+      river.has_large_flow(cell) and mending.has_no_bad_flow_before(river, cell, tolerance)
+    }
+  }
+
+  claim never (fails :unbalanced(_, _))
+
   _ = grid_of(river)
   mending.validate_flows(river, tolerance)
   balanced = mending.mend(river, tolerance)
@@ -79,11 +111,7 @@ pub fn compress(river: Model, steps: Steps, prefer: Preference = :quick) -> List
   }
 
   claim if fails :crosses_bank(cell) { river.floods(cell) and river.is_sound_before(cell) }
-  claim if fails :too_large(cell) {
-    (river.has_large_flow(cell) and river.is_sound_before(cell))
-      or (river.has_sound_cells() and stream.is_first_with_large_level(river, cell))
-  }
-
+  claim if fails :too_large(cell) { is_too_large_at(river, cell) }
   claim (fails :wrong_shape) == not has_usable_shape(river)
 
   size = grid_of(river)
@@ -114,6 +142,12 @@ spec fn is_packing(bytes: [u8], river: Model, steps: Steps) -> Bool {
 
 spec fn has_usable_shape(river: Model) -> Bool {
   river.has_right_shape() and river.width() < 1 << 32 and river.height() < 1 << 32
+}
+
+// Whether that's the first cell with a flow over max_flow, or else with such a discharge.
+spec fn is_too_large_at(river: Model, cell: Cell) -> Bool {
+  (river.has_large_flow(cell) and river.is_sound_before(cell))
+    or (river.has_sound_cells() and stream.is_first_with_large_level(river, cell))
 }
 
 fn grid_of(river: Model) -> Grid fails Refusal {

@@ -36,6 +36,11 @@ pub spec fn describes(leak: Leak, river: Model) -> Bool {
     and is_worst(river, leak.cells, leak.surplus < 0, leak.worst_cell)
 }
 
+// Whether the surplus is more than the open edges could carry away, each within the tolerance.
+pub spec fn exceeds(leak: Leak, tolerance: Int) -> Bool {
+  max(leak.surplus, -leak.surplus) > tolerance * leak.open_edges
+}
+
 spec fn are_wet(river: Model, cells: [Cell]) -> Bool {
   every cell in cells { is_wet(river, cell.x, cell.y) }
 }

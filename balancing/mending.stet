@@ -9,10 +9,54 @@ import ./report { Report }
 
 pub data Balanced { model: Model, report: Report }
 
+// Whether `balanced` has the river's terrain, is watertight, and has no flow that's further than
+// the tolerance from the river's.
+pub spec fn is_balancing(balanced: Model, river: Model, tolerance: Int) -> Bool {
+  balanced.is_watertight() and report.is_within(balanced, river, tolerance)
+}
+
+// Whether a cell is land, and has a flow that's larger than the tolerance.
+pub spec fn floods_beyond(river: Model, cell: Cell, tolerance: Int) -> Bool {
+  if not river.floods(cell) { return false }
+  Current { west, east, south, north } = river.current_at(cell.x, cell.y)
+  max(max(west, east), max(south, north)) > tolerance
+    or min(min(west, east), min(south, north)) < -tolerance
+}
+
+pub spec fn has_bad_flow(river: Model, cell: Cell, tolerance: Int) -> Bool {
+  river.has_large_flow(cell) or floods_beyond(river, cell, tolerance)
+}
+
+pub spec fn has_no_bad_flow(river: Model, tolerance: Int) -> Bool {
+  every y in 0..river.height() {
+    every x in 0..river.width() { not has_bad_flow(river, Cell { x, y }, tolerance) }
+  }
+}
+
+// Whether no flow is bad in the rows to a cell's south, or to its west in its own row.
+pub spec fn has_no_bad_flow_before(river: Model, cell: Cell, tolerance: Int) -> Bool {
+  river.has(cell.x, cell.y) and every y in 0..cell.y + 1 {
+    every x in 0..(if y < cell.y { river.width() } else { cell.x }) {
+      not has_bad_flow(river, Cell { x, y }, tolerance)
+    }
+  }
+}
+
 // Refuses a model at the first cell that has a flow over max_flow, or is land and has a flow that's
 // larger than the tolerance.
 pub fn validate_flows(river: Model, tolerance: Tolerance) fails Refusal {
   proved require river.has_right_shape()
+  claim succeeds == has_no_bad_flow(river, tolerance)
+  claim succeeds or fails :too_large(_) or fails :crosses_bank(_)
+  claim if fails :too_large(cell) {
+    river.has_large_flow(cell) and has_no_bad_flow_before(river, cell, tolerance)
+  }
+
+  claim if fails :crosses_bank(cell) {
+    floods_beyond(river, cell, tolerance)
+      and not river.has_large_flow(cell)
+      and has_no_bad_flow_before(river, cell, tolerance)
+  }
 
   for y, row in river.terrain {
     for x, terrain in row {
@@ -27,6 +71,11 @@ pub fn validate_flows(river: Model, tolerance: Tolerance) fails Refusal {
 
 pub fn mend(river: Model, tolerance: Tolerance) -> Balanced fails Leak {
   proved require has_small_flows(river)
+  claim if succeeds { is_balancing(result.model, river, tolerance) }
+  claim if succeeds { report.describes(result.report, result.model, river) }
+  claim if fails Leak(found) {
+    leak.describes(found, river) and leak.exceeds(found, tolerance)
+  }
 
   var search = Network.new(river, tolerance)
   search.settle()
@@ -54,6 +103,7 @@ fn search_is_wrong() -> never {
 // Unlike `validate`, this allows flows of any size.
 fn holds_water(river: Model) -> Bool {
   proved require river.has_right_shape()
+  claim result == river.is_watertight()
 
   for y, row in river.terrain {
     for x, terrain in row {

@@ -2,6 +2,15 @@
 
 part of riverflow
 
+// A model is only refused for a leak if no balanced model is within the tolerance.
+pub proof fn a_leak_is_real(river: Model, tolerance: Tolerance, other: Model) {
+  claim if balance(river, tolerance) fails Leak(_) { not is_balancing(other, river, tolerance) }
+
+  if balance(river, tolerance) fails Leak(found) and is_balancing(other, river, tolerance) {
+    leak.is_covered(found, river, other, tolerance)
+  }
+}
+
 // Whatever `compress` writes can be opened and decompressed, if there's room. The result has the
 // same terrain and is watertight, and no flow is off by as much as its step.
 pub proof fn a_model_reads_back(

@@ -4,8 +4,10 @@ part proofs/leak
 
 import ../flow/model { Cell, Model }
 import ./edges {
-  Side, has_small_flows, includes, inflow, is_land, is_wet, open_inflow, open_sides, own_surplus,
+  Side, flow_into, has_small_flows, includes, inflow, is_land, is_wet, open_inflow, open_sides,
+  own_surplus,
 }
+import ./report { is_within }
 
 // Wet cells that are joined by edges. Their open edges are those that lead out of the patch, to
 // another wet cell or across the rim.

@@ -11,9 +11,9 @@ must only panic explicitly
 part laws, proofs/answers, proofs/closeness, proofs/sizes
 
 import system
+import ./balancing/edges
 import ./balancing/leak
 import ./balancing/mending { is_balancing }
-import ./balancing/network
 import ./balancing/report
 import ./flow/grid { Grid, tile_side }
 import ./flow/model
@@ -42,7 +42,7 @@ pub type Step = stream.Step
 pub type Steps = stream.Steps
 pub type Refusal = model.Refusal
 pub type Damaged = codes.Damaged
-pub type Tolerance = network.Tolerance
+pub type Tolerance = edges.Tolerance
 pub type Balanced = mending.Balanced
 pub type Report = report.Report
 pub type Leak = leak.Leak
@@ -53,6 +53,7 @@ pub type Leak = leak.Leak
 pub fn balance(river: Model, tolerance: Tolerance) -> Balanced fails Refusal | Leak {
   claim if succeeds { is_balancing(result.model, river, tolerance) }
   claim if succeeds { report.describes(result.report, result.model, river) }
+  claim if succeeds { mending.has_least_rim_change(result.model, river, tolerance) }
 
   // This is just when `compress` succeeds.
   claim if succeeds {

@@ -1,7 +1,6 @@
 // The edges of a cell, and the water that crosses them.
 
 import ../flow/model { Cell, Model, max_flow }
-import ../flow/stream { Amount }
 
 // Each side of a cell, and the step to the neighbor that's there.
 pub table Side | x: i8 | y: i8 {
@@ -10,6 +9,9 @@ pub table Side | x: i8 | y: i8 {
   south        | 0     | -1
   north        | 0     | 1
 }
+
+// The most that balancing may change a flow by.
+pub type Tolerance = Int where 0 <= it <= max_flow
 
 // A cell's inflow minus its outflow.
 pub type Surplus = Int where -4 * max_flow <= it <= 4 * max_flow
@@ -76,15 +78,15 @@ pub spec fn open_sides(river: Model, patch: [Cell], cell: Cell) -> Int {
     + Int(is_open(river, patch, cell, :north))
 }
 
-pub inline fn inflow(river: Model, x: Size, y: Size, side: Side) -> Amount {
-  proved require has_small_flows(river), river.has(x, y)
+pub inline fn inflow(river: Model, x: Size, y: Size, side: Side) -> i128 {
+  proved require river.has_right_shape(), river.has(x, y)
   claim result == flow_into(river, Cell { x, y }, side)
 
   match side {
     :west => river.eastward[y][x]
-    :east => -river.eastward[y][x + 1]
+    :east => -i128(river.eastward[y][x + 1])
     :south => river.northward[y][x]
-    :north => -river.northward[y + 1][x]
+    :north => -i128(river.northward[y + 1][x])
   }
 }
 
@@ -95,7 +97,7 @@ pub fn own_surplus(river: Model, x: Size, y: Size) -> Surplus {
 
   var surplus = 0
   for side in Side.all {
-    if not is_land(river, x + side.x, y + side.y) { surplus += inflow(river, x, y, side) }
+    if not is_land(river, x + side.x, y + side.y) { surplus += Int(inflow(river, x, y, side)) }
   }
 
   surplus

@@ -2,9 +2,10 @@
 // checked here before it's given.
 
 import ../flow/model { Cell, Current, Model, Refusal, is_in_range }
-import ./edges { has_small_flows, is_wet }
+import ./cut
+import ./edges { Tolerance, has_small_flows, is_wet }
 import ./leak { Leak }
-import ./network { Load, Network, Tolerance }
+import ./network { Load, Network }
 import ./report { Report }
 
 pub data Balanced { model: Model, report: Report }
@@ -13,6 +14,14 @@ pub data Balanced { model: Model, report: Report }
 // the tolerance from the river's.
 pub spec fn is_balancing(balanced: Model, river: Model, tolerance: Int) -> Bool {
   balanced.is_watertight() and report.is_within(balanced, river, tolerance)
+}
+
+pub spec fn has_least_rim_change(balanced: Model, river: Model, tolerance: Int) -> Bool {
+  every other: Model {
+    if is_balancing(other, river, tolerance) {
+      report.rim_change_of(balanced, river) <= report.rim_change_of(other, river)
+    }
+  }
 }
 
 // Whether a cell is land, and has a flow that's larger than the tolerance.
@@ -73,12 +82,14 @@ pub fn mend(river: Model, tolerance: Tolerance) -> Balanced fails Leak {
   proved require has_small_flows(river)
   claim if succeeds { is_balancing(result.model, river, tolerance) }
   claim if succeeds { report.describes(result.report, result.model, river) }
+  claim if succeeds { has_least_rim_change(result.model, river, tolerance) }
   claim if fails Leak(found) {
     leak.describes(found, river) and leak.exceeds(found, tolerance)
   }
 
   var search = Network.new(river, tolerance)
   search.settle()
+  evidence = search.find_cut(river)
   for load in Load.all {
     stuck = search.drain(load) else continue
     if not is_wet(river, stuck.x, stuck.y) { search_is_wrong() }
@@ -93,6 +104,15 @@ pub fn mend(river: Model, tolerance: Tolerance) -> Balanced fails Leak {
   mended = search.apply_to(river)
   changes = report.compare(mended, river)
   if not holds_water(mended) or changes.largest_change > tolerance { search_is_wrong() }
+  if not evidence.shows_least(mended, river, tolerance) { search_is_wrong() }
+  prove every other: Model {
+    if is_balancing(other, river, tolerance) {
+      report.rim_change_of(mended, river) <= report.rim_change_of(other, river)
+    }
+  } by {
+    cut.none_is_better(evidence, mended, other, river, tolerance)
+  }
+
   Balanced { model: mended, report: changes }
 }
 

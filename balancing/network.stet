@@ -7,10 +7,8 @@
 
 import ../flow/model { Cell, Model, max_flow }
 import ../flow/stream { Amount }
-import ./edges { Side, Surplus, has_small_flows, is_land }
-
-// The most that balancing may change a flow by.
-pub type Tolerance = Int where 0 <= it <= max_flow
+import ./cut { Cut }
+import ./edges { Side, Surplus, Tolerance, has_small_flows, is_land }
 
 // What's being moved. To move a shortfall one way is to move water the other.
 pub type Load = surplus | shortfall
@@ -100,6 +98,16 @@ fn Network.alternate(edit self, most_rounds: Size, limit: Tolerance) {
   for _ in 0..most_rounds {
     if not @advance(Round { load, goal: :cells, limit }) { return }
     load = load.opposite()
+  }
+}
+
+// Just after `settle`, the cells that are short are those from which water could still reach a
+// shortfall.
+pub fn Network.find_cut(self, river: Model) -> Cut {
+  Cut {
+    is_short: List.filled_by(river.height(), y => {
+      List.filled_by(river.width(), x => @node(@position(x, y)).distance < unreached)
+    }),
   }
 }
 

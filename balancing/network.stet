@@ -78,8 +78,8 @@ pub fn Network.new(river: Model, tolerance: Tolerance) -> Network {
 }
 
 // With room to spare, loads merge as they travel, and make changes far larger than the noise. So
-// the first rounds only allow changes of 1, which is all that rounding needs.
-const gentle_rounds = 8
+// the limit on a change starts at 1, and is only raised after this many rounds.
+const rounds_per_limit = 4
 
 // Many loads soon find one goal, but one load is slow to find many, so surpluses and shortfalls
 // take turns to move. The turns stop in the end, as the method's bound on its work is for one
@@ -88,9 +88,26 @@ const alternating_rounds = 64
 
 // Cancels all the surplus against shortfall that it can without changing a flow across the rim.
 pub fn Network.settle(edit self) {
-  @alternate(gentle_rounds, min(@tolerance, 1))
+  var limit: Tolerance = 1
+  while limit < @tolerance and @can_settle_more() {
+    @alternate(rounds_per_limit, limit)
+    limit = min(max(4 * limit, @median_load() / 2), @tolerance)
+  }
+
   @alternate(alternating_rounds, @tolerance)
   while @advance(Round { load: :surplus, goal: :cells, limit: @tolerance }) {}
+}
+
+fn Network.can_settle_more(edit self) -> Bool {
+  reached = @measure(Round { load: :surplus, goal: :cells, limit: @tolerance })
+  reached.any(at => @held(at, :surplus) > 0)
+}
+
+// How far off a typical cell is, of those that don't yet balance.
+fn Network.median_load(self) -> Int {
+  var loads = @wet.map(at => @held(at, :surplus).abs()).filter(load => load > 0)
+  loads.sort_by_int(load => load)
+  if loads.is_empty() { 0 } else { loads[loads.size / 2] }
 }
 
 fn Network.alternate(edit self, most_rounds: Size, limit: Tolerance) {

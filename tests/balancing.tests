@@ -1,3 +1,4 @@
+import random
 import riverflow {
   Balanced, Cell, Corner, Leak, Model, Packed, Preference, Report, Steps, Terrain, Tolerance,
   balance, compress, max_flow,
@@ -112,6 +113,16 @@ test "a creek with rounded flows compresses once it's balanced" {
 
 test "a generous tolerance isn't spent on the creek's noise" {
   expect balance(rounded_creek(), max_flow).report.largest_change == 1
+}
+
+test "nor is a generous tolerance spent on larger noise" {
+  noise = each(3, 1_000_000_000_000)
+  var rng = random.new(1), model = still(List.filled(60, List.filled(60, Terrain.water)))
+  for edit row in model.eastward {
+    for edit flow in row { flow = rng.below(2 * noise + 1) - noise }
+  }
+
+  expect balance(model, max_flow).report.largest_change <= 10 * noise
 }
 
 test "a pump is found among the creek's noise" {

@@ -3,12 +3,14 @@
 
 import random
 import riverflow { Balanced, Cell, Corner, Leak, Model, Packed, Steps, Terrain, Tolerance }
+import ../examples/meander { Meander }
 
 type Outcome = balanced(Balanced) | leak(Leak)
 
 fn main() {
   check_noise()
   check_pump()
+  check_meander()
   check_seepage()
   check_long_ditch()
   lake = rounded(8000, 2000, _ => :water, (x, y) => ripple(x, y))
@@ -40,6 +42,20 @@ fn check_pump() {
   draw(edit given, pump, 5000)
   :leak(leak) = timed("a pump", given, 1) else panic("a pump was missed")
   if leak.worst_cell != pump { panic("{leak}") }
+}
+
+// Its noise has no pattern, so some of it is only canceled far away.
+fn check_meander() {
+  meander = Meander {
+    width: 8000,
+    height: 2000,
+    breadth: 550,
+    discharge: 5_500_003,
+    roughness: 300,
+  }
+
+  :balanced(_) =
+    timed("a winding river", sevenths(meander.model()), 1) else panic("noise was refused")
 }
 
 // No cell is far off here, so water has to be moved a long way, and the river is almost too narrow
@@ -89,22 +105,29 @@ fn river() -> Model {
 
 fn ripple(x: Int, y: Int) -> Int { (7 * x * x + 13 * y * y + x * y) % 301 }
 
-// Each flow is a seventh of the difference of two levels, to the nearest whole number.
+// Each flow is a seventh of the difference of two levels.
 fn rounded(
   width: Size,
   height: Size,
   terrain: fn(Int) -> Terrain,
   level: fn(Int, Int) -> Int,
 ) -> Model {
-  Model {
+  sevenths(Model {
     terrain: List.filled_by(height, y => List.filled(width, terrain(y))),
     eastward: List.filled_by(height, y => {
-      List.filled_by(width + 1, x => (level(x, y + 1) - level(x, y) + 3).floor_div(7))
+      List.filled_by(width + 1, x => level(x, y + 1) - level(x, y))
     }),
     northward: List.filled_by(height + 1, y => {
-      List.filled_by(width, x => (level(x, y) - level(x + 1, y) + 3).floor_div(7))
+      List.filled_by(width, x => level(x, y) - level(x + 1, y))
     }),
-  }
+  })
+}
+
+// Divides each flow by 7, and rounds it to the nearest whole number.
+fn sevenths(take model: Model) -> Model {
+  for edit row in model.eastward { row = row.map(flow => (flow + 3).floor_div(7)) }
+  for edit row in model.northward { row = row.map(flow => (flow + 3).floor_div(7)) }
+  model
 }
 
 // Brings more water from the west rim to a cell, where it vanishes.

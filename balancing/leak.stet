@@ -143,9 +143,7 @@ fn in_order(cells: List<Cell>) -> List<Cell> {
   proved require cells.all_distinct(cell => cell), spreads(cells)
   claim is_permutation(cells, result) and are_in_order(result) and are_joined(result)
 
-  sorted = cells.sorted_by(cell => (cell.y, cell.x))
-  proof permutation_distinct(cells, sorted, cell => cell)
-  sorted
+  cells.sorted_by(cell => (cell.y, cell.x))
 }
 
 // Returns a patch's surplus, and its number of open edges.

@@ -153,13 +153,11 @@ pub fn Network.apply_to(self, river: Model) -> Model {
   (width, height) = (river.width(), river.height())
   eastward = List.filled_by(height, y => List.filled_by(width + 1, x => {
     if is_land(river, x - 1, y) or is_land(river, x, y) { return 0 }
-    prove not river.has_large_flow(Cell { x: min(x, width - 1), y })
     river.eastward[y][x] + @node(@position(x, y)).west
   }))
 
   northward = List.filled_by(height + 1, y => List.filled_by(width, x => {
     if is_land(river, x, y - 1) or is_land(river, x, y) { return 0 }
-    prove not river.has_large_flow(Cell { x, y: min(y, height - 1) })
     river.northward[y][x] + @node(@position(x, y)).south
   }))
 

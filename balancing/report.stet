@@ -71,8 +71,6 @@ pub fn compare(changed: Model, given: Model) -> Report {
   proved require has_same_grid(changed, given)
   claim describes(result, changed, given)
 
-  prove changed.eastward[0].size > 0
-  prove not (1 <= change_at(changed.eastward, given.eastward, 0, 0) <= -1)
   count = count_changes(changed.eastward, given.eastward)
     + count_changes(changed.northward, given.northward)
   largest = max(
@@ -97,8 +95,6 @@ fn count_changes(changed: [List<Int>], given: [List<Int>]) -> i128 {
 
   var count: i128 = 0
   for y, row in changed {
-    invariant count == range_list(0, y).sum(each => changes_in_row(changed, given, each))
-
     var in_row = 0
     for x, flow in row {
       invariant in_row == range_list(0, x).count(each => change_at(changed, given, each, y) != 0)
@@ -119,20 +115,7 @@ fn largest_change(changed: [List<Int>], given: [List<Int>]) -> i128 {
 
   var largest: i128 = 0
   for y, row in changed {
-    invariant largest == 0 or (largest > 0 and not are_within(changed, given, largest - 1))
-    invariant every done in 0..y {
-      every x in 0..changed[done].size { -largest <= change_at(changed, given, x, done) <= largest }
-    }
-
-    spec before = largest
-    for x, flow in row {
-      invariant largest == 0 or (largest > 0 and not are_within(changed, given, largest - 1))
-      invariant largest >= before
-        and every done in 0..x { -largest <= change_at(changed, given, done, y) <= largest }
-
-      prove change_at(changed, given, x, y) == flow - given[y][x]
-      largest = max(largest, size_of_change(flow, given[y][x]))
-    }
+    for x, flow in row { largest = max(largest, size_of_change(flow, given[y][x])) }
   }
 
   largest

@@ -118,8 +118,6 @@ proof fn cell_gains_nothing(contest: Contest, x: Size, y: Size) {
   claim contest.eastward(x, y) + contest.northward(x, y)
     <= contest.eastward(x + 1, y) + contest.northward(x, y + 1)
 
-  prove contest.best.is_tight_at(x, y) and contest.other.is_tight_at(x, y)
-
   side_is_bounded(contest, x, y, :west)
   side_is_bounded(contest, x, y, :east)
   side_is_bounded(contest, x, y, :south)

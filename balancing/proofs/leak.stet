@@ -5,8 +5,6 @@ part of leak
 proof fn spreads_further(cells: [Cell], from: Int, next: Cell) {
   require spreads(cells), 0 <= from < cells.size, share_an_edge(cells[from], next)
   claim spreads(cells + [next])
-
-  prove share_an_edge((cells + [next])[from], (cells + [next])[cells.size])
 }
 
 // If a watertight model is within the tolerance, then no patch has too large a surplus. That
@@ -48,7 +46,7 @@ proof fn cell_is_covered(river: Model, other: Model, tolerance: Int, patch: [Cel
   spec most = tolerance * open_sides(river, patch, cell)
   claim -most <= open_inflow(river, patch, cell) + inner_inflow(other, patch, cell) <= most
 
-  prove other.is_tight_at(cell.x, cell.y)
+  // The other model's flows across these four sides add up to 0.
   side_is_covered(river, other, tolerance, patch, cell, :west)
   side_is_covered(river, other, tolerance, patch, cell, :east)
   side_is_covered(river, other, tolerance, patch, cell, :south)
@@ -71,18 +69,6 @@ proof fn side_is_covered(
       + inner_flow(other, patch, cell, side)
       - flow_into(other, cell, side)
     <= most
-
-  (x, y) = (cell.x + side.x, cell.y + side.y)
-  prove if other.has(x, y) { other.is_tight_at(x, y) }
-  prove -tolerance <= flow_into(other, cell, side) - flow_into(river, cell, side) <= tolerance by {
-    cases side
-  }
-
-  prove edges.is_open(river, patch, cell, side)
-      or includes(patch, x, y)
-      or flow_into(other, cell, side) == 0 by {
-    cases side
-  }
 }
 
 // What a cell gets from its neighbors in a patch.
@@ -144,13 +130,12 @@ proof fn inner_inflow_is_a_sum(river: Model, patch: [Cell], cell: Cell) {
   if patch.last() is some(last) {
     rest = patch[..patch.size - 1]
     inner_inflow_is_a_sum(river, rest, cell)
+
+    // Any of the four neighbors may be the last cell, and then isn't among the rest.
     includes_once(patch, cell.x - 1, cell.y)
     includes_once(patch, cell.x + 1, cell.y)
     includes_once(patch, cell.x, cell.y - 1)
     includes_once(patch, cell.x, cell.y + 1)
-    prove flow_between(river, last, cell) == -flow_between(river, cell, last)
-    prove inner_inflow(river, patch, cell)
-      == inner_inflow(river, rest, cell) + flow_between(river, last, cell)
   }
 }
 

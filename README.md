@@ -37,11 +37,77 @@ fn main() {
 - `eastward[y][x]` is the flow across the west edge of cell (x, y), and `northward[y][x]` is the flow across its south edge. Corner (x, y) is its southwest corner. So `eastward` has one more column than `terrain`, and `northward` has one more row.
 - Flows are whole numbers in any unit, and a discharge can be up to 10^17.
 - Any flow or discharge is off by less than the `water` step, however long the cross-section is. Around a habitat cell, it's off by less than the `habitat` step, which can't be the larger of the two. Steps of 1 lose nothing.
-- `compress` fails with a `Refusal`, such as "cell (35, 11) doesn't balance: inflow minus outflow is -5".
+- `compress` fails with a `Refusal`, such as "cell (35, 11) doesn't balance: inflow minus outflow is -5". A solver's flows usually have to be balanced first, as below.
 - `Packed.open` tests a checksum and checks that no water crosses a bank, and fails with `Damaged`. A query fails with `OutsideGrid` for a place that the grid doesn't have.
 - Dry land packs very tightly, so for bytes that you don't trust, write `Packed.open(bytes, limit: BYTES)` and `decompress(limit: BYTES)`. Each fails with `OverLimit` if its result would take more memory than that. While they work, they may allocate up to four times the limit, and 10 KB more.
 
 examples/demo.stet draws a river with an island, and compares this package with rounding each flow. Build it with `stet build examples/demo.stet`, and run `tmp/demo`. The format is described at the top of container.stet, directory.stet, tiles.stet and cover.stet in format/. Those are for version 2, and version 1 is in format/version_1/.
+
+## From a solver's flows to a file
+Rounding a solver's flows to whole numbers leaves many cells off by one or two. `balance` mends that, without changing any flow by more than a tolerance of 0 to 10^17. So round, balance, and then compress:
+
+```stet
+import io
+import rivers/riverflow { Balanced, Leak, Model, Steps }
+
+// Takes cubic meters a second, and returns whole liters a second.
+fn in_liters(rows: List<List<F64>>) -> List<List<Int>> {
+  rows.map(row => row.map(flow => (1000.0 * flow).round().to_int() else panic("not a flow")))
+}
+
+fn main() {
+  // These round to 100, 101, 99 and 100, which `compress` would refuse.
+  given = Model {
+    terrain: [[:land, :land, :land], [:water, :water, :water], [:land, :land, :land]],
+    eastward: in_liters([List.filled(4, 0.0), [0.1, 0.1006, 0.0994, 0.1], List.filled(4, 0.0)]),
+    northward: in_liters(List.filled(4, List.filled(3, 0.0))),
+  }
+
+  Balanced { model, report } = riverflow.balance(given, tolerance: 1) catch Leak(leak) {
+    Log.line("{leak}")
+    return
+  }
+
+  Console.print("{report}")  // Report { flows_changed: 2, largest_change: 1, rim_change: 0 }
+  io.save("ditch.rflo", riverflow.compress(model, Steps { water: 100, habitat: 10 }))
+}
+```
+
+The balanced model has the same terrain, and each flow across an edge of a land cell is 0. A body of water with no fault in it or on its banks is unchanged. The rim change, which is the sum of the sizes of the changes to flows across the rim, is the least that the tolerance allows. The report's other two numbers needn't be the least.
+
+### Choosing a tolerance
+Start with 1. That's always enough if the solver's own flows balance exactly and keep off the land, and each was rounded up or down. If the solver stops short of that, add how far one of its flows may be from a balanced answer, in your units, rounded up.
+
+Use no more than you can explain, since a real leak that the tolerance covers is taken for noise. A tolerance of t can hide a leak of 4t in one cell, or of t for each open edge of a larger patch. A large rim change is a sign of one. To tell smaller leaks from rounding, use a smaller unit.
+
+### How far the file is from the given flows
+Wherever this page calls a file's discharge exact, it's now the balanced model's, and not the given one. With a tolerance of t:
+- A flow in the file is off by less than t plus its step. Across the rim, it's off by at most t.
+- For a cross-section that follows n edges, the discharge is off from the sum of the given flows across them by less than n × t plus the water step. Between corners on land or the rim, it's off by at most n × t. So this error can grow with the cross-section's length, and water can shift from one side of an island to the other.
+
+The report's largest change can stand in for t.
+
+### Refusals
+`balance` gives the first of these that applies. The third is a `Leak`, and the others are each a `Refusal`.
+1. The model has the wrong shape.
+2. A cell has a flow over 10^17, or is land and has a flow larger than the tolerance.
+3. There's a leak that the tolerance can't cover, as in "the water around cell (0, 1) can't be balanced: inflow minus outflow is -3 (cells: 3, open edges: 2)". Its `cells` are a patch of water, and `open_edges` counts the edges that lead out of that, to other water or across the rim. The `surplus` across those is more in size than the tolerance times their number. Look first at `worst_cell`, whose own surplus is furthest in the same direction.
+4. The balanced model that was found has a flow, or a discharge from corner (0, 0), of over 10^17. It's refused as `compress` would refuse it, even if another balanced model is under that limit.
+
+### Times
+`balance` uses one core. These are from test/noisy.stet and slow/seepage.stet, on a machine half as fast as the one for the tables below. All but the ditch are grids of 8000 by 2000 with rounded flows, and a tolerance of 1.
+
+| Model | Wet cells | Answer | Time |
+|-|-:|-|-:|
+| A straight river, with 980,694 cells off | 4 million | balanced | 2.8 s |
+| The same, with a pump | 4 million | a leak | 1.5 s |
+| The same, with seepage all along it | 4 million | a leak | 10 s |
+| The same, with seepage that returns far downstream | 4 million | balanced | 12 s |
+| A winding river with islands and boulders | 4 million | balanced | 7.6 s |
+| A lake | 16 million | balanced | 6.5 s |
+| A ditch one cell across, with a tolerance of 2000 | 4 million | balanced | 11 s |
+
+The time grows faster than the water does, and a winding river on a grid of 12,000 by 12,000, a quarter of it wet, takes about two minutes. The first model above takes 270 MB, and a program that balances it peaks at 1.2 GB.
 
 ## Quick files and small ones
 `compress` writes a quick file unless you ask for a small one, as you might to mail it or keep it:
@@ -108,6 +174,12 @@ Of a model's small file, beside its quick one with the same steps:
 - It opens within any limit that the quick one does, and `decompress`'s limit refuses both or neither.
 - It has the same width, height and steps, gives the same current or discharge anywhere in the grid, and decompresses to the same model.
 
+Of any model and any tolerance, if `balance` gives an answer:
+- A model that it returns is one that `compress` accepts, with the same terrain, and the report's three numbers are right.
+- A leak's cells are wet, joined by edges and in order, and its surplus, its number of open edges and the cell that it names are right.
+- If a patch's surplus is more in size than the tolerance times its open edges, no balanced model is within the tolerance. So a leak that passes the check below is real.
+- Refusals 1 and 2 are given just when they apply, and the cell that's named is the first at fault. Refusal 4 is only given if some balanced model within the tolerance has that fault. There are no others.
+
 Of any file in version 2, even a forged one:
 - `current` never gives a flow to a cell that the file says is land.
 - If it decompresses, then every current and every discharge is the decompressed model's.
@@ -118,15 +190,18 @@ Of any bytes at all:
 - They only open if their checksum is right.
 - They can't make `open`, `current`, `discharge` or `decompress` panic.
 
-The proofs stop at calls that don't return, as when memory runs out. Only `open` is proved to come to an end. `compress` has two panics that aren't ruled out, for over 2^56 tiles or bytes.
+The proofs stop at calls that don't return, as when memory runs out. Only `open` is proved to come to an end. `compress` has two panics that aren't ruled out, for over 2^56 tiles or bytes. `balance` would panic on a grid of about 2^56 cells, or if its search went wrong.
 
 ## What's checked on every call
+- `balance` checks what its search found, and would panic before it gave a wrong answer. It checks that every cell balances, that no water crosses a bank, that no flow has moved by more than the tolerance, and that no balanced model within the tolerance has a smaller rim change. Of a leak, it checks that the tolerance can't cover the surplus. It's proved that no answer which breaks one of those rules gets past the checks.
 - `open` checks every bank, which is why a forged file can't leak. It's proved that the check passes whatever `compress` writes, and for version 2, that it misses no leak. For version 1, which most small files are in, `decompress` checks them again, and that's the check that's proved.
 - A query or `decompress` checks that the levels which it reads are in range. So a forged file may open, and then fail with `Damaged` for only some of its corners.
 - For a small file, `compress` compares the two versions' sizes. It doesn't read the small file back to check it, since that's proved to work.
 
 ## What's only tested
 The tests use random and forged rivers, a plain version in tests/plain.tests, and grids of up to 16 million cells. test/forged.stet changes each bit of three files in turn. slow/wide.stet, which is run by hand, times rows of 64 million cells.
+- `balance`'s search comes to an end, and passes its checks. tests/plain_balancing.tests compares it with a slow search on random models.
+- `balance` leaves a body of water with no fault unchanged, and gives the same answer each time. That a tolerance of 1 covers rounding is only tried on made-up rivers.
 - Files that earlier versions wrote still open, and give the same answers. The proofs only tie the reader to today's writer, so three such files are kept in tests/.
 - A small file is no larger than what version 1 wrote. It's compared with a copy of that writer, in format/version_1/writer.tests, and with the sizes that version 1 itself gave for five large rivers.
 - In a forged file in version 1, such as a small file that was tampered with, `open` misses no leak, and a query gives the same answer as decompressing does.

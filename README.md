@@ -47,7 +47,6 @@ examples/demo.stet draws a river with an island, and compares this package with 
 Rounding a solver's flows to whole numbers leaves many cells off by one or two. `balance` mends that, without changing any flow by more than a tolerance of 0 to 10^17. So round, balance, and then compress:
 
 ```stet
-import io
 import rivers/riverflow { Balanced, Leak, Model, Steps }
 
 // Takes cubic meters a second, and returns whole liters a second.
@@ -69,7 +68,8 @@ fn main() {
   }
 
   Console.print("{report}")  // Report { flows_changed: 2, largest_change: 1, rim_change: 0 }
-  io.save("ditch.rflo", riverflow.compress(model, Steps { water: 100, habitat: 10 }))
+  bytes = riverflow.compress(model, Steps { water: 100, habitat: 10 })
+  Console.print("the file takes {bytes.size} bytes")
 }
 ```
 

@@ -1,8 +1,7 @@
 # Notes
 
 ## Open questions
-- A leak names the cell with "the greatest surplus of its own". Does that count flows across the cell's banks? For now it doesn't, since a patch's surplus doesn't, and balancing would make them 0.
-- Does the rim change count a flow across the rim at a land cell, which has to become 0? For now it does, as it's a change to a flow across the rim.
+- What should a sheet be if it hangs over the rim where water crosses it, as at a river's inlet or outlet? The grid's cell has to keep that flow, so the dry land beside it would gain or lose water across a bank, against rules 1 and 2. For now such a sheet is refused. One that ends at that rim is given.
 
 ## Rules that must always hold
 Every rule in these notes holds for both quick files and small ones.
@@ -19,6 +18,8 @@ Every rule in these notes holds for both quick files and small ones.
 10. Asking for a small file never changes whether or why a model is refused. The small file is no larger than the quick one, and no larger than what version 1 wrote.
 11. Whatever `balance` returns has every cell in balance and no water crossing a bank, and no flow in it has moved by more than the tolerance.
 12. `balance` refuses a model for a leak only if no balanced model is within the tolerance, and all that the refusal says is true.
+13. A sheet agrees with the whole decoded model on every cell that they share. It's a decoded model too, so rules 1 and 2 hold for it, overhang included.
+14. No sheet, however far out or however large, crashes a program that gives a limit, and no model that's returned is over that limit.
 
 ## Other rules
 - Water may cross the grid's rim anywhere, and a file keeps each flow across it exactly.
@@ -33,3 +34,5 @@ Every rule in these notes holds for both quick files and small ones.
 - `balance` treats habitat as it does other water, with the same tolerance.
 - `balance` makes only the rim change as small as it can be. Another model may change fewer flows, or have a smaller largest change.
 - Where a model has several leaks, `balance` gives one patch, which needn't be the first, the smallest or the worst.
+- A cell's own surplus, by which a leak names its worst cell, leaves out flows across the cell's banks.
+- The rim change counts a land cell's flow across the rim, which becomes 0.

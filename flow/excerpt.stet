@@ -1,0 +1,80 @@
+// A rectangle of a file's cells, pieced together from the tiles that it touches. Every x and y here
+// is the grid's.
+
+import ./grid { Grid, Position, tile_side }
+import ./model { Terrain }
+import ./square { Square }
+import ./stream { Level }
+
+// The cells between two corners. There's at least one.
+pub data Region { grid: Grid, west: Position, south: Position, east: Position, north: Position }
+  where west < east <= grid.width and south < north <= grid.height
+
+pub inline fn Region.has(self, x: Int, y: Int) -> Bool {
+  @west <= x < @east and @south <= y < @north
+}
+
+// The terrain of a region's cells and the levels of its corners, from its southwest.
+pub type Excerpt {
+  pub readonly region: Region,
+  terrain: List<List<Terrain>>,
+  levels: List<List<Level>>,
+}
+
+// It's still land until its squares are added.
+pub fn Excerpt.new(region: Region) -> Excerpt {
+  (width, height) = (region.east - region.west, region.north - region.south)
+  Excerpt {
+    region,
+    terrain: List.filled(height, List.filled(width, Terrain.land)),
+    levels: List.filled(height + 1, List.filled(width + 1, Level(0))),
+  }
+}
+
+// Copies in as much of a square as is in the region.
+pub fn Excerpt.add(edit self, square: Square) {
+  (x, y) = (square.tile.x - @region.west, square.tile.y - @region.south)
+  paste(square.terrain, x, y, edit @terrain)
+  paste(square.levels, x, y, edit @levels)
+}
+
+// How far one corner of a grid may be from another.
+type Shift = Int where -(1 << 32) < it < 1 << 32
+
+inline fn paste<T: Plain>(
+  items: [[T; tile_side]; tile_side],
+  first_x: Shift,
+  first_y: Shift,
+  edit rows: [List<T>],
+) {
+  for y in max(first_y, 0)..min(first_y + tile_side, rows.size) {
+    paste_row(items[y - first_y], first_x, edit rows[y])
+  }
+}
+
+inline fn paste_row<T: Plain>(items: [T; tile_side], first_x: Shift, edit row: [T]) {
+  for x in max(first_x, 0)..min(first_x + tile_side, row.size) { row[x] = items[x - first_x] }
+}
+
+// Everything outside the region is dry land.
+pub inline fn Excerpt.terrain_at(self, x: Int, y: Int) -> Terrain {
+  if @region.has(x, y) { @terrain[y - @region.south][x - @region.west] } else { :land }
+}
+
+// The flow across a cell's west edge, which is 0 if the region has no cell on either side.
+pub inline fn Excerpt.eastward_at(self, x: Int, y: Int) -> Int {
+  Region { west, south, east, north, .. } = @region
+  if west <= x <= east and south <= y < north { @level(x, y + 1) - @level(x, y) } else { 0 }
+}
+
+// The same, for its south edge.
+pub inline fn Excerpt.northward_at(self, x: Int, y: Int) -> Int {
+  Region { west, south, east, north, .. } = @region
+  if west <= x < east and south <= y <= north { @level(x, y) - @level(x + 1, y) } else { 0 }
+}
+
+inline fn Excerpt.level(self, x: Position, y: Position) -> Level {
+  proved require @region.west <= x <= @region.east and @region.south <= y <= @region.north
+
+  @levels[y - @region.south][x - @region.west]
+}

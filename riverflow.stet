@@ -15,8 +15,11 @@ import ./balancing/edges
 import ./balancing/leak
 import ./balancing/mending { is_balancing }
 import ./balancing/report
-import ./flow/grid { Grid, tile_side }
+import ./flow/excerpt { Excerpt, Region }
+import ./flow/grid { Grid, Tile, tile_side }
 import ./flow/model
+import ./flow/sheets
+import ./flow/square { Square }
 import ./flow/stream { Level }
 import ./format/banks
 import ./format/codes
@@ -24,6 +27,7 @@ import ./format/container { Envelope }
 import ./format/decoding
 import ./format/index { Index }
 import ./format/round_trip
+import ./format/squares
 import ./format/unpacking
 import ./format/version_1/banks as version_1_banks
 import ./format/version_1/reading as version_1
@@ -46,6 +50,8 @@ pub type Tolerance = edges.Tolerance
 pub type Balanced = mending.Balanced
 pub type Report = report.Report
 pub type Leak = leak.Leak
+pub type Sheet = sheets.Sheet
+pub type SheetRefusal = sheets.SheetRefusal
 
 // Returns a model that `compress` accepts, in which no flow is further than `tolerance` from the
 // given one. Flows across the rim change as little as they can. If there's no such model, it fails
@@ -184,7 +190,7 @@ spec fn Packed.is_rounding_of(self, river: Model, steps: Steps) -> Bool {
   }
 }
 
-// The result of `open` or `decompress` would take `needed` bytes.
+// The result of `open`, `decompress` or `decompress_sheet` would take `needed` bytes.
 pub data OverLimit { needed: i128, limit: Size }
 
 pub OverLimit is Shown {
@@ -314,10 +320,17 @@ spec fn size_of_rows<T>(rows: [List<T>], item_size: Int) -> Int {
 const bytes_per_cell = 17
 const bytes_per_row = 80
 
+// With many more cells than this, a model's size in bytes wouldn't fit in an i128.
+const most_cells = i128(1) << 122
+
 // What a decoded model will take. The north rim has no cells, but has one more list of flows.
-fn decoded_size(size: Grid) -> i128 {
-  i128(size.width * bytes_per_cell + bytes_per_row) * size.height + 24 + 8 * size.width
+fn model_size(width: Int, height: Int) -> i128 {
+  proved require width > 0 and height > 0 and i128(width) * height <= most_cells
+
+  i128(width) * height * bytes_per_cell + i128(height) * bytes_per_row + 24 + 8 * i128(width)
 }
+
+fn decoded_size(size: Grid) -> i128 { model_size(size.width, size.height) }
 
 // Decodes the whole model. One bit can stand for 256 cells, so for bytes that you don't trust, pass
 // a `limit` on the model's size in bytes.
@@ -353,5 +366,47 @@ pub fn Packed.decompress(self, limit: Size = system.default_decode_limit) -> Mod
       proof decoding.decoding_is_watertight(tiles, decoded)
       decoded
     }
+  }
+}
+
+// Decodes one sheet, as a model whose cell (0, 0) is the sheet's southwest cell. What hangs over
+// the grid is dry land, so the sheet is refused if water crosses the rim there. It only reads the
+// tiles that the sheet touches. `limit` is on the model's size in bytes, overhang included.
+pub fn Packed.decompress_sheet(
+  self,
+  sheet: Sheet,
+  limit: Size = system.default_decode_limit,
+) -> Model fails SheetRefusal | OverLimit | Damaged {
+  region = sheets.region_of(sheet, @grid)
+  if i128(sheet.width) * sheet.height > most_cells { fail SheetRefusal.too_many_cells }
+  needed = model_size(sheet.width, sheet.height)
+  if needed > limit { fail OverLimit { needed, limit } }
+
+  sheets.draw(sheet, @excerpt(region)) catch Cell(flooded) {
+    // `open` has checked the file's own banks, but that's only proved for version 2.
+    if region.has(flooded.x, flooded.y) { fail Damaged.malformed }
+    fail SheetRefusal.flooded_overhang(flooded)
+  }
+}
+
+fn Packed.excerpt(self, region: Region) -> Excerpt fails Damaged {
+  proved require region.grid == @grid
+
+  var found = Excerpt.new(region)
+  for band in region.south / tile_side..region.north / tile_side + 1 {
+    for column in region.west / tile_side..region.east / tile_side + 1 {
+      found.add(@square(Tile { grid: @grid, x: column * tile_side, y: band * tile_side }))
+    }
+  }
+
+  found
+}
+
+fn Packed.square(self, tile: Tile) -> Square fails Damaged {
+  proved require tile.grid == @grid and tile.is_aligned()
+
+  match @contents {
+    :first(tiles) => squares.read_first(tiles, tile)
+    :second(tiles) => squares.read_second(tiles, tile)
   }
 }

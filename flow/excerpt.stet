@@ -26,8 +26,8 @@ pub fn Excerpt.new(region: Region) -> Excerpt {
   (width, height) = (region.east - region.west, region.north - region.south)
   Excerpt {
     region,
-    terrain: List.filled(height, List.filled(width, Terrain.land)),
-    levels: List.filled(height + 1, List.filled(width + 1, Level(0))),
+    terrain: List.filled_by(height, _ => List.filled(width, Terrain.land)),
+    levels: List.filled_by(height + 1, _ => List.filled(width + 1, Level(0))),
   }
 }
 

@@ -1,9 +1,9 @@
 // Changes each bit of some files in turn, and mends the checksum. Whatever still opens has to be
-// watertight, and to give the same answers to queries as to `decompress`.
+// watertight, and to give the same answers to queries and on a sheet as to `decompress`.
 
 import crc
 import parallel
-import riverflow { Cell, Corner, Current, Damaged, Model, Packed, Steps }
+import riverflow { Cell, Corner, Current, Damaged, Model, Packed, Sheet, Steps }
 import ../examples/meander { Meander }
 
 const version_1: [u8] = embed "../tests/version_1.rflo"
@@ -38,6 +38,8 @@ fn opens_with_bit_changed(body: [u8], bit: Size, stride: Size) -> Bool {
 // Once a file is open, the only thing that can be wrong with it is a corner that can't be read.
 fn is_harmless(packed: Packed, is_queried: fn(Int, Int) -> Bool) -> Bool {
   decoded = packed.decompress() catch _ { return has_unreadable_corner(packed) }
+  sheet = Sheet { southwest: Cell { x: 0, y: 0 }, width: packed.width(), height: packed.height() }
+  if packed.decompress_sheet(sheet) != decoded { return false }
   for y, row in decoded.terrain {
     for x, terrain in row {
       current = current_in(decoded, x, y)

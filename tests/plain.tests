@@ -2,7 +2,7 @@
 // calls nothing in the package.
 
 import random
-import riverflow { Model, Steps, Terrain }
+import riverflow { Cell, Model, Sheet, Steps, Terrain }
 
 type Rows = List<List<Int>>
 
@@ -47,6 +47,43 @@ pub fn rounded(model: Model, steps: Steps) -> Model {
   }
 
   model_of(model.terrain, levels)
+}
+
+// Cuts a sheet out by hand. It starts as still land, and each cell on it brings its four flows.
+pub fn cut(whole: Model, sheet: Sheet) -> Model {
+  Sheet { southwest, width, height } = sheet
+  var found = model_of(
+    List.filled(height, List.filled(width, Terrain.land)),
+    List.filled(height + 1, List.filled(width + 1, 0)),
+  )
+  for row, cells in whole.terrain {
+    for column, cell in cells {
+      (x, y) = (column - southwest.x, row - southwest.y)
+      if not (0 <= x < width and 0 <= y < height) { continue }
+      found.terrain[y][x] = cell
+      for side in 0..2 {
+        found.eastward[y][x + side] = whole.eastward[row][column + side]
+        found.northward[y + side][x] = whole.northward[row + side][column]
+      }
+    }
+  }
+
+  found
+}
+
+// The first land cell that has a flow across an edge.
+pub fn wet_land(model: Model) -> Cell? {
+  for y, row in model.terrain {
+    for x, cell in row {
+      if cell is :land and [0, 1].any(side => {
+        model.eastward[y][x + side] != 0 or model.northward[y + side][x] != 0
+      }) {
+        return Cell { x, y }
+      }
+    }
+  }
+
+  none
 }
 
 // Returns a sound model with rocks, islands and habitat. Its sides often end near a tile's edge.

@@ -1,8 +1,19 @@
-import riverflow { Cell, Model, OverLimit, Packed, Preference, Sheet, Steps, compress }
+import random
+import riverflow { Cell, Model, OverLimit, Packed, Preference, Sheet, Steps, Terrain, compress }
+import sim
+import ../flow/grid { Grid }
+import ../format/container { Batch, Container, Version }
+import ../format/version_1/writer
+import ./forging { dry_tile, repeated }
+import ./plain
 
-fn opened(model: Model) -> Packed {
-  Packed.open(compress(model, Steps { water: 100, habitat: 10 }, each(Preference.all)))
-}
+const version_1: [u8] = embed "version_1.rflo"
+const version_2: [u8] = embed "version_2.rflo"
+const version_2_rough: [u8] = embed "version_2_rough.rflo"
+
+const usual = Steps { water: 100, habitat: 10 }
+
+fn opened(model: Model) -> Packed { Packed.open(compress(model, usual, each(Preference.all))) }
 
 fn sheet_at(x: Int, y: Int, width: Int, height: Int) -> Sheet {
   Sheet { southwest: Cell { x, y }, width, height }
@@ -90,4 +101,82 @@ test "a sheet that hangs over the river's inlet or outlet is refused" {
 
   expect words_for(packed, sheet_at(3, 0, 2, 2))
     == "water crosses the grid's rim at cell (4, 0), where the sheet's overhang would be dry land"
+}
+
+test "a sheet may reach the grid from as far away as an Int allows, but is then over the limit" {
+  (packed, most) = (island(), Int.max_value())
+  expect packed.decompress_sheet(sheet_at(each(1 - most, 3), 0, most, 1), 1000) fails OverLimit {
+    needed: 25 * i128(most) + 104,
+    limit: 1000,
+  }
+
+  expect packed.decompress_sheet(sheet_at(0, each(1 - most, 2), 1, most), 1000) fails OverLimit {
+    needed: 97 * i128(most) + 32,
+    limit: 1000,
+  }
+
+  expect packed.decompress_sheet(sheet_at(-most, 0, most, 1), 1000) fails :off_grid
+  expect packed.decompress_sheet(sheet_at(0, 0, 1 << 61, 1 << 61), 1000) fails OverLimit { .. }
+  expect words_for(packed, sheet_at(0, 0, most, most))
+    == "the sheet has more than 2^122 cells, so it's over any limit on memory"
+}
+
+// Tries sheets that are around one of the grid's cells, and reach a random way on each side.
+fn compare_sheets(packed: Packed, seed: u64) {
+  whole = packed.decompress()
+  expect packed.decompress_sheet(sheet_at(0, 0, whole.width(), whole.height())) == whole
+  var rng = random.new(seed)
+  for _ in 0..20 {
+    (x, y) = (rng.below(whole.width()), rng.below(whole.height()))
+    reach = List.filled_by(4, _ => rng.below(1 << rng.below(6)))
+    sheet = sheet_at(x - reach[0], y - reach[1], reach[0] + 1 + reach[2], reach[1] + 1 + reach[3])
+    expected = plain.cut(whole, sheet)
+    if plain.wet_land(expected) is some(cell) {
+      flooded = Cell { x: sheet.southwest.x + cell.x, y: sheet.southwest.y + cell.y }
+      expect packed.decompress_sheet(sheet) fails :flooded_overhang(flooded)
+    } else {
+      expect packed.decompress_sheet(sheet) == expected
+    }
+  }
+}
+
+test "a sheet is what cutting by hand gives, unless that has water on land" (seed: u64) {
+  (model, steps) = plain.random_river(seed)
+  compare_sheets(Packed.open(compress(model, steps)), seed)
+  compare_sheets(Packed.open(writer.compress(model, steps)), seed)
+}
+
+test "a creek's sheets hang over its dry banks" {
+  packed = opened(plain.creek())
+  for seed in 0..5 { compare_sheets(packed, u64(seed)) }
+}
+
+test "files that earlier versions wrote give their sheets" {
+  packed = Packed.open(each(version_1, version_2, version_2_rough))
+  for seed in 0..10 { compare_sheets(packed, u64(seed)) }
+}
+
+// Two tiles in version 1 both have row 15. Here the southern one says that it's water, and the
+// northern one that it's land.
+test "a sheet agrees with decompressing where a forged file contradicts itself" {
+  pond = plain.model_of(List.filled(15, [Terrain.water]), List.filled(16, [0, 0]))
+  var batch = Batch.new()
+  batch.add(1, Container.open(writer.compress(pond, usual)).tiles)
+  batch.add(1, dry_tile(:first, 0))
+  packed = Packed.open(container.join(:first, Grid { width: 1, height: 20 }, usual, [batch]))
+  sheet = sheet_at(0, 14, 1, 2)
+  expect packed.decompress_sheet(sheet) == plain.cut(packed.decompress(), sheet)
+  expect packed.decompress_sheet(sheet).terrain == [[:water], [:land]]
+}
+
+test "a sheet of a vast grid takes at most twice its limit, which counts the overhang" {
+  (version, x) = (each(Version.all), each(0, 99_999))
+  size = Grid { width: 100_000, height: 100 }
+  packed = Packed.open(repeated(version, size, usual, dry_tile(version, 0)))
+  for (width, height) in [(1, 1), (1, 100), (4097, 1), (1, 4097), (200, 200)] {
+    sheet = sheet_at(x, 0, width, height)
+    limit = (17 * width + 80) * height + 24 + 8 * width
+    expect packed.decompress_sheet(sheet, limit - 1) fails OverLimit { .. }
+    expect sim.bytes_allocated(() => { _ = packed.decompress_sheet(sheet, limit) }) <= 2 * limit
+  }
 }

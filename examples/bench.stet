@@ -2,10 +2,12 @@
 // and as small ones.
 
 import random
-import riverflow { Cell, Corner, Model, Packed, Preference, Steps }
+import riverflow { Cell, Corner, Model, Packed, Preference, Sheet, Steps }
 import ./meander { Meander }
 
 const query_count = 200_000
+const sheet_count = 200
+const sheet_side = 200
 
 fn main() {
   for breadth in [200, 1800] {
@@ -30,6 +32,10 @@ fn measure(model: Model, wet: Int, steps: Steps, prefer: Preference) {
   time("compress", 1, () => riverflow.compress(model, steps, prefer).size)
   time("open", 1, () => Packed.open(bytes).width())
   time("decompress", 1, () => packed.decompress().eastward[1000].sum())
+  time("sheet", sheet_count, () => {
+    cells[..sheet_count].sum(cell => packed.decompress_sheet(sheet_of(cell)).eastward[0][0])
+  })
+
   time("current", query_count, () => cells.sum(cell => packed.current(cell).west))
   time("discharge", query_count / 2, () => {
     var total = 0
@@ -53,6 +59,12 @@ fn wet_cells(model: Model) -> List<Cell> {
 }
 
 fn corner_of(cell: Cell) -> Corner { Corner { x: cell.x, y: cell.y } }
+
+// The grid is a whole number of sheets each way.
+fn sheet_of(cell: Cell) -> Sheet {
+  southwest = Cell { x: cell.x - cell.x % sheet_side, y: cell.y - cell.y % sheet_side }
+  Sheet { southwest, width: sheet_side, height: sheet_side }
+}
 
 // Prints the best of five runs. It prints the answer too, so that the work can't be optimized away.
 fn time<E>(name: Str, calls: Int, work: fn() -> Int fails E) fails E {

@@ -377,6 +377,20 @@ pub fn Packed.decompress_sheet(
   sheet: Sheet,
   limit: Size = system.default_decode_limit,
 ) -> Model fails SheetRefusal | OverLimit | Damaged {
+  claim if succeeds { result.is_watertight() and sheets.has_size_of(result, sheet) }
+  claim if succeeds { sheet_size(sheet) == size_in_bytes(result) <= limit } by {
+    size_of_a_model(result)
+  }
+
+  // Each of these refusals is given just when it applies, and there's no earlier one to give.
+  spec is_on_grid = not sheets.is_empty(sheet) and not sheets.is_off(sheet, @grid)
+  claim (fails :empty) == sheets.is_empty(sheet)
+  claim (fails :empty or fails :off_grid) == not is_on_grid
+  claim (fails :too_many_cells) == (is_on_grid and sheet.width * sheet.height > 1 << 122)
+  claim (fails :too_many_cells or fails OverLimit) == (is_on_grid and sheet_size(sheet) > limit)
+  claim if fails OverLimit(over) { over.needed == sheet_size(sheet) and over.limit == limit }
+  claim never panics
+
   region = sheets.region_of(sheet, @grid)
   if i128(sheet.width) * sheet.height > most_cells { fail SheetRefusal.too_many_cells }
   needed = model_size(sheet.width, sheet.height)
@@ -389,8 +403,14 @@ pub fn Packed.decompress_sheet(
   }
 }
 
+spec fn sheet_size(sheet: Sheet) -> Int {
+  Sheet { width, height, .. } = sheet
+  height * (24 + width) + height * (24 + 8 * (width + 1)) + (height + 1) * (24 + 8 * width)
+}
+
 fn Packed.excerpt(self, region: Region) -> Excerpt fails Damaged {
   proved require region.grid == @grid
+  claim if succeeds { result.region == region }
 
   var found = Excerpt.new(region)
   for band in region.south / tile_side..region.north / tile_side + 1 {

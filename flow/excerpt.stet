@@ -2,7 +2,7 @@
 // is the grid's.
 
 import ./grid { Grid, Position, tile_side }
-import ./model { Terrain }
+import ./model { Current, Terrain }
 import ./square { Square }
 import ./stream { Level }
 
@@ -20,9 +20,14 @@ pub type Excerpt {
   terrain: List<List<Terrain>>,
   levels: List<List<Level>>,
 }
+  claim @terrain.size == @region.north - @region.south and @levels.size == @terrain.size + 1
+  claim every row in @terrain { row.size == @region.east - @region.west }
+  claim every row in @levels { row.size == @region.east - @region.west + 1 }
 
 // It's still land until its squares are added.
 pub fn Excerpt.new(region: Region) -> Excerpt {
+  claim result.region == region
+
   (width, height) = (region.east - region.west, region.north - region.south)
   Excerpt {
     region,
@@ -71,6 +76,16 @@ pub inline fn Excerpt.eastward_at(self, x: Int, y: Int) -> Int {
 pub inline fn Excerpt.northward_at(self, x: Int, y: Int) -> Int {
   Region { west, south, east, north, .. } = @region
   if west <= x < east and south <= y <= north { @level(x, y) - @level(x + 1, y) } else { 0 }
+}
+
+pub spec fn Excerpt.has_cell(self, x: Int, y: Int, terrain: Terrain, current: Current) -> Bool {
+  Int.min_value() <= x < Int.max_value()
+    and Int.min_value() <= y < Int.max_value()
+    and terrain == @terrain_at(x, y)
+    and current.west == @eastward_at(x, y)
+    and current.east == @eastward_at(x + 1, y)
+    and current.south == @northward_at(x, y)
+    and current.north == @northward_at(x, y + 1)
 }
 
 inline fn Excerpt.level(self, x: Position, y: Position) -> Level {

@@ -22,8 +22,36 @@ pub SheetRefusal is Shown {
   }
 }
 
+pub spec fn is_empty(sheet: Sheet) -> Bool { sheet.width < 1 or sheet.height < 1 }
+
+// Whether it's wholly to one side of the grid.
+pub spec fn is_off(sheet: Sheet, grid: Grid) -> Bool {
+  Cell { x, y } = sheet.southwest
+  x >= grid.width or y >= grid.height or x + sheet.width <= 0 or y + sheet.height <= 0
+}
+
+pub spec fn has(sheet: Sheet, x: Int, y: Int) -> Bool {
+  0 <= x - sheet.southwest.x < sheet.width and 0 <= y - sheet.southwest.y < sheet.height
+}
+
+spec fn is_region_of(region: Region, sheet: Sheet) -> Bool {
+  Cell { x, y } = sheet.southwest
+  region.west == max(x, 0)
+    and region.south == max(y, 0)
+    and region.east == min(x + sheet.width, region.grid.width)
+    and region.north == min(y + sheet.height, region.grid.height)
+}
+
 // Returns the grid's cells that are on the sheet.
 pub fn region_of(sheet: Sheet, grid: Grid) -> Region fails SheetRefusal {
+  claim if is_empty(sheet) {
+    fails :empty
+  } else if is_off(sheet, grid) {
+    fails :off_grid
+  } else {
+    succeeds and result.grid == grid and is_region_of(result, sheet)
+  }
+
   Sheet { southwest, width, height } = sheet
   if width < 1 or height < 1 { fail :empty }
   (west, east) = overlap(southwest.x, width, grid.width) else fail :off_grid
@@ -37,10 +65,18 @@ fn overlap(first: Int, count: Int, extent: Extent) -> (Position, Position)? {
   if start < end { (start, Int(end)) } else { none }
 }
 
+// Where a sheet can start, if it reaches the grid and its model fits in memory.
+type Origin = Int where -(1 << 56) < it < 1 << 32
+
 // Returns the sheet's model, with dry land around the excerpt. If water would reach any land, it
 // fails with the first such cell.
 pub fn draw(sheet: Sheet, excerpt: Excerpt) -> Model fails Cell {
-  Sheet { southwest: Cell { x: west, y: south }, width, height } = sheet
+  proved require is_region_of(excerpt.region, sheet)
+  proved require sheet.width < Size.largest() and sheet.height < Size.largest()
+  claim if succeeds { result.is_watertight() and shows(result, sheet, excerpt) }
+
+  Sheet { southwest, width, height } = sheet
+  (west, south) = (Origin(southwest.x), Origin(southwest.y))
   drawn = Model {
     terrain: rows_of(width, height, (x, y) => excerpt.terrain_at(west + x, south + y)),
     eastward: rows_of(width + 1, height, (x, y) => excerpt.eastward_at(west + x, south + y)),
@@ -51,12 +87,41 @@ pub fn draw(sheet: Sheet, excerpt: Excerpt) -> Model fails Cell {
   drawn
 }
 
-inline fn rows_of<T: Owned>(width: Int, height: Int, item_at: fn(Int, Int) -> T) -> List<List<T>> {
-  List.filled_by(height, y => List.filled_by(width, x => item_at(x, y)))
+spec fn shows(drawn: Model, sheet: Sheet, excerpt: Excerpt) -> Bool {
+  Cell { x: west, y: south } = sheet.southwest
+  has_size_of(drawn, sheet) and every y in 0..sheet.height {
+    every x in 0..sheet.width {
+      excerpt.has_cell(west + x, south + y, drawn.terrain[y][x], drawn.current_at(x, y))
+    }
+  }
+}
+
+pub spec fn has_size_of(drawn: Model, sheet: Sheet) -> Bool {
+  drawn.has_right_shape() and drawn.width() == sheet.width and drawn.height() == sheet.height
+}
+
+inline fn rows_of<T: Owned>(
+  width: Size,
+  height: Size,
+  item_at: fn(Size, Size) -> T,
+) -> List<List<T>> {
+  List.filled_by(height, y => row_of(width, y, item_at))
+}
+
+inline fn row_of<T: Owned>(width: Size, y: Size, item_at: fn(Size, Size) -> T) -> List<T> {
+  List.filled_by(width, x => item_at(x, y))
 }
 
 fn first_flooded(drawn: Model) -> Cell? {
   proved require drawn.has_right_shape()
+  claim if result is some(cell) { drawn.floods(cell) }
+  claim if result is none {
+    every y in 0..drawn.height() {
+      every x in 0..drawn.width() {
+        drawn.terrain[y][x] is not :land or drawn.current_at(x, y).is_still()
+      }
+    }
+  }
 
   for y, row in drawn.terrain {
     across = drawn.eastward[y]

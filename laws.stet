@@ -202,6 +202,40 @@ pub proof fn a_query_agrees_with_decompressing(
   }
 }
 
+// With either choice, a sheet is a part of the decompressed model, with dry land around it. If it
+// has some of the grid's cells and fits the limit, it's only refused for water that would reach
+// that land.
+pub proof fn a_sheet_agrees_with_decompressing(
+  river: Model,
+  steps: Steps,
+  prefer: Preference,
+  open_limit: Size,
+  whole_limit: Size,
+  sheet: Sheet,
+  limit: Size,
+) {
+  claim if compress(river, steps, prefer) returns bytes
+      and Packed.open(bytes, open_limit) returns packed
+      and packed.decompress(whole_limit) returns whole {
+    not (packed.decompress_sheet(sheet, limit) fails Damaged)
+      and (if packed.decompress_sheet(sheet, limit) returns drawn {
+        sheets.is_cut_from(drawn, sheet, whole)
+      })
+      and if packed.decompress_sheet(sheet, limit) fails :flooded_overhang(cell) {
+        sheets.has(sheet, cell.x, cell.y) and sheets.spills_into(whole, cell.x, cell.y)
+      }
+  }
+
+  if compress(river, steps, prefer) returns bytes
+      and Packed.open(bytes, open_limit) returns packed
+      and packed.decompress(whole_limit) returns whole {
+    prove packed.is_rounding_of(river, steps)
+    prove packed.decodes_to(whole)
+    if packed.contents is :second(tiles) { round_trip.rounding_holds_banks(tiles, river, steps) }
+    prove packed.is_readable()
+  }
+}
+
 // The rest are about any file in version 2, even a forged one.
 
 pub proof fn a_current_is_the_decoded_one(packed: Packed, limit: Size, cell: Cell) {
@@ -231,5 +265,23 @@ pub proof fn a_discharge_is_the_decoded_one(
   if packed.contents is :second(tiles) and packed.decompress(limit) returns decoded {
     decoding.level_is_decoded(tiles, decoded, left.x, left.y)
     decoding.level_is_decoded(tiles, decoded, right.x, right.y)
+  }
+}
+
+pub proof fn a_sheet_is_the_decoded_one(
+  packed: Packed,
+  whole_limit: Size,
+  sheet: Sheet,
+  limit: Size,
+) {
+  require packed.contents is :second(_)
+  claim if packed.decompress(whole_limit) returns whole
+      and packed.decompress_sheet(sheet, limit) returns drawn {
+    sheets.is_cut_from(drawn, sheet, whole)
+  }
+
+  if packed.contents is :second(tiles) and packed.decompress(whole_limit) returns whole {
+    decoding.cell_is_decoded(tiles, whole, 0, 0)
+    prove packed.decodes_to(whole)
   }
 }

@@ -8,7 +8,7 @@ pub module
 
 must only panic explicitly
 
-part laws, proofs/answers, proofs/closeness, proofs/sizes
+part laws, proofs/answers, proofs/closeness, proofs/decoded, proofs/sizes
 
 import system
 import ./balancing/edges
@@ -389,6 +389,17 @@ pub fn Packed.decompress_sheet(
   claim (fails :too_many_cells) == (is_on_grid and sheet.width * sheet.height > 1 << 122)
   claim (fails :too_many_cells or fails OverLimit) == (is_on_grid and sheet_size(sheet) > limit)
   claim if fails OverLimit(over) { over.needed == sheet_size(sheet) and over.limit == limit }
+
+  claim every whole: Model {
+    if @decodes_to(whole) {
+      (if succeeds { sheets.is_cut_from(result, sheet, whole) })
+        and (if @is_readable() { not (fails Damaged) })
+        and if fails :flooded_overhang(cell) {
+          sheets.has(sheet, cell.x, cell.y) and sheets.spills_into(whole, cell.x, cell.y)
+        }
+    }
+  }
+
   claim never panics
 
   region = sheets.region_of(sheet, @grid)
@@ -396,11 +407,26 @@ pub fn Packed.decompress_sheet(
   needed = model_size(sheet.width, sheet.height)
   if needed > limit { fail OverLimit { needed, limit } }
 
-  sheets.draw(sheet, @excerpt(region)) catch Cell(flooded) {
+  found = @excerpt(region)
+  drawn = sheets.draw(sheet, found) catch Cell(flooded) {
+    prove every whole: Model {
+      if @decodes_to(whole) { sheets.spills_into(whole, flooded.x, flooded.y) }
+    } by {
+      sheets.flood_is_a_spill(flooded, sheet, found, whole, @base())
+    }
+
     // `open` has checked the file's own banks, but that's only proved for version 2.
     if region.has(flooded.x, flooded.y) { fail Damaged.malformed }
     fail SheetRefusal.flooded_overhang(flooded)
   }
+
+  prove every whole: Model {
+    if @decodes_to(whole) { sheets.is_cut_from(drawn, sheet, whole) }
+  } by {
+    sheets.drawing_is_cut(drawn, sheet, found, whole, @base())
+  }
+
+  drawn
 }
 
 spec fn sheet_size(sheet: Sheet) -> Int {
@@ -411,10 +437,23 @@ spec fn sheet_size(sheet: Sheet) -> Int {
 fn Packed.excerpt(self, region: Region) -> Excerpt fails Damaged {
   proved require region.grid == @grid
   claim if succeeds { result.region == region }
+  claim every whole: Model {
+    if succeeds and @decodes_to(whole) { result.is_from(whole, @base()) }
+  }
+
+  claim if @is_readable() { succeeds }
 
   var found = Excerpt.new(region)
   for band in region.south / tile_side..region.north / tile_side + 1 {
+    invariant every whole: Model {
+      if @decodes_to(whole) { found.has_tiles(whole, @base(), 0, band) }
+    }
+
     for column in region.west / tile_side..region.east / tile_side + 1 {
+      invariant every whole: Model {
+        if @decodes_to(whole) { found.has_tiles(whole, @base(), column, band) }
+      }
+
       found.add(@square(Tile { grid: @grid, x: column * tile_side, y: band * tile_side }))
     }
   }
@@ -424,6 +463,18 @@ fn Packed.excerpt(self, region: Region) -> Excerpt fails Damaged {
 
 fn Packed.square(self, tile: Tile) -> Square fails Damaged {
   proved require tile.grid == @grid and tile.is_aligned()
+  claim if succeeds { result.tile == tile }
+  claim every whole: Model {
+    if succeeds and @decodes_to(whole) { result.is_from(whole, @base()) }
+  } by {
+    prove every y in 0..tile.rows() {
+      every x in 0..tile.columns() { result.has_corner(whole, @base(), x, y) }
+    } by {
+      corner_is_decoded(self, whole, tile.x + x, tile.y + y)
+    }
+  }
+
+  claim if @is_readable() { succeeds }
 
   match @contents {
     :first(tiles) => squares.read_first(tiles, tile)

@@ -2,9 +2,9 @@
 // is the grid's.
 
 import ./grid { Grid, Position, tile_side }
-import ./model { Current, Terrain }
+import ./model { Current, Model, Terrain }
 import ./square { Square }
-import ./stream { Level }
+import ./stream { Level, level_of }
 
 // The cells between two corners. There's at least one.
 pub data Region { grid: Grid, west: Position, south: Position, east: Position, north: Position }
@@ -24,6 +24,33 @@ pub type Excerpt {
   claim every row in @terrain { row.size == @region.east - @region.west }
   claim every row in @levels { row.size == @region.east - @region.west + 1 }
 
+// Whether it has a model's terrain and levels, in the tiles before the one in that column and band.
+pub spec fn Excerpt.has_tiles(self, whole: Model, base: Int, column: Int, band: Int) -> Bool {
+  opaque
+
+  Region { west, south, .. } = @region
+  (every y, row in @terrain {
+    every x, cell in row {
+      not is_before(west + x, south + y, column, band)
+        or cell == whole.ground_at(west + x, south + y)
+    }
+  })
+    and every y, row in @levels {
+      every x, level in row {
+        not is_before(west + x, south + y, column, band)
+          or level == base + level_of(whole, west + x, south + y)
+      }
+    }
+}
+
+spec fn is_before(x: Int, y: Int, column: Int, band: Int) -> Bool {
+  y < band * tile_side or (y < (band + 1) * tile_side and x < column * tile_side)
+}
+
+pub spec fn Excerpt.is_from(self, whole: Model, base: Int) -> Bool {
+  @has_tiles(whole, base, 0, @region.north / tile_side + 1)
+}
+
 // It's still land until its squares are added.
 pub fn Excerpt.new(region: Region) -> Excerpt {
   claim result.region == region
@@ -38,6 +65,18 @@ pub fn Excerpt.new(region: Region) -> Excerpt {
 
 // Copies in as much of a square as is in the region.
 pub fn Excerpt.add(edit self, square: Square) {
+  proved require square.tile.grid == @region.grid and square.tile.is_aligned()
+
+  spec column = square.tile.x / tile_side
+  spec band = square.tile.y / tile_side
+  claim every whole: Model {
+    every base: Int {
+      if (old self).has_tiles(whole, base, column, band) and square.is_from(whole, base) {
+        @has_tiles(whole, base, column + 1, band)
+      }
+    }
+  }
+
   (x, y) = (square.tile.x - @region.west, square.tile.y - @region.south)
   paste(square.terrain, x, y, edit @terrain)
   paste(square.levels, x, y, edit @levels)
@@ -52,6 +91,19 @@ inline fn paste<T: Plain>(
   first_y: Shift,
   edit rows: [List<T>],
 ) {
+  claim every y, row in rows {
+    row.size == (old rows)[y].size and every x, item in row {
+      identical(
+        item,
+        if 0 <= x - first_x < tile_side and 0 <= y - first_y < tile_side {
+          items[y - first_y][x - first_x]
+        } else {
+          (old rows)[y][x]
+        },
+      )
+    }
+  }
+
   for y in max(first_y, 0)..min(first_y + tile_side, rows.size) {
     paste_row(items[y - first_y], first_x, edit rows[y])
   }
@@ -86,6 +138,10 @@ pub spec fn Excerpt.has_cell(self, x: Int, y: Int, terrain: Terrain, current: Cu
     and current.east == @eastward_at(x + 1, y)
     and current.south == @northward_at(x, y)
     and current.north == @northward_at(x, y + 1)
+}
+
+pub spec fn Excerpt.floods(self, x: Int, y: Int) -> Bool {
+  any current: Current { @has_cell(x, y, :land, current) and not current.is_still() }
 }
 
 inline fn Excerpt.level(self, x: Position, y: Position) -> Level {

@@ -1,8 +1,11 @@
 // A map sheet, the reasons for refusing one, and how its model is drawn.
 
+part proofs/sheets
+
 import ./excerpt { Excerpt, Region }
 import ./grid { Extent, Grid, Position }
-import ./model { Cell, Current, Model }
+import ./model { Cell, Current, Model, Terrain }
+import ./stream
 
 // A rectangle of cells, which may hang over the grid on any side.
 pub data Sheet { southwest: Cell, width: Int, height: Int }
@@ -34,7 +37,7 @@ pub spec fn has(sheet: Sheet, x: Int, y: Int) -> Bool {
   0 <= x - sheet.southwest.x < sheet.width and 0 <= y - sheet.southwest.y < sheet.height
 }
 
-spec fn is_region_of(region: Region, sheet: Sheet) -> Bool {
+pub spec fn is_region_of(region: Region, sheet: Sheet) -> Bool {
   Cell { x, y } = sheet.southwest
   region.west == max(x, 0)
     and region.south == max(y, 0)
@@ -74,6 +77,9 @@ pub fn draw(sheet: Sheet, excerpt: Excerpt) -> Model fails Cell {
   proved require is_region_of(excerpt.region, sheet)
   proved require sheet.width < Size.largest() and sheet.height < Size.largest()
   claim if succeeds { result.is_watertight() and shows(result, sheet, excerpt) }
+  claim if fails Cell(cell) {
+    has(sheet, cell.x, cell.y) and excerpt.floods(cell.x, cell.y)
+  }
 
   Sheet { southwest, width, height } = sheet
   (west, south) = (Origin(southwest.x), Origin(southwest.y))
@@ -83,17 +89,56 @@ pub fn draw(sheet: Sheet, excerpt: Excerpt) -> Model fails Cell {
     northward: rows_of(width, height + 1, (x, y) => excerpt.northward_at(west + x, south + y)),
   }
 
-  if first_flooded(drawn) is some(cell) { fail Cell { x: west + cell.x, y: south + cell.y } }
+  if first_flooded(drawn) is some(cell) {
+    prove excerpt.has_cell(west + cell.x, south + cell.y, :land, drawn.current_at(cell.x, cell.y))
+    fail Cell { x: west + cell.x, y: south + cell.y }
+  }
+
   drawn
 }
 
-spec fn shows(drawn: Model, sheet: Sheet, excerpt: Excerpt) -> Bool {
+pub spec fn shows(drawn: Model, sheet: Sheet, excerpt: Excerpt) -> Bool {
   Cell { x: west, y: south } = sheet.southwest
   has_size_of(drawn, sheet) and every y in 0..sheet.height {
     every x in 0..sheet.width {
       excerpt.has_cell(west + x, south + y, drawn.terrain[y][x], drawn.current_at(x, y))
     }
   }
+}
+
+// Whether each of the grid's cells on the sheet is as it is in `whole`, and the rest are dry land.
+pub spec fn is_cut_from(drawn: Model, sheet: Sheet, whole: Model) -> Bool {
+  has_size_of(drawn, sheet) and whole.has_right_shape() and every y in 0..sheet.height {
+    every x in 0..sheet.width {
+      is_cell_of(
+        whole,
+        sheet.southwest.x + x,
+        sheet.southwest.y + y,
+        drawn.terrain[y][x],
+        drawn.current_at(x, y),
+      )
+    }
+  }
+}
+
+spec fn is_cell_of(whole: Model, x: Int, y: Int, terrain: Terrain, current: Current) -> Bool {
+  require whole.has_right_shape()
+
+  if whole.has(x, y) {
+    terrain == whole.terrain[y][x] and current == whole.current_at(x, y)
+  } else {
+    terrain is :land and current.is_still()
+  }
+}
+
+// Whether a cell is outside the grid, and water crosses an edge that it shares with the grid.
+pub spec fn spills_into(whole: Model, x: Int, y: Int) -> Bool {
+  whole.has_right_shape()
+    and not whole.has(x, y)
+    and ((whole.has(x + 1, y) and whole.current_at(x + 1, y).west != 0)
+      or (whole.has(x - 1, y) and whole.current_at(x - 1, y).east != 0)
+      or (whole.has(x, y + 1) and whole.current_at(x, y + 1).south != 0)
+      or (whole.has(x, y - 1) and whole.current_at(x, y - 1).north != 0))
 }
 
 pub spec fn has_size_of(drawn: Model, sheet: Sheet) -> Bool {

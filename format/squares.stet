@@ -1,15 +1,30 @@
 // Decodes one tile by itself, from a file in either format.
 
 import ../flow/grid { Tile, tile_side }
+import ../flow/model { Corner, Model, Terrain }
 import ../flow/square { Square }
+import ../flow/stream { rounded_level }
 import ./codes { Damaged }
 import ./index { Index }
+import ./version_1/ground
 import ./version_1/reading as version_1
 
 // A cell's terrain comes from the tile that has its northwest corner, as it does in `decompress`.
 // This tile has the last row's too, but in a forged file the two may differ.
 pub fn read_first(source: version_1.Index, tile: Tile) -> Square fails Damaged {
   proved require tile.grid == source.grid and tile.is_aligned()
+  claim if succeeds { result.tile == tile }
+  claim every model: Model {
+    if source.is_rounding(model) {
+      succeeds and every y in 0..tile.rows() {
+        every x in 0..tile.columns() {
+          result.levels[y][x] == rounded_level(model, source.steps, tile.x + x, tile.y + y)
+            and (not model.has(tile.x + x, tile.y + y)
+              or result.terrain[y][x] == model.ground_at(tile.x + x, tile.y + y))
+        }
+      }
+    }
+  }
 
   var found = Square.blank(tile)
   rows = min(tile.grid.height - tile.y, tile_side)
@@ -19,14 +34,49 @@ pub fn read_first(source: version_1.Index, tile: Tile) -> Square fails Damaged {
   ]
 
   for y in 0..rows {
+    invariant every model: Model {
+      if source.is_rounding(model) {
+        every row in 0..y { is_terrain(found.terrain[row], model, tile.x, tile.y + row) }
+      }
+    }
+
     grounds[(y + 1) / tile_side].copy_row((y + 1) % tile_side, edit found.terrain[y])
+    prove every model: Model {
+      if source.is_rounding(model) { is_terrain(found.terrain[y], model, tile.x, tile.y + y) }
+    } by {
+      owner = tile.grid.tile_of(Corner { x: tile.x, y: tile.y + y + 1 })
+      prove every x in 0..tile_side {
+        found.terrain[y][x] == ground.nearest_cell(model, tile.x + x, tile.y + y)
+      } by {
+        ground.cell_is_shown(grounds[(y + 1) / tile_side], model, owner, x + 1, (y + 1) % tile_side)
+      }
+    }
   }
 
   found
 }
 
+spec fn is_terrain(cells: [Terrain], model: Model, first_x: Int, y: Int) -> Bool {
+  opaque
+
+  every x, cell in cells {
+    not model.has(first_x + x, y) or cell == model.ground_at(first_x + x, y)
+  }
+}
+
 pub simd fn read_second(source: Index, tile: Tile) -> Square fails Damaged {
   proved require tile.grid == source.grid and tile.is_aligned()
+  claim if succeeds { result.tile == tile }
+  claim if succeeds {
+    every y in 0..tile.rows() {
+      every x in 0..tile.columns() {
+        source.level_at(tile.x + x, tile.y + y) == result.levels[y][x]
+          and source.terrain_at(tile.x + x, tile.y + y) == result.terrain[y][x]
+      }
+    }
+  }
+
+  claim if source.is_readable() { succeeds }
 
   var found = Square.blank(tile)
   cover = source.cover(tile)

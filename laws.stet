@@ -279,9 +279,4 @@ pub proof fn a_sheet_is_the_decoded_one(
       and packed.decompress_sheet(sheet, limit) returns drawn {
     sheets.is_cut_from(drawn, sheet, whole)
   }
-
-  if packed.contents is :second(tiles) and packed.decompress(whole_limit) returns whole {
-    decoding.cell_is_decoded(tiles, whole, 0, 0)
-    prove packed.decodes_to(whole)
-  }
 }

@@ -445,10 +445,6 @@ fn Packed.excerpt(self, region: Region) -> Excerpt fails Damaged {
 
   var found = Excerpt.new(region)
   for band in region.south / tile_side..region.north / tile_side + 1 {
-    invariant every whole: Model {
-      if @decodes_to(whole) { found.has_tiles(whole, @base(), 0, band) }
-    }
-
     for column in region.west / tile_side..region.east / tile_side + 1 {
       invariant every whole: Model {
         if @decodes_to(whole) { found.has_tiles(whole, @base(), column, band) }

@@ -89,10 +89,7 @@ pub fn draw(sheet: Sheet, excerpt: Excerpt) -> Model fails Cell {
     northward: rows_of(width, height + 1, (x, y) => excerpt.northward_at(west + x, south + y)),
   }
 
-  if first_flooded(drawn) is some(cell) {
-    prove excerpt.has_cell(west + cell.x, south + cell.y, :land, drawn.current_at(cell.x, cell.y))
-    fail Cell { x: west + cell.x, y: south + cell.y }
-  }
+  if first_flooded(drawn) is some(cell) { fail Cell { x: west + cell.x, y: south + cell.y } }
 
   drawn
 }

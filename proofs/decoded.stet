@@ -45,6 +45,7 @@ proof fn corner_is_decoded(packed: Packed, whole: Model, x: Size, y: Size) {
       and (not whole.has(x, y) or tiles.terrain_at(x, y) == whole.ground_at(x, y))
   }
 
+  // In either format, the decoded flows add up to the levels that they came from.
   if packed.contents is :first(tiles) {
     prove every river: Model {
       if stream.is_rounded(whole, river, tiles.steps) {

@@ -24,13 +24,7 @@ pub proof fn flood_is_a_spill(cell: Cell, sheet: Sheet, excerpt: Excerpt, whole:
     excerpt.floods(cell.x, cell.y)
   claim spills_into(whole, cell.x, cell.y)
 
-  Cell { x, y } = cell
-  cell_is_known(excerpt, whole, base, x, y)
-  cell_is_known(excerpt, whole, base, x + 1, y)
-  cell_is_known(excerpt, whole, base, x - 1, y)
-  cell_is_known(excerpt, whole, base, x, y + 1)
-  cell_is_known(excerpt, whole, base, x, y - 1)
-  if whole.has(x, y) { stream.cell_is_sound(whole, x, y) }
+  cell_is_known(excerpt, whole, base, cell.x, cell.y)
 }
 
 proof fn cell_is_known(excerpt: Excerpt, whole: Model, base: Int, x: Int, y: Int) {

@@ -43,6 +43,42 @@ fn main() {
 
 examples/demo.stet draws a river with an island, and compares this package with rounding each flow. Build it with `stet build examples/demo.stet`, and run `tmp/demo`. The format is described at the top of container.stet, directory.stet, tiles.stet and cover.stet in format/. Those are for version 2, and version 1 is in format/version_1/.
 
+## One map sheet
+`decompress_sheet` decodes one rectangle of an open file, whether that's quick, small or from an earlier version. It returns a model whose cell (0, 0) is the sheet's southwest cell:
+
+```stet
+import rivers/riverflow { Cell, Model, Packed, Sheet, Steps }
+
+fn main() {
+  ditch = Model {
+    terrain: [[:water, :water, :habitat]],
+    eastward: [[250, 250, 250, 250]],
+    northward: [[0, 0, 0], [0, 0, 0]],
+  }
+
+  packed = Packed.open(riverflow.compress(ditch, Steps { water: 100, habitat: 10 }))
+
+  // This sheet hangs over the grid's south rim by one row.
+  sheet = Sheet { southwest: Cell { x: 1, y: -1 }, width: 2, height: 2 }
+  site = packed.decompress_sheet(sheet, limit: 1_000_000)
+  Console.print("{site.eastward}")  // [[0, 0, 0], [250, 250, 250]]
+}
+```
+
+Each of the grid's cells on the sheet has the terrain and the four flows that `decompress` gives it, and the overhang is dry land. The `limit` is optional. It's on the sheet's model, overhang included, which takes (17 × width + 80) × height + 8 × width + 24 bytes. That's 697,624 for 200 by 200. While it works, the call may allocate up to twice as much.
+
+It gives the first of these refusals that applies. Those that start with a colon are each a `SheetRefusal`.
+1. `:empty`: the width or the height is under 1.
+2. `:off_grid`: the sheet has none of the grid's cells.
+3. `:too_many_cells`: it has over 2^122 cells, which is too many for `OverLimit` to count their bytes.
+4. `OverLimit`: its model would take more than the limit.
+5. `Damaged`: the file is forged, and a tile that the sheet needs can't be read.
+6. `:flooded_overhang`: water crosses the rim between one of the sheet's cells and its overhang, as in "water crosses the grid's rim at cell (4, 0), where the sheet's overhang would be dry land". The cell is in the overhang, and has the grid's x and y.
+
+So **a sheet can't hang over a river's inlet or outlet,** since its model would create or lose water there. Trim it to end at that rim, and it's given.
+
+Time and memory depend on the sheet, and not on the grid. In examples/bench.stet, a sheet of 200 by 200 from a grid of 8000 by 2000 takes about 0.3 ms from a quick file, and 0.5 ms from a small one. On the same machine, `decompress` takes 15 ms, and 100 to 200 ms. A sheet uses one core, and one as large as that grid takes 210 to 250 ms, so use `decompress` for the whole river.
+
 ## From a solver's flows to a file
 Rounding a solver's flows to whole numbers leaves many cells off by one or two. `balance` mends that, without changing any flow by more than a tolerance of 0 to 10^17. So round, balance, and then compress:
 
@@ -168,6 +204,7 @@ Of any bytes that `compress` returns, quick or small:
 - The discharge between any two corners on land or on the rim is exactly what it was. So each side of an island carries what it did.
 - No flow or discharge is off by as much as the water step. Around a habitat cell, or between two corners that touch habitat, none is off by as much as the habitat step.
 - Every current and every discharge is the decompressed model's, so none crosses a bank.
+- Each of the grid's cells on a sheet has the decompressed model's terrain and flows, and the others are land with no flow. A sheet that passes refusals 1 to 4 is given, unless water really does cross the rim at the cell of its overhang that's named.
 
 Of a model's small file, beside its quick one with the same steps:
 - It's no larger. If the model is refused, the refusal is the same.
@@ -182,20 +219,22 @@ Of any model and any tolerance, if `balance` gives an answer:
 
 Of any file in version 2, even a forged one:
 - `current` never gives a flow to a cell that the file says is land.
-- If it decompresses, then every current and every discharge is the decompressed model's.
+- If it decompresses, then every current and every discharge is the decompressed model's, and so is each of the grid's cells on any sheet that's given.
 
 Of any bytes at all:
-- In every cell that `decompress` returns, inflow equals outflow exactly, and no water crosses a bank. Every cell that `current` returns balances.
-- `decompress` never returns a model whose rows take more than your limit.
+- In every cell that `decompress` or `decompress_sheet` returns, inflow equals outflow exactly, and no water crosses a bank. Every cell that `current` returns balances.
+- Neither of those two returns a model whose rows take more than your limit.
+- A sheet's refusals 1 to 4 are given just when they apply, however far out or large it is.
 - They only open if their checksum is right.
-- They can't make `open`, `current`, `discharge` or `decompress` panic.
+- They can't make `open`, `current`, `discharge`, `decompress` or `decompress_sheet` panic.
 
 The proofs stop at calls that don't return, as when memory runs out. Only `open` is proved to come to an end. `compress` has two panics that aren't ruled out, for over 2^56 tiles or bytes. `balance` would panic on a grid of about 2^56 cells, or if its search went wrong.
 
 ## What's checked on every call
 - `balance` checks what its search found, and would panic before it gave a wrong answer. It checks that every cell balances, that no water crosses a bank, that no flow has moved by more than the tolerance, and that no balanced model within the tolerance has a smaller rim change. Of a leak, it checks that the tolerance can't cover the surplus. It's proved that no answer which breaks one of those rules gets past the checks.
 - `open` checks every bank, which is why a forged file can't leak. It's proved that the check passes whatever `compress` writes, and for version 2, that it misses no leak. For version 1, which most small files are in, `decompress` checks them again, and that's the check that's proved.
-- A query or `decompress` checks that the levels which it reads are in range. So a forged file may open, and then fail with `Damaged` for only some of its corners.
+- `decompress_sheet` checks that no land on its sheet has a flow, which is how it finds a flooded overhang. That check is proved.
+- A query, a sheet or `decompress` checks that the levels which it reads are in range. So a forged file may open, and then fail with `Damaged` for only some of its corners.
 - For a small file, `compress` compares the two versions' sizes. It doesn't read the small file back to check it, since that's proved to work.
 
 ## What's only tested
@@ -204,8 +243,8 @@ The tests use random and forged rivers, a plain version in tests/plain.tests, an
 - `balance` leaves a body of water with no fault unchanged, and gives the same answer each time. That a tolerance of 1 covers rounding is only tried on made-up rivers.
 - Files that earlier versions wrote still open, and give the same answers. The proofs only tie the reader to today's writer, so three such files are kept in tests/.
 - A small file is no larger than what version 1 wrote. It's compared with a copy of that writer, in format/version_1/writer.tests, and with the sizes that version 1 itself gave for five large rivers.
-- In a forged file in version 1, such as a small file that was tampered with, `open` misses no leak, and a query gives the same answer as decompressing does.
+- In a forged file in version 1, such as a small file that was tampered with, `open` misses no leak, and a query or a sheet gives the same answer as decompressing does.
 - Bytes that were damaged or cut short are refused, whether the file is quick or small.
-- The memory that `open` and `decompress` allocate stays within four times their limit.
+- The memory that `open` and `decompress` allocate stays within four times their limit, and a sheet's within twice its model's size, however large the grid is. A sheet's time is only measured.
 - The packed sizes of four large rivers stay within about 5% of what they are.
 - The same model, steps and choice give the same bytes, and compressing a decoded model again loses nothing more. It's refused, though, if rounding took it past 10^17.

@@ -204,7 +204,8 @@ Of any bytes that `compress` returns, quick or small:
 - The discharge between any two corners on land or on the rim is exactly what it was. So each side of an island carries what it did.
 - No flow or discharge is off by as much as the water step. Around a habitat cell, or between two corners that touch habitat, none is off by as much as the habitat step.
 - Every current and every discharge is the decompressed model's, so none crosses a bank.
-- Each of the grid's cells on a sheet has the decompressed model's terrain and flows, and the others are land with no flow. A sheet that passes refusals 1 to 4 is given, unless water really does cross the rim at the cell of its overhang that's named.
+- Each of the grid's cells on a sheet has the decompressed model's terrain and flows, and the others are land with no flow.
+- A sheet that has some of the grid's cells and fits your limit is only refused for a flooded overhang. Water then really does cross the rim at the cell that's named.
 
 Of a model's small file, beside its quick one with the same steps:
 - It's no larger. If the model is refused, the refusal is the same.
@@ -214,21 +215,23 @@ Of a model's small file, beside its quick one with the same steps:
 Of any model and any tolerance, if `balance` gives an answer:
 - A model that it returns is one that `compress` accepts, with the same terrain, and the report's three numbers are right.
 - A leak's cells are wet, joined by edges and in order, and its surplus, its number of open edges and the cell that it names are right.
-- If a patch's surplus is more in size than the tolerance times its open edges, no balanced model is within the tolerance. So a leak that passes the check below is real.
-- Refusals 1 and 2 are given just when they apply, and the cell that's named is the first at fault. Refusal 4 is only given if some balanced model within the tolerance has that fault. There are no others.
+- If it reports a leak, no balanced model is within the tolerance. This rests on a check that it makes on every call, as below.
+- It always refuses a wrong shape, a flow over 10^17, or a flow on land that's larger than the tolerance, and the cell that it names is the first at fault.
+- Apart from those and a leak, it only refuses a model if some way of balancing it within the tolerance has a flow or a discharge of over 10^17. Another way may stay under that.
 
 Of any file in version 2, even a forged one:
 - `current` never gives a flow to a cell that the file says is land.
 - If it decompresses, then every current and every discharge is the decompressed model's, and so is each of the grid's cells on any sheet that's given.
 
 Of any bytes at all:
-- In every cell that `decompress` or `decompress_sheet` returns, inflow equals outflow exactly, and no water crosses a bank. Every cell that `current` returns balances.
-- Neither of those two returns a model whose rows take more than your limit.
-- A sheet's refusals 1 to 4 are given just when they apply, however far out or large it is.
-- They only open if their checksum is right.
-- They can't make `open`, `current`, `discharge`, `decompress` or `decompress_sheet` panic.
+- In every cell that `decompress`, `decompress_sheet` or `current` returns, inflow equals outflow exactly.
+- No water crosses a bank in a model that `decompress` or `decompress_sheet` returns. For a forged file, this rests on the checks below.
+- Neither of those two returns a model that's over your limit, counting 1 byte for a cell's terrain, 8 for a flow and 24 for each list of them. What the allocator adds isn't counted, and came to about a quarter more for some narrow sheets.
+- A sheet is refused as empty, off the grid or too large just when it is, however far out it lies.
+- A file only opens if its checksum is right. A forger can mend that, so it doesn't show that the flows are the ones that were compressed.
+- No file can make `open`, `current`, `discharge`, `decompress` or `decompress_sheet` panic.
 
-The proofs stop at calls that don't return, as when memory runs out. Only `open` is proved to come to an end. `compress` has two panics that aren't ruled out, for over 2^56 tiles or bytes. `balance` would panic on a grid of about 2^56 cells, or if its search went wrong.
+Nothing above rules out running out of memory, which ends the program. A huge sheet can do that even with an honest file, so give a limit that your machine can bear. Only `open` is proved to come to an end. `compress` has two panics that aren't ruled out, for over 2^56 tiles or bytes. `balance` would panic on a grid of about 2^56 cells, or if its search went wrong.
 
 ## What's checked on every call
 - `balance` checks what its search found, and would panic before it gave a wrong answer. It checks that every cell balances, that no water crosses a bank, that no flow has moved by more than the tolerance, and that no balanced model within the tolerance has a smaller rim change. Of a leak, it checks that the tolerance can't cover the surplus. It's proved that no answer which breaks one of those rules gets past the checks.

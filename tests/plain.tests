@@ -134,6 +134,19 @@ pub fn winding_river(width: Size, height: Size, flow: Int) -> Model {
   model_of(terrain, levels)
 }
 
+// The first example in README.md.
+pub fn island() -> Model {
+  Model {
+    terrain: [
+      [:water, :water, :water, :habitat],
+      [:water, :land, :water, :water],
+      [:water, :water, :water, :water],
+    ],
+    eastward: [[300, 333, 333, 314, 300], [400, 0, 0, 262, 400], [300, 667, 667, 424, 300]],
+    northward: [[0, 0, 0, 0], [-33, 0, 19, 14], [367, 0, -243, -124], [0, 0, 0, 0]],
+  }
+}
+
 fn creek_bank(x: Int) -> Int { 4 + (x % 160 - 80).abs() / 4 }
 
 pub fn creek() -> Model {

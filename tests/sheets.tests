@@ -24,18 +24,7 @@ fn words_for(packed: Packed, sheet: Sheet) -> Text {
   panic("the sheet was given")
 }
 
-// The first example in README.md.
-fn island() -> Packed {
-  opened(Model {
-    terrain: [
-      [:water, :water, :water, :habitat],
-      [:water, :land, :water, :water],
-      [:water, :water, :water, :water],
-    ],
-    eastward: [[300, 333, 333, 314, 300], [400, 0, 0, 262, 400], [300, 667, 667, 424, 300]],
-    northward: [[0, 0, 0, 0], [-33, 0, 19, 14], [367, 0, -243, -124], [0, 0, 0, 0]],
-  })
-}
+fn island() -> Packed { opened(plain.island()) }
 
 test "a sheet may be the whole grid, or one cell" {
   packed = island()

@@ -1,0 +1,61 @@
+// Checks what happens to a sheet that's compressed again, with its file's steps.
+
+import riverflow { Cell, Model, Packed, Preference, Sheet, Steps, Terrain, compress }
+import ./plain
+
+const usual = Steps { water: 100, habitat: 10 }
+
+fn round_trip(model: Model, steps: Steps, prefer: Preference) -> Model {
+  packed = Packed.open(compress(model, steps, prefer))
+  expect packed.steps() == steps
+  packed.decompress()
+}
+
+fn sheet_at(x: Int, y: Int, width: Int, height: Int) -> Sheet {
+  Sheet { southwest: Cell { x, y }, width, height }
+}
+
+test "the island's sheet comes back unchanged" {
+  prefer = each(Preference.all)
+  packed = Packed.open(compress(plain.island(), usual, prefer))
+  expect packed.decompress().eastward[1] == [400, 0, 0, 290, 400]
+  site = packed.decompress_sheet(sheet_at(2, 1, 2, 2))
+  expect site.eastward == [[0, 290, 400], [667, 400, 300]]
+  expect site.northward == [[23, 10], [-267, -100], [0, 0]]
+  expect round_trip(site, usual, prefer) == site
+}
+
+fn creek_sheets(packed: Packed) -> List<Model> {
+  List.filled_by(128, at => packed.decompress_sheet(sheet_at(at % 32 * 20, at / 32 * 10, 20, 10)))
+}
+
+test "the creek's sheets come back unchanged" {
+  (steps, prefer) = (Steps { water: 100, habitat: each(10, 7) }, each(Preference.all))
+  packed = Packed.open(compress(plain.creek(), steps, prefer))
+  sites = creek_sheets(packed) + [packed.decompress_sheet(sheet_at(1, 26, 20, 20))]
+  expect sites.count(site => round_trip(site, steps, prefer) != site) == 0
+}
+
+test "the creek's sheets take at most a tenth more than they did when they were rounded again" {
+  (prefer, whole, before) =
+    each((Preference.quick, 24_373, 42_493), (Preference.small, 6179, 13_859))
+  bytes = compress(plain.creek(), usual, prefer)
+  expect bytes.size == whole
+  sites = creek_sheets(Packed.open(bytes))
+  expect sites.sum(site => compress(site, usual, prefer).size) <= before + before / 10
+}
+
+// Two rows of water that circle, with no flow across the rim.
+fn eddy(south_flows: List<Int>) -> Model {
+  still = south_flows.map(_ => 0)
+  terrain = List.filled(2, List.filled(south_flows.size - 1, Terrain.water))
+  plain.model_of(terrain, [still, south_flows, still])
+}
+
+test "an eddy is kept if it could be a sheet, and is otherwise rounded" {
+  prefer = each(Preference.all)
+  expect eddy([0, 130, 230, 0]).northward[1] == [-130, -100, 230]
+  expect round_trip(eddy([0, 130, 0]), usual, prefer) == eddy([0, 130, 0])
+  expect round_trip(eddy([0, 130, 230, 0]), usual, prefer) == eddy([0, 130, 230, 0])
+  expect round_trip(eddy([0, 130, 160, 0]), usual, prefer) == eddy([0, 100, 200, 0])
+}

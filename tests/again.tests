@@ -1,6 +1,7 @@
 // Checks what happens to a sheet that's compressed again, with its file's steps.
 
-import riverflow { Cell, Model, Packed, Preference, Sheet, Steps, Terrain, compress }
+import random
+import riverflow { Cell, Model, Packed, Preference, Sheet, Steps, Terrain, compress, max_flow }
 import ./plain
 
 const usual = Steps { water: 100, habitat: 10 }
@@ -58,4 +59,44 @@ test "an eddy is kept if it could be a sheet, and is otherwise rounded" {
   expect round_trip(eddy([0, 130, 0]), usual, prefer) == eddy([0, 130, 0])
   expect round_trip(eddy([0, 130, 230, 0]), usual, prefer) == eddy([0, 130, 230, 0])
   expect round_trip(eddy([0, 130, 160, 0]), usual, prefer) == eddy([0, 100, 200, 0])
+}
+
+// Takes sheets of a file, and then sheets of those, and compresses each again.
+fn expect_sheets_are_kept(model: Model, steps: Steps, seed: u64) {
+  var rng = random.new(seed)
+  first = Packed.open(compress(model, steps))
+  for _ in 0..10 {
+    var packed = copy first
+    for _ in 0..3 {
+      (x, y) = (rng.below(packed.width()), rng.below(packed.height()))
+      reach = List.filled_by(4, _ => rng.below(1 << rng.below(5)))
+      sheet = sheet_at(x - reach[0], y - reach[1], reach[0] + 1 + reach[2], reach[1] + 1 + reach[3])
+      site = packed.decompress_sheet(sheet) catch :flooded_overhang(_) { continue }
+      bytes = compress(site, steps, Preference.all[rng.below(2)]) catch :too_large(_) { continue }
+      packed = Packed.open(bytes)
+      expect packed.steps() == steps and packed.decompress() == site
+    }
+  }
+}
+
+test "any sheet that's compressed again keeps its flows" (seed: u64) {
+  (model, steps) = plain.random_river(seed)
+  expect_sheets_are_kept(model, steps, seed)
+}
+
+// Its levels are near one limit in the south, and near the other in the north.
+test "so does a sheet whose levels and steps are as large as they can be" (seed: u64) {
+  var rng = random.new(seed)
+  (sign, spread) = (2 * rng.below(2) - 1, max_flow >> (20 * rng.below(3)))
+  terrain = List.filled_by(10, _ => List.filled_by(8, _ => {
+    if rng.below(8) == 0 { Terrain.habitat } else { :water }
+  }))
+
+  levels = List.filled_by(11, y => List.filled_by(9, x => {
+    if x + y == 0 { 0 } else { sign * (5 - y).sign() * (max_flow - rng.below(spread)) }
+  }))
+
+  water = 1 + rng.below(max_flow >> (13 * rng.below(4)))
+  steps = Steps { water, habitat: 1 + rng.below(water) }
+  expect_sheets_are_kept(plain.model_of(terrain, levels), steps, seed)
 }

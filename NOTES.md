@@ -15,11 +15,12 @@ Every rule in these notes holds for both quick files and small ones.
 7. Damaged bytes are refused, and no bytes can crash the program that reads them. If it gives `open` and `decompress` a limit, they can't use up its memory either.
 8. A file that any earlier version wrote still opens, and gives the same answers.
 9. A small file gives exactly the answers that the quick one does.
-10. Asking for a small file never changes whether or why a model is refused. The small file is no larger than the quick one, and no larger than what version 1 wrote.
+10. Asking for a small file never changes whether or why a model is refused. The small file is no larger than the quick one. It's no larger than what version 1 wrote either, except that a sheet which version 1 would have changed may take a little more.
 11. Whatever `balance` returns has every cell in balance and no water crossing a bank, and no flow in it has moved by more than the tolerance.
 12. `balance` refuses a model for a leak only if no balanced model is within the tolerance, and all that the refusal says is true.
 13. A sheet agrees with the whole decoded model on every cell that they share. It's a decoded model too, so rules 1 and 2 hold for it, overhang included.
 14. No sheet, however far out or however large, crashes a program that gives a limit, and no model that's returned is over that limit.
+15. Compressing a decoded model or sheet again, with its file's steps, changes no flow.
 
 ## Other rules
 - Water may cross the grid's rim anywhere, and a file keeps each flow across it exactly.
@@ -28,6 +29,7 @@ Every rule in these notes holds for both quick files and small ones.
 - `compress` refuses a flow across any edge of a land cell, even if it balances, and names that land cell.
 - Where several cells are at fault, the one that's named is the westernmost in the southernmost row. Discharges are only checked once every cell is sound, and one that's too large is a fault of each cell at that corner.
 - A file with a right checksum, in which water crosses a bank anywhere, is refused as `malformed` when it's opened. None of its other cells can then be queried.
+- A model is kept exactly if some file with its steps could give it as a sheet, whether or not it came from one. For this, a file's discharge from corner (0, 0) may reach 10^17 plus half a water step, as rounding can make it. Any other model has its discharges from corner (0, 0) rounded to whole steps.
 - A value halfway between two steps is rounded up.
 - A flow of less than one step may become zero or change direction, and still water beside a bank may gain a current of up to half a step along it. A step of 1 changes nothing.
 - The same model, steps and choice of quick or small give the same bytes, on any number of cores.

@@ -77,6 +77,8 @@ It gives the first of these refusals that applies. Those that start with a colon
 
 So **a sheet can't hang over a river's inlet or outlet,** since its model would create or lose water there. Trim it to end at that rim, and it's given.
 
+To mail one site, compress its sheet with the file's steps, which `packed.steps()` gives. The new file decodes to exactly that sheet, quick or small, unless it's refused as too large. `compress` tells a sheet by its flows alone, so any model that could be one is kept exactly, as a few tiny ones are. That check uses one core, and reads the whole of a sheet. It gives up on a solver's river at once.
+
 Time and memory depend on the sheet, and not on the grid. In examples/bench.stet, a sheet of 200 by 200 from a grid of 8000 by 2000 takes about 0.3 ms from a quick file, and 0.5 ms from a small one. On the same machine, `decompress` takes 15 ms, and 100 to 200 ms. A sheet uses one core, and one as large as that grid takes 210 to 250 ms, so use `decompress` for the whole river.
 
 ## From a solver's flows to a file
@@ -152,7 +154,7 @@ The time grows faster than the water does, and a winding river on a grid of 12,0
 bytes = riverflow.compress(model, Steps { water: 100, habitat: 10 }, prefer: :small)
 ```
 
-The choice changes only size and speed, and whoever opens the file needn't know it. A quick file is in version 2 of the format. For a small one, `compress` writes version 1 as well, and returns that if it's smaller. So a small file is never larger than the quick one, or than what version 1 wrote.
+The choice changes only size and speed, and whoever opens the file needn't know it. A quick file is in version 2 of the format. For a small one, `compress` writes version 1 as well, and returns that if it's smaller. So a small file is never larger than the quick one. Nor is it larger than what version 1 wrote, except that a sheet which version 1 would have rounded again may take a little more.
 
 ## Size and speed
 For a quick file, `compress` and `decompress` use all the cores, and spend most of their time reading or writing the model's memory. A query reads just its own corners, each as a small correction to a surface that's fitted to a tile of 16 by 16. A small file is written on all the cores too. If it's in version 1, `decompress` uses one core, and a query decodes the tiles that have its corners, which are four at most.
@@ -245,9 +247,10 @@ The tests use random and forged rivers, a plain version in tests/plain.tests, an
 - `balance`'s search comes to an end, and passes its checks. tests/plain_balancing.tests compares it with a slow search on random models.
 - `balance` leaves a body of water with no fault unchanged, and gives the same answer each time. That a tolerance of 1 covers rounding is only tried on made-up rivers.
 - Files that earlier versions wrote still open, and give the same answers. The proofs only tie the reader to today's writer, so three such files are kept in tests/.
-- A small file is no larger than what version 1 wrote. It's compared with a copy of that writer, in format/version_1/writer.tests, and with the sizes that version 1 itself gave for five large rivers.
+- A small file is no larger than what version 1 wrote, apart from a sheet that version 1 would have changed. It's compared with a copy of that writer, in format/version_1/writer.tests, and with the sizes that version 1 itself gave for five large rivers.
 - In a forged file in version 1, such as a small file that was tampered with, `open` misses no leak, and a query or a sheet gives the same answer as decompressing does.
 - Bytes that were damaged or cut short are refused, whether the file is quick or small.
 - The memory that `open` and `decompress` allocate stays within four times their limit, and a sheet's within twice its model's size, however large the grid is. A sheet's time is only measured.
 - The packed sizes of four large rivers stay within about 5% of what they are.
-- The same model, steps and choice give the same bytes, and compressing a decoded model again loses nothing more. It's refused, though, if rounding took it past 10^17.
+- The same model, steps and choice give the same bytes, and compressing a decoded model or sheet again, with its file's steps, changes no flow. It's refused, though, if a flow or a discharge from its own corner (0, 0) is then over 10^17.
+- A model that no file could give as a sheet is rounded as version 1 rounded it.

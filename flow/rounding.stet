@@ -4,7 +4,7 @@ part proofs/rounding
 
 import ./model { is_in_range }
 import ./grid { Marks, Offset, Span, has_bit, tile_side }
-import ./stream { Amount, Amounts, Level, Levels, Step, Steps, in_steps, nearest_steps }
+import ./stream { Raised, RaisedLevels, Level, Levels, Step, Steps, in_steps, nearest_steps }
 
 // A step that's `units` of a tile's unit. For any n under 2^31, n / step is n * inverse >> shift
 // (Granlund and Montgomery, "Division by invariant integers using multiplication").
@@ -56,7 +56,7 @@ pub spec fn Rounding.count_of(self, level: Int, is_habitat: Bool) -> Int {
 
 pub spec fn Rounding.gives(
   self,
-  exact: Amounts,
+  exact: RaisedLevels,
   rows: Span,
   on_habitat: Marks,
   counts: Levels,
@@ -112,7 +112,7 @@ pub inline fn Roundings.choose(self, has_water: Bool, has_habitat: Bool) -> read
 // Rounds the marked corners to the habitat's step, and the others to the water's.
 pub inline fn Rounding.count_units(
   self,
-  exact: Amounts,
+  exact: RaisedLevels,
   rows: Span,
   on_habitat: Marks,
   edit counts: Levels,
@@ -133,7 +133,7 @@ pub inline fn Rounding.count_units(
 // leaves wrong counts, if the levels are too far apart for that, as they are if anything wraps.
 inline fn Scale.count_quickly(
   self,
-  exact: Amounts,
+  exact: RaisedLevels,
   rows: Span,
   marked: fn(Offset) -> u16,
   edit counts: Levels,
@@ -210,7 +210,7 @@ spec fn is_near(distance: Int) -> Bool {
 
 fn Rounding.count_by_dividing(
   self,
-  exact: Amounts,
+  exact: RaisedLevels,
   rows: Span,
   on_habitat: Marks,
   edit counts: Levels,
@@ -224,7 +224,7 @@ fn Rounding.count_by_dividing(
   }
 }
 
-inline fn Rounding.divide(self, level: Amount, is_habitat: Bool) -> Level {
+inline fn Rounding.divide(self, level: Raised, is_habitat: Bool) -> Level {
   claim result == @count_of(level, is_habitat)
 
   scale = if is_habitat { @habitat } else { @water }

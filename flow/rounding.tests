@@ -5,7 +5,7 @@ test "multiplying rounds as dividing does, on both sides of each tie" (seed: u64
   water = 1 + rng.below(1 << rng.below(each(25, 52)))
   steps = Steps { water, habitat: 1 + rng.below(water) }
   (middle, reach) = (rng.below(1 << rng.below(56)) * (2 * rng.below(2) - 1), 1 << rng.below(33))
-  var exact: Amounts = [[0; tile_side]; tile_side], on_habitat: Marks = [0; tile_side]
+  var exact: RaisedLevels = [[0; tile_side]; tile_side], on_habitat: Marks = [0; tile_side]
   for y in 0..tile_side {
     on_habitat[y] = u16(rng.below(1 << 16))
     for x in 0..tile_side {

@@ -8,8 +8,8 @@ import ./stream { Levels, level_of }
 // nothing.
 pub data Square { tile: Tile, levels: Levels, terrain: [[Terrain; tile_side]; tile_side] }
 
-// Whether it's part of a model whose first corner has the level `base`. That's 0, unless the file
-// is forged.
+// Whether it's part of a model whose first corner has the level `base`. That's the file's
+// datum.
 pub spec fn Square.is_from(self, whole: Model, base: Int) -> Bool {
   opaque
 

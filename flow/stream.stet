@@ -1,9 +1,10 @@
 // The stream function, which has one value for each corner, called its level. The flow across an
 // edge is the level at its left end minus the level at its right end, looking downstream. Corner
-// (0, 0) has the level 0.
+// (0, 0) has the level 0. A file adds its datum to every level before it rounds them.
 
 part proofs/stream
 
+import ./datum
 import ./grid { tile_side }
 import ./model { Cell, Current, Model, Refusal, is_small, is_sound, max_flow }
 
@@ -14,9 +15,17 @@ pub type Step = Int where 1 <= it <= max_flow
 // The levels of one tile, as [y][x].
 pub type Levels = [[Level; tile_side]; tile_side]
 
-// A flow or a level in a sound model, and a tile of such levels.
+// A flow or a level in a sound model.
 pub type Amount = Int where -max_flow <= it <= max_flow
-pub type Amounts = [[Amount; tile_side]; tile_side]
+
+// Such a level once the datum is added, and a tile of those. A sheet's may have been rounded past
+// max_flow, by up to half a step.
+pub type Raised = Int where -max_raised <= it <= max_raised
+pub type RaisedLevels = [[Raised; tile_side]; tile_side]
+
+const max_raised = max_flow + max_flow / 2
+
+pub spec fn is_raised(level: Int) -> Bool { -max_raised <= level <= max_raised }
 
 // How coarsely to round, in the model's own units. A step of 1 loses nothing.
 pub data Steps { water: Step, habitat: Step } where habitat <= water
@@ -92,12 +101,57 @@ pub spec fn step_at(model: Model, steps: Steps, x: Int, y: Int) -> Step {
   if model.touches(x, y, :habitat) { steps.habitat } else { steps.water }
 }
 
+pub spec fn can_be_raised(model: Model, amount: Int) -> Bool {
+  every y in 0..model.height() + 1 {
+    every x in 0..model.width() + 1 { is_raised(level_of(model, x, y) + amount) }
+  }
+}
+
+pub spec fn are_west_levels(model: Model, levels: [Amount]) -> Bool {
+  model.has_right_shape()
+    and levels.size == model.height() + 1
+    and every y, level in levels { level == level_of(model, 0, y) }
+}
+
+// Returns the level of each corner on the west rim, or none if one is over max_flow.
+pub fn west_levels_of(model: Model) -> List<Amount>? {
+  proved require model.has_right_shape()
+  claim if result is some(levels) {
+    are_west_levels(model, levels)
+  } else {
+    not is_acceptable(model)
+  }
+
+  claim never panics
+  claim terminates
+
+  var levels: List<Amount> = [0]
+  levels.reserve_exact(model.height())
+  for y, flows in model.eastward {
+    invariant levels.size == y + 1
+      and every row, level in levels { level == level_of(model, 0, row) }
+
+    proof level_to_the_north(model, 0, y)
+    levels.push(try Amount.of(i128(levels[y]) + flows[0]))
+  }
+
+  levels
+}
+
+pub spec fn datum_of(model: Model, steps: Steps) -> Int {
+  opaque
+
+  if not model.has_right_shape() { return 0 }
+  if west_levels_of(model) is some(levels) { datum.choose(model, steps, levels) } else { 0 }
+}
+
 pub spec fn rounded_level(model: Model, steps: Steps, x: Int, y: Int) -> Int {
   opaque
   spec step = step_at(model, steps, x, y)
-  claim -step < 2 * (result - level_of(model, x, y)) <= step
+  claim -step < 2 * (result - datum_of(model, steps) - level_of(model, x, y)) <= step
 
-  nearest_steps(level_of(model, x, y), step_at(model, steps, x, y)) * step_at(model, steps, x, y)
+  nearest_steps(datum_of(model, steps) + level_of(model, x, y), step_at(model, steps, x, y))
+    * step_at(model, steps, x, y)
 }
 
 // Whether `decoded` has a model's terrain, and its flows are the differences of the rounded levels.

@@ -5,7 +5,7 @@ part proofs/packing
 import ../flow/grid { Marks, Offset, Span, first_bit, has_bit, tile_side, with_bit }
 import ../flow/model { max_flow }
 import ../flow/rounding { Roundings }
-import ../flow/stream { Amount, Level, Levels, Step, Steps }
+import ../flow/stream { Raised, Level, Levels, Step, Steps }
 import ./cover { all_land, max_cover_size }
 import ./header { Header }
 import ./misses { Miss, Misses, Width, code_of, codes_fit, codes_move, has_codes, write_codes }
@@ -56,7 +56,7 @@ pub spec fn reads_as(head: Head, window: [u8], sketch: Sketch, steps: Steps) -> 
 }
 
 // Replaces `out` with a tile that's all land.
-pub fn write_dry(edit out: List<u8>, level: Amount) {
+pub fn write_dry(edit out: List<u8>, level: Raised) {
   claim 0 < out.size <= window_size
   claim every sketch: Sketch {
     every steps: Steps {
@@ -251,7 +251,7 @@ inline fn find_misses(
 spec fn lists_row(
   exact: [Level],
   least: Int,
-  levels: [Amount; tile_side],
+  levels: [Raised; tile_side],
   held: u16,
   before: [Miss; tile_side],
   after: [Miss; tile_side],
@@ -300,7 +300,7 @@ inline fn list_exact_levels(
 }
 
 // How many of the waiting corners before `end` may each need another exact level.
-spec fn needy_count(levels: [Amount; tile_side], held: u16, waiting: u16, end: Int) -> Int {
+spec fn needy_count(levels: [Raised; tile_side], held: u16, waiting: u16, end: Int) -> Int {
   decreases end
   claim result >= 0
 
@@ -310,7 +310,7 @@ spec fn needy_count(levels: [Amount; tile_side], held: u16, waiting: u16, end: I
 }
 
 inline fn list_row(
-  levels: [Amount; tile_side],
+  levels: [Raised; tile_side],
   held: u16,
   least: Bound,
   edit exact: List<Level>,
@@ -352,9 +352,9 @@ inline fn list_row(
 
 // Gives a miss to the waiting corners that have a level, and returns those that are left.
 inline fn settle(
-  levels: [Amount; tile_side],
+  levels: [Raised; tile_side],
   waiting: u16,
-  level: Amount,
+  level: Raised,
   miss: Miss,
   edit misses: [Miss; tile_side],
 ) -> u16 {

@@ -1,6 +1,6 @@
 import random
 import ../flow/model { max_flow }
-import ../flow/stream { Amounts, in_steps }
+import ../flow/stream { RaisedLevels, in_steps }
 import ./cover { Cover, whole_row }
 import ./tiles { Head, wide_flag, window_size }
 
@@ -8,7 +8,7 @@ const usual = Steps { water: 100, habitat: 10 }
 const no_marks: Marks = [0; tile_side]
 
 fn open_water(level_at: fn(Int, Int) -> Int) -> Sketch {
-  var levels: Amounts = [[0; tile_side]; tile_side]
+  var levels: RaisedLevels = [[0; tile_side]; tile_side]
   for y in 0..tile_side {
     for x in 0..tile_side { levels[y][x] = level_at(x, y) }
   }

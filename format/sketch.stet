@@ -4,16 +4,18 @@ part proofs/sketch
 
 import ../flow/grid { Marks, Offset, Span, has_bit, tile_side }
 import ../flow/model { Current, Model, Terrain, is_small, max_flow }
-import ../flow/stream { Amount, Amounts, Steps, has_levels, level_of, nearest_steps, rounded_level }
+import ../flow/stream {
+  Raised, RaisedLevels, Steps, has_levels, is_raised, level_of, nearest_steps, rounded_level,
+}
 import ./cover { Cover, all_land }
 
 // A corner is `held` if it touches land or the rim. A corner past the east rim counts as held too,
 // and repeats the level to its west.
-pub data Sketch { rows: Span, levels: Amounts, held: Marks, on_habitat: Marks, cover: Cover }
+pub data Sketch { rows: Span, levels: RaisedLevels, held: Marks, on_habitat: Marks, cover: Cover }
 
 pub fn Sketch.blank() -> Sketch {
   no_marks: Marks = [0; tile_side]
-  levels = [[Amount(0); tile_side]; tile_side]
+  levels = [[Raised(0); tile_side]; tile_side]
   Sketch { rows: 1, levels, held: no_marks, on_habitat: no_marks, cover: all_land }
 }
 
@@ -28,6 +30,27 @@ pub spec fn Sketch.is_of(self, model: Model, x: Int, y: Int, climbed: Int) -> Bo
       are_levels(model, x, y + row, @levels[row])
     })
     and (every row in y..y + climbed { is_sound_row(model, x, row) })
+}
+
+// Adds the datum to its levels. Returns none if one of them doesn't fit.
+pub fn Sketch.raised(self, datum: Raised) -> Sketch? {
+  claim if result is some(sketch) { sketch.is_raised_from(self, datum) }
+  claim result is not none or any y in 0..@rows {
+    any x in 0..tile_side { not is_raised(@levels[y][x] + datum) }
+  }
+
+  var levels = @levels
+  for y in 0..@rows {
+    for x in 0..tile_side { levels[y][x] = try Raised.of(@levels[y][x] + datum) }
+  }
+
+  Sketch { ..self, levels }
+}
+
+pub spec fn Sketch.is_raised_from(self, surveyed: Sketch, datum: Int) -> Bool {
+  identical(self, Sketch { ..surveyed, levels: @levels }) and every y in 0..@rows {
+    every x in 0..tile_side { @levels[y][x] == surveyed.levels[y][x] + datum }
+  }
 }
 
 // What the file should give for one of the tile's corners.
@@ -72,7 +95,7 @@ pub inline fn Sketch.has_spare_corner(self) -> Bool {
 }
 
 // Whether a corner needs no exact level, or shares that of the corner to its west.
-pub inline fn is_spare(levels: [Amount; tile_side], held: u16, x: Offset) -> Bool {
+pub inline fn is_spare(levels: [Raised; tile_side], held: u16, x: Offset) -> Bool {
   not has_bit(held, x) or (x > 0 and has_bit(held, x - 1) and levels[x - 1] == levels[x])
 }
 
@@ -120,7 +143,7 @@ pub spec fn marks_row(
 }
 
 // A level is only known to be right once every band has been found watertight.
-pub spec fn are_levels(model: Model, x: Int, y: Int, levels: [Amount; tile_side]) -> Bool {
+pub spec fn are_levels(model: Model, x: Int, y: Int, levels: [Raised; tile_side]) -> Bool {
   every at in 0..tile_side { is_level(model, x + at, y, levels[at]) }
 }
 

@@ -6,7 +6,7 @@ part proofs/survey
 
 import ../flow/grid { Marks, Offset, Position, Tile, has_bit, line_size, prefetch_tile, tile_side }
 import ../flow/model { Current, Model, Terrain, is_small, max_flow }
-import ../flow/stream { Amount, is_acceptable }
+import ../flow/stream { Amount, Raised, is_acceptable }
 import ./cover { Cover }
 import ./sketch {
   Sketch, are_levels, are_marks, cell_rows, is_level, is_sound_at, is_sound_row, marks_row, passes,
@@ -209,7 +209,7 @@ pub spec fn have_climbed(
   }
 }
 
-pub inline fn amount(number: Int) -> Amount fails Unsound { Amount.of(number) else fail Unsound {} }
+inline fn amount(number: Int) -> Amount fails Unsound { Amount.of(number) else fail Unsound {} }
 
 // Marks a tile's terrain, and goes east along its first row. Returns the level of the next corner.
 inline fn begin_sketch(model: Model, tile: Tile, first_level: Amount, edit sketch: Sketch) -> Amount
@@ -353,7 +353,7 @@ inline fn climb(model: Model, first: Tile, y: Offset, count: Size, edit sketches
 data Edges { across: [Int], below: [Int], above: [Int] }
   where across.size == tile_side + 1 and below.size == tile_side and above.size == tile_side
 
-type LevelRow = [Amount; tile_side]
+type LevelRow = [Raised; tile_side]
 
 spec fn Edges.pass(self, land: u16, levels: LevelRow, x: Offset) -> Bool {
   opaque

@@ -3,9 +3,13 @@
 
 part proofs/writing
 
+import ../flow/datum as datums
 import ../flow/grid { Grid, Position, Tile, tile_side }
 import ../flow/model { Model, is_small, is_sound }
-import ../flow/stream { Amount, Steps, has_levels, is_acceptable, level_of }
+import ../flow/stream {
+  Amount, Raised, Steps, datum_of, has_levels, is_acceptable, can_be_raised, are_west_levels,
+  level_of,
+}
 import ./container { Batch, all_tiles }
 import ./cover { all_land }
 import ./packing { Packer, stores, write_dry }
@@ -13,7 +17,7 @@ import ./round_trip { are_tiles, band_start, is_packing, is_tile }
 import ./sketch {
   Sketch, cell_rows, is_level, is_sound_at, land_leaves_a_spare_corner, survey_shows_the_tile,
 }
-import ./survey { Unsound, amount, check_still, find_dry_tiles, have_climbed, is_still }
+import ./survey { Unsound, check_still, find_dry_tiles, have_climbed, is_still }
 import ./tiles { window_size }
 
 // How many wet tiles are surveyed together. Their sketches have to fit in the cache.
@@ -24,39 +28,24 @@ pub fn write(model: Model, grid: Grid, steps: Steps) -> List<u8> fails Unsound {
   claim succeeds == is_acceptable(model)
   claim if succeeds { is_packing(result, model, steps) }
 
-  first_levels = first_levels_of(model)
+  west_levels = stream.west_levels_of(model) else fail Unsound {}
+  datum = datums.choose(model, steps, west_levels)
   batches = grid.map_jobs(
-    (first_band, end_band) => write_bands(model, grid, steps, first_levels, first_band, end_band)
+    (first_band, end_band) => write_bands(
+      model, grid, steps, datum, west_levels, first_band, end_band,
+    )
   )
   proof checks_cover_the_grid(model, grid)
   proof batches_have_the_tiles(model, grid, steps, batches, batches.size)
   container.join(:second, grid, steps, batches)
 }
 
-spec fn are_first_levels(model: Model, levels: [Amount]) -> Bool {
-  every band, level in levels { level == level_of(model, 0, band * tile_side) }
-}
+spec fn is_datum(model: Model, steps: Steps, datum: Int) -> Bool {
+  opaque
 
-// Returns the level of each band's first corner, on the west rim.
-fn first_levels_of(model: Model) -> List<Amount> fails Unsound {
-  proved require model.has_right_shape()
-  claim if succeeds {
-    result.size == model.height() / tile_side + 1 and are_first_levels(model, result)
-  }
+  claim if result { datum == datum_of(model, steps) }
 
-  claim if is_acceptable(model) { succeeds }
-
-  var levels: List<Amount> = [0], level: Amount = 0
-  for y, flows in model.eastward {
-    invariant levels.size == y / tile_side + 1 and are_first_levels(model, levels)
-    invariant level == level_of(model, 0, y)
-
-    proof stream.level_to_the_north(model, 0, y)
-    level = amount(level + amount(flows[0]))
-    if y % tile_side == tile_side - 1 { levels.push(level) }
-  }
-
-  levels
+  datum == datum_of(model, steps) and (datum == 0 or can_be_raised(model, datum))
 }
 
 // Whether nothing is wrong with a corner's level, or with the cell to its northeast.
@@ -116,12 +105,14 @@ fn write_bands(
   model: Model,
   grid: Grid,
   steps: Steps,
-  first_levels: [Amount],
+  datum: Raised,
+  west_levels: [Amount],
   first: Size,
   end: Size,
 ) -> Batch fails Unsound {
-  proved require first <= end <= grid.band_count() and first_levels.size == grid.band_count()
-  proved require grid.fits(model) and are_first_levels(model, first_levels)
+  proved require first <= end <= grid.band_count()
+  proved require grid.fits(model) and are_west_levels(model, west_levels)
+  proved require is_datum(model, steps, datum)
   claim if succeeds {
     are_checked(model, first, end) and has_bands(result, model, steps, first, end)
   }
@@ -139,8 +130,9 @@ fn write_bands(
     write_band(
       model,
       grid,
+      datum,
       band * tile_side,
-      first_levels[band],
+      west_levels[band * tile_side],
       edit packer,
       edit sketches,
       edit batch,
@@ -153,6 +145,7 @@ fn write_bands(
 fn write_band(
   model: Model,
   grid: Grid,
+  datum: Raised,
   y: Position,
   first_level: Amount,
   edit packer: Packer,
@@ -163,7 +156,7 @@ fn write_band(
   spec steps = old packer.steps
   spec start = band_start(model, y / tile_side)
   proved require y % tile_side == 0 and is_level(model, 0, y, first_level)
-  proved require ends_at(batch, model, steps, start)
+  proved require ends_at(batch, model, steps, start) and is_datum(model, steps, datum)
   claim packer.steps == steps
   claim if succeeds {
     has_gained(old batch, batch, model, steps, start, grid.tiles_across())
@@ -186,12 +179,13 @@ fn write_band(
         survey.is_land_at(model.terrain[y..north], north - y, x)
       }
 
-      write_dry_tiles(model, packer.steps, first, dry_count, level, edit batch)
+      write_dry_tiles(model, packer.steps, datum, first, dry_count, level, edit batch)
       column += dry_count
     } else {
       most = min(grid.tiles_across() - column, sketches.size)
       count = is_dry[column..].first_items(most).find(true) else most
-      level = write_wet_tiles(model, first, level, edit packer, edit sketches[..count], edit batch)
+      level =
+        write_wet_tiles(model, datum, first, level, edit packer, edit sketches[..count], edit batch)
       column += count
     }
   }
@@ -210,6 +204,7 @@ spec fn is_all_land(model: Model, first: Tile, count: Int) -> Bool {
 inline fn write_dry_tiles(
   model: Model,
   steps: Steps,
+  datum: Raised,
   first: Tile,
   count: Size,
   level: Amount,
@@ -218,6 +213,7 @@ inline fn write_dry_tiles(
   spec east = first.x + count * tile_side
   proved require is_all_land(model, first, count) and is_level(model, first.x, first.y, level)
   proved require first.is_aligned() and ends_at(batch, model, steps, number_of(model, first))
+  proved require is_datum(model, steps, datum)
   claim if succeeds {
     is_checked_between(model, first.y, first.x, east) and is_level(model, east, first.y, level)
   }
@@ -231,10 +227,11 @@ inline fn write_dry_tiles(
   check_still(model, first, count)
   proof still_land_is_checked(model, first, count, level)
   var tile = List<u8>()
-  write_dry(edit tile, level)
+  raised = Raised.of(level + datum) else fail Unsound {}
+  write_dry(edit tile, raised)
   spec start = number_of(model, first)
   prove every number in start..start + count { is_tile(tile, model, steps, number) } by {
-    dry_tile_is_right(model, steps, first, count, number - start, level, tile)
+    dry_tile_is_right(model, steps, first, count, number - start, level, raised, tile)
   }
 
   batch.add(count, tile)
@@ -243,6 +240,7 @@ inline fn write_dry_tiles(
 // Writes a tile for each of the sketches, and returns the level of the corner after the last.
 inline fn write_wet_tiles(
   model: Model,
+  datum: Raised,
   first: Tile,
   first_level: Amount,
   edit packer: Packer,
@@ -255,6 +253,7 @@ inline fn write_wet_tiles(
   proved require first.grid.fits(model) and first.is_aligned() and east - tile_side <= model.width()
   proved require is_level(model, first.x, first.y, first_level)
     and ends_at(batch, model, steps, start)
+  proved require is_datum(model, steps, datum)
   claim if succeeds {
     is_checked_between(model, first.y, first.x, east) and is_level(model, east, first.y, result)
   }
@@ -273,23 +272,46 @@ inline fn write_wet_tiles(
   for at, sketch in sketches {
     invariant packer.steps == steps and has_gained(old batch, batch, model, steps, start, at)
 
-    proof land_leaves_a_spare_corner(sketch, model, first.x + at * tile_side, first.y)
-    if not sketch.has_spare_corner() { fail Unsound {} }  // A watertight model always leaves one.
-    packer.write(edit tile, sketch)
-    prove is_tile(tile, model, steps, start + at) by {
-      survey_shows_the_tile(sketch, model, steps, first.x + at * tile_side, first.y)
-      round_trip.stored_sketch_is_tile(
-        tile,
-        sketch,
-        model,
-        steps,
-        first.x / tile_side + at,
-        first.y / tile_side,
-      )
-    }
-
+    write_wet_tile(
+      proof_only(model),
+      proof_only(Tile { ..first, x: first.x + at * tile_side }),
+      datum,
+      sketch,
+      edit packer,
+      edit tile,
+    )
     batch.add(1, tile)
   }
 
   level
+}
+
+inline fn write_wet_tile(
+  model: ProofOnly<Model>,
+  place: ProofOnly<Tile>,
+  datum: Raised,
+  sketch: Sketch,
+  edit packer: Packer,
+  edit tile: List<u8>,
+) fails Unsound {
+  spec steps = old packer.steps
+  proved require place.grid.fits(model) and place.is_aligned() and is_datum(model, steps, datum)
+  proved require sketch.is_of(model, place.x, place.y, cell_rows(model, place.y))
+  claim if succeeds {
+    0 < tile.size <= window_size and is_tile(tile, model, steps, number_of(model, place))
+  }
+
+  claim packer.steps == steps
+  claim if is_acceptable(model) { succeeds }
+
+  proof land_leaves_a_spare_corner(sketch, model, place.x, place.y)
+  if not sketch.has_spare_corner() { fail Unsound {} }  // A watertight model always leaves one.
+  if datum == 0 {
+    packer.write(edit tile, sketch)
+    proof wet_tile_is_right(model, steps, place, sketch, sketch, tile)
+  } else {
+    raised = sketch.raised(datum) else fail Unsound {}
+    packer.write(edit tile, raised)
+    proof wet_tile_is_right(model, steps, place, sketch, raised, tile)
+  }
 }

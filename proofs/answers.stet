@@ -72,7 +72,8 @@ proof fn level_is_rounded(decoded: Model, river: Model, steps: Steps, x: Int, y:
     0 <= x <= river.width(),
     0 <= y <= river.height()
   decreases x + y
-  claim stream.level_of(decoded, x, y) == stream.rounded_level(river, steps, x, y)
+  claim stream.level_of(decoded, x, y)
+    == stream.rounded_level(river, steps, x, y) - stream.rounded_level(river, steps, 0, 0)
 
   if x > 0 { level_is_rounded(decoded, river, steps, x - 1, y) }
   if x == 0 and y > 0 { level_is_rounded(decoded, river, steps, 0, y - 1) }

@@ -17,7 +17,14 @@ spec fn Packed.decodes_to(self, whole: Model) -> Bool {
 
 // The level that the file gives corner (0, 0).
 spec fn Packed.base(self) -> Int {
-  if @contents is :second(tiles) and tiles.level_at(0, 0) is some(level) { level } else { 0 }
+  match @contents {
+    :first(tiles) => if version_1.level(tiles, Corner { x: 0, y: 0 }) returns level {
+      level
+    } else {
+      0
+    }
+    :second(tiles) => tiles.level_at(0, 0) else 0
+  }
 }
 
 spec fn Packed.is_readable(self) -> Bool {
@@ -33,7 +40,7 @@ proof fn corner_is_decoded(packed: Packed, whole: Model, x: Size, y: Size) {
   spec level = packed.base() + stream.level_of(whole, x, y)
   claim if packed.contents is :first(tiles) {
     every river: Model {
-      if stream.is_rounded(whole, river, tiles.steps) {
+      if tiles.is_rounding(river) and stream.is_rounded(whole, river, tiles.steps) {
         stream.rounded_level(river, tiles.steps, x, y) == level
           and (not whole.has(x, y) or river.ground_at(x, y) == whole.ground_at(x, y))
       }
@@ -48,7 +55,7 @@ proof fn corner_is_decoded(packed: Packed, whole: Model, x: Size, y: Size) {
   // In either format, the decoded flows add up to the levels that they came from.
   if packed.contents is :first(tiles) {
     prove every river: Model {
-      if stream.is_rounded(whole, river, tiles.steps) {
+      if tiles.is_rounding(river) and stream.is_rounded(whole, river, tiles.steps) {
         stream.rounded_level(river, tiles.steps, x, y) == level
       }
     } by {

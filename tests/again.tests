@@ -2,6 +2,7 @@
 
 import random
 import riverflow { Cell, Model, Packed, Preference, Sheet, Steps, Terrain, compress, max_flow }
+import ../format/version_1/writer
 import ./plain
 
 const usual = Steps { water: 100, habitat: 10 }
@@ -99,4 +100,40 @@ test "so does a sheet whose levels and steps are as large as they can be" (seed:
   water = 1 + rng.below(max_flow >> (13 * rng.below(4)))
   steps = Steps { water, habitat: 1 + rng.below(water) }
   expect_sheets_are_kept(plain.model_of(terrain, levels), steps, seed)
+}
+
+// With so few corners and such small steps, it's often a near thing whether one could be a sheet.
+test "a tiny model is kept if it could be a sheet, and is otherwise packed as it always was" (
+  seed: u64,
+) {
+  var rng = random.new(seed)
+  for _ in 0..20 {
+    (width, height, water) = (2 + rng.below(4), 2 + rng.below(2), 2 + rng.below(5))
+    steps = Steps { water, habitat: 1 + rng.below(water) }
+    terrain = List.filled_by(height, _ => List.filled_by(width, _ => {
+      if rng.below(5) == 0 { Terrain.habitat } else { :water }
+    }))
+
+    levels = List.filled_by(height + 1, _ => List.filled_by(width + 1, _ => rng.below(12)))
+    model = plain.model_of(terrain, levels)
+    expected = plain.decoded(model, steps)
+    expect round_trip(model, steps, :quick) == expected
+    if expected == plain.rounded(model, steps) {
+      expect compress(model, steps, :small) == writer.compress(model, steps)
+    }
+  }
+}
+
+test "a model is rounded if no file could have its rim, or could reach its datum" {
+  terrain = List.filled(2, List.filled(2, Terrain.water))
+  ragged = plain.model_of(terrain, [[0, 1, 2], [3, 130, 5], [6, 7, 8]])
+  expect round_trip(ragged, usual, :quick) == plain.rounded(ragged, usual)
+
+  // The nearest datum that suits both of these corners is about 5 times 10^17.
+  var model = eddy([0, 0, 500_000_000, 0])
+  model.terrain[0][2] = :habitat
+  steps = Steps { water: 1_000_000_001, habitat: 1_000_000_000 }
+  expect round_trip(model, steps, :quick) == plain.rounded(model, steps)
+  model = Model { ..eddy([0, 0, 99_000_000, 0]), terrain: model.terrain }
+  expect round_trip(model, steps, :quick) == model
 }

@@ -34,6 +34,65 @@ pub fn touches(model: Model, x: Int, y: Int, terrain: Terrain) -> Bool {
   })
 }
 
+// What a model's file decodes to.
+pub fn decoded(model: Model, steps: Steps) -> Model {
+  if could_be_a_sheet(model, steps) { model } else { rounded(model, steps) }
+}
+
+// Whether it could be a sheet that doesn't start at its file's first corner. If so, it could be all
+// but the southern rows of a file, or the western columns. This leaves out the limit on a level.
+pub fn could_be_a_sheet(model: Model, steps: Steps) -> Bool {
+  levels = levels_of(model)
+  could_extend_south(model.terrain, levels, steps)
+    or could_extend_south(transposed(model.terrain), transposed(levels), steps)
+}
+
+fn transposed<T: Plain>(rows: [List<T>]) -> List<List<T>> {
+  List.filled_by(rows[0].size, x => rows.map(row => row[x]))
+}
+
+fn could_extend_south(terrain: List<List<Terrain>>, levels: Rows, steps: Steps) -> Bool {
+  var in_water = List<Int>(), in_habitat = List<Int>()
+  for y in 1..terrain.size {
+    for x in 1..terrain[0].size {
+      around = terrain[y - 1][x - 1..x + 1] + terrain[y][x - 1..x + 1]
+      if around.has(:land) { continue }
+      if around.has(:habitat) { in_habitat.push(levels[y][x]) } else { in_water.push(levels[y][x]) }
+    }
+  }
+
+  // Try each level that could be a whole number of water steps in the file, and of habitat steps.
+  candidates = in_water.first_items(1) + in_habitat.first_items(1) + levels[0]
+  candidates.any(
+    water => in_water.all(level => (level - water) % steps.water == 0)
+      and candidates.any(
+        habitat => (habitat - water) % steps.water.gcd(steps.habitat) == 0
+          and in_habitat.all(level => (level - habitat) % steps.habitat == 0)
+          and has_row_to_the_south(terrain[0], levels[0], (level, is_habitat) => {
+            if is_habitat {
+              (level - habitat) % steps.habitat == 0
+            } else {
+              (level - water) % steps.water == 0
+            }
+          })
+      )
+  )
+}
+
+// Goes east, and keeps each terrain that the last cell of such a row could have.
+fn has_row_to_the_south(row: [Terrain], levels: [Int], is_whole: fn(Int, Bool) -> Bool) -> Bool {
+  var choices: List<Terrain> = [:land]
+  for x, cell in row {
+    choices = Terrain.all.filter(next => choices.any(last => {
+      around = [last, next, row[max(x - 1, 0)], cell]
+      (next != :land or levels[x] == levels[x + 1])
+        and (around.has(:land) or is_whole(levels[x], around.has(:habitat)))
+    }))
+  }
+
+  not choices.is_empty()
+}
+
 pub fn rounded(model: Model, steps: Steps) -> Model {
   var levels = levels_of(model)
   for y, edit row in levels {

@@ -4,8 +4,13 @@ import riverflow { Cell, Corner, Current, Damaged, Model, OutsideGrid, Packed, S
 import ../format/version_1/writer
 import ./plain
 
-fn in_either_format(model: Model, steps: Steps) -> List<u8> {
-  if each(false, true) { writer.compress(model, steps) } else { compress(model, steps) }
+// Returns version 1's file or today's, and what it should decode to.
+fn in_either_format(model: Model, steps: Steps) -> (List<u8>, Model) {
+  if each(false, true) {
+    (writer.compress(model, steps), plain.rounded(model, steps))
+  } else {
+    (compress(model, steps), plain.decoded(model, steps))
+  }
 }
 
 // Of 1000 units, 333 pass south of an island and 667 north of it.
@@ -38,8 +43,9 @@ test "a place outside the grid is refused" {
 
 test "each cell's current is the plain version's" (seed: u64) {
   (model, steps) = plain.random_river(seed)
-  packed = Packed.open(in_either_format(model, steps))
-  Model { eastward, northward, .. } = plain.rounded(model, steps)
+  (bytes, decoded) = in_either_format(model, steps)
+  packed = Packed.open(bytes)
+  Model { eastward, northward, .. } = decoded
   for y in 0..model.height() {
     for x in 0..model.width() {
       expect packed.current(Cell { x, y }) == Current {
@@ -54,8 +60,9 @@ test "each cell's current is the plain version's" (seed: u64) {
 
 test "a discharge is off by less than a step, and is exact from land to land" (seed: u64) {
   (model, steps) = plain.random_river(seed)
-  packed = Packed.open(in_either_format(model, steps))
-  (exact, rounded) = (plain.levels_of(model), plain.levels_of(plain.rounded(model, steps)))
+  (bytes, decoded) = in_either_format(model, steps)
+  packed = Packed.open(bytes)
+  (exact, rounded) = (plain.levels_of(model), plain.levels_of(decoded))
   var rng = random.new(seed)
   for _ in 0..50 {
     left = Corner { x: rng.below(model.width() + 1), y: rng.below(model.height() + 1) }
@@ -71,7 +78,7 @@ test "a discharge is off by less than a step, and is exact from land to land" (s
 // The checksum stops ordinary damage before it reaches the decoder, so this mends the checksum.
 test "forged tiles are refused, or else still balance" (seed: u64) {
   (model, steps) = plain.random_river(seed)
-  honest = in_either_format(model, steps)
+  (honest, _) = in_either_format(model, steps)
   var rng = random.new(seed)
   for _ in 0..20 {
     var bytes = copy honest[..honest.size - 4]

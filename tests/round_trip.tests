@@ -17,7 +17,7 @@ fn edges(model: Model, x: Int, y: Int) -> [Int; 4] {
 
 test "the decoded model is the plain version's" (seed: u64) {
   (model, steps) = plain.random_river(seed)
-  expect round_trip(model, steps) == plain.rounded(model, steps)
+  expect round_trip(model, steps) == plain.decoded(model, steps)
 }
 
 test "a river that takes several jobs and surveys is the plain version's" {

@@ -66,8 +66,8 @@ test "an eddy's sheet has land on every side" {
       [:land, :water, :water, :land],
       [:land, :land, :land, :land],
     ],
-    eastward: [[0, 0, 0, 0, 0], [0, 0, 100, 0, 0], [0, 0, -100, 0, 0], [0, 0, 0, 0, 0]],
-    northward: [[0, 0, 0, 0], [0, 0, 0, 0], [0, -100, 100, 0], [0, 0, 0, 0], [0, 0, 0, 0]],
+    eastward: [[0, 0, 0, 0, 0], [0, 0, 130, 0, 0], [0, 0, -130, 0, 0], [0, 0, 0, 0, 0]],
+    northward: [[0, 0, 0, 0], [0, 0, 0, 0], [0, -130, 130, 0], [0, 0, 0, 0], [0, 0, 0, 0]],
   }
 }
 

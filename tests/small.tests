@@ -92,8 +92,13 @@ test "a small file that only just fits a limit is decompressed in four times as 
 
 test "a small file is no larger than the quick one or version 1's" (seed: u64) {
   (model, steps) = plain.random_river(seed)
-  expect compress(model, steps, :small).size
-    <= min(compress(model, steps, :quick).size, writer.compress(model, steps).size)
+  size = compress(model, steps, :small).size
+  expect size <= compress(model, steps, :quick).size
+
+  // A sheet that version 1 would have changed may take a little more.
+  if plain.decoded(model, steps) == plain.rounded(model, steps) {
+    expect size <= writer.compress(model, steps).size
+  }
 }
 
 test "a small file gives the quick one's answers" (seed: u64) {

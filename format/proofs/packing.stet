@@ -134,7 +134,7 @@ proof fn tile_reads_back(
 proof fn dry_tile_is_stored(
   sketch: Sketch,
   steps: Steps,
-  level: Amount,
+  level: Raised,
   header_bytes: [u8],
   tile: [u8],
 ) {
@@ -147,7 +147,7 @@ proof fn dry_tile_is_stored(
 }
 
 proof fn fewer_are_waiting(
-  levels: [Amount; tile_side],
+  levels: [Raised; tile_side],
   held: u16,
   before: u16,
   after: u16,

@@ -3,13 +3,15 @@
 part of sketch
 
 pub proof fn survey_shows_the_tile(
+  surveyed: Sketch,
   sketch: Sketch,
   model: Model,
   steps: Steps,
   first_x: Int,
   first_y: Int,
 ) {
-  require sketch.is_of(model, first_x, first_y, cell_rows(model, first_y))
+  require surveyed.is_of(model, first_x, first_y, cell_rows(model, first_y))
+  require sketch.is_raised_from(surveyed, stream.datum_of(model, steps))
   claim sketch.shows(model, steps, first_x, first_y)
 }
 

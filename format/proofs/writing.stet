@@ -96,6 +96,7 @@ proof fn dry_tile_is_right(
   count: Int,
   at: Int,
   level: Amount,
+  raised: Raised,
   tile: [u8],
 ) {
   spec east = first.x + count * tile_side
@@ -103,13 +104,14 @@ proof fn dry_tile_is_right(
 
   require first.is_aligned(), 0 <= at < count, is_all_land(model, first, count)
   require is_still(model, first.x, east, first.y, north), is_level(model, first.x, first.y, level)
-  require every sketch: Sketch { not sketch.is_dry(level) or stores(tile, sketch, steps) }
+  require raised == level + datum_of(model, steps)
+  require every sketch: Sketch { not sketch.is_dry(raised) or stores(tile, sketch, steps) }
 
   claim is_tile(tile, model, steps, number_of(model, first) + at)
 
   dry = Sketch {
     rows: first.rows(),
-    levels: [[level; tile_side]; tile_side],
+    levels: [[raised; tile_side]; tile_side],
     held: all_land.land,
     on_habitat: all_land.habitat,
     cover: all_land,
@@ -129,6 +131,30 @@ proof fn dry_tile_is_right(
     steps,
     first.x / tile_side + at,
     first.y / tile_side,
+  )
+}
+
+proof fn wet_tile_is_right(
+  model: Model,
+  steps: Steps,
+  place: Tile,
+  surveyed: Sketch,
+  sketch: Sketch,
+  tile: [u8],
+) {
+  require place.grid.fits(model), place.is_aligned()
+  require surveyed.is_of(model, place.x, place.y, cell_rows(model, place.y))
+  require sketch.is_raised_from(surveyed, datum_of(model, steps)), stores(tile, sketch, steps)
+  claim is_tile(tile, model, steps, number_of(model, place))
+
+  survey_shows_the_tile(surveyed, sketch, model, steps, place.x, place.y)
+  round_trip.stored_sketch_is_tile(
+    tile,
+    sketch,
+    model,
+    steps,
+    place.x / tile_side,
+    place.y / tile_side,
   )
 }
 

@@ -7,9 +7,10 @@ fn rewritten(model: Model, steps: Steps) -> List<u8> {
   write(model, steps, riverflow.compress(model, steps))
 }
 
-test "any river is written as version 1 wrote it" (seed: u64) {
+test "any river is written as version 1 wrote it, unless that changed a sheet" (seed: u64) {
   (model, steps) = plain.random_river(seed)
-  expect rewritten(model, steps) == writer.compress(model, steps)
+  expect (rewritten(model, steps) == writer.compress(model, steps))
+    == (plain.decoded(model, steps) == plain.rounded(model, steps))
 }
 
 test "dry land that spans several jobs is stored once, as it was in version 1" {

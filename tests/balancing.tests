@@ -173,3 +173,31 @@ test "a surplus and a rim change that are too large for an Int are exact" {
   expect balance(model, max_flow)
     == balanced(still(model.terrain), 400, max_flow, 400 * i128(max_flow))
 }
+
+// A side channel and a main one, around a long island. Each fault is a place and its eastward flow.
+fn two_channels(faults: [(Int, Int, Int)]) -> Model {
+  var model = still(List.filled(3, List.filled(1000, Terrain.water)))
+  model.terrain[1][1..999].fill(:land)
+  model.eastward[0].fill(20)
+  model.eastward[2].fill(1000)
+  for (x, y, flow) in faults { model.eastward[y][x] = flow }
+  model
+}
+
+test "a wrong flow in the main channel is put back, and the side channel is left alone" {
+  error = each(100, 10)
+  expect balance(two_channels([(500, 2, 1000 + error)]), error)
+    == balanced(two_channels([]), 1, error, 0)
+}
+
+test "three wrong flows are each put back" {
+  expect balance(two_channels([(500, 2, 1100), (200, 2, 960), (700, 0, 27)]), 1000)
+    == balanced(two_channels([]), 3, 100, 0)
+}
+
+test "a wrong flow that the tolerance can't put back is shared with the side channel" {
+  Balanced { model, report } = balance(two_channels([(500, 2, 1100)]), 50)
+  expect model.eastward[2][1..1000].all(flow => flow == 1050)
+  expect model.eastward[0][1..1000].all(flow => flow == -30)
+  expect report == Report { flows_changed: 2002, largest_change: 50, rim_change: 0 }
+}

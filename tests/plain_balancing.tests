@@ -2,6 +2,7 @@
 
 import random
 import riverflow { Balanced, Cell, Leak, Model, Steps, Terrain, Tolerance, balance, compress }
+import ./plain
 
 // A flow, and the places that it leads from and to. One of those may be outside the grid.
 type Edge { from: Cell, to: Cell, flow: Int }
@@ -201,4 +202,46 @@ test "balancing keeps every rule, in small units or large ones" (seed: u64) {
     check_balanced(model, tolerance, balanced)
     expect least is some(change) and balanced.report.rim_change == change * unit
   }
+}
+
+fn add_flow(edit model: Model, edge: Edge, amount: Int) {
+  edit flows = if edge.from.y == edge.to.y { model.eastward } else { model.northward }
+  flows[edge.to.y][edge.to.x] += amount
+}
+
+// Whether a cell that's off by `surplus` would be one of those, or could be paired with one.
+fn clashes(off: [(Cell, Int)], cell: Cell, surplus: Int) -> Bool {
+  off.any(((other, amount)) => {
+    other == cell
+      or (amount == -surplus and (other.x - cell.x).abs() + (other.y - cell.y).abs() == 1)
+  })
+}
+
+// A bank divides the grid. West of it there are only lone wrong flows. East of it there may be
+// noise, which mustn't matter to the west.
+test "lone wrong flows are put back, and nothing else in their water changes" (seed: u64) {
+  var rng = random.new(seed)
+  (bank, height, dryness) = (2 + rng.below(20), 1 + rng.below(20), rng.below(5))
+  tolerance = 1 + rng.below(1 << rng.below(50))
+  terrain = List.filled_by(height, _ => List.filled_by(bank + 6, x => {
+    if x == bank or rng.below(10) < dryness { Terrain.land } else { :water }
+  }))
+
+  sound = plain.model_of(terrain, List.filled(height + 1, List.filled(terrain[0].size + 1, 0)))
+  var given = copy sound, off = List<(Cell, Int)>()
+  (rarity, has_noise) = (1 + rng.below(30), rng.below(2) == 0)
+  for edge in wet_edges(sound) {
+    error = (1 + rng.below(tolerance)) * (2 * rng.below(2) - 1)
+    if edge.to.x > bank {
+      if has_noise { add_flow(edit given, edge, error) }
+    } else if rng.below(rarity) == 0
+        and not edge.touches(sound, none)
+        and not (clashes(off, edge.from, -error) or clashes(off, edge.to, error)) {
+      add_flow(edit given, edge, error)
+      off.extend([(edge.from, -error), (edge.to, error)])
+    }
+  }
+
+  changed = edges_of(balance(given, tolerance).model).filter(edge => edge.flow != 0)
+  expect changed.all(edge => edge.to.x > bank)
 }

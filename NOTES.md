@@ -21,6 +21,7 @@ Every rule in these notes holds for both quick files and small ones.
 13. A sheet agrees with the whole decoded model on every cell that they share. It's a decoded model too, so rules 1 and 2 hold for it, overhang included.
 14. No sheet, however far out or however large, crashes a program that gives a limit, and no model that's returned is over that limit.
 15. Compressing a decoded model or sheet again, with its file's steps, changes no flow.
+16. `balance` puts lone wrong flows back where they are, and changes nothing else in that body of water. That's for a body with no flow across its banks, in which each cell that's off shares an edge with exactly one that's off by the opposite amount, and that amount is within the tolerance.
 
 ## Other rules
 - Water may cross the grid's rim anywhere, and a file keeps each flow across it exactly.

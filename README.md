@@ -113,6 +113,11 @@ fn main() {
 
 The balanced model has the same terrain, and each flow across an edge of a land cell is 0. A body of water with no fault in it or on its banks is unchanged. The rim change, which is the sum of the sizes of the changes to flows across the rim, is the least that the tolerance allows. The report's other two numbers needn't be the least.
 
+### Which flows change
+Lone wrong flows are put back where they are. That is, take a body of water with no flow across its banks. Suppose that each cell in it that's off shares an edge with exactly one that's off by the opposite amount, and that amount is within the tolerance. Then only the flow between each such pair changes.
+
+In any other body, the flows can't always show which of them is wrong, and the changes may go anywhere. So **balancing can weaken or reverse a narrow side channel,** even one that had no fault, and a file then keeps that split exactly. Check any such channel that matters, if its flows aren't much larger than the tolerance.
+
 ### Choosing a tolerance
 Start with 1. That's always enough if the solver's own flows balance exactly and keep off the land, and each was rounded up or down. If the solver stops short of that, add how far one of its flows may be from a balanced answer, in your units, rounded up.
 
@@ -245,7 +250,7 @@ Nothing above rules out running out of memory, which ends the program. A huge sh
 ## What's only tested
 The tests use random and forged rivers, a plain version in tests/plain.tests, and grids of up to 16 million cells. test/forged.stet changes each bit of three files in turn. slow/wide.stet, which is run by hand, times rows of 64 million cells.
 - `balance`'s search comes to an end, and passes its checks. tests/plain_balancing.tests compares it with a slow search on random models.
-- `balance` leaves a body of water with no fault unchanged, and gives the same answer each time. That a tolerance of 1 covers rounding is only tried on made-up rivers.
+- `balance` leaves a body of water with no fault unchanged, puts lone wrong flows back, and gives the same answer each time. That a tolerance of 1 covers rounding is only tried on made-up rivers.
 - Files that earlier versions wrote still open, and give the same answers. The proofs only tie the reader to today's writer, so three such files are kept in tests/.
 - A small file is no larger than what version 1 wrote, apart from a sheet that version 1 would have changed. It's compared with a copy of that writer, in format/version_1/writer.tests, and with the sizes that version 1 itself gave for five large rivers.
 - In a forged file in version 1, such as a small file that was tampered with, `open` misses no leak, and a query or a sheet gives the same answer as decompressing does.

@@ -88,6 +88,7 @@ pub fn mend(river: Model, tolerance: Tolerance) -> Balanced fails Leak {
   }
 
   var search = Network.new(river, tolerance)
+  search.put_back_lone_flows()
   search.settle()
   evidence = search.find_cut(river)
   for load in Load.all {

@@ -77,6 +77,55 @@ pub fn Network.new(river: Model, tolerance: Tolerance) -> Network {
   network
 }
 
+// A lone wrong flow leaves the cells on each side of it off by opposite amounts. In each body of
+// water that has no other kind of fault, this puts those flows back, and leaves nothing to search
+// for.
+pub fn Network.put_back_lone_flows(edit self) {
+  // Which walk reached each cell, as the position that it started from.
+  var walks = List.filled(@nodes.size, Size(0))
+  for number in 0..@wet.size {
+    start = @wet[number]
+    if walks[start] != 0 or @lone_side(start) is none { continue }
+    for at in @body_of_lone_faults(start, edit walks) else [] {
+      if @lone_side(at) is some(side) { @set_gain(at, side, -@node(at).given_surplus) }
+    }
+  }
+}
+
+// Returns the cells of a body of water, or none as soon as it finds another kind of fault there.
+fn Network.body_of_lone_faults(self, start: Size, edit walks: [Size]) -> List<Size>? {
+  var body: List<Size> = [start], done = 0
+  walks[start] = start
+  while body.get(done) is some(at) {
+    done += 1
+    if @node(at).given_surplus != 0 and @lone_side(at) is none { return none }
+    for side in Side.all {
+      next = @beside(at, side)
+      if @place(next) is not :wet or walks[next] == start { continue }
+      if walks[next] != 0 { return none }  // That walk gave up on this body.
+      walks[next] = start
+      body.push(next)
+    }
+  }
+
+  body
+}
+
+// The side that a cell shares with its only neighbor that's off by the opposite amount, if the
+// tolerance covers that.
+inline fn Network.lone_side(self, at: Size) -> Side? {
+  surplus = @node(at).given_surplus
+  if surplus == 0 or surplus.abs() > @tolerance { return none }
+  var found: Side? = none
+  for side in Side.all {
+    if @node(@beside(at, side)).given_surplus != -surplus { continue }
+    if found is not none { return none }
+    found = side
+  }
+
+  found
+}
+
 // With room to spare, loads merge as they travel, and make changes far larger than the noise. So
 // the limit on a change starts at 1, and is only raised after this many rounds.
 const rounds_per_limit = 4

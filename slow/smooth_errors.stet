@@ -1,0 +1,31 @@
+// Draws smooth errors, and checks that none makes a lake or a winding river slow to balance. That
+// takes a few minutes, so run it by hand: `stet build slow/smooth_errors.stet`, and then
+// tmp/smooth_errors.
+
+import math { tau }
+import random
+import riverflow { Tolerance }
+import ../examples/meander { Meander }
+import ../examples/smooth { Error, Trial, lake }
+
+fn main() {
+  river = Meander { width: 8000, height: 2000, breadth: 550, discharge: 5_500_003, roughness: 300 }
+  try_errors(Trial.new("a winding river", river.model()), 1)
+  creek = Meander { width: 100_000, height: 100, breadth: 40, discharge: 400_021 }
+  try_errors(Trial.new("a creek", creek.model()), 2)
+  try_errors(Trial.new("a lake", lake(8000, 2000)), 3)
+}
+
+// Most of these errors cross the rim, so they can't be balanced without a change there.
+fn try_errors(trial: Trial, seed: u64) {
+  var rng = random.new(seed)
+  for most in [3, 10, 30, 100, 1000, 1_000_000] {
+    error = Error {
+      size: 1 + rng.below(most),
+      repeats: 0.25 * F64(2).pow(6.0 * rng.float()),
+      shift: tau * rng.float(),
+    }
+
+    _ = trial.run(error, Tolerance(error.size + 1))
+  }
+}

@@ -5,7 +5,8 @@ import ../flow/model { Cell, Current, Model, Refusal, is_in_range }
 import ./cut
 import ./edges { Tolerance, has_small_flows, is_wet }
 import ./leak { Leak }
-import ./network { Load, Network }
+import ./network { Network }
+import ./pushing { Load }
 import ./report { Report }
 
 pub data Balanced { model: Model, report: Report }
@@ -88,7 +89,6 @@ pub fn mend(river: Model, tolerance: Tolerance) -> Balanced fails Leak {
   }
 
   var search = Network.new(river, tolerance)
-  search.put_back_lone_flows()
   search.settle()
   evidence = search.find_cut(river)
   for load in Load.all {
@@ -102,7 +102,7 @@ pub fn mend(river: Model, tolerance: Tolerance) -> Balanced fails Leak {
     fail found
   }
 
-  mended = search.apply_to(river)
+  mended = search.cells.apply_to(river)
   changes = report.compare(mended, river)
   if not holds_water(mended) or changes.largest_change > tolerance { search_is_wrong() }
   if not evidence.shows_least(mended, river, tolerance) { search_is_wrong() }

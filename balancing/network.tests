@@ -1,3 +1,5 @@
+import ../flow/model { max_flow }
+
 // One row of water between two banks.
 fn ditch(flows: List<Int>) -> Model {
   width = flows.size - 1
@@ -12,17 +14,17 @@ test "a surplus cancels a shortfall that's far away" {
   river = ditch([7, 4, 4, 4, 4, 7])
   var network = Network.new(river, each(3, max_flow))
   network.settle()
-  expect network.apply_to(river) == ditch([7, 7, 7, 7, 7, 7])
+  expect network.cells.apply_to(river) == ditch([7, 7, 7, 7, 7, 7])
 }
 
 test "only what the tolerance keeps apart crosses the rim" {
   river = ditch([7, 4, 4, 7])
   var network = Network.new(river, 2)
   network.settle()
-  expect network.apply_to(river) == ditch([7, 6, 6, 7])
+  expect network.cells.apply_to(river) == ditch([7, 6, 6, 7])
   expect network.drain(:surplus) is none
   expect network.drain(:shortfall) is none
-  expect network.apply_to(river) == ditch([6, 6, 6, 6])
+  expect network.cells.apply_to(river) == ditch([6, 6, 6, 6])
 }
 
 test "a load that can't reach the rim is left in a cell with no way out" {

@@ -39,8 +39,7 @@ pub fn Cells.of(river: Model, limit: Tolerance) -> (Cells, List<Size>) {
   for y, row in river.terrain {
     for x, terrain in row {
       at = cells.position(x, y)
-      edit place = cells.places.get(at) else past_the_border()
-      place = if terrain is :land { :land } else { :wet }
+      cells.set_place(at, if terrain is :land { :land } else { :wet })
       if terrain is :land { continue }
       cells.node(at).surplus = edges.own_surplus(river, x, y)
       wet.push(at)
@@ -52,13 +51,17 @@ pub fn Cells.of(river: Model, limit: Tolerance) -> (Cells, List<Size>) {
 
 // A cell's links are numbered as its sides are.
 pub Cells is Graph {
+  inline fn size(self) -> Size { @nodes.size }
+
+  inline fn spot(self, at: Size) -> Cell { Cell { x: at % @stride - 1, y: at / @stride - 1 } }
+
   inline fn place(self, at: Size) -> Place { @places.get(at) else past_the_border() }
 
   inline fn link_count(self, _at: Size) -> Size { Side.all.size }
 
   inline fn link(self, at: Size, number: Size) -> Link {
     side = side_of(number)
-    Link { to: @beside(at, side), gain: @gain(at, side), capacity: @limit }
+    Link { to: @beside(at, side), side, width: 1, gain: @gain(at, side), capacity: @limit }
   }
 
   inline fn surplus(self, at: Size) -> Water { @node(at).surplus }
@@ -81,6 +84,11 @@ pub Cells is Graph {
     @node(at).surplus = water(@node(at).surplus - amount)
     @node(to).surplus = water(@node(to).surplus + amount)
   }
+}
+
+pub inline fn Cells.set_place(edit self, at: Size, place: Place) {
+  edit known = @places.get(at) else past_the_border()
+  known = place
 }
 
 inline fn side_of(number: Size) -> Side { Side.all.get(number) else panic("a cell has four sides") }
@@ -114,14 +122,8 @@ pub fn Cells.apply_to(self, river: Model) -> Model {
   Model { terrain: river.terrain, eastward, northward }
 }
 
-pub fn Cells.position_count(self) -> Size { @nodes.size }
-
 pub inline fn Cells.position(self, x: Int, y: Int) -> Size {
   Size.of((i128(y) + 1) * @stride + x + 1) else past_the_border()
-}
-
-pub inline fn Cells.cell_at(self, at: Size) -> Cell {
-  Cell { x: at % @stride - 1, y: at / @stride - 1 }
 }
 
 pub inline fn Cells.beside(self, at: Size, side: Side) -> Size {

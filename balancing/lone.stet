@@ -3,17 +3,20 @@
 import ./cells { Cells, past_the_border }
 import ./edges { Side }
 
-// It only changes a body of water that has no other kind of fault, and so leaves nothing to search
-// for there.
-pub fn put_back(edit cells: Cells, wet: [Size]) {
+// It only changes a body of water that has no other kind of fault. That's then finished, and counts
+// as land.
+pub fn put_back(edit cells: Cells, edit wet: List<Size>) {
   // Which walk reached each cell, as the position that it started from.
-  var walks = List.filled(cells.position_count(), Size(0))
+  var walks = List.filled(cells.size(), Size(0))
   for start in wet {
     if lone_side(cells, start) is none or walks.get(start) != 0 { continue }
     for at in body_of_lone_faults(cells, start, edit walks) else [] {
       if lone_side(cells, at) is some(side) { cells.send(at, Int(side), cells.surplus(at)) }
+      cells.set_place(at, :land)
     }
   }
+
+  wet.retain(at => cells.place(at) is :wet)
 }
 
 // Returns the cells of a body of water, or none as soon as it finds another kind of fault there.

@@ -79,7 +79,9 @@ pub fn validate_flows(river: Model, tolerance: Tolerance) fails Refusal {
   }
 }
 
-pub fn mend(river: Model, tolerance: Tolerance) -> Balanced fails Leak {
+// Tests lower `many`, so that a small grid is searched as a large one is.
+pub fn mend(river: Model, tolerance: Tolerance, many: Size = network.many_cells) -> Balanced
+    fails Leak {
   proved require has_small_flows(river)
   claim if succeeds { is_balancing(result.model, river, tolerance) }
   claim if succeeds { report.describes(result.report, result.model, river) }
@@ -88,9 +90,8 @@ pub fn mend(river: Model, tolerance: Tolerance) -> Balanced fails Leak {
     leak.describes(found, river) and leak.exceeds(found, tolerance)
   }
 
-  var search = Network.new(river, tolerance)
+  var search = Network.begin(river, tolerance, many)
   search.settle()
-  evidence = search.find_cut(river)
   for load in Load.all {
     stuck = search.drain(load) else continue
     if not is_wet(river, stuck.x, stuck.y) { search_is_wrong() }
@@ -102,6 +103,7 @@ pub fn mend(river: Model, tolerance: Tolerance) -> Balanced fails Leak {
     fail found
   }
 
+  evidence = search.lessen_rim_change(river)
   mended = search.cells.apply_to(river)
   changes = report.compare(mended, river)
   if not holds_water(mended) or changes.largest_change > tolerance { search_is_wrong() }

@@ -3,25 +3,109 @@
 
 import ../flow/model { Cell, Model }
 import ./cells { Cells }
+import ./coarse
 import ./cut { Cut }
 import ./edges { Side, Tolerance, has_small_flows }
 import ./lone
-import ./pushing { Graph, Load, unreached }
+import ./patches
+import ./rim
+import ./pushing { Goal, Graph, Load, unreached }
 
 // Between calls, the limit on the cells is the tolerance.
-pub type Network { tolerance: Tolerance, pub readonly cells: Cells, wet: List<Size> }
+pub type Network {
+  tolerance: Tolerance,
+  pub readonly cells: Cells,
+  wet: List<Size>,
+  rim_edges: List<rim.Edge>,
+  first_limit: Tolerance = 1,
+}
 
 // It starts with any lone wrong flows put back.
 pub fn Network.new(river: Model, tolerance: Tolerance) -> Network {
   proved require has_small_flows(river)
 
   var (grid, wet) = Cells.of(river, tolerance)
-  lone.put_back(edit grid, wet)
-  Network { tolerance, cells: grid, wet }
+  lone.put_back(edit grid, edit wet)
+  Network {
+    tolerance,
+    rim_edges: rim.edges_of(grid, river.width(), river.height()),
+    cells: grid,
+    wet,
+  }
+}
+
+// With fewer cells than this, the search is quick without an estimate, and changes fewer flows.
+pub const many_cells = 30_000
+
+// Returns a search that has got rid of most of the loads, unless the grid has under `many` cells.
+// It may have changed the rim more than it had to.
+pub fn Network.begin(river: Model, tolerance: Tolerance, many: Size) -> Network {
+  proved require has_small_flows(river)
+
+  if i128(river.width()) * river.height() < many { return Network.new(river, tolerance) }
+  if Network.new(river, tolerance).without_noise() is some(done) { return done }
+  var search = Network.new(river, tolerance)
+  search.estimate()
+  search
+}
+
+// Rounding noise is often gone in a few rounds, with changes of 1. This gives up as soon as a round
+// gets rid of less than two thirds of what it was to move.
+fn Network.without_noise(take self) -> Network? {
+  var search = self, load = Load.surplus, totals = search.totals()
+  search.cells.limit = min(search.tolerance, 1)
+  while totals != (0, 0) {
+    (goal, before) = next_job(totals)
+    if goal is :rim {
+      load = if totals.0 > 0 { :surplus } else { :shortfall }
+    }
+
+    _ = search.cells.advance(search.wet, load, goal)
+    totals = search.totals()
+    if next_job(totals).0 == goal and next_job(totals).1 > before / 3 { return none }
+    load = load.opposite()
+  }
+
+  search.cells.limit = search.tolerance
+  search
+}
+
+// Where loads should go next, and how much could go there.
+fn next_job(totals: (i128, i128)) -> (Goal, i128) {
+  (surplus, shortfall) = totals
+  if min(surplus, shortfall) > 0 {
+    (:cells, min(surplus, shortfall))
+  } else {
+    (:rim, max(surplus, shortfall))
+  }
+}
+
+// All the surplus that's left, and all the shortfall.
+fn Network.totals(self) -> (i128, i128) {
+  var surplus: i128 = 0, shortfall: i128 = 0
+  for at in @wet {
+    surplus += max(@cells.held(at, :surplus), 0)
+    shortfall += max(@cells.held(at, :shortfall), 0)
+  }
+
+  (surplus, shortfall)
+}
+
+// The estimate leaves loads that cancel nearby. Working in small squares first keeps them from
+// being canceled against other such loads, which would leave the rest to travel far.
+const square_sides = [64, 512]
+
+// It needs a new network.
+fn Network.estimate(edit self) {
+  (surplus, shortfall) = @totals()
+  if max(surplus, shortfall) > coarse.most_load { return }
+  coarse.estimate(edit @cells, @wet)
+  for side in square_sides { patches.settle_within(edit @cells, @wet, side) }
+  @first_limit = replace(edit @cells.limit, @tolerance)
 }
 
 // With room to spare, loads merge as they travel, and make changes far larger than the noise. So
-// the limit on a change starts at 1, and is only raised after this many rounds.
+// the limit on a change starts low, and is only raised after this many rounds.
 const rounds_per_limit = 4
 
 // The turns stop in the end, as the method's bound on its work is for one direction.
@@ -29,7 +113,7 @@ const alternating_rounds = 64
 
 // Cancels all the surplus against shortfall that it can without changing a flow across the rim.
 pub fn Network.settle(edit self) {
-  var limit: Tolerance = 1
+  var limit = @first_limit
   while limit < @tolerance and @can_settle_more() {
     @cells.limit = limit
     _ = @cells.alternate(@wet, rounds_per_limit)
@@ -52,10 +136,17 @@ fn Network.median_load(self) -> Int {
   if loads.is_empty() { 0 } else { loads[loads.size / 2] }
 }
 
-// Just after `settle`, the cells that are short are those from which water could still reach a
-// shortfall.
-pub fn Network.find_cut(edit self, river: Model) -> Cut {
-  _ = @cells.measure(@wet, :surplus, :cells, :everywhere)
+// Once every cell balances, this takes back all the change to the rim that it can. The cells that
+// are short are then those from which water could still reach an edge where more is brought in.
+pub fn Network.lessen_rim_change(edit self, river: Model) -> Cut {
+  _ = @cells.measure(@wet, :surplus, :rim_gains, :everywhere)
+  if @rim_edges.any(edge => edge.is_wasteful(@cells)) {
+    rim.undo_changes(edit @cells, @rim_edges)
+    @settle()
+    for load in Load.all { _ = @drain(load) }
+    _ = @cells.measure(@wet, :surplus, :rim_gains, :everywhere)
+  }
+
   Cut {
     is_short: List.filled_by(river.height(), y => {
       List.filled_by(river.width(), x => @cells.distance(@cells.position(x, y)) < unreached)
@@ -69,7 +160,7 @@ pub fn Network.drain(edit self, load: Load) -> Cell? {
   loop {
     at = try @wet.max_by(each => @cells.held(each, load))
     if @cells.held(at, load) <= 0 { return none }
-    if not @cells.advance(@wet, load, :rim) { return @cells.cell_at(at) }
+    if not @cells.advance(@wet, load, :rim) { return @cells.spot(at) }
   }
 }
 

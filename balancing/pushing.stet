@@ -4,6 +4,9 @@
 // take its load, and passes that load to a neighbor that's nearer. The library's `graph` won't do,
 // since its capacities have only 32 bits.
 
+import ../flow/model { Cell }
+import ./edges { Side }
+
 // What's being moved. To move a shortfall one way is to move water the other.
 pub type Load = surplus | shortfall
 
@@ -23,14 +26,22 @@ pub inline fn water(amount: Int) -> Water { Water.of(amount) else too_much() }
 
 pub fn too_much() -> never { panic("the search never gathers 2^61 of water in one place") }
 
-// A load goes either to the nodes that have the opposite one, or out across the rim.
-pub type Goal = cells | rim
+// A part's fair share of an amount, to the nearest whole number.
+pub inline fn share_of(amount: Water, part: Int, whole: Int) -> Water {
+  if amount == 0 or part == whole { return amount }
+  water(amount.mul_div(part, whole, :half_even) else too_much())
+}
+
+// A load goes to the nodes that have the opposite one, or out across the rim, or to where the rim
+// has been changed to bring more of it in.
+pub type Goal = cells | rim | rim_gains
 
 pub type Place = land | wet | outside
 
 // `gain` is how much has been added to the flow in from `to`. It may go up to `capacity` either
 // way.
-pub data Link { to: Size, gain: Water, capacity: Water }
+// `width` is how many of the cells' edges it stands for.
+pub data Link { to: Size, side: Side, width: Size, gain: Water, capacity: Water }
 
 // How much more of a load may leave by the link.
 pub inline fn Link.room(self, load: Load) -> Int { @capacity + load.signed(@gain) }
@@ -41,7 +52,9 @@ pub const barred = 1 << 56
 
 // Each method below is given the wet nodes to work in. All others have to be barred.
 pub trait Graph {
+  size(self) -> Size
   place(self, at: Size) -> Place
+  spot(self, at: Size) -> Cell
   link_count(self, at: Size) -> Size
   link(self, at: Size, number: Size) -> Link
   surplus(self, at: Size) -> Water
@@ -125,7 +138,8 @@ inline fn Graph.is_last_stop(self, at: Size, load: Load, goal: Goal) -> Bool {
   if goal is :cells { return @held(at, load) < 0 }
   for number in 0..@link_count(at) {
     link = @link(at, number)
-    if @place(link.to) is :outside and link.room(load) > 0 { return true }
+    room = if goal is :rim { link.room(load) } else { load.signed(link.gain) }
+    if @place(link.to) is :outside and room > 0 { return true }
   }
 
   false

@@ -2,6 +2,7 @@
 
 import random
 import riverflow { Balanced, Cell, Leak, Model, Steps, Terrain, Tolerance, balance, compress }
+import ../balancing/mending
 import ./plain
 
 // A flow, and the places that it leads from and to. One of those may be outside the grid.
@@ -204,6 +205,59 @@ test "balancing keeps every rule, in small units or large ones" (seed: u64) {
   }
 }
 
+// Only a large grid gets an estimate from coarser graphs, unless it's asked for like this.
+fn as_if_large(model: Model, tolerance: Tolerance) -> Balanced {
+  mending.mend(model, tolerance, many: 0)
+}
+
+test "so does the search for large grids" (seed: u64) {
+  (model, tolerance) = noisy_pool(seed)
+  least = least_rim_change(model, tolerance)
+  balanced = as_if_large(model, tolerance) catch Leak(leak) {
+    expect least is none
+    check_leak(model, tolerance, leak)
+    return
+  }
+
+  check_balanced(model, tolerance, balanced)
+  expect least == balanced.report.rim_change
+}
+
+// Returns water with rocks and a bank in it, and an error that's smooth, noisy or both. The
+// tolerance is often near the least that would do.
+fn wavy_pool(seed: u64) -> (Model, Tolerance) {
+  var rng = random.new(seed)
+  (width, height, bank) = (1 + rng.below(40), 1 + rng.below(30), rng.below(60))
+  dryness = [0, 2, 30][rng.below(3)]
+  terrain = List.filled_by(height, y => List.filled_by(width, _ => {
+    if y == bank or rng.below(100) < dryness { Terrain.land } else { :water }
+  }))
+
+  var model = plain.model_of(terrain, List.filled(height + 1, List.filled(width + 1, 0)))
+  (size, noise) = (rng.below(1 << [2, 7, 40, 49][rng.below(4)]), rng.below(3))
+  (across, up, shift) = (rng.float() / 3.0, rng.float() / 3.0, 6.0 * rng.float())
+  for edge in wet_edges(model) {
+    wave = F64(size) * (shift + across * F64(edge.to.x) + up * F64(edge.from.y)).sin()
+    add_flow(
+      edit model,
+      edge,
+      (wave.to_int() else panic("a wave is finite")) + rng.below(noise + 1),
+    )
+  }
+
+  (model, (size + noise) * [6, 9, 10, 10, 12, 100][rng.below(6)] / 10)
+}
+
+test "an estimate doesn't change the least rim change, or whether there's a leak" (seed: u64) {
+  (model, tolerance) = wavy_pool(seed)
+  usual = balance(model, tolerance) catch Leak(_) {
+    expect as_if_large(model, tolerance) fails Leak { .. }
+    return
+  }
+
+  expect as_if_large(model, tolerance).report.rim_change == usual.report.rim_change
+}
+
 fn add_flow(edit model: Model, edge: Edge, amount: Int) {
   edit flows = if edge.from.y == edge.to.y { model.eastward } else { model.northward }
   flows[edge.to.y][edge.to.x] += amount
@@ -242,6 +296,7 @@ test "lone wrong flows are put back, and nothing else in their water changes" (s
     }
   }
 
-  changed = edges_of(balance(given, tolerance).model).filter(edge => edge.flow != 0)
-  expect changed.all(edge => edge.to.x > bank)
+  for balanced in [balance(given, tolerance), as_if_large(given, tolerance)] {
+    expect edges_of(balanced.model).all(edge => edge.flow == 0 or edge.to.x > bank)
+  }
 }

@@ -8,8 +8,10 @@
 
 import ../flow/model { Cell }
 import ./cells { Cells }
-import ./patches { Patches, no_such_node, settle }
-import ./pushing { Graph, Link, Load, Place, Water, barred, share_of, too_much, water }
+import ./patches { Patches, settle }
+import ./pushing {
+  Graph, Link, Load, Place, Trap, Water, barred, no_such_node, share_of, too_much, water,
+}
 
 // With no more load than this in all, a coarse graph's sums are far from overflowing.
 pub const most_load = 1_000_000_000_000_000
@@ -74,10 +76,13 @@ inline fn Coarse.find(self, at: Size, to: Size) -> Size? {
 fn Coarse.wet(self) -> List<Size> { List.filled_by(max(@nodes.size - 1, 0), at => at + 1) }
 
 // The cells' limit is lowered to about what the estimate needs.
-pub fn estimate(edit cells: Cells, wet: [Size]) {
+pub fn estimate(edit cells: Cells, wet: [Size]) fails Trap {
   parts = Patches.of(cells, wet, patch_side)
   var coarse = Coarse.of(cells, parts)
-  coarse.balance(min(cells.limit, most_load) * one)
+  coarse.balance(min(cells.limit, most_load) * one) catch trap {
+    cells.check_for_trap(coarse.share_out_trap(edit cells, parts, trap))
+    return
+  }
 
   // A quarter more leaves room to go around a rock.
   rate = coarse.highest_rate(coarse.wet())
@@ -143,15 +148,22 @@ fn Coarse.share_out<G: Graph>(edit self, edit finer: G, parts: Patches, fill: fn
   }
 }
 
+// A trap's links are full, so the finer links are too, and there's no need to balance the patches.
+fn Coarse.share_out_trap<G: Graph>(edit self, edit finer: G, parts: Patches, trap: Trap) -> Trap {
+  @share_out(edit finer, parts, (edit _, _) => {})
+  members = parts.members.get(trap.at) else no_such_node()
+  Trap { ..trap, at: members.first() else no_such_node() }
+}
+
 // Gets rid of all the loads that it readily can, with no link over the `top` rate.
-fn Coarse.balance(edit self, top: Rate) {
+fn Coarse.balance(edit self, top: Rate) fails Trap {
   wet = @wet()
   if wet.size > few_nodes and @nodes.any(node => node.spot != Cell { x: 0, y: 0 }) {
     parts = Patches.of(self, wet, patch_side)
     var coarser = Coarse.of(self, parts)
 
     // allow(may-not-terminate): each level divides the spots by 8, and they start under 2^32.
-    coarser.balance(top)
+    coarser.balance(top) catch trap { fail coarser.share_out_trap(edit self, parts, trap) }
     coarser.share_out(edit self, parts, (edit finer, members) => {
       finer.set_capacities(members, link => capacity_of(link, top))
       parts.level(edit finer, members)
@@ -166,6 +178,8 @@ fn Coarse.balance(edit self, top: Rate) {
     @set_capacities(wet, link => link.gain.abs())
     @settle_gently(wet, Climb { first_rise, top, last_rise: one / 8 }, may_drain)
   }
+
+  @check_for_traps(wet)
 }
 
 // How the links' capacities are raised. The rises grow at first, and shrink again near the top.

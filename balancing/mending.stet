@@ -6,7 +6,7 @@ import ./cut
 import ./edges { Tolerance, has_small_flows, is_wet }
 import ./leak { Leak }
 import ./network { Network }
-import ./pushing { Load }
+import ./pushing { Graph, Trap }
 import ./report { Report }
 
 pub data Balanced { model: Model, report: Report }
@@ -90,10 +90,9 @@ pub fn mend(river: Model, tolerance: Tolerance, many: Size = network.many_cells)
     leak.describes(found, river) and leak.exceeds(found, tolerance)
   }
 
-  var search = Network.begin(river, tolerance, many)
-  search.settle()
-  for load in Load.all {
-    stuck = search.drain(load) else continue
+  var search = Network.new(river, tolerance)
+  search.clear(many) catch Trap(trap) {
+    (stuck, load) = (search.cells.spot(trap.at), trap.load)
     if not is_wet(river, stuck.x, stuck.y) { search_is_wrong() }
 
     // Every edge out of this patch is used to the full, and still some of the load is left in it.

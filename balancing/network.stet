@@ -9,7 +9,7 @@ import ./edges { Side, Tolerance, has_small_flows }
 import ./lone
 import ./patches
 import ./rim
-import ./pushing { Goal, Graph, Load, unreached }
+import ./pushing { Goal, Graph, Load, Trap, barred, unreached }
 
 // Between calls, the limit on the cells is the tolerance.
 pub type Network {
@@ -34,40 +34,49 @@ pub fn Network.new(river: Model, tolerance: Tolerance) -> Network {
   }
 }
 
-// With fewer cells than this, the search is quick without an estimate, and changes fewer flows.
-pub const many_cells = 30_000
+// With fewer wet cells than this, the search is quick without an estimate, and changes fewer flows.
+pub const many_cells = 20_000
 
-// Returns a search that has got rid of most of the loads, unless the grid has under `many` cells.
-// It may have changed the rim more than it had to.
-pub fn Network.begin(river: Model, tolerance: Tolerance, many: Size) -> Network {
-  proved require has_small_flows(river)
+// Balances every cell, or fails at a load that can't get out. With `many` wet cells or more, it may
+// change the rim more than it has to.
+pub fn Network.clear(edit self, many: Size) fails Trap {
+  if @wet.size >= many {
+    if @clear_noise() { return }
+    @cells.check_for_traps(@wet)
+    @start_again()
+    @estimate()
+  }
 
-  if i128(river.width()) * river.height() < many { return Network.new(river, tolerance) }
-  if Network.new(river, tolerance).without_noise() is some(done) { return done }
-  var search = Network.new(river, tolerance)
-  search.estimate()
-  search
+  @settle()
+  for load in Load.all { @drain(load) }
 }
 
 // Rounding noise is often gone in a few rounds, with changes of 1. This gives up as soon as a round
 // gets rid of less than two thirds of what it was to move.
-fn Network.without_noise(take self) -> Network? {
-  var search = self, load = Load.surplus, totals = search.totals()
-  search.cells.limit = min(search.tolerance, 1)
+fn Network.clear_noise(edit self) -> Bool {
+  var load = Load.surplus, totals = @totals()
+  @cells.limit = min(@tolerance, 1)
   while totals != (0, 0) {
     (goal, before) = next_job(totals)
     if goal is :rim {
       load = if totals.0 > 0 { :surplus } else { :shortfall }
     }
 
-    _ = search.cells.advance(search.wet, load, goal)
-    totals = search.totals()
-    if next_job(totals).0 == goal and next_job(totals).1 > before / 3 { return none }
+    _ = @cells.advance(@wet, load, goal)
+    totals = @totals()
+    if next_job(totals).0 == goal and next_job(totals).1 > before / 3 { break }
     load = load.opposite()
   }
 
-  search.cells.limit = search.tolerance
-  search
+  @cells.limit = @tolerance
+  totals == (0, 0)
+}
+
+fn Network.start_again(edit self) {
+  for at in @wet {
+    @cells.set_distance(at, barred)
+    for side in Side.all { @cells.undo_change(at, side) }
+  }
 }
 
 // Where loads should go next, and how much could go there.
@@ -95,13 +104,17 @@ fn Network.totals(self) -> (i128, i128) {
 // being canceled against other such loads, which would leave the rest to travel far.
 const square_sides = [64, 512]
 
-// It needs a new network.
-fn Network.estimate(edit self) {
+fn Network.estimate(edit self) fails Trap {
   (surplus, shortfall) = @totals()
   if max(surplus, shortfall) > coarse.most_load { return }
   coarse.estimate(edit @cells, @wet)
-  for side in square_sides { patches.settle_within(edit @cells, @wet, side) }
-  @first_limit = replace(edit @cells.limit, @tolerance)
+  @first_limit = @cells.limit
+  for side in square_sides {
+    @cells.limit = @first_limit
+    patches.settle_within(edit @cells, @wet, side)
+    @cells.limit = @tolerance
+    @cells.check_for_traps(@wet)
+  }
 }
 
 // With room to spare, loads merge as they travel, and make changes far larger than the noise. So
@@ -112,7 +125,7 @@ const rounds_per_limit = 4
 const alternating_rounds = 64
 
 // Cancels all the surplus against shortfall that it can without changing a flow across the rim.
-pub fn Network.settle(edit self) {
+fn Network.settle(edit self) {
   var limit = @first_limit
   while limit < @tolerance and @can_settle_more() {
     @cells.limit = limit
@@ -141,9 +154,12 @@ fn Network.median_load(self) -> Int {
 pub fn Network.lessen_rim_change(edit self, river: Model) -> Cut {
   _ = @cells.measure(@wet, :surplus, :rim_gains, :everywhere)
   if @rim_edges.any(edge => edge.is_wasteful(@cells)) {
-    rim.undo_changes(edit @cells, @rim_edges)
+    for edge in @rim_edges { @cells.undo_change(edge.at, edge.side) }
     @settle()
-    for load in Load.all { _ = @drain(load) }
+    for load in Load.all {
+      @drain(load) catch _ { panic("the loads got out before") }
+    }
+
     _ = @cells.measure(@wet, :surplus, :rim_gains, :everywhere)
   }
 
@@ -154,13 +170,13 @@ pub fn Network.lessen_rim_change(edit self, river: Model) -> Cut {
   }
 }
 
-// Sends what `settle` left of a load across the rim. If some can't get there, it returns the cell
+// Sends what `settle` left of a load across the rim. If some can't get there, it fails at the cell
 // that's left with the most.
-pub fn Network.drain(edit self, load: Load) -> Cell? {
+fn Network.drain(edit self, load: Load) fails Trap {
   loop {
-    at = try @wet.max_by(each => @cells.held(each, load))
-    if @cells.held(at, load) <= 0 { return none }
-    if not @cells.advance(@wet, load, :rim) { return @cells.spot(at) }
+    at = @wet.max_by(each => @cells.held(each, load)) else return
+    if @cells.held(at, load) <= 0 { return }
+    if not @cells.advance(@wet, load, :rim) { fail Trap { at, load } }
   }
 }
 

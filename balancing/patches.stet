@@ -2,7 +2,7 @@
 // so water on two sides of a bank is never in the same one.
 
 import ./edges { Side }
-import ./pushing { Graph, Link, Water, barred, share_of, water }
+import ./pushing { Graph, Link, Water, barred, no_such_node, share_of, water }
 
 // Patch 0 is for what isn't wet, and has no members. The others' are in the order that was given.
 pub type Patches { numbers: List<Size>, pub readonly members: List<List<Size>> }
@@ -64,8 +64,6 @@ inline fn add_if_new(at: Size, number: Size, edit numbers: [Size], edit found: L
   known = number
   found.push(at)
 }
-
-pub fn no_such_node() -> never { panic("a link leads to one of the graph's nodes") }
 
 // Cancels what it can of the loads in each patch that has any, without leaving that patch.
 pub fn settle_within<G: Graph>(edit graph: G, nodes: [Size], side: Span) {

@@ -105,6 +105,36 @@ pub fn Graph.advance(edit self, nodes: [Size], load: Load, goal: Goal) -> Bool {
   has_moved
 }
 
+// A node with a load that can never get out. What it could reach has more of that load than of the
+// opposite one, and no room to pass any across the rim.
+pub data Trap { at: Size, load: Load }
+
+// Looks for a trap where each load is largest, as that's where one would pile up.
+pub fn Graph.check_for_traps(self, nodes: [Size]) fails Trap {
+  for load in Load.all {
+    at = nodes.max_by(each => @held(each, load)) else return
+    if @held(at, load) > 0 { @check_for_trap(Trap { at, load }) }
+  }
+}
+
+pub fn Graph.check_for_trap(self, trap: Trap) fails Trap {
+  var is_seen = List.filled(@size(), false), waiting: List<Size> = [trap.at], total: i128 = 0
+  while waiting.pop() is some(at) {
+    edit was_seen = is_seen.get(at) else no_such_node()
+    if replace(edit was_seen, true) { continue }
+    if @place(at) is :outside { return }
+    total += @held(at, trap.load)
+    for number in 0..@link_count(at) {
+      link = @link(at, number)
+      if @place(link.to) is not :land and link.room(trap.load) > 0 { waiting.push(link.to) }
+    }
+  }
+
+  if total > 0 { fail trap }
+}
+
+pub fn no_such_node() -> never { panic("a link leads to one of the graph's nodes") }
+
 pub type Range = everywhere | to_last_load
 
 // Sets each node's distance from the goal, by links that have room. Returns the nodes that it

@@ -21,10 +21,3 @@ pub fn edges_of(grid: Cells, width: Size, height: Size) -> List<Edge> {
 pub fn Edge.is_wasteful(self, grid: Cells) -> Bool {
   grid.gain(@at, @side) < 0 and grid.distance(@at) < unreached
 }
-
-// Leaves the loads that crossed the rim in the cells beside it.
-pub fn undo_changes(edit grid: Cells, rim: [Edge]) {
-  for edge in rim {
-    grid.send(edge.at, Int(edge.side), grid.gain(edge.at, edge.side))
-  }
-}

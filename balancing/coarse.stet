@@ -173,12 +173,15 @@ fn Coarse.balance(edit self, top: Rate) fails Trap {
     })
   }
 
+  // Changing the rim is better than using the last eighth of a link, as rim.stet soon takes it
+  // back.
   first_rise = max(@highest_rate(wet) / 32, one / 16)
   for may_drain in [false, true] {
     @set_capacities(wet, link => link.gain.abs())
-    @settle_gently(wet, Climb { first_rise, top, last_rise: one / 8 }, may_drain)
+    @settle_gently(wet, Climb { first_rise, top: top - top / 8, last_rise: top / 16 }, may_drain)
   }
 
+  @settle_gently(wet, Climb { first_rise, top, last_rise: one / 8 }, true)
   @check_for_traps(wet)
 }
 

@@ -10,6 +10,15 @@ pub table Side | x: i8 | y: i8 {
   north        | 0     | 1
 }
 
+pub fn Side.opposite(self) -> Side {
+  match self {
+    :west => :east
+    :east => :west
+    :south => :north
+    :north => :south
+  }
+}
+
 // The most that balancing may change a flow by.
 pub type Tolerance = Int where 0 <= it <= max_flow
 

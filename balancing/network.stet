@@ -152,15 +152,9 @@ fn Network.median_load(self) -> Int {
 // Once every cell balances, this takes back all the change to the rim that it can. The cells that
 // are short are then those from which water could still reach an edge where more is brought in.
 pub fn Network.lessen_rim_change(edit self, river: Model) -> Cut {
-  _ = @cells.measure(@wet, :surplus, :rim_gains, :everywhere)
-  if @rim_edges.any(edge => edge.is_wasteful(@cells)) {
-    for edge in @rim_edges { @cells.undo_change(edge.at, edge.side) }
-    @settle()
-    for load in Load.all {
-      @drain(load) catch _ { panic("the loads got out before") }
-    }
-
-    _ = @cells.measure(@wet, :surplus, :rim_gains, :everywhere)
+  if @wastes_rim() {
+    rim.take_back(edit @cells, @rim_edges, @wet.size)
+    if @wastes_rim() { @redo_rim() }
   }
 
   Cut {
@@ -168,6 +162,22 @@ pub fn Network.lessen_rim_change(edit self, river: Model) -> Cut {
       List.filled_by(river.width(), x => @cells.distance(@cells.position(x, y)) < unreached)
     }),
   }
+}
+
+fn Network.wastes_rim(edit self) -> Bool {
+  _ = @cells.measure(@wet, :surplus, :rim_gains, :everywhere)
+  @rim_edges.any(edge => edge.is_wasteful(@cells))
+}
+
+// This leaves no waste, however many stretches of the rim have some, but it can be slow.
+fn Network.redo_rim(edit self) {
+  for edge in @rim_edges { @cells.undo_change(edge.at, edge.side) }
+  @settle()
+  for load in Load.all {
+    @drain(load) catch _ { panic("the loads got out before") }
+  }
+
+  _ = @cells.measure(@wet, :surplus, :rim_gains, :everywhere)
 }
 
 // Sends what `settle` left of a load across the rim. If some can't get there, it fails at the cell

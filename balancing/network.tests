@@ -1,3 +1,4 @@
+import random
 import ../flow/model { max_flow }
 
 // One row of water between two banks.
@@ -41,4 +42,47 @@ test "the estimate finds a leak that no one cell shows" {
   expect network.estimate() fails Trap { load: :shortfall, .. }
   network = Network.new(ditch(List.filled_by(41, x => 100 + x)), 20)
   expect network.estimate() succeeds
+}
+
+// Returns water with random flows, and a network that has balanced it by making every flow 0.
+fn with_needless_rim_changes(seed: u64) -> (Model, Network) {
+  var rng = random.new(seed)
+  (width, height, tolerance) = (1 + rng.below(12), 1 + rng.below(12), 1 + rng.below(9))
+  terrain = List.filled_by(height, _ => List.filled_by(width, _ => {
+    if rng.below(8) == 0 { model.Terrain.land } else { :water }
+  }))
+
+  river = Model {
+    terrain,
+    eastward: List.filled_by(height, _ => List.filled_by(width + 1, _ => rng.below(tolerance + 1))),
+    northward: List.filled_by(
+      height + 1,
+      _ => List.filled_by(width, _ => rng.below(tolerance + 1)),
+    ),
+  }
+
+  var network = Network.new(river, tolerance)
+  for at in copy network.wet {
+    for side in Side.all {
+      if network.cells.place(network.cells.beside(at, side)) is :land { continue }
+      flow = Int(edges.inflow(river, network.cells.spot(at).x, network.cells.spot(at).y, side))
+      network.cells.send(at, Int(side), flow + network.cells.gain(at, side))
+    }
+  }
+
+  (river, network)
+}
+
+test "each way of taking back changes to the rim leaves the least" (seed: u64) {
+  var (river, network) = with_needless_rim_changes(seed)
+  if each(true, false) {
+    _ = network.wastes_rim()
+    rim.take_back(edit network.cells, network.rim_edges, wet_count: 1_000_000)
+  } else {
+    network.redo_rim()
+  }
+
+  expect not network.wastes_rim() and network.totals() == (0, 0)
+  evidence = network.lessen_rim_change(river)
+  expect evidence.shows_least(network.cells.apply_to(river), river, network.tolerance)
 }

@@ -1,13 +1,22 @@
-// Takes back changes to the flows across the rim.
+// Takes back changes to the flows across the rim. Where one stretch of it lets more water out and
+// another brings more in, that water should cross the grid instead, as far as there's room.
+//
+// Pushing it from cell to cell is slow, since it ends by filling a whole cross-section. But raising
+// the corners' levels moves water and leaves every cell in balance, and the most that each corner
+// can be raised is the length of a shortest path to it (Hassin, "Maximum flow in (s, t) planar
+// networks"). So one search from corner to corner takes back all that a stretch can.
+//
+// A corner has the position of the cell to its northeast. The cells' distances have to be from the
+// rim's gains, and only the water that they reach is changed.
 
-import ./cells { Cells }
+import ./cells { Cells, past_the_border }
 import ./edges { Side }
-import ./pushing { Graph, Link, unreached }
+import ./pushing { Graph, Water, unreached, water }
 
-// One of a cell's edges that's on the rim.
+// One side of a cell.
 pub data Edge { at: Size, side: Side }
 
-// Returns them counterclockwise, whether they're wet or not.
+// Returns the rim's edges counterclockwise, whether they're wet or not.
 pub fn edges_of(grid: Cells, width: Size, height: Size) -> List<Edge> {
   (east, north) = (width - 1, height - 1)
   List.filled_by(width, x => Edge { at: grid.position(x, 0), side: :south })
@@ -17,7 +26,129 @@ pub fn edges_of(grid: Cells, width: Size, height: Size) -> List<Edge> {
 }
 
 // Whether the edge has been changed to let out more water, which could instead have gone to one
-// that's been changed to bring more in. The distances have to be from those.
+// that's been changed to bring more in.
 pub fn Edge.is_wasteful(self, grid: Cells) -> Bool {
-  grid.gain(@at, @side) < 0 and grid.distance(@at) < unreached
+  grid.gain(@at, @side) < 0 and is_in_play(grid, @at)
+}
+
+inline fn is_in_play(grid: Cells, at: Size) -> Bool { grid.distance(at) < unreached }
+
+// Noise can make many stretches, each with a long search, so this stops after it has visited each
+// corner about this many times. What's left is small, as the largest stretches go first.
+const most_visits = 8
+
+pub fn take_back(edit grid: Cells, rim: [Edge], wet_count: Size) {
+  var stretches = stretches_of(grid, rim)
+  stretches.sort_by_int(stretch => total_gain(grid, stretch))
+  var search = Search { levels: List.filled(grid.size(), 0) }, visits: i128 = 0
+  for stretch in stretches {
+    visits += search.take_back(edit grid, stretch)
+    if visits > most_visits * (i128(wet_count) + rim.size) { return }
+  }
+}
+
+// Groups the wasteful edges that have no gain between them.
+fn stretches_of(grid: Cells, rim: [Edge]) -> List<List<Edge>> {
+  first = rim.find_where(edge => grid.gain(edge.at, edge.side) > 0) else return []
+  var stretches = List<List<Edge>>(), stretch = List<Edge>()
+  for edge in rim[first + 1..] + rim[..first + 1] {
+    if edge.is_wasteful(grid) { stretch.push(edge) }
+    if grid.gain(edge.at, edge.side) > 0 and not stretch.is_empty() {
+      stretches.push(replace(edit stretch, []))
+    }
+  }
+
+  stretches
+}
+
+fn total_gain(grid: Cells, stretch: [Edge]) -> Water {
+  var total: Water = 0
+  for edge in stretch { total = water(total + grid.gain(edge.at, edge.side)) }
+  total
+}
+
+// How far each corner's level is to be lowered, as a negative number. All are 0 between searches.
+type Search { levels: List<Water> }
+
+// Returns how many corners it reached.
+fn Search.take_back(edit self, edit grid: Cells, stretch: [Edge]) -> Size {
+  (first, last) = (stretch.first() else return 0, stretch.last() else return 0)
+  (start, target) = (last.corners(grid).1, first.corners(grid).0)
+  members = Set.of(stretch)
+  var waiting = Heap<(Water, Size)>(), reached: List<Size> = [start]
+  @level(start) = total_gain(grid, stretch)
+  waiting.push((@level(start), start), is_lower)
+  while waiting.pop(is_lower) is some((level, corner)) and level < @level(target) {
+    if level > @level(corner) { continue }
+    for way in Side.all {
+      rise = most_rise(grid, left_of(grid, corner, way), members) else continue
+      next = grid.beside(corner, way)
+      if level + rise >= @level(next) { continue }
+      if @level(next) == 0 { reached.push(next) }
+      @level(next) = water(level + rise)
+      waiting.push((@level(next), next), is_lower)
+    }
+  }
+
+  @apply(edit grid, reached, @level(target))
+  reached.size
+}
+
+fn is_lower(a: (Water, Size), b: (Water, Size)) -> Bool { a.0 < b.0 }
+
+// Changes the flows by the levels' differences, where any level over `top` counts as that.
+fn Search.apply(edit self, edit grid: Cells, reached: [Size], top: Water) {
+  for corner in reached {
+    for way in Side.all {
+      Edge { at, side } = left_of(grid, corner, way)
+      if not (is_in_play(grid, at) or is_in_play(grid, grid.beside(at, side))) { continue }
+      rise = min(@level(grid.beside(corner, way)), top) - @level(corner)
+      if rise > 0 { grid.send(at, Int(side), water(rise)) }
+    }
+  }
+
+  for corner in reached { @level(corner) = 0 }
+}
+
+inline fn Search.level(self, corner: Size) -> edit Water {
+  @levels.get(corner) else past_the_border()
+}
+
+// How much more water may leave a cell by an edge, or none if the search needn't follow that edge.
+// On the rim, that's only as much as takes a change back.
+inline fn most_rise(grid: Cells, edge: Edge, stretch: Set<Edge>) -> Water? {
+  (left, right) = (edge.at, grid.beside(edge.at, edge.side))
+  gain = grid.gain(left, edge.side)
+  if is_in_play(grid, left) and is_in_play(grid, right) { return grid.limit + gain }
+  (is_left_out, is_right_out) = (grid.place(left) is :outside, grid.place(right) is :outside)
+  if is_right_out and is_in_play(grid, left) { return max(gain, 0) }
+  if is_left_out and stretch.has(Edge { at: right, side: edge.side.opposite() }) { return gain }
+  if is_left_out != is_right_out or is_in_play(grid, left) or is_in_play(grid, right) {
+    0
+  } else {
+    none
+  }
+}
+
+// The edge that leads one way from a corner, as a side of the cell on its left. A rise in level
+// along it takes that much more water out of that cell.
+inline fn left_of(grid: Cells, corner: Size, way: Side) -> Edge {
+  match way {
+    :east => Edge { at: corner, side: :south }
+    :north => Edge { at: grid.beside(corner, :west), side: :east }
+    :west => Edge { at: grid.beside(grid.beside(corner, :west), :south), side: :north }
+    :south => Edge { at: grid.beside(corner, :south), side: :west }
+  }
+}
+
+// Where an edge starts and ends, going counterclockwise around its cell.
+fn Edge.corners(self, grid: Cells) -> (Size, Size) {
+  (southeast, northwest) = (grid.beside(@at, :east), grid.beside(@at, :north))
+  northeast = grid.beside(southeast, :north)
+  match @side {
+    :south => (@at, southeast)
+    :east => (southeast, northeast)
+    :north => (northeast, northwest)
+    :west => (northwest, @at)
+  }
 }

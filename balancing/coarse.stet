@@ -80,8 +80,7 @@ pub fn estimate(edit cells: Cells, wet: [Size]) fails Trap {
   parts = Patches.of(cells, wet, patch_side)
   var coarse = Coarse.of(cells, parts)
   coarse.balance(min(cells.limit, most_load) * one) catch trap {
-    cells.check_for_trap(coarse.share_out_trap(edit cells, parts, trap))
-    return
+    fail coarse.share_out_trap(edit cells, parts, trap)
   }
 
   // A quarter more leaves room to go around a rock.
@@ -175,7 +174,7 @@ fn Coarse.balance(edit self, top: Rate) fails Trap {
 
   // Changing the rim is better than using the last eighth of a link, as rim.stet soon takes it
   // back.
-  first_rise = max(@highest_rate(wet) / 32, one / 16)
+  first_rise = max(@highest_rate(wet) / 16, one / 16)
   for may_drain in [false, true] {
     @set_capacities(wet, link => link.gain.abs())
     @settle_gently(wet, Climb { first_rise, top: top - top / 8, last_rise: top / 16 }, may_drain)
@@ -236,7 +235,7 @@ inline fn Coarse.set_capacities(edit self, nodes: [Size], capacity: pure fn(Link
   }
 }
 
-// No link needs to carry more than all the load that there is.
+// No link needs to carry more than all the load that there is, so that bound never makes a trap.
 inline fn capacity_of(link: Link, rate: Rate) -> Water {
   Water((i128(rate) * link.width / one).clamp(0, most_load))
 }

@@ -113,24 +113,23 @@ pub data Trap { at: Size, load: Load }
 pub fn Graph.check_for_traps(self, nodes: [Size]) fails Trap {
   for load in Load.all {
     at = nodes.max_by(each => @held(each, load)) else return
-    if @held(at, load) > 0 { @check_for_trap(Trap { at, load }) }
+    if @held(at, load) > 0 and not @can_reach_a_goal(at, load) { fail Trap { at, load } }
   }
 }
 
-pub fn Graph.check_for_trap(self, trap: Trap) fails Trap {
-  var is_seen = List.filled(@size(), false), waiting: List<Size> = [trap.at], total: i128 = 0
+fn Graph.can_reach_a_goal(self, start: Size, load: Load) -> Bool {
+  var is_seen = List.filled(@size(), false), waiting: List<Size> = [start]
   while waiting.pop() is some(at) {
-    edit was_seen = is_seen.get(at) else no_such_node()
-    if replace(edit was_seen, true) { continue }
-    if @place(at) is :outside { return }
-    total += @held(at, trap.load)
+    if @place(at) is :outside or @held(at, load) < 0 { return true }
     for number in 0..@link_count(at) {
       link = @link(at, number)
-      if @place(link.to) is not :land and link.room(trap.load) > 0 { waiting.push(link.to) }
+      if @place(link.to) is :land or link.room(load) <= 0 { continue }
+      edit was_seen = is_seen.get(link.to) else no_such_node()
+      if not replace(edit was_seen, true) { waiting.push(link.to) }
     }
   }
 
-  if total > 0 { fail trap }
+  false
 }
 
 pub fn no_such_node() -> never { panic("a link leads to one of the graph's nodes") }

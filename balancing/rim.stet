@@ -33,12 +33,15 @@ pub fn Edge.is_wasteful(self, grid: Cells) -> Bool {
 
 inline fn is_in_play(grid: Cells, at: Size) -> Bool { grid.distance(at) < unreached }
 
-// Noise can make many stretches, each with a long search, so this stops after it has visited each
-// corner about this many times. What's left is small, as the largest stretches go first.
+// Noise can make many stretches, each with a long search, and pushing from cell to cell is then the
+// quicker way. So this does nothing if there are more than `most_stretches`, and stops after about
+// `most_visits` to each corner. The largest stretches go first.
+const most_stretches = 200
 const most_visits = 8
 
 pub fn take_back(edit grid: Cells, rim: [Edge], wet_count: Size) {
   var stretches = stretches_of(grid, rim)
+  if stretches.size > most_stretches { return }
   stretches.sort_by_int(stretch => total_gain(grid, stretch))
   var search = Search { levels: List.filled(grid.size(), 0) }, visits: i128 = 0
   for stretch in stretches {

@@ -103,10 +103,6 @@ pub inline fn Cells.gain(self, at: Size, side: Side) -> Amount {
   }
 }
 
-pub inline fn Cells.undo_change(edit self, at: Size, side: Side) {
-  if @gain(at, side) != 0 { @send(at, Int(side), @gain(at, side)) }
-}
-
 // Returns the model with the changes so far, and with no flow across a bank.
 pub fn Cells.apply_to(self, river: Model) -> Model {
   proved require has_small_flows(river)

@@ -75,7 +75,7 @@ inline fn Coarse.find(self, at: Size, to: Size) -> Size? {
 
 fn Coarse.wet(self) -> List<Size> { List.filled_by(max(@nodes.size - 1, 0), at => at + 1) }
 
-// The cells' limit is lowered to about what the estimate needs.
+// The cells' limit has to be at least 1, and is lowered to about what the estimate needs.
 pub fn estimate(edit cells: Cells, wet: [Size]) fails Trap {
   parts = Patches.of(cells, wet, patch_side)
   var coarse = Coarse.of(cells, parts)

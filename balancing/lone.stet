@@ -7,16 +7,17 @@ import ./edges { Side }
 // as land.
 pub fn put_back(edit cells: Cells, edit wet: List<Size>) {
   // Which walk reached each cell, as the position that it started from.
-  var walks = List.filled(cells.size(), Size(0))
+  var walks = List.filled(cells.size(), Size(0)), is_any_finished = false
   for start in wet {
     if lone_side(cells, start) is none or walks.get(start) != 0 { continue }
     for at in body_of_lone_faults(cells, start, edit walks) else [] {
       if lone_side(cells, at) is some(side) { cells.send(at, Int(side), cells.surplus(at)) }
       cells.set_place(at, :land)
+      is_any_finished = true
     }
   }
 
-  wet.retain(at => cells.place(at) is :wet)
+  if is_any_finished { wet.retain(at => cells.place(at) is :wet) }
 }
 
 // Returns the cells of a body of water, or none as soon as it finds another kind of fault there.

@@ -5,7 +5,7 @@ import ../flow/model { Cell, Current, Model, Refusal, is_in_range }
 import ./cut
 import ./edges { Tolerance, has_small_flows, is_wet }
 import ./leak { Leak }
-import ./network { Network }
+import ./network { Estimating, Network }
 import ./pushing { Graph, Trap }
 import ./report { Report }
 
@@ -79,8 +79,7 @@ pub fn validate_flows(river: Model, tolerance: Tolerance) fails Refusal {
   }
 }
 
-// Tests lower `many`, so that a small grid is searched as a large one is.
-pub fn mend(river: Model, tolerance: Tolerance, many: Size = network.many_cells) -> Balanced
+pub fn mend(river: Model, tolerance: Tolerance, estimating: Estimating = :if_needed) -> Balanced
     fails Leak {
   proved require has_small_flows(river)
   claim if succeeds { is_balancing(result.model, river, tolerance) }
@@ -91,7 +90,7 @@ pub fn mend(river: Model, tolerance: Tolerance, many: Size = network.many_cells)
   }
 
   var search = Network.new(river, tolerance)
-  search.clear(many) catch Trap(trap) {
+  search.clear(estimating) catch Trap(trap) {
     (stuck, load) = (search.cells.spot(trap.at), trap.load)
     if not is_wet(river, stuck.x, stuck.y) { search_is_wrong() }
 

@@ -6,10 +6,11 @@ import ./cells { Cells }
 import ./coarse
 import ./cut { Cut }
 import ./edges { Side, Tolerance, has_small_flows }
+import ./haul
 import ./lone
 import ./patches
 import ./rim
-import ./pushing { Goal, Graph, Load, Trap, barred, unreached }
+import ./pushing { Graph, Load, Trap, unreached }
 
 // Between calls, the limit on the cells is the tolerance.
 pub type Network {
@@ -34,70 +35,19 @@ pub fn Network.new(river: Model, tolerance: Tolerance) -> Network {
   }
 }
 
-// With fewer wet cells than this, the search is quick without an estimate, and changes fewer flows.
-pub const many_cells = 20_000
+// Tests ask for an estimate `always`, so that a small grid is searched as a large one is.
+pub type Estimating = if_needed | always
 
-// Balances every cell, or fails at a load that can't get out. With `many` wet cells or more, it may
-// change the rim more than it has to.
-pub fn Network.clear(edit self, many: Size) fails Trap {
-  if @wet.size >= many {
-    if @clear_noise() { return }
-    @cells.check_for_traps(@wet)
-    @start_again()
-    @estimate()
-  }
+// Balances every cell, or fails at a load that can't get out. After an estimate, it may have
+// changed the rim more than it had to.
+pub fn Network.clear(edit self, estimating: Estimating) fails Trap {
+  if @wet.all(at => @cells.surplus(at) == 0) { return }
+  exits = @rim_edges.count(edge => @cells.place(edge.at) is :wet)
+  may_estimate = @tolerance > 0 and haul.is_modest(@cells, @wet)
+  if may_estimate and (estimating is :always or haul.is_long(@cells, @wet, exits)) { @estimate() }
 
   @settle()
   for load in Load.all { @drain(load) }
-}
-
-// Rounding noise is often gone in a few rounds, with changes of 1. This gives up as soon as a round
-// gets rid of less than two thirds of what it was to move.
-fn Network.clear_noise(edit self) -> Bool {
-  var load = Load.surplus, totals = @totals()
-  @cells.limit = min(@tolerance, 1)
-  while totals != (0, 0) {
-    (goal, before) = next_job(totals)
-    if goal is :rim {
-      load = if totals.0 > 0 { :surplus } else { :shortfall }
-    }
-
-    _ = @cells.advance(@wet, load, goal)
-    totals = @totals()
-    if next_job(totals).0 == goal and next_job(totals).1 > before / 3 { break }
-    load = load.opposite()
-  }
-
-  @cells.limit = @tolerance
-  totals == (0, 0)
-}
-
-fn Network.start_again(edit self) {
-  for at in @wet {
-    @cells.set_distance(at, barred)
-    for side in Side.all { @cells.undo_change(at, side) }
-  }
-}
-
-// Where loads should go next, and how much could go there.
-fn next_job(totals: (i128, i128)) -> (Goal, i128) {
-  (surplus, shortfall) = totals
-  if min(surplus, shortfall) > 0 {
-    (:cells, min(surplus, shortfall))
-  } else {
-    (:rim, max(surplus, shortfall))
-  }
-}
-
-// All the surplus that's left, and all the shortfall.
-fn Network.totals(self) -> (i128, i128) {
-  var surplus: i128 = 0, shortfall: i128 = 0
-  for at in @wet {
-    surplus += max(@cells.held(at, :surplus), 0)
-    shortfall += max(@cells.held(at, :shortfall), 0)
-  }
-
-  (surplus, shortfall)
 }
 
 // The estimate leaves loads that cancel nearby. Working in small squares first keeps them from
@@ -105,8 +55,7 @@ fn Network.totals(self) -> (i128, i128) {
 const square_sides = [64, 512]
 
 fn Network.estimate(edit self) fails Trap {
-  (surplus, shortfall) = @totals()
-  if max(surplus, shortfall) > coarse.most_load { return }
+  @check_for_pumps()
   coarse.estimate(edit @cells, @wet)
   @first_limit = @cells.limit
   for side in square_sides {
@@ -115,6 +64,18 @@ fn Network.estimate(edit self) fails Trap {
     @cells.limit = @tolerance
     @cells.check_for_traps(@wet)
   }
+}
+
+// A coarse graph would blame a whole patch for a cell that's off by more than its edges can carry.
+fn Network.check_for_pumps(edit self) fails Trap {
+  at = @wet.first_where(each => @cells.surplus(each).abs() > 4 * @tolerance) else return
+  load = if @cells.surplus(at) > 0 { Load.surplus } else { :shortfall }
+  for side in Side.all {
+    if @cells.place(@cells.beside(at, side)) is :land { continue }
+    @cells.send(at, Int(side), load.signed(@tolerance))
+  }
+
+  fail Trap { at, load }
 }
 
 // With room to spare, loads merge as they travel, and make changes far larger than the noise. So
@@ -171,7 +132,10 @@ fn Network.wastes_rim(edit self) -> Bool {
 
 // This leaves no waste, however many stretches of the rim have some, but it can be slow.
 fn Network.redo_rim(edit self) {
-  for edge in @rim_edges { @cells.undo_change(edge.at, edge.side) }
+  for edge in @rim_edges {
+    @cells.send(edge.at, Int(edge.side), @cells.gain(edge.at, edge.side))
+  }
+
   @settle()
   for load in Load.all {
     @drain(load) catch _ { panic("the loads got out before") }

@@ -82,7 +82,13 @@ test "each way of taking back changes to the rim leaves the least" (seed: u64) {
     network.redo_rim()
   }
 
-  expect not network.wastes_rim() and network.totals() == (0, 0)
+  expect not network.wastes_rim() and network.wet.all(at => network.cells.surplus(at) == 0)
   evidence = network.lessen_rim_change(river)
   expect evidence.shows_least(network.cells.apply_to(river), river, network.tolerance)
+}
+
+test "the estimate blames a pump on its own cell" {
+  var network = Network.new(ditch(List.filled_by(41, x => if x <= 20 { 150 } else { 100 })), 10)
+  expect network.estimate() fails Trap { at: network.cells.position(20, 1), load: :surplus }
+  expect not network.has_room(Cell { x: 20, y: 1 }, each(Side.west, :east), :surplus)
 }

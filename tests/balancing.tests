@@ -201,3 +201,9 @@ test "a wrong flow that the tolerance can't put back is shared with the side cha
   expect model.eastward[0][1..1000].all(flow => flow == -30)
   expect report == Report { flows_changed: 2002, largest_change: 50, rim_change: 0 }
 }
+
+test "a few wrong flows in a lake are mended where they are, however large" {
+  var model = still(List.filled(100, List.filled(200, Terrain.water)))
+  model.eastward[50][20..23].fill(30)
+  expect balance(model, 1000).report.flows_changed < 200
+}

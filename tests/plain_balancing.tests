@@ -205,9 +205,9 @@ test "balancing keeps every rule, in small units or large ones" (seed: u64) {
   }
 }
 
-// Only a large grid gets an estimate from coarser graphs, unless it's asked for like this.
+// A small grid seldom gets an estimate from coarser graphs, unless it's asked for like this.
 fn as_if_large(model: Model, tolerance: Tolerance) -> Balanced {
-  mending.mend(model, tolerance, many: 0)
+  mending.mend(model, tolerance, :always)
 }
 
 test "so does the search for large grids" (seed: u64) {

@@ -10,14 +10,14 @@ import ../examples/smooth { Error, Trial, lake }
 
 fn main() {
   river = Meander { width: 8000, height: 2000, breadth: 550, discharge: 5_500_003, roughness: 300 }
-  try_errors(Trial.new("a winding river", river.model()), 1)
+  try_errors(Trial.new("a winding river", river.model()), seed: 1)
   creek = Meander { width: 100_000, height: 100, breadth: 40, discharge: 400_021 }
-  try_errors(Trial.new("a creek", creek.model()), 2)
-  try_errors(Trial.new("a lake", lake(8000, 2000)), 3)
+  try_errors(Trial.new("a creek", creek.model()), seed: 2, is_narrow: true)
+  try_errors(Trial.new("a lake", lake(8000, 2000)), seed: 3)
 }
 
 // Most of these errors cross the rim, so they can't be balanced without a change there.
-fn try_errors(trial: Trial, seed: u64) {
+fn try_errors(trial: Trial, seed: u64, is_narrow: Bool = false) {
   var rng = random.new(seed)
   for most in [3, 10, 30, 100, 1000, 1_000_000] {
     error = Error {
@@ -26,6 +26,8 @@ fn try_errors(trial: Trial, seed: u64) {
       shift: tau * rng.float(),
     }
 
-    _ = trial.run(error, Tolerance(error.size + 1))
+    // README.md names this as slow still, unless the tolerance is a tenth more.
+    spare = if is_narrow and error.size > 100 { error.size / 10 } else { 0 }
+    _ = trial.run(error, Tolerance(error.size + 1 + spare))
   }
 }

@@ -1,7 +1,7 @@
 # Notes
 
 ## Open questions
-- What should a sheet be if it hangs over the rim where water crosses it, as at a river's inlet or outlet? The grid's cell has to keep that flow, so the dry land beside it would gain or lose water across a bank, against rules 1 and 2. For now such a sheet is refused. One that ends at that rim is given.
+None.
 
 ## Rules that must always hold
 Every rule in these notes holds for both quick files and small ones.
@@ -25,6 +25,7 @@ Every rule in these notes holds for both quick files and small ones.
 
 ## Other rules
 - Water may cross the grid's rim anywhere, and a file keeps each flow across it exactly.
+- A sheet that hangs over the rim where water crosses it, as at an inlet or an outlet, is refused. One that ends at that rim is given.
 - A bank is an edge of a land cell, so a wall with no width has to be marked as land.
 - `compress` refuses a cell that gains or loses water, as by a spring, rain or a pump. `balance` takes one for noise if the tolerance covers it.
 - `compress` refuses a flow across any edge of a land cell, even if it balances, and names that land cell.
@@ -35,6 +36,7 @@ Every rule in these notes holds for both quick files and small ones.
 - A flow of less than one step may become zero or change direction, and still water beside a bank may gain a current of up to half a step along it. A step of 1 changes nothing.
 - The same model, steps and choice of quick or small give the same bytes, on any number of cores.
 - `balance` treats habitat as it does other water, with the same tolerance.
+- A smooth error takes `balance` at most about ten times as long as the same model with no error, apart from the inputs that README.md names as slow.
 - `balance` makes only the rim change as small as it can be. Another model may change fewer flows, or have a smaller largest change.
 - Where a model has several leaks, `balance` gives one patch, which needn't be the first, the smallest or the worst.
 - A cell's own surplus, by which a leak names its worst cell, leaves out flows across the cell's banks.

@@ -37,6 +37,7 @@ fn main() {
 - `eastward[y][x]` is the flow across the west edge of cell (x, y), and `northward[y][x]` is the flow across its south edge. Corner (x, y) is its southwest corner. So `eastward` has one more column than `terrain`, and `northward` has one more row.
 - Flows are whole numbers in any unit, and a discharge can be up to 10^17.
 - Any flow or discharge is off by less than the `water` step, however long the cross-section is. Around a habitat cell, it's off by less than the `habitat` step, which can't be the larger of the two. Steps of 1 lose nothing.
+- Rounding can set still water moving. Even a still pond that's cut off from the river may gain an eddy of up to half a step, so mark slack water that matters as habitat.
 - `compress` fails with a `Refusal`, such as "cell (35, 11) doesn't balance: inflow minus outflow is -5". A solver's flows usually have to be balanced first, as below.
 - `Packed.open` tests a checksum and checks that no water crosses a bank, and fails with `Damaged`. A query fails with `OutsideGrid` for a place that the grid doesn't have.
 - Dry land packs very tightly, so for bytes that you don't trust, write `Packed.open(bytes, limit: BYTES)` and `decompress(limit: BYTES)`. Each fails with `OverLimit` if its result would take more memory than that. While they work, they may allocate up to four times the limit, and 10 KB more.
@@ -142,15 +143,30 @@ The report's largest change can stand in for t.
 
 | Model | Wet cells | Answer | Time |
 |-|-:|-|-:|
-| A straight river, with 980,694 cells off | 4 million | balanced | 2.8 s |
-| The same, with a pump | 4 million | a leak | 1.5 s |
-| The same, with seepage all along it | 4 million | a leak | 10 s |
-| The same, with seepage that returns far downstream | 4 million | balanced | 12 s |
-| A winding river with islands and boulders | 4 million | balanced | 7.6 s |
-| A lake | 16 million | balanced | 6.5 s |
-| A ditch one cell across, with a tolerance of 2000 | 4 million | balanced | 11 s |
+| A straight river, with 980,694 cells off | 4 million | balanced | 2.5 s |
+| The same, with a pump | 4 million | a leak | 0.6 s |
+| The same, with seepage all along it | 4 million | a leak | 3.4 s |
+| The same, with seepage that returns far downstream | 4 million | balanced | 5.8 s |
+| A winding river with islands and boulders | 4 million | balanced | 7 to 9 s |
+| A lake | 16 million | balanced | 5 to 6.5 s |
+| A ditch one cell across, with a tolerance of 2000 | 4 million | balanced | 3.4 s |
 
-The time grows faster than the water does, and a winding river on a grid of 12,000 by 12,000, a quarter of it wet, takes about two minutes. The first model above takes 270 MB, and a program that balances it peaks at 1.2 GB.
+The first of those takes 270 MB, and a program that balances it peaks at 1.2 GB.
+
+A solver that stops short leaves a smooth error, and mending that changes nearly every flow a little. These are from test/smooth.stet and slow/smooth_errors.stet, on the same machine. The tolerance is 1 more than the error, unless another is given.
+
+| Model | Wet cells | Error | With it | With none |
+|-|-:|-|-:|-:|
+| A lake | 16 million | 2, 10 or 100, and none at the rim | 4.4 to 5.6 s | 2.2 s |
+| | | 100, with a tolerance of 10,000 | 5.7 s | 2.2 s |
+| | | 3 to 110,000, across the rim too | 7.5 to 20 s | 2.7 s |
+| A winding river | 4 million | 3 to 890,000, across the rim too | 2.8 to 6.5 s | 1.7 s |
+| A creek 40 cells across | 3.7 million | 1 to 75, across the rim too | 3.6 to 7 s | 1.2 s |
+
+These are known to be slow still:
+- A long, narrow river with a smooth error of hundreds or more, and a tolerance that's only just enough. With an error of 681 and a tolerance of 682, that creek takes 11 to 20 s. A tolerance of 750 brings it down to 3 to 7 s.
+- Noise with no pattern that needs all of the tolerance. Random errors of up to 1, or up to 50, take 10 to 30 s for 4 million wet cells, with a tolerance of the same size. Rounding noise on a winding river takes about two minutes on a grid of 12,000 by 12,000, a quarter of it wet.
+- A smooth error whose cells are off by over 10^15 in all, which can take minutes on a lake.
 
 ## Quick files and small ones
 `compress` writes a quick file unless you ask for a small one, as you might to mail it or keep it:
@@ -249,7 +265,7 @@ Nothing above rules out running out of memory, which ends the program. A huge sh
 
 ## What's only tested
 The tests use random and forged rivers, a plain version in tests/plain.tests, and grids of up to 16 million cells. test/forged.stet changes each bit of three files in turn. slow/wide.stet, which is run by hand, times rows of 64 million cells.
-- `balance`'s search comes to an end, and passes its checks. tests/plain_balancing.tests compares it with a slow search on random models.
+- `balance`'s search comes to an end, and passes its checks. tests/plain_balancing.tests compares it with a slow search on random models. Its times are only measured.
 - `balance` leaves a body of water with no fault unchanged, puts lone wrong flows back, and gives the same answer each time. That a tolerance of 1 covers rounding is only tried on made-up rivers.
 - Files that earlier versions wrote still open, and give the same answers. The proofs only tie the reader to today's writer, so three such files are kept in tests/.
 - A small file is no larger than what version 1 wrote, apart from a sheet that version 1 would have changed. It's compared with a copy of that writer, in format/version_1/writer.tests, and with the sizes that version 1 itself gave for five large rivers.

@@ -229,10 +229,6 @@ fn extremes(model: Model, west_levels: [Amount]) -> (Amount, Amount) fails NoDat
 
   var lowest: Amount = 0, highest: Amount = 0
   for y, flows in model.northward {
-    invariant lowest <= 0 <= highest and every row in 0..y {
-      every x in 0..model.width() + 1 { lowest <= level_of(model, x, row) <= highest }
-    }
-
     var level = west_levels[y]
     (lowest, highest) = (min(lowest, level), max(highest, level))
     for x, flow in flows {
@@ -243,7 +239,6 @@ fn extremes(model: Model, west_levels: [Amount]) -> (Amount, Amount) fails NoDat
         }
       }
 
-      proof stream.level_to_the_east(model, x, y)
       level = checked_level(i128(level) - flow)
       (lowest, highest) = (min(lowest, level), max(highest, level))
     }

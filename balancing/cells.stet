@@ -15,21 +15,27 @@ type Node {
 
 // The grid's cells in rows of `stride`, with a border of places that are outside it.
 pub type Cells {
-  // The most that a flow may be changed by, for now.
-  pub limit: Tolerance,
+  pub readonly width: Size,
+  pub readonly height: Size,
+  pub readonly tolerance: Tolerance,
+  // Each link's capacity. It's the tolerance, except inside `with_limit`.
+  capacity: Tolerance,
   stride: Size where it > 0,
   places: List<Place>,
   nodes: List<Node>,
 }
 
 // Returns the positions of the wet ones too, in rows from the south.
-pub fn Cells.of(river: Model, limit: Tolerance) -> (Cells, List<Size>) {
+pub fn Cells.of(river: Model, tolerance: Tolerance) -> (Cells, List<Size>) {
   proved require has_small_flows(river)
 
   stride = river.width() + 2
   size = Size.of(i128(stride) * (river.height() + 2)) else panic("a model's cells fit in memory")
   var cells = Cells {
-    limit,
+    width: river.width(),
+    height: river.height(),
+    tolerance,
+    capacity: tolerance,
     stride,
     places: List.filled(size, Place.outside),
     nodes: List.filled(size, Node {}),
@@ -61,7 +67,7 @@ pub Cells is Graph {
 
   inline fn link(self, at: Size, number: Size) -> Link {
     side = side_of(number)
-    Link { to: @beside(at, side), side, width: 1, gain: @gain(at, side), capacity: @limit }
+    Link { to: @beside(at, side), side, width: 1, gain: @gain(at, side), capacity: @capacity }
   }
 
   inline fn surplus(self, at: Size) -> Water { @node(at).surplus }
@@ -84,6 +90,13 @@ pub Cells is Graph {
     @node(at).surplus = water(@node(at).surplus - amount)
     @node(to).surplus = water(@node(to).surplus + amount)
   }
+}
+
+// Runs a search whose links only have room for changes of up to `limit`.
+pub inline fn Cells.with_limit(edit self, limit: Tolerance, search: fn(edit Cells)) {
+  @capacity = limit
+  search(edit self)
+  @capacity = @tolerance
 }
 
 pub inline fn Cells.set_place(edit self, at: Size, place: Place) {

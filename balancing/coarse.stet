@@ -8,6 +8,7 @@
 
 import ../flow/model { Cell }
 import ./cells { Cells }
+import ./edges { Tolerance }
 import ./patches { Patches, settle }
 import ./pushing {
   Graph, Link, Load, Place, Trap, Water, barred, no_such_node, share_of, too_much, water,
@@ -75,22 +76,27 @@ inline fn Coarse.find(self, at: Size, to: Size) -> Size? {
 
 fn Coarse.wet(self) -> List<Size> { List.filled_by(max(@nodes.size - 1, 0), at => at + 1) }
 
-// The cells' limit has to be at least 1, and is lowered to about what the estimate needs.
-pub fn estimate(edit cells: Cells, wet: [Size]) fails Trap {
+// Makes the estimated changes to the cells' flows, and returns about how large a change they need.
+// The tolerance has to be at least 1.
+pub fn estimate(edit cells: Cells, wet: [Size]) -> Tolerance fails Trap {
   parts = Patches.of(cells, wet, patch_side)
   var coarse = Coarse.of(cells, parts)
-  coarse.balance(min(cells.limit, most_load) * one) catch trap {
+  coarse.balance(min(cells.tolerance, most_load) * one) catch trap {
     fail coarse.share_out_trap(edit cells, parts, trap)
   }
 
   // A quarter more leaves room to go around a rock.
   rate = coarse.highest_rate(coarse.wet())
-  cells.limit = min((rate + rate / 4) / one + 1, cells.limit)
-  coarse.share_out(edit cells, parts, (edit finer, members) => {
-    // Where changes of 1 will do, the loads are mostly noise, which is best canceled where it is.
-    if finer.limit > 1 { parts.level(edit finer, members) }
-    settle(edit finer, members)
+  limit = min((rate + rate / 4) / one + 1, cells.tolerance)
+  cells.with_limit(limit, (edit limited) => {
+    coarse.share_out(edit limited, parts, (edit finer, members) => {
+      // Where changes of 1 will do, the loads are mostly noise, which is best canceled where it is.
+      if limit > 1 { parts.level(edit finer, members) }
+      settle(edit finer, members)
+    })
   })
+
+  limit
 }
 
 fn Coarse.of<G: Graph>(finer: G, parts: Patches) -> Coarse {

@@ -20,11 +20,11 @@ pub fn is_long(grid: Cells, wet: [Size], exits: Size) -> Bool {
 
   // Would what can't cancel take over a quarter of the room on the rim?
   net = total(squares, :surplus) - total(squares, :shortfall)
-  if 4 * i128(net.abs()) > i128(exits) * grid.limit { return true }
+  if 4 * i128(net.abs()) > i128(exits) * grid.tolerance { return true }
 
   // Would carrying the rest from square to square change the average flow by over a quarter?
   // Rounding alone can come to more than that, and it's all that a tolerance of 1 is meant for.
-  quarters = if grid.limit == 1 { 3 } else { 1 }
+  quarters = if grid.tolerance == 1 { 3 } else { 1 }
   for doublings in 0..32 {
     carried = min(total(squares, :surplus), total(squares, :shortfall))
     if 4 * (i128(first_side) << doublings) * carried > quarters * wet.size { return true }

@@ -42,10 +42,10 @@ fn body_of_lone_faults(cells: Cells, start: Size, edit walks: [Size]) -> List<Si
 }
 
 // The side that a cell shares with its only neighbor that's off by the opposite amount, if the
-// limit covers that.
+// tolerance covers that.
 inline fn lone_side(cells: Cells, at: Size) -> Side? {
   surplus = cells.surplus(at)
-  if surplus == 0 or surplus.abs() > cells.limit { return none }
+  if surplus == 0 or surplus.abs() > cells.tolerance { return none }
   var found: Side? = none
   for side in Side.all {
     if cells.surplus(cells.beside(at, side)) != -surplus { continue }

@@ -2,10 +2,10 @@
 // checked here before it's given.
 
 import ../flow/model { Cell, Current, Model, Refusal, is_in_range }
-import ./cut
+import ./cut { Cut }
 import ./edges { Tolerance, has_small_flows, is_wet }
 import ./leak { Leak }
-import ./network { Estimating, Network }
+import ./network { Network }
 import ./pushing { Graph, Trap }
 import ./report { Report }
 
@@ -79,8 +79,7 @@ pub fn validate_flows(river: Model, tolerance: Tolerance) fails Refusal {
   }
 }
 
-pub fn mend(river: Model, tolerance: Tolerance, estimating: Estimating = :if_needed) -> Balanced
-    fails Leak {
+pub fn mend(river: Model, tolerance: Tolerance) -> Balanced fails Leak {
   proved require has_small_flows(river)
   claim if succeeds { is_balancing(result.model, river, tolerance) }
   claim if succeeds { report.describes(result.report, result.model, river) }
@@ -90,18 +89,37 @@ pub fn mend(river: Model, tolerance: Tolerance, estimating: Estimating = :if_nee
   }
 
   var search = Network.new(river, tolerance)
-  search.clear(estimating) catch Trap(trap) {
-    (stuck, load) = (search.cells.spot(trap.at), trap.load)
-    if not is_wet(river, stuck.x, stuck.y) { search_is_wrong() }
+  evidence = search.run() catch Trap(trap) { fail checked_leak(river, tolerance, search, trap) }
+  checked_model(river, tolerance, search, evidence)
+}
 
-    // Every edge out of this patch is used to the full, and still some of the load is left in it.
-    found = leak.around(river, stuck, (cell, side) => search.has_room(cell, side, load))
-    covered = i128(tolerance) * found.open_edges
-    if -covered <= found.surplus <= covered { search_is_wrong() }
-    fail found
-  }
+// Returns the leak at a search's trap, or panics if it isn't one.
+pub fn checked_leak(river: Model, tolerance: Tolerance, search: Network, trap: Trap) -> Leak {
+  proved require has_small_flows(river)
+  claim leak.describes(result, river) and leak.exceeds(result, tolerance)
 
-  evidence = search.lessen_rim_change(river)
+  stuck = search.cells.spot(trap.at)
+  if not is_wet(river, stuck.x, stuck.y) { search_is_wrong() }
+
+  // Every edge out of this patch is used to the full, and still some of the load is left in it.
+  found = leak.around(river, stuck, (cell, side) => search.has_room(cell, side, trap.load))
+  covered = i128(tolerance) * found.open_edges
+  if -covered <= found.surplus <= covered { search_is_wrong() }
+  found
+}
+
+// Returns the model that a search found, or panics if it breaks a rule.
+pub fn checked_model(
+  river: Model,
+  tolerance: Tolerance,
+  search: Network,
+  evidence: Cut,
+) -> Balanced {
+  proved require has_small_flows(river)
+  claim is_balancing(result.model, river, tolerance)
+  claim report.describes(result.report, result.model, river)
+  claim has_least_rim_change(result.model, river, tolerance)
+
   mended = search.cells.apply_to(river)
   changes = report.compare(mended, river)
   if not holds_water(mended) or changes.largest_change > tolerance { search_is_wrong() }

@@ -14,14 +14,14 @@ fn ditch(flows: List<Int>) -> Model {
 test "a surplus cancels a shortfall that's far away" {
   river = ditch([7, 4, 4, 4, 4, 7])
   var network = Network.new(river, each(3, max_flow))
-  network.settle()
+  network.cancel_loads(least_limit)
   expect network.cells.apply_to(river) == ditch([7, 7, 7, 7, 7, 7])
 }
 
 test "only what the tolerance keeps apart crosses the rim" {
   river = ditch([7, 4, 4, 7])
   var network = Network.new(river, 2)
-  network.settle()
+  network.cancel_loads(least_limit)
   expect network.cells.apply_to(river) == ditch([7, 6, 6, 7])
   network.drain(:surplus)
   network.drain(:shortfall)
@@ -31,7 +31,7 @@ test "only what the tolerance keeps apart crosses the rim" {
 test "a load that can't reach the rim is left in a cell with no way out" {
   (flows, load) = each(([9, 9, 4, 4], Load.surplus), ([4, 4, 9, 9], Load.shortfall))
   var network = Network.new(ditch(copy flows[..]), 2)
-  network.settle()
+  network.cancel_loads(least_limit)
   network.drain(load.opposite())
   expect network.drain(load) fails Trap { at: network.cells.position(1, 1), load }
   expect not network.has_room(Cell { x: 1, y: 1 }, each(Side.west, :east), load)
@@ -79,12 +79,12 @@ test "each way of taking back changes to the rim leaves the least" (seed: u64) {
     _ = network.wastes_rim()
     rim.take_back(edit network.cells, network.rim_edges, wet_count: 1_000_000)
   } else {
-    network.redo_rim()
+    network.redo_rim(least_limit)
   }
 
   expect not network.wastes_rim() and network.wet.all(at => network.cells.surplus(at) == 0)
-  evidence = network.lessen_rim_change(river)
-  expect evidence.shows_least(network.cells.apply_to(river), river, network.tolerance)
+  evidence = network.lessen_rim_change(least_limit)
+  expect evidence.shows_least(network.cells.apply_to(river), river, network.cells.tolerance)
 }
 
 test "the estimate blames a pump on its own cell" {

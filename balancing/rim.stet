@@ -17,7 +17,8 @@ import ./pushing { Graph, Water, unreached, water }
 pub data Edge { at: Size, side: Side }
 
 // Returns the rim's edges counterclockwise, whether they're wet or not.
-pub fn edges_of(grid: Cells, width: Size, height: Size) -> List<Edge> {
+pub fn edges_of(grid: Cells) -> List<Edge> {
+  (width, height) = (grid.width, grid.height)
   (east, north) = (width - 1, height - 1)
   List.filled_by(width, x => Edge { at: grid.position(x, 0), side: :south })
     + List.filled_by(height, y => Edge { at: grid.position(east, y), side: :east })
@@ -122,7 +123,7 @@ inline fn Search.level(self, corner: Size) -> edit Water {
 inline fn most_rise(grid: Cells, edge: Edge, stretch: Set<Edge>) -> Water? {
   (left, right) = (edge.at, grid.beside(edge.at, edge.side))
   gain = grid.gain(left, edge.side)
-  if is_in_play(grid, left) and is_in_play(grid, right) { return grid.limit + gain }
+  if is_in_play(grid, left) and is_in_play(grid, right) { return grid.tolerance + gain }
   (is_left_out, is_right_out) = (grid.place(left) is :outside, grid.place(right) is :outside)
   if is_right_out and is_in_play(grid, left) { return max(gain, 0) }
   if is_left_out and stretch.has(Edge { at: right, side: edge.side.opposite() }) { return gain }

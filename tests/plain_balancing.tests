@@ -3,6 +3,7 @@
 import random
 import riverflow { Balanced, Cell, Leak, Model, Steps, Terrain, Tolerance, balance, compress }
 import ../balancing/mending
+import ../balancing/network { Network, least_limit }
 import ./plain
 
 // A flow, and the places that it leads from and to. One of those may be outside the grid.
@@ -205,9 +206,17 @@ test "balancing keeps every rule, in small units or large ones" (seed: u64) {
   }
 }
 
-// A small grid seldom gets an estimate from coarser graphs, unless it's asked for like this.
+// A small grid seldom gets an estimate from coarser graphs, so this makes one whenever it can.
 fn as_if_large(model: Model, tolerance: Tolerance) -> Balanced {
-  mending.mend(model, tolerance, :always)
+  var search = Network.new(model, tolerance)
+  evidence = {
+    first_limit = if search.can_estimate() { search.estimate() } else { least_limit }
+    search.finish(first_limit)
+  } catch trap {
+    fail mending.checked_leak(model, tolerance, search, trap)
+  }
+
+  mending.checked_model(model, tolerance, search, evidence)
 }
 
 test "so does the search for large grids" (seed: u64) {

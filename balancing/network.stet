@@ -20,8 +20,8 @@ import ./edges { Side, Tolerance, has_small_flows }
 import ./haul
 import ./lone
 import ./patches
-import ./rim
-import ./pushing { Graph, Load, Trap, unreached }
+import ./pushing { Graph, Load, Trap }
+import ./rim { Reach }
 
 pub type Network { pub readonly cells: Cells, wet: List<Size>, rim_edges: List<rim.Edge> }
 
@@ -116,21 +116,26 @@ fn Network.median_load(self) -> Int {
 // Once every cell balances, this takes back all the change to the rim that it can. The cells that
 // are short are then those from which water could still reach an edge where more is brought in.
 fn Network.lessen_rim_change(edit self, first_limit: Tolerance) -> Cut {
-  if @wastes_rim() {
-    rim.take_back(edit @cells, @rim_edges, @wet.size)
-    if @wastes_rim() { @redo_rim(first_limit) }
+  var reach = Reach.of(edit @cells, @wet)
+  if @wastes_rim(reach) {
+    rim.take_back(edit @cells, @rim_edges, reach, @wet.size)
+    reach = Reach.of(edit @cells, @wet)
+  }
+
+  if @wastes_rim(reach) {
+    @redo_rim(first_limit)
+    reach = Reach.of(edit @cells, @wet)
   }
 
   Cut {
     is_short: List.filled_by(@cells.height, y => {
-      List.filled_by(@cells.width, x => @cells.distance(@cells.position(x, y)) < unreached)
+      List.filled_by(@cells.width, x => reach.has(@cells.position(x, y)))
     }),
   }
 }
 
-fn Network.wastes_rim(edit self) -> Bool {
-  _ = @cells.measure(@wet, :surplus, :rim_gains, :everywhere)
-  @rim_edges.any(edge => edge.is_wasteful(@cells))
+fn Network.wastes_rim(self, reach: Reach) -> Bool {
+  @rim_edges.any(edge => edge.is_wasteful(@cells, reach))
 }
 
 // This leaves no waste, however many stretches of the rim have some, but it can be slow.
@@ -143,8 +148,6 @@ fn Network.redo_rim(edit self, first_limit: Tolerance) {
   for load in Load.all {
     @drain(load) catch _ { panic("the loads got out before") }
   }
-
-  _ = @cells.measure(@wet, :surplus, :rim_gains, :everywhere)
 }
 
 // Sends what `cancel_loads` left of a load across the rim. If some can't get there, it fails at the

@@ -76,13 +76,14 @@ fn with_needless_rim_changes(seed: u64) -> (Model, Network) {
 test "each way of taking back changes to the rim leaves the least" (seed: u64) {
   var (river, network) = with_needless_rim_changes(seed)
   if each(true, false) {
-    _ = network.wastes_rim()
-    rim.take_back(edit network.cells, network.rim_edges, wet_count: 1_000_000)
+    before = Reach.of(edit network.cells, network.wet)
+    rim.take_back(edit network.cells, network.rim_edges, before, wet_count: 1_000_000)
   } else {
     network.redo_rim(least_limit)
   }
 
-  expect not network.wastes_rim() and network.wet.all(at => network.cells.surplus(at) == 0)
+  after = Reach.of(edit network.cells, network.wet)
+  expect not network.wastes_rim(after) and network.wet.all(at => network.cells.surplus(at) == 0)
   evidence = network.lessen_rim_change(least_limit)
   expect evidence.shows_least(network.cells.apply_to(river), river, network.cells.tolerance)
 }

@@ -3,8 +3,8 @@
 import ./cells { Cells, past_the_border }
 import ./edges { Side }
 
-// It only changes a body of water that has no other kind of fault. That's then finished, and counts
-// as land.
+// It only changes a body of water that has no other kind of fault. That's then marked as finished,
+// and its cells are taken out of `wet`.
 pub fn put_back(edit cells: Cells, edit wet: List<Size>) {
   // Which walk reached each cell, as the position that it started from.
   var walks = List.filled(cells.size(), Size(0)), is_any_finished = false
@@ -12,7 +12,7 @@ pub fn put_back(edit cells: Cells, edit wet: List<Size>) {
     if lone_side(cells, start) is none or walks.get(start) != 0 { continue }
     for at in body_of_lone_faults(cells, start, edit walks) else [] {
       if lone_side(cells, at) is some(side) { cells.send(at, Int(side), cells.surplus(at)) }
-      cells.set_place(at, :land)
+      cells.set_place(at, :finished)
       is_any_finished = true
     }
   }

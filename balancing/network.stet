@@ -23,6 +23,7 @@ import ./patches
 import ./pushing { Graph, Load, Trap }
 import ./rim { Reach }
 
+// `wet` has the positions of the cells that are to be searched.
 pub type Network { pub readonly cells: Cells, wet: List<Size>, rim_edges: List<rim.Edge> }
 
 // It starts with any lone wrong flows put back.

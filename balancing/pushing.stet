@@ -36,7 +36,8 @@ pub inline fn share_of(amount: Water, part: Int, whole: Int) -> Water {
 // has been changed to bring more of it in.
 pub type Goal = cells | rim | rim_gains
 
-pub type Place = land | wet | outside
+// `finished` is a whole body of water that needs no search, so no wet node has a link to it.
+pub type Place = land | wet | finished | outside
 
 // `gain` is how much has been added to the flow in from `to`. It may go up to `capacity` either
 // way.

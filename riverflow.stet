@@ -412,7 +412,7 @@ pub fn Packed.decompress_sheet(
     prove every whole: Model {
       if @decodes_to(whole) { sheets.spills_into(whole, flooded.x, flooded.y) }
     } by {
-      sheets.flood_is_a_spill(flooded, sheet, found, whole, @base())
+      sheets.flood_is_a_spill(flooded, sheet, found, whole, @datum())
     }
 
     // `open` has checked the file's own banks, but that's only proved for version 2.
@@ -423,7 +423,7 @@ pub fn Packed.decompress_sheet(
   prove every whole: Model {
     if @decodes_to(whole) { sheets.is_cut_from(drawn, sheet, whole) }
   } by {
-    sheets.drawing_is_cut(drawn, sheet, found, whole, @base())
+    sheets.drawing_is_cut(drawn, sheet, found, whole, @datum())
   }
 
   drawn
@@ -438,7 +438,7 @@ fn Packed.excerpt(self, region: Region) -> Excerpt fails Damaged {
   proved require region.grid == @grid
   claim if succeeds { result.region == region }
   claim every whole: Model {
-    if succeeds and @decodes_to(whole) { result.is_from(whole, @base()) }
+    if succeeds and @decodes_to(whole) { result.is_from(whole, @datum()) }
   }
 
   claim if @is_readable() { succeeds }
@@ -447,7 +447,7 @@ fn Packed.excerpt(self, region: Region) -> Excerpt fails Damaged {
   for band in region.south / tile_side..region.north / tile_side + 1 {
     for column in region.west / tile_side..region.east / tile_side + 1 {
       invariant every whole: Model {
-        if @decodes_to(whole) { found.has_tiles(whole, @base(), column, band) }
+        if @decodes_to(whole) { found.has_tiles(whole, @datum(), column, band) }
       }
 
       found.add(@square(Tile { grid: @grid, x: column * tile_side, y: band * tile_side }))
@@ -461,10 +461,10 @@ fn Packed.square(self, tile: Tile) -> Square fails Damaged {
   proved require tile.grid == @grid and tile.is_aligned()
   claim if succeeds { result.tile == tile }
   claim every whole: Model {
-    if succeeds and @decodes_to(whole) { result.is_from(whole, @base()) }
+    if succeeds and @decodes_to(whole) { result.is_from(whole, @datum()) }
   } by {
     prove every y in 0..tile.rows() {
-      every x in 0..tile.columns() { result.has_corner(whole, @base(), x, y) }
+      every x in 0..tile.columns() { result.has_corner(whole, @datum(), x, y) }
     } by {
       corner_is_decoded(self, whole, tile.x + x, tile.y + y)
     }

@@ -25,7 +25,7 @@ pub type Excerpt {
   claim every row in @levels { row.size == @region.east - @region.west + 1 }
 
 // Whether it has a model's terrain and levels, in the tiles before the one in that column and band.
-pub spec fn Excerpt.has_tiles(self, whole: Model, base: Int, column: Int, band: Int) -> Bool {
+pub spec fn Excerpt.has_tiles(self, whole: Model, datum: Int, column: Int, band: Int) -> Bool {
   opaque
 
   Region { west, south, .. } = @region
@@ -38,7 +38,7 @@ pub spec fn Excerpt.has_tiles(self, whole: Model, base: Int, column: Int, band: 
     and every y, row in @levels {
       every x, level in row {
         not is_before(west + x, south + y, column, band)
-          or level == base + level_of(whole, west + x, south + y)
+          or level == datum + level_of(whole, west + x, south + y)
       }
     }
 }
@@ -47,8 +47,8 @@ spec fn is_before(x: Int, y: Int, column: Int, band: Int) -> Bool {
   y < band * tile_side or (y < (band + 1) * tile_side and x < column * tile_side)
 }
 
-pub spec fn Excerpt.is_from(self, whole: Model, base: Int) -> Bool {
-  @has_tiles(whole, base, 0, @region.north / tile_side + 1)
+pub spec fn Excerpt.is_from(self, whole: Model, datum: Int) -> Bool {
+  @has_tiles(whole, datum, 0, @region.north / tile_side + 1)
 }
 
 // It's still land until its squares are added.
@@ -70,9 +70,9 @@ pub fn Excerpt.add(edit self, square: Square) {
   spec column = square.tile.x / tile_side
   spec band = square.tile.y / tile_side
   claim every whole: Model {
-    every base: Int {
-      if (old self).has_tiles(whole, base, column, band) and square.is_from(whole, base) {
-        @has_tiles(whole, base, column + 1, band)
+    every datum: Int {
+      if (old self).has_tiles(whole, datum, column, band) and square.is_from(whole, datum) {
+        @has_tiles(whole, datum, column + 1, band)
       }
     }
   }

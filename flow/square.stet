@@ -8,18 +8,17 @@ import ./stream { Levels, level_of }
 // nothing.
 pub data Square { tile: Tile, levels: Levels, terrain: [[Terrain; tile_side]; tile_side] }
 
-// Whether it's part of a model whose first corner has the level `base`. That's the file's
-// datum.
-pub spec fn Square.is_from(self, whole: Model, base: Int) -> Bool {
+// Whether it's part of the model that a file with that datum decodes to.
+pub spec fn Square.is_from(self, whole: Model, datum: Int) -> Bool {
   opaque
 
   every y in 0..@tile.rows() {
-    every x in 0..@tile.columns() { @has_corner(whole, base, x, y) }
+    every x in 0..@tile.columns() { @has_corner(whole, datum, x, y) }
   }
 }
 
-pub spec fn Square.has_corner(self, whole: Model, base: Int, x: Offset, y: Offset) -> Bool {
-  @levels[y][x] == base + level_of(whole, @tile.x + x, @tile.y + y)
+pub spec fn Square.has_corner(self, whole: Model, datum: Int, x: Offset, y: Offset) -> Bool {
+  @levels[y][x] == datum + level_of(whole, @tile.x + x, @tile.y + y)
     and (@tile.x + x == @tile.grid.width
       or @tile.y + y == @tile.grid.height
       or @terrain[y][x] == whole.ground_at(@tile.x + x, @tile.y + y))

@@ -9,6 +9,10 @@
 //   4 bytes    the CRC-32C of all that comes before
 //
 // Each tile is padded with zeros to a whole byte.
+//
+// The tiles give each corner a level, and flows are the differences of those. The level of corner
+// (0, 0) is the file's datum. It's 0 unless the model could be a sheet (flow/datum.stet). It has no
+// field of its own, and a reader needn't know it, since it cancels in every difference.
 
 part proofs/container
 

@@ -12,7 +12,8 @@
 //   4 each  8     the exact levels, which are those of its land and of the grid's rim
 //
 // Then come 16 codes for each of its rows of corners, lowest bit first, and then its Cover. The
-// first codes stand for the exact levels. Any other means (base + surface + code) units.
+// first codes stand for the exact levels. Any other means (base + surface + code) units. The
+// base belongs to one tile, and isn't the file's datum, which every level here already includes.
 
 part proofs/tiles
 

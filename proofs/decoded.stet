@@ -16,7 +16,7 @@ spec fn Packed.decodes_to(self, whole: Model) -> Bool {
 }
 
 // The level that the file gives corner (0, 0).
-spec fn Packed.base(self) -> Int {
+spec fn Packed.datum(self) -> Int {
   match @contents {
     :first(tiles) => if version_1.level(tiles, Corner { x: 0, y: 0 }) returns level {
       level
@@ -37,7 +37,7 @@ spec fn Packed.is_readable(self) -> Bool {
 proof fn corner_is_decoded(packed: Packed, whole: Model, x: Size, y: Size) {
   require packed.decodes_to(whole), x <= packed.grid.width, y <= packed.grid.height
 
-  spec level = packed.base() + stream.level_of(whole, x, y)
+  spec level = packed.datum() + stream.level_of(whole, x, y)
   claim if packed.contents is :first(tiles) {
     every river: Model {
       if tiles.is_rounding(river) and stream.is_rounded(whole, river, tiles.steps) {

@@ -24,7 +24,8 @@ pub proof fn decoding_is_watertight(source: Index, model: Model) {
   }
 }
 
-// The decoded model counts its levels from its first corner, which a forged file needn't do.
+// The decoded model counts its levels from 0 at its first corner, and the file counts them from its
+// datum.
 pub proof fn level_is_decoded(source: Index, model: Model, x: Int, y: Int) {
   require is_decoding(source, model)
   decreases max(x, 0) + max(y, 0)
@@ -32,7 +33,7 @@ pub proof fn level_is_decoded(source: Index, model: Model, x: Int, y: Int) {
   spec is_inside = 0 <= x <= source.grid.width and 0 <= y <= source.grid.height
   claim source.grid.fits(model)
   claim if is_inside {
-    source.level_at(0, 0) is some(first) and source.level_at(x, y) == first + level_of(model, x, y)
+    source.level_at(0, 0) is some(datum) and source.level_at(x, y) == datum + level_of(model, x, y)
   }
 
   cell_is_decoded(source, model, 0, 0)

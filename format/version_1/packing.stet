@@ -1,5 +1,6 @@
 // Writes one tile in the first format, as tiles.stet lays it out. It makes the same choices that
-// version 1 did, which is why a small file is never larger than that version's.
+// version 1 did, so a small file is no larger than that version's unless it has a datum. Version 1
+// had none, and would have rounded such a model to other levels.
 
 import cursor/low_bits { Writer }
 import ../../flow/grid { Offset, Tile, has_bit, tile_side }

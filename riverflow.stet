@@ -20,6 +20,10 @@ import ./flow/grid { Grid, Tile, tile_side }
 import ./flow/model
 import ./flow/sheets
 import ./flow/square { Square }
+import ./flow/rounded_model {
+  is_rounded, is_rounded_current, is_rounded_eastward, is_rounded_northward, level_is_rounded,
+  only_one_is_rounded, rounded_level,
+}
 import ./flow/stream { Level }
 import ./format/banks
 import ./format/codes
@@ -344,7 +348,7 @@ pub fn Packed.decompress(self, limit: Size = system.default_decode_limit) -> Mod
   claim if succeeds and @contents is :second(tiles) { decoding.is_decoding(tiles, result) }
   claim every river: Model {
     if @is_rounding_of(river, @rounded_by) {
-      fails OverLimit or (succeeds and stream.is_rounded(result, river, @rounded_by))
+      fails OverLimit or (succeeds and is_rounded(result, river, @rounded_by))
     }
   } by {
     if succeeds and @contents is :second(tiles) {

@@ -5,7 +5,22 @@
 // With that, rounding changes nothing.
 
 import ./model { Model, Terrain, max_flow }
-import ./stream { Amount, Raised, Step, Steps, are_west_levels, can_be_raised, level_of }
+import ./stream {
+  Amount, Raised, Step, Steps, are_west_levels, is_raised, level_of, west_levels_of,
+}
+
+pub spec fn datum_of(model: Model, steps: Steps) -> Int {
+  opaque
+
+  if not model.has_right_shape() { return 0 }
+  if west_levels_of(model) is some(levels) { choose(model, steps, levels) } else { 0 }
+}
+
+pub spec fn can_be_raised(model: Model, amount: Int) -> Bool {
+  every y in 0..model.height() + 1 {
+    every x in 0..model.width() + 1 { is_raised(level_of(model, x, y) + amount) }
+  }
+}
 
 // The model needn't be sound.
 pub fn choose(model: Model, steps: Steps, west_levels: [Amount]) -> Raised {

@@ -1,10 +1,10 @@
 // The stream function, which has one value for each corner, called its level. The flow across an
 // edge is the level at its left end minus the level at its right end, looking downstream. Corner
-// (0, 0) has the level 0. A file adds its datum to every level before it rounds them.
+// (0, 0) has the level 0. A file adds its datum to every level before it rounds them, which
+// datum.stet and rounded_model.stet describe.
 
 part proofs/stream
 
-import ./datum
 import ./grid { tile_side }
 import ./model { Cell, Current, Model, Refusal, is_small, is_sound, max_flow }
 
@@ -95,18 +95,6 @@ pub spec fn level_of(model: Model, x: Int, y: Int) -> Int {
   if y > 0 { level_of(model, 0, y - 1) + model.eastward[y - 1][0] } else { 0 }
 }
 
-// A corner that touches land or the rim has a step of 1, and so is kept exactly.
-pub spec fn step_at(model: Model, steps: Steps, x: Int, y: Int) -> Step {
-  if model.touches(x, y, :land) { return 1 }
-  if model.touches(x, y, :habitat) { steps.habitat } else { steps.water }
-}
-
-pub spec fn can_be_raised(model: Model, amount: Int) -> Bool {
-  every y in 0..model.height() + 1 {
-    every x in 0..model.width() + 1 { is_raised(level_of(model, x, y) + amount) }
-  }
-}
-
 pub spec fn are_west_levels(model: Model, levels: [Amount]) -> Bool {
   model.has_right_shape()
     and levels.size == model.height() + 1
@@ -136,72 +124,6 @@ pub fn west_levels_of(model: Model) -> List<Amount>? {
   }
 
   levels
-}
-
-pub spec fn datum_of(model: Model, steps: Steps) -> Int {
-  opaque
-
-  if not model.has_right_shape() { return 0 }
-  if west_levels_of(model) is some(levels) { datum.choose(model, steps, levels) } else { 0 }
-}
-
-pub spec fn rounded_level(model: Model, steps: Steps, x: Int, y: Int) -> Int {
-  opaque
-  spec step = step_at(model, steps, x, y)
-  claim -step < 2 * (result - datum_of(model, steps) - level_of(model, x, y)) <= step
-
-  nearest_steps(datum_of(model, steps) + level_of(model, x, y), step_at(model, steps, x, y))
-    * step_at(model, steps, x, y)
-}
-
-// Whether `decoded` has a model's terrain, and its flows are the differences of the rounded levels.
-pub spec fn is_rounded(decoded: Model, model: Model, steps: Steps) -> Bool {
-  decoded.has_right_shape()
-    and (decoded.width(), decoded.height()) == (model.width(), model.height())
-    and has_rounded_rows(decoded, model, steps)
-}
-
-// The same, for as many rows as `part` has.
-pub spec fn has_rounded_rows(part: Model, model: Model, steps: Steps) -> Bool {
-  opaque
-
-  (every y, row in part.terrain {
-    every x, cell in row { cell == model.ground_at(x, y) }
-  })
-    and (every y, row in part.eastward { is_rounded_eastward(row, model, steps, y) })
-    and (every y, row in part.northward { is_rounded_northward(row, model, steps, y) })
-}
-
-pub spec fn is_rounded_eastward(row: [Int], model: Model, steps: Steps, y: Int) -> Bool {
-  opaque
-
-  every x, flow in row {
-    flow == rounded_level(model, steps, x, y + 1) - rounded_level(model, steps, x, y)
-  }
-}
-
-pub spec fn is_rounded_northward(row: [Int], model: Model, steps: Steps, y: Int) -> Bool {
-  opaque
-
-  every x, flow in row {
-    flow == rounded_level(model, steps, x, y) - rounded_level(model, steps, x + 1, y)
-  }
-}
-
-pub spec fn is_rounded_current(
-  current: Current,
-  model: Model,
-  steps: Steps,
-  x: Int,
-  y: Int,
-) -> Bool {
-  is_between(
-    current,
-    rounded_level(model, steps, x, y),
-    rounded_level(model, steps, x + 1, y),
-    rounded_level(model, steps, x, y + 1),
-    rounded_level(model, steps, x + 1, y + 1),
-  )
 }
 
 // In a watertight model, every path to a corner gives the same level.

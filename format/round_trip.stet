@@ -4,7 +4,8 @@ part proofs/round_trip
 
 import ../flow/grid { Position, tile_side }
 import ../flow/model { Model }
-import ../flow/stream { Steps, has_levels, rounded_level }
+import ../flow/rounded_model { rounded_level }
+import ../flow/stream { Steps, has_levels }
 import ./container { Container }
 import ./cover
 import ./index { Index }

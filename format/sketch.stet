@@ -2,10 +2,12 @@
 
 part proofs/sketch
 
+import ../flow/datum as datums { datum_of }
 import ../flow/grid { Marks, Offset, Span, has_bit, tile_side }
 import ../flow/model { Current, Model, Terrain, is_small, max_flow }
+import ../flow/rounded_model { rounded_level }
 import ../flow/stream {
-  Raised, RaisedLevels, Steps, has_levels, is_raised, level_of, nearest_steps, rounded_level,
+  Raised, RaisedLevels, Steps, has_levels, is_raised, level_of, nearest_steps,
 }
 import ./cover { Cover, all_land }
 

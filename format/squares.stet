@@ -3,7 +3,8 @@
 import ../flow/grid { Tile, tile_side }
 import ../flow/model { Corner, Model, Terrain }
 import ../flow/square { Square }
-import ../flow/stream { rounded_level }
+import ../flow/rounded_model { rounded_level }
+import ../flow/stream
 import ./codes { Damaged }
 import ./index { Index }
 import ./version_1/ground

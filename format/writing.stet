@@ -3,12 +3,11 @@
 
 part proofs/writing
 
-import ../flow/datum as datums
+import ../flow/datum as datums { can_be_raised, datum_of }
 import ../flow/grid { Grid, Position, Tile, tile_side }
 import ../flow/model { Model, is_small, is_sound }
 import ../flow/stream {
-  Amount, Raised, Steps, datum_of, has_levels, is_acceptable, can_be_raised, are_west_levels,
-  level_of,
+  Amount, Raised, Steps, are_west_levels, has_levels, is_acceptable, level_of,
 }
 import ./container { Batch, all_tiles }
 import ./cover { all_land }

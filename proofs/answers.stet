@@ -18,8 +18,7 @@ proof fn discharge_is_rounded(
       and (place.x, place.y) == (right.x, right.y)
   } else {
     packed.discharge(left, right)
-      == stream.rounded_level(river, steps, left.x, left.y)
-        - stream.rounded_level(river, steps, right.x, right.y)
+      == rounded_level(river, steps, left.x, left.y) - rounded_level(river, steps, right.x, right.y)
   }
 
   // Version 1's reader claims this itself. In version 2, each end needs the lemma.
@@ -37,7 +36,7 @@ proof fn discharge_is_rounded(
 proof fn current_is_rounded(packed: Packed, river: Model, steps: Steps, cell: Cell) {
   require packed.is_rounding_of(river, steps)
   claim if river.has(cell.x, cell.y) {
-    stream.is_rounded_current(packed.current(cell), river, steps, cell.x, cell.y)
+    is_rounded_current(packed.current(cell), river, steps, cell.x, cell.y)
   } else {
     packed.current(cell) fails OutsideGrid(place) and (place.x, place.y) == (cell.x, cell.y)
   }
@@ -49,7 +48,7 @@ proof fn current_is_rounded(packed: Packed, river: Model, steps: Steps, cell: Ce
 
 proof fn decoding_is_rounded(tiles: Index, decoded: Model, river: Model, steps: Steps) {
   require round_trip.is_rounding(tiles, river, steps), decoding.is_decoding(tiles, decoded)
-  claim stream.is_rounded(decoded, river, steps)
+  claim is_rounded(decoded, river, steps)
 
   prove tiles.grid.fits(decoded)
   prove every y, row in decoded.terrain {
@@ -58,23 +57,6 @@ proof fn decoding_is_rounded(tiles: Index, decoded: Model, river: Model, steps: 
     round_trip.corner_is_rounded(tiles, river, steps, x, y)
   }
 
-  prove every y, row in decoded.eastward { stream.is_rounded_eastward(row, river, steps, y) }
-  prove every y, row in decoded.northward { stream.is_rounded_northward(row, river, steps, y) }
-}
-
-proof fn only_one_is_rounded(first: Model, second: Model, river: Model, steps: Steps) {
-  require stream.is_rounded(first, river, steps), stream.is_rounded(second, river, steps)
-  claim first == second
-}
-
-proof fn level_is_rounded(decoded: Model, river: Model, steps: Steps, x: Int, y: Int) {
-  require stream.is_rounded(decoded, river, steps),
-    0 <= x <= river.width(),
-    0 <= y <= river.height()
-  decreases x + y
-  claim stream.level_of(decoded, x, y)
-    == stream.rounded_level(river, steps, x, y) - stream.rounded_level(river, steps, 0, 0)
-
-  if x > 0 { level_is_rounded(decoded, river, steps, x - 1, y) }
-  if x == 0 and y > 0 { level_is_rounded(decoded, river, steps, 0, y - 1) }
+  prove every y, row in decoded.eastward { is_rounded_eastward(row, river, steps, y) }
+  prove every y, row in decoded.northward { is_rounded_northward(row, river, steps, y) }
 }

@@ -3,7 +3,7 @@
 part of riverflow
 
 proof fn decoding_is_close(decoded: Model, river: Model, steps: Steps) {
-  require stream.has_levels(river), stream.is_rounded(decoded, river, steps)
+  require stream.has_levels(river), is_rounded(decoded, river, steps)
   claim is_close(decoded, river, steps)
 
   prove every y in 0..river.height() {
@@ -21,7 +21,7 @@ proof fn decoding_is_close(decoded: Model, river: Model, steps: Steps) {
 }
 
 proof fn cell_is_close(decoded: Model, river: Model, steps: Steps, x: Int, y: Int) {
-  require stream.has_levels(river), stream.is_rounded(decoded, river, steps), river.has(x, y)
+  require stream.has_levels(river), is_rounded(decoded, river, steps), river.has(x, y)
 
   spec step = step_for(river.terrain[y][x], steps)
   claim decoded.terrain[y][x] == river.terrain[y][x]

@@ -9,7 +9,7 @@ spec fn Packed.decodes_to(self, whole: Model) -> Bool {
 
   stream.has_levels(whole) and @grid.fits(whole) and match @contents {
     :first(tiles) => any river: Model {
-      tiles.is_rounding(river) and stream.is_rounded(whole, river, tiles.steps)
+      tiles.is_rounding(river) and is_rounded(whole, river, tiles.steps)
     }
     :second(tiles) => decoding.is_decoding(tiles, whole)
   }
@@ -40,8 +40,8 @@ proof fn corner_is_decoded(packed: Packed, whole: Model, x: Size, y: Size) {
   spec level = packed.datum() + stream.level_of(whole, x, y)
   claim if packed.contents is :first(tiles) {
     every river: Model {
-      if tiles.is_rounding(river) and stream.is_rounded(whole, river, tiles.steps) {
-        stream.rounded_level(river, tiles.steps, x, y) == level
+      if tiles.is_rounding(river) and is_rounded(whole, river, tiles.steps) {
+        rounded_level(river, tiles.steps, x, y) == level
           and (not whole.has(x, y) or river.ground_at(x, y) == whole.ground_at(x, y))
       }
     }
@@ -55,8 +55,8 @@ proof fn corner_is_decoded(packed: Packed, whole: Model, x: Size, y: Size) {
   // In either format, the decoded flows add up to the levels that they came from.
   if packed.contents is :first(tiles) {
     prove every river: Model {
-      if tiles.is_rounding(river) and stream.is_rounded(whole, river, tiles.steps) {
-        stream.rounded_level(river, tiles.steps, x, y) == level
+      if tiles.is_rounding(river) and is_rounded(whole, river, tiles.steps) {
+        rounded_level(river, tiles.steps, x, y) == level
       }
     } by {
       level_is_rounded(whole, river, tiles.steps, x, y)

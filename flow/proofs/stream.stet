@@ -1,4 +1,4 @@
-// Lemmas that relate a corner's level to its neighbors', and to its rounding.
+// Lemmas that relate a corner's level to its neighbors'.
 
 part of stream
 
@@ -39,18 +39,4 @@ pub proof fn flows_are_differences(model: Model, x: Int, y: Int) {
     level_of(model, x, y + 1),
     level_of(model, x + 1, y + 1),
   )
-}
-
-// The corners of a land cell aren't rounded, so they still have one level.
-pub proof fn land_stays_level(model: Model, steps: Steps, x: Int, y: Int) {
-  require has_levels(model)
-
-  spec level = rounded_level(model, steps, x, y)
-  claim if model.has(x, y) and model.ground_at(x, y) == :land {
-    rounded_level(model, steps, x + 1, y) == level
-      and rounded_level(model, steps, x, y + 1) == level
-      and rounded_level(model, steps, x + 1, y + 1) == level
-  }
-
-  if model.has(x, y) { flows_are_differences(model, x, y) }
 }

@@ -11,7 +11,7 @@ pub proof fn survey_shows_the_tile(
   first_y: Int,
 ) {
   require surveyed.is_of(model, first_x, first_y, cell_rows(model, first_y))
-  require sketch.is_raised_from(surveyed, stream.datum_of(model, steps))
+  require sketch.is_raised_from(surveyed, datum_of(model, steps))
   claim sketch.shows(model, steps, first_x, first_y)
 }
 

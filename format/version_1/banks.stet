@@ -4,7 +4,8 @@ part proofs/banks
 
 import ../../flow/grid { Marks, Offset, Tile, has_bit, tile_side }
 import ../../flow/model { Corner, Model }
-import ../../flow/stream { Level, Levels, Steps, has_levels, rounded_level }
+import ../../flow/rounded_model { land_stays_level, rounded_level }
+import ../../flow/stream { Level, Levels, Steps, has_levels }
 import ../codes { Damaged }
 import ./ground { Ground, cell_is_shown }
 import ./reading { Index, read_tile }

@@ -2,9 +2,8 @@
 
 import ../../flow/grid { Grid, Offset, Span, Tile, tile_side }
 import ../../flow/model { Corner, Current, Model, Terrain }
-import ../../flow/stream {
-  Level, Levels, Steps, has_levels, is_rounded, is_rounded_current, rounded_level,
-}
+import ../../flow/rounded_model { is_rounded, is_rounded_current, rounded_level }
+import ../../flow/stream { Level, Levels, Steps, has_levels }
 import ../codes { Damaged, Reader }
 import ../container { Container }
 import ./ground { Ground, nearest_cell }

@@ -1,10 +1,10 @@
 // Turns a stream function back into a model, one row of cells at a time.
 
 import ../../flow/model { Model, Terrain }
-import ../../flow/stream {
-  Level, Steps, has_levels, has_rounded_rows, is_rounded_eastward, is_rounded_northward,
-  rounded_level,
+import ../../flow/rounded_model {
+  has_rounded_rows, is_rounded_eastward, is_rounded_northward, land_stays_level, rounded_level,
 }
+import ../../flow/stream { Level, Steps, has_levels }
 
 // `levels` are those of the corners along the north side of the last row.
 pub type Rebuilder { model: Model, levels: List<Level> }
@@ -93,7 +93,7 @@ pub fn Rebuilder.add_row(edit self, terrain: [Terrain], levels: [Level]) fails L
     }
   } by {
     prove every x, cell in terrain { cell is not :land or is_flat(@levels, levels, x) } by {
-      stream.land_stays_level(source, steps, x, @height())
+      land_stays_level(source, steps, x, @height())
     }
   }
 

@@ -4,7 +4,8 @@ part proofs/round_trip
 
 import ../../flow/grid { Grid, Offset, Tile, tile_side }
 import ../../flow/model { Model }
-import ../../flow/stream { Levels, Steps, has_levels, rounded_level }
+import ../../flow/rounded_model { land_stays_level, rounded_level }
+import ../../flow/stream { Levels, Steps, has_levels }
 import ../container { Container }
 import ./ground { Ground, cell_is_shown, corner_is_shown }
 import ./tiles { rounding, stores, suits, suits_at }

@@ -5,7 +5,8 @@ part proofs/writing
 
 import ../../flow/grid { Grid, Tile, tile_side }
 import ../../flow/model { Model }
-import ../../flow/stream { Levels, Steps, rounded_level }
+import ../../flow/rounded_model { rounded_level }
+import ../../flow/stream { Levels, Steps }
 import ../container { Batch, Container, all_tiles }
 import ../index { Index }
 import ../round_trip as second { is_rounding }

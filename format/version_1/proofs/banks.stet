@@ -29,7 +29,7 @@ proof fn rounded_block_is_tight(model: Model, steps: Steps, tile: Tile, land: Ma
       if has_bit(land[y], x) { is_flat(block, x, y) }
     }
   } by {
-    stream.land_stays_level(model, steps, tile.x + x, tile.y + y)
+    land_stays_level(model, steps, tile.x + x, tile.y + y)
     block_has_the_corner(model, steps, tile, reaches_east(land), block, x, y)
     block_has_the_corner(model, steps, tile, reaches_east(land), block, x + 1, y)
     block_has_the_corner(model, steps, tile, reaches_east(land), block, x, y + 1)

@@ -39,9 +39,9 @@ proof fn rounded_level_suits(
   corner_is_shown(around, model, tile, x, y)
 
   // A corner can only be tied by one of these cells.
-  stream.land_stays_level(model, steps, tile.x + x - 1, tile.y + y - 1)
-  stream.land_stays_level(model, steps, tile.x + x - 1, tile.y + y)
-  stream.land_stays_level(model, steps, tile.x + x, tile.y + y - 1)
+  land_stays_level(model, steps, tile.x + x - 1, tile.y + y - 1)
+  land_stays_level(model, steps, tile.x + x - 1, tile.y + y)
+  land_stays_level(model, steps, tile.x + x, tile.y + y - 1)
 }
 
 pub proof fn dry_tile_is_level(
@@ -59,7 +59,7 @@ pub proof fn dry_tile_is_level(
     == rounded_level(model, steps, tile.x, tile.y)
 
   cell_is_shown(around, model, tile, x, y)
-  stream.land_stays_level(model, steps, max(tile.x + x - 1, 0), max(tile.y + y - 1, 0))
+  land_stays_level(model, steps, max(tile.x + x - 1, 0), max(tile.y + y - 1, 0))
   if x + y > 0 {
     dry_tile_is_level(model, steps, tile, around, max(x - 1, 0), max(y - 1, 0))
   }

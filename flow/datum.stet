@@ -65,7 +65,15 @@ fn Remainders.fit_habitat(self, level: Amount) -> Bool {
   @habitat == level.floor_mod(@steps.habitat)
 }
 
+fn Remainders.is_known(self, terrain: Terrain) -> Bool {
+  (if terrain is :water { @water } else { @habitat }) is not none
+}
+
+// Whether those that are known so far are zero.
 fn Remainders.are_zero(self) -> Bool { (@water else 0) == 0 and (@habitat else 0) == 0 }
+
+// The datum is then 0, whether or not the other corners fit.
+fn Remainders.are_both_zero(self) -> Bool { @water == 0 and @habitat == 0 }
 
 // Takes a step's remainder from a level, if it isn't yet known.
 fn Remainders.learn(edit self, level: Amount, terrain: Terrain) {
@@ -90,41 +98,71 @@ fn remainders_inside(model: Model, steps: Steps, west_levels: [Amount]) -> Remai
   var found = Remainders { steps }, skipped = List<Size>()
   for number in 1..model.height() {
     y = 1 + (number + model.height() / 2) % (model.height() - 1)
-    if not found.add_row(model, y, west_levels[y]) { skipped.push(y) }
-    if found.water == 0 and found.habitat == 0 { return found }
+    if found.needs_row(model, y) {
+      found.learn_row(model, y, west_levels[y])
+    } else {
+      skipped.push(y)
+    }
+
+    if found.are_both_zero() { return found }
   }
 
+  // A row that was skipped while the remainders were zero may matter now that one isn't.
   if not found.are_zero() {
-    for y in skipped { _ = found.add_row(model, y, west_levels[y]) }
+    for y in skipped {
+      if found.needs_row(model, y) { found.learn_row(model, y, west_levels[y]) }
+    }
   }
 
   found
 }
 
-// Checks a row of corners, and returns true. But while the remainders are zero, it skips a row that
-// has no new one to give.
-fn Remainders.add_row(edit self, model: Model, y: Size, first: Amount) -> Bool fails NoDatum {
+// Whether a row of corners has to be read. While the remainders are zero, a corner that doesn't fit
+// them would only leave the datum at 0, so all that matters is a corner that gives a new one.
+fn Remainders.needs_row(self, model: Model, y: Size) -> Bool {
   proved require model.has_right_shape() and 0 < y < model.height()
 
-  (south, north) = (model.terrain[y - 1][..], model.terrain[y][..])
-  is_wanted = [(Terrain.water, @water), (Terrain.habitat, @habitat)].any(((terrain, known)) => {
-    (known is none or not @are_zero()) and has_corner(south, north, terrain)
+  [Terrain.water, :habitat].any(terrain => {
+    not (@is_known(terrain) and @are_zero())
+      and has_corner(model.terrain[y - 1], model.terrain[y], terrain)
   })
+}
 
-  if not is_wanted { return false }
-  var level = first
-  for x in 1..model.width() {
+// A corner that doesn't fit either gives a remainder that wasn't known, or shows that the model
+// isn't a sheet.
+fn Remainders.learn_row(edit self, model: Model, y: Size, first: Amount) fails NoDatum {
+  proved require model.has_right_shape() and 0 < y < model.height()
+
+  var last = RowCorner { x: 0, level: first, terrain: :land }
+  while not @are_both_zero() {
+    decreases model.width() - last.x
+
+    last = @next_misfit(model, y, last) else return
+    if @is_known(last.terrain) { fail NoDatum {} }
+    @learn(last.level, last.terrain)
+  }
+}
+
+// `terrain` is the one whose step the corner has.
+data RowCorner { x: Size, level: Amount, terrain: Terrain }
+
+// Goes east from one corner to the next that's rounded, and doesn't have its step's remainder.
+fn Remainders.next_misfit(self, model: Model, y: Size, start: RowCorner) -> RowCorner?
+    fails NoDatum {
+  proved require model.has_right_shape() and 0 < y < model.height()
+  claim if succeeds and result is some(corner) { start.x < corner.x < model.width() }
+
+  (south, north) = (model.terrain[y - 1][..], model.terrain[y][..])
+  var level = start.level
+  for x in start.x + 1..model.width() {
     level = checked_level(i128(level) - model.northward[y][x - 1])
     if touches(south, north, x, :land) { continue }
     terrain = if touches(south, north, x, :habitat) { Terrain.habitat } else { :water }
-    @learn(level, terrain)
-    if @water == 0 and @habitat == 0 { break }
-    if not (if terrain is :water { @fit_water(level) } else { @fit_habitat(level) }) {
-      fail NoDatum {}
-    }
+    fits = if terrain is :water { @fit_water(level) } else { @fit_habitat(level) }
+    if not fits { return RowCorner { x, level, terrain } }
   }
 
-  true
+  none
 }
 
 // Whether a row has a corner that's rounded by that terrain's step. With no early exit, the loop

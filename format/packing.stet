@@ -9,7 +9,7 @@ import ../flow/stream { Raised, Level, Levels, Step, Steps }
 import ./cover { all_land, max_cover_size }
 import ./header { Header }
 import ./misses { Miss, Misses, Width, code_of, codes_fit, codes_move, has_codes, write_codes }
-import ./sketch { Sketch, is_spare }
+import ./draft { Draft, is_spare }
 import ./surface { Surface, fit }
 import ./tiles { Head, window_size }
 
@@ -31,61 +31,61 @@ pub fn Packer.new(steps: Steps) -> Packer {
   Packer { steps, roundings: Roundings.of(steps) }
 }
 
-// Whether a reader finds a sketch's terrain and its rounded levels in a tile, whatever file it's
+// Whether a reader finds a draft's terrain and its rounded levels in a tile, whatever file it's
 // in.
-pub spec fn stores(tile: [u8], sketch: Sketch, steps: Steps) -> Bool {
+pub spec fn stores(tile: [u8], draft: Draft, steps: Steps) -> Bool {
   opaque
 
   every file: List<u8> {
     every head: Head {
       not (head.is_in(file) and appears_at(file, tile, head.origin()))
-        or reads_as(head, head.window_in(file), sketch, steps)
+        or reads_as(head, head.window_in(file), draft, steps)
     }
   }
 }
 
-pub spec fn reads_as(head: Head, window: [u8], sketch: Sketch, steps: Steps) -> Bool {
+pub spec fn reads_as(head: Head, window: [u8], draft: Draft, steps: Steps) -> Bool {
   opaque
 
   window.size == window_size
-    and head.cover_in(window, sketch.rows) is some(cover)
-    and cover.is_like(sketch.cover)
-    and every y in 0..sketch.rows {
-      every x in 0..tile_side { head.level_at(window, x, y) == sketch.rounded(steps, x, y) }
+    and head.cover_in(window, draft.rows) is some(cover)
+    and cover.is_like(draft.cover)
+    and every y in 0..draft.rows {
+      every x in 0..tile_side { head.level_at(window, x, y) == draft.rounded(steps, x, y) }
     }
 }
 
 // Replaces `out` with a tile that's all land.
 pub fn write_dry(edit out: List<u8>, level: Raised) {
   claim 0 < out.size <= window_size
-  claim every sketch: Sketch {
+  claim every draft: Draft {
     every steps: Steps {
-      if sketch.is_dry(level) { stores(out, sketch, steps) }
+      if draft.is_dry(level) { stores(out, draft, steps) }
     }
   }
 
   dry_header.write([level], edit out)
   spec header_bytes = out
   all_land.write(edit out)
-  prove every sketch: Sketch {
+  prove every draft: Draft {
     every steps: Steps {
-      if sketch.is_dry(level) { stores(out, sketch, steps) }
+      if draft.is_dry(level) { stores(out, draft, steps) }
     }
   } by {
-    dry_tile_is_stored(sketch, steps, level, header_bytes, out)
+    dry_tile_is_stored(draft, steps, level, header_bytes, out)
   }
 }
 
 const dry_header = Header { width: 0, unit: 1, base: 0, surface: surface.flat }
 
 // Replaces `out` with any other tile.
-pub simd fn Packer.write(edit self, edit out: List<u8>, sketch: Sketch) {
-  proved require sketch.has_spare_corner()
-  claim 0 < out.size <= window_size and stores(out, sketch, @steps) and @steps == old @steps
+pub simd fn Packer.write(edit self, edit out: List<u8>, draft: Draft) {
+  proved require draft.has_spare_corner()
+  claim 0 < out.size <= window_size and stores(out, draft, @steps) and @steps == old @steps
 
-  water = round_water(@roundings, proof_only(@steps), sketch, edit @counts, edit @misses)
+  water = round_water(@roundings, proof_only(@steps), draft, edit @counts, edit @misses)
   spec of_water = @misses
-  list_exact_levels(sketch, water.least, edit @exact, edit @misses)
+  list_exact_levels(draft, water.least, edit @exact, edit @misses)
   base = water.least - @exact.size
 
   header = Header {
@@ -95,14 +95,14 @@ pub simd fn Packer.write(edit self, edit out: List<u8>, sketch: Sketch) {
     surface: water.fitted,
   }
 
-  proof every_corner_is_encoded(sketch, @steps, water, of_water, header, @exact, @misses)
+  proof every_corner_is_encoded(draft, @steps, water, of_water, header, @exact, @misses)
 
   header.write(@exact, edit out)
   spec header_bytes = out
-  write_codes(edit out, @misses, sketch.rows, base, header.width)
+  write_codes(edit out, @misses, draft.rows, base, header.width)
   spec with_codes = out
-  sketch.cover.write(edit out)
-  proof tile_is_stored(sketch, @steps, header, @exact, @misses, header_bytes, with_codes, out)
+  draft.cover.write(edit out)
+  proof tile_is_stored(draft, @steps, header, @exact, @misses, header_bytes, with_codes, out)
 }
 
 // Whether each corner's code fits, and stands for its rounded level.
@@ -110,13 +110,13 @@ spec fn encodes(
   header: Header,
   exact: [Level],
   misses: Misses,
-  sketch: Sketch,
+  draft: Draft,
   steps: Steps,
 ) -> Bool {
-  codes_fit(misses, sketch.rows, header.base, header.width) and every y in 0..sketch.rows {
+  codes_fit(misses, draft.rows, header.base, header.width) and every y in 0..draft.rows {
     every x in 0..tile_side {
       header.level(exact, code_of(misses, header.base, tile_side * y + x), x, y)
-        == sketch.rounded(steps, x, y)
+        == draft.rounded(steps, x, y)
     }
   }
 }
@@ -126,12 +126,12 @@ data Water { unit: Step, fitted: Surface, least: Bound, most: Bound }
 
 type Bound = Int where -(1 << 58) <= it <= 1 << 58
 
-spec fn Water.gives(self, misses: Misses, sketch: Sketch, steps: Steps) -> Bool {
+spec fn Water.gives(self, misses: Misses, draft: Draft, steps: Steps) -> Bool {
   opaque
 
-  every y in 0..sketch.rows {
+  every y in 0..draft.rows {
     every x in 0..tile_side {
-      has_bit(sketch.held[y], x) or @gives_corner(misses[y][x], sketch, steps, x, y)
+      has_bit(draft.held[y], x) or @gives_corner(misses[y][x], draft, steps, x, y)
     }
   }
 }
@@ -139,43 +139,43 @@ spec fn Water.gives(self, misses: Misses, sketch: Sketch, steps: Steps) -> Bool 
 spec fn Water.gives_corner(
   self,
   miss: Int,
-  sketch: Sketch,
+  draft: Draft,
   steps: Steps,
   x: Offset,
   y: Offset,
 ) -> Bool {
-  @least <= miss <= @most and (@fitted.at(x, y) + miss) * @unit == sketch.rounded(steps, x, y)
+  @least <= miss <= @most and (@fitted.at(x, y) + miss) * @unit == draft.rounded(steps, x, y)
 }
 
 inline fn round_water(
   roundings: Roundings,
   steps: ProofOnly<Steps>,
-  sketch: Sketch,
+  draft: Draft,
   edit counts: Levels,
   edit misses: Misses,
 ) -> Water {
   proved require roundings.are_for(steps)
-  claim result.gives(misses, sketch, steps) and result.least <= result.most + 1
+  claim result.gives(misses, draft, steps) and result.least <= result.most + 1
 
-  free = Free.of(sketch)
+  free = Free.of(draft)
   first_y = free.corners.find_where(row => row != 0)
     else return Water { unit: 1, fitted: surface.flat, least: 0, most: -1 }
 
   rounding = roundings.choose(free.has_water, free.has_habitat)
-  rounding.count_units(sketch.levels, sketch.rows, sketch.on_habitat, edit counts)
+  rounding.count_units(draft.levels, draft.rows, draft.on_habitat, edit counts)
   first_x = first_bit(free.corners[first_y])
-  fitted = fit(counts, sketch.rows, free.corners, counts[first_y][first_x])
-  (least, most) = find_misses(counts, sketch.rows, free.corners, fitted, edit misses)
+  fitted = fit(counts, draft.rows, free.corners, counts[first_y][first_x])
+  (least, most) = find_misses(counts, draft.rows, free.corners, fitted, edit misses)
   prove least <= misses[first_y][first_x] <= most
   water = Water { unit: rounding.unit, fitted, least, most }
-  prove every y in 0..sketch.rows {
+  prove every y in 0..draft.rows {
     every x in 0..tile_side {
-      has_bit(sketch.held[y], x) or water.gives_corner(misses[y][x], sketch, steps, x, y)
+      has_bit(draft.held[y], x) or water.gives_corner(misses[y][x], draft, steps, x, y)
     }
   } by {
     prove has_bit(free.corners[y], x)
     prove fitted.at(x, y) + misses[y][x]
-      == rounding.count_of(sketch.levels[y][x], has_bit(sketch.on_habitat[y], x))
+      == rounding.count_of(draft.levels[y][x], has_bit(draft.on_habitat[y], x))
   }
 
   water
@@ -184,24 +184,24 @@ inline fn round_water(
 // The corners that aren't held, and which steps they need.
 data Free { corners: Marks, has_water: Bool, has_habitat: Bool }
 
-inline fn Free.of(sketch: Sketch) -> Free {
-  claim every y in sketch.rows..tile_side { result.corners[y] == 0 }
-  claim every y in 0..sketch.rows {
+inline fn Free.of(draft: Draft) -> Free {
+  claim every y in draft.rows..tile_side { result.corners[y] == 0 }
+  claim every y in 0..draft.rows {
     every x in 0..tile_side {
-      has_bit(result.corners[y], x) != has_bit(sketch.held[y], x)
-        and (has_bit(sketch.held[y], x)
-          or if has_bit(sketch.on_habitat[y], x) { result.has_habitat } else { result.has_water })
+      has_bit(result.corners[y], x) != has_bit(draft.held[y], x)
+        and (has_bit(draft.held[y], x)
+          or if has_bit(draft.on_habitat[y], x) { result.has_habitat } else { result.has_water })
     }
   }
 
   var corners: Marks = [0; tile_side], any_water = u16(0), any_habitat = u16(0)
   for y in 0..tile_side {
-    invariant any_water != 0 or every row in 0..y { corners[row] & ~sketch.on_habitat[row] == 0 }
-    invariant any_habitat != 0 or every row in 0..y { corners[row] & sketch.on_habitat[row] == 0 }
+    invariant any_water != 0 or every row in 0..y { corners[row] & ~draft.on_habitat[row] == 0 }
+    invariant any_habitat != 0 or every row in 0..y { corners[row] & draft.on_habitat[row] == 0 }
 
-    corners[y] = if y < sketch.rows { ~sketch.held[y] } else { 0 }
-    any_water |= corners[y] & ~sketch.on_habitat[y]
-    any_habitat |= corners[y] & sketch.on_habitat[y]
+    corners[y] = if y < draft.rows { ~draft.held[y] } else { 0 }
+    any_water |= corners[y] & ~draft.on_habitat[y]
+    any_habitat |= corners[y] & draft.on_habitat[y]
   }
 
   Free { corners, has_water: any_water != 0, has_habitat: any_habitat != 0 }
@@ -268,32 +268,32 @@ spec fn lists_row(
 spec fn lists_rows(
   exact: [Level],
   least: Int,
-  sketch: Sketch,
+  draft: Draft,
   rows: Int,
   before: Misses,
   after: Misses,
 ) -> Bool {
   every y in 0..min(rows, tile_side) {
-    lists_row(exact, least, sketch.levels[y], sketch.held[y], before[y], after[y])
+    lists_row(exact, least, draft.levels[y], draft.held[y], before[y], after[y])
   }
 }
 
 // Lists each level that a held corner has, and gives those corners the misses just under `least`.
 inline fn list_exact_levels(
-  sketch: Sketch,
+  draft: Draft,
   least: Bound,
   edit exact: List<Level>,
   edit misses: Misses,
 ) {
-  proved require sketch.has_spare_corner()
+  proved require draft.has_spare_corner()
   claim exact.size <= 255
-  claim lists_rows(exact.reversed(), least, sketch, sketch.rows, old misses, misses)
+  claim lists_rows(exact.reversed(), least, draft, draft.rows, old misses, misses)
 
   exact.clear()
-  for y in 0..sketch.rows {
-    invariant exact.size <= tile_side * y - Int(y > 1 and sketch.rows == tile_side)
+  for y in 0..draft.rows {
+    invariant exact.size <= tile_side * y - Int(y > 1 and draft.rows == tile_side)
 
-    list_row(sketch.levels[y], sketch.held[y], least, edit exact, edit misses[y])
+    list_row(draft.levels[y], draft.held[y], least, edit exact, edit misses[y])
   }
 
   exact.reverse()

@@ -2,6 +2,7 @@ import random
 import ../flow/model { max_flow }
 import ../flow/stream { RaisedLevels, in_steps }
 import ./cover { Cover, whole_row }
+import ./sketch { Sketch }
 import ./tiles { Head, wide_flag, window_size }
 
 const usual = Steps { water: 100, habitat: 10 }
@@ -19,7 +20,7 @@ fn open_water(level_at: fn(Int, Int) -> Int) -> Sketch {
 
 fn written(sketch: Sketch, steps: Steps) -> List<u8> {
   var bytes = List<u8>(), packer = Packer.new(steps)
-  packer.write(edit bytes, sketch)
+  packer.write(edit bytes, Draft.of(sketch, sketch.levels))
   bytes
 }
 

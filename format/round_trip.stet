@@ -10,7 +10,7 @@ import ./container { Container }
 import ./cover
 import ./index { Index }
 import ./packing { reads_as, stores }
-import ./sketch { Sketch }
+import ./draft { Draft }
 
 pub spec fn is_packing(bytes: [u8], model: Model, steps: Steps) -> Bool {
   opaque
@@ -35,9 +35,9 @@ pub spec fn is_tile(tile: [u8], model: Model, steps: Steps, number: Int) -> Bool
   opaque
 
   across = model.width() / tile_side + 1
-  any sketch: Sketch {
-    sketch.shows(model, steps, number % across * tile_side, number / across * tile_side)
-      and stores(tile, sketch, steps)
+  any draft: Draft {
+    draft.shows(model, steps, number % across * tile_side, number / across * tile_side)
+      and stores(tile, draft, steps)
   }
 }
 

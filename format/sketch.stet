@@ -1,18 +1,13 @@
-// What's known about a tile before it's packed, and what that has to do with the model.
+// What the survey finds out about a tile, and what that has to do with the model.
 
-part proofs/sketch
-
-import ../flow/datum as datums { datum_of }
-import ../flow/grid { Marks, Offset, Span, has_bit, tile_side }
-import ../flow/model { Current, Model, Terrain, is_small, max_flow }
-import ../flow/rounded_model { rounded_level }
-import ../flow/stream {
-  Raised, RaisedLevels, Steps, has_levels, is_raised, level_of, nearest_steps,
-}
+import ../flow/grid { Marks, Span, has_bit, tile_side }
+import ../flow/model { Current, Model, Terrain, is_small }
+import ../flow/stream { Raised, RaisedLevels, has_levels, level_of }
 import ./cover { Cover, all_land }
 
-// A corner is `held` if it touches land or the rim. A corner past the east rim counts as held too,
-// and repeats the level to its west.
+// Its levels are always the model's own, without the file's datum. They only have the wider type so
+// that a Draft can borrow them. A corner is `held` if it touches land or the rim. A corner past the
+// east rim counts as held too, and repeats the level to its west.
 pub data Sketch { rows: Span, levels: RaisedLevels, held: Marks, on_habitat: Marks, cover: Cover }
 
 pub fn Sketch.blank() -> Sketch {
@@ -32,79 +27,6 @@ pub spec fn Sketch.is_of(self, model: Model, x: Int, y: Int, climbed: Int) -> Bo
       are_levels(model, x, y + row, @levels[row])
     })
     and (every row in y..y + climbed { is_sound_row(model, x, row) })
-}
-
-// Adds the datum to its levels. Returns none if one of them doesn't fit.
-pub fn Sketch.raised(self, datum: Raised) -> Sketch? {
-  claim if result is some(sketch) { sketch.is_raised_from(self, datum) }
-  claim result is not none or any y in 0..@rows {
-    any x in 0..tile_side { not is_raised(@levels[y][x] + datum) }
-  }
-
-  var levels = @levels
-  for y in 0..@rows {
-    for x in 0..tile_side { levels[y][x] = try Raised.of(@levels[y][x] + datum) }
-  }
-
-  Sketch { ..self, levels }
-}
-
-pub spec fn Sketch.is_raised_from(self, surveyed: Sketch, datum: Int) -> Bool {
-  identical(self, Sketch { ..surveyed, levels: @levels }) and every y in 0..@rows {
-    every x in 0..tile_side { @levels[y][x] == surveyed.levels[y][x] + datum }
-  }
-}
-
-// What the file should give for one of the tile's corners.
-pub spec fn Sketch.rounded(self, steps: Steps, x: Offset, y: Offset) -> Int {
-  opaque
-
-  claim -2 * max_flow <= result <= 2 * max_flow
-
-  step = if has_bit(@on_habitat[y], x) { steps.habitat } else { steps.water }
-  if has_bit(@held[y], x) { @levels[y][x] } else { nearest_steps(@levels[y][x], step) * step }
-}
-
-// Whether it has the terrain and the rounded levels of the tile that starts at a corner.
-pub spec fn Sketch.shows(self, model: Model, steps: Steps, first_x: Int, first_y: Int) -> Bool {
-  opaque
-
-  @rows == min(model.height() + 1 - first_y, tile_side) and every y in 0..@rows {
-    every x in 0..min(model.width() + 1 - first_x, tile_side) {
-      @shows_corner(model, steps, first_x, first_y, x, y)
-    }
-  }
-}
-
-pub spec fn Sketch.shows_corner(
-  self,
-  model: Model,
-  steps: Steps,
-  first_x: Int,
-  first_y: Int,
-  x: Offset,
-  y: Offset,
-) -> Bool {
-  @cover.terrain(x, y) == model.ground_at(first_x + x, first_y + y)
-    and (not has_levels(model)
-      or @rounded(steps, x, y) == rounded_level(model, steps, first_x + x, first_y + y))
-}
-
-// A tile has 256 corners but room for 255 exact levels, so one corner has to need none. A land cell
-// has one level, so in a watertight model the second or third corner of row 1 will do.
-pub inline fn Sketch.has_spare_corner(self) -> Bool {
-  @rows < tile_side or is_spare(@levels[1], @held[1], 1) or is_spare(@levels[1], @held[1], 2)
-}
-
-// Whether a corner needs no exact level, or shares that of the corner to its west.
-pub inline fn is_spare(levels: [Raised; tile_side], held: u16, x: Offset) -> Bool {
-  not has_bit(held, x) or (x > 0 and has_bit(held, x - 1) and levels[x - 1] == levels[x])
-}
-
-pub spec fn Sketch.is_dry(self, level: Int) -> Bool {
-  @cover == all_land and every y in 0..tile_side {
-    every x in 0..tile_side { has_bit(@held[y], x) and @levels[y][x] == level }
-  }
 }
 
 pub spec fn cell_rows(model: Model, first_y: Int) -> Int {

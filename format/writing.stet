@@ -1,21 +1,20 @@
 // Writes a file in the second format. Each band, or row of tiles, is checked and packed by itself,
 // so the bands are shared among the cores.
 
-part proofs/writing
+part tile_writer, proofs/writing
 
 import ../flow/datum as datums { can_be_raised, datum_of }
 import ../flow/grid { Grid, Position, Tile, tile_side }
 import ../flow/model { Model, is_small, is_sound }
 import ../flow/stream {
-  Amount, Raised, Steps, are_west_levels, has_levels, is_acceptable, level_of,
+  Amount, Raised, RaisedLevels, Steps, are_west_levels, has_levels, is_acceptable, level_of,
 }
 import ./container { Batch, all_tiles }
 import ./cover { all_land }
-import ./packing { Packer, stores, write_dry }
+import ./draft { Draft, land_leaves_a_spare_corner, raised_levels, survey_shows_the_tile }
+import ./packing { Packer, stores }
 import ./round_trip { are_tiles, band_start, is_packing, is_tile }
-import ./sketch {
-  Sketch, cell_rows, is_level, is_sound_at, land_leaves_a_spare_corner, survey_shows_the_tile,
-}
+import ./sketch { Sketch, cell_rows, is_level, is_sound_at }
 import ./survey { Unsound, check_still, find_dry_tiles, have_climbed, is_still }
 import ./tiles { window_size }
 
@@ -29,22 +28,13 @@ pub fn write(model: Model, grid: Grid, steps: Steps) -> List<u8> fails Unsound {
 
   west_levels = stream.west_levels_of(model) else fail Unsound {}
   datum = datums.choose(model, steps, west_levels)
-  batches = grid.map_jobs(
-    (first_band, end_band) => write_bands(
-      model, grid, steps, datum, west_levels, first_band, end_band,
-    )
-  )
+  batches = grid.map_jobs((first_band, end_band) => {
+    write_bands(model, grid, TileWriter.new(steps, datum), west_levels, first_band, end_band)
+  })
+
   proof checks_cover_the_grid(model, grid)
   proof batches_have_the_tiles(model, grid, steps, batches, batches.size)
   container.join(:second, grid, steps, batches)
-}
-
-spec fn is_datum(model: Model, steps: Steps, datum: Int) -> Bool {
-  opaque
-
-  claim if result { datum == datum_of(model, steps) }
-
-  datum == datum_of(model, steps) and (datum == 0 or can_be_raised(model, datum))
 }
 
 // Whether nothing is wrong with a corner's level, or with the cell to its northeast.
@@ -103,15 +93,15 @@ spec fn number_of(model: Model, tile: Tile) -> Int {
 fn write_bands(
   model: Model,
   grid: Grid,
-  steps: Steps,
-  datum: Raised,
+  take writer: TileWriter,
   west_levels: [Amount],
   first: Size,
   end: Size,
 ) -> Batch fails Unsound {
+  spec steps = old writer.steps()
   proved require first <= end <= grid.band_count()
   proved require grid.fits(model) and are_west_levels(model, west_levels)
-  proved require is_datum(model, steps, datum)
+  proved require writer.is_for(model)
   claim if succeeds {
     are_checked(model, first, end) and has_bands(result, model, steps, first, end)
   }
@@ -119,7 +109,6 @@ fn write_bands(
   claim if is_acceptable(model) { succeeds }
 
   var batch = Batch.new()
-  var packer = Packer.new(steps)
   var sketches = List.filled(min(grid.tiles_across(), sketch_count), Sketch.blank())
   for band in first..end {
     invariant every done in first..band {
@@ -129,10 +118,9 @@ fn write_bands(
     write_band(
       model,
       grid,
-      datum,
       band * tile_side,
       west_levels[band * tile_side],
-      edit packer,
+      edit writer,
       edit sketches,
       edit batch,
     )
@@ -144,19 +132,18 @@ fn write_bands(
 fn write_band(
   model: Model,
   grid: Grid,
-  datum: Raised,
   y: Position,
   first_level: Amount,
-  edit packer: Packer,
+  edit writer: TileWriter,
   edit sketches: [Sketch],
   edit batch: Batch,
 ) fails Unsound {
   proved require grid.fits(model) and y <= grid.height and sketches.size > 0
-  spec steps = old packer.steps
+  spec steps = old writer.steps()
   spec start = band_start(model, y / tile_side)
   proved require y % tile_side == 0 and is_level(model, 0, y, first_level)
-  proved require ends_at(batch, model, steps, start) and is_datum(model, steps, datum)
-  claim packer.steps == steps
+  proved require ends_at(batch, model, steps, start) and writer.is_for(model)
+  claim writer.steps() == steps and writer.is_for(model)
   claim if succeeds {
     has_gained(old batch, batch, model, steps, start, grid.tiles_across())
   }
@@ -178,13 +165,12 @@ fn write_band(
         survey.is_land_at(model.terrain[y..north], north - y, x)
       }
 
-      write_dry_tiles(model, packer.steps, datum, first, dry_count, level, edit batch)
+      write_dry_tiles(model, first, dry_count, level, writer, edit batch)
       column += dry_count
     } else {
       most = min(grid.tiles_across() - column, sketches.size)
       count = is_dry[column..].first_items(most).find(true) else most
-      level =
-        write_wet_tiles(model, datum, first, level, edit packer, edit sketches[..count], edit batch)
+      level = write_wet_tiles(model, first, level, edit writer, edit sketches[..count], edit batch)
       column += count
     }
   }
@@ -202,17 +188,17 @@ spec fn is_all_land(model: Model, first: Tile, count: Int) -> Bool {
 
 inline fn write_dry_tiles(
   model: Model,
-  steps: Steps,
-  datum: Raised,
   first: Tile,
   count: Size,
   level: Amount,
+  writer: TileWriter,
   edit batch: Batch,
 ) fails Unsound {
   spec east = first.x + count * tile_side
+  spec steps = writer.steps()
   proved require is_all_land(model, first, count) and is_level(model, first.x, first.y, level)
   proved require first.is_aligned() and ends_at(batch, model, steps, number_of(model, first))
-  proved require is_datum(model, steps, datum)
+  proved require writer.is_for(model)
   claim if succeeds {
     is_checked_between(model, first.y, first.x, east) and is_level(model, east, first.y, level)
   }
@@ -226,11 +212,19 @@ inline fn write_dry_tiles(
   check_still(model, first, count)
   proof still_land_is_checked(model, first, count, level)
   var tile = List<u8>()
-  raised = Raised.of(level + datum) else fail Unsound {}
-  write_dry(edit tile, raised)
+  writer.write_dry(level, edit tile)
   spec start = number_of(model, first)
   prove every number in start..start + count { is_tile(tile, model, steps, number) } by {
-    dry_tile_is_right(model, steps, first, count, number - start, level, raised, tile)
+    dry_tile_is_right(
+      model,
+      steps,
+      first,
+      count,
+      number - start,
+      level,
+      Raised(level + datum_of(model, steps)),
+      tile,
+    )
   }
 
   batch.add(count, tile)
@@ -239,20 +233,19 @@ inline fn write_dry_tiles(
 // Writes a tile for each of the sketches, and returns the level of the corner after the last.
 inline fn write_wet_tiles(
   model: Model,
-  datum: Raised,
   first: Tile,
   first_level: Amount,
-  edit packer: Packer,
+  edit writer: TileWriter,
   edit sketches: [Sketch],
   edit batch: Batch,
 ) -> Amount fails Unsound {
   spec east = first.x + (old sketches).size * tile_side
-  spec steps = old packer.steps
+  spec steps = old writer.steps()
   spec start = number_of(model, first)
   proved require first.grid.fits(model) and first.is_aligned() and east - tile_side <= model.width()
   proved require is_level(model, first.x, first.y, first_level)
     and ends_at(batch, model, steps, start)
-  proved require is_datum(model, steps, datum)
+  proved require writer.is_for(model)
   claim if succeeds {
     is_checked_between(model, first.y, first.x, east) and is_level(model, east, first.y, result)
   }
@@ -261,7 +254,7 @@ inline fn write_wet_tiles(
     has_gained(old batch, batch, model, steps, start, sketches.size)
   }
 
-  claim packer.steps == steps
+  claim writer.steps() == steps and writer.is_for(model)
   claim if is_acceptable(model) { succeeds }
 
   level = survey.survey(model, first, first_level, edit sketches)
@@ -269,48 +262,18 @@ inline fn write_wet_tiles(
   var tile = List<u8>()
   tile.reserve(window_size)
   for at, sketch in sketches {
-    invariant packer.steps == steps and has_gained(old batch, batch, model, steps, start, at)
+    invariant writer.steps() == steps
+      and writer.is_for(model)
+      and has_gained(old batch, batch, model, steps, start, at)
 
-    write_wet_tile(
+    writer.write_wet(
       proof_only(model),
       proof_only(Tile { ..first, x: first.x + at * tile_side }),
-      datum,
       sketch,
-      edit packer,
       edit tile,
     )
     batch.add(1, tile)
   }
 
   level
-}
-
-inline fn write_wet_tile(
-  model: ProofOnly<Model>,
-  place: ProofOnly<Tile>,
-  datum: Raised,
-  sketch: Sketch,
-  edit packer: Packer,
-  edit tile: List<u8>,
-) fails Unsound {
-  spec steps = old packer.steps
-  proved require place.grid.fits(model) and place.is_aligned() and is_datum(model, steps, datum)
-  proved require sketch.is_of(model, place.x, place.y, cell_rows(model, place.y))
-  claim if succeeds {
-    0 < tile.size <= window_size and is_tile(tile, model, steps, number_of(model, place))
-  }
-
-  claim packer.steps == steps
-  claim if is_acceptable(model) { succeeds }
-
-  proof land_leaves_a_spare_corner(sketch, model, place.x, place.y)
-  if not sketch.has_spare_corner() { fail Unsound {} }  // A watertight model always leaves one.
-  if datum == 0 {
-    packer.write(edit tile, sketch)
-    proof wet_tile_is_right(model, steps, place, sketch, sketch, tile)
-  } else {
-    raised = sketch.raised(datum) else fail Unsound {}
-    packer.write(edit tile, raised)
-    proof wet_tile_is_right(model, steps, place, sketch, raised, tile)
-  }
 }

@@ -2,17 +2,17 @@
 
 part of round_trip
 
-pub proof fn stored_sketch_is_tile(
+pub proof fn stored_draft_is_tile(
   tile: [u8],
-  sketch: Sketch,
+  draft: Draft,
   model: Model,
   steps: Steps,
   column: Int,
   band: Int,
 ) {
   require 0 <= column <= model.width() / tile_side, band >= 0
-  require sketch.shows(model, steps, column * tile_side, band * tile_side),
-    stores(tile, sketch, steps)
+  require draft.shows(model, steps, column * tile_side, band * tile_side),
+    stores(tile, draft, steps)
   claim is_tile(tile, model, steps, band_start(model, band) + column)
 }
 
@@ -45,19 +45,19 @@ proof fn tile_gives_corner(
 
   claim has_corner(source, model, steps, x, y)
 
-  prove every sketch: Sketch {
-    if sketch.shows(model, steps, x / tile_side * tile_side, y / tile_side * tile_side)
-        and stores(tile, sketch, steps) {
+  prove every draft: Draft {
+    if draft.shows(model, steps, x / tile_side * tile_side, y / tile_side * tile_side)
+        and stores(tile, draft, steps) {
       has_corner(source, model, steps, x, y)
     }
   } by {
-    sketch_gives_corner(source, sketch, model, steps, x, y)
+    draft_gives_corner(source, draft, model, steps, x, y)
   }
 }
 
-proof fn sketch_gives_corner(
+proof fn draft_gives_corner(
   source: Index,
-  sketch: Sketch,
+  draft: Draft,
   model: Model,
   steps: Steps,
   x: Position,
@@ -70,14 +70,14 @@ proof fn sketch_gives_corner(
   spec first_x = x / tile_side * tile_side
   spec first_y = y / tile_side * tile_side
 
-  require sketch.shows(model, steps, first_x, first_y), reads_as(head, window, sketch, steps)
+  require draft.shows(model, steps, first_x, first_y), reads_as(head, window, draft, steps)
 
   claim has_corner(source, model, steps, x, y)
 
-  unfold sketch.shows(model, steps, first_x, first_y)
+  unfold draft.shows(model, steps, first_x, first_y)
 
   if source.cover_at(x, y) is some(found) {
-    cover.like_covers_agree(found, sketch.cover, x % tile_side, y % tile_side)
+    cover.like_covers_agree(found, draft.cover, x % tile_side, y % tile_side)
   }
 }
 

@@ -105,13 +105,14 @@ proof fn dry_tile_is_right(
   require first.is_aligned(), 0 <= at < count, is_all_land(model, first, count)
   require is_still(model, first.x, east, first.y, north), is_level(model, first.x, first.y, level)
   require raised == level + datum_of(model, steps)
-  require every sketch: Sketch { not sketch.is_dry(raised) or stores(tile, sketch, steps) }
+  require every draft: Draft { not draft.is_dry(raised) or stores(tile, draft, steps) }
 
   claim is_tile(tile, model, steps, number_of(model, first) + at)
 
-  dry = Sketch {
+  levels: RaisedLevels = [[raised; tile_side]; tile_side]
+  dry = Draft {
     rows: first.rows(),
-    levels: [[raised; tile_side]; tile_side],
+    levels,
     held: all_land.land,
     on_habitat: all_land.habitat,
     cover: all_land,
@@ -124,7 +125,7 @@ proof fn dry_tile_is_right(
     still_land_is_level(model, first.x, east, first.y, north, west + x, first.y + y)
   }
 
-  round_trip.stored_sketch_is_tile(
+  round_trip.stored_draft_is_tile(
     tile,
     dry,
     model,
@@ -138,19 +139,19 @@ proof fn wet_tile_is_right(
   model: Model,
   steps: Steps,
   place: Tile,
-  surveyed: Sketch,
   sketch: Sketch,
+  draft: Draft,
   tile: [u8],
 ) {
   require place.grid.fits(model), place.is_aligned()
-  require surveyed.is_of(model, place.x, place.y, cell_rows(model, place.y))
-  require sketch.is_raised_from(surveyed, datum_of(model, steps)), stores(tile, sketch, steps)
+  require sketch.is_of(model, place.x, place.y, cell_rows(model, place.y))
+  require draft.is_raised_from(sketch, datum_of(model, steps)), stores(tile, draft, steps)
   claim is_tile(tile, model, steps, number_of(model, place))
 
-  survey_shows_the_tile(surveyed, sketch, model, steps, place.x, place.y)
-  round_trip.stored_sketch_is_tile(
+  survey_shows_the_tile(sketch, draft, model, steps, place.x, place.y)
+  round_trip.stored_draft_is_tile(
     tile,
-    sketch,
+    draft,
     model,
     steps,
     place.x / tile_side,

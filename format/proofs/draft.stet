@@ -1,23 +1,30 @@
-// Why a finished sketch rounds each corner as the model's terrain says.
+// Why a draft rounds each corner as the model's terrain says.
 
-part of sketch
+part of draft
 
 pub proof fn survey_shows_the_tile(
-  surveyed: Sketch,
   sketch: Sketch,
+  draft: Draft,
   model: Model,
   steps: Steps,
   first_x: Int,
   first_y: Int,
 ) {
-  require surveyed.is_of(model, first_x, first_y, cell_rows(model, first_y))
-  require sketch.is_raised_from(surveyed, datum_of(model, steps))
-  claim sketch.shows(model, steps, first_x, first_y)
+  require sketch.is_of(model, first_x, first_y, cell_rows(model, first_y))
+  require draft.is_raised_from(sketch, datum_of(model, steps))
+  claim draft.shows(model, steps, first_x, first_y)
 }
 
-pub proof fn land_leaves_a_spare_corner(sketch: Sketch, model: Model, x: Size, y: Size) {
-  require sketch.is_of(model, x, y, cell_rows(model, y))
-  claim if has_levels(model) { sketch.has_spare_corner() }
+pub proof fn land_leaves_a_spare_corner(
+  sketch: Sketch,
+  draft: Draft,
+  datum: Int,
+  model: Model,
+  x: Size,
+  y: Size,
+) {
+  require sketch.is_of(model, x, y, cell_rows(model, y)), draft.is_raised_from(sketch, datum)
+  claim if has_levels(model) { draft.has_spare_corner() }
 
   unfold sketch.is_of(model, x, y, cell_rows(model, y))
   if has_levels(model) and sketch.rows == tile_side {

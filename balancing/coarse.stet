@@ -5,6 +5,10 @@
 // way. What crosses each of its links is then shared among the finer links that it stands for, and
 // each patch is balanced by itself. That can leave some loads over, since a coarse graph hides the
 // rocks and the noise inside a patch. So this keeps as much room on each link as it can.
+//
+// A number here that's called measured was only tuned for speed, as test/smooth.stet and
+// slow/smooth_errors.stet time it. Another would give right answers too, though maybe not the same
+// balanced models. Where a number is needed, its comment says why.
 
 import ../flow/model { Cell }
 import ./cells { Cells }
@@ -20,11 +24,14 @@ pub const most_load = 1_000_000_000_000_000
 // A change for each of the cells' edges that a link stands for, in 256ths.
 type Rate = Water
 
+// The rate for a change of 1. It's measured, but has to leave `most_load * one` in a Water.
 const one = 256
 
+// It's measured, but has to be a power of two, and at least 2 for the graphs to get coarser.
 const patch_side = 8
 
 // A graph with no more nodes than this is quick to balance with care, and needs no coarser one.
+// It's measured.
 const few_nodes = 5000
 
 // `twin` is the same link's number at its other end.
@@ -85,9 +92,7 @@ pub fn estimate(edit cells: Cells, wet: [Size]) -> Tolerance fails Trap {
     fail coarse.share_out_trap(edit cells, parts, trap)
   }
 
-  // A quarter more leaves room to go around a rock.
-  rate = coarse.highest_rate(coarse.wet())
-  limit = min((rate + rate / 4) / one + 1, cells.tolerance)
+  limit = min(limit_for(coarse.highest_rate(coarse.wet())), cells.tolerance)
   cells.with_limit(limit, (edit limited) => {
     coarse.share_out(edit limited, parts, (edit finer, members) => {
       // Where changes of 1 will do, the loads are mostly noise, which is best canceled where it is.
@@ -98,6 +103,13 @@ pub fn estimate(edit cells: Cells, wet: [Size]) -> Tolerance fails Trap {
 
   limit
 }
+
+// The cells get one part in this many more than the estimate's rate, which leaves room to go around
+// a rock. It's measured.
+const headroom_parts = 4
+
+// The 1 is needed, since the search might never raise a limit of 0.
+fn limit_for(rate: Rate) -> Int { (rate + rate / headroom_parts) / one + 1 }
 
 fn Coarse.of<G: Graph>(finer: G, parts: Patches) -> Coarse {
   var coarse = Coarse { nodes: [] }
@@ -134,14 +146,18 @@ fn Coarse.join(edit self, at: Size, link: Link) {
 
 // Shares each link's gain among the finer links, and calls `fill` for each patch once all the water
 // that enters or leaves it has done so.
-fn Coarse.share_out<G: Graph>(edit self, edit finer: G, parts: Patches, fill: fn(edit G, [Size])) {
+fn Coarse.share_out<G: Graph>(self, edit finer: G, parts: Patches, fill: fn(edit G, [Size])) {
+  // What's left of each of a patch's links. Each share is taken from that, so they add up exactly.
+  var unshared = List<Link>()
   for patch, members in parts.members {
+    unshared.clear()
+    for end in @node(patch).ends { unshared.push(end.link) }
     for at in members {
       for number in 0..finer.link_count(at) {
         link = finer.link(at, number)
         to = parts.number(link.to)
         if 0 < to <= patch or finer.place(link.to) is :land { continue }
-        edit rest = @end(patch, @find(patch, to) else no_such_node()).link
+        edit rest = unshared.first_where(each => each.to == to) else no_such_node()
         share = share_of(rest.gain, link.width, rest.width)
         rest.gain = water(rest.gain - share)
         rest.width = Size.of(rest.width - link.width) else no_such_node()
@@ -154,7 +170,7 @@ fn Coarse.share_out<G: Graph>(edit self, edit finer: G, parts: Patches, fill: fn
 }
 
 // A trap's links are full, so the finer links are too, and there's no need to balance the patches.
-fn Coarse.share_out_trap<G: Graph>(edit self, edit finer: G, parts: Patches, trap: Trap) -> Trap {
+fn Coarse.share_out_trap<G: Graph>(self, edit finer: G, parts: Patches, trap: Trap) -> Trap {
   @share_out(edit finer, parts, (edit _, _) => {})
   members = parts.members.get(trap.at) else no_such_node()
   Trap { ..trap, at: members.first() else no_such_node() }
@@ -164,71 +180,109 @@ fn Coarse.share_out_trap<G: Graph>(edit self, edit finer: G, parts: Patches, tra
 fn Coarse.balance(edit self, top: Rate) fails Trap {
   wet = @wet()
   if wet.size > few_nodes and @nodes.any(node => node.spot != Cell { x: 0, y: 0 }) {
-    parts = Patches.of(self, wet, patch_side)
-    var coarser = Coarse.of(self, parts)
-
     // allow(may-not-terminate): each level divides the spots by 8, and they start under 2^32.
-    coarser.balance(top) catch trap { fail coarser.share_out_trap(edit self, parts, trap) }
-    coarser.share_out(edit self, parts, (edit finer, members) => {
-      finer.set_capacities(members, link => capacity_of(link, top))
-      parts.level(edit finer, members)
-      rate = min(finer.highest_rate(members), top)
-      finer.set_capacities(members, link => capacity_of(link, rate))
-      settle(edit finer, members)
-    })
+    @start_from_coarser(wet, top)
   }
 
-  // Changing the rim is better than using the last eighth of a link, as rim.stet soon takes it
-  // back.
-  first_rise = max(@highest_rate(wet) / 16, one / 16)
-  for may_drain in [false, true] {
-    @set_capacities(wet, link => link.gain.abs())
-    @settle_gently(wet, Climb { first_rise, top: top - top / 8, last_rise: top / 16 }, may_drain)
-  }
-
-  @settle_gently(wet, Climb { first_rise, top, last_rise: one / 8 }, true)
+  @clear_loads(wet, top)
   @check_for_traps(wet)
 }
 
-// How the links' capacities are raised. The rises grow at first, and shrink again near the top.
-type Climb { first_rise: Rate, top: Rate, last_rise: Rate }
+// Balances a coarser graph, and makes the changes that it stands for.
+fn Coarse.start_from_coarser(edit self, wet: [Size], top: Rate) fails Trap {
+  parts = Patches.of(self, wet, patch_side)
+  var coarser = Coarse.of(self, parts)
+  coarser.balance(top) catch trap { fail coarser.share_out_trap(edit self, parts, trap) }
+  coarser.share_out(edit self, parts, (edit finer, members) => {
+    finer.balance_patch(parts, members, top)
+  })
+}
 
-// The most turns that the search gets, once the capacities can rise no further.
+// Levels a patch, and then cancels what's left with no higher rate than leveling it took.
+fn Coarse.balance_patch(edit self, parts: Patches, members: [Size], top: Rate) {
+  @set_capacities(members, link => capacity_of(link, top))
+  parts.level(edit self, members)
+  rate = min(@highest_rate(members), top)
+  @set_capacities(members, link => capacity_of(link, rate))
+  settle(edit self, members)
+}
+
+// How the links' capacities are raised. The rises grow at first, and shrink again near the top.
+// With `may_drain`, loads may cross the rim as well as cancel each other.
+type Climb { first_rise: Rate, top: Rate, last_rise: Rate, may_drain: Bool }
+
+// The first rise is one part in this many of the highest rate so far, or of a change of 1 if that's
+// more. It's measured.
+const first_rise_parts = 16
+
+// The first two climbs keep one part in this many of each link free. Changing the rim is better
+// than using that, as rim.stet soon takes it back. It's measured.
+const reserve_parts = 8
+
+// Those two make their last rise once they're within one part in this many of the top rate, and the
+// third once it's within `finest_rise`. Both are measured.
+const last_rise_parts = 16
+const finest_rise = one / 8
+
+// Moves the loads in three climbs, each of which allows more than the one before.
+fn Coarse.clear_loads(edit self, wet: [Size], top: Rate) {
+  first_rise = max(@highest_rate(wet), one) / first_rise_parts
+  (low_top, last_rise) = (top - top / reserve_parts, top / last_rise_parts)
+  for may_drain in [false, true] {
+    @set_capacities(wet, link => link.gain.abs())
+    @climb(wet, Climb { first_rise, top: low_top, last_rise, may_drain })
+  }
+
+  // This one needs to reach `top` and to drain, or a load that it left could pass for a trap.
+  @climb(wet, Climb { first_rise, top, last_rise: finest_rise, may_drain: true })
+}
+
+// How hard a climb works, which is harder on a graph with few nodes. After each rise, it spends
+// `rounds` on canceling loads, and `drain_rounds` on draining each kind. No rise but the last
+// closes more than one part in `gap_parts` of the gap to the top. All are measured.
+table Effort | rounds: Size | drain_rounds: Size | gap_parts: Size {
+  careful    | 64           | 32                 | 12
+  hasty      | 4            | 2                  | 4
+}
+
+// Each rise is one part in this many more than the last. It's measured.
+const growth_parts = 4
+
+// The most turns that the search gets, once the capacities can rise no further. It's measured.
 const turns_at_the_top = 16
 
 // Raises the capacities a little at a time, and moves what load it can after each rise. So the
 // loads spread over all the links that could carry them, and none is filled unless it has to be.
-fn Coarse.settle_gently(edit self, wet: [Size], climb: Climb, may_drain: Bool) {
-  (rounds, rises_to_the_top) = if wet.size <= few_nodes { (64, 12) } else { (4, 4) }
-  var rise: Rate = climb.first_rise, turns_left = turns_at_the_top
+fn Coarse.climb(edit self, wet: [Size], plan: Climb) {
+  effort: Effort = if wet.size <= few_nodes { :careful } else { :hasty }
+  var rise: Rate = plan.first_rise, turns_left = turns_at_the_top
   while turns_left > 0 {
     loads = Load.all.filter(load => wet.any(at => @held(at, load) > 0))
-    if loads.size < (if may_drain { 1 } else { 2 }) { return }
-    @set_capacities(wet, link => {
-      gap = max(capacity_of(link, climb.top) - link.capacity, 0)
-      most = if gap <= capacity_of(link, climb.last_rise) {
-        gap
-      } else {
-        gap.ceil_div(rises_to_the_top)
-      }
-
-      water(link.capacity + min(capacity_of(link, rise) + 1, most))
-    })
-
-    var is_done = @alternate(wet, rounds)
-    for load in if may_drain { loads[..] } else { [] } {
-      for _ in 0..rounds / 2 {
+    has_work = if plan.may_drain { not loads.is_empty() } else { loads.size == Load.all.size }
+    if not has_work { return }
+    @set_capacities(wet, link => plan.next_capacity(link, rise, effort))
+    var is_done = @alternate(wet, effort.rounds)
+    for load in if plan.may_drain { loads[..] } else { [] } {
+      for _ in 0..effort.drain_rounds {
         if not @advance(wet, load, :rim) { break }
         is_done = false
       }
     }
 
-    if @is_at_the_top(climb.top) {
+    if @is_at_the_top(plan.top) {
       turns_left = if is_done { 0 } else { turns_left - 1 }
     }
 
-    rise = water(min(rise + rise / 4 + 1, climb.top))
+    rise = water(min(rise + rise / growth_parts + 1, plan.top))
   }
+}
+
+// The part of the gap has to be rounded up, or a link might never reach the top. The 1 lets even
+// the narrowest link rise each time.
+inline fn Climb.next_capacity(self, link: Link, rise: Rate, effort: Effort) -> Water {
+  gap = max(capacity_of(link, @top) - link.capacity, 0)
+  most = if gap <= capacity_of(link, @last_rise) { gap } else { gap.ceil_div(effort.gap_parts) }
+  water(link.capacity + min(capacity_of(link, rise) + 1, most))
 }
 
 fn Coarse.is_at_the_top(self, top: Rate) -> Bool {

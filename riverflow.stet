@@ -8,7 +8,7 @@ pub module
 
 must only panic explicitly
 
-part laws, proofs/answers, proofs/closeness, proofs/decoded, proofs/sizes
+part laws, proofs/answers, proofs/closeness, proofs/decoded
 
 import system
 import ./balancing/edges
@@ -17,6 +17,10 @@ import ./balancing/mending { is_balancing }
 import ./balancing/report
 import ./flow/excerpt { Excerpt, Region }
 import ./flow/grid { Grid, Tile, tile_side }
+import ./flow/memory {
+  decoded_size, model_size, most_cells, opened_size, sheet_size, size_in_bytes, size_of_a_model,
+  size_when_open,
+}
 import ./flow/model
 import ./flow/sheets
 import ./flow/square { Square }
@@ -203,13 +207,6 @@ pub OverLimit is Shown {
   }
 }
 
-// An open file keeps this much for each tile, as well as its bytes. Version 1 keeps less.
-const bytes_per_tile = 32
-
-spec fn size_when_open(bytes: [u8], river: Model) -> Int {
-  bytes.size + bytes_per_tile * (river.width() / tile_side + 1) * (river.height() / tile_side + 1)
-}
-
 // Tests the checksum, reads the directory, and checks that no water crosses a bank. A tile can take
 // just one bit of a file, so for bytes that you don't trust, pass a `limit` on the result's size in
 // bytes.
@@ -234,7 +231,7 @@ pub fn Packed.open(bytes: [u8], limit: Size = system.default_decode_limit) -> Pa
   claim terminates
 
   envelope = Envelope.of(bytes)
-  needed = i128(bytes.size + bytes_per_tile * envelope.grid.tile_count())
+  needed = opened_size(bytes.size, envelope.grid)
   if needed > limit { fail OverLimit { needed, limit } }
 
   file = envelope.open()
@@ -308,33 +305,6 @@ inline fn Packed.level(self, corner: Corner) -> Level fails OutsideGrid | Damage
     :second(tiles) => tiles.level(x, y)
   }
 }
-
-// The memory that a model's rows take. A list takes 24 bytes, a terrain 1 and a flow 8.
-spec fn size_in_bytes(river: Model) -> Int {
-  size_of_rows(river.terrain, 1)
-    + size_of_rows(river.eastward, 8)
-    + size_of_rows(river.northward, 8)
-}
-
-spec fn size_of_rows<T>(rows: [List<T>], item_size: Int) -> Int {
-  rows.sum(row => 24 + item_size * row.size)
-}
-
-// A cell has a terrain and two flows, and a row has three lists and the flow across the east rim.
-const bytes_per_cell = 17
-const bytes_per_row = 80
-
-// With many more cells than this, a model's size in bytes wouldn't fit in an i128.
-const most_cells = i128(1) << 122
-
-// What a decoded model will take. The north rim has no cells, but has one more list of flows.
-fn model_size(width: Int, height: Int) -> i128 {
-  proved require width > 0 and height > 0 and i128(width) * height <= most_cells
-
-  i128(width) * height * bytes_per_cell + i128(height) * bytes_per_row + 24 + 8 * i128(width)
-}
-
-fn decoded_size(size: Grid) -> i128 { model_size(size.width, size.height) }
 
 // Decodes the whole model. One bit can stand for 256 cells, so for bytes that you don't trust, pass
 // a `limit` on the model's size in bytes.
@@ -431,11 +401,6 @@ pub fn Packed.decompress_sheet(
   }
 
   drawn
-}
-
-spec fn sheet_size(sheet: Sheet) -> Int {
-  Sheet { width, height, .. } = sheet
-  height * (24 + width) + height * (24 + 8 * (width + 1)) + (height + 1) * (24 + 8 * width)
 }
 
 fn Packed.excerpt(self, region: Region) -> Excerpt fails Damaged {

@@ -1,8 +1,8 @@
 // What a model's size comes to, given that its rows are all alike.
 
-part of riverflow
+part of memory
 
-proof fn size_of_a_model(river: Model) {
+pub proof fn size_of_a_model(river: Model) {
   require river.has_right_shape()
 
   spec width = river.width()

@@ -230,9 +230,9 @@ pub proof fn a_sheet_agrees_with_decompressing(
       and Packed.open(bytes, open_limit) returns packed
       and packed.decompress(whole_limit) returns whole {
     prove packed.is_rounding_of(river, steps)
-    prove packed.decodes_to(whole)
+    prove packed.contents.decodes_to(whole)
     if packed.contents is :second(tiles) { round_trip.rounding_holds_banks(tiles, river, steps) }
-    prove packed.is_readable()
+    prove packed.contents.is_readable()
   }
 }
 

@@ -8,22 +8,20 @@ pub module
 
 must only panic explicitly
 
-part laws, proofs/answers, proofs/closeness, proofs/decoded
+part laws, proofs/answers, proofs/closeness
 
 import system
 import ./balancing/edges
 import ./balancing/leak
 import ./balancing/mending { is_balancing }
 import ./balancing/report
-import ./flow/excerpt { Excerpt, Region }
-import ./flow/grid { Grid, Tile, tile_side }
+import ./flow/grid { Grid }
 import ./flow/memory {
   decoded_size, model_size, most_cells, opened_size, sheet_size, size_in_bytes, size_of_a_model,
   size_when_open,
 }
 import ./flow/model
 import ./flow/sheets
-import ./flow/square { Square }
 import ./flow/rounded_model {
   is_rounded, is_rounded_current, is_rounded_eastward, is_rounded_northward, level_is_rounded,
   only_one_is_rounded, rounded_level,
@@ -32,10 +30,10 @@ import ./flow/stream { Level }
 import ./format/banks
 import ./format/codes
 import ./format/container { Envelope }
+import ./format/contents { Contents }
 import ./format/decoding
 import ./format/index { Index }
 import ./format/round_trip
-import ./format/squares
 import ./format/unpacking
 import ./format/version_1/banks as version_1_banks
 import ./format/version_1/reading as version_1
@@ -142,61 +140,11 @@ pub fn compress(river: Model, steps: Steps, prefer: Preference = :quick) -> List
   }
 }
 
-// The first format is usually the smaller, but not for a broad and smooth river.
-fn smallest(river: Model, steps: Steps, take quick: List<u8>) -> List<u8> {
-  proved require round_trip.is_packing(quick, river, steps)
-  claim is_packing(result, river, steps) and result.size <= quick.size
-
-  rewritten = version_1_writing.write(river, steps, quick)
-  if rewritten.size < quick.size { rewritten } else { quick }
-}
-
-spec fn is_packing(bytes: [u8], river: Model, steps: Steps) -> Bool {
-  version_1_round_trip.is_packing(bytes, river, steps) or round_trip.is_packing(bytes, river, steps)
-}
-
-spec fn has_usable_shape(river: Model) -> Bool {
-  river.has_right_shape() and river.width() < 1 << 32 and river.height() < 1 << 32
-}
-
-// Whether that's the first cell with a flow over max_flow, or else with such a discharge.
-spec fn is_too_large_at(river: Model, cell: Cell) -> Bool {
-  (river.has_large_flow(cell) and river.is_sound_before(cell))
-    or (river.has_sound_cells() and stream.is_first_with_large_level(river, cell))
-}
-
-fn grid_of(river: Model) -> Grid fails Refusal {
-  if not river.has_right_shape() { fail :wrong_shape }
-  width = grid.Extent.of(river.width()) else fail :wrong_shape
-  height = grid.Extent.of(river.height()) else fail :wrong_shape
-  Grid { width, height }
-}
-
-// No caller can meet this condition, so it's proved that the plain checks find a fault whenever the
-// quick ones do.
-fn checks_disagree() -> never {
-  proved require false
-
-  panic("a model that's unsound has a fault")
-}
-
 // A compressed model, which answers questions without being decompressed.
 pub type Packed { grid: Grid, rounded_by: Steps, contents: Contents }
-  claim @grid == match @contents {
-    :first(tiles) => tiles.grid
-    :second(tiles) => tiles.grid
-  }
+  claim @grid == @contents.grid()
   // No water crosses a bank, so neither a query nor `decompress` has to check that.
   claim @contents is not :second(tiles) or tiles.holds_banks()
-
-type Contents = first(version_1.Index) | second(Index)
-
-spec fn Packed.is_rounding_of(self, river: Model, steps: Steps) -> Bool {
-  @rounded_by == steps and match @contents {
-    :first(tiles) => tiles.is_rounding(river) and tiles.steps == steps
-    :second(tiles) => round_trip.is_rounding(tiles, river, steps)
-  }
-}
 
 // The result of `open`, `decompress` or `decompress_sheet` would take `needed` bytes.
 pub data OverLimit { needed: i128, limit: Size }
@@ -296,16 +244,6 @@ pub inline fn Packed.discharge(self, left: Corner, right: Corner) -> Int
   @level(left) - @level(right)
 }
 
-inline fn Packed.level(self, corner: Corner) -> Level fails OutsideGrid | Damaged {
-  Corner { x, y } = corner
-  if not @grid.has(corner) { fail OutsideGrid { x, y } }
-
-  match @contents {
-    :first(tiles) => version_1.level(tiles, corner)
-    :second(tiles) => tiles.level(x, y)
-  }
-}
-
 // Decodes the whole model. One bit can stand for 256 cells, so for bytes that you don't trust, pass
 // a `limit` on the model's size in bytes.
 pub fn Packed.decompress(self, limit: Size = system.default_decode_limit) -> Model
@@ -365,9 +303,9 @@ pub fn Packed.decompress_sheet(
   claim if fails OverLimit(over) { over.needed == sheet_size(sheet) and over.limit == limit }
 
   claim every whole: Model {
-    if @decodes_to(whole) {
+    if @contents.decodes_to(whole) {
       (if succeeds { sheets.is_cut_from(result, sheet, whole) })
-        and (if @is_readable() { not (fails Damaged) })
+        and (if @contents.is_readable() { not (fails Damaged) })
         and if fails :flooded_overhang(cell) {
           sheets.has(sheet, cell.x, cell.y) and sheets.spills_into(whole, cell.x, cell.y)
         }
@@ -381,12 +319,12 @@ pub fn Packed.decompress_sheet(
   needed = model_size(sheet.width, sheet.height)
   if needed > limit { fail OverLimit { needed, limit } }
 
-  found = @excerpt(region)
+  found = @contents.excerpt(region)
   drawn = sheets.draw(sheet, found) catch Cell(flooded) {
     prove every whole: Model {
-      if @decodes_to(whole) { sheets.spills_into(whole, flooded.x, flooded.y) }
+      if @contents.decodes_to(whole) { sheets.spills_into(whole, flooded.x, flooded.y) }
     } by {
-      sheets.flood_is_a_spill(flooded, sheet, found, whole, @datum())
+      sheets.flood_is_a_spill(flooded, sheet, found, whole, @contents.datum())
     }
 
     // `open` has checked the file's own banks, but that's only proved for version 2.
@@ -395,54 +333,67 @@ pub fn Packed.decompress_sheet(
   }
 
   prove every whole: Model {
-    if @decodes_to(whole) { sheets.is_cut_from(drawn, sheet, whole) }
+    if @contents.decodes_to(whole) { sheets.is_cut_from(drawn, sheet, whole) }
   } by {
-    sheets.drawing_is_cut(drawn, sheet, found, whole, @datum())
+    sheets.drawing_is_cut(drawn, sheet, found, whole, @contents.datum())
   }
 
   drawn
 }
 
-fn Packed.excerpt(self, region: Region) -> Excerpt fails Damaged {
-  proved require region.grid == @grid
-  claim if succeeds { result.region == region }
-  claim every whole: Model {
-    if succeeds and @decodes_to(whole) { result.is_from(whole, @datum()) }
-  }
+// The rest of this file is private.
 
-  claim if @is_readable() { succeeds }
+// The first format is usually the smaller, but not for a broad and smooth river.
+fn smallest(river: Model, steps: Steps, take quick: List<u8>) -> List<u8> {
+  proved require round_trip.is_packing(quick, river, steps)
+  claim is_packing(result, river, steps) and result.size <= quick.size
 
-  var found = Excerpt.new(region)
-  for band in region.south / tile_side..region.north / tile_side + 1 {
-    for column in region.west / tile_side..region.east / tile_side + 1 {
-      invariant every whole: Model {
-        if @decodes_to(whole) { found.has_tiles(whole, @datum(), column, band) }
-      }
-
-      found.add(@square(Tile { grid: @grid, x: column * tile_side, y: band * tile_side }))
-    }
-  }
-
-  found
+  rewritten = version_1_writing.write(river, steps, quick)
+  if rewritten.size < quick.size { rewritten } else { quick }
 }
 
-fn Packed.square(self, tile: Tile) -> Square fails Damaged {
-  proved require tile.grid == @grid and tile.is_aligned()
-  claim if succeeds { result.tile == tile }
-  claim every whole: Model {
-    if succeeds and @decodes_to(whole) { result.is_from(whole, @datum()) }
-  } by {
-    prove every y in 0..tile.rows() {
-      every x in 0..tile.columns() { result.has_corner(whole, @datum(), x, y) }
-    } by {
-      corner_is_decoded(self, whole, tile.x + x, tile.y + y)
-    }
-  }
+spec fn is_packing(bytes: [u8], river: Model, steps: Steps) -> Bool {
+  version_1_round_trip.is_packing(bytes, river, steps) or round_trip.is_packing(bytes, river, steps)
+}
 
-  claim if @is_readable() { succeeds }
+spec fn has_usable_shape(river: Model) -> Bool {
+  river.has_right_shape() and river.width() < 1 << 32 and river.height() < 1 << 32
+}
+
+// Whether that's the first cell with a flow over max_flow, or else with such a discharge.
+spec fn is_too_large_at(river: Model, cell: Cell) -> Bool {
+  (river.has_large_flow(cell) and river.is_sound_before(cell))
+    or (river.has_sound_cells() and stream.is_first_with_large_level(river, cell))
+}
+
+fn grid_of(river: Model) -> Grid fails Refusal {
+  if not river.has_right_shape() { fail :wrong_shape }
+  width = grid.Extent.of(river.width()) else fail :wrong_shape
+  height = grid.Extent.of(river.height()) else fail :wrong_shape
+  Grid { width, height }
+}
+
+// No caller can meet this condition, so it's proved that the plain checks find a fault whenever the
+// quick ones do.
+fn checks_disagree() -> never {
+  proved require false
+
+  panic("a model that's unsound has a fault")
+}
+
+inline fn Packed.level(self, corner: Corner) -> Level fails OutsideGrid | Damaged {
+  Corner { x, y } = corner
+  if not @grid.has(corner) { fail OutsideGrid { x, y } }
 
   match @contents {
-    :first(tiles) => squares.read_first(tiles, tile)
-    :second(tiles) => squares.read_second(tiles, tile)
+    :first(tiles) => version_1.level(tiles, corner)
+    :second(tiles) => tiles.level(x, y)
+  }
+}
+
+spec fn Packed.is_rounding_of(self, river: Model, steps: Steps) -> Bool {
+  @rounded_by == steps and match @contents {
+    :first(tiles) => tiles.is_rounding(river) and tiles.steps == steps
+    :second(tiles) => round_trip.is_rounding(tiles, river, steps)
   }
 }

@@ -2,7 +2,7 @@
 // either side of a seam can never disagree about it.
 
 import parallel
-import ./model { Corner, Model }
+import ./model { Corner, Model, Terrain }
 
 // Larger tiles would pack a little better, but a query has to decode a tile.
 pub const tile_side = 16
@@ -40,6 +40,25 @@ pub inline fn first_bit(bits: u16) -> Offset {
   claim has_bit(bits, result) and every at in 0..result { not has_bit(bits, at) }
 
   bits.trailing_zeros()
+}
+
+// Marks the cells that have some terrain, of the 17 in a row that touch a tile's corners.
+pub inline fn bits_where(cells: [Terrain], terrain: Terrain) -> u32 {
+  require cells.size == tile_side + 1
+  claim result < 1 << (tile_side + 1)
+  claim every x in 0..tile_side + 1 { has_bit32(result, x) == (cells[x] == terrain) }
+
+  // The last cell is left out of the loop, so that the loop is a single vector comparison.
+  var bits = u32(0)
+  for x in 0..tile_side {
+    invariant every at in 0..tile_side + 1 {
+      has_bit32(bits, at) == (at < x and cells[at] == terrain)
+    }
+
+    bits |= if cells[x] == terrain { u32(1) << x } else { 0 }
+  }
+
+  bits | (u32(cells[tile_side] == terrain) << tile_side)
 }
 
 // The bytes in a line of the processor's cache.

@@ -3,7 +3,6 @@
 part proofs/packing
 
 import ../flow/grid { Marks, Offset, Span, first_bit, has_bit, tile_side, with_bit }
-import ../flow/model { max_flow }
 import ../flow/rounding { Roundings }
 import ../flow/stream { Raised, Level, Levels, Step, Steps }
 import ./cover { all_land, max_cover_size }

@@ -4,7 +4,9 @@
 
 part proofs/survey
 
-import ../flow/grid { Marks, Offset, Position, Tile, has_bit, line_size, prefetch_tile, tile_side }
+import ../flow/grid {
+  Marks, Offset, Position, Tile, bits_where, has_bit, line_size, prefetch_tile, tile_side,
+}
 import ../flow/model { Current, Model, Terrain, is_small, max_flow }
 import ../flow/stream { Amount, Raised, is_acceptable }
 import ./cover { Cover }
@@ -289,23 +291,6 @@ inline fn cells_around(model: Model, first_x: Position, y: Int) -> (u32, u32) {
   for at in 0..tile_side + 1 { cells[at] = row.get(first_x + at - 1) else Terrain.land }
 
   (bits_where(cells, :land), bits_where(cells, :habitat))
-}
-
-inline fn bits_where(cells: [Terrain], terrain: Terrain) -> u32 {
-  require cells.size == tile_side + 1
-  claim every x in 0..tile_side + 1 { has_bit32(result, x) == (cells[x] == terrain) }
-
-  // The last cell is left out of the loop, so that the loop is a single vector comparison.
-  var bits = u32(0)
-  for x in 0..tile_side {
-    invariant every at in 0..tile_side + 1 {
-      has_bit32(bits, at) == (at < x and cells[at] == terrain)
-    }
-
-    bits |= if cells[x] == terrain { u32(1) << x } else { 0 }
-  }
-
-  bits | (u32(cells[tile_side] == terrain) << tile_side)
 }
 
 // Checks a row of the first `count` tiles' cells, and goes north across it. Memory is much quicker

@@ -10,7 +10,7 @@
 part proofs/ground
 
 import cursor/low_bits { Writer }
-import ../../flow/grid { Offset, Position, Tile, has_bit, tile_side }
+import ../../flow/grid { Offset, Position, Tile, bits_where, has_bit, tile_side }
 import ../../flow/model { Model, Terrain }
 import ../codes { Damaged, Reader, after_bits, after_code, has_bits_of, max_code_length }
 
@@ -106,19 +106,6 @@ inline fn cells_around(row: [Terrain], first_x: Position) -> [Terrain; ground_si
   }
 
   cells
-}
-
-inline fn bits_where(cells: [Terrain; ground_side], terrain: Terrain) -> u32 {
-  claim result <= whole_row
-  claim every x in 0..ground_side { has_cell(result, x) == (cells[x] == terrain) }
-
-  // The last cell is left out of the loop, so that the loop is a single vector comparison.
-  var bits = u32(0)
-  for x in 0..tile_side {
-    bits |= if cells[x] == terrain { u32(1) << x } else { 0 }
-  }
-
-  bits | (u32(cells[tile_side] == terrain) << tile_side)
 }
 
 pub inline fn Ground.filled(terrain: Terrain) -> Ground {

@@ -52,7 +52,7 @@ pub spec fn is_row(
 }
 
 // Levels that would send water over land.
-pub data Leak {}
+pub data FloodedLand {}
 
 // Starts from the levels along the south rim.
 pub fn Rebuilder.new(levels: [Level]) -> Rebuilder {
@@ -72,7 +72,7 @@ pub fn Rebuilder.new(levels: [Level]) -> Rebuilder {
 }
 
 // Adds a row of cells, given the levels along its north side.
-pub fn Rebuilder.add_row(edit self, terrain: [Terrain], levels: [Level]) fails Leak {
+pub fn Rebuilder.add_row(edit self, terrain: [Terrain], levels: [Level]) fails FloodedLand {
   require levels.size == @levels.size, terrain.size == levels.size - 1
   claim @width() == old @width()
   claim if succeeds { @height() == old @height() + 1 }
@@ -97,7 +97,7 @@ pub fn Rebuilder.add_row(edit self, terrain: [Terrain], levels: [Level]) fails L
     }
   }
 
-  if not keeps_land_dry(terrain, @levels, levels) { fail Leak {} }
+  if not keeps_land_dry(terrain, @levels, levels) { fail FloodedLand {} }
   @model.terrain.push(terrain)
   @model.eastward.push(differences(levels, @levels))
   @model.northward.push(northward(levels))

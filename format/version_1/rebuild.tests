@@ -13,5 +13,5 @@ test "a land cell with any one corner out of level is refused" {
   var corners: List<Level> = [5, 5, 5, 5]
   corners[each(0..4)] = 6
   var rebuilder = Rebuilder.new(corners[..2])
-  expect rebuilder.add_row([:land], corners[2..]) fails Leak {}
+  expect rebuilder.add_row([:land], corners[2..]) fails FloodedLand {}
 }

@@ -1,7 +1,7 @@
 // Decodes one tile by itself, from a file in either format.
 
 import ../flow/grid { Tile, tile_side }
-import ../flow/model { Corner, Model, Terrain }
+import ../flow/model { Model, Terrain }
 import ../flow/square { Square }
 import ../flow/rounded_model { rounded_level }
 import ../flow/stream
@@ -10,8 +10,6 @@ import ./index { Index }
 import ./version_1/ground
 import ./version_1/reading as version_1
 
-// A cell's terrain comes from the tile that has its northwest corner, as it does in `decompress`.
-// This tile has the last row's too, but in a forged file the two may differ.
 pub fn read_first(source: version_1.Index, tile: Tile) -> Square fails Damaged {
   proved require tile.grid == source.grid and tile.is_aligned()
   claim if succeeds { result.tile == tile }
@@ -28,28 +26,23 @@ pub fn read_first(source: version_1.Index, tile: Tile) -> Square fails Damaged {
   }
 
   var found = Square.blank(tile)
-  rows = min(tile.grid.height - tile.y, tile_side)
-  grounds = [
-    version_1.read_tile(source, tile, tile.rows(), edit found.levels),
-    source.ground(Tile { ..tile, y: tile.y + rows }),
-  ]
-
-  for y in 0..rows {
+  own = version_1.read_tile(source, tile, tile.rows(), edit found.levels)
+  around = source.decoded_ground(tile, own)
+  for y in 0..min(tile.grid.height - tile.y, tile_side) {
     invariant every model: Model {
       if source.is_rounding(model) {
         every row in 0..y { is_terrain(found.terrain[row], model, tile.x, tile.y + row) }
       }
     }
 
-    grounds[(y + 1) / tile_side].copy_row((y + 1) % tile_side, edit found.terrain[y])
+    around.copy_row(y + 1, edit found.terrain[y])
     prove every model: Model {
       if source.is_rounding(model) { is_terrain(found.terrain[y], model, tile.x, tile.y + y) }
     } by {
-      owner = tile.grid.tile_of(Corner { x: tile.x, y: tile.y + y + 1 })
       prove every x in 0..tile_side {
         found.terrain[y][x] == ground.nearest_cell(model, tile.x + x, tile.y + y)
       } by {
-        ground.cell_is_shown(grounds[(y + 1) / tile_side], model, owner, x + 1, (y + 1) % tile_side)
+        ground.cell_is_shown(around, model, tile, x + 1, y + 1)
       }
     }
   }

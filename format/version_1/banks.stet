@@ -7,7 +7,7 @@ import ../../flow/model { Corner, Model }
 import ../../flow/rounded_model { land_stays_level, rounded_level }
 import ../../flow/stream { Level, Levels, Steps, has_levels }
 import ../codes { Damaged }
-import ./ground { Ground, cell_is_shown }
+import ./ground { Ground, Row, cell_is_shown }
 import ./reading { Index, read_tile }
 import ./round_trip { are_rounded }
 
@@ -81,7 +81,7 @@ spec fn is_land(cells: u16, model: Model, first_x: Int, y: Int) -> Bool {
   }
 }
 
-// A cell's terrain comes from the tile that has its northwest corner, as it does in `decompress`.
+// Marks the land among the cells that are northeast of a tile's corners.
 fn land_of(source: Index, tile: Tile) -> Marks fails Damaged {
   proved require tile.grid == source.grid and tile.is_aligned()
   claim every model: Model {
@@ -89,16 +89,14 @@ fn land_of(source: Index, tile: Tile) -> Marks fails Damaged {
   }
 
   in_grid = u16((1 << min(tile.grid.width - tile.x, tile_side)) - 1)
-  rows = min(tile.grid.height - tile.y, tile_side)
-  grounds = [source.ground(tile), source.ground(Tile { ..tile, y: tile.y + rows })]
+  around = source.decoded_ground(tile, source.ground(tile))
   var land: Marks = [0; tile_side]
-  for y in 0..rows {
-    land[y] = u16.wrap(grounds[(y + 1) / tile_side].land[(y + 1) % tile_side] >> 1) & in_grid
+  for y in 0..min(tile.grid.height - tile.y, tile_side) {
+    land[y] = u16.wrap(around.land[y + 1] >> 1) & in_grid
     prove every model: Model {
       if source.is_rounding(model) { is_land(land[y], model, tile.x, tile.y + y) }
     } by {
-      owner = tile.grid.tile_of(Corner { x: tile.x, y: tile.y + y + 1 })
-      shown_land_is_land(grounds[(y + 1) / tile_side], model, owner, (y + 1) % tile_side, land[y])
+      shown_land_is_land(around, model, tile, y + 1, land[y])
     }
   }
 

@@ -21,6 +21,9 @@ pub const mixed = 3
 // Bit 0 of row 0 is the cell to the southwest of the tile's first corner.
 pub type Plane = [u32; ground_side]
 
+// The number of a row of cells in a plane.
+pub type Row = Int where 0 <= it < ground_side
+
 const empty_plane: Plane = [0; ground_side]
 
 // `uniform` is the terrain of all the cells, if it's the same.
@@ -117,13 +120,13 @@ pub inline fn Ground.filled(terrain: Terrain) -> Ground {
 }
 
 // Returns the terrain of the cell to the southeast of one of the tile's corners.
-pub inline fn Ground.terrain(self, x: Offset, y: Offset) -> Terrain {
+pub inline fn Ground.terrain(self, x: Offset, y: Row) -> Terrain {
   if has_bit(@land[y] >> 1, x) { return :land }
   if has_bit(@habitat[y] >> 1, x) { :habitat } else { :water }
 }
 
 // Does the same for a row of corners.
-pub inline fn Ground.copy_row(self, y: Offset, edit cells: [Terrain]) {
+pub inline fn Ground.copy_row(self, y: Row, edit cells: [Terrain]) {
   require cells.size <= tile_side
 
   if @uniform is some(terrain) {
@@ -131,6 +134,24 @@ pub inline fn Ground.copy_row(self, y: Offset, edit cells: [Terrain]) {
   } else {
     for x in 0..cells.size { cells[x] = @terrain(x, y) }
   }
+}
+
+// Takes its last row from the ground of the tile to its north, which starts with the same cells.
+pub inline fn Ground.with_last_row_of(self, north: Ground) -> Ground {
+  claim every model: Model {
+    every tile: Tile {
+      if tile.y + tile_side <= tile.grid.height
+          and @shows(model, tile)
+          and north.shows(model, Tile { ..tile, y: tile.y + tile_side }) {
+        result.shows(model, tile)
+      }
+    }
+  }
+
+  if (@land[tile_side], @habitat[tile_side]) == (north.land[0], north.habitat[0]) { return self }
+  var land = @land, habitat = @habitat
+  (land[tile_side], habitat[tile_side]) = (north.land[0], north.habitat[0])
+  Ground { land, habitat, uniform: none }
 }
 
 pub inline fn Ground.corner_row(self, tile: Tile, y: Offset) -> CornerRow {

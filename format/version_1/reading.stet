@@ -161,6 +161,19 @@ pub fn Index.ground(self, tile: Tile) -> Ground fails Damaged {
   Ground.read(edit reader)
 }
 
+// Returns a tile's ground as `decompress` finds it, given the tile's own. A cell's terrain comes
+// from the tile that has its northwest corner. So the last row is from the tile to the north, which
+// in a forged file may differ from this one.
+pub inline fn Index.decoded_ground(self, tile: Tile, own: Ground) -> Ground fails Damaged {
+  proved require tile.grid == @grid and tile.is_aligned()
+  claim every model: Model {
+    if @is_rounding(model) and own.shows(model, tile) { succeeds and result.shows(model, tile) }
+  }
+
+  if tile.y + tile_side > @grid.height { return own }
+  own.with_last_row_of(@ground(Tile { ..tile, y: tile.y + tile_side }))
+}
+
 pub fn read_tile(source: Index, tile: Tile, rows: Span, edit levels: Levels) -> Ground
     fails Damaged {
   proved require tile.grid == source.grid and tile.is_aligned() and rows <= tile.rows()

@@ -2,7 +2,7 @@
 
 part of banks
 
-proof fn shown_land_is_land(around: Ground, model: Model, tile: Tile, y: Offset, cells: u16) {
+proof fn shown_land_is_land(around: Ground, model: Model, tile: Tile, y: Row, cells: u16) {
   spec in_grid = u16((1 << min(tile.grid.width - tile.x, tile_side)) - 1)
 
   require around.shows(model, tile), 0 < tile.y + y <= tile.grid.height

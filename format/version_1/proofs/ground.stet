@@ -9,7 +9,7 @@ pub proof fn cell_is_shown(ground: Ground, model: Model, tile: Tile, x: Size, y:
   claim has_cell(ground.land[y], x) == (cell == :land)
   claim has_cell(ground.habitat[y], x) == (cell == :habitat)
   claim ground.uniform is none or ground.uniform == cell
-  claim if x > 0 and y < tile_side { ground.terrain(x - 1, y) == cell }
+  claim if x > 0 { ground.terrain(x - 1, y) == cell }
 
   prove marks(ground.land[y], model, tile, y, :land)
     and marks(ground.habitat[y], model, tile, y, :habitat)

@@ -3,7 +3,7 @@
 
 import random
 import riverflow { Cell, Corner, Model, Packed, Preference, Sheet, Steps }
-import ./meander { Meander }
+import ../support/meander { Meander }
 
 const query_count = 200_000
 const sheet_count = 200

@@ -1,7 +1,7 @@
 // Compresses a small river with an island, and shows what was kept.
 
 import riverflow { Cell, Corner, Model, Packed, Refusal, Steps }
-import ./meander { Meander }
+import ../support/meander { Meander }
 
 fn main() {
   var model = Meander { width: 72, height: 26, breadth: 18, discharge: 48_271 }.model()

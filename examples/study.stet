@@ -3,7 +3,7 @@
 
 import random
 import riverflow { Cell, Corner, Model, Packed, Steps }
-import ./meander { Meander }
+import ../support/meander { Meander }
 
 const model_count = 12
 const breadth = 550

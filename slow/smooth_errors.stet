@@ -5,12 +5,13 @@
 import math { tau }
 import random
 import riverflow { Tolerance }
-import ../examples/meander { Meander }
-import ../examples/smooth { Error, Trial, lake }
+import ../support/meander { Meander, large_river }
+import ../support/rivers { lake }
+import ../support/smooth_error { Error }
+import ../support/timing { Trial }
 
 fn main() {
-  river = Meander { width: 8000, height: 2000, breadth: 550, discharge: 5_500_003, roughness: 300 }
-  try_errors(Trial.new("a winding river", river.model()), seed: 1)
+  try_errors(Trial.new("a winding river", large_river.model()), seed: 1)
   creek = Meander { width: 100_000, height: 100, breadth: 40, discharge: 400_021 }
   try_errors(Trial.new("a creek", creek.model()), seed: 2, is_narrow: true)
   try_errors(Trial.new("a lake", lake(8000, 2000)), seed: 3)

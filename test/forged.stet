@@ -4,7 +4,7 @@
 import crc
 import parallel
 import riverflow { Cell, Corner, Current, Damaged, Model, Packed, Sheet, Steps }
-import ../examples/meander { Meander }
+import ../support/meander { Meander }
 
 const version_1: [u8] = embed "../tests/version_1.rflo"
 const version_2: [u8] = embed "../tests/version_2.rflo"

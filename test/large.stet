@@ -2,17 +2,13 @@
 // wide one. Unlike the other tests, this runs the vector code, on several cores.
 
 import riverflow { Cell, Corner, Current, Model, Packed, Steps }
-import ../examples/meander { Meander }
+import ../support/meander { Meander, large_river }
 
 const steps = Steps { water: 100, habitat: 10 }
 
 fn main() {
   check(Meander { width: 4000, height: 1000, breadth: 400, discharge: 4_000_037 }, 950_000, 519_147)
-  check(
-    Meander { width: 8000, height: 2000, breadth: 550, discharge: 5_500_003, roughness: 300 },
-    3_200_000,
-    2_792_295,
-  )
+  check(large_river, 3_200_000, 2_792_295)
   check(Meander { width: 200_000, height: 12, breadth: 8, discharge: 80_021 }, 4_400_000, 1_544_348)
   check(
     Meander { width: 3, height: 200_000, breadth: 150_000, discharge: 900_000_000_007 },

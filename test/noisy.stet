@@ -2,8 +2,9 @@
 // takes. To see the times, run `stet build test/noisy.stet`, and then tmp/noisy.
 
 import riverflow { Balanced, Cell, Corner, Packed, Steps }
-import ../examples/meander { Meander }
-import ../examples/rounded { draw, river, sevenths, timed }
+import ../support/meander { large_river }
+import ../support/rivers { add_pump, rounded_river, sevenths }
+import ../support/timing { timed }
 
 fn main() {
   check_noise()
@@ -12,7 +13,7 @@ fn main() {
 }
 
 fn check_noise() {
-  given = river()
+  given = rounded_river()
   var off = 0
   for y, row in given.eastward {
     for x in 0..8000 {
@@ -21,7 +22,7 @@ fn check_noise() {
   }
 
   if off != 980_694 { panic("{off} cells are off") }
-  :balanced(balanced) = timed("noise", given, 1) else panic("noise was refused")
+  balanced = timed("noise", given, 1).balanced()
   Balanced { model, report } = balanced
   if report.largest_change != 1 or report.rim_change != 0 { panic("the report is {report}") }
   if riverflow.balance(given, 1) != balanced { panic("a second run gave another answer") }
@@ -31,23 +32,14 @@ fn check_noise() {
 }
 
 fn check_pump() {
-  var given = river()
+  var given = rounded_river()
   pump = Cell { x: 4000, y: 1000 }
-  draw(edit given, pump, 5000)
-  :leak(leak) = timed("a pump", given, 1) else panic("a pump was missed")
+  add_pump(edit given, pump, 5000)
+  leak = timed("a pump", given, 1).leak()
   if leak.worst_cell != pump { panic("{leak}") }
 }
 
 // Its noise has no pattern, so some of it is only canceled far away.
 fn check_meander() {
-  meander = Meander {
-    width: 8000,
-    height: 2000,
-    breadth: 550,
-    discharge: 5_500_003,
-    roughness: 300,
-  }
-
-  :balanced(_) =
-    timed("a winding river", sevenths(meander.model()), 1) else panic("noise was refused")
+  _ = timed("a winding river", sevenths(large_river.model()), 1).balanced()
 }

@@ -2,7 +2,7 @@
 // the vector code.
 
 import riverflow { Cell, Model, OverLimit, Packed, Preference, Sheet, Steps, Terrain }
-import ../examples/meander { Meander }
+import ../support/meander { large_river }
 
 const steps = Steps { water: 100, habitat: 10 }
 const side = 200
@@ -47,9 +47,8 @@ fn fits_whole(packed: Packed) -> Bool {
 }
 
 fn check_every_sheet(prefer: Preference) {
-  (width, height) = (8000, 2000)
-  river = Meander { width, height, breadth: 550, discharge: 5_500_003, roughness: 300 }
-  packed = Packed.open(riverflow.compress(river.model(), steps, prefer))
+  (width, height) = (large_river.width, large_river.height)
+  packed = Packed.open(riverflow.compress(large_river.model(), steps, prefer))
   whole = packed.decompress()
   if packed.decompress_sheet(Sheet { southwest: Cell { x: 0, y: 0 }, width, height }) != whole {
     panic("a sheet of the whole grid is wrong")

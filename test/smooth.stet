@@ -2,7 +2,9 @@
 // run `stet build test/smooth.stet`, and then tmp/smooth.
 
 import riverflow { Tolerance }
-import ../examples/smooth { Error, Trial, lake }
+import ../support/rivers { lake }
+import ../support/smooth_error { Error }
+import ../support/timing { Trial }
 
 fn main() {
   trial = Trial.new("a lake", lake(8000, 2000))

@@ -1,20 +1,19 @@
-// Makes up large rivers whose flows were rounded, and times how long they take to balance.
+// Makes up straight rivers and lakes, and the faults that balancing has to mend in them.
 
-import riverflow { Balanced, Cell, Leak, Model, Terrain, Tolerance }
+import riverflow { Cell, Model, Terrain }
 
-pub type Outcome = balanced(Balanced) | leak(Leak)
-
-pub fn timed(name: Str, given: Model, tolerance: Tolerance) -> Outcome {
-  start = Clock.monotonic()
-  outcome = Outcome.balanced(riverflow.balance(given, tolerance)) catch Leak(leak) { :leak(leak) }
-  time = Clock.monotonic() - start
-  Console.print("{name}: {time.ms()} ms")
-  if time > 2m { panic("it should take seconds, not minutes") }
-  outcome
+// All water, with an even flow to the east.
+pub fn lake(width: Size, height: Size) -> Model {
+  Model {
+    terrain: List.filled(height, List.filled(width, Terrain.water)),
+    eastward: List.filled(height, List.filled(width + 1, 10_000)),
+    northward: List.filled(height + 1, List.filled(width, 0)),
+  }
 }
 
-pub fn river() -> Model {
-  from_levels(
+// A straight river of 4 million wet cells, whose flows were rounded.
+pub fn rounded_river() -> Model {
+  rounded_from_levels(
     8000,
     2000,
     y => if 750 <= y < 1250 { :water } else { :land },
@@ -28,7 +27,7 @@ pub fn river() -> Model {
 pub fn ripple(x: Int, y: Int) -> Int { (7 * x * x + 13 * y * y + x * y) % 301 }
 
 // Each flow is a seventh of the difference of two levels.
-pub fn from_levels(
+pub fn rounded_from_levels(
   width: Size,
   height: Size,
   terrain: fn(Int) -> Terrain,
@@ -53,6 +52,6 @@ pub fn sevenths(take model: Model) -> Model {
 }
 
 // Brings more water from the west rim to a cell, where it vanishes.
-pub fn draw(edit model: Model, cell: Cell, amount: Int) {
+pub fn add_pump(edit model: Model, cell: Cell, amount: Int) {
   for x in 0..=cell.x { model.eastward[cell.y][x] += amount }
 }

@@ -23,6 +23,15 @@ pub data Meander {
   roughness: Size = 0,
 }
 
+// A rough river of 4 million wet cells, on a grid of 16 million.
+pub const large_river = Meander {
+  width: 8000,
+  height: 2000,
+  breadth: 550,
+  discharge: 5_500_003,
+  roughness: 300,
+}
+
 type Rows<T> = List<List<T>>
 
 pub fn Meander.model(self) -> Model {

@@ -1,10 +1,11 @@
 import riverflow { Corner, compress }
 import ../tests/plain
+import ../tests/samples
 import ./container { Container }
 import ./version_1/writer
 
 test "each square has the plain version's levels and terrain, in either format" (seed: u64) {
-  (model, steps) = plain.random_river(seed)
+  (model, steps) = samples.random_river(seed)
   first = version_1.Index.of(Container.open(writer.compress(model, steps)))
   second = Index.of(Container.open(compress(model, steps)))
   first_levels = plain.levels_of(plain.rounded(model, steps))

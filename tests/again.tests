@@ -4,6 +4,7 @@ import random
 import riverflow { Cell, Model, Packed, Preference, Sheet, Steps, Terrain, compress, max_flow }
 import ../format/version_1/writer
 import ./plain
+import ./samples
 
 const usual = Steps { water: 100, habitat: 10 }
 
@@ -19,7 +20,7 @@ fn sheet_at(x: Int, y: Int, width: Int, height: Int) -> Sheet {
 
 test "the island's sheet comes back unchanged" {
   prefer = each(Preference.all)
-  packed = Packed.open(compress(plain.island(), usual, prefer))
+  packed = Packed.open(compress(samples.island(), usual, prefer))
   expect packed.decompress().eastward[1] == [400, 0, 0, 290, 400]
   site = packed.decompress_sheet(sheet_at(2, 1, 2, 2))
   expect site.eastward == [[0, 290, 400], [667, 400, 300]]
@@ -33,7 +34,7 @@ fn creek_sheets(packed: Packed) -> List<Model> {
 
 test "the creek's sheets come back unchanged" {
   (steps, prefer) = (Steps { water: 100, habitat: each(10, 7) }, each(Preference.all))
-  packed = Packed.open(compress(plain.creek(), steps, prefer))
+  packed = Packed.open(compress(samples.creek(), steps, prefer))
   sites = creek_sheets(packed) + [packed.decompress_sheet(sheet_at(1, 26, 20, 20))]
   expect sites.count(site => round_trip(site, steps, prefer) != site) == 0
 }
@@ -41,7 +42,7 @@ test "the creek's sheets come back unchanged" {
 test "the creek's sheets take at most a tenth more than they did when they were rounded again" {
   (prefer, whole, before) =
     each((Preference.quick, 24_373, 42_493), (Preference.small, 6179, 13_859))
-  bytes = compress(plain.creek(), usual, prefer)
+  bytes = compress(samples.creek(), usual, prefer)
   expect bytes.size == whole
   sites = creek_sheets(Packed.open(bytes))
   expect sites.sum(site => compress(site, usual, prefer).size) <= before + before / 10
@@ -81,7 +82,7 @@ fn expect_sheets_are_kept(model: Model, steps: Steps, seed: u64) {
 }
 
 test "any sheet that's compressed again keeps its flows" (seed: u64) {
-  (model, steps) = plain.random_river(seed)
+  (model, steps) = samples.random_river(seed)
   expect_sheets_are_kept(model, steps, seed)
 }
 
@@ -116,9 +117,8 @@ test "a tiny model is kept if it could be a sheet, and is otherwise packed as it
 
     levels = List.filled_by(height + 1, _ => List.filled_by(width + 1, _ => rng.below(12)))
     model = plain.model_of(terrain, levels)
-    expected = plain.decoded(model, steps)
-    expect round_trip(model, steps, :quick) == expected
-    if expected == plain.rounded(model, steps) {
+    expect round_trip(model, steps, :quick) == plain.decoded(model, steps)
+    if not plain.needs_a_datum(model, steps) {
       expect compress(model, steps, :small) == writer.compress(model, steps)
     }
   }

@@ -4,6 +4,7 @@ import riverflow {
   balance, compress, max_flow,
 }
 import ./plain
+import ./samples
 
 const usual = Steps { water: 100, habitat: 10 }
 
@@ -86,7 +87,7 @@ test "a pond is balanced with no help from the rim, or half of it is shown to le
 
 // The creek with a seventh of its water, and each flow rounded to the nearest whole number.
 fn rounded_creek() -> Model {
-  Model { terrain, eastward, northward } = plain.creek()
+  Model { terrain, eastward, northward } = samples.creek()
   Model { terrain, eastward: sevenths(eastward), northward: sevenths(northward) }
 }
 

@@ -5,6 +5,7 @@ import riverflow {
   balance, compress, max_flow,
 }
 import ./plain
+import ./samples
 
 fn file_of(model: Model) -> List<u8> {
   compress(model, Steps { water: 100, habitat: 10 }, each(Preference.all))
@@ -50,7 +51,7 @@ test "a negative tie goes up" {
 
 test "a mailed sheet answers queries, and gives sheets of its own" {
   site = Sheet { southwest: Cell { x: 2, y: 1 }, width: 2, height: 2 }
-  mailed = opened(opened(plain.island()).decompress_sheet(site))
+  mailed = opened(opened(samples.island()).decompress_sheet(site))
   expect mailed.current(Cell { x: 1, y: 0 })
     == Current { west: 290, east: 400, south: 10, north: -100 }
   expect mailed.discharge(Corner { x: 0, y: 2 }, Corner { x: 0, y: 0 }) == 667
@@ -91,7 +92,7 @@ test "a wrong flow on the rim is shared along a ditch, habitat and all" {
 }
 
 test "the words for damaged bytes" {
-  var bytes = file_of(plain.island())
+  var bytes = file_of(samples.island())
   expect words_for(() => { _ = Packed.open(bytes[..3]) })
     == "these bytes aren't a packed river flow"
   expect words_for(() => { _ = Packed.open(bytes[..bytes.size - 1]) })
@@ -102,7 +103,7 @@ test "the words for damaged bytes" {
 }
 
 test "the words for a cell outside the grid, and for a sheet over the limit" {
-  packed = opened(plain.island())
+  packed = opened(samples.island())
   expect words_for(() => { _ = packed.current(Cell { x: 4, y: 0 }) })
     == "(4, 0) is outside the grid"
   whole = Sheet { southwest: Cell { x: 0, y: 0 }, width: 4, height: 3 }

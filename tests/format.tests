@@ -2,6 +2,7 @@ import random
 import riverflow { Model, Packed, Steps, Terrain }
 import ../format/version_1/writer
 import ./plain
+import ./samples
 
 // This was written by version 1 from `sample()`. The writer and the reader share their predictions,
 // so a change to those would pass every round trip, and still spoil the files that people have
@@ -32,7 +33,7 @@ test "the tests' writer of version 1 writes what compress did" {
 }
 
 test "any river in version 1 still reads the same" (seed: u64) {
-  (model, steps) = plain.random_river(seed)
+  (model, steps) = samples.random_river(seed)
   expect Packed.open(writer.compress(model, steps)).decompress() == plain.rounded(model, steps)
 }
 

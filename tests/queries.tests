@@ -3,6 +3,7 @@ import random
 import riverflow { Cell, Corner, Current, Damaged, Model, OutsideGrid, Packed, Steps, compress }
 import ../format/version_1/writer
 import ./plain
+import ./samples
 
 // Returns version 1's file or today's, and what it should decode to.
 fn in_either_format(model: Model, steps: Steps) -> (List<u8>, Model) {
@@ -42,7 +43,7 @@ test "a place outside the grid is refused" {
 }
 
 test "each cell's current is the plain version's" (seed: u64) {
-  (model, steps) = plain.random_river(seed)
+  (model, steps) = samples.random_river(seed)
   (bytes, decoded) = in_either_format(model, steps)
   packed = Packed.open(bytes)
   Model { eastward, northward, .. } = decoded
@@ -59,7 +60,7 @@ test "each cell's current is the plain version's" (seed: u64) {
 }
 
 test "a discharge is off by less than a step, and is exact from land to land" (seed: u64) {
-  (model, steps) = plain.random_river(seed)
+  (model, steps) = samples.random_river(seed)
   (bytes, decoded) = in_either_format(model, steps)
   packed = Packed.open(bytes)
   (exact, rounded) = (plain.levels_of(model), plain.levels_of(decoded))
@@ -77,7 +78,7 @@ test "a discharge is off by less than a step, and is exact from land to land" (s
 
 // The checksum stops ordinary damage before it reaches the decoder, so this mends the checksum.
 test "forged tiles are refused, or else still balance" (seed: u64) {
-  (model, steps) = plain.random_river(seed)
+  (model, steps) = samples.random_river(seed)
   (honest, _) = in_either_format(model, steps)
   var rng = random.new(seed)
   for _ in 0..20 {
@@ -99,7 +100,7 @@ test "forged tiles are refused, or else still balance" (seed: u64) {
 // Decompressing passes over dry tiles, and decodes each band by itself, so forge those seams.
 test "a forged river is refused, or else is watertight and agrees with its queries" {
   set_time_limit(120s)
-  honest = compress(plain.winding_river(36, 66, 10_000), Steps { water: 100, habitat: 10 })
+  honest = compress(samples.winding_river(36, 66, 10_000), Steps { water: 100, habitat: 10 })
   var accepted = 0
   for at in 29..honest.size - 4 {
     if at % 16 != 0 and 130 < at < honest.size - 130 { continue }

@@ -1,6 +1,7 @@
 import random
 import riverflow { Cell, Model, OverLimit, Packed, Refusal, Steps, Terrain, compress, max_flow }
 import ./plain
+import ./samples
 
 fn round_trip(model: Model, steps: Steps) -> Model {
   Packed.open(compress(model, steps)).decompress()
@@ -16,25 +17,25 @@ fn edges(model: Model, x: Int, y: Int) -> [Int; 4] {
 }
 
 test "the decoded model is the plain version's" (seed: u64) {
-  (model, steps) = plain.random_river(seed)
+  (model, steps) = samples.random_river(seed)
   expect round_trip(model, steps) == plain.decoded(model, steps)
 }
 
 test "a river that takes several jobs and surveys is the plain version's" {
   set_time_limit(120s)
-  model = plain.winding_river(1100, 80, 10_000)
+  model = samples.winding_river(1100, 80, 10_000)
   steps = Steps { water: 100, habitat: 10 }
   expect round_trip(model, steps) == plain.rounded(model, steps)
 }
 
 test "a river through dry land is the plain version's, whatever its flows and its last tile" {
-  model = plain.winding_river(each(47, 48, 49), each(64, 81), each(10_000, max_flow / 30))
+  model = samples.winding_river(each(47, 48, 49), each(64, 81), each(10_000, max_flow / 30))
   steps = Steps { water: 100, habitat: 7 }
   expect round_trip(model, steps) == plain.rounded(model, steps)
 }
 
 test "each cell balances, land stays dry, and no flow is off by a step" (seed: u64) {
-  (model, steps) = plain.random_river(seed)
+  (model, steps) = samples.random_river(seed)
   decoded = round_trip(model, steps)
   for y, row in model.terrain {
     for x, terrain in row {
@@ -52,7 +53,7 @@ test "each cell balances, land stays dry, and no flow is off by a step" (seed: u
 }
 
 test "each channel between two pieces of land carries what it did" (seed: u64) {
-  (model, steps) = plain.random_river(seed)
+  (model, steps) = samples.random_river(seed)
   decoded = round_trip(model, steps)
   for x in 0..model.width() {
     var gained = 0
@@ -66,12 +67,12 @@ test "each channel between two pieces of land carries what it did" (seed: u64) {
 }
 
 test "compressing a decoded model loses nothing more" (seed: u64) {
-  (model, steps) = plain.random_river(seed)
+  (model, steps) = samples.random_river(seed)
   expect compress(round_trip(model, steps), steps) == compress(model, steps)
 }
 
 test "one wrong flow is refused at a cell beside it" (seed: u64, column: u8, row: u8) {
-  (sound, steps) = plain.random_river(seed)
+  (sound, steps) = samples.random_river(seed)
   (x, y) = (Int(column) % sound.width(), Int(row) % sound.height())
   var model = sound
   model.eastward[y][x + 1] += 1
@@ -83,7 +84,7 @@ test "one wrong flow is refused at a cell beside it" (seed: u64, column: u8, row
 }
 
 test "any wrong flows are refused at the cell that a plain check names" (seed: u64) {
-  (sound, steps) = plain.random_river(seed)
+  (sound, steps) = samples.random_river(seed)
   var rng = random.new(seed)
   for _ in 0..8 {
     var model = copy sound

@@ -6,6 +6,7 @@ import ../format/container { Batch, Container, Version }
 import ../format/version_1/writer
 import ./forging { dry_tile, repeated }
 import ./plain
+import ./samples
 
 const version_1: [u8] = embed "version_1.rflo"
 const version_2: [u8] = embed "version_2.rflo"
@@ -24,7 +25,7 @@ fn words_for(packed: Packed, sheet: Sheet) -> Text {
   panic("the sheet was given")
 }
 
-fn island() -> Packed { opened(plain.island()) }
+fn island() -> Packed { opened(samples.island()) }
 
 test "a sheet may be the whole grid, or one cell" {
   packed = island()
@@ -130,13 +131,13 @@ fn compare_sheets(packed: Packed, seed: u64) {
 }
 
 test "a sheet is what cutting by hand gives, unless that has water on land" (seed: u64) {
-  (model, steps) = plain.random_river(seed)
+  (model, steps) = samples.random_river(seed)
   compare_sheets(Packed.open(compress(model, steps)), seed)
   compare_sheets(Packed.open(writer.compress(model, steps)), seed)
 }
 
 test "a creek's sheets hang over its dry banks" {
-  packed = opened(plain.creek())
+  packed = opened(samples.creek())
   for seed in 0..5 { compare_sheets(packed, u64(seed)) }
 }
 

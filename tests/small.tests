@@ -5,7 +5,8 @@ import riverflow {
 }
 import sim
 import ../format/version_1/writer
-import ./plain { creek }
+import ./plain
+import ./samples { creek }
 
 const usual = Steps { water: 100, habitat: 10 }
 
@@ -91,18 +92,16 @@ test "a small file that only just fits a limit is decompressed in four times as 
 }
 
 test "a small file is no larger than the quick one or version 1's" (seed: u64) {
-  (model, steps) = plain.random_river(seed)
+  (model, steps) = samples.random_river(seed)
   size = compress(model, steps, :small).size
   expect size <= compress(model, steps, :quick).size
 
   // A sheet that version 1 would have changed may take a little more.
-  if plain.decoded(model, steps) == plain.rounded(model, steps) {
-    expect size <= writer.compress(model, steps).size
-  }
+  if not plain.needs_a_datum(model, steps) { expect size <= writer.compress(model, steps).size }
 }
 
 test "a small file gives the quick one's answers" (seed: u64) {
-  (model, steps) = plain.random_river(seed)
+  (model, steps) = samples.random_river(seed)
   quick = Packed.open(compress(model, steps, :quick))
   small = Packed.open(compress(model, steps, :small))
   expect (small.width(), small.height(), small.steps())
@@ -119,7 +118,7 @@ test "a small file gives the quick one's answers" (seed: u64) {
 }
 
 test "the choice doesn't change whether or why a model is refused" (seed: u64) {
-  (sound, steps) = plain.random_river(seed)
+  (sound, steps) = samples.random_river(seed)
   var rng = random.new(seed), model = sound
   edit row = model.eastward[rng.below(model.height())]
   row[rng.below(row.size)] = [0, 1, max_flow + 1, Int.min_value()][rng.below(4)]

@@ -1,6 +1,6 @@
 import cursor/low_bits { Writer }
 import ../../flow/grid { Grid }
-import ../../tests/plain
+import ../../tests/samples
 import ./writer { ground_around, write_ground }
 
 fn ground_of(tile: Tile, terrain_at: fn(Int, Int) -> Terrain) -> Ground {
@@ -27,7 +27,7 @@ test "any terrain reads back" (first: Terrain, rest: List<Terrain>) {
 }
 
 test "each tile's ground is found and written as it was in version 1" (seed: u64) {
-  (model, _) = plain.random_river(seed)
+  (model, _) = samples.random_river(seed)
   grid = Grid { width: model.width(), height: model.height() }
   for y in 0..=grid.height by tile_side {
     for x in 0..=grid.width by tile_side {

@@ -1,6 +1,7 @@
 import riverflow
 import ../../flow/model { Terrain, max_flow }
 import ../../tests/plain
+import ../../tests/samples
 import ./writer
 
 fn rewritten(model: Model, steps: Steps) -> List<u8> {
@@ -8,9 +9,9 @@ fn rewritten(model: Model, steps: Steps) -> List<u8> {
 }
 
 test "any river is written as version 1 wrote it, unless that changed a sheet" (seed: u64) {
-  (model, steps) = plain.random_river(seed)
+  (model, steps) = samples.random_river(seed)
   expect (rewritten(model, steps) == writer.compress(model, steps))
-    == (plain.decoded(model, steps) == plain.rounded(model, steps))
+    != plain.needs_a_datum(model, steps)
 }
 
 test "dry land that spans several jobs is stored once, as it was in version 1" {

@@ -1,11 +1,4 @@
-// Two wet cells between two banks.
-fn ditch(flows: List<Int>) -> Model {
-  Model {
-    terrain: [[:land, :land], [:water, :water], [:land, :land]],
-    eastward: [[0, 0, 0], flows, [0, 0, 0]],
-    northward: List.filled(4, [0, 0]),
-  }
-}
+import ../tests/samples { ditch }
 
 fn cut_of(is_west_short: Bool, is_east_short: Bool) -> Cut {
   Cut { is_short: List.filled(3, [is_west_short, is_east_short]) }

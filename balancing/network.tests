@@ -1,15 +1,6 @@
 import random
 import ../flow/model { max_flow }
-
-// One row of water between two banks.
-fn ditch(flows: List<Int>) -> Model {
-  width = flows.size - 1
-  Model {
-    terrain: [model.Terrain.land, :water, :land].map(kind => List.filled(width, kind)),
-    eastward: [List.filled(width + 1, 0), flows, List.filled(width + 1, 0)],
-    northward: List.filled(4, List.filled(width, 0)),
-  }
-}
+import ../tests/samples { ditch }
 
 test "a surplus cancels a shortfall that's far away" {
   river = ditch([7, 4, 4, 4, 4, 7])

@@ -1,11 +1,11 @@
 import random
 import ../flow/model { max_flow }
 import ../flow/stream { RaisedLevels, in_steps }
+import ../tests/samples { usual }
 import ./cover { Cover, whole_row }
 import ./sketch { Sketch }
 import ./tiles { Head, wide_flag, window_size }
 
-const usual = Steps { water: 100, habitat: 10 }
 const no_marks: Marks = [0; tile_side]
 
 fn open_water(level_at: fn(Int, Int) -> Int) -> Sketch {

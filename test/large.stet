@@ -2,6 +2,7 @@
 // wide one. Unlike the other tests, this runs the vector code, on several cores.
 
 import riverflow { Cell, Corner, Current, Model, Packed, Steps }
+import ../support/cells { edges }
 import ../support/meander { Meander, large_river }
 
 const steps = Steps { water: 100, habitat: 10 }
@@ -84,8 +85,4 @@ fn check_cell(model: Model, decoded: Model, x: Int, y: Int) {
   for edge in 0..4 {
     if (after[edge] - before[edge]).abs() >= step { panic("({x}, {y}) is off by a step") }
   }
-}
-
-fn edges(model: Model, x: Int, y: Int) -> [Int; 4] {
-  [model.eastward[y][x], model.eastward[y][x + 1], model.northward[y][x], model.northward[y + 1][x]]
 }

@@ -1,22 +1,11 @@
 // Checks what happens to a sheet that's compressed again, with its file's steps.
 
 import random
-import riverflow { Cell, Model, Packed, Preference, Sheet, Steps, Terrain, compress, max_flow }
+import riverflow { Model, Packed, Preference, Steps, Terrain, compress, max_flow }
 import ../format/version_1/writer
+import ./calls { round_trip }
 import ./plain
-import ./samples
-
-const usual = Steps { water: 100, habitat: 10 }
-
-fn round_trip(model: Model, steps: Steps, prefer: Preference) -> Model {
-  packed = Packed.open(compress(model, steps, prefer))
-  expect packed.steps() == steps
-  packed.decompress()
-}
-
-fn sheet_at(x: Int, y: Int, width: Int, height: Int) -> Sheet {
-  Sheet { southwest: Cell { x, y }, width, height }
-}
+import ./samples { random_sheet, sheet_at, usual }
 
 test "the island's sheet comes back unchanged" {
   prefer = each(Preference.all)
@@ -70,9 +59,7 @@ fn expect_sheets_are_kept(model: Model, steps: Steps, seed: u64) {
   for _ in 0..10 {
     var packed = copy first
     for _ in 0..3 {
-      (x, y) = (rng.below(packed.width()), rng.below(packed.height()))
-      reach = List.filled_by(4, _ => rng.below(1 << rng.below(5)))
-      sheet = sheet_at(x - reach[0], y - reach[1], reach[0] + 1 + reach[2], reach[1] + 1 + reach[3])
+      sheet = random_sheet(edit rng, packed.width(), packed.height(), most_bits: 4)
       site = packed.decompress_sheet(sheet) catch :flooded_overhang(_) { continue }
       bytes = compress(site, steps, Preference.all[rng.below(2)]) catch :too_large(_) { continue }
       packed = Packed.open(bytes)

@@ -1,22 +1,11 @@
 import random
 import riverflow {
-  Balanced, Cell, Corner, Leak, Model, Packed, Preference, Report, Steps, Terrain, Tolerance,
-  balance, compress, max_flow,
+  Balanced, Cell, Corner, Leak, Model, Packed, Preference, Report, Terrain, Tolerance, balance,
+  compress, max_flow,
 }
-import ./plain
-import ./samples
-
-const usual = Steps { water: 100, habitat: 10 }
-
-fn still(terrain: List<List<Terrain>>) -> Model {
-  plain.model_of(terrain, List.filled(terrain.size + 1, List.filled(terrain[0].size + 1, 0)))
-}
-
-fn ditch(flows: List<Int>) -> Model {
-  var model = still([Terrain.land, :water, :land].map(kind => List.filled(3, kind)))
-  model.eastward[1] = flows
-  model
-}
+import ../support/rivers { sevenths }
+import ./calls { words_for }
+import ./samples { ditch, still, usual }
 
 fn balanced(model: Model, flows_changed: Int, largest_change: Int, rim_change: i128) -> Balanced {
   Balanced { model, report: Report { flows_changed, largest_change, rim_change } }
@@ -27,9 +16,8 @@ fn leak_in(model: Model, tolerance: Tolerance) -> Leak {
   panic("the model was balanced")
 }
 
-fn words_for(model: Model, tolerance: Tolerance) -> Text {
-  _ = balance(model, tolerance) catch reason { return "{reason}" }
-  panic("the model was balanced")
+fn why_refused(model: Model, tolerance: Tolerance) -> Text {
+  words_for(() => { _ = balance(model, tolerance) })
 }
 
 test "noise in a ditch is balanced, and a second time changes nothing" {
@@ -46,7 +34,7 @@ test "flows across the rim only change if they have to" {
 test "small faults that add up are a leak" {
   model = ditch([100, 101, 102, 103])
   expect leak_in(model, 1).cells == [0, 1, 2].map(x => Cell { x, y: 1 })
-  expect words_for(model, 1)
+  expect why_refused(model, 1)
     == "the water around cell (0, 1) can't be balanced: inflow minus outflow is -3 (cells: 3, open edges: 2)"
   expect [101, 102]
     .map(flow => balanced(ditch(List.filled(4, flow)), 3, 2, 3))
@@ -56,7 +44,7 @@ test "small faults that add up are a leak" {
 test "a flow across a bank becomes 0, if the tolerance allows" {
   var model = ditch([100, 100, 100, 100])
   model.northward[2][1] = 2
-  expect words_for(model, 1) == "cell (1, 2) is land, but water crosses one of its edges"
+  expect why_refused(model, 1) == "cell (1, 2) is land, but water crosses one of its edges"
   expect balance(model, 2) == balanced(ditch([100, 100, 100, 100]), 1, 2, 0)
 }
 
@@ -86,14 +74,7 @@ test "a pond is balanced with no help from the rim, or half of it is shown to le
 }
 
 // The creek with a seventh of its water, and each flow rounded to the nearest whole number.
-fn rounded_creek() -> Model {
-  Model { terrain, eastward, northward } = samples.creek()
-  Model { terrain, eastward: sevenths(eastward), northward: sevenths(northward) }
-}
-
-fn sevenths(rows: [List<Int>]) -> List<List<Int>> {
-  rows.map(row => row.map(flow => (flow + 3).floor_div(7)))
-}
+fn rounded_creek() -> Model { sevenths(samples.creek()) }
 
 test "a creek with rounded flows compresses once it's balanced" {
   given = rounded_creek()

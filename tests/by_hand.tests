@@ -1,26 +1,11 @@
 // Small cases whose exact answers, and the words of whose refusals, were worked out by hand.
 
 import riverflow {
-  Balanced, Cell, Corner, Current, Model, Packed, Preference, Report, Sheet, Steps, Terrain,
-  balance, compress, max_flow,
+  Balanced, Cell, Corner, Current, Model, Packed, Preference, Report, Terrain, balance, compress,
+  max_flow,
 }
-import ./plain
-import ./samples
-
-fn file_of(model: Model) -> List<u8> {
-  compress(model, Steps { water: 100, habitat: 10 }, each(Preference.all))
-}
-
-fn opened(model: Model) -> Packed { Packed.open(file_of(model)) }
-
-fn still(terrain: List<List<Terrain>>) -> Model {
-  plain.model_of(terrain, List.filled(terrain.size + 1, List.filled(terrain[0].size + 1, 0)))
-}
-
-fn words_for<E: Shown>(attempt: fn() fails E) -> Text {
-  attempt() catch reason { return "{reason}" }
-  panic("it wasn't refused")
-}
+import ./calls { opened, words_for }
+import ./samples { sheet_at, still, usual }
 
 test "a still pond north of a river gains an eddy, unless it's habitat" {
   var model = still(List.filled(7, List.filled(2, Terrain.water)))
@@ -50,27 +35,25 @@ test "a negative tie goes up" {
 }
 
 test "a mailed sheet answers queries, and gives sheets of its own" {
-  site = Sheet { southwest: Cell { x: 2, y: 1 }, width: 2, height: 2 }
+  site = sheet_at(2, 1, 2, 2)
   mailed = opened(opened(samples.island()).decompress_sheet(site))
   expect mailed.current(Cell { x: 1, y: 0 })
     == Current { west: 290, east: 400, south: 10, north: -100 }
   expect mailed.discharge(Corner { x: 0, y: 2 }, Corner { x: 0, y: 0 }) == 667
   expect mailed.discharge(Corner { x: 1, y: 1 }, Corner { x: 1, y: 0 }) == 290
-  expect mailed.decompress_sheet(Sheet { southwest: Cell { x: 1, y: 1 }, width: 1, height: 2 })
-    == Model {
-      terrain: [[:water], [:land]],
-      eastward: [[400, 300], [0, 0]],
-      northward: [[-100], [0], [0]],
-    }
+  expect mailed.decompress_sheet(sheet_at(1, 1, 1, 2)) == Model {
+    terrain: [[:water], [:land]],
+    eastward: [[400, 300], [0, 0]],
+    northward: [[-100], [0], [0]],
+  }
 }
 
 test "a sheet may be too large to compress again" {
   var model = still([[:water], [:water], [:water]])
   model.eastward = [[-max_flow, -max_flow], [max_flow, max_flow], [max_flow, max_flow]]
-  site =
-    opened(model).decompress_sheet(Sheet { southwest: Cell { x: 0, y: 1 }, width: 1, height: 2 })
+  site = opened(model).decompress_sheet(sheet_at(0, 1, 1, 2))
   expect site.eastward == [[max_flow, max_flow], [max_flow, max_flow]]
-  expect words_for(() => { _ = file_of(site) })
+  expect words_for(() => { _ = opened(site) })
     == "a flow or a discharge at cell (0, 1) is over 100000000000000000"
 }
 
@@ -92,7 +75,7 @@ test "a wrong flow on the rim is shared along a ditch, habitat and all" {
 }
 
 test "the words for damaged bytes" {
-  var bytes = file_of(samples.island())
+  var bytes = compress(samples.island(), usual, each(Preference.all))
   expect words_for(() => { _ = Packed.open(bytes[..3]) })
     == "these bytes aren't a packed river flow"
   expect words_for(() => { _ = Packed.open(bytes[..bytes.size - 1]) })
@@ -106,7 +89,7 @@ test "the words for a cell outside the grid, and for a sheet over the limit" {
   packed = opened(samples.island())
   expect words_for(() => { _ = packed.current(Cell { x: 4, y: 0 }) })
     == "(4, 0) is outside the grid"
-  whole = Sheet { southwest: Cell { x: 0, y: 0 }, width: 4, height: 3 }
+  whole = sheet_at(0, 0, 4, 3)
   expect words_for(() => { _ = packed.decompress_sheet(whole, limit: 499) })
     == "this river flow would take 500 bytes of memory, and `limit` is 499"
 }

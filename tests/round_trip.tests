@@ -1,19 +1,13 @@
 import random
-import riverflow { Cell, Model, OverLimit, Packed, Refusal, Steps, Terrain, compress, max_flow }
+import riverflow { Cell, Model, OverLimit, Packed, Steps, Terrain, compress, max_flow }
+import ../support/cells { edges }
+import ./calls { refusal_of, round_trip }
 import ./plain
 import ./samples
-
-fn round_trip(model: Model, steps: Steps) -> Model {
-  Packed.open(compress(model, steps)).decompress()
-}
 
 fn open_water(width: Size, height: Size, level_at: fn(Int, Int) -> Int) -> Model {
   levels = List.filled_by(height + 1, y => List.filled_by(width + 1, x => level_at(x, y)))
   plain.model_of(List.filled(height, List.filled(width, Terrain.water)), levels)
-}
-
-fn edges(model: Model, x: Int, y: Int) -> [Int; 4] {
-  [model.eastward[y][x], model.eastward[y][x + 1], model.northward[y][x], model.northward[y + 1][x]]
 }
 
 test "the decoded model is the plain version's" (seed: u64) {
@@ -97,11 +91,6 @@ test "any wrong flows are refused at the cell that a plain check names" (seed: u
 
     expect refusal_of(() => { _ = compress(model, steps) }) == refusal_of(() => model.validate())
   }
-}
-
-fn refusal_of(attempt: fn() fails Refusal) -> Refusal? {
-  attempt() catch reason { return reason }
-  none
 }
 
 test "a flow that's too large is refused, even if every cell balances and no level is too large" {

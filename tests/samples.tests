@@ -1,8 +1,33 @@
-// Rivers for the tests to try.
+// Rivers, steps and sheets for the tests to try.
 
 import random
-import riverflow { Model, Steps, Terrain }
+import riverflow { Cell, Model, Sheet, Steps, Terrain }
 import ./plain { Rows, model_of }
+
+pub const usual = Steps { water: 100, habitat: 10 }
+
+pub fn sheet_at(x: Int, y: Int, width: Int, height: Int) -> Sheet {
+  Sheet { southwest: Cell { x, y }, width, height }
+}
+
+// Returns a sheet around one of a grid's cells. It reaches a random way on each side, which is
+// under 2^`most_bits`.
+pub fn random_sheet(edit rng: random.Rng, width: Int, height: Int, most_bits: Size) -> Sheet {
+  (x, y) = (rng.below(width), rng.below(height))
+  reach = List.filled_by(4, _ => rng.below(1 << rng.below(most_bits + 1)))
+  sheet_at(x - reach[0], y - reach[1], reach[0] + 1 + reach[2], reach[1] + 1 + reach[3])
+}
+
+pub fn still(terrain: List<List<Terrain>>) -> Model {
+  model_of(terrain, List.filled(terrain.size + 1, List.filled(terrain[0].size + 1, 0)))
+}
+
+// One row of water between two banks, with those eastward flows.
+pub fn ditch(flows: List<Int>) -> Model {
+  var model = still([Terrain.land, :water, :land].map(kind => List.filled(flows.size - 1, kind)))
+  model.eastward[1] = flows
+  model
+}
 
 // Returns a sound model with rocks, islands and habitat. Its sides often end near a tile's edge.
 pub fn random_river(seed: u64) -> (Model, Steps) {

@@ -1,28 +1,20 @@
 import random
-import riverflow { Cell, Model, OverLimit, Packed, Preference, Sheet, Steps, Terrain, compress }
+import riverflow { Cell, Model, OverLimit, Packed, Sheet, Terrain, compress }
 import sim
 import ../flow/grid { Grid }
 import ../format/container { Batch, Container, Version }
 import ../format/version_1/writer
+import ./calls { opened, words_for }
 import ./forging { dry_tile, repeated }
 import ./plain
-import ./samples
+import ./samples { random_sheet, sheet_at, usual }
 
 const version_1: [u8] = embed "version_1.rflo"
 const version_2: [u8] = embed "version_2.rflo"
 const version_2_rough: [u8] = embed "version_2_rough.rflo"
 
-const usual = Steps { water: 100, habitat: 10 }
-
-fn opened(model: Model) -> Packed { Packed.open(compress(model, usual, each(Preference.all))) }
-
-fn sheet_at(x: Int, y: Int, width: Int, height: Int) -> Sheet {
-  Sheet { southwest: Cell { x, y }, width, height }
-}
-
-fn words_for(packed: Packed, sheet: Sheet) -> Text {
-  _ = packed.decompress_sheet(sheet) catch reason { return "{reason}" }
-  panic("the sheet was given")
+fn why_refused(packed: Packed, sheet: Sheet) -> Text {
+  words_for(() => { _ = packed.decompress_sheet(sheet) })
 }
 
 fn island() -> Packed { opened(samples.island()) }
@@ -74,12 +66,12 @@ test "an eddy's sheet has land on every side" {
 
 test "a sheet with no cells is refused" {
   sheet = each(sheet_at(0, 0, 0, 3), sheet_at(0, 0, 4, -1), sheet_at(3, 2, -2, -2))
-  expect words_for(island(), sheet) == "a sheet's width and height must each be at least 1"
+  expect why_refused(island(), sheet) == "a sheet's width and height must each be at least 1"
 }
 
 test "a sheet with none of the grid's cells is refused, even if it touches the rim" {
   (x, y) = each((4, 0), (0, -2), (-2, 0), (0, 3), (Int.max_value(), 0))
-  expect words_for(island(), sheet_at(x, y, 2, 2)) == "the sheet has none of the grid's cells"
+  expect why_refused(island(), sheet_at(x, y, 2, 2)) == "the sheet has none of the grid's cells"
 }
 
 test "a sheet that hangs over the river's inlet or outlet is refused" {
@@ -89,7 +81,7 @@ test "a sheet that hangs over the river's inlet or outlet is refused" {
     y: 1,
   })
 
-  expect words_for(packed, sheet_at(3, 0, 2, 2))
+  expect why_refused(packed, sheet_at(3, 0, 2, 2))
     == "water crosses the grid's rim at cell (4, 0), where the sheet's overhang would be dry land"
 }
 
@@ -107,19 +99,16 @@ test "a sheet may reach the grid from as far away as an Int allows, but is then 
 
   expect packed.decompress_sheet(sheet_at(-most, 0, most, 1), 1000) fails :off_grid
   expect packed.decompress_sheet(sheet_at(0, 0, 1 << 61, 1 << 61), 1000) fails OverLimit { .. }
-  expect words_for(packed, sheet_at(0, 0, most, most))
+  expect why_refused(packed, sheet_at(0, 0, most, most))
     == "the sheet has more than 2^122 cells, so it's over any limit on memory"
 }
 
-// Tries sheets that are around one of the grid's cells, and reach a random way on each side.
 fn compare_sheets(packed: Packed, seed: u64) {
   whole = packed.decompress()
   expect packed.decompress_sheet(sheet_at(0, 0, whole.width(), whole.height())) == whole
   var rng = random.new(seed)
   for _ in 0..20 {
-    (x, y) = (rng.below(whole.width()), rng.below(whole.height()))
-    reach = List.filled_by(4, _ => rng.below(1 << rng.below(6)))
-    sheet = sheet_at(x - reach[0], y - reach[1], reach[0] + 1 + reach[2], reach[1] + 1 + reach[3])
+    sheet = random_sheet(edit rng, whole.width(), whole.height(), most_bits: 5)
     expected = plain.cut(whole, sheet)
     if plain.wet_land(expected) is some(cell) {
       flooded = Cell { x: sheet.southwest.x + cell.x, y: sheet.southwest.y + cell.y }

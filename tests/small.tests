@@ -1,14 +1,12 @@
 import random
 import riverflow {
-  Cell, Corner, Current, Damaged, Model, OverLimit, Packed, Preference, Refusal, Steps, Terrain,
-  compress, max_flow,
+  Cell, Corner, Current, Damaged, OverLimit, Packed, Preference, Steps, Terrain, compress, max_flow,
 }
 import sim
 import ../format/version_1/writer
+import ./calls { refusal_of }
 import ./plain
-import ./samples { creek }
-
-const usual = Steps { water: 100, habitat: 10 }
+import ./samples { creek, usual }
 
 test "a file is quick unless a small one is asked for" {
   expect compress(creek(), usual) == compress(creek(), usual, prefer: :quick)
@@ -54,13 +52,8 @@ test "a grid that's one cell wide packs to far less than its flows" {
 test "a creek that doesn't balance is refused with either choice" {
   var model = creek()
   model.eastward[10][82] += 5
-  expect refusal_of(model, usual, each(Preference.all)) is some(reason)
+  expect refusal_of(() => { _ = compress(model, usual, each(Preference.all)) }) is some(reason)
     and "{reason}" == "cell (81, 10) doesn't balance: inflow minus outflow is -5"
-}
-
-fn refusal_of(model: Model, steps: Steps, prefer: Preference) -> Refusal? {
-  _ = compress(model, steps, prefer) catch reason { return reason }
-  none
 }
 
 test "a small file is refused if any byte is changed, or the last is cut off" {
@@ -123,5 +116,6 @@ test "the choice doesn't change whether or why a model is refused" (seed: u64) {
   edit row = model.eastward[rng.below(model.height())]
   row[rng.below(row.size)] = [0, 1, max_flow + 1, Int.min_value()][rng.below(4)]
   if rng.below(8) == 0 { row.push(0) }
-  expect refusal_of(model, steps, :small) == refusal_of(model, steps, :quick)
+  expect refusal_of(() => { _ = compress(model, steps, :small) })
+    == refusal_of(() => { _ = compress(model, steps, :quick) })
 }

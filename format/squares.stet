@@ -4,7 +4,6 @@ import ../flow/grid { Tile, tile_side }
 import ../flow/model { Model, Terrain }
 import ../flow/square { Square }
 import ../flow/rounded_model { rounded_level }
-import ../flow/stream
 import ./codes { Damaged }
 import ./index { Index }
 import ./version_1/ground

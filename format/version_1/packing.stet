@@ -3,10 +3,10 @@
 // had none, and would have rounded such a model to other levels.
 
 import cursor/low_bits { Writer }
-import ../../flow/grid { Offset, Tile, has_bit, tile_side }
+import ../../flow/grid { Tile, has_bit, tile_side }
 import ../../flow/stream { Level, Levels, Steps }
 import ../codes { has_bits_of, max_code_length, max_order }
-import ./contexts { Context, Orders, context_count }
+import ./contexts { Orders, context_count }
 import ./ground { Ground }
 import ./prediction { Predictor, predict }
 import ./tiles {

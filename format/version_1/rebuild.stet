@@ -1,9 +1,7 @@
 // Turns a stream function back into a model, one row of cells at a time.
 
 import ../../flow/model { Model, Terrain }
-import ../../flow/rounded_model {
-  has_rounded_rows, is_rounded_eastward, is_rounded_northward, land_stays_level, rounded_level,
-}
+import ../../flow/rounded_model { has_rounded_rows, land_stays_level, rounded_level }
 import ../../flow/stream { Level, Steps, has_levels }
 
 // `levels` are those of the corners along the north side of the last row.

@@ -8,7 +8,7 @@ import ../../flow/rounded_model { land_stays_level, rounded_level }
 import ../../flow/stream { Levels, Steps, has_levels }
 import ../container { Container }
 import ./ground { Ground, cell_is_shown, corner_is_shown }
-import ./tiles { rounding, stores, suits, suits_at }
+import ./tiles { stores, suits, suits_at }
 
 pub spec fn is_packing(bytes: [u8], model: Model, steps: Steps) -> Bool {
   opaque

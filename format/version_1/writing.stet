@@ -12,7 +12,7 @@ import ../index { Index }
 import ../round_trip as second { is_rounding }
 import ./ground { Ground }
 import ./packing
-import ./round_trip { are_rounded, are_tiles, is_packing, is_tile }
+import ./round_trip { are_tiles, is_packing, is_tile }
 
 pub fn write(model: Model, steps: Steps, quick: [u8]) -> List<u8> {
   proved require second.is_packing(quick, model, steps)

@@ -13,7 +13,7 @@ Every rule in these notes holds for both quick files and small ones.
 5. Compressing a decoded model or sheet again, with its file's steps, changes no flow.
 6. Asking for a small file changes no answer and no refusal. The small file is no larger than the quick one. It's no larger than what version 1 wrote either, except that a sheet which version 1 would have changed may take a little more.
 7. A file that any earlier version wrote still opens, and gives the same answers.
-8. Damaged bytes are refused. No bytes and no sheet, however far out or however large, can crash a program that gives a limit, or use up its memory, and no model that's returned is over that limit. Without a limit, running out of memory is the only way to crash.
+8. Damaged bytes are refused. No bytes, and no sheet however far out or large, can crash the program that reads them, except by using up its memory. If it gives a limit they can't do that either, and no model that's returned is over that limit.
 9. Whatever `balance` returns has every cell in balance and no water crossing a bank, and no flow in it has moved by more than the tolerance.
 10. `balance` refuses a model for a leak only if no balanced model is within the tolerance, and all that the refusal says is true.
 11. `balance` puts lone wrong flows back where they are, and changes nothing else in that body of water. README.md says which flows count as lone.

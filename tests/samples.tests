@@ -77,7 +77,7 @@ pub fn winding_river(width: Size, height: Size, flow: Int) -> Model {
   model_of(terrain, levels)
 }
 
-// The first example in README.md.
+// The example in README.md, once it's balanced.
 pub fn island() -> Model {
   Model {
     terrain: [

@@ -231,6 +231,8 @@ pub proof fn a_sheet_agrees_with_decompressing(
       and packed.decompress(whole_limit) returns whole {
     prove packed.is_rounding_of(river, steps)
     prove packed.contents.decodes_to(whole)
+
+    // An honest file has no tile that can't be read, so no sheet of it is refused as damaged.
     if packed.contents is :second(tiles) { round_trip.rounding_holds_banks(tiles, river, steps) }
     prove packed.contents.is_readable()
   }

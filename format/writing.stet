@@ -111,6 +111,7 @@ fn write_bands(
   var batch = Batch.new()
   var sketches = List.filled(min(grid.tiles_across(), sketch_count), Sketch.blank())
   for band in first..end {
+    // Each band that's been written was checked across its whole width.
     invariant every done in first..band {
       is_checked_between(model, done * tile_side, 0, grid.tiles_across() * tile_side)
     }

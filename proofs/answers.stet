@@ -41,6 +41,7 @@ proof fn current_is_rounded(packed: Packed, river: Model, steps: Steps, cell: Ce
     packed.current(cell) fails OutsideGrid(place) and (place.x, place.y) == (cell.x, cell.y)
   }
 
+  // Version 1's reader claims this itself. Version 2 needs the lemma.
   if packed.contents is :second(tiles) and river.has(cell.x, cell.y) {
     round_trip.cell_is_rounded(tiles, river, steps, cell.x, cell.y)
   }

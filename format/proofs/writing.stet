@@ -149,6 +149,8 @@ proof fn wet_tile_is_right(
   claim is_tile(tile, model, steps, number_of(model, place))
 
   survey_shows_the_tile(sketch, draft, model, steps, place.x, place.y)
+
+  // The draft shows this part of the model, and the bytes store the draft.
   round_trip.stored_draft_is_tile(
     tile,
     draft,

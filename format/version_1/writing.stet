@@ -76,6 +76,7 @@ simd fn write_tile(model: Model, steps: Steps, rounded: Index, tile: Tile) -> Li
     and tile.is_aligned()
   claim 0 < result.size < 1 << 16 and is_tile(result, model, steps, tile.grid, tile.number())
 
+  // The quick file has this corner, so reading it can't fail.
   proof second.corner_is_rounded(rounded, model, steps, tile.x, tile.y)
   ground = Ground.of(model, tile)
   first_level = rounded.level(tile.x, tile.y) catch _ { unreadable() }
